@@ -1,0 +1,33 @@
+// The numbers that an analyst enters. Each is an exact decimal, so nothing is rounded on the way
+// in. The ranges are far wider than any bench needs, and keep the arithmetic inside 128 bits.
+
+pub type MgPerLitre = Decimal(4)
+pub type BalanceGrams = Decimal(4)
+pub type Millilitres = Decimal(1)
+pub type Factor = Decimal(2)
+pub type Grams = Decimal(1)
+
+// An instrument gives a slightly negative number for a solution that has next to nothing in it.
+pub type Reading = MgPerLitre where -100_000 <= it <= 100_000, "must be within ±100,000 mg/L"
+pub type Strength = MgPerLitre where 0 < it <= 100_000, "must be above 0, up to 100,000 mg/L"
+pub type Weight = BalanceGrams where 0.001 <= it <= 100, "must be from 0.001 to 100 g"
+pub type Volume = Millilitres where 1 <= it <= 10_000, "must be from 1 to 10,000 mL"
+pub type Dilution = Factor where 1 <= it <= 10_000, "must be from 1 (undiluted) to 10,000"
+pub type Serving = Grams where 1 <= it <= 1_000, "must be from 1 to 1,000 g"
+
+// Writes a decimal without the zeros that only pad it, as in 2.5 for 2.5000.
+pub fn plain<D: Decimal>(number: D) -> Text { without_padding(number.text(), 0) }
+
+// Drops the zeros from the end of a written number, but keeps at least `places` decimal places.
+pub fn without_padding(written: Str, places: Size) -> Text {
+  (whole, some(decimals)) = written.cut('.') else return written
+  var kept: Text = decimals
+  while kept.size > places and kept.ends_with("0") { kept.truncate(kept.size - 1) }
+  if kept.is_empty() { whole } else { "{whole}.{kept}" }
+}
+
+expect without_padding("120.0000", 0) == "120"
+expect without_padding("120", 0) == "120"
+expect without_padding("-0.0500", 0) == "-0.05"
+expect without_padding("4.500000", 2) == "4.50"
+expect without_padding("4.500100", 2) == "4.5001"
