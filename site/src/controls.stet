@@ -1,0 +1,97 @@
+// Judges the controls, and finds the two that stand on either side of a sample. Each nutrient is
+// judged by itself, so a control that fails for calcium says nothing about iron.
+import ./figure { Figure }
+import ./limits { Fraction, Limits }
+import ./nutrients { Nutrient }
+import ./quantities { Reading, Strength }
+import ./run { Method, Run, Vial }
+
+// A figure is the control's recovery: its reading as a percentage of its known strength.
+pub type Check = unread | passed(Figure) | drifted(Figure) | too_low | too_high
+
+pub fn Check.has_failed(self) -> Bool { self is :drifted(_) | :too_low | :too_high }
+
+// The rule for a control, as a method sheet would give it.
+pub spec fn is_acceptable(reading: Reading, strength: Strength, method: Method) -> Bool {
+  allowed = strength.units * method.tolerance.units
+  method.lowest <= reading <= method.highest
+    and -allowed <= (reading.units - strength.units) * 100_000 <= allowed
+}
+
+pub fn recovery_limits(method: Method) -> Limits {
+  Limits { least: 100 - method.tolerance, most: 100 + method.tolerance }
+}
+
+pub fn check(reading: Reading?, strength: Strength, method: Method) -> Check {
+  claim (result == :unread) == (reading is none)
+  claim (result is :passed(_))
+    == (reading is some(value) and is_acceptable(value, strength, method))
+
+  // A recovery that failed is never printed as one that would pass.
+  claim if result is :drifted(shown) { shown.side(recovery_limits(method)) != :within }
+
+  value = reading else return :unread
+  if value < method.lowest { return :too_low }
+  if value > method.highest { return :too_high }
+
+  allowed = recovery_limits(method)
+  recovery = Fraction { top: i128(value.units) * 100, bottom: strength.units }
+  shown = figure.nearest(recovery, allowed)
+  if recovery.side(allowed) == :within { :passed(shown) } else { :drifted(shown) }
+}
+
+// Returns none for a vial that isn't a control.
+pub fn check_at(run: Run, position: Size, nutrient: Nutrient) -> Check? {
+  vial = run.vials[position]
+  :control(control) = vial.contents else return none
+  check(vial.readings.of(nutrient), control.strengths.of(nutrient), run.methods.of(nutrient))
+}
+
+pub fn before(vials: [Vial], position: Size) -> Size? {
+  vials[..position].find_last_where(vial => vial.is_control())
+}
+
+pub fn after(vials: [Vial], position: Size) -> Size? {
+  for later in position + 1..vials.size {
+    if vials[later].is_control() { return later }
+  }
+
+  none
+}
+
+// The positions of the samples that rest on the control at `position`, which are all those back to
+// the control before it and on to the control after it.
+pub fn reach(vials: [Vial], position: Size) -> List<Size> {
+  require position < vials.size
+
+  first = before(vials, position).map(it => it + 1) else 0
+  end = after(vials, position) else vials.size
+  var reached = List<Size>()
+  for other in first..end {
+    if other != position { reached.push(other) }
+  }
+
+  reached
+}
+
+// The vial at `position` is a control that passed for this nutrient.
+pub spec fn has_passed(run: Run, position: Int, nutrient: Nutrient) -> Bool {
+  0 <= position < run.vials.size
+    and run.vials[position].contents is :control(control)
+    and run.vials[position].readings.of(nutrient) is some(reading)
+    and is_acceptable(reading, control.strengths.of(nutrient), run.methods.of(nutrient))
+}
+
+// `first` and `last` are the nearest controls on either side of `position`, and both passed.
+pub spec fn is_bracketed(
+  run: Run,
+  first: Int,
+  position: Int,
+  last: Int,
+  nutrient: Nutrient,
+) -> Bool {
+  first < position < last
+    and has_passed(run, first, nutrient)
+    and has_passed(run, last, nutrient)
+    and every between in first + 1..last { not run.vials[between].is_control() }
+}

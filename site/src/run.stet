@@ -1,0 +1,63 @@
+// A run is everything that the analyst has entered. Results are never stored in it: they're worked
+// out afresh from the run, so they can't fall behind it.
+import time
+import ./limits { Limits, Thousandths }
+import ./nutrients { Nutrient, PerNutrient }
+import ./quantities { Dilution, Reading, Serving, Strength, Volume, Weight }
+
+// How far a control may read from its known strength, in percent.
+pub type Tolerance = Thousandths where 0 < it <= 50, "must be above 0, up to 50%"
+
+// The instrument can measure a solution from `lowest`, the limit of quantitation, to `highest`.
+pub data Method { lowest: Strength, highest: Strength, tolerance: Tolerance }
+  where lowest < highest, "The lowest measurable reading has to be under the highest."
+
+// `serving` is the dry cereal in one prepared serving, and the limits are in mg per serving.
+pub data Product {
+  key id: Int,
+  name: Text,
+  customer: Text,
+  serving: Serving,
+  limits: PerNutrient<Limits>,
+}
+
+pub data Sample { key id: Int, code: Text, product_id: Int }
+
+pub data Control { name: Text, strengths: PerNutrient<Strength> }
+
+// Some of a sample, weighed, dissolved, made up to a volume and diluted. A rerun only wants the
+// nutrients that it's for.
+pub data Portion {
+  sample_id: Int,
+  weight: Weight?,
+  volume: Volume?,
+  dilution: Dilution?,
+  wants: PerNutrient<Bool>,
+}
+
+pub type Contents = control(Control) | portion(Portion)
+
+pub data Vial { key id: Int, contents: Contents, readings: PerNutrient<Reading?> }
+
+// The vials are in the order in which the instrument read them.
+pub data Run {
+  name: Text,
+  date: time.Date,
+  methods: PerNutrient<Method>,
+  products: List<Product>,
+  samples: List<Sample>,
+  vials: List<Vial>,
+  next_id: Int,
+}
+
+pub fn Vial.is_control(self) -> Bool { @contents is :control(_) }
+
+pub fn Vial.measures(self, sample_id: Int, nutrient: Nutrient) -> Bool {
+  @contents is :portion(portion) and portion.sample_id == sample_id and portion.wants.of(nutrient)
+}
+
+pub fn Run.sample(self, id: Int) -> read Sample? { @samples.first_where(sample => sample.id == id) }
+
+pub fn Run.product(self, id: Int) -> read Product? {
+  @products.first_where(product => product.id == id)
+}
