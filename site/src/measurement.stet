@@ -1,0 +1,110 @@
+// Turns one reading into an amount per serving, and compares that with the customer's limits.
+import ./figure { Figure }
+import ./limits { Fraction, Limits, Side }
+import ./quantities { Dilution, Reading, Serving, Strength, Volume, Weight }
+import ./run { Method, Portion }
+
+pub data Preparation { weight: Weight, volume: Volume, dilution: Dilution, serving: Serving }
+
+// Returns none until the weight, the volume and the dilution have all been entered.
+pub fn preparation_of(portion: Portion, serving: Serving) -> Preparation? {
+  claim if result is some(it) {
+    portion.weight == it.weight
+      and portion.volume == it.volume
+      and portion.dilution == it.dilution
+      and serving == it.serving
+  }
+
+  Preparation {
+    weight: try portion.weight,
+    volume: try portion.volume,
+    dilution: try portion.dilution,
+    serving,
+  }
+}
+
+// The mg in a serving, if the diluted solution has this strength.
+pub fn per_serving(strength: Strength, preparation: Preparation) -> Fraction {
+  // mg per serving × g weighed = mg/L × litres × dilution × g per serving. Each side is multiplied
+  // by the other's scales, to leave whole numbers.
+  claim result.top * preparation.weight.units * (10_000 * 10_000 * 100 * 10)
+    == result.bottom * 10_000 * strength.units * preparation.volume.units
+      * preparation.dilution.units * preparation.serving.units
+
+  in_flask = i128(strength.units) * preparation.volume.units * preparation.dilution.units
+  Fraction {
+    top: in_flask * preparation.serving.units,
+    bottom: i128(preparation.weight.units) * 10_000_000,
+  }
+}
+
+pub type Amount = measured(Figure) | less_than(Figure)
+
+pub fn Amount.figure(self) -> Figure {
+  match self {
+    :measured(shown) | :less_than(shown) => shown
+  }
+}
+
+pub fn Amount.text(self) -> Text {
+  match self {
+    :measured(shown) => shown.text()
+    :less_than(shown) => "< {shown.text()}"
+  }
+}
+
+// `too_dilute` is a "less than" whose bound is too high to say whether the limits are met.
+pub type Measurement = judged(Amount, Side) | too_dilute(Figure) | over_range
+
+// What may be reported for a reading, and with what verdict.
+pub spec fn is_faithful(
+  amount: Amount,
+  side: Side,
+  reading: Reading,
+  preparation: Preparation,
+  method: Method,
+  limits: Limits,
+) -> Bool {
+  match amount {
+    :measured(shown) => {
+      method.lowest <= reading <= method.highest
+        and Strength.of(reading) is some(strength)
+        and side == per_serving(strength, preparation).side(limits)
+        and side == shown.side(limits)
+        and figure.is_close(shown, per_serving(strength, preparation), 200)
+    }
+    :less_than(shown) => {
+      bound = per_serving(method.lowest, preparation)
+      reading < method.lowest
+        and side == bound.side_of_anything_less(limits)
+        and figure.is_at_least(shown, bound)
+        and figure.is_close(shown, bound, 100)
+    }
+  }
+}
+
+pub fn measure(
+  reading: Reading,
+  preparation: Preparation,
+  method: Method,
+  limits: Limits,
+) -> Measurement {
+  claim if result is :judged(amount, side) {
+    is_faithful(amount, side, reading, preparation, method, limits)
+  }
+
+  claim if result is :judged(amount, _) { amount.figure().trillionths > 0 }
+  claim (result == :over_range) == (reading > method.highest)
+  claim if method.lowest <= reading <= method.highest { result is :judged(:measured(_), _) }
+
+  if reading > method.highest { return :over_range }
+  if reading >= method.lowest {
+    exact = per_serving(reading, preparation)
+    return :judged(:measured(figure.nearest(exact, limits)), exact.side(limits))
+  }
+
+  bound = per_serving(method.lowest, preparation)
+  shown = figure.upward(bound, limits)
+  side = bound.side_of_anything_less(limits) else return :too_dilute(shown)
+  :judged(:less_than(shown), side)
+}
