@@ -61,3 +61,7 @@ pub fn Run.sample(self, id: Int) -> read Sample? { @samples.first_where(sample =
 pub fn Run.product(self, id: Int) -> read Product? {
   @products.first_where(product => product.id == id)
 }
+
+pub fn Run.product_of(self, sample_id: Int) -> read Product? {
+  @product((try @sample(sample_id)).product_id)
+}

@@ -1,0 +1,162 @@
+// Decides which results can be reported, and why the others can't.
+import ./controls
+import ./figure { Figure }
+import ./limits { Side }
+import ./measurement { Amount }
+import ./nutrients { Nutrient }
+import ./run { Portion, Product, Run }
+
+// A result that can be reported. `before` and `after` are the positions of its two controls.
+pub data Finding { amount: Amount, side: Side, before: Size, after: Size }
+
+// Something that has yet to be entered.
+pub type Gap = reading | preparation | control_after | control_reading(position: Size)
+
+// Something that only another measurement can put right.
+pub type Fault =
+  | controls_failed(positions: List<Size>)
+  | no_control_before
+  | over_range
+  | too_dilute(bound: Figure)
+
+pub type Outcome = settled(Finding) | waiting(Gap) | ruled_out(Fault)
+
+// What became of one nutrient in the vial at `position`.
+pub data Attempt { position: Size, outcome: Outcome }
+
+// The finding comes from a vial of this sample that stands between two passed controls, and is true
+// to that vial's reading, its preparation and the limits of the sample's product.
+pub spec fn is_sound(
+  finding: Finding,
+  run: Run,
+  position: Int,
+  sample_id: Int,
+  nutrient: Nutrient,
+) -> Bool {
+  0 <= position < run.vials.size
+    and controls.is_bracketed(run, finding.before, position, finding.after, nutrient)
+    and finding.amount.figure().trillionths > 0
+    and run.vials[position].contents is :portion(portion)
+    and portion.sample_id == sample_id
+    and run.product_of(sample_id) is some(product)
+    and run.vials[position].readings.of(nutrient) is some(reading)
+    and measurement.preparation_of(portion, product.serving) is some(preparation)
+    and measurement.is_faithful(
+      finding.amount,
+      finding.side,
+      reading,
+      preparation,
+      run.methods.of(nutrient),
+      product.limits.of(nutrient),
+    )
+}
+
+// Returns none for a control, and for a nutrient that a rerun isn't for.
+pub fn assess(run: Run, position: Size, nutrient: Nutrient) -> Outcome? {
+  require position < run.vials.size
+  claim if result is some(:settled(finding)) {
+    run.vials[position].contents is :portion(portion)
+      and is_sound(finding, run, position, portion.sample_id, nutrient)
+  }
+
+  :portion(portion) = run.vials[position].contents else return none
+  if not portion.wants.of(nutrient) { return none }
+  assess_portion(run, position, portion, try run.product_of(portion.sample_id), nutrient)
+}
+
+// What's known to be wrong comes before what's missing, so that a rerun is called for early.
+fn assess_portion(
+  run: Run,
+  position: Size,
+  portion: Portion,
+  product: Product,
+  nutrient: Nutrient,
+) -> Outcome {
+  failed = failed_controls(run, position, nutrient)
+  if not failed.is_empty() { return :ruled_out(:controls_failed(failed)) }
+  before = controls.before(run.vials, position) else return :ruled_out(:no_control_before)
+
+  reading = run.vials[position].readings.of(nutrient) else return :waiting(:reading)
+  preparation =
+    measurement.preparation_of(portion, product.serving) else return :waiting(:preparation)
+  limits = product.limits.of(nutrient)
+  match measurement.measure(reading, preparation, run.methods.of(nutrient), limits) {
+    :over_range => :ruled_out(:over_range)
+    :too_dilute(bound) => :ruled_out(:too_dilute(bound))
+    :judged(amount, side) => {
+      after = controls.after(run.vials, position) else return :waiting(:control_after)
+      if not is_passed(run, before, nutrient) { return :waiting(:control_reading(before)) }
+      if not is_passed(run, after, nutrient) { return :waiting(:control_reading(after)) }
+      :settled(Finding { amount, side, before, after })
+    }
+  }
+}
+
+fn is_passed(run: Run, position: Size, nutrient: Nutrient) -> Bool {
+  controls.check_at(run, position, nutrient) is some(:passed(_))
+}
+
+fn failed_controls(run: Run, position: Size, nutrient: Nutrient) -> List<Size> {
+  var failed = List<Size>()
+  if controls.before(run.vials, position) is some(before) and has_failed(run, before, nutrient) {
+    failed.push(before)
+  }
+
+  if controls.after(run.vials, position) is some(after) and has_failed(run, after, nutrient) {
+    failed.push(after)
+  }
+
+  failed
+}
+
+fn has_failed(run: Run, position: Size, nutrient: Nutrient) -> Bool {
+  controls.check_at(run, position, nutrient) is some(check) and check.has_failed()
+}
+
+// A reading in range, between two passed controls, is never held back.
+pub proof fn good_readings_are_reported(
+  run: Run,
+  before: Size,
+  position: Size,
+  after: Size,
+  nutrient: Nutrient,
+) {
+  require controls.is_bracketed(run, before, position, after, nutrient)
+
+  spec method = run.methods.of(nutrient)
+  claim if run.vials[position].contents is :portion(portion)
+      and portion.wants.of(nutrient)
+      and portion.weight is not none
+      and portion.volume is not none
+      and portion.dilution is not none
+      and run.product_of(portion.sample_id) is not none
+      and run.vials[position].readings.of(nutrient) is some(reading)
+      and method.lowest <= reading <= method.highest {
+    assess(run, position, nutrient) is some(:settled(_))
+  }
+}
+
+// The attempt that speaks for a sample is its first that isn't ruled out, or else its last. So a
+// valid failure can't be measured again until it passes.
+pub fn deciding_attempt(run: Run, sample_id: Int, nutrient: Nutrient) -> Attempt? {
+  claim if result is some(attempt) and attempt.outcome is :settled(finding) {
+    is_sound(finding, run, attempt.position, sample_id, nutrient)
+  }
+
+  claim every position in 0..run.vials.size {
+    if run.vials[position].measures(sample_id, nutrient)
+        and assess(run, position, nutrient) is some(:settled(_)) {
+      result is some(attempt) and attempt.position <= position
+    }
+  }
+
+  var last: Attempt? = none
+  for position, vial in run.vials {
+    if not vial.measures(sample_id, nutrient) { continue }
+    outcome = assess(run, position, nutrient) else continue
+    if outcome is not :ruled_out(_) { return Attempt { position, outcome } }
+    last = Attempt { position, outcome }
+  }
+
+  last
+}
