@@ -1,0 +1,112 @@
+// What a certificate says. It holds copies of its facts, so a signed one never changes.
+import time
+import ./controls
+import ./figure { Figure }
+import ./limits { Limits, Side }
+import ./measurement { Amount }
+import ./nutrients { Nutrient, PerNutrient }
+import ./quantities { Serving }
+import ./results
+import ./run { Run, Sample }
+
+pub data ControlNote { name: Text, recovery: Figure }
+
+pub data Line {
+  amount: Amount,
+  side: Side,
+  limits: Limits,
+  before: ControlNote,
+  after: ControlNote,
+}
+
+pub data Certificate {
+  sample_code: Text,
+  product: Text,
+  customer: Text,
+  serving: Serving,
+  run_name: Text,
+  run_date: time.Date,
+  lines: PerNutrient<Line>,
+}
+
+pub type Conclusion = conforms | does_not_conform | no_limits
+
+pub fn Certificate.conclusion(self) -> Conclusion {
+  claim (result == :does_not_conform)
+    == any nutrient: Nutrient { @lines.of(nutrient).side != :within }
+
+  lines = [@lines.iron, @lines.calcium, @lines.sodium]
+  if lines.any(line => line.side != :within) { return :does_not_conform }
+  if lines.any(line => line.limits.are_set()) { :conforms } else { :no_limits }
+}
+
+spec fn is_settled(run: Run, sample_id: Int, nutrient: Nutrient) -> Bool {
+  results.deciding_attempt(run, sample_id, nutrient) is some(attempt)
+    and attempt.outcome is :settled(_)
+}
+
+// The line gives the sample's deciding result, which is sound, beside its product's limits.
+spec fn is_backed(line: Line, run: Run, sample_id: Int, nutrient: Nutrient) -> Bool {
+  results.deciding_attempt(run, sample_id, nutrient) is some(attempt)
+    and attempt.outcome is :settled(finding)
+    and results.is_sound(finding, run, attempt.position, sample_id, nutrient)
+    and (line.amount, line.side) == (finding.amount, finding.side)
+    and run.product_of(sample_id) is some(product)
+    and line.limits == product.limits.of(nutrient)
+}
+
+// Returns none unless all three of the sample's results can be reported.
+pub fn for_sample(run: Run, sample: Sample) -> Certificate? {
+  claim (result is not none) == every nutrient: Nutrient { is_settled(run, sample.id, nutrient) }
+  claim if result is some(it) {
+    every nutrient: Nutrient { is_backed(it.lines.of(nutrient), run, sample.id, nutrient) }
+  }
+
+  // A customer who checks a printed amount against the printed limits reaches the printed verdict,
+  // and never finds a zero.
+  claim if result is some(it) {
+    every nutrient: Nutrient {
+      line = it.lines.of(nutrient)
+      line.amount.figure().trillionths > 0
+        and if line.amount is :measured(shown) { shown.side(line.limits) == line.side }
+    }
+  }
+
+  product = try run.product_of(sample.id)
+  Certificate {
+    sample_code: sample.code,
+    product: product.name,
+    customer: product.customer,
+    serving: product.serving,
+    run_name: run.name,
+    run_date: run.date,
+    lines: PerNutrient {
+      iron: try line_for(run, sample.id, :iron, product.limits.iron),
+      calcium: try line_for(run, sample.id, :calcium, product.limits.calcium),
+      sodium: try line_for(run, sample.id, :sodium, product.limits.sodium),
+    },
+  }
+}
+
+fn line_for(run: Run, sample_id: Int, nutrient: Nutrient, limits: Limits) -> Line? {
+  attempt = try results.deciding_attempt(run, sample_id, nutrient)
+  :settled(finding) = attempt.outcome else return none
+  Line {
+    amount: finding.amount,
+    side: finding.side,
+    limits,
+    before: note_on(run, finding.before, nutrient),
+    after: note_on(run, finding.after, nutrient),
+  }
+}
+
+fn note_on(run: Run, position: Size, nutrient: Nutrient) -> ControlNote {
+  :control(control) = run.vials[position].contents else panic("a finding stands between controls")
+  some(:passed(recovery)) =
+    controls.check_at(run, position, nutrient) else panic("a finding's controls have passed")
+  ControlNote { name: control.name, recovery }
+}
+
+pub fn all(run: Run) -> List<Certificate> {
+  run.samples.filter_map(sample => for_sample(run, sample))
+}

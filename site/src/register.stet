@@ -1,0 +1,68 @@
+// The certificates that have been signed for a run. None is ever changed or removed. One that the
+// run no longer bears out is void, and signing again issues a new one that says which it replaces.
+import time
+import ./certificate { Certificate }
+import ./run { Run }
+
+pub data Signature { name: Text, date: time.Date }
+
+pub data Signed { key number: Int, replaces: Int?, signature: Signature, certificate: Certificate }
+
+pub data Register { signed: List<Signed> = [] }
+
+pub fn Register.latest_for(self, sample_code: Str) -> read Signed? {
+  @signed.last_where(it => it.certificate.sample_code == sample_code)
+}
+
+// The run, as it now stands, gives one of its samples exactly this certificate.
+fn is_borne_out(draft: Certificate, run: Run) -> Bool {
+  claim if result {
+    any sample in run.samples { certificate.for_sample(run, sample) == draft }
+  }
+
+  run.samples.any(sample => {
+    sample.code == draft.sample_code and certificate.for_sample(run, sample) == draft
+  })
+}
+
+pub fn Register.is_in_force(self, signed: Signed, run: Run) -> Bool {
+  claim if result {
+    any sample in run.samples { certificate.for_sample(run, sample) == signed.certificate }
+  }
+
+  @latest_for(signed.certificate.sample_code)?.number == signed.number
+    and is_borne_out(signed.certificate, run)
+}
+
+// The signed copy of a certificate, unless a later one has replaced it.
+pub fn Register.signed_copy(self, draft: Certificate) -> read Signed? {
+  latest = try @latest_for(draft.sample_code)
+  if latest.certificate == draft { latest } else { none }
+}
+
+// Signs the draft that the signer was shown. Returns false if it's signed already, or if the run
+// has changed under it, as it may have in another tab.
+pub fn Register.sign(
+  edit self,
+  draft: Certificate,
+  run: Run,
+  number: Int,
+  signature: Signature,
+) -> Bool {
+  claim if result {
+    any sample in run.samples { certificate.for_sample(run, sample) == draft }
+  }
+
+  claim if result {
+    @signed.size == old @signed.size + 1
+      and @signed[..old @signed.size] == old @signed
+      and @signed[old @signed.size].certificate == draft
+  } else {
+    identical(self, old self)
+  }
+
+  if @signed_copy(draft) is not none or not is_borne_out(draft, run) { return false }
+  replaces = @latest_for(draft.sample_code)?.number
+  @signed.push(Signed { number, replaces, signature, certificate: draft })
+  true
+}
