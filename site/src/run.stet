@@ -52,6 +52,14 @@ pub data Run {
 
 pub fn Vial.is_control(self) -> Bool { @contents is :control(_) }
 
+pub fn Vial.control(self) -> Control? {
+  if @contents is :control(control) { control } else { none }
+}
+
+pub fn Vial.portion(self) -> Portion? {
+  if @contents is :portion(portion) { portion } else { none }
+}
+
 pub fn Vial.measures(self, sample_id: Int, nutrient: Nutrient) -> Bool {
   @contents is :portion(portion) and portion.sample_id == sample_id and portion.wants.of(nutrient)
 }
@@ -64,4 +72,12 @@ pub fn Run.product(self, id: Int) -> read Product? {
 
 pub fn Run.product_of(self, sample_id: Int) -> read Product? {
   @product((try @sample(sample_id)).product_id)
+}
+
+// A vial goes by the name of its control or the code of its sample.
+pub fn Run.name_at(self, position: Size) -> Text {
+  match @vials[position].contents {
+    :control(control) => control.name
+    :portion(portion) => @sample(portion.sample_id)?.code else "Unknown sample"
+  }
 }

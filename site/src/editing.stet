@@ -1,0 +1,139 @@
+// The changes that an analyst can make to a run. Vials are named by id, since another tab may have
+// moved them, and a change to one that has gone does nothing.
+import time
+import unicode
+import ./nutrients { PerNutrient }
+import ./quantities { Strength }
+import ./reruns
+import ./run { Contents, Control, Portion, Product, Run, Sample, Vial }
+
+// A block of reruns gets a control after at most this many vials.
+const reruns_between_controls = 5
+
+const usual_strengths = PerNutrient<Strength> { iron: 1, calcium: 10, sodium: 5 }
+
+pub type Refusal = code_taken(code: Text) | product_in_use | last_product
+
+pub fn new_id(edit run: Run) -> Int {
+  run.next_id += 1
+  run.next_id - 1
+}
+
+pub fn position_of(run: Run, vial_id: Int) -> Size? { run.vials.find_where(it => it.id == vial_id) }
+
+fn insert(edit run: Run, take contents: Contents, after: Int?) -> Int {
+  id = new_id(edit run)
+  position = if after is some(other) and position_of(run, other) is some(found) {
+    found + 1
+  } else {
+    run.vials.size
+  }
+
+  run.vials.insert(position, Vial { id, contents, readings: nutrients.for_each(_ => none) })
+  id
+}
+
+// Adds a control of the same strengths as the last one, and returns its vial's id.
+pub fn add_control(edit run: Run, after: Int? = none) -> ignorable Int {
+  controls = run.vials.filter_map(vial => vial.control())
+  name = next_name(controls.map(it => it.name), "QC-1")
+  insert(edit run, :control(Control { name, strengths: last_strengths(run) }), after)
+}
+
+fn last_strengths(run: Run) -> PerNutrient<Strength> {
+  run.vials.filter_map(vial => vial.control()).last()?.strengths else usual_strengths
+}
+
+// Adds a sample of the same product as the last one, and returns its vial's id. Its weight, volume
+// and dilution are left blank, since a guess could end up on a certificate.
+pub fn add_sample(edit run: Run, after: Int? = none) -> ignorable Int {
+  product_id = run.samples.last()?.product_id else run.products[0].id
+  code = next_name(run.samples.map(it => it.code), "S-1")
+  sample_id = new_id(edit run)
+  run.samples.push(Sample { id: sample_id, code, product_id })
+
+  wants = nutrients.for_each(_ => true)
+  portion = Portion { sample_id, weight: none, volume: none, dilution: none, wants }
+  insert(edit run, :portion(portion), after)
+}
+
+// Counts on from the last name until it finds one that's free, so IC-099 is followed by IC-100.
+pub fn next_name(taken: [Text], first: Str) -> Text {
+  var name: Text = taken.last() else return first
+  while taken.any(it => is_same_name(it, name)) { name = counted_on(name) }
+  name
+}
+
+fn counted_on(name: Str) -> Text {
+  start = name.bytes.find_last_where(byte => not byte.is_digit()).map(it => it + 1) else 0
+  digits = name.slice(start, name.size) else ""
+  number = digits.to_int()?.checked_add(1) else return "{name}-2"
+  "{name.first_bytes(start)}{number.zero_pad(digits.size)}"
+}
+
+fn is_same_name(a: Str, b: Str) -> Bool { unicode.name_key(a) == unicode.name_key(b) }
+
+// A certificate names its sample by its code, so no two samples may share one.
+pub fn check_codes(run: Run) {
+  var seen = Set<Text>()
+  for sample in run.samples {
+    if not seen.add(unicode.name_key(sample.code)) { fail Refusal.code_taken(sample.code) }
+  }
+}
+
+// A sample goes with its last vial.
+pub fn remove_vial(edit run: Run, vial_id: Int) {
+  run.vials.retain(vial => vial.id != vial_id)
+  held = Set.of(run.vials.filter_map(vial => vial.portion()?.sample_id))
+  run.samples.retain(sample => held.has(sample.id))
+}
+
+// Puts the reruns at the end, between controls of their own. Returns how many vials they take.
+pub fn queue_reruns(edit run: Run) -> ignorable Size {
+  planned = reruns.portions(run)
+  if planned.is_empty() { return 0 }
+
+  add_control(edit run)
+  for block in planned.chunks(reruns_between_controls) {
+    for portion in block { _ = insert(edit run, :portion(portion), none) }
+    add_control(edit run)
+  }
+
+  planned.size
+}
+
+pub fn save_product(edit run: Run, take product: Product) {
+  if run.products.find_where(it => it.id == product.id) is some(position) {
+    run.products[position] = product
+  } else {
+    id = new_id(edit run)
+    run.products.push(Product { ..product, id })
+  }
+}
+
+pub fn remove_product(edit run: Run, id: Int) {
+  if run.samples.any(sample => sample.product_id == id) { fail Refusal.product_in_use }
+  if run.products.all(product => product.id == id) { fail Refusal.last_product }
+  run.products.retain(product => product.id != id)
+}
+
+pub type SampleCount = Int where 1 <= it <= 200, "Enter a number from 1 to 200."
+
+// A blank run with the methods, products and control strengths of an earlier one.
+pub fn lay_out(
+  earlier: Run,
+  name: Str,
+  date: time.Date,
+  samples: SampleCount,
+  between_controls: SampleCount,
+) -> Run {
+  var laid = Run { ..earlier, name, date, samples: [], vials: [] }
+  first = Control { name: "QC-1", strengths: last_strengths(earlier) }
+  _ = insert(edit laid, :control(first), none)
+  for number in 1..=samples {
+    add_sample(edit laid)
+    if number % between_controls == 0 or number == samples { add_control(edit laid) }
+  }
+
+  laid
+}
