@@ -14,6 +14,14 @@ const usual_strengths = PerNutrient<Strength> { iron: 1, calcium: 10, sodium: 5 
 
 pub type Refusal = code_taken(code: Text) | product_in_use | last_product
 
+pub fn Refusal.message(self) -> Text {
+  match self {
+    :code_taken(code) => "Another sample is already called {code}, so nothing was changed."
+    :product_in_use => "A sample in this run is of that product, so it has to stay."
+    :last_product => "A run needs at least one product."
+  }
+}
+
 pub fn new_id(edit run: Run) -> Int {
   run.next_id += 1
   run.next_id - 1
@@ -21,7 +29,8 @@ pub fn new_id(edit run: Run) -> Int {
 
 pub fn position_of(run: Run, vial_id: Int) -> Size? { run.vials.find_where(it => it.id == vial_id) }
 
-fn insert(edit run: Run, take contents: Contents, after: Int?) -> Int {
+// Adds an unread vial after another, or else at the end, and returns its id.
+pub fn insert(edit run: Run, take contents: Contents, after: Int? = none) -> ignorable Int {
   id = new_id(edit run)
   position = if after is some(other) and position_of(run, other) is some(found) {
     found + 1
@@ -95,7 +104,7 @@ pub fn queue_reruns(edit run: Run) -> ignorable Size {
 
   add_control(edit run)
   for block in planned.chunks(reruns_between_controls) {
-    for portion in block { _ = insert(edit run, :portion(portion), none) }
+    for portion in block { insert(edit run, :portion(portion)) }
     add_control(edit run)
   }
 
@@ -129,7 +138,7 @@ pub fn lay_out(
 ) -> Run {
   var laid = Run { ..earlier, name, date, samples: [], vials: [] }
   first = Control { name: "QC-1", strengths: last_strengths(earlier) }
-  _ = insert(edit laid, :control(first), none)
+  insert(edit laid, :control(first))
   for number in 1..=samples {
     add_sample(edit laid)
     if number % between_controls == 0 or number == samples { add_control(edit laid) }

@@ -1,6 +1,5 @@
 import ./helpers { control, portion, run_of }
 import ./limits { Limits }
-import ./quantities { Reading }
 import ./run { Vial }
 
 fn iron_at(vials: [Vial], position: Size) -> Outcome? { assess(run_of(vials), position, :iron) }

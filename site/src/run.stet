@@ -21,6 +21,9 @@ pub data Product {
   limits: PerNutrient<Limits>,
 }
 
+// No two products have the same title.
+pub fn Product.title(self) -> Text { "{@name}, {@customer}" }
+
 pub data Sample { key id: Int, code: Text, product_id: Int }
 
 pub data Control { name: Text, strengths: PerNutrient<Strength> }

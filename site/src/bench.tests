@@ -1,0 +1,84 @@
+import test_tabs { BrowserTab, css, open_tab }
+import ./steps { Heading, cell, enter, paste_at, shown, status_of }
+
+with test_tabs
+
+fn statuses(tab: BrowserTab, heading: Heading) -> Text {
+  List.filled_by(13, i => status_of(tab, i + 1, heading)).join(" ")
+}
+
+test "each reading is marked with what became of it" {
+  tab = open_tab("/")
+  expect statuses(tab, :calcium)
+    == "passed within within within passed rerun rerun failed rerun passed rerun within passed"
+  expect status_of(tab, 4, :sodium) == "outside"
+  expect status_of(tab, 8, :iron) == "passed"
+  expect Heading.all.map(heading => shown(tab, 11, heading))
+    == ["11 IC-107", "Multigrain, Little Acorn", "0.4979", "50", "×2", "1.094", "28.7", "4.312"]
+}
+
+test "a corrected control frees its samples, and is still there after a reload" {
+  tab = open_tab("/")
+  enter(tab, 8, :calcium, "9.62")
+  tab.reload()
+  expect statuses(tab, :calcium)
+    == "passed within within within passed within within passed within passed rerun within passed"
+}
+
+test "clearing a control's reading holds back its samples" {
+  tab = open_tab("/")
+  tab.click(cell(1, :iron))
+  tab.press("delete")
+  expect statuses(tab, :iron).starts_with("waiting waiting waiting waiting passed within")
+}
+
+test "an entry that can't be right is refused, and none is rounded" {
+  (heading, text) = each(
+    (Heading.weight, "0"),
+    (Heading.dilution, "0.5"),
+    (Heading.iron, "0.78149"),
+    (Heading.iron, "ND"),
+    (Heading.name, " "),
+  )
+  tab = open_tab("/")
+  before = shown(tab, 2, heading)
+  enter(tab, 2, heading, text)
+  expect tab.count(css(".vials [aria-invalid=true]")) == 1
+  tab.press("escape")
+  expect shown(tab, 2, heading) == before
+}
+
+test "a sample can be renamed, but not to another's code" {
+  tab = open_tab("/")
+  enter(tab, 2, :name, " LOT 7 ")
+  enter(tab, 3, :name, "lot 7")
+  expect tab.is_visible("Another sample is already called lot 7, so nothing was changed.")
+  expect (shown(tab, 2, :name), shown(tab, 3, :name)) == ("2 LOT 7", "3 IC-102")
+}
+
+test "another product brings its own serving and limits" {
+  tab = open_tab("/")
+  enter(tab, 4, :product, "Rice cereal, Meadowlark Foods")
+  expect shown(tab, 4, :product) == "Rice cereal, Meadowlark Foods"
+  expect status_of(tab, 4, :iron) == "outside"  // 3.28 mg, against a minimum of 4.5.
+}
+
+test "a block from a spreadsheet can be pasted over samples and controls together" {
+  tab = open_tab("/")
+  tab.click("Sample")
+  tab.click("Control")
+  paste_at(tab, 14, :weight, "0.5\t50\t5\t0.6\t12\t1\n\t\t\t1\t10\t5")
+  expect (shown(tab, 14, :name), shown(tab, 15, :name)) == ("14 IC-109", "15 QC-6")
+  expect (status_of(tab, 14, :sodium), status_of(tab, 15, :sodium)) == ("within", "passed")
+}
+
+test "two tabs keep each other's entries" {
+  (first, second) = (open_tab("/"), open_tab("/"))
+  first.double_click(cell(2, :iron))
+  enter(second, 2, :calcium, "13")
+  first.type(css(".vials input"), "0.8")
+  first.press("enter")
+  for tab in [first, second] {
+    expect (shown(tab, 2, :iron), shown(tab, 2, :calcium)) == ("0.8", "13")
+  }
+}

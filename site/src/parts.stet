@@ -1,0 +1,17 @@
+// Small views that several screens share.
+import icons { Icon }
+import ./status { Status }
+
+// Each status has a shape of its own, so that it doesn't rest on color.
+pub view StatusIcon(state: Status) {
+  <span class="status-icon" data-status={state} role="img" aria-label={state.label}>
+    match state {
+      :passed | :within => <Icon name={icons.check}/>
+      :failed => <Icon name={icons.x}/>
+      :outside => <Icon name={icons.triangle_alert}/>
+      :rerun => <Icon name={icons.rotate_ccw}/>
+      :waiting => <Icon name={icons.ellipsis}/>
+      :superseded => <Icon name={icons.minus}/>
+    }
+  </span>
+}

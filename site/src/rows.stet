@@ -1,0 +1,100 @@
+// The bench sheet shows a run as flat rows, one for each vial. This file converts in both
+// directions.
+import fields
+import unicode
+import ./editing
+import ./nutrients { Nutrient, PerNutrient }
+import ./quantities { Dilution, Reading, Volume, Weight }
+import ./run { Run }
+
+type Name = Text where not unicode.trim(it).is_empty(), "can't be blank"
+
+pub type Kind = control | sample | rerun
+
+// The last three fields have their nutrients' names.
+pub data Row {
+  id: Int,
+  position: Size,
+  kind: Kind,
+  wants: PerNutrient<Bool>,
+  name: Name,
+  product: Text = "",
+  weight: Weight? = none,
+  volume: Volume? = none,
+  dilution: Dilution? = none,
+  iron: Reading?,
+  calcium: Reading?,
+  sodium: Reading?,
+}
+
+pub Row is fields.Fields
+
+pub fn all(run: Run) -> List<Row> {
+  List.filled_by(run.vials.size, position => at(run, position))
+}
+
+pub fn at(run: Run, position: Size) -> Row {
+  vial = run.vials[position]
+  row = Row {
+    id: vial.id,
+    position,
+    kind: :control,
+    wants: nutrients.for_each(_ => true),
+    name: run.name_at(position),
+    iron: vial.readings.iron,
+    calcium: vial.readings.calcium,
+    sodium: vial.readings.sodium,
+  }
+
+  portion = vial.portion() else return row
+  is_rerun = run.vials[..position].any(other => other.portion()?.sample_id == portion.sample_id)
+  Row {
+    ..row,
+    kind: if is_rerun { :rerun } else { :sample },
+    wants: portion.wants,
+    product: run.product_of(portion.sample_id).map(it => it.title()) else "",
+    weight: portion.weight,
+    volume: portion.volume,
+    dilution: portion.dilution,
+  }
+}
+
+pub fn Row.readings(self) -> PerNutrient<Reading?> {
+  PerNutrient { iron: @iron, calcium: @calcium, sodium: @sodium }
+}
+
+// A rerun takes its name and its product from the sample's first vial.
+pub fn Row.can_edit(self, field: Str) -> Bool {
+  match field {
+    "name" => @kind != :rerun
+    "product" => @kind == :sample
+    "weight" | "volume" | "dilution" => @kind != :control
+    else => Nutrient.from_name(field) is some(nutrient) and @wants.of(nutrient)
+  }
+}
+
+// Takes just the fields that were edited, so that it can't undo a change to any other.
+pub fn store(edit run: Run, row: Row, edited: [Text]) {
+  position = editing.position_of(run, row.id) else return
+  for nutrient in Nutrient.all {
+    if edited.has(nutrient.name) {
+      run.vials[position].readings.of(nutrient) = row.readings().of(nutrient)
+    }
+  }
+
+  match edit run.vials[position].contents {
+    :control(control) => if edited.has("name") { control.name = unicode.trim(row.name) }
+    :portion(portion) => {
+      if edited.has("weight") { portion.weight = row.weight }
+      if edited.has("volume") { portion.volume = row.volume }
+      if edited.has("dilution") { portion.dilution = row.dilution }
+    }
+  }
+
+  sample_id = run.vials[position].portion()?.sample_id else return
+  product_id = run.products.first_where(it => it.title() == row.product)?.id
+  if edit run.samples.first_where(it => it.id == sample_id) is some(sample) {
+    if edited.has("name") { sample.code = unicode.trim(row.name) }
+    if edited.has("product") and product_id is some(id) { sample.product_id = id }
+  }
+}

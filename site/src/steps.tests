@@ -1,0 +1,38 @@
+// What a person does on the page, for the page tests to share.
+import test_tabs { BrowserTab, css }
+
+pub table Heading | column: Int {
+  name            | 1
+  product         | 2
+  weight          | 3
+  volume          | 4
+  dilution        | 5
+  iron            | 6
+  calcium         | 7
+  sodium          | 8
+}
+
+// Vials count from 1, as they do on the page.
+pub fn cell(vial: Int, heading: Heading) -> Text {
+  css(".vials tr[aria-rowindex='{vial + 1}'] > :nth-child({heading.column})")
+}
+
+pub fn enter(tab: BrowserTab, vial: Int, heading: Heading, text: Str) {
+  tab.double_click(cell(vial, heading))
+  tab.type(css(".vials :is(input, select)"), text)
+  tab.press("enter")
+}
+
+pub fn paste_at(tab: BrowserTab, vial: Int, heading: Heading, text: Str) {
+  tab.click(cell(vial, heading))
+  tab.paste(css(".vials :focus, .vials:focus"), text)
+}
+
+pub fn shown(tab: BrowserTab, vial: Int, heading: Heading) -> Text {
+  tab.texts(cell(vial, heading)).join("")
+}
+
+pub fn status_of(tab: BrowserTab, vial: Int, heading: Heading) -> Text {
+  place = ".vials tr[aria-rowindex='{vial + 1}'] > :nth-child({heading.column}) .reading"
+  tab.attribute(css(place), "data-status") else ""
+}
