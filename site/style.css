@@ -18,8 +18,7 @@ html, body { background: var(--desk) }
 [data-status="failed"], [data-status="outside"] { --tone: var(--destructive); --wash: var(--destructive-soft) }
 [data-status="rerun"] { --tone: var(--warning); --wash: var(--warning-soft) }
 
-.status-icon { display: inline-flex; flex: none; color: var(--tone) }
-.status-icon svg { width: 1em; height: 1em; stroke-width: 2.6 }
+.verdict { display: inline-flex; align-items: center; gap: 0.3rem; color: var(--tone); font-size: 0.87rem; font-weight: 600; white-space: nowrap }
 
 .app { max-width: 84rem; margin-inline: auto; padding: 0 1.5rem 3rem }
 

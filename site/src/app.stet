@@ -1,4 +1,5 @@
 import icons { Icon }
+import widgets/dialog
 import widgets/toasts
 import ./bench { Bench }
 
@@ -8,6 +9,7 @@ view Page() {
       <h1><Icon name={icons.flask_conical}/>"Baby Food Test Certificate"</h1>
     </header>
     <main><Bench/></main>
+    <dialog.ConfirmDialog/>
     <toasts.ToastList/>
   </div>
 }

@@ -1,3 +1,11 @@
+.bench { display: grid; grid-template-columns: minmax(0, 1fr) 23rem; gap: 1rem; align-items: start }
+.bench > :global(aside) { position: sticky; top: 1rem }
+.hint { margin: 0; color: var(--muted-foreground); font-size: 0.83rem }
+
+@media (max-width: 1100px) {
+  .bench { grid-template-columns: minmax(0, 1fr) }
+}
+
 .vials { max-height: 80vh; font-variant-numeric: tabular-nums }
 .vials :global(:is(td, th)) { padding-inline: 0.55rem }
 .vials :global(tr:has([data-kind="control"])) { --row-background: var(--muted) }
@@ -7,7 +15,7 @@
 .vial-name { font-weight: 600 }
 .vial-name small { display: inline-block; min-width: 1.4rem; color: var(--muted-foreground); font-weight: 400 }
 .vial-name[data-kind="control"] { color: var(--primary-text) }
-.product { color: var(--muted-foreground) }
+.product { color: var(--muted-foreground); font-size: 0.87rem }
 
 .reading { display: inline-flex; align-items: center; gap: 0.4rem }
 .reading:is([data-status="failed"], [data-status="outside"], [data-status="rerun"]) { color: var(--tone); font-weight: 600 }

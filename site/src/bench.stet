@@ -1,9 +1,12 @@
 // The bench sheet, where the run is entered.
 import icons { Icon }
 import extra/data_table { Column, FilterOption }
+import extra/data_table/cells
 import extra/data_table/grid
+import widgets/dialog
 import widgets/toasts
 import ./editing
+import ./inspector { Inspector }
 import ./lab
 import ./nutrients { Nutrient }
 import ./parts { StatusIcon }
@@ -12,17 +15,20 @@ import ./rows { Row }
 import ./run { Product }
 import ./status
 
+const name_column = 0
+const iron_column = 5
+
 fn columns_for(products: [Product]) -> List<Column> {
   options = products.map(it => FilterOption { value: it.title(), label: it.title() })
   [
-    data_table.column("name", "Vial", sortable: false, width: 150),
+    data_table.column("name", "Vial", sortable: false, width: 156),
     data_table.column("product", "Product", sortable: false, options: options),
-    data_table.column("weight", "Weight g", sortable: false, width: 84),
-    data_table.column("volume", "Volume mL", sortable: false, width: 96),
-    data_table.column("dilution", "Dilution", sortable: false, width: 80),
-    data_table.column("iron", "Fe mg/L", sortable: false, width: 100),
-    data_table.column("calcium", "Ca mg/L", sortable: false, width: 100),
-    data_table.column("sodium", "Na mg/L", sortable: false, width: 100),
+    data_table.column("weight", "Weight g", sortable: false, width: 80),
+    data_table.column("volume", "Volume mL", sortable: false, width: 92),
+    data_table.column("dilution", "Dilution", sortable: false, width: 72),
+    data_table.column("iron", "Fe mg/L", sortable: false, width: 92),
+    data_table.column("calcium", "Ca mg/L", sortable: false, width: 92),
+    data_table.column("sodium", "Na mg/L", sortable: false, width: 92),
   ]
 }
 
@@ -35,32 +41,87 @@ fn store(edits: [grid.Edit<Row>]) {
   }
 }
 
+// Without its failed control a sample would rest on the next one along, so that needs a second
+// look.
+action remove(vial_id: Int) {
+  skip if running
+
+  position = editing.position_of(lab.current, vial_id) else return
+  name = lab.current.name_at(position)
+  statuses = Nutrient.all.filter_map(nutrient => status.at(lab.current, position, nutrient))
+  if statuses.has(:failed) or statuses.has(:outside) {
+    detail = "It has a failed result. Remove it only if it was entered by mistake, since a certificate could otherwise go out that shouldn't."
+    if not await dialog.confirm(
+      "Remove {name}?",
+      detail: detail,
+      accept: "Remove it",
+      is_destructive: true,
+    ) {
+      return
+    }
+  }
+
+  lab.change(run => editing.remove_vial(edit run, vial_id))
+  toasts.show("Removed {name}.")
+}
+
 pub view Bench() {
   live columns = columns_for(lab.current.products)
   live table = data_table.table(rows.all(lab.current), row => "{row.id}", @columns, is_paged: false)
   live cursor =
     grid.cursor(@table, can_edit: (row, field) => row.can_edit(field), on.edit: store(value))
 
-  <section class="sheet">
-    <header class="row">
-      <h2>"Vials, in the order they were read"</h2>
-      <button class="small end" on.click={lab.change(run => editing.add_sample(edit run))}>
-        <Icon name={icons.plus}/>"Sample"
-      </button>
-      <button class="small" on.click={lab.change(run => editing.add_control(edit run))}>
-        <Icon name={icons.plus}/>"Control"
-      </button>
-    </header>
-    <grid.Grid
-      table={@table}
-      cursor={@cursor}
-      label="Bench sheet"
-      class="vials"
-      empty="There are no vials yet. Begin with a control."
-    >
-      view cell(row, field) { <Cell row={row} field={field}/> }
-    </grid.Grid>
-  </section>
+  live selected = @cursor.cell.map(cell => lab.current.vials.get(cell.line)?.id) else none
+
+  fn select(vial_id: Int, column: Size) {
+    line = editing.position_of(lab.current, vial_id) else return
+    @cursor.go_to(cells.Cell { line, column })
+  }
+
+  fn add_sample(after: Int?) {
+    select(lab.change(run => editing.add_sample(edit run, after: after)), name_column)
+    Window.focus(@cursor.id)
+  }
+
+  fn add_control(after: Int?) {
+    select(lab.change(run => editing.add_control(edit run, after: after)), iron_column)
+    Window.focus(@cursor.id)
+  }
+
+  <div class="bench">
+    <section class="sheet">
+      <header class="row">
+        <h2>"Vials, in the order they were read"</h2>
+        <button class="small end" on.click={add_sample(none)}>
+          <Icon name={icons.plus}/>"Sample"
+        </button>
+        <button class="small" on.click={add_control(none)}>
+          <Icon name={icons.plus}/>"Control"
+        </button>
+      </header>
+      <grid.Grid
+        table={@table}
+        cursor={@cursor}
+        label="Bench sheet"
+        class="vials"
+        empty="There are no vials yet. Begin with a control."
+      >
+        view cell(row, field) { <Cell row={row} field={field}/> }
+      </grid.Grid>
+      <p class="hint">
+        "Choose a cell and type, or double-click it. You can paste a block of readings from a spreadsheet."
+      </p>
+    </section>
+    if @selected is some(vial_id) {
+      <Inspector key={vial_id} vial_id={vial_id}>
+        <button class="small ghost" on.click={add_sample(vial_id)}>"Sample after"</button>
+        <button class="small ghost" on.click={add_control(vial_id)}>"Control after"</button>
+        <button class="small ghost end" on.click={remove(vial_id)}>
+          <Icon name={icons.trash_2}/>"Remove"
+        </button>
+      </Inspector>
+    }
+  </div>
 }
 
 view Cell(row: Row, field: Str) {

@@ -53,6 +53,14 @@ fn last_strengths(run: Run) -> PerNutrient<Strength> {
   run.vials.filter_map(vial => vial.control()).last()?.strengths else usual_strengths
 }
 
+// Sets the strengths of one control, or of them all if `only` is none.
+pub fn set_strengths(edit run: Run, only: Int?, strengths: PerNutrient<Strength>) {
+  for edit vial in run.vials {
+    if only is some(id) and id != vial.id { continue }
+    if edit vial.contents is :control(control) { control.strengths = strengths }
+  }
+}
+
 // Adds a sample of the same product as the last one, and returns its vial's id. Its weight, volume
 // and dilution are left blank, since a guess could end up on a certificate.
 pub fn add_sample(edit run: Run, after: Int? = none) -> ignorable Int {

@@ -10,10 +10,11 @@ pub live sheet = @store.value.sheets[0]
 pub live current = @sheet.run
 
 // Changes the open run. If the change fails, none of it is kept.
-pub fn change<E>(make_change: fn(edit Run) fails E) fails E {
+pub fn change<R: Owned, E>(make_change: fn(edit Run) -> R fails E) -> ignorable R fails E {
   var changed = copy @current
-  make_change(edit changed)
+  answer = make_change(edit changed)
   save(changed)
+  answer
 }
 
 fn save(changed: Run) {

@@ -1,5 +1,6 @@
 // Small views that several screens share.
 import icons { Icon }
+import ./nutrients { Nutrient }
 import ./status { Status }
 
 // Each status has a shape of its own, so that it doesn't rest on color.
@@ -13,5 +14,13 @@ pub view StatusIcon(state: Status) {
       :waiting => <Icon name={icons.ellipsis}/>
       :superseded => <Icon name={icons.minus}/>
     }
+  </span>
+}
+
+// A nutrient's tile from the periodic table.
+pub view Element(nutrient: Nutrient) {
+  <span class="element" data-nutrient={nutrient} role="img" aria-label={nutrient.label}>
+    <small>"{nutrient.atomic_number}"</small>
+    {nutrient.symbol}
   </span>
 }

@@ -4,6 +4,7 @@
 pub type MgPerLitre = Decimal(4)
 pub type BalanceGrams = Decimal(4)
 pub type Millilitres = Decimal(1)
+pub type Litres = Decimal(4)  // One unit is a tenth of a millilitre, as it is above.
 pub type Factor = Decimal(2)
 pub type Grams = Decimal(1)
 

@@ -1,0 +1,110 @@
+// The panel beside the bench sheet, which shows the working for the vial that the cursor is on.
+import ./controls
+import ./editing
+import ./lab
+import ./measurement
+import ./nutrients { Nutrient }
+import ./parts { Element, StatusIcon }
+import ./quantities { plain }
+import ./results { Attempt }
+import ./run { Control, Portion, Product }
+import ./status
+import ./strengths_form { StrengthsForm }
+import ./wording
+
+pub view Inspector(vial_id: Int, children: view()) {
+  var is_editing = false
+
+  position = editing.position_of(lab.current, vial_id) else return
+
+  <aside class="sheet inspector" aria-label="Working">
+    <header>
+      <h2>"{lab.current.name_at(position)} " <small>"vial {position + 1}"</small></h2>
+    </header>
+    match lab.current.vials[position].contents {
+      :control(control) => {
+        <p class="muted">
+          "The samples on both sides rest on this control. "
+          <button class="link" on.click={@is_editing = true}>"Change its known strengths"</button>
+        </p>
+        for nutrient in Nutrient.all {
+          <ControlCheck position={position} control={control} nutrient={nutrient}/>
+        }
+        if @is_editing {
+          <StrengthsForm vial_id={vial_id} control={control} on.close={@is_editing = false}/>
+        }
+      }
+      :portion(portion) => if lab.current.product_of(portion.sample_id) is some(product) {
+        <p class="muted">
+          "{product.name} for {product.customer}, {plain(product.serving)} g a serving."
+        </p>
+        for nutrient in Nutrient.all {
+          <Working position={position} portion={portion} product={product} nutrient={nutrient}/>
+        }
+      }
+    }
+    <footer class="row">children()</footer>
+  </aside>
+}
+
+view ControlCheck(position: Size, control: Control, nutrient: Nutrient) {
+  check = controls.check_at(lab.current, position, nutrient) else return
+  state = status.of_check(check)
+  allowed = controls.recovery_limits(lab.current.methods.of(nutrient))
+
+  <section data-status={state} data-nutrient={nutrient}>
+    <Element nutrient={nutrient}/>
+    <div>
+      <p class="headline">
+        <strong>{wording.recovery(check)}</strong>
+        <span class="verdict"><StatusIcon state={state}/>{state.label}</span>
+      </p>
+      <p class="sum">"Known strength {plain(control.strengths.of(nutrient))} mg/L"</p>
+      <p class="reason">"It has to read {wording.range(allowed)}% of that."</p>
+      if check.has_failed() { <p class="reach">{ruled_out_by(position, nutrient)}</p> }
+    </div>
+  </section>
+}
+
+fn ruled_out_by(position: Size, nutrient: Nutrient) -> Text {
+  names = controls.reach(lab.current.vials, position)
+    .filter(other => lab.current.vials[other].portion() is some(it) and it.wants.of(nutrient))
+    .map(other => lab.current.name_at(other))
+  if names.is_empty() { "No sample rests on it." } else { "It rules out {wording.listed(names)}." }
+}
+
+view Working(position: Size, portion: Portion, product: Product, nutrient: Nutrient) {
+  outcome = results.assess(lab.current, position, nutrient) else return
+  state = status.at(lab.current, position, nutrient) else return
+  allowed = product.limits.of(nutrient)
+
+  <section data-status={state} data-nutrient={nutrient}>
+    <Element nutrient={nutrient}/>
+    <div>
+      <p class="headline">
+        if outcome is :settled(finding) and state != :superseded {
+          <strong>"{finding.amount.text()} mg"</strong>
+          <span class="verdict">
+            <StatusIcon state={state}/>{wording.verdict(finding.side, allowed)}
+          </span>
+        } else {
+          <span class="verdict"><StatusIcon state={state}/>{state.label}</span>
+        }
+      </p>
+      if lab.current.vials[position].readings.of(nutrient) is some(reading)
+          and measurement.preparation_of(portion, product.serving) is some(preparation) {
+        <p class="sum">{wording.working(reading, preparation, lab.current.methods.of(nutrient))}</p>
+      }
+      <p class="reason">
+        {wording.reason(lab.current, Attempt { position, outcome }, nutrient)}
+        if state == :superseded
+            and results.deciding_attempt(lab.current, portion.sample_id, nutrient)
+              is some(deciding) {
+          " Vial {deciding.position + 1} is the one that counts."
+        } else if outcome is :settled(_) and allowed.are_set() {
+          " Allowed: {wording.range(allowed)} mg."
+        }
+      </p>
+    </div>
+  </section>
+}

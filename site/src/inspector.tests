@@ -1,0 +1,98 @@
+import test_tabs { BrowserTab, css, open_tab }
+import ./steps { cell, enter, shown, status_of }
+
+with test_tabs
+
+fn lines(tab: BrowserTab, nutrient: Nutrient) -> List<Text> {
+  tab.texts(
+    css(".inspector [data-nutrient={nutrient.name}] :is(strong, .verdict, .sum, .reason, .reach)")
+  )
+}
+
+test "a sample's working is shown in full" {
+  tab = open_tab("/")
+  tab.click(cell(3, :name))
+  expect lines(tab, :iron) == [
+    "6.03 mg",
+    "Within limits",
+    "0.802 mg/L × 0.05 L × 5 ÷ 0.4987 g × 15 g",
+    "QC-1 and QC-2 passed. Allowed: 4.5 to 7.5 mg.",
+  ]
+  expect lines(tab, :sodium)[..3]
+    == ["< 1.51 mg", "Within limits", "< 0.2 mg/L × 0.05 L × 5 ÷ 0.4987 g × 15 g"]
+}
+
+test "a result that's ruled out shows its reason, and no amount" {
+  tab = open_tab("/")
+  tab.click(cell(9, :name))
+  expect lines(tab, :calcium)
+    == ["Needs a rerun", "12.37 mg/L × 0.05 L × 5 ÷ 0.5008 g × 15 g", "QC-3 failed at 86.2%."]
+  enter(tab, 10, :calcium, "0")
+  tab.click(cell(9, :name))
+  expect lines(tab, :calcium)[2] == "QC-3 failed at 86.2% and QC-4 was too low to measure."
+}
+
+test "a failed control names the samples that it rules out" {
+  tab = open_tab("/")
+  tab.click(cell(8, :name))
+  expect lines(tab, :calcium) == [
+    "86.2%",
+    "Control failed",
+    "Known strength 10 mg/L",
+    "It has to read 90 to 110% of that.",
+    "It rules out IC-104, IC-105 and IC-106.",
+  ]
+}
+
+fn set_calcium_strength(tab: BrowserTab, vial: Int, text: Str) {
+  tab.click(cell(vial, :name))
+  tab.click("Change its known strengths")
+  tab.type("Calcium, mg/L", text)
+}
+
+test "each control has its own known strength" {
+  tab = open_tab("/")
+  set_calcium_strength(tab, 8, "8.5")
+  tab.click("Save")
+  expect lines(tab, :calcium)[..3] == ["101%", "Control passed", "Known strength 8.5 mg/L"]
+  tab.click(cell(5, :name))
+  expect lines(tab, :calcium)[0] == "96.4%"
+}
+
+test "one strength can be given to every control" {
+  tab = open_tab("/")
+  set_calcium_strength(tab, 8, "8")
+  tab.click("Use these for every control in the run")
+  tab.click("Save")
+  expect (status_of(tab, 8, :calcium), status_of(tab, 5, :calcium)) == ("passed", "failed")
+}
+
+test "a strength that's blank or zero isn't saved" {
+  tab = open_tab("/")
+  set_calcium_strength(tab, 8, each("", "0"))
+  tab.click("Save")
+  tab.click("Cancel")
+  expect lines(tab, :calcium)[0] == "86.2%"
+}
+
+test "a vial can be put after the chosen one, which moves the cursor to it" {
+  tab = open_tab("/")
+  tab.click(cell(2, :name))
+  tab.click("Control after")
+  expect tab.texts(css(".inspector h2")) == ["QC-6 vial 3"]
+  expect status_of(tab, 2, :iron) == "waiting"
+  tab.press("1")
+  tab.press("enter")
+  expect status_of(tab, 2, :iron) == "within"
+}
+
+test "removing a failed control takes a second look" {
+  tab = open_tab("/")
+  tab.click(cell(8, :name))
+  tab.click("Remove")
+  tab.click("Cancel")
+  expect shown(tab, 8, :name) == "8 QC-3"
+  tab.click("Remove")
+  tab.click("Remove it")
+  expect shown(tab, 8, :name) == "8 IC-106"
+}

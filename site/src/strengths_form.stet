@@ -1,0 +1,37 @@
+// The dialog for a control's known strengths.
+import widgets/dialog
+import ./editing
+import ./lab
+import ./nutrients { Nutrient }
+import ./run { Control }
+
+pub view StrengthsForm(vial_id: Int, control: Control, on.close) {
+  var strengths = control.strengths
+  var is_for_all = false
+
+  fn save() {
+    lab.change(
+      run => editing.set_strengths(edit run, if @is_for_all { none } else { vial_id }, @strengths)
+    )
+    on.close()
+  }
+
+  <dialog.AlertDialog aria-label="Known strengths" on.close={on.close()}>
+    <form on.submit={save()}>
+      <h2>"Known strengths of {control.name}"</h2>
+      for nutrient in Nutrient.all {
+        <label>
+          "{nutrient.label}, mg/L"
+          <input inputmode="decimal" required value={edit @strengths.of(nutrient)}/>
+        </label>
+      }
+      <label>
+        <input type="checkbox" checked={edit @is_for_all}/>"Use these for every control in the run"
+      </label>
+      <footer>
+        <button type="button" on.click={on.close()}>"Cancel"</button>
+        <button class="primary">"Save"</button>
+      </footer>
+    </form>
+  </dialog.AlertDialog>
+}
