@@ -1,4 +1,5 @@
 .bench { display: grid; grid-template-columns: minmax(0, 1fr) 23rem; gap: 1rem; align-items: start }
+.bench > :global(.chart) { grid-column: 1 / -1 }
 .bench > :global(aside) { position: sticky; top: 1rem }
 .hint { margin: 0; color: var(--muted-foreground); font-size: 0.83rem }
 
@@ -7,6 +8,10 @@
 }
 
 .vials { max-height: 80vh; font-variant-numeric: tabular-nums }
+/* A click gives the table the focus. If that scrolled the page, another row would end up under the pointer. */
+.vials :global(table) { scroll-margin-block: -100vh }
+.vials :global(tr) { --row-background: var(--card) }
+.vials :global(th) { background: var(--card) }
 .vials :global(:is(td, th)) { padding-inline: 0.55rem }
 .vials :global(tr:has([data-kind="control"])) { --row-background: var(--muted) }
 .vials :global(td:has(.reading:is([data-status="failed"], [data-status="outside"]))) { background: var(--destructive-soft) }

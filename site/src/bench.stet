@@ -5,6 +5,7 @@ import extra/data_table/cells
 import extra/data_table/grid
 import widgets/dialog
 import widgets/toasts
+import ./chart { Chart }
 import ./editing
 import ./inspector { Inspector }
 import ./lab
@@ -89,6 +90,7 @@ pub view Bench() {
   }
 
   <div class="bench">
+    <Chart selected={@selected} on.select={select(value, name_column)}/>
     <section class="sheet">
       <header class="row">
         <h2>"Vials, in the order they were read"</h2>
@@ -133,9 +135,7 @@ view Cell(row: Row, field: Str) {
         if row.kind == :rerun { <span class="badge">"rerun"</span> }
       </span>
     }
-    "product" => <span class="product">
-      {if row.kind == :control { "Control" } else { row.product }}
-    </span>
+    "product" => <span class="product">{row.product_name}</span>
     "weight" => <Entry row={row} text={row.weight.map(it => "{it}")}/>
     "volume" => <Entry row={row} text={row.volume.map(it => plain(it))}/>
     "dilution" => <Entry row={row} text={row.dilution.map(it => "×{plain(it)}")}/>

@@ -14,7 +14,7 @@ test "each reading is marked with what became of it" {
   expect status_of(tab, 4, :sodium) == "outside"
   expect status_of(tab, 8, :iron) == "passed"
   expect Heading.all.map(heading => shown(tab, 11, heading))
-    == ["11 IC-107", "Multigrain, Little Acorn", "0.4979", "50", "×2", "1.094", "28.7", "4.312"]
+    == ["11 IC-107", "Multigrain", "0.4979", "50", "×2", "1.094", "28.7", "4.312"]
 }
 
 test "a corrected control frees its samples, and is still there after a reload" {
@@ -59,7 +59,7 @@ test "a sample can be renamed, but not to another's code" {
 test "another product brings its own serving and limits" {
   tab = open_tab("/")
   enter(tab, 4, :product, "Rice cereal, Meadowlark Foods")
-  expect shown(tab, 4, :product) == "Rice cereal, Meadowlark Foods"
+  expect shown(tab, 4, :product) == "Rice cereal"
   expect status_of(tab, 4, :iron) == "outside"  // 3.28 mg, against a minimum of 4.5.
 }
 
@@ -81,4 +81,14 @@ test "two tabs keep each other's entries" {
   for tab in [first, second] {
     expect (shown(tab, 2, :iron), shown(tab, 2, :calcium)) == ("0.8", "13")
   }
+}
+
+test "in a short window, a click lands on its row and the keys keep the cursor in sight" {
+  tab = open_tab("/")
+  tab.resize(1280, 640)
+  tab.click(cell(2, :iron))
+  expect tab.texts(css(".inspector h2")) == ["IC-101 vial 2"]
+  for _ in 0..11 { tab.press("down") }
+  last = tab.bounding_box(cell(13, :iron))
+  expect 0.0 <= last.y and last.y + last.height <= 641.0
 }

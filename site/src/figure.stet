@@ -26,6 +26,9 @@ pub fn Figure.text(self) -> Text {
   quantities.without_padding("{@trillionths / one}.{decimals}", @places)
 }
 
+// For placing a mark in a drawing, and never for a verdict.
+pub fn Figure.to_float(self) -> F64 { F64(@trillionths) / F64(one) }
+
 fn floor(exact: Fraction) -> i128 { exact.top * one / exact.bottom }
 fn ceiling(exact: Fraction) -> i128 { (exact.top * one + exact.bottom - 1) / exact.bottom }
 

@@ -4,7 +4,7 @@ p { margin: 0 }
 .inspector > p { margin-bottom: 0.75rem; font-size: 0.9rem }
 
 section { display: grid; grid-template-columns: auto minmax(0, 1fr); gap: 0.75rem; padding-block: 0.75rem; border-top: 1px solid var(--border) }
-section > div { display: grid; gap: 0.2rem; align-content: start }
+section > div { display: grid; gap: 0.1rem; align-content: start }
 
 .headline { display: flex; flex-wrap: wrap; align-items: baseline; justify-content: space-between; gap: 0 0.5rem }
 .headline strong { font-size: 1.2rem; line-height: 1.2; font-variant-numeric: tabular-nums }

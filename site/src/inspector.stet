@@ -101,10 +101,9 @@ view Working(position: Size, portion: Portion, product: Product, nutrient: Nutri
             and results.deciding_attempt(lab.current, portion.sample_id, nutrient)
               is some(deciding) {
           " Vial {deciding.position + 1} is the one that counts."
-        } else if outcome is :settled(_) and allowed.are_set() {
-          " Allowed: {wording.range(allowed)} mg."
         }
       </p>
+      if allowed.are_set() { <p class="reason">"Allowed: {wording.range(allowed)} mg"</p> }
     </div>
   </section>
 }

@@ -16,7 +16,8 @@ test "a sample's working is shown in full" {
     "6.03 mg",
     "Within limits",
     "0.802 mg/L × 0.05 L × 5 ÷ 0.4987 g × 15 g",
-    "QC-1 and QC-2 passed. Allowed: 4.5 to 7.5 mg.",
+    "QC-1 and QC-2 passed.",
+    "Allowed: 4.5 to 7.5 mg",
   ]
   expect lines(tab, :sodium)[..3]
     == ["< 1.51 mg", "Within limits", "< 0.2 mg/L × 0.05 L × 5 ÷ 0.4987 g × 15 g"]
@@ -25,8 +26,12 @@ test "a sample's working is shown in full" {
 test "a result that's ruled out shows its reason, and no amount" {
   tab = open_tab("/")
   tab.click(cell(9, :name))
-  expect lines(tab, :calcium)
-    == ["Needs a rerun", "12.37 mg/L × 0.05 L × 5 ÷ 0.5008 g × 15 g", "QC-3 failed at 86.2%."]
+  expect lines(tab, :calcium) == [
+    "Needs a rerun",
+    "12.37 mg/L × 0.05 L × 5 ÷ 0.5008 g × 15 g",
+    "QC-3 failed at 86.2%.",
+    "Allowed: 75 to 135 mg",
+  ]
   enter(tab, 10, :calcium, "0")
   tab.click(cell(9, :name))
   expect lines(tab, :calcium)[2] == "QC-3 failed at 86.2% and QC-4 was too low to measure."

@@ -19,6 +19,7 @@ pub data Row {
   wants: PerNutrient<Bool>,
   name: Name,
   product: Text = "",
+  product_name: Text = "Control",
   weight: Weight? = none,
   volume: Volume? = none,
   dilution: Dilution? = none,
@@ -53,6 +54,7 @@ pub fn at(run: Run, position: Size) -> Row {
     kind: if is_rerun { :rerun } else { :sample },
     wants: portion.wants,
     product: run.product_of(portion.sample_id).map(it => it.title()) else "",
+    product_name: run.product_of(portion.sample_id)?.name else "",
     weight: portion.weight,
     volume: portion.volume,
     dilution: portion.dilution,
