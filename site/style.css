@@ -20,19 +20,7 @@ html, body { background: var(--desk) }
 
 .verdict { display: inline-flex; align-items: center; gap: 0.3rem; color: var(--tone); font-size: 0.87rem; font-weight: 600; white-space: nowrap }
 
-.app { max-width: 84rem; margin-inline: auto; padding: 0 1.5rem 3rem }
-
-.masthead { display: flex; flex-wrap: wrap; align-items: center; gap: 0.5rem 1rem; padding-block: 1rem 0.5rem }
-.masthead h1 { display: flex; align-items: center; gap: 0.6rem; margin: 0 auto 0 0; font-size: 1.45rem }
-.masthead h1 svg {
-  box-sizing: content-box;
-  width: 1.25rem;
-  height: 1.25rem;
-  padding: 0.45rem;
-  border-radius: 50%;
-  background: var(--primary);
-  color: var(--primary-foreground);
-}
+.standing { padding: 0.2rem 0.65rem; border-radius: 1rem; background: var(--wash); color: var(--tone); font-size: 0.85rem; font-weight: 600; white-space: nowrap }
 
 /* A sheet of paper on the desk. */
 .sheet {
@@ -45,9 +33,10 @@ html, body { background: var(--desk) }
 }
 .sheet > header { --gap: 0.5rem; margin-bottom: 0.75rem }
 .sheet h2 { margin: 0; font-family: var(--font-serif); font-size: 1.25rem }
+.sheet hgroup p { margin: 0.1rem 0 0; color: var(--muted-foreground); font-size: 0.9rem }
+.sheet tr { --row-background: var(--card) }
+.sheet thead th { background: var(--card) }
 
 @media (max-width: 640px) {
-  .app { padding-inline: 0.6rem }
-  .masthead h1 { font-size: 1.2rem }
   .sheet { padding-inline: 0.75rem }
 }

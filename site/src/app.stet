@@ -1,14 +1,38 @@
 import icons { Icon }
 import widgets/dialog
+import widgets/tabs
 import widgets/toasts
 import ./bench { Bench }
+import ./lab
+import ./navigation { Screen }
+import ./results_screen { ResultsScreen }
+import ./summary
 
 view Page() {
   <div class="app">
     <header class="masthead">
       <h1><Icon name={icons.flask_conical}/>"Baby Food Test Certificate"</h1>
     </header>
-    <main><Bench/></main>
+    <div class="screens">
+      <tabs.Tabs
+        id="screens"
+        aria-label="Screens"
+        items={Screen.all}
+        selected={navigation.screen}
+        on.select={navigation.show(value)}
+      >
+        view label(screen) { {screen.label} }
+      </tabs.Tabs>
+      <p class="headline" role="status">{summary.headline(lab.current)}</p>
+    </div>
+    <main>
+      <tabs.Panel id="screens">
+        match navigation.screen {
+          :bench => <Bench/>
+          :results => <ResultsScreen/>
+        }
+      </tabs.Panel>
+    </main>
     <dialog.ConfirmDialog/>
     <toasts.ToastList/>
   </div>

@@ -10,8 +10,6 @@
 .vials { max-height: 80vh; font-variant-numeric: tabular-nums }
 /* A click gives the table the focus. If that scrolled the page, another row would end up under the pointer. */
 .vials :global(table) { scroll-margin-block: -100vh }
-.vials :global(tr) { --row-background: var(--card) }
-.vials :global(th) { background: var(--card) }
 .vials :global(:is(td, th)) { padding-inline: 0.55rem }
 .vials :global(tr:has([data-kind="control"])) { --row-background: var(--muted) }
 .vials :global(td:has(.reading:is([data-status="failed"], [data-status="outside"]))) { background: var(--destructive-soft) }

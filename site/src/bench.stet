@@ -9,6 +9,7 @@ import ./chart { Chart }
 import ./editing
 import ./inspector { Inspector }
 import ./lab
+import ./navigation
 import ./nutrients { Nutrient }
 import ./parts { StatusIcon }
 import ./quantities { plain }
@@ -77,6 +78,11 @@ pub view Bench() {
   fn select(vial_id: Int, column: Size) {
     line = editing.position_of(lab.current, vial_id) else return
     @cursor.go_to(cells.Cell { line, column })
+  }
+
+  task open_on_sought {
+    select(navigation.sought else return, name_column)
+    Window.focus(@cursor.id)
   }
 
   fn add_sample(after: Int?) {

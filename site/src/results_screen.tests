@@ -1,0 +1,51 @@
+import csv
+import test_tabs { BrowserTab, css, in_row, open_tab }
+import ./steps { enter }
+
+with test_tabs
+
+fn amounts(tab: BrowserTab, nutrient: Nutrient) -> List<Text> {
+  tab.texts(css(".result[data-nutrient={nutrient.name}] :is(strong, .verdict)"))
+}
+
+test "the example's amounts match sums done by hand" {
+  tab = open_tab("/")
+  expect tab.is_visible("4 of 8 samples complete (1 outside limits), 4 to rerun.")
+  tab.click("Results")
+  again = "Needs a rerun"
+  expect amounts(tab, :iron)
+    == ["5.84 mg", "6.03 mg", "5.46 mg", "6.10 mg", "5.89 mg", "5.58 mg", "5.49 mg", "6.32 mg"]
+  expect amounts(tab, :calcium)
+    == ["102 mg", "106 mg", "142 mg", again, again, again, again, "127 mg"]
+  expect amounts(tab, :sodium) == [
+    "3.08 mg", "< 1.51 mg", "30.004 mg", "Above maximum", "9.20 mg", "11.1 mg", "2.91 mg",
+    "21.7 mg", "8.68 mg",
+  ]
+  expect tab.texts(css(".standing"))
+    == ["Conforms", "Conforms", "Does not conform", again, again, again, again, "Conforms"]
+}
+
+test "a sample that lacks an entry is waiting, and leads to its vial" {
+  tab = open_tab("/")
+  enter(tab, 3, :weight, "")
+  expect tab.is_visible("3 of 8 samples complete (1 outside limits), 4 to rerun, 1 waiting.")
+  tab.click("Results")
+  target = css(".result[data-nutrient=iron][data-status=waiting]")
+  expect tab.has_text(target, "Vial 3 needs its weight, volume and dilution.")
+  tab.click(target)
+  expect tab.texts(css(".inspector h2")) == ["IC-102 vial 3"]
+}
+
+test "the download has the same amounts, and none for a result that's ruled out" {
+  tab = open_tab("/")
+  tab.click("Results")
+  tab.click("Download CSV")
+  lines = csv.rows(tab.downloads()[0].text(), ',').map(cells => cells.join("|"))
+  expect lines.size == 25
+  expect lines[6]
+    == "IC-102|Rice cereal, Meadowlark Foods|15|Sodium|< 1.51|at most 15|Within limits|QC-1 and QC-2 passed."
+  expect lines[9]
+    == "IC-103|Multigrain, Little Acorn|25|Sodium|30.004|at most 30|Above maximum|QC-1 and QC-2 passed."
+  expect lines[11]
+    == "IC-104|Oat & banana, Meadowlark Foods|20|Calcium||90 to 160|Needs a rerun|QC-3 failed at 86.2%."
+}
