@@ -40,3 +40,9 @@ html, body { background: var(--desk) }
 @media (max-width: 640px) {
   .sheet { padding-inline: 0.75rem }
 }
+
+@media print {
+  html, body { background: none }
+  .screen-only { display: none !important }
+  .sheet { padding: 0; border: 0 }
+}

@@ -5,15 +5,16 @@ import widgets/toasts
 import ./bench { Bench }
 import ./lab
 import ./navigation { Screen }
+import ./reruns_screen { RerunsScreen }
 import ./results_screen { ResultsScreen }
 import ./summary
 
 view Page() {
   <div class="app">
-    <header class="masthead">
+    <header class="masthead screen-only">
       <h1><Icon name={icons.flask_conical}/>"Baby Food Test Certificate"</h1>
     </header>
-    <div class="screens">
+    <div class="screens screen-only">
       <tabs.Tabs
         id="screens"
         aria-label="Screens"
@@ -30,6 +31,7 @@ view Page() {
         match navigation.screen {
           :bench => <Bench/>
           :results => <ResultsScreen/>
+          :reruns => <RerunsScreen/>
         }
       </tabs.Panel>
     </main>

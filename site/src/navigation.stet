@@ -2,6 +2,7 @@
 pub table Screen | label: Str {
   bench          | "Bench sheet"
   results        | "Results"
+  reruns         | "Reruns"
 }
 
 pub var screen = Screen.bench

@@ -1,5 +1,10 @@
 // What a person does on the page, for the page tests to share.
 import test_tabs { BrowserTab, css }
+import ./navigation { Screen }
+
+pub fn open_screen(tab: BrowserTab, screen: Screen) {
+  tab.click(css("[role=tab]", showing: screen.label))
+}
 
 pub table Heading | column: Int {
   name            | 1

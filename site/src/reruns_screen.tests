@@ -1,0 +1,55 @@
+import test_tabs { BrowserTab, css, open_tab }
+import ./steps { cell, enter, open_screen, paste_at, shown, status_of }
+
+with test_tabs
+
+fn listed(tab: BrowserTab) -> List<Text> {
+  open_screen(tab, :reruns)
+  tab.texts(css(".reruns tr:has(.why)")).map(row => row.words().list().join(" "))
+}
+
+test "the list says why each sample is on it, and what to do" {
+  expect listed(open_tab("/")) == [
+    "IC-104 20 Ca QC-3 failed at 86.2%. Read it again, at the same dilution.",
+    "IC-105 20 Ca QC-3 failed at 86.2%. Read it again, at the same dilution.",
+    "IC-106 20 Ca QC-3 failed at 86.2%. Read it again, at the same dilution.",
+    "IC-107 20 Ca The reading is over the instrument's 25 mg/L. Dilute ×4 and read it again.",
+  ]
+}
+
+test "a less-than that can't be judged is on the list, ahead of what's only missing" {
+  tab = open_tab("/")
+  enter(tab, 2, :volume, "")
+  enter(tab, 3, :dilution, "50")
+  rows = listed(tab)
+  expect rows[0]
+    == "IC-102 11 Na Less than 15.1 mg could be on either side of a limit. Read it undiluted."
+  expect rows[5]
+    == "IC-101 26 Fe 20 Ca 11 Na Vial 2 needs its weight, volume and dilution. Fill in the bench sheet."
+}
+
+test "reruns go onto the bench sheet once, and their readings complete the run" {
+  tab = open_tab("/")
+  open_screen(tab, :reruns)
+  tab.click("Add 4 reruns to the run")
+  expect tab.texts(css(".inspector h2")) == ["QC-6 vial 14"]
+  expect (shown(tab, 18, :name), shown(tab, 18, :dilution)) == ("18 IC-107 rerun", "×4")
+  expect listed(tab)[0] == "IC-104 20 Ca Vial 15 has no reading yet. Fill in the bench sheet."
+  expect tab.count(css("main button.primary")) == 0
+
+  open_screen(tab, :bench)
+  paste_at(tab, 14, :calcium, "10.1\n12.9\n12.4\n13.3\n14.6\n9.9")
+  expect tab.is_visible("8 of 8 samples complete (1 outside limits).")
+  expect (status_of(tab, 11, :calcium), status_of(tab, 18, :calcium)) == ("superseded", "within")
+  tab.click(cell(18, :name))
+  expect tab.texts(css(".inspector strong")) == ["147 mg"]  // 14.6 × 0.05 × 4 ÷ 0.4979 × 25
+  expect listed(tab).is_empty() and tab.is_visible("Nothing needs another run.")
+}
+
+test "a rerun whose own control fails goes back on the list" {
+  tab = open_tab("/")
+  open_screen(tab, :reruns)
+  tab.click("Add 4 reruns to the run")
+  paste_at(tab, 14, :calcium, "10.1\n12.9\n12.4\n13.3\n14.6\n11.5")
+  expect listed(tab)[3] == "IC-107 20 Ca QC-7 failed at 115%. Read it again, at the same dilution."
+}
