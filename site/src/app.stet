@@ -3,6 +3,7 @@ import widgets/dialog
 import widgets/tabs
 import widgets/toasts
 import ./bench { Bench }
+import ./certificates_screen { CertificatesScreen }
 import ./lab
 import ./navigation { Screen }
 import ./reruns_screen { RerunsScreen }
@@ -32,6 +33,7 @@ view Page() {
           :bench => <Bench/>
           :results => <ResultsScreen/>
           :reruns => <RerunsScreen/>
+          :certificates => <CertificatesScreen/>
         }
       </tabs.Panel>
     </main>

@@ -3,6 +3,7 @@ pub table Screen | label: Str {
   bench          | "Bench sheet"
   results        | "Results"
   reruns         | "Reruns"
+  certificates   | "Certificates"
 }
 
 pub var screen = Screen.bench
