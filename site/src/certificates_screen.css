@@ -1,4 +1,4 @@
-.certificates { display: grid; grid-template-columns: 21rem minmax(0, 50rem); justify-content: center; gap: 1.5rem; align-items: start }
+.certificates { display: grid; grid-template-columns: 22rem minmax(0, 1fr); gap: 1.5rem; align-items: start }
 .reader { display: grid; grid-template-columns: minmax(0, 1fr); gap: 0.75rem }
 .reader > .row { --gap: 0.5rem }
 

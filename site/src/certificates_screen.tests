@@ -54,3 +54,90 @@ test "with no complete sample, the screen says what one needs" {
   enter(tab, 13, :sodium, "")
   expect choices(tab).is_empty() and tab.has_text(css(".empty"), "No sample is complete yet.")
 }
+
+fn sign(tab: BrowserTab, button: Str) {
+  open_screen(tab, :certificates)
+  tab.click(button)
+  tab.type("Your name", " Ada Okafor ")
+  tab.click("Sign and issue")
+}
+
+test "signing numbers each certificate once, and lasts through a reload" {
+  tab = open_tab("/")
+  open_screen(tab, :certificates)
+  choose(tab, "IC-103")
+  sign(tab, "Sign this certificate")
+  expect read(tab, ".document :is(.serial, .name)") == ["No. 0001", "Ada Okafor"]
+  sign(tab, "Sign all 3")
+  tab.reload()
+  expect choices(tab) == [
+    "IC-101 No. 0002 Conforms",
+    "IC-102 No. 0003 Conforms",
+    "IC-103 No. 0001 Does not conform",
+    "IC-108 No. 0004 Conforms",
+    "All issued certificates To print together",
+  ]
+  expect not tab.is_visible("Sign this certificate")
+
+  choose(tab, "All issued certificates")
+  expect read(tab, ".document .serial") == ["No. 0002", "No. 0003", "No. 0001", "No. 0004"]
+}
+
+test "nothing is signed without a name" {
+  tab = open_tab("/")
+  open_screen(tab, :certificates)
+  tab.click("Sign all 4")
+  tab.type("Your name", "  ")
+  tab.press("enter")
+  tab.click("Cancel")
+  expect choices(tab).all(choice => choice.contains("Not signed"))
+}
+
+test "a correction voids the certificate, which keeps its old figures, until a new one replaces it" {
+  tab = open_tab("/")
+  sign(tab, "Sign this certificate")
+  open_screen(tab, :bench)
+  enter(tab, 2, :iron, "0.871")
+  expect choices(tab).filter(it => it.starts_with("IC-101"))
+    == ["IC-101 Not signed Conforms", "IC-101 No. 0001 Void"]
+  sign(tab, "Sign this certificate")
+  expect read(tab, ".document :is(.serial, .amount)")[..2]
+    == ["No. 0002, which replaces No. 0001", "6.52"]
+  choose(tab, "No. 0001")
+  expect read(tab, ".document :is(.serial, .amount)")[..2]
+    == ["No. 0001 is void. It no longer stands for this run.", "5.84"]
+}
+
+test "a control that turns out to have failed voids the certificates that rest on it" {
+  tab = open_tab("/")
+  sign(tab, "Sign all 4")
+  open_screen(tab, :bench)
+  enter(tab, 5, :iron, "0.5")
+  expect tab.is_visible("3 signed certificates are now void.")
+  expect choices(tab) == [
+    "IC-108 No. 0004 Conforms",
+    "IC-101 No. 0001 Void",
+    "IC-102 No. 0002 Void",
+    "IC-103 No. 0003 Void",
+  ]
+}
+
+test "a draft that another tab changes while the dialog is open isn't signed" {
+  (first, second) = (open_tab("/"), open_tab("/"))
+  open_screen(first, :certificates)
+  first.click("Sign all 4")
+  enter(second, 2, :iron, "0.871")
+  first.type("Your name", "Ada")
+  first.click("Sign and issue")
+  expect first.is_visible("Issued 3 of 4. The rest changed in another tab, so look at them again.")
+  expect choices(second)[0] == "IC-101 Not signed Conforms"
+}
+
+test "a printout has the certificate, and none of the page round it" {
+  tab = open_tab("/")
+  open_screen(tab, :certificates)
+  expect tab.is_visible("Print") and tab.is_visible(css("h1"))
+  tab.set_printing(true)
+  expect tab.is_visible("Certificate of Analysis")
+  expect not tab.is_visible("Print") and not tab.is_visible(css("h1"))
+}

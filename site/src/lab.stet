@@ -1,7 +1,12 @@
 // The page's state: the notebook, which is saved in the browser, and the run that's open. Other
 // files change them only through the functions here.
+import locale
 import storage
+import time
+import widgets/toasts
+import ./certificate { Certificate }
 import ./notebook
+import ./register { Signature }
 import ./run { Run }
 
 live store = storage.slot("notebook", notebook.first_visit(), area: :unsent)
@@ -18,8 +23,25 @@ pub fn change<R: Owned, E>(make_change: fn(edit Run) -> R fails E) -> ignorable 
 }
 
 fn save(changed: Run) {
+  voided = @sheet.register.voided_by(@current, changed)
+  if voided > 0 {
+    toasts.show(
+      "{voided.with_noun("signed certificate is", "signed certificates are")} now void.",
+      kind: :warning,
+    )
+  }
+
   id = @sheet.id
   @store.change(book => {
     if book.position_of(id) is some(position) { book.sheets[position].run = copy changed }
   })
+}
+
+pub fn sign(drafts: [Certificate], signature: Signature) -> Int {
+  id = @sheet.id
+  @store.change(book => book.sign(id, drafts, signature))
+}
+
+pub fn today() -> time.Date {
+  locale.local_date(Clock.now()) else panic("the device's clock is outside the calendar")
 }

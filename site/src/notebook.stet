@@ -1,7 +1,8 @@
 // All that the page saves: each run, with the certificates that were signed for it.
 import json { Json }
+import ./certificate { Certificate }
 import ./example
-import ./register { Register }
+import ./register { Register, Signature }
 import ./run { Run }
 
 pub data Worksheet { key id: Int, run: Run, register: Register = Register {} }
@@ -15,3 +16,15 @@ pub fn first_visit() -> Notebook {
 }
 
 pub fn Notebook.position_of(self, id: Int) -> Size? { @sheets.find_where(sheet => sheet.id == id) }
+
+// Signs those of the drafts that the run still bears out, and returns how many that was.
+pub fn Notebook.sign(edit self, id: Int, drafts: [Certificate], signature: Signature) -> Int {
+  position = @position_of(id) else return 0
+  run = copy @sheets[position].run
+  first_number = @next_number
+  for draft in drafts {
+    if @sheets[position].register.sign(draft, run, @next_number, signature) { @next_number += 1 }
+  }
+
+  @next_number - first_number
+}

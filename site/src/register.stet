@@ -34,6 +34,11 @@ pub fn Register.is_in_force(self, signed: Signed, run: Run) -> Bool {
     and is_borne_out(signed.certificate, run)
 }
 
+// How many certificates are in force before a change to the run, but not after it.
+pub fn Register.voided_by(self, before: Run, after: Run) -> Size {
+  @signed.count(it => @is_in_force(it, before) and not @is_in_force(it, after))
+}
+
 // The signed copy of a certificate, unless a later one has replaced it.
 pub fn Register.signed_copy(self, draft: Certificate) -> read Signed? {
   latest = try @latest_for(draft.sample_code)
