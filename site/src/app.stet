@@ -2,12 +2,14 @@ import icons { Icon }
 import widgets/dialog
 import widgets/tabs
 import widgets/toasts
+import widgets/tooltips
 import ./bench { Bench }
 import ./certificates_screen { CertificatesScreen }
 import ./lab
 import ./navigation { Screen }
 import ./reruns_screen { RerunsScreen }
 import ./results_screen { ResultsScreen }
+import ./setup_screen { SetupScreen }
 import ./summary
 
 view Page() {
@@ -34,10 +36,12 @@ view Page() {
           :results => <ResultsScreen/>
           :reruns => <RerunsScreen/>
           :certificates => <CertificatesScreen/>
+          :setup => <SetupScreen/>
         }
       </tabs.Panel>
     </main>
     <dialog.ConfirmDialog/>
     <toasts.ToastList/>
+    <tooltips.Tooltips/>
   </div>
 }

@@ -12,11 +12,12 @@ const reruns_between_controls = 5
 
 const usual_strengths = PerNutrient<Strength> { iron: 1, calcium: 10, sodium: 5 }
 
-pub type Refusal = code_taken(code: Text) | product_in_use | last_product
+pub type Refusal = code_taken(code: Text) | title_taken | product_in_use | last_product
 
 pub fn Refusal.message(self) -> Text {
   match self {
     :code_taken(code) => "Another sample is already called {code}, so nothing was changed."
+    :title_taken => "That customer already has a product of that name."
     :product_in_use => "A sample in this run is of that product, so it has to stay."
     :last_product => "A run needs at least one product."
   }
@@ -119,7 +120,12 @@ pub fn queue_reruns(edit run: Run) -> ignorable Size {
   planned.size
 }
 
+// Replaces the product that has this id, or else adds it under a new one.
 pub fn save_product(edit run: Run, take product: Product) {
+  if run.products.any(it => it.id != product.id and is_same_name(it.title(), product.title())) {
+    fail Refusal.title_taken
+  }
+
   if run.products.find_where(it => it.id == product.id) is some(position) {
     run.products[position] = product
   } else {

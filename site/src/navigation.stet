@@ -4,6 +4,7 @@ pub table Screen | label: Str {
   results        | "Results"
   reruns         | "Reruns"
   certificates   | "Certificates"
+  setup          | "Limits"
 }
 
 pub var screen = Screen.bench
