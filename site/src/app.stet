@@ -1,5 +1,6 @@
 import icons { Icon }
 import widgets/dialog
+import widgets/shortcuts
 import widgets/tabs
 import widgets/toasts
 import widgets/tooltips
@@ -12,10 +13,46 @@ import ./results_screen { ResultsScreen }
 import ./setup_screen { SetupScreen }
 import ./summary
 
+type Command = undo | redo
+
+const commands: List<shortcuts.Command<Command>> = [
+  shortcuts.Command { id: :undo, label: "Undo", keys: "mod+z" },
+  shortcuts.Command { id: :redo, label: "Redo", keys: "mod+shift+z" },
+]
+
 view Page() {
-  <div class="app">
+  var listener = shortcuts.Listener()
+
+  <div
+    class="app"
+    on.keydown={
+      command = @listener.press(event, commands) else return
+      match command {
+        :undo => lab.step_back()
+        :redo => lab.step_forward()
+      }
+    }
+  >
     <header class="masthead screen-only">
       <h1><Icon name={icons.flask_conical}/>"Baby Food Test Certificate"</h1>
+      <button
+        class="ghost icon"
+        aria-label="Undo"
+        data-tip="Undo"
+        disabled={not lab.can_undo}
+        on.click={lab.step_back()}
+      >
+        <Icon name={icons.undo_2}/>
+      </button>
+      <button
+        class="ghost icon"
+        aria-label="Redo"
+        data-tip="Redo"
+        disabled={not lab.can_redo}
+        on.click={lab.step_forward()}
+      >
+        <Icon name={icons.redo_2}/>
+      </button>
     </header>
     <div class="screens screen-only">
       <tabs.Tabs

@@ -13,6 +13,7 @@ import ./navigation
 import ./nutrients { Nutrient }
 import ./parts { StatusIcon }
 import ./quantities { plain }
+import ./reorder_dialog { ReorderDialog }
 import ./rows { Row }
 import ./run { Product }
 import ./status
@@ -68,6 +69,8 @@ action remove(vial_id: Int) {
 }
 
 pub view Bench() {
+  var is_reordering = false
+
   live columns = columns_for(lab.current.products)
   live table = data_table.table(rows.all(lab.current), row => "{row.id}", @columns, is_paged: false)
   live cursor =
@@ -106,6 +109,13 @@ pub view Bench() {
         <button class="small" on.click={add_control(none)}>
           <Icon name={icons.plus}/>"Control"
         </button>
+        <button
+          class="small ghost"
+          disabled={lab.current.vials.size < 2}
+          on.click={@is_reordering = true}
+        >
+          <Icon name={icons.arrow_up_down}/>"Reorder"
+        </button>
       </header>
       <grid.Grid
         table={@table}
@@ -120,6 +130,7 @@ pub view Bench() {
         "Choose a cell and type, or double-click it. You can paste a block of readings from a spreadsheet."
       </p>
     </section>
+    if @is_reordering { <ReorderDialog on.close={@is_reordering = false}/> }
     if @selected is some(vial_id) {
       <Inspector key={vial_id} vial_id={vial_id}>
         <button class="small ghost" on.click={add_sample(vial_id)}>"Sample after"</button>

@@ -1,4 +1,4 @@
-import test_tabs { BrowserTab, css, open_tab }
+import test_tabs { BrowserTab, css, open_tab, wait }
 import ./steps { Heading, cell, enter, paste_at, shown, status_of }
 
 with test_tabs
@@ -91,4 +91,13 @@ test "in a short window, a click lands on its row and the keys keep the cursor i
   for _ in 0..11 { tab.press("down") }
   last = tab.bounding_box(cell(13, :iron))
   expect 0.0 <= last.y and last.y + last.height <= 641.0
+}
+
+test "moving a sample out from beside a failed control changes what it rests on" {
+  tab = open_tab("/")
+  tab.click("Reorder")
+  tab.drag(css("dialog li", showing: "IC-104"), css("dialog li", showing: "IC-102"))
+  wait(1s)
+  tab.click("Done")
+  expect (shown(tab, 3, :name), status_of(tab, 3, :calcium)) == ("3 IC-104", "within")
 }

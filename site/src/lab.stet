@@ -3,23 +3,49 @@
 import locale
 import storage
 import time
+import extra/undo
 import widgets/toasts
 import ./certificate { Certificate }
 import ./notebook
 import ./register { Signature }
 import ./run { Run }
 
-live store = storage.slot("notebook", notebook.first_visit(), area: :unsent)
+var history = undo.History<Run>.new(max_steps: 200)
+
+// Undo would erase another tab's work, so the history ends when one saves.
+live store = storage.slot(
+  "notebook",
+  notebook.first_visit(),
+  area: :unsent,
+  on.outside_change: @history.clear(),
+)
 
 pub live sheet = @store.value.sheets[0]
 pub live current = @sheet.run
+pub live can_undo = @history.can_undo()
+pub live can_redo = @history.can_redo()
 
-// Changes the open run. If the change fails, none of it is kept.
+// Changes the open run, as one step for Undo. If the change fails, none of it is kept.
 pub fn change<R: Owned, E>(make_change: fn(edit Run) -> R fails E) -> ignorable R fails E {
   var changed = copy @current
   answer = make_change(edit changed)
-  save(changed)
+  if changed != @current {
+    @history.record(@current)
+    save(changed)
+  }
+
   answer
+}
+
+// The history has only the run, so a signature can't be undone.
+pub fn step_back() {
+  var earlier = copy @current
+  if @history.undo(edit earlier) { save(earlier) }
+}
+
+pub fn step_forward() {
+  var later = copy @current
+  if @history.redo(edit later) { save(later) }
 }
 
 fn save(changed: Run) {

@@ -1,0 +1,41 @@
+import test_tabs { css, open_tab }
+import ./steps { cell, enter, open_screen, paste_at, shown }
+
+with test_tabs
+
+test "a paste is undone and redone as one step, by the buttons or the keys" {
+  tab = open_tab("/")
+  expect tab.is_disabled("Undo")
+  paste_at(tab, 2, :iron, "0.7\n0.9")
+  tab.click("Undo")
+  expect (shown(tab, 2, :iron), shown(tab, 3, :iron)) == ("0.781", "0.802")
+  expect tab.is_disabled("Undo")
+  tab.press("control+shift+z")
+  expect (shown(tab, 2, :iron), shown(tab, 3, :iron)) == ("0.7", "0.9")
+  tab.press("control+z")
+  expect shown(tab, 2, :iron) == "0.781"
+}
+
+test "undoing a slip puts its certificate back in force, and never takes back a signature" {
+  tab = open_tab("/")
+  open_screen(tab, :certificates)
+  tab.click("Sign this certificate")
+  tab.type("Your name", "Ada")
+  tab.click("Sign and issue")
+  open_screen(tab, :bench)
+  tab.click(cell(2, :name))
+  tab.click("Remove")
+  open_screen(tab, :certificates)
+  expect tab.count(css(".choice"), showing: "Void") == 1
+  tab.click("Undo")
+  expect tab.texts(css(".document .serial")) == ["No. 0001"]
+  expect tab.is_disabled("Undo")
+}
+
+test "Undo can't erase another tab's entry" {
+  (first, second) = (open_tab("/"), open_tab("/"))
+  enter(first, 2, :iron, "0.7")
+  expect first.is_enabled("Undo")
+  enter(second, 3, :iron, "0.9")
+  expect first.is_disabled("Undo")
+}
