@@ -10,8 +10,12 @@ import ./lab
 import ./navigation { Screen }
 import ./reruns_screen { RerunsScreen }
 import ./results_screen { ResultsScreen }
+import ./run_menu { RunMenu }
 import ./setup_screen { SetupScreen }
 import ./summary
+
+// A run and its signed certificates go only once the analyst has said yes.
+claim before lab.delete(_) { dialog.confirm returned true }
 
 type Command = undo | redo
 
@@ -53,7 +57,13 @@ view Page() {
       >
         <Icon name={icons.redo_2}/>
       </button>
+      <RunMenu/>
     </header>
+    if lab.is_unreadable {
+      <p class="alert danger" role="alert">
+        "The runs saved in this browser couldn't be read, so this is the example. Their text is kept in the browser's storage."
+      </p>
+    }
     <div class="screens screen-only">
       <tabs.Tabs
         id="screens"
@@ -67,7 +77,7 @@ view Page() {
       <p class="headline" role="status">{summary.headline(lab.current)}</p>
     </div>
     <main>
-      <tabs.Panel id="screens">
+      <tabs.Panel key={lab.sheet.id} id="screens">
         match navigation.screen {
           :bench => <Bench/>
           :results => <ResultsScreen/>

@@ -20,10 +20,34 @@ live store = storage.slot(
   on.outside_change: @history.clear(),
 )
 
-pub live sheet = @store.value.sheets[0]
+// Each tab has its own open run. Until one is chosen, or if it has been deleted, that's the newest.
+live open_id = storage.slot<Int>("open-run", 0, area: :session)
+
+pub live sheets = @store.value.sheets
+pub live sheet = @sheets[@store.value.position_of(@open_id.value) else (@sheets.size - 1)]
+pub live is_unreadable = @store.is_unreadable
 pub live current = @sheet.run
 pub live can_undo = @history.can_undo()
 pub live can_redo = @history.can_redo()
+
+// Settles on the run that's showing, so that a newer one from another tab doesn't take its place.
+task keep_open {
+  restart on @sheet.id
+
+  @open_id.set(@sheet.id)
+}
+
+pub fn open(id: Int) {
+  if id != @sheet.id { @history.clear() }
+  @open_id.set(id)
+}
+
+pub fn start(run: Run) { open(@store.change(book => book.add(run))) }
+
+pub fn delete(id: Int) {
+  @history.clear()
+  @store.change(book => book.remove(id))
+}
 
 // Changes the open run, as one step for Undo. If the change fails, none of it is kept.
 pub fn change<R: Owned, E>(make_change: fn(edit Run) -> R fails E) -> ignorable R fails E {

@@ -39,3 +39,11 @@ test "Undo can't erase another tab's entry" {
   enter(second, 3, :iron, "0.9")
   expect first.is_disabled("Undo")
 }
+
+test "saved data that can't be read is reported, and isn't lost at the next save" {
+  tab = open_tab("/")
+  tab.store(:unsent, "notebook", "damaged")
+  expect tab.has_text(css(".alert"), "couldn't be read")
+  enter(tab, 2, :iron, "0.7")
+  expect tab.stored(:unsent, "notebook.unread") == "damaged"
+}

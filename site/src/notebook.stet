@@ -17,6 +17,18 @@ pub fn first_visit() -> Notebook {
 
 pub fn Notebook.position_of(self, id: Int) -> Size? { @sheets.find_where(sheet => sheet.id == id) }
 
+// Returns the new run's id.
+pub fn Notebook.add(edit self, take run: Run) -> Int {
+  @sheets.push(Worksheet { id: @next_id, run })
+  @next_id += 1
+  @next_id - 1
+}
+
+// The last run stays, since a new one is laid out from it.
+pub fn Notebook.remove(edit self, id: Int) {
+  if @sheets.size > 1 and @position_of(id) is some(position) { _ = @sheets.remove(position) }
+}
+
 // Signs those of the drafts that the run still bears out, and returns how many that was.
 pub fn Notebook.sign(edit self, id: Int, drafts: [Certificate], signature: Signature) -> Int {
   position = @position_of(id) else return 0

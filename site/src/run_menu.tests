@@ -1,0 +1,80 @@
+import test_tabs { BrowserTab, css, open_tab, role }
+import ./steps { enter, open_screen, paste_at, shown }
+
+with test_tabs
+
+fn start_run(tab: BrowserTab, name: Str) {
+  tab.click("New run")
+  tab.type("Name of the run", name)
+  tab.type("Measured on", "2027-02-03")
+  tab.type("Samples", "3")
+  tab.type("Samples between controls", "2")
+  tab.click("Start")
+}
+
+fn pick(tab: BrowserTab, showing: Str) {
+  tab.click("Runs")
+  tab.click(css("[role^=menuitem]", showing: showing))
+}
+
+fn sign_first(tab: BrowserTab) {
+  open_screen(tab, :certificates)
+  tab.click("Sign this certificate")
+  tab.type("Your name", "Ada")
+  tab.click("Sign and issue")
+}
+
+test "a new run goes from blank to certified, and its numbers go on from the last run's" {
+  tab = open_tab("/")
+  sign_first(tab)
+  start_run(tab, "Week 5")
+  expect tab.texts(css(".rack .name")) == ["QC-1", "S-1", "S-2", "QC-2", "S-3", "QC-3"]
+  expect tab.is_visible("0 of 3 samples complete, 3 waiting.")
+
+  paste_at(tab, 2, :weight, "0.5\t50\t5")
+  paste_at(tab, 1, :iron, "1\t10\t5\n0.8\t12\t-0.01\n\t\t\n1\t10\t5")
+  sign_first(tab)
+  expect tab.texts(css(".document :is(.serial, .amount)")) == ["No. 0002", "6.00", "90.0", "< 1.50"]
+  expect tab.has_text(css(".document"), "February 3, 2027")
+}
+
+test "each run keeps its own entries, and Undo doesn't cross from one to another" {
+  tab = open_tab("/")
+  enter(tab, 2, :iron, "0.7")
+  start_run(tab, "Week 5")
+  expect tab.is_disabled("Undo")
+  enter(tab, 2, :iron, "0.9")
+  pick(tab, "Example")
+  expect tab.is_disabled("Undo")
+  tab.reload()
+  expect shown(tab, 2, :iron) == "0.7"
+  pick(tab, "Week 5")
+  expect shown(tab, 2, :iron) == "0.9"
+}
+
+test "a run that's started in another tab doesn't change which is open here" {
+  (first, second) = (open_tab("/"), open_tab("/"))
+  start_run(second, "Week 5")
+  expect shown(first, 2, :name) == "2 IC-101"
+}
+
+test "a run can be renamed" {
+  tab = open_tab("/")
+  pick(tab, "Change the name")
+  tab.type("Name of the run", "Week 1")
+  tab.click("Save")
+  open_screen(tab, :certificates)
+  expect tab.texts(css(".document dd"))[3..5] == ["Week 1", "January 8, 2027"]
+}
+
+test "a run is deleted only on a yes, and Undo can't then write it over another" {
+  tab = open_tab("/")
+  start_run(tab, "Week 5")
+  enter(tab, 2, :iron, "0.9")
+  pick(tab, "Delete this run")
+  tab.click("Cancel")
+  expect shown(tab, 2, :name) == "2 S-1"
+  pick(tab, "Delete this run")
+  tab.click("Delete")
+  expect shown(tab, 2, :name) == "2 IC-101" and tab.is_disabled("Undo")
+}
