@@ -3,7 +3,7 @@
 import time
 import unicode
 import ./nutrients { PerNutrient }
-import ./quantities { Strength }
+import ./quantities { Strength, Volume, Weight }
 import ./reruns
 import ./run { Contents, Control, Portion, Product, Run, Sample, Vial }
 
@@ -73,6 +73,18 @@ pub fn add_sample(edit run: Run, after: Int? = none) -> ignorable Int {
   wants = nutrients.for_each(_ => true)
   portion = Portion { sample_id, weight: none, volume: none, dilution: none, wants }
   insert(edit run, :portion(portion), after)
+}
+
+// A correction carries over to the reruns that were drawn from this vial's solution. A rerun that's
+// given a weight or a volume of its own was weighed afresh, and no longer follows any other.
+pub fn set_solution(edit run: Run, vial_id: Int, weight: Weight?, volume: Volume?) {
+  for edit vial in run.vials {
+    is_this = vial.id == vial_id
+    if edit vial.contents is :portion(portion) and (is_this or portion.drawn_from == vial_id) {
+      (portion.weight, portion.volume) = (weight, volume)
+      if is_this { portion.drawn_from = none }
+    }
+  }
 }
 
 // Counts on from the last name until it finds one that's free, so IC-099 is followed by IC-100.

@@ -72,7 +72,7 @@ pub fn portions(run: Run) -> List<Portion> {
   var planned = List<Portion>()
   for item in all(run) {
     some(attempt) = item.attempt else continue
-    needed = remade(portion_at(run, attempt.position), remedy(run, item) else continue)
+    needed = remade(run, attempt.position, remedy(run, item) else continue)
     if not planned.any(it => is_same_solution(it, needed)) { planned.push(needed) }
     for edit portion in planned {
       if is_same_solution(portion, needed) { portion.wants.of(item.nutrient) = true }
@@ -82,15 +82,23 @@ pub fn portions(run: Run) -> List<Portion> {
   planned
 }
 
-fn remade(portion: Portion, how: Remedy) -> Portion {
-  again = Portion { ..portion, wants: nutrients.for_each(_ => false) }
+fn remade(run: Run, position: Size, how: Remedy) -> Portion {
+  portion = portion_at(run, position)
+  drawn_from = portion.drawn_from else run.vials[position].id
+  again = Portion { ..portion, drawn_from, wants: nutrients.for_each(_ => false) }
   match how {
     :repeat => again
     :dilute(dilution) => Portion { ..again, dilution }
-    :weigh_again => Portion { ..again, weight: none, volume: none, dilution: none }
+    :weigh_again => Portion {
+      ..again,
+      weight: none,
+      volume: none,
+      dilution: none,
+      drawn_from: none,
+    }
   }
 }
 
 fn is_same_solution(a: Portion, b: Portion) -> Bool {
-  (a.sample_id, a.weight, a.volume, a.dilution) == (b.sample_id, b.weight, b.volume, b.dilution)
+  (a.sample_id, a.drawn_from, a.dilution) == (b.sample_id, b.drawn_from, b.dilution)
 }

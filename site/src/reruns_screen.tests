@@ -53,3 +53,23 @@ test "a rerun whose own control fails goes back on the list" {
   paste_at(tab, 14, :calcium, "10.1\n12.9\n12.4\n13.3\n14.6\n11.5")
   expect listed(tab)[3] == "IC-107 20 Ca QC-7 failed at 115%. Read it again, at the same dilution."
 }
+
+test "a corrected weight carries over to its rerun, unless the rerun was weighed afresh" {
+  tab = open_tab("/")
+  open_screen(tab, :reruns)
+  tab.click("Add 4 reruns to the run")
+  enter(tab, 16, :weight, "0.61")
+  enter(tab, 6, :weight, "0.5201")
+  enter(tab, 7, :weight, "0.4949")
+  expect [6, 15, 7, 16].map(vial => shown(tab, vial, :weight))
+    == ["0.5201", "0.5201", "0.4949", "0.6100"]
+}
+
+test "a paste leaves out the nutrients that a rerun isn't for" {
+  tab = open_tab("/")
+  open_screen(tab, :reruns)
+  tab.click("Add 4 reruns to the run")
+  paste_at(tab, 14, :iron, "1\t10\t5\n0.6\t12.9\t0.9")
+  expect (shown(tab, 14, :iron), shown(tab, 15, :iron), shown(tab, 15, :calcium))
+    == ("1", "", "12.9")
+}

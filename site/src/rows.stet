@@ -86,14 +86,20 @@ pub fn store(edit run: Run, row: Row, edited: [Text]) {
 
   match edit run.vials[position].contents {
     :control(control) => if edited.has("name") { control.name = unicode.trim(row.name) }
-    :portion(portion) => {
-      if edited.has("weight") { portion.weight = row.weight }
-      if edited.has("volume") { portion.volume = row.volume }
-      if edited.has("dilution") { portion.dilution = row.dilution }
-    }
+    :portion(portion) => if edited.has("dilution") { portion.dilution = row.dilution }
   }
 
-  sample_id = run.vials[position].portion()?.sample_id else return
+  portion = run.vials[position].portion() else return
+  weight = if edited.has("weight") { row.weight } else { portion.weight }
+  volume = if edited.has("volume") { row.volume } else { portion.volume }
+  if (weight, volume) != (portion.weight, portion.volume) {
+    editing.set_solution(edit run, row.id, weight, volume)
+  }
+
+  store_sample(edit run, portion.sample_id, row, edited)
+}
+
+fn store_sample(edit run: Run, sample_id: Int, row: Row, edited: [Text]) {
   product_id = run.products.first_where(it => it.title() == row.product)?.id
   if edit run.samples.first_where(it => it.id == sample_id) is some(sample) {
     if edited.has("name") { sample.code = unicode.trim(row.name) }

@@ -29,13 +29,14 @@ pub data Sample { key id: Int, code: Text, product_id: Int }
 pub data Control { name: Text, strengths: PerNutrient<Strength> }
 
 // Some of a sample, weighed, dissolved, made up to a volume and diluted. A rerun only wants the
-// nutrients that it's for.
+// nutrients that it's for, and `drawn_from` is the vial whose weighed solution it reuses.
 pub data Portion {
   sample_id: Int,
   weight: Weight?,
   volume: Volume?,
   dilution: Dilution?,
   wants: PerNutrient<Bool>,
+  drawn_from: Int? = none,
 }
 
 pub type Contents = control(Control) | portion(Portion)
