@@ -11,6 +11,7 @@
 }
 
 html, body { background: var(--desk) }
+html { scroll-padding-top: 4rem }  /* This is the room for the masthead. */
 
 /* Anything that has a status takes its colors from these two variables. */
 [data-status] { --tone: var(--muted-foreground); --wash: var(--secondary) }
@@ -22,6 +23,9 @@ html, body { background: var(--desk) }
 
 .standing { padding: 0.2rem 0.65rem; border-radius: 1rem; background: var(--wash); color: var(--tone); font-size: 0.85rem; font-weight: 600; white-space: nowrap }
 
+/* In their usual corner, toasts would cover the buttons beside the bench sheet. */
+.toasts { --toasts-inset: 0.75rem auto auto 50%; translate: -50% }
+
 /* A sheet of paper on the desk. */
 .sheet {
   --background: var(--card);
@@ -32,6 +36,7 @@ html, body { background: var(--desk) }
   background: var(--card);
 }
 .sheet > header { --gap: 0.5rem; margin-bottom: 0.75rem }
+dialog h2 { font-family: var(--font-serif) }
 .sheet h2 { margin: 0; font-family: var(--font-serif); font-size: 1.25rem }
 .sheet hgroup p { margin: 0.1rem 0 0; color: var(--muted-foreground); font-size: 0.9rem }
 .sheet tr { --row-background: var(--card) }

@@ -39,6 +39,7 @@ view Page() {
   >
     <header class="masthead screen-only">
       <h1><Icon name={icons.flask_conical}/>"Baby Food Test Certificate"</h1>
+      <p class="motto">"A result counts only between two controls that passed."</p>
       <button
         class="ghost icon"
         aria-label="Undo"

@@ -1,7 +1,6 @@
 .bench { display: grid; grid-template-columns: minmax(0, 1fr) 23rem; gap: 1rem; align-items: start }
 .bench > :global(.chart) { grid-column: 1 / -1 }
-.bench > :global(aside) { position: sticky; top: 1rem }
-.hint { margin: 0; color: var(--muted-foreground); font-size: 0.83rem }
+.bench > :global(aside) { position: sticky; top: 4.25rem }
 
 @media (max-width: 1100px) {
   .bench { grid-template-columns: minmax(0, 1fr) }
@@ -9,7 +8,7 @@
 
 .vials { max-height: 80vh; font-variant-numeric: tabular-nums }
 /* A click gives the table the focus. If that scrolled the page, another row would end up under the pointer. */
-.vials :global(table) { scroll-margin-block: -100vh }
+.vials :global(table) { scroll-margin: -100vh -100vw }
 .vials :global(:is(td, th)) { padding-inline: 0.55rem }
 .vials :global(tr:has([data-kind="control"])) { --row-background: var(--muted) }
 .vials :global(td:has(.reading:is([data-status="failed"], [data-status="outside"]))) { background: var(--destructive-soft) }

@@ -83,8 +83,18 @@ pub view Bench() {
     @cursor.go_to(cells.Cell { line, column })
   }
 
+  // Going a few rows further first brings those into sight too, as they may be a new block of
+  // reruns.
   task open_on_sought {
-    select(navigation.sought else return, name_column)
+    vial_id = navigation.sought else return
+    line = editing.position_of(lab.current, vial_id) else return
+    @cursor.go_to(cells.Cell {
+      line: min(line + 6, lab.current.vials.size - 1),
+      column: name_column,
+    })
+
+    await next_draw()
+    select(vial_id, name_column)
     Window.focus(@cursor.id)
   }
 
@@ -102,7 +112,13 @@ pub view Bench() {
     <Chart selected={@selected} on.select={select(value, name_column)}/>
     <section class="sheet">
       <header class="row">
-        <h2>"Vials, in the order they were read"</h2>
+        <hgroup>
+          <h2>"Vials, in the order they were read"</h2>
+          <p class="wide-only">"Choose a cell and type, or paste a block from a spreadsheet."</p>
+          <p class="narrow-only">
+            "Double-tap a cell to fill it in. Swipe across for the readings."
+          </p>
+        </hgroup>
         <button class="small end" on.click={add_sample(none)}>
           <Icon name={icons.plus}/>"Sample"
         </button>
@@ -121,22 +137,28 @@ pub view Bench() {
         table={@table}
         cursor={@cursor}
         label="Bench sheet"
-        class="vials"
+        class="vials pin-first"
         empty="There are no vials yet. Begin with a control."
       >
         view cell(row, field) { <Cell row={row} field={field}/> }
       </grid.Grid>
-      <p class="hint">
-        "Choose a cell and type, or double-click it. You can paste a block of readings from a spreadsheet."
-      </p>
     </section>
     if @is_reordering { <ReorderDialog on.close={@is_reordering = false}/> }
     if @selected is some(vial_id) {
       <Inspector key={vial_id} vial_id={vial_id}>
-        <button class="small ghost" on.click={add_sample(vial_id)}>"Sample after"</button>
-        <button class="small ghost" on.click={add_control(vial_id)}>"Control after"</button>
-        <button class="small ghost end" on.click={remove(vial_id)}>
-          <Icon name={icons.trash_2}/>"Remove"
+        <button class="small ghost" on.click={add_sample(vial_id)}>
+          <Icon name={icons.plus}/>"Sample after"
+        </button>
+        <button class="small ghost" on.click={add_control(vial_id)}>
+          <Icon name={icons.plus}/>"Control after"
+        </button>
+        <button
+          class="small ghost icon end"
+          aria-label="Remove"
+          data-tip="Remove this vial"
+          on.click={remove(vial_id)}
+        >
+          <Icon name={icons.trash_2}/>
         </button>
       </Inspector>
     }

@@ -101,3 +101,26 @@ test "moving a sample out from beside a failed control changes what it rests on"
   tab.click("Done")
   expect (shown(tab, 3, :name), status_of(tab, 3, :calcium)) == ("3 IC-104", "within")
 }
+
+test "an entry that's left without Enter is kept" {
+  elsewhere = each("Vial 9, IC-106", "Results", "Sample", cell(9, :iron))
+  tab = open_tab("/")
+  tab.double_click(cell(2, :iron))
+  tab.type(css(".vials input"), "0.7")
+  tab.click(elsewhere)
+  tab.click("Bench sheet")
+  expect (shown(tab, 2, :iron), shown(tab, 9, :iron)) == ("0.7", "0.745")
+}
+
+test "every vial can be removed, and the run begun again" {
+  tab = open_tab("/")
+  for _ in 0..13 {
+    tab.click("Remove")
+    if tab.is_visible("Remove it") { tab.click("Remove it") }
+  }
+
+  expect tab.is_visible("There are no samples yet.")
+  tab.click("Control")
+  tab.click("Sample")
+  expect tab.texts(css(".rack .name")) == ["QC-1", "S-1"]
+}

@@ -19,7 +19,7 @@ rect.shadow { fill: var(--shadow) }
 polyline { fill: none; stroke: var(--primary-text); stroke-width: 1.5; opacity: 0.55; vector-effect: non-scaling-stroke }
 
 /* The columns are all one width, which is what lines them up with the backdrop. */
-.column { position: relative; display: block; flex: 1 0 auto; width: 3.6rem; padding: 0; border-radius: 8px; background: none; cursor: pointer }
+.column { position: relative; display: block; flex: 1 0 auto; width: 3.8rem; padding: 0; border-radius: 8px; background: none; cursor: pointer }
 .column:hover { background: color-mix(in oklab, var(--primary) 6%, transparent) }
 .column[aria-pressed="true"] { background: color-mix(in oklab, var(--primary) 8%, transparent); box-shadow: inset 0 0 0 1.5px var(--ring) }
 

@@ -1,5 +1,6 @@
 // The control chart: the rack of vials, over a lane for each nutrient that shows how its controls
 // read and which samples a failed one takes with it.
+import browser
 import ./controls
 import ./lab
 import ./lanes { Lane }
@@ -9,8 +10,26 @@ import ./quantities { plain }
 import ./status { Status }
 import ./wording
 
+// A long run's chart scrolls sideways. This moves only the chart, and never the page.
+fn bring_into_sight(scroller: HTMLElement) {
+  column = (scroller.query_selector("[aria-pressed=true]") else return).get_bounding_client_rect()
+  frame = scroller.get_bounding_client_rect()
+  if column.left < frame.left or column.right > frame.right {
+    scroller.scroll_left += (column.left + column.right - frame.left - frame.right) / 2.0
+  }
+}
+
 pub view Chart(selected: Int?, on.select: Int) {
+  var scroller: HTMLElement? = none
+
   live laid_out = nutrients.for_each(nutrient => lanes.lay_out(lab.current, nutrient))
+
+  task follow_selection {
+    restart on selected
+
+    await next_draw()
+    bring_into_sight(@scroller else return)
+  }
 
   <section class="sheet chart" aria-label="Control chart">
     <div class="frame">
@@ -22,7 +41,7 @@ pub view Chart(selected: Int?, on.select: Int) {
           </div>
         }
       </div>
-      <div class="scroller">
+      <div class="scroller" on.mount={@scroller = element}>
         <div class="plot">
           <div class="backdrop" aria-hidden="true">
             for nutrient in Nutrient.all {
@@ -83,7 +102,7 @@ view Legend() {
   <ul class="legend">
     <li><span class="swatch band"></span>"A control passes in this band"</li>
     <li><span class="swatch shadow"></span>"Ruled out by a failed control"</li>
-    for state in [Status.within, :outside, :rerun, :waiting] {
+    for state in [Status.within, :outside, :rerun, :waiting, :superseded] {
       <li><span aria-hidden="true"><StatusIcon state={state}/></span>{state.label}</li>
     }
   </ul>

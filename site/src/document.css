@@ -65,6 +65,7 @@ footer { display: flex; align-items: end; justify-content: space-between; gap: 1
 
 @media (max-width: 640px) {
   .document, .amount { font-size: 0.92rem }
+  .document { padding: 1.75rem 1.5rem }
 }
 
 @media print {

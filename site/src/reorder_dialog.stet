@@ -22,7 +22,7 @@ pub view ReorderDialog(on.close) {
       >
         view row(vial) {
           <span data-kind={vial.kind}>
-            {vial.name} if vial.kind == :rerun { " rerun" }
+            <small>"{vial.position + 1} "</small>{vial.name} if vial.kind == :rerun { " rerun" }
           </span>
         }
       </Sortable>

@@ -57,7 +57,7 @@ fn row_for(run: Run, item: Item) -> Row {
       some(:dilute(dilution)) => if dilution == 1 {
         "Read it undiluted."
       } else {
-        "Dilute ×{plain(dilution)} and read it again."
+        "Read it again, at a total dilution of ×{plain(dilution)}."
       }
       some(:weigh_again) => "Weigh out a new portion, since no dilution of this one will do."
     },

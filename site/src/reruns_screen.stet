@@ -24,8 +24,8 @@ pub view RerunsScreen() {
   live rows = rerun_rows.all(lab.current)
   live vials_needed = reruns.portions(lab.current).size
   live columns = [
-    data_table.column("sample_code", "Sample", sortable: false, cell_class: "card-top"),
-    data_table.column("measure", "For", cell_class: "card-top", has_data: false),
+    data_table.column("sample_code", "Sample", sortable: false, width: 160, cell_class: "card-top"),
+    data_table.column("measure", "For", width: 170, cell_class: "card-top", has_data: false),
     data_table.column("why", "Why", sortable: false, cell_class: "wrap"),
     data_table.column("what_to_do", "What to do", sortable: false, cell_class: "wrap"),
   ]

@@ -13,7 +13,7 @@ test "the list says why each sample is on it, and what to do" {
     "IC-104 20 Ca QC-3 failed at 86.2%. Read it again, at the same dilution.",
     "IC-105 20 Ca QC-3 failed at 86.2%. Read it again, at the same dilution.",
     "IC-106 20 Ca QC-3 failed at 86.2%. Read it again, at the same dilution.",
-    "IC-107 20 Ca The reading is over the instrument's 25 mg/L. Dilute ×4 and read it again.",
+    "IC-107 20 Ca The reading is over the instrument's 25 mg/L. Read it again, at a total dilution of ×4.",
   ]
 }
 

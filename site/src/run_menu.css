@@ -1,2 +1,2 @@
-.run-menu { max-width: min(20rem, 100vw - 14.5rem) }
+.run-menu { max-width: min(20rem, 100vw - 9.5rem) }
 .run-menu span { overflow: hidden; text-overflow: ellipsis; white-space: nowrap }

@@ -7,5 +7,5 @@ h3 { margin: 0; font-size: 1.05rem }
 small, dt { color: var(--muted-foreground) }
 
 dl { display: block; margin: 0.7rem 0 0 }
-dl > div { display: flex; justify-content: space-between; gap: 1rem; padding-block: 0.4rem; border-top: 1px solid var(--border) }
+dl > div { display: flex; align-items: baseline; justify-content: space-between; gap: 1rem; padding-block: 0.4rem; border-top: 1px solid var(--border) }
 dd { margin: 0; font-variant-numeric: tabular-nums; font-weight: 600 }
