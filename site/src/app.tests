@@ -19,7 +19,8 @@ test "on a phone a reading can be entered, and the chart follows the cursor" {
   tab.visit("/")
   tab.tap(cell(12, :sodium))
   expect tab.texts(css(".inspector h2")) == ["IC-108 vial 12"]
-  steps.enter(tab, 12, :sodium, "0.9")
+  tab.type(css(".vials input"), "0.9")
+  tab.press("enter")
   expect shown(tab, 12, :sodium) == "0.9"
   column = tab.bounding_box(css(".column[aria-pressed=true]"))
   expect 0.0 < column.x and column.x + column.width < 390.0

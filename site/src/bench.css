@@ -6,22 +6,23 @@
   .bench { grid-template-columns: minmax(0, 1fr) }
 }
 
-.vials { max-height: 80vh; font-variant-numeric: tabular-nums }
+/* The line under the grid says why an entry was refused, so new words there float into sight. */
+.sheet > :global([role="status"]) { width: fit-content; margin: 0.5rem 0 0; padding: 0.35rem 0.75rem }
+.has-news > :global([role="status"]:not(:empty)) {
+  position: sticky;
+  bottom: 0.5rem;
+  z-index: 5;
+  border-radius: 8px;
+  background: var(--foreground);
+  color: var(--card);
+  pointer-events: none;
+}
+
+.vials { max-height: 80vh; margin-inline: 0; padding-inline: 0; font-variant-numeric: tabular-nums }
 /* A click gives the table the focus. If that scrolled the page, another row would end up under the pointer. */
 .vials :global(table) { scroll-margin: -100vh -100vw }
 .vials :global(:is(td, th)) { padding-inline: 0.55rem }
+.vials :global(td:has(input, select)) { padding-inline: 0 }
 .vials :global(tr:has([data-kind="control"])) { --row-background: var(--muted) }
 .vials :global(td:has(.reading:is([data-status="failed"], [data-status="outside"]))) { background: var(--destructive-soft) }
 .vials :global(td:has(.reading[data-status="rerun"])) { background: var(--warning-soft) }
-
-.vial-name { font-weight: 600 }
-.vial-name small { display: inline-block; min-width: 1.4rem; color: var(--muted-foreground); font-weight: 400 }
-.vial-name[data-kind="control"] { color: var(--primary-text) }
-.product { color: var(--muted-foreground); font-size: 0.87rem }
-
-.reading { display: inline-flex; align-items: center; gap: 0.4rem }
-.reading:is([data-status="failed"], [data-status="outside"], [data-status="rerun"]) { color: var(--tone); font-weight: 600 }
-.reading[data-status="superseded"] > span:not(.blank) { color: var(--muted-foreground); text-decoration: line-through }
-
-/* A line to write on, as on a paper form. */
-.blank { display: inline-block; width: 2.75rem; height: 1em; border-bottom: 2px dotted var(--input) }

@@ -1,18 +1,18 @@
 // The bench sheet, where the run is entered.
+import browser
 import icons { Icon }
 import extra/data_table { Column, FilterOption }
 import extra/data_table/cells
 import extra/data_table/grid
 import widgets/dialog
 import widgets/toasts
+import ./bench_cells { Cell }
 import ./chart { Chart }
 import ./editing
 import ./inspector { Inspector }
 import ./lab
 import ./navigation
 import ./nutrients { Nutrient }
-import ./parts { StatusIcon }
-import ./quantities { plain }
 import ./reorder_dialog { ReorderDialog }
 import ./rows { Row }
 import ./run { Product }
@@ -33,6 +33,20 @@ fn columns_for(products: [Product]) -> List<Column> {
     data_table.column("calcium", "Ca mg/L", sortable: false, width: 92),
     data_table.column("sodium", "Na mg/L", sortable: false, width: 92),
   ]
+}
+
+table hint(edited_field: Str) -> Str {
+  "iron" or "calcium" or "sodium" => "Up to 4 decimal places. Enter 0 for “not detected”."
+  "weight"                        => "The dry cereal that was weighed, to 4 decimal places."
+  "volume"                        => "The volume that it was made up to, to 1 decimal place."
+  "dilution"                      => "The total dilution after that, as a number. 1 is undiluted."
+  else                            => "Choose a cell and type, or paste a block from a spreadsheet."
+}
+
+// A finger has no keys to start an edit with, so for it one tap on a cell is enough.
+fn is_tap_on_cell(event: PointerEvent) -> Bool {
+  target = browser.event_of(event.handle)?.target?.as<browser.Element>()
+  event.touch and target?.closest("td") is not none
 }
 
 fn store(edits: [grid.Edit<Row>]) {
@@ -70,6 +84,7 @@ action remove(vial_id: Int) {
 
 pub view Bench() {
   var is_reordering = false
+  var is_news_fresh = false
 
   live columns = columns_for(lab.current.products)
   live table = data_table.table(rows.all(lab.current), row => "{row.id}", @columns, is_paged: false)
@@ -98,6 +113,14 @@ pub view Bench() {
     Window.focus(@cursor.id)
   }
 
+  task age_news {
+    restart on @cursor.news
+
+    @is_news_fresh = true
+    await sleep(6s)
+    @is_news_fresh = false
+  }
+
   fn add_sample(after: Int?) {
     select(lab.change(run => editing.add_sample(edit run, after: after)), name_column)
     Window.focus(@cursor.id)
@@ -110,14 +133,12 @@ pub view Bench() {
 
   <div class="bench">
     <Chart selected={@selected} on.select={select(value, name_column)}/>
-    <section class="sheet">
+    <section class="sheet" class.has-news={@is_news_fresh or @cursor.editing is not none}>
       <header class="row">
         <hgroup>
           <h2>"Vials, in the order they were read"</h2>
-          <p class="wide-only">"Choose a cell and type, or paste a block from a spreadsheet."</p>
-          <p class="narrow-only">
-            "Double-tap a cell to fill it in. Swipe across for the readings."
-          </p>
+          <p class="wide-only">{hint(@cursor.editing?.column.field else "")}</p>
+          <p class="narrow-only">"Tap a cell to fill it in. Swipe across for the readings."</p>
         </hgroup>
         <button class="small end" on.click={add_sample(none)}>
           <Icon name={icons.plus}/>"Sample"
@@ -139,6 +160,7 @@ pub view Bench() {
         label="Bench sheet"
         class="vials pin-first"
         empty="There are no vials yet. Begin with a control."
+        on.click={if is_tap_on_cell(event) and @cursor.editing is none { @cursor.open() }}
       >
         view cell(row, field) { <Cell row={row} field={field}/> }
       </grid.Grid>
@@ -163,45 +185,4 @@ pub view Bench() {
       </Inspector>
     }
   </div>
-}
-
-view Cell(row: Row, field: Str) {
-  match field {
-    "name" => {
-      <span class="vial-name" data-kind={row.kind}>
-        <small>"{row.position + 1}"</small>
-        " {row.name} "
-        if row.kind == :rerun { <span class="badge">"rerun"</span> }
-      </span>
-    }
-    "product" => <span class="product">{row.product_name}</span>
-    "weight" => <Entry row={row} text={row.weight.map(it => "{it}")}/>
-    "volume" => <Entry row={row} text={row.volume.map(it => plain(it))}/>
-    "dilution" => <Entry row={row} text={row.dilution.map(it => "×{plain(it)}")}/>
-    else => if Nutrient.from_name(field) is some(nutrient) {
-      <ReadingCell row={row} nutrient={nutrient}/>
-    }
-  }
-}
-
-view Entry(row: Row, text: Text?) {
-  if text is some(entered) {
-    {entered}
-  } else if row.kind != :control {
-    <span class="blank" role="img" aria-label="Not entered"></span>
-  }
-}
-
-view ReadingCell(row: Row, nutrient: Nutrient) {
-  position = editing.position_of(lab.current, row.id) else return
-  state = status.at(lab.current, position, nutrient) else return
-
-  <span class="reading" data-status={state}>
-    if row.readings().of(nutrient) is some(reading) {
-      <span>{plain(reading)}</span>
-      <StatusIcon state={state}/>
-    } else {
-      <span class="blank" role="img" aria-label="Not entered"></span>
-    }
-  </span>
 }

@@ -124,3 +124,13 @@ test "every vial can be removed, and the run begun again" {
   tab.click("Sample")
   expect tab.texts(css(".rack .name")) == ["QC-1", "S-1"]
 }
+
+test "the reason for a refusal is in sight, even when the end of the sheet isn't" {
+  tab = open_tab("/")
+  enter(tab, 2, :weight, "0")
+  reason = css(".sheet > [role=status]")
+  expect tab.has_text(reason, "must be from 0.001 to 100 g")
+  expect tab.is_visible("The dry cereal that was weighed, to 4 decimal places.")
+  box = tab.bounding_box(reason)
+  expect box.y + box.height <= 800.0
+}

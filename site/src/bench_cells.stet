@@ -1,0 +1,49 @@
+// What's drawn in each cell of the bench sheet.
+import ./editing
+import ./lab
+import ./nutrients { Nutrient }
+import ./parts { StatusIcon }
+import ./quantities { plain }
+import ./rows { Row }
+import ./status
+
+pub view Cell(row: Row, field: Str) {
+  match field {
+    "name" => {
+      <span class="vial-name" data-kind={row.kind}>
+        <small>"{row.position + 1}"</small>
+        " {row.name} "
+        if row.kind == :rerun { <span class="badge">"rerun"</span> }
+      </span>
+    }
+    "product" => <span class="product">{row.product_name}</span>
+    "weight" => <Entry row={row} text={row.weight.map(it => "{it}")}/>
+    "volume" => <Entry row={row} text={row.volume.map(it => plain(it))}/>
+    "dilution" => <Entry row={row} text={row.dilution.map(it => "×{plain(it)}")}/>
+    else => if Nutrient.from_name(field) is some(nutrient) {
+      <ReadingCell row={row} nutrient={nutrient}/>
+    }
+  }
+}
+
+view Entry(row: Row, text: Text?) {
+  if text is some(entered) {
+    {entered}
+  } else if row.kind != :control {
+    <span class="blank" role="img" aria-label="Not entered"></span>
+  }
+}
+
+view ReadingCell(row: Row, nutrient: Nutrient) {
+  position = editing.position_of(lab.current, row.id) else return
+  state = status.at(lab.current, position, nutrient) else return
+
+  <span class="reading" data-status={state}>
+    if row.readings().of(nutrient) is some(reading) {
+      <span>{plain(reading)}</span>
+      <StatusIcon state={state}/>
+    } else {
+      <span class="blank" role="img" aria-label="Not entered"></span>
+    }
+  </span>
+}
