@@ -160,6 +160,7 @@ pub view Bench() {
         label="Bench sheet"
         class="vials pin-first"
         empty="There are no vials yet. Begin with a control."
+        role="presentation"
         on.click={if is_tap_on_cell(event) and @cursor.editing is none { @cursor.open() }}
       >
         view cell(row, field) { <Cell row={row} field={field}/> }

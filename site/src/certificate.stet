@@ -68,7 +68,7 @@ pub fn for_sample(run: Run, sample: Sample) -> Certificate? {
     every nutrient: Nutrient {
       line = it.lines.of(nutrient)
       line.amount.figure().trillionths > 0
-        and if line.amount is :measured(shown) { shown.side(line.limits) == line.side }
+        and measurement.reads_as_judged(line.amount, line.side, line.limits)
     }
   }
 

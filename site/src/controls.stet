@@ -64,10 +64,22 @@ pub fn after(vials: [Vial], position: Size) -> Size? {
 pub fn reach(vials: [Vial], position: Size) -> List<Size> {
   require position < vials.size
 
+  // It has just the samples that have no other control between them and this one.
+  claim every other in 0..vials.size {
+    result.has(other)
+      == (other != position and every step in min(other, position)..=max(other, position) {
+        step == position or not vials[step].is_control()
+      })
+  }
+
   first = before(vials, position).map(it => it + 1) else 0
   end = after(vials, position) else vials.size
   var reached = List<Size>()
   for other in first..end {
+    invariant every it in 0..vials.size {
+      reached.has(it) == (first <= it < other and it != position)
+    }
+
     if other != position { reached.push(other) }
   }
 

@@ -3,6 +3,8 @@
 import ./limits { Fraction, Limit, Limits, Side }
 import ./quantities
 
+must only panic explicitly
+
 const max_places = 12
 const one: i128 = 1_000_000_000_000
 

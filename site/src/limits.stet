@@ -1,6 +1,8 @@
 // Exact values, and where they stand against a pair of limits. No verdict looks at a rounded
 // number.
 
+must only panic explicitly
+
 pub type Thousandths = Decimal(3)
 pub type Limit = Thousandths where 0 < it <= 1_000_000, "must be above 0, up to 1,000,000"
 

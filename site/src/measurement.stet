@@ -4,6 +4,8 @@ import ./limits { Fraction, Limits, Side }
 import ./quantities { Dilution, Reading, Serving, Strength, Volume, Weight }
 import ./run { Method, Portion }
 
+must only panic explicitly
+
 pub data Preparation { weight: Weight, volume: Volume, dilution: Dilution, serving: Serving }
 
 // Returns none until the weight, the volume and the dilution have all been entered.
@@ -56,6 +58,16 @@ pub fn Amount.text(self) -> Text {
 // `too_dilute` is a "less than" whose bound is too high to say whether the limits are met.
 pub type Measurement = judged(Amount, Side) | too_dilute(Figure) | over_range
 
+// Someone who has only the printed amount and the limits would reach this verdict.
+pub spec fn reads_as_judged(amount: Amount, side: Side, limits: Limits) -> Bool {
+  match (amount, side) {
+    (:measured(shown), _) => shown.side(limits) == side
+    (:less_than(shown), :within) => limits.least is none and shown.side(limits) == :within
+    (:less_than(shown), :below) => limits.least is some(least) and not shown.is_over(least)
+    (:less_than(_), :above) => false
+  }
+}
+
 // What may be reported for a reading, and with what verdict.
 pub spec fn is_faithful(
   amount: Amount,
@@ -65,12 +77,11 @@ pub spec fn is_faithful(
   method: Method,
   limits: Limits,
 ) -> Bool {
-  match amount {
+  reads_as_judged(amount, side, limits) and match amount {
     :measured(shown) => {
       method.lowest <= reading <= method.highest
         and Strength.of(reading) is some(strength)
         and side == per_serving(strength, preparation).side(limits)
-        and side == shown.side(limits)
         and figure.is_close(shown, per_serving(strength, preparation), 200)
     }
     :less_than(shown) => {
