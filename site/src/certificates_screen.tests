@@ -141,3 +141,14 @@ test "a printout has the certificate, and none of the page round it" {
   expect tab.is_visible("Certificate of Analysis")
   expect not tab.is_visible("Print") and not tab.is_visible(css("h1"))
 }
+
+test "the signer sees each conclusion, and the certificate has the day on which she signed" {
+  tab = open_tab("/")
+  open_screen(tab, :certificates)
+  tab.click("Sign all 4")
+  expect read(tab, "dialog li")
+    == ["IC-101 Conforms", "IC-102 Conforms", "IC-103 Does not conform", "IC-108 Conforms"]
+  tab.type("Your name", "Ada")
+  tab.click("Sign and issue")
+  expect tab.is_visible("Signed on March 1, 2027")  // That's where a test's clock starts.
+}

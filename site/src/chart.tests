@@ -29,3 +29,11 @@ test "choosing a vial in the chart shows its working" {
   tab.click("Vial 11, IC-107")
   expect tab.texts(css(".inspector h2")) == ["IC-107 vial 11"]
 }
+
+test "the line runs through each control's recovery" {
+  tab = open_tab("/")
+  written = tab.attribute(css("svg[data-nutrient=calcium] polyline"), "points") else ""
+  numbers = written.replace(",", " ").words().list().filter_map(it => it.to_float())
+  expect numbers.map(it => it.to_fixed(1)).join(" ")
+    == "0.5 47.8 4.5 57.9 7.5 80.4 9.5 45.6 12.5 47.8"
+}

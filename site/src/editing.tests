@@ -71,3 +71,14 @@ test "once its reruns are read well, every sample has a certificate" (steps: Lis
   expect in_the_end.size == tested.samples.size
   expect certified.all(it => in_the_end.has(it))
 }
+
+test "new controls have the strengths of the last one, in this run or the next" {
+  var tested = run_of([control(10), control(10)])
+  strengths = PerNutrient<Strength> { iron: 2, calcium: 3, sodium: 4 }
+  set_strengths(edit tested, tested.vials[1].id, strengths)
+  next = lay_out(tested, "R", day(), 1, 1)
+  add_control(edit tested)
+  for vial in [tested.vials[2], next.vials[0], next.vials[2]] {
+    expect vial.control()?.strengths == strengths
+  }
+}

@@ -49,3 +49,19 @@ test "the download has the same amounts, and none for a result that's ruled out"
   expect lines[11]
     == "IC-104|Oat & banana, Meadowlark Foods|20|Calcium||90 to 160|Needs a rerun|QC-3 failed at 86.2%."
 }
+
+test "an amount under its minimum says so, and its gauge has it left of the allowed range" {
+  tab = open_tab("/")
+  enter(tab, 2, :iron, "0.5012")  // 3.75 mg, against 4.5 to 7.5, on a bar that ends at 9.375.
+  tab.click("Results")
+  expect amounts(tab, :iron)[..2] == ["3.75 mg", "Below minimum"]
+
+  result = ".result[data-nutrient=iron][data-status=outside]"
+  (bar, allowed, pin) = (
+    tab.bounding_box(css("{result} .gauge")),
+    tab.bounding_box(css("{result} .allowed")),
+    tab.bounding_box(css("{result} .pin")),
+  )
+  places = [pin.x + pin.width / 2.0, allowed.x, allowed.x + allowed.width]
+  expect places.map(x => ((x - bar.x) / bar.width).to_fixed(2)) == ["0.40", "0.48", "0.80"]
+}
