@@ -152,3 +152,74 @@ test "the signer sees each conclusion, and the certificate has the day on which 
   tab.click("Sign and issue")
   expect tab.is_visible("Signed on March 1, 2027")  // That's where a test's clock starts.
 }
+
+const not_saved = "Nothing was signed, since this browser couldn't save it. If its storage is full, delete an old run. Otherwise reload the page."
+
+fn numbers(tab: BrowserTab) -> List<Text> {
+  open_screen(tab, :certificates)
+  read(tab, ".choice small")[..4]
+}
+
+test "a signature that can't be saved issues nothing, so its number is never on two certificates" {
+  tab = open_tab("/")
+  sign(tab, "Sign this certificate")
+  tab.set_storage_full(true)
+  always(() => not tab.is_visible("No. 0002"), () => sign(tab, "Sign all 3"))
+  expect tab.is_visible(not_saved) and not tab.is_visible("Issued 3 certificates.")
+  expect numbers(tab) == ["No. 0001", "Not signed", "Not signed", "Not signed"]
+
+  // It isn't slipped in with a later save, either.
+  tab.set_storage_full(false)
+  open_screen(tab, :bench)
+  enter(tab, 6, :iron, "0.6")
+  tab.reload()
+  expect numbers(tab) == ["No. 0001", "Not signed", "Not signed", "Not signed"]
+  sign(tab, "Sign all 3")
+  expect tab.is_visible("Issued 3 certificates.")
+  expect numbers(tab) == ["No. 0001", "No. 0002", "No. 0003", "No. 0004"]
+}
+
+test "an unsaved entry outlasts a refused signature, and is saved with the next one" {
+  tab = open_tab("/")
+  tab.set_storage_full(true)
+  enter(tab, 2, :iron, "0.871")
+  expect tab.is_visible("Your changes couldn't be saved on this device.")
+  sign(tab, "Sign this certificate")
+  expect read(tab, ".document :is(.serial, .amount)")[..2] == ["Draft", "6.52"]
+
+  tab.set_storage_full(false)
+  sign(tab, "Sign this certificate")
+  tab.reload()
+  open_screen(tab, :certificates)
+  expect read(tab, ".document :is(.serial, .amount)")[..2] == ["No. 0001", "6.52"]
+}
+
+test "a tab that has fallen behind can't issue a number that another tab has used" {
+  (first, second) = (open_tab("/"), open_tab("/"))
+  first.set_storage_full(true)
+  enter(first, 6, :iron, "0.6")
+  first.set_storage_full(false)
+  open_screen(second, :certificates)
+  choose(second, "IC-103")
+  sign(second, "Sign this certificate")
+
+  sign(first, "Sign this certificate")
+  expect first.is_visible(not_saved) and numbers(first)[0] == "Not signed"
+  first.reload()
+  sign(first, "Sign this certificate")
+  expect numbers(second) == ["No. 0002", "Not signed", "No. 0001", "Not signed"]
+}
+
+test "two tabs that sign the same drafts issue each one once" {
+  (first, second) = (open_tab("/"), open_tab("/"))
+  open_screen(first, :certificates)
+  first.click("Sign all 4")
+  first.type("Your name", "Bo")
+  open_screen(second, :certificates)
+  choose(second, "IC-103")
+  sign(second, "Sign this certificate")
+  first.click("Sign and issue")
+  for tab in [first, second] {
+    expect numbers(tab) == ["No. 0002", "No. 0003", "No. 0001", "No. 0004"]
+  }
+}

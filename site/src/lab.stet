@@ -87,9 +87,18 @@ fn save(changed: Run) {
   })
 }
 
-pub fn sign(drafts: [Certificate], signature: Signature) -> Int {
+// Returns how many were issued, or none if they couldn't be saved. They're then taken back before
+// anything is drawn, since a reload would forget them and give their numbers to others.
+pub fn sign(drafts: [Certificate], signature: Signature) -> Int? {
   id = @sheet.id
-  @store.change(book => book.sign(id, drafts, signature))
+  (unsigned, issued) = @store.change(book => {
+    before = copy book
+    (before, book.sign(id, drafts, signature))
+  })
+
+  if not @store.has_failed { return issued }
+  @store.change(book => book = copy unsigned)
+  none
 }
 
 pub fn today() -> time.Date {

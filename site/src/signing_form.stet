@@ -12,7 +12,14 @@ var signer = ""
 
 fn sign(drafts: [Certificate]) {
   signature = Signature { name: unicode.trim(@signer), date: lab.today() }
-  issued = lab.sign(drafts, signature)
+  issued = lab.sign(drafts, signature) else {
+    toasts.show(
+      "Nothing was signed, since this browser couldn't save it. If its storage is full, delete an old run. Otherwise reload the page.",
+      kind: :error,
+    )
+    return
+  }
+
   if issued == drafts.size {
     toasts.show("Issued {issued.with_noun("certificate", "certificates")}.", kind: :success)
   } else {
