@@ -24,6 +24,9 @@ pub fn Figure.side(self, limits: Limits) -> Side {
 }
 
 pub fn Figure.text(self) -> Text {
+  // Every digit that a verdict rests on is printed.
+  claim if @trillionths >= 0 { quantities.spells(result, @trillionths, 12) }
+
   decimals = Int(@trillionths % one).zero_pad(max_places)
   quantities.without_padding("{@trillionths / one}.{decimals}", @places)
 }

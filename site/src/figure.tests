@@ -41,6 +41,14 @@ test "the bound of a less-than goes up, but not past a limit" {
   expect printed_bound(1, 3) == "0.334"
   expect printed_bound(3, 2) == "1.50"
   expect printed_bound(12341, 1000, Limits { most: 12.345 }) == "12.341"
+  expect printed_bound(1, 1_000_000_000) == "0.00000000100"
+}
+
+test "a failure is shown however many places it takes" {
+  places = each(1..=12)
+  one_more = 10.pow(places)
+  expect printed(30 * one_more + 4, one_more, Limits { most: 30 }) == "30.{"0".repeat(places - 1)}4"
+  expect printed(30 * one_more - 1, one_more, Limits { least: 30 }) == "29.{"9".repeat(places)}"
 }
 
 test "the text of a figure is the figure" (units: u32, places: u8) {

@@ -49,6 +49,11 @@ pub fn Amount.figure(self) -> Figure {
 }
 
 pub fn Amount.text(self) -> Text {
+  claim match self {
+    :measured(shown) => result == shown.text()
+    :less_than(shown) => result == "< " + shown.text()
+  }
+
   match self {
     :measured(shown) => shown.text()
     :less_than(shown) => "< {shown.text()}"

@@ -16,11 +16,31 @@ pub type Volume = Millilitres where 1 <= it <= 10_000, "must be from 1 to 10,000
 pub type Dilution = Factor where 1 <= it <= 10_000, "must be from 1 (undiluted) to 10,000"
 pub type Serving = Grams where 1 <= it <= 1_000, "must be from 1 to 1,000 g"
 
+spec fn whole_of(written: [u8]) -> [u8] { written.cut('.').0 }
+spec fn decimals_of(written: [u8]) -> [u8] { written.cut('.').1 else [] }
+
+// The text is exactly the number that `units` counts in its last of `places` decimal places. All
+// that's left out is zeros at the end.
+pub spec fn spells(written: [u8], units: Int, places: Int) -> Bool {
+  decimals = decimals_of(written)
+  whole_of(written) + "." + decimals + repeated_byte('0', places - decimals.size)
+    == fixed_point_text(units, places)
+}
+
 // Writes a decimal without the zeros that only pad it, as in 2.5 for 2.5000.
-pub fn plain<D: Decimal>(number: D) -> Text { without_padding(number.text(), 0) }
+pub fn plain<D: Decimal>(number: D) -> Text {
+  claim if D.places > 0 { spells(result, number.units, D.places) }
+
+  without_padding(number.text(), 0)
+}
 
 // Drops the zeros from the end of a written number, but keeps at least `places` decimal places.
 pub fn without_padding(written: Str, places: Size) -> Text {
+  claim whole_of(result) == whole_of(written)
+  claim decimals_of(written)
+    == decimals_of(result)
+      + repeated_byte('0', decimals_of(written).size - decimals_of(result).size)
+
   (whole, some(decimals)) = written.cut('.') else return written
   var kept: Text = decimals
   while kept.size > places and kept.ends_with("0") { kept.truncate(kept.size - 1) }
