@@ -18,6 +18,12 @@ pub spec fn is_acceptable(reading: Reading, strength: Strength, method: Method) 
     and -allowed <= (reading.units - strength.units) * 100_000 <= allowed
 }
 
+// The figure is the reading as a percentage of the strength, to within one part in 200.
+pub spec fn is_recovery(shown: Figure, reading: Reading, strength: Strength) -> Bool {
+  exact = reading.units * 100 * 1_000_000_000_000
+  -exact <= (shown.trillionths * strength.units - exact) * 200 <= exact
+}
+
 pub fn recovery_limits(method: Method) -> Limits {
   Limits { least: 100 - method.tolerance, most: 100 + method.tolerance }
 }
@@ -27,8 +33,15 @@ pub fn check(reading: Reading?, strength: Strength, method: Method) -> Check {
   claim (result is :passed(_))
     == (reading is some(value) and is_acceptable(value, strength, method))
 
-  // A recovery that failed is never printed as one that would pass.
+  claim result.has_failed()
+    == (reading is some(value) and not is_acceptable(value, strength, method))
+
+  // A recovery that failed is never printed as one that would pass, nor the other way round.
   claim if result is :drifted(shown) { shown.side(recovery_limits(method)) != :within }
+  claim if result is :passed(shown) { shown.side(recovery_limits(method)) == :within }
+  claim if result is :passed(shown) | :drifted(shown) {
+    reading is some(value) and is_recovery(shown, value, strength)
+  }
 
   value = reading else return :unread
   if value < method.lowest { return :too_low }

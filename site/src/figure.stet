@@ -18,6 +18,11 @@ fn in_trillionths(limit: Limit) -> i128 { i128(limit.units) * 1_000_000_000 }
 
 // What a reader would conclude by comparing the printed figure with the limits.
 pub fn Figure.side(self, limits: Limits) -> Side {
+  // This is how the two numbers compare as they're printed, with 12 places and with 3.
+  claim (result == :below)
+    == (limits.least is some(least) and @trillionths * 1000 < least.units * one)
+  claim (result == :above) == (limits.most is some(most) and @trillionths * 1000 > most.units * one)
+
   if limits.least is some(least) and @is_under(least) { return :below }
   if limits.most is some(most) and @is_over(most) { return :above }
   :within

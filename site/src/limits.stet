@@ -27,6 +27,18 @@ pub data Fraction { top: Numerator, bottom: Denominator } where bottom <= top * 
 pub fn Fraction.is_under(self, limit: Limit) -> Bool { @top * 1000 < @bottom * limit.units }
 pub fn Fraction.is_over(self, limit: Limit) -> Bool { @top * 1000 > @bottom * limit.units }
 
+pub spec fn Fraction.is_over_any(self, limits: Limits) -> Bool {
+  (limits.least is some(least) and @is_over(least))
+    or (limits.most is some(most) and @is_over(most))
+}
+
+// The other claims all rest on those two comparisons, so this holds them to the order of fractions.
+pub proof fn comparisons_are_exact(value: Fraction, limit: Limit) {
+  spec difference = value.top * 10.power(Thousandths.places) - limit.units * value.bottom
+  claim value.is_under(limit) == (difference < 0)
+  claim value.is_over(limit) == (difference > 0)
+}
+
 pub fn Fraction.side(self, limits: Limits) -> Side {
   claim (result == :below) == (limits.least is some(least) and @is_under(least))
   claim (result == :above) == (limits.most is some(most) and @is_over(most))
@@ -39,6 +51,8 @@ pub fn Fraction.side(self, limits: Limits) -> Side {
 // Where a value stands when all that's known is that it's less than this one. It's none if the
 // value could be on either side of a limit.
 pub fn Fraction.side_of_anything_less(self, limits: Limits) -> Side? {
+  claim (result is none) == @is_over_any(limits)
+
   if limits.least is some(least) {
     return if @is_over(least) { none } else { :below }
   }

@@ -10,6 +10,8 @@ pub data Preparation { weight: Weight, volume: Volume, dilution: Dilution, servi
 
 // Returns none until the weight, the volume and the dilution have all been entered.
 pub fn preparation_of(portion: Portion, serving: Serving) -> Preparation? {
+  claim (result is none)
+    == (portion.weight is none or portion.volume is none or portion.dilution is none)
   claim if result is some(it) {
     portion.weight == it.weight
       and portion.volume == it.volume
@@ -73,6 +75,11 @@ pub spec fn reads_as_judged(amount: Amount, side: Side, limits: Limits) -> Bool 
   }
 }
 
+// "Less than `shown`" is true of all that's under the exact bound, and gives away at most 1%.
+spec fn is_bound_for(shown: Figure, bound: Fraction) -> Bool {
+  figure.is_at_least(shown, bound) and figure.is_close(shown, bound, 100)
+}
+
 // What may be reported for a reading, and with what verdict.
 pub spec fn is_faithful(
   amount: Amount,
@@ -93,8 +100,7 @@ pub spec fn is_faithful(
       bound = per_serving(method.lowest, preparation)
       reading < method.lowest
         and side == bound.side_of_anything_less(limits)
-        and figure.is_at_least(shown, bound)
-        and figure.is_close(shown, bound, 100)
+        and is_bound_for(shown, bound)
     }
   }
 }
@@ -112,6 +118,17 @@ pub fn measure(
   claim if result is :judged(amount, _) { amount.figure().trillionths > 0 }
   claim (result == :over_range) == (reading > method.highest)
   claim if method.lowest <= reading <= method.highest { result is :judged(:measured(_), _) }
+
+  // Every lower reading, zero and negative ones too, is a "less than". It's only left without a
+  // verdict if a limit lies under its bound, where the true amount could be on either side.
+  spec least_measurable = per_serving(method.lowest, preparation)
+  claim if reading < method.lowest {
+    if least_measurable.is_over_any(limits) {
+      result is :too_dilute(shown) and is_bound_for(shown, least_measurable)
+    } else {
+      result is :judged(:less_than(_), _)
+    }
+  }
 
   if reading > method.highest { return :over_range }
   if reading >= method.lowest {

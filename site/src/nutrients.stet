@@ -17,3 +17,9 @@ pub fn PerNutrient.of<T>(self, nutrient: Nutrient) -> edit T {
 pub fn for_each<T>(make: fn(Nutrient) -> T) -> PerNutrient<T> {
   PerNutrient { iron: make(:iron), calcium: make(:calcium), sodium: make(:sodium) }
 }
+
+// Both the code and its claims look values up with `of`, so neither would notice a mix-up there.
+pub proof fn each_nutrient_has_its_own_value(values: PerNutrient<Int>) {
+  claim (values.of(:iron), values.of(:calcium), values.of(:sodium))
+    == (values.iron, values.calcium, values.sodium)
+}

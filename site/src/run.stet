@@ -75,6 +75,17 @@ pub fn Run.product(self, id: Int) -> read Product? {
 }
 
 pub fn Run.product_of(self, sample_id: Int) -> read Product? {
+  claim if result is some(product) {
+    @products.has(product)
+      and any it in @samples { it.id == sample_id and it.product_id == product.id }
+  }
+
+  claim if result is none {
+    @samples.all(it => it.id != sample_id) or any it in @samples {
+      it.id == sample_id and @products.all(product => product.id != it.product_id)
+    }
+  }
+
   @product((try @sample(sample_id)).product_id)
 }
 
