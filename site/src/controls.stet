@@ -72,18 +72,22 @@ pub fn after(vials: [Vial], position: Size) -> Size? {
   none
 }
 
+// The vial at `sample` isn't a control, and no other control stands between it and `control`.
+pub spec fn rests_on(vials: [Vial], sample: Int, control: Int) -> Bool {
+  0 <= sample < vials.size
+    and 0 <= control < vials.size
+    and sample != control
+    and every step in min(sample, control)..=max(sample, control) {
+      step == control or vials[step].contents is not :control(_)
+    }
+}
+
 // The positions of the samples that rest on the control at `position`, which are all those back to
 // the control before it and on to the control after it.
 pub fn reach(vials: [Vial], position: Size) -> List<Size> {
   require position < vials.size
 
-  // It has just the samples that have no other control between them and this one.
-  claim every other in 0..vials.size {
-    result.has(other)
-      == (other != position and every step in min(other, position)..=max(other, position) {
-        step == position or not vials[step].is_control()
-      })
-  }
+  claim every other in 0..vials.size { result.has(other) == rests_on(vials, other, position) }
 
   first = before(vials, position).map(it => it + 1) else 0
   end = after(vials, position) else vials.size
@@ -107,6 +111,14 @@ pub spec fn has_passed(run: Run, position: Int, nutrient: Nutrient) -> Bool {
     and is_acceptable(reading, control.strengths.of(nutrient), run.methods.of(nutrient))
 }
 
+// The vial at `position` is a control that was read for this nutrient, and failed.
+pub spec fn has_failed(run: Run, position: Int, nutrient: Nutrient) -> Bool {
+  0 <= position < run.vials.size
+    and run.vials[position].contents is :control(control)
+    and run.vials[position].readings.of(nutrient) is some(reading)
+    and not is_acceptable(reading, control.strengths.of(nutrient), run.methods.of(nutrient))
+}
+
 // `first` and `last` are the nearest controls on either side of `position`, and both passed.
 pub spec fn is_bracketed(
   run: Run,
@@ -118,5 +130,5 @@ pub spec fn is_bracketed(
   first < position < last
     and has_passed(run, first, nutrient)
     and has_passed(run, last, nutrient)
-    and every between in first + 1..last { not run.vials[between].is_control() }
+    and every between in first + 1..last { run.vials[between].contents is not :control(_) }
 }

@@ -4,7 +4,7 @@ import ./figure { Figure }
 import ./limits { Side }
 import ./measurement { Amount }
 import ./nutrients { Nutrient }
-import ./run { Portion, Product, Run }
+import ./run { Portion, Product, Run, Vial }
 
 // A result that can be reported. `before` and `after` are the positions of its two controls.
 pub data Finding { amount: Amount, side: Side, before: Size, after: Size }
@@ -51,12 +51,65 @@ pub spec fn is_sound(
     )
 }
 
+// What's said to be missing or wrong really is, so no result is held back or rerun without cause.
+spec fn has_cause(outcome: Outcome, run: Run, position: Size, nutrient: Nutrient) -> Bool {
+  position < run.vials.size
+    and run.vials[position].contents is :portion(portion)
+    and run.product_of(portion.sample_id) is some(product)
+    and match (outcome, run.vials[position].readings.of(nutrient)) {
+      (:settled(_), _) => true
+      (:waiting(:reading), reading) => reading is none
+      (:waiting(:preparation), _) => measurement.preparation_of(portion, product.serving) is none
+      (:waiting(:control_after), _) => has_no_control(run.vials, position + 1, run.vials.size)
+      (:waiting(:control_reading(control)), _) => {
+        controls.rests_on(run.vials, position, control)
+          and run.vials[control].contents is :control(_)
+          and run.vials[control].readings.of(nutrient) is none
+      }
+      (:ruled_out(:controls_failed(positions)), _) => not positions.is_empty()
+      (:ruled_out(:no_control_before), _) => has_no_control(run.vials, 0, position)
+      (:ruled_out(:over_range), some(reading)) => reading > run.methods.of(nutrient).highest
+      (:ruled_out(:too_dilute(_)), some(reading)) => {
+        reading < run.methods.of(nutrient).lowest
+          and measurement.preparation_of(portion, product.serving) is some(preparation)
+          and measurement.per_serving(run.methods.of(nutrient).lowest, preparation)
+            .is_over_any(product.limits.of(nutrient))
+      }
+      (:ruled_out(_), none) => false
+    }
+}
+
+spec fn has_no_control(vials: [Vial], from: Int, to: Int) -> Bool {
+  every position in max(from, 0)..min(to, vials.size) {
+    vials[position].contents is not :control(_)
+  }
+}
+
+spec fn blames(outcome: Outcome, control: Size) -> Bool {
+  outcome is :ruled_out(:controls_failed(positions)) and positions.has(control)
+}
+
 // Returns none for a control, and for a nutrient that a rerun isn't for.
 pub fn assess(run: Run, position: Size, nutrient: Nutrient) -> Outcome? {
   require position < run.vials.size
   claim if result is some(:settled(finding)) {
     run.vials[position].contents is :portion(portion)
       and is_sound(finding, run, position, portion.sample_id, nutrient)
+  }
+
+  claim (result is not none)
+    == (run.vials[position].contents is :portion(portion)
+      and portion.wants.of(nutrient)
+      and run.product_of(portion.sample_id) is not none)
+  claim if result is some(outcome) { has_cause(outcome, run, position, nutrient) }
+
+  // A failed control rules out, by name, just the samples that rest on it.
+  claim if result is some(outcome) {
+    every control: Size {
+      blames(outcome, control)
+        == (controls.has_failed(run, control, nutrient)
+          and controls.rests_on(run.vials, position, control))
+    }
   }
 
   :portion(portion) = run.vials[position].contents else return none
@@ -113,7 +166,8 @@ fn has_failed(run: Run, position: Size, nutrient: Nutrient) -> Bool {
   controls.check_at(run, position, nutrient) is some(check) and check.has_failed()
 }
 
-// A reading in range, between two passed controls, is never held back.
+// A reading between two passed controls is never held back if it's in range, or if it's under the
+// range and no limit lies under its bound.
 pub proof fn good_readings_are_reported(
   run: Run,
   before: Size,
@@ -133,6 +187,17 @@ pub proof fn good_readings_are_reported(
       and run.vials[position].readings.of(nutrient) is some(reading)
       and method.lowest <= reading <= method.highest {
     assess(run, position, nutrient) is some(:settled(_))
+  }
+
+  claim if run.vials[position].contents is :portion(portion)
+      and portion.wants.of(nutrient)
+      and run.product_of(portion.sample_id) is some(product)
+      and measurement.preparation_of(portion, product.serving) is some(preparation)
+      and run.vials[position].readings.of(nutrient) is some(reading)
+      and reading < method.lowest
+      and not measurement.per_serving(method.lowest, preparation)
+        .is_over_any(product.limits.of(nutrient)) {
+    assess(run, position, nutrient) is some(:settled(Finding { amount: :less_than(_), .. }))
   }
 }
 
