@@ -46,12 +46,19 @@ test "reruns go onto the bench sheet once, and their readings complete the run" 
   expect listed(tab).is_empty() and tab.is_visible("Nothing needs another run.")
 }
 
-test "a rerun whose own control fails goes back on the list" {
+test "a rerun whose own control fails goes back on the list, and the next one counts" {
   tab = open_tab("/")
   open_screen(tab, :reruns)
   tab.click("Add 4 reruns to the run")
   paste_at(tab, 14, :calcium, "10.1\n12.9\n12.4\n13.3\n14.6\n11.5")
   expect listed(tab)[3] == "IC-107 20 Ca QC-7 failed at 115%. Read it again, at the same dilution."
+
+  tab.click("Add 4 reruns to the run")
+  paste_at(tab, 20, :calcium, "10\n12.9\n12.4\n13.3\n14\n10")
+  expect listed(tab).is_empty() and tab.is_visible("8 of 8 samples complete (1 outside limits).")
+  open_screen(tab, :certificates)
+  tab.click(css(".choice", showing: "IC-107"))
+  expect tab.texts(css(".document .amount"))[1] == "141"  // 14 × 0.05 × 4 ÷ 0.4979 × 25
 }
 
 test "a corrected weight carries over to its rerun, unless the rerun was weighed afresh" {

@@ -201,6 +201,17 @@ pub proof fn good_readings_are_reported(
   }
 }
 
+// What became of the vial at `position`, if it holds this sample and was read for this nutrient.
+pub spec fn outcome_for(run: Run, position: Size, sample_id: Int, nutrient: Nutrient) -> Outcome? {
+  if position < run.vials.size
+      and run.vials[position].contents is :portion(portion)
+      and portion.sample_id == sample_id {
+    assess(run, position, nutrient)
+  } else {
+    none
+  }
+}
+
 // The attempt that speaks for a sample is its first that isn't ruled out, or else its last. So a
 // valid failure can't be measured again until it passes.
 pub fn deciding_attempt(run: Run, sample_id: Int, nutrient: Nutrient) -> Attempt? {
@@ -212,6 +223,19 @@ pub fn deciding_attempt(run: Run, sample_id: Int, nutrient: Nutrient) -> Attempt
     if run.vials[position].measures(sample_id, nutrient)
         and assess(run, position, nutrient) is some(:settled(_)) {
       result is some(attempt) and attempt.position <= position
+    }
+  }
+
+  // However many reruns it takes, the search passes just the attempts that are ruled out.
+  claim if result is some(attempt) {
+    outcome_for(run, attempt.position, sample_id, nutrient) == attempt.outcome
+  }
+
+  claim every position in 0..run.vials.size {
+    if outcome_for(run, position, sample_id, nutrient) is some(outcome) {
+      result is some(attempt)
+        and (if position < attempt.position { outcome is :ruled_out(_) })
+        and (if position > attempt.position { attempt.outcome is not :ruled_out(_) })
     }
   }
 

@@ -45,6 +45,12 @@ test "a rerun replaces a result that was ruled out" {
   expect iron_of([good, portion(1, 30), portion(1, 3, dilution: 10), good]) == "60.0 within at 2"
 }
 
+test "a good rerun counts, however many were ruled out before it" {
+  spoiled = List.filled(each(1..=4), portion(1, 30))
+  vials = [control(10)] + spoiled + [portion(1, 3), portion(1, 4), control(10)]
+  expect iron_of(vials) == "6.00 within at {spoiled.size + 1}"
+}
+
 test "a rerun doesn't replace a valid failure, or one that may yet turn out valid" {
   (good, limits) = (control(10), Limits { most: 5 })
   expect iron_of([good, portion(1, 3), portion(1, 2), good], limits) == "6.00 above at 1"
