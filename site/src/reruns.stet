@@ -11,9 +11,21 @@ pub data Item { sample: Sample, nutrient: Nutrient, attempt: Attempt? }
 
 fn is_settled(attempt: Attempt?) -> Bool { attempt?.outcome is some(:settled(_)) }
 
+spec fn item_for(run: Run, sample: Sample, nutrient: Nutrient) -> Item {
+  Item { sample, nutrient, attempt: results.deciding_attempt(run, sample.id, nutrient) }
+}
+
 pub fn outstanding(run: Run, sample: Sample) -> List<Item> {
   // No sample falls between the two: it has a certificate or is on the list, and never both.
   claim result.is_empty() == (certificate.for_sample(run, sample) is not none)
+
+  // Each nutrient that can't be reported is there once, with the attempt that speaks for it.
+  claim every nutrient: Nutrient {
+    result.count(item => item.nutrient == nutrient)
+      == if certificate.is_settled(run, sample.id, nutrient) { 0 } else { 1 }
+  }
+
+  claim every item in result { item == item_for(run, sample, item.nutrient) }
 
   var items = List<Item>()
   add_if_unsettled(edit items, run, sample, :iron)
@@ -27,7 +39,22 @@ fn add_if_unsettled(edit items: List<Item>, run: Run, sample: Sample, nutrient: 
   if not is_settled(attempt) { items.push(Item { sample, nutrient, attempt }) }
 }
 
-pub fn all(run: Run) -> List<Item> { run.samples.flat_map(sample => outstanding(run, sample)) }
+pub fn all(run: Run) -> List<Item> {
+  claim every sample in run.samples {
+    every nutrient: Nutrient {
+      certificate.is_settled(run, sample.id, nutrient)
+        or result.has(item_for(run, sample, nutrient))
+    }
+  }
+
+  claim every item in result {
+    run.samples.has(item.sample)
+      and item == item_for(run, item.sample, item.nutrient)
+      and not certificate.is_settled(run, item.sample.id, item.nutrient)
+  }
+
+  run.samples.flat_map(sample => outstanding(run, sample))
+}
 
 // `weigh_again` is for a solution that no dilution can bring into range.
 pub type Remedy = repeat | dilute(Dilution) | weigh_again
@@ -36,6 +63,9 @@ pub type Remedy = repeat | dilute(Dilution) | weigh_again
 // not by the fault, so a vial that was both over range and beside a failed control is rerun only
 // once.
 pub fn remedy(run: Run, item: Item) -> Remedy? {
+  claim (result is not none)
+    == (item.attempt?.outcome is some(:ruled_out(_)) and run.product_of(item.sample.id) is not none)
+
   attempt = try item.attempt
   if attempt.outcome is not :ruled_out(_) { return none }
 
@@ -53,6 +83,12 @@ pub fn remedy(run: Run, item: Item) -> Remedy? {
 
 // A reading that's over range tends to be too low, so this leaves a fifth of the range to spare.
 fn dilute_into_range(reading: Reading, dilution: Dilution, method: Method) -> Remedy {
+  claim result != :repeat
+  claim if result is :dilute(weaker) {
+    weaker > dilution
+      and reading.units * dilution.units * 5 <= method.highest.units * weaker.units * 4
+  }
+
   for factor in [2, 5, 10, 20, 50, 100, 200, 500, 1000] {
     if reading * 5 <= method.highest * (4 * factor) {
       return :dilute(Dilution.of(Factor.units(dilution.units * factor)) else break)
@@ -67,19 +103,59 @@ fn portion_at(run: Run, position: Size) -> Portion {
   portion
 }
 
+spec fn is_ruled_out(run: Run, sample_id: Int, nutrient: Nutrient) -> Bool {
+  results.deciding_attempt(run, sample_id, nutrient)?.outcome is some(:ruled_out(_))
+}
+
+spec fn is_planned(planned: [Portion], sample_id: Int, nutrient: Nutrient) -> Bool {
+  any portion in planned {
+    portion.sample_id == sample_id and portion.wants.of(nutrient)
+  }
+}
+
 // The vials to prepare. A sample's nutrients share one where they need the same solution.
 pub fn portions(run: Run) -> List<Portion> {
-  var planned = List<Portion>()
-  for item in all(run) {
-    some(attempt) = item.attempt else continue
-    needed = remade(run, attempt.position, remedy(run, item) else continue)
-    if not planned.any(it => is_same_solution(it, needed)) { planned.push(needed) }
-    for edit portion in planned {
-      if is_same_solution(portion, needed) { portion.wants.of(item.nutrient) = true }
+  // Each result that's ruled out gets a vial, and no other result is measured again.
+  claim every sample in run.samples {
+    every nutrient: Nutrient {
+      if is_ruled_out(run, sample.id, nutrient) { is_planned(result, sample.id, nutrient) }
     }
   }
 
+  claim every portion in result {
+    every nutrient: Nutrient {
+      if portion.wants.of(nutrient) { is_ruled_out(run, portion.sample_id, nutrient) }
+    }
+  }
+
+  var planned = List<Portion>()
+  items = all(run)
+  for done, item in items {
+    invariant every it in items[..done] {
+      if is_ruled_out(run, it.sample.id, it.nutrient) {
+        is_planned(planned, it.sample.id, it.nutrient)
+      }
+    }
+
+    some(attempt) = item.attempt else continue
+    needed = remade(run, attempt.position, remedy(run, item) else continue)
+    plan(edit planned, needed, item.nutrient)
+  }
+
   planned
+}
+
+fn plan(edit planned: List<Portion>, needed: Portion, nutrient: Nutrient) {
+  claim is_planned(planned, needed.sample_id, nutrient)
+  claim every sample_id: Int {
+    every other: Nutrient {
+      if is_planned(old planned, sample_id, other) { is_planned(planned, sample_id, other) }
+    }
+  }
+
+  position = planned.find_where(it => is_same_solution(it, needed)) else planned.size
+  if position == planned.size { planned.push(needed) }
+  planned[position].wants.of(nutrient) = true
 }
 
 fn remade(run: Run, position: Size, how: Remedy) -> Portion {

@@ -34,6 +34,20 @@ test "a failed control means a repeat, unless the reading needs more than that" 
   expect remedy_for(portion(1, 30), closing: 8) == some(:dilute(2))
 }
 
+test "every nutrient that can't be reported is listed, and rerun" {
+  failed = Vial { ..control(8), readings: PerNutrient { iron: 8, calcium: 10, sodium: 8 } }
+  tested = run_of([control(10), portion(1, 2), failed])
+  expect all(tested).map(item => item.nutrient) == [:iron, :sodium]
+  expect portions(tested).map(it => it.wants)
+    == [PerNutrient { iron: true, calcium: false, sodium: true }]
+}
+
+test "a portion that has to be weighed again starts blank, and follows no other vial" {
+  planned = portions(run_of([control(10), portion(1, 100_000), control(10)]))
+  wants = PerNutrient { iron: true, calcium: false, sodium: false }
+  expect planned == [Portion { sample_id: 1, weight: none, volume: none, dilution: none, wants }]
+}
+
 test "nutrients share a vial only if they need the same dilution" {
   vial = Vial { ..portion(1, none), readings: PerNutrient { iron: 2, calcium: 50, sodium: 3 } }
   planned = portions(run_of([vial, control(10)]))
