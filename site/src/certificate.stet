@@ -34,6 +34,9 @@ pub type Conclusion = conforms | does_not_conform | no_limits
 pub fn Certificate.conclusion(self) -> Conclusion {
   claim (result == :does_not_conform)
     == any nutrient: Nutrient { @lines.of(nutrient).side != :within }
+  claim if result != :does_not_conform {
+    (result == :no_limits) == every nutrient: Nutrient { @lines.of(nutrient).limits == Limits {} }
+  }
 
   lines = [@lines.iron, @lines.calcium, @lines.sodium]
   if lines.any(line => line.side != :within) { return :does_not_conform }
@@ -45,21 +48,40 @@ pub spec fn is_settled(run: Run, sample_id: Int, nutrient: Nutrient) -> Bool {
     and attempt.outcome is :settled(_)
 }
 
-// The line gives the sample's deciding result, which is sound, beside its product's limits.
+spec fn is_note_on(note: ControlNote, run: Run, position: Size, nutrient: Nutrient) -> Bool {
+  position < run.vials.size
+    and run.vials[position].contents is :control(control)
+    and note.name == control.name
+    and run.vials[position].readings.of(nutrient) is some(reading)
+    and controls.is_recovery(note.recovery, reading, control.strengths.of(nutrient))
+}
+
+// The line gives the sample's deciding result, which is sound, beside its own two controls and its
+// product's limits.
 spec fn is_backed(line: Line, run: Run, sample_id: Int, nutrient: Nutrient) -> Bool {
   results.deciding_attempt(run, sample_id, nutrient) is some(attempt)
     and attempt.outcome is :settled(finding)
     and results.is_sound(finding, run, attempt.position, sample_id, nutrient)
     and (line.amount, line.side) == (finding.amount, finding.side)
+    and is_note_on(line.before, run, finding.before, nutrient)
+    and is_note_on(line.after, run, finding.after, nutrient)
     and run.product_of(sample_id) is some(product)
     and line.limits == product.limits.of(nutrient)
 }
 
 // Returns none unless all three of the sample's results can be reported.
 pub fn for_sample(run: Run, sample: Sample) -> Certificate? {
+  claim never panics
+  claim terminates
   claim (result is not none) == every nutrient: Nutrient { is_settled(run, sample.id, nutrient) }
   claim if result is some(it) {
     every nutrient: Nutrient { is_backed(it.lines.of(nutrient), run, sample.id, nutrient) }
+  }
+
+  claim if result is some(it) {
+    run.product_of(sample.id) is some(own)
+      and (it.sample_code, it.run_name, it.run_date) == (sample.code, run.name, run.date)
+      and (it.product, it.customer, it.serving) == (own.name, own.customer, own.serving)
   }
 
   // A customer who checks a printed amount against the printed limits reaches the printed verdict,
@@ -108,5 +130,13 @@ fn note_on(run: Run, position: Size, nutrient: Nutrient) -> ControlNote {
 }
 
 pub fn all(run: Run) -> List<Certificate> {
+  claim every sample in run.samples {
+    if for_sample(run, sample) is some(it) { result.has(it) }
+  }
+
+  claim every it in result {
+    any sample in run.samples { for_sample(run, sample) == it }
+  }
+
   run.samples.filter_map(sample => for_sample(run, sample))
 }

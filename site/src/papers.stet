@@ -18,15 +18,45 @@ pub fn Paper.id(self) -> Text {
 
 pub fn number_text(number: Int) -> Text { "No. {number.zero_pad(4)}" }
 
+// Only a signed certificate that's in force is shown as issued, and only an unsigned one as a
+// draft.
+spec fn is_true_to(paper: Paper, sheet: Worksheet) -> Bool {
+  if paper.signed is some(signed) {
+    sheet.register.signed.has(signed)
+      and paper.certificate == signed.certificate
+      and paper.stage
+        == if sheet.register.is_in_force(signed, sheet.run) { Stage.issued } else { :voided }
+  } else {
+    paper.stage == :draft and register.gives(sheet.run, paper.certificate)
+  }
+}
+
+spec fn is_on_offer(papers: [Paper], draft: Certificate) -> Bool {
+  any paper in papers { paper.certificate == draft and paper.stage != :voided }
+}
+
 // They're in the order of the samples, with the void ones last.
 pub fn all(sheet: Worksheet) -> List<Paper> {
+  claim every paper in result { is_true_to(paper, sheet) }
+  claim every signed in sheet.register.signed {
+    any paper in result { paper.signed == signed }
+  }
+
+  claim every draft in certificate.all(sheet.run) { is_on_offer(result, draft) }
+
   var papers = List<Paper>()
   for signed in sheet.register.signed {
     stage = if sheet.register.is_in_force(signed, sheet.run) { Stage.issued } else { :voided }
     papers.push(Paper { certificate: signed.certificate, stage, signed })
   }
 
-  for draft in certificate.all(sheet.run) {
+  drafts = certificate.all(sheet.run)
+  for done, draft in drafts {
+    invariant every it in drafts[..done] { is_on_offer(papers, it) }
+    invariant every it in sheet.register.signed {
+      if sheet.register.is_in_force(it, sheet.run) { is_on_offer(papers, it.certificate) }
+    }
+
     if sheet.register.signed_copy(draft) is none {
       papers.push(Paper { certificate: draft, stage: :draft, signed: none })
     }

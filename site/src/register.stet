@@ -15,10 +15,19 @@ pub fn Register.latest_for(self, sample_code: Str) -> read Signed? {
 }
 
 // The run, as it now stands, gives one of its samples exactly this certificate.
-fn is_borne_out(draft: Certificate, run: Run) -> Bool {
-  claim if result {
-    any sample in run.samples { certificate.for_sample(run, sample) == draft }
+pub spec fn gives(run: Run, draft: Certificate) -> Bool {
+  any sample in run.samples { certificate.for_sample(run, sample) == draft }
+}
+
+// No later certificate has been signed for the same sample code.
+spec fn is_latest(signed: [Signed], position: Int) -> Bool {
+  0 <= position < signed.size and every later in position + 1..signed.size {
+    signed[later].certificate.sample_code != signed[position].certificate.sample_code
   }
+}
+
+fn is_borne_out(draft: Certificate, run: Run) -> Bool {
+  claim result == gives(run, draft)
 
   run.samples.any(sample => {
     sample.code == draft.sample_code and certificate.for_sample(run, sample) == draft
@@ -26,9 +35,12 @@ fn is_borne_out(draft: Certificate, run: Run) -> Bool {
 }
 
 pub fn Register.is_in_force(self, signed: Signed, run: Run) -> Bool {
-  claim if result {
-    any sample in run.samples { certificate.for_sample(run, sample) == signed.certificate }
-  }
+  claim result
+    == (gives(run, signed.certificate) and any position in 0..@signed.size {
+      is_latest(@signed, position)
+        and @signed[position].number == signed.number
+        and @signed[position].certificate.sample_code == signed.certificate.sample_code
+    })
 
   @latest_for(signed.certificate.sample_code)?.number == signed.number
     and is_borne_out(signed.certificate, run)
@@ -54,14 +66,18 @@ pub fn Register.sign(
   number: Int,
   signature: Signature,
 ) -> Bool {
-  claim if result {
-    any sample in run.samples { certificate.for_sample(run, sample) == draft }
-  }
+  claim result
+    == (gives(run, draft) and not any position in 0..old @signed.size {
+      is_latest(old @signed, position) and (old @signed)[position].certificate == draft
+    })
 
   claim if result {
     @signed.size == old @signed.size + 1
       and @signed[..old @signed.size] == old @signed
       and @signed[old @signed.size].certificate == draft
+      and (@signed[old @signed.size].number, @signed[old @signed.size].signature)
+        == (number, signature)
+      and @is_in_force(@signed[old @signed.size], run)
   } else {
     identical(self, old self)
   }

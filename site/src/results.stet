@@ -92,6 +92,8 @@ spec fn blames(outcome: Outcome, control: Size) -> Bool {
 // Returns none for a control, and for a nutrient that a rerun isn't for.
 pub fn assess(run: Run, position: Size, nutrient: Nutrient) -> Outcome? {
   require position < run.vials.size
+  claim never panics
+  claim terminates
   claim if result is some(:settled(finding)) {
     run.vials[position].contents is :portion(portion)
       and is_sound(finding, run, position, portion.sample_id, nutrient)
@@ -215,6 +217,8 @@ pub spec fn outcome_for(run: Run, position: Size, sample_id: Int, nutrient: Nutr
 // The attempt that speaks for a sample is its first that isn't ruled out, or else its last. So a
 // valid failure can't be measured again until it passes.
 pub fn deciding_attempt(run: Run, sample_id: Int, nutrient: Nutrient) -> Attempt? {
+  claim never panics
+  claim terminates
   claim if result is some(attempt) and attempt.outcome is :settled(finding) {
     is_sound(finding, run, attempt.position, sample_id, nutrient)
   }
