@@ -8,6 +8,7 @@ import ./bench { Bench }
 import ./certificates_screen { CertificatesScreen }
 import ./lab
 import ./navigation { Screen }
+import ./notebook
 import ./reruns_screen { RerunsScreen }
 import ./results_screen { ResultsScreen }
 import ./run_menu { RunMenu }
@@ -16,6 +17,10 @@ import ./summary
 
 // A run and its signed certificates go only once the analyst has said yes.
 claim before lab.delete(_) { dialog.confirm returned true }
+claim never uses notebook.Notebook.remove except [lab.delete]
+
+// Only lab.sign takes back a signature that couldn't be saved.
+claim never uses notebook.Notebook.sign except [lab.sign]
 
 type Command = undo | redo
 

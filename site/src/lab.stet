@@ -82,9 +82,7 @@ fn save(changed: Run) {
   }
 
   id = @sheet.id
-  @store.change(book => {
-    if book.position_of(id) is some(position) { book.sheets[position].run = copy changed }
-  })
+  @store.change(book => book.set_run(id, changed))
 }
 
 // Returns how many were issued, or none if they couldn't be saved. They're then taken back before

@@ -2,16 +2,59 @@
 import json { Json }
 import ./certificate { Certificate }
 import ./example
-import ./register { Register, Signature }
+import ./register { Register, Signature, Signed }
 import ./run { Run }
 
 pub data Worksheet { key id: Int, run: Run, register: Register = Register {} }
 
-// Certificates are numbered across all the runs, and a number is never used twice.
-pub data Notebook { sheets: List<Worksheet>, next_id: Int, next_number: Int } where sheets.size > 0
+// Certificates are numbered across all the runs, and a number is never used twice. Other files
+// can't write the fields, so only the methods here have to keep to that. These claims aren't on the
+// value itself, since they'd then be tested, for each pair of certificates, whenever it's read.
+pub type Notebook { pub readonly sheets: List<Worksheet>, next_id: Int, next_number: Int }
+  where sheets.size > 0
+  claim every method {
+    if is_numbered_once(old self) { is_numbered_once(self) }
+  }
+
+  // A number stays used up after its run has been deleted.
+  claim every method { @next_number >= old @next_number }
+  claim every method {
+    every sheet in @sheets {
+      every it in sheet.register.signed {
+        it.number >= old @next_number or holds(old self, sheet.id, it)
+      }
+    }
+  }
+
+  // A signed certificate is never changed, and only goes with its run.
+  claim every method except [remove] {
+    every sheet in old @sheets {
+      every it in sheet.register.signed { holds(self, sheet.id, it) }
+    }
+  }
+
 pub Notebook is Json
 
+spec fn holds(book: Notebook, id: Int, signed: Signed) -> Bool {
+  any sheet in book.sheets { sheet.id == id and sheet.register.signed.has(signed) }
+}
+
+// Each certificate has a number of its own, from those that have been used up.
+spec fn is_numbered_once(book: Notebook) -> Bool {
+  every i, sheet in book.sheets {
+    every a, one in sheet.register.signed {
+      one.number < book.next_number and every j, other_sheet in book.sheets {
+        every b, other in other_sheet.register.signed {
+          one.number != other.number or (i, a) == (j, b)
+        }
+      }
+    }
+  }
+}
+
 pub fn first_visit() -> Notebook {
+  claim is_numbered_once(result)
+
   Notebook { sheets: [Worksheet { id: 1, run: example.cereals() }], next_id: 2, next_number: 1 }
 }
 
@@ -24,8 +67,15 @@ pub fn Notebook.add(edit self, take run: Run) -> Int {
   @next_id - 1
 }
 
+// Does nothing if the run has been deleted.
+pub fn Notebook.set_run(edit self, id: Int, take run: Run) {
+  if @position_of(id) is some(position) { @sheets[position].run = run }
+}
+
 // The last run stays, since a new one is laid out from it.
 pub fn Notebook.remove(edit self, id: Int) {
+  claim every sheet in old @sheets { sheet.id == id or @sheets.has(sheet) }
+
   if @sheets.size > 1 and @position_of(id) is some(position) { _ = @sheets.remove(position) }
 }
 

@@ -78,3 +78,18 @@ test "a run is deleted only on a yes, and Undo can't then write it over another"
   tab.click("Delete")
   expect shown(tab, 2, :name) == "2 IC-101" and tab.is_disabled("Undo")
 }
+
+test "a deleted run's certificate numbers aren't used again" {
+  tab = open_tab("/")
+  start_run(tab, "Week 5")
+  paste_at(tab, 2, :weight, "0.5\t50\t5")
+  paste_at(tab, 1, :iron, "1\t10\t5\n0.8\t12\t1\n\t\t\n1\t10\t5")
+  sign_first(tab)
+  expect tab.texts(css(".document .serial")) == ["No. 0001"]
+  pick(tab, "Delete this run")
+  expect tab.is_visible("Its 1 signed certificate will go with it. This can't be undone.")
+  tab.click("Delete")
+  tab.reload()
+  sign_first(tab)
+  expect tab.texts(css(".document .serial")) == ["No. 0002"]
+}

@@ -1,0 +1,54 @@
+import ./certificate
+import ./helpers { control, day, portion, run_of }
+import ./quantities { Reading }
+
+// Two complete samples, of which the first has this reading.
+fn reading(iron: Reading) -> Run {
+  run_of([control(10), portion(1, iron), portion(2, 2), control(10)])
+}
+
+type Which = oldest | newest
+type Step = start | sign(Which) | correct(Which) | delete(Which) | reload
+
+fn pick(book: Notebook, which: Which) -> Worksheet {
+  book.sheets[if which == :oldest { 0 } else { book.sheets.size - 1 }]
+}
+
+test "certificates are numbered 1, 2, 3 and so on, whatever is corrected or deleted" (
+  steps: List<Step>,
+) {
+  var book = first_visit(), issued = List<Int>()
+  for turn, step in steps {
+    match step {
+      :start => _ = book.add(reading(2))
+      :correct(which) =>
+        book.set_run(pick(book, which).id, reading(if turn % 2 == 0 { 3 } else { 4 }))
+      :delete(which) => book.remove(pick(book, which).id)
+      :reload => {
+        saved = json.encode(book)
+        expect json.try_decode<Notebook>(saved) == book
+        book = json.decode<Notebook>(saved)
+      }
+      :sign(which) => {
+        sheet = pick(book, which)
+        count =
+          book.sign(sheet.id, certificate.all(sheet.run), Signature { name: "Ada", date: day() })
+        added = pick(book, which).register.signed[sheet.register.signed.size..].map(it => it.number)
+        expect added.size == count
+        issued.extend(added)
+      }
+    }
+  }
+
+  expect issued == List.filled_by(issued.size, i => i + 1)
+}
+
+test "a run that another tab has deleted can't be changed or signed" {
+  var book = first_visit()
+  id = book.add(reading(2))
+  book.remove(id)
+  before = copy book
+  book.set_run(id, reading(3))
+  expect book.sign(id, certificate.all(reading(2)), Signature { name: "Ada", date: day() }) == 0
+  expect book == before and book.add(reading(2)) != id
+}
