@@ -6,6 +6,7 @@ import widgets/toasts
 import widgets/tooltips
 import ./bench { Bench }
 import ./certificates_screen { CertificatesScreen }
+import ./editing
 import ./lab
 import ./navigation { Screen }
 import ./notebook
@@ -13,11 +14,17 @@ import ./reruns_screen { RerunsScreen }
 import ./results_screen { ResultsScreen }
 import ./run_menu { RunMenu }
 import ./setup_screen { SetupScreen }
+import ./status
 import ./summary
 
 // A run and its signed certificates go only once the analyst has said yes.
 claim before lab.delete(_) { dialog.confirm returned true }
 claim never uses notebook.Notebook.remove except [lab.delete]
+
+// So does a failed control, or a result that's outside its limits.
+claim before editing.remove_vial(run, vial_id) {
+  dialog.confirm returned true or status.has_failure(run, vial_id) returned false
+}
 
 // Only lab.sign takes back a signature that couldn't be saved.
 claim never uses notebook.Notebook.sign except [lab.sign]

@@ -58,15 +58,14 @@ fn store(edits: [grid.Edit<Row>]) {
   }
 }
 
-// Without its failed control a sample would rest on the next one along, so that needs a second
-// look.
+// Without its failed control a sample would rest on the next one along, and without its failed
+// result it could be measured again. So those need a second look.
 action remove(vial_id: Int) {
   skip if running
 
   position = editing.position_of(lab.current, vial_id) else return
   name = lab.current.name_at(position)
-  statuses = Nutrient.all.filter_map(nutrient => status.at(lab.current, position, nutrient))
-  if statuses.has(:failed) or statuses.has(:outside) {
+  if status.has_failure(lab.current, vial_id) {
     detail = "It has a failed result. Remove it only if it was entered by mistake, since a certificate could otherwise go out that shouldn't."
     if not await dialog.confirm(
       "Remove {name}?",

@@ -113,6 +113,9 @@ pub fn check_codes(run: Run) {
 
 // A sample goes with its last vial.
 pub fn remove_vial(edit run: Run, vial_id: Int) {
+  // It takes no other vial along, since nobody was asked about that one.
+  claim run.vials == (old run.vials).filter(vial => vial.id != vial_id)
+
   run.vials.retain(vial => vial.id != vial_id)
   held = Set.of(run.vials.filter_map(vial => vial.portion()?.sample_id))
   run.samples.retain(sample => held.has(sample.id))

@@ -101,3 +101,25 @@ test "removing a failed control takes a second look" {
   tab.click("Remove it")
   expect shown(tab, 8, :name) == "8 IC-106"
 }
+
+test "so does removing a sample that's above its maximum, or below its minimum" {
+  (vial, name, next) = each((4, "4 IC-103", "4 QC-2"), (2, "2 IC-101", "2 IC-102"))
+  tab = open_tab("/")
+  enter(tab, 2, :iron, "0.5")
+  tab.click(cell(vial, :name))
+  tab.click("Remove")
+  expect tab.has_text(css("dialog"), "It has a failed result.")
+  tab.click("Cancel")
+  expect shown(tab, vial, :name) == name
+  tab.click("Remove")
+  tab.click("Remove it")
+  expect shown(tab, vial, :name) == next
+}
+
+test "a vial with no failure is removed at once" {
+  (vial, next) = each((1, "1 IC-101"), (2, "2 IC-102"), (6, "6 IC-105"))
+  tab = open_tab("/")
+  tab.click(cell(vial, :name))
+  tab.click("Remove")
+  expect not tab.is_visible("Remove it") and shown(tab, vial, :name) == next
+}

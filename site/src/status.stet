@@ -35,3 +35,29 @@ pub fn at(run: Run, position: Size, nutrient: Nutrient) -> Status? {
   attempt = try results.deciding_attempt(run, portion.sample_id, nutrient)
   if attempt.position == position { of_outcome(attempt.outcome) } else { :superseded }
 }
+
+// The vial is a control that failed, or gives its sample a result that's outside the limits.
+spec fn fails_for(run: Run, position: Size, nutrient: Nutrient) -> Bool {
+  controls.has_failed(run, position, nutrient)
+    or (position < run.vials.size
+      and run.vials[position].contents is :portion(portion)
+      and results.deciding_attempt(run, portion.sample_id, nutrient) is some(attempt)
+      and attempt.position == position
+      and attempt.outcome is :settled(finding)
+      and finding.side != :within)
+}
+
+pub fn has_failure(run: Run, vial_id: Int) -> Bool {
+  claim result == any position, vial in run.vials {
+    vial.id == vial_id and any nutrient: Nutrient { fails_for(run, position, nutrient) }
+  }
+
+  for position, vial in run.vials {
+    if vial.id != vial_id { continue }
+    if Nutrient.all.any(nutrient => at(run, position, nutrient) is some(:failed | :outside)) {
+      return true
+    }
+  }
+
+  false
+}
