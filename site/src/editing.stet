@@ -123,6 +123,9 @@ pub fn remove_vial(edit run: Run, vial_id: Int) {
 
 // Puts the reruns at the end, between controls of their own. Returns how many vials they take.
 pub fn queue_reruns(edit run: Run) -> ignorable Size {
+  // It only adds to the end, so no earlier measurement loses its place to a rerun.
+  claim (old run.vials).is_prefix_of(run.vials)
+
   planned = reruns.portions(run)
   if planned.is_empty() { return 0 }
 

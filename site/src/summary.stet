@@ -27,6 +27,14 @@ pub fn of_conclusion(conclusion: certificate.Conclusion) -> Standing {
 }
 
 pub fn standing(run: Run, sample: Sample) -> Standing {
+  claim if certificate.for_sample(run, sample) is some(it) {
+    (result == :conforms) == (it.conclusion() == :conforms)
+      and (result == :does_not_conform) == (it.conclusion() == :does_not_conform)
+      and (result == :no_limits) == (it.conclusion() == :no_limits)
+  } else {
+    result is :needs_rerun | :waiting
+  }
+
   if certificate.for_sample(run, sample) is some(it) { return of_conclusion(it.conclusion()) }
   items = reruns.outstanding(run, sample)
   if items.any(item => reruns.remedy(run, item) is not none) { :needs_rerun } else { :waiting }
