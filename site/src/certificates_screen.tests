@@ -223,3 +223,32 @@ test "two tabs that sign the same drafts issue each one once" {
     expect numbers(tab) == ["No. 0002", "No. 0003", "No. 0001", "No. 0004"]
   }
 }
+
+test "the seal says whether a certificate is a draft, issued or void" {
+  tab = open_tab("/")
+  open_screen(tab, :certificates)
+  expect tab.texts(css(".seal")) == ["Draft"]
+  sign(tab, "Sign this certificate")
+  expect tab.texts(css(".seal")) == ["Issued"]
+  open_screen(tab, :bench)
+  enter(tab, 2, :iron, "0.871")
+  open_screen(tab, :certificates)
+  choose(tab, "No. 0001")
+  expect tab.texts(css(".seal")) == ["Void"]
+}
+
+test "a certificate names each nutrient that's outside its limits, on either side" {
+  tab = open_tab("/")
+  enter(tab, 4, :iron, "0")
+  enter(tab, 4, :calcium, "8")
+  open_screen(tab, :certificates)
+  choose(tab, "IC-103")
+  expect read(tab, ".document tbody td") == [
+    "< 0.250", "3 to 7", "Below minimum",
+    "99.9", "at least 100", "Below minimum",
+    "30.004", "at most 30", "Above maximum",
+  ]
+  expect tab.is_visible(
+    "This sample does not conform to the customer's limits for iron, calcium and sodium."
+  )
+}

@@ -1,5 +1,5 @@
 import test_tabs { BrowserTab, css, open_tab }
-import ./steps { cell, enter, shown, status_of }
+import ./steps { cell, enter, open_screen, paste_at, shown, status_of }
 
 with test_tabs
 
@@ -122,4 +122,21 @@ test "a vial with no failure is removed at once" {
   tab.click(cell(vial, :name))
   tab.click("Remove")
   expect not tab.is_visible("Remove it") and shown(tab, vial, :name) == next
+}
+
+test "a rerun is only ruled out for its own nutrient, and shows no amount once it isn't needed" {
+  tab = open_tab("/")
+  open_screen(tab, :reruns)
+  tab.click("Add 4 reruns to the run")
+  paste_at(tab, 14, :iron, "2\t10\t5\n\t12.9\n\t12.4\n\t13.3\n\t14.6\n1\t10\t5")
+  tab.click(cell(14, :name))
+  expect lines(tab, :iron)[4] == "No sample rests on it."
+
+  enter(tab, 8, :calcium, "9.62")
+  tab.click(cell(15, :name))
+  expect lines(tab, :calcium)[..3] == [
+    "Not used",
+    "12.9 mg/L × 0.05 L × 5 ÷ 0.5021 g × 20 g",
+    "QC-6 and QC-7 passed. Vial 6 is the one that counts.",
+  ]
 }

@@ -82,6 +82,16 @@ pub fn Register.sign(
     identical(self, old self)
   }
 
+  // It names the certificate that it replaces, which is the latest for that sample.
+  claim if result {
+    every position in 0..old @signed.size {
+      if is_latest(old @signed, position)
+          and @signed[position].certificate.sample_code == draft.sample_code {
+        @signed[old @signed.size].replaces == @signed[position].number
+      }
+    }
+  }
+
   if @signed_copy(draft) is not none or not is_borne_out(draft, run) { return false }
   replaces = @latest_for(draft.sample_code)?.number
   @signed.push(Signed { number, replaces, signature, certificate: draft })

@@ -30,6 +30,8 @@ test "a certificate that has been replaced stays void" {
   expect sign_first(edit register, reading(3), 2)
   expect register.signed.map(it => it.replaces) == [none, some(1)]
   expect register.signed.all(it => not register.is_in_force(it, reading(2)))
+  expect sign_first(edit register, reading(2), 3) and register.signed[2].replaces == 2
+  expect register.signed.map(it => register.is_in_force(it, reading(2))) == [false, false, true]
 }
 
 test "a draft can't be signed after the run has changed under it" {

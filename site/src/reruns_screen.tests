@@ -80,3 +80,14 @@ test "a paste leaves out the nutrients that a rerun isn't for" {
   expect (shown(tab, 14, :iron), shown(tab, 15, :iron), shown(tab, 15, :calcium))
     == ("1", "", "12.9")
 }
+
+test "nutrients share a row only if the reason and the remedy are both the same" {
+  tab = open_tab("/")
+  paste_at(tab, 11, :iron, "30\t28.7\t4.312")
+  paste_at(tab, 13, :iron, "0\t0\t0")
+  expect listed(tab).filter(row => row.starts_with("IC-107")) == [
+    "IC-107 26 Fe QC-5 was too low to measure. Read it again, at a total dilution of ×20.",
+    "IC-107 20 Ca QC-5 was too low to measure. Read it again, at a total dilution of ×4.",
+    "IC-107 11 Na QC-5 was too low to measure. Read it again, at the same dilution.",
+  ]
+}

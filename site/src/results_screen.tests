@@ -1,6 +1,6 @@
 import csv
 import test_tabs { BrowserTab, css, in_row, open_tab }
-import ./steps { enter }
+import ./steps { cell, enter, open_screen }
 
 with test_tabs
 
@@ -64,4 +64,21 @@ test "an amount under its minimum says so, and its gauge has it left of the allo
   )
   places = [pin.x + pin.width / 2.0, allowed.x, allowed.x + allowed.width]
   expect places.map(x => ((x - bar.x) / bar.width).to_fixed(2)) == ["0.40", "0.48", "0.80"]
+}
+
+test "a failure in the fifth decimal place is shown in full, wherever it's shown" {
+  tab = open_tab("/")
+  enter(tab, 4, :weight, "0.4900")
+  enter(tab, 4, :volume, "49.7")
+  enter(tab, 4, :sodium, "2.3662")  // × 0.0497 × 5 ÷ 0.4900 × 25 = 30.0000357…
+  tab.click(cell(4, :name))
+  expect tab.texts(css(".inspector [data-nutrient=sodium] strong")) == ["30.00004 mg"]
+  open_screen(tab, :results)
+  expect amounts(tab, :sodium)[2..4] == ["30.00004 mg", "Above maximum"]
+  tab.click("Download CSV")
+  expect csv.rows(tab.downloads()[0].text(), ',')[9][4..7]
+    == ["30.00004", "at most 30", "Above maximum"]
+  open_screen(tab, :certificates)
+  tab.click(css(".choice", showing: "IC-103"))
+  expect tab.texts(css(".document .amount"))[2] == "30.00004"
 }
