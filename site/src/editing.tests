@@ -1,4 +1,5 @@
 import ./certificate
+import ./example
 import ./helpers { control, day, portion, run_of }
 
 fn names(tested: Run) -> Text {
@@ -80,5 +81,63 @@ test "new controls have the strengths of the last one, in this run or the next" 
   add_control(edit tested)
   for vial in [tested.vials[2], next.vials[0], next.vials[2]] {
     expect vial.control()?.strengths == strengths
+  }
+}
+
+test "a corrected weight and volume reach a rerun of a rerun" {
+  var tested = run_of([control(10), portion(1, 2), control(8)])
+  queue_reruns(edit tested)
+  tested.vials[5].readings.iron = 8
+  queue_reruns(edit tested)
+  set_solution(edit tested, tested.vials[1].id, 0.6, 25)
+  expect tested.vials.filter_map(vial => vial.portion()).map(it => (it.weight, it.volume))
+    == List.filled(3, (some(0.6), some(25)))
+}
+
+type Change =
+  | new_sample(after: u8)
+  | new_control(after: u8)
+  | new_product
+  | drop_vial(u8)
+  | drop_product(u8)
+  | spoil_and_rerun(u8)
+  | next_run
+
+type Changes = List<Change> where it.size <= 12
+
+fn make(edit tested: Run, change: Change) {
+  vial_ids = tested.vials.map(vial => vial.id) + [0]  // No vial has the last of these.
+  match change {
+    :new_sample(pick) => add_sample(edit tested, after: vial_ids[pick % vial_ids.size])
+    :new_control(pick) => add_control(edit tested, after: vial_ids[pick % vial_ids.size])
+    :new_product =>
+      save_product(edit tested, Product { ..tested.products[0], id: 0, name: "P{tested.next_id}" })
+    :drop_vial(pick) => remove_vial(edit tested, vial_ids[pick % vial_ids.size])
+    :drop_product(pick) => {
+      remove_product(edit tested, tested.products[pick % tested.products.size].id) catch _ {}
+    }
+    :spoil_and_rerun(pick) => {
+      if pick < tested.vials.size { tested.vials[pick].readings.iron = 1000 }
+      queue_reruns(edit tested)
+    }
+    :next_run => tested = lay_out(tested, "R", day(), 2, 2)
+  }
+}
+
+// The rules find a sample and its product by id, and the register finds a sample by its code.
+test "no edits leave two things with one id, or a sample without its product or a vial" (
+  changes: Changes,
+) {
+  var tested = example.cereals()
+  for change in changes {
+    make(edit tested, change)
+    ids = tested.vials.map(it => it.id)
+      + tested.samples.map(it => it.id)
+      + tested.products.map(it => it.id)
+    expect Set.of(ids).size == ids.size
+    expect check_codes(tested) succeeds
+    expect tested.samples.all(sample => tested.product_of(sample.id) is not none)
+    held = tested.vials.filter_map(vial => vial.portion()?.sample_id)
+    expect Set.of(held) == Set.of(tested.samples.map(it => it.id))
   }
 }

@@ -13,3 +13,8 @@ test "a shadow runs to the next control, or else to the end of the run" {
   shadows = lay_out(run_of([sample, bad, sample, good, sample, bad, sample]), :iron).shadows
   expect shadows.map(it => (it.from, it.to)) == [(0.0, 3.5), (3.5, 7.0)]
 }
+
+test "a control that couldn't be measured casts a shadow, and one that's unread doesn't" {
+  shadows = lay_out(run_of([control(0), control(none), control(30)]), :iron).shadows
+  expect shadows.map(it => it.position) == [0, 2]
+}

@@ -58,13 +58,17 @@ test "a run that's started in another tab doesn't change which is open here" {
   expect shown(first, 2, :name) == "2 IC-101"
 }
 
-test "a run can be renamed" {
+test "a run can be renamed, and its date corrected" {
   tab = open_tab("/")
   pick(tab, "Change the name")
   tab.type("Name of the run", "Week 1")
   tab.click("Save")
   open_screen(tab, :certificates)
   expect tab.texts(css(".document dd"))[3..5] == ["Week 1", "January 8, 2027"]
+  pick(tab, "Change the name")
+  tab.type("Measured on", "2027-01-07")
+  tab.click("Save")
+  expect tab.texts(css(".document dd"))[3..5] == ["Week 1", "January 7, 2027"]
 }
 
 test "a run is deleted only on a yes, and Undo can't then write it over another" {

@@ -74,3 +74,13 @@ test "a method's range and tolerance decide what passes" {
   open_screen(tab, :bench)
   expect (status_of(tab, 8, :calcium), status_of(tab, 11, :calcium)) == ("passed", "within")
 }
+
+test "raising the lowest measurable reading turns an amount into a less-than" {
+  tab = open_setup("Edit the method for sodium")
+  tab.type("Lowest measurable reading, mg/L", "0.5")
+  tab.click("Save")
+  open_screen(tab, :certificates)
+
+  // 0.5 × 0.05 × 5 ÷ 0.5012 × 15 = 3.741…
+  expect tab.texts(css(".document .amount"))[2] == "< 3.75"
+}
