@@ -33,22 +33,33 @@ The brief is silent on these, so the page takes the answer given.
 
 These are proved for every run that the page can hold.
 
-- **A result is certified only when the controls before and after it both passed.** Those are the nearest on each side, and one that's missing or unread hasn't passed. A control passes when it reads within its tolerance and within the measurable range. In turn, a measurable reading with its preparation filled in, between two such controls, is never held back.
-- **A reading too low to measure is reported as less than a limit, and never as zero.** That limit is the lowest measurable reading, carried through the sample's own dilution and weight, and rounded up by at most 1%. It gets a verdict only if every smaller amount would get the same one. A reading over the range is never reported.
-- **Rounding never turns a failure into a pass,** or a pass into a failure. Verdicts come from exact fractions, and the rounded amount is on the same side of each limit as the exact one, and within 0.5% of it. So 30.004 against a maximum of 30 isn't shown as 30.0. A failed control's recovery isn't rounded into its tolerance either.
-- **A later measurement never replaces an earlier valid one,** so a failure can't be rerun until it passes.
-- **Each sample has either a certificate or something outstanding for the rerun list,** and never both. A certificate says "does not conform" just when one of its results is outside its limits.
-- **A failed control is traced to just the samples that have no other control between it and them.**
-- **A certificate is signed, and stays in force, only while the run gives exactly that certificate.** Signing leaves the earlier ones as they were.
-- **A run is deleted only after a yes.**
+- **A result is certified only when the controls before and after it both passed.** Those are the nearest on each side, and one that's missing or unread hasn't passed. A control passes when it reads within its tolerance and within the measurable range. In turn, a measurable reading with its preparation filled in, between two such controls, is never held back, and a result that is held back really has the fault or the gap that's given for it.
+- **A reading too low to measure is reported as less than a limit, and never as zero.** That goes for zero and negative readings too. The limit is the lowest measurable reading, carried through the sample's own dilution and weight, and rounded up by at most 1%. Its verdict is one that every smaller amount would get. Between two passed controls it's always reported, unless one of the customer's limits lies under it, and then it's rerun. A reading over the range is never reported.
+- **Rounding never turns a failure into a pass,** or a pass into a failure. Verdicts come from exact fractions, and the rounded amount is on the same side of each limit as the exact one, and within 0.5% of it. The text of a figure or a limit leaves out nothing but zeros at its end, and a less-than has its "<". So 30.00004 against a maximum of 30 isn't written as 30.0000. A control's recovery isn't rounded across its tolerance either.
+- **A failed control rules out just the samples that have no other control between it and them,** for the nutrient that it failed.
+- **The measurement that counts is a sample's first that isn't ruled out,** however many reruns that takes. So a later one never replaces an earlier valid one, and a failure can't be rerun until it passes.
+- **Each sample has either a certificate or something outstanding for the rerun list,** and never both. What's outstanding is just the nutrients that can't be reported. Each that's ruled out is planned a vial, and no other is.
+- **A certificate gives its own sample's facts:** its code, product, customer, serving, limits and run, and the names and recoveries of each result's two controls. It says "does not conform" just when one of its results is outside its limits, and "conforms" just when they're all within and some limit is set.
+- **A certificate can be signed just when the run gives exactly that certificate,** and it isn't already the latest one signed for its sample. It's in force, and listed as issued, just while the run gives it and no later one has replaced it.
+- **A certificate's number is never used twice,** even after its run has been deleted. A signed certificate is never changed, and goes only with its run.
+- **A run is deleted only after a yes.** The same goes for removing a failed control, or a vial whose result counts and is outside its limits.
 
-The claims share a few small helpers with the code: the comparison of a number with a limit, and the lookups of a sample's product and of a nutrient's value. Those are only tested, and so is all of this:
+### Where the proofs stop
 
-- turning figures into text, and all that the screens, the printouts and the CSV show
-- the names, dates and recoveries on a certificate, and its number
-- reading what's typed or pasted, and the other edits to a run
-- gathering the samples' items into the rerun list, and the dilutions that it suggests
-- saving, Undo, and working in two tabs
+- **At the screen.** They reach the figures, their text and the verdicts. That a screen, a printout or the CSV puts each in its place is only tested.
+- **At the browser's storage.** The rules on numbers and signed certificates are proved for each of the notebook's own changes, starting from a first visit. Saving it and reading it back are only tested, and so is taking back a signature that couldn't be saved. Numbers start again from 1 if the storage is cleared or can't be read. Browsers have no lock on it, so two tabs that sign within a few milliseconds could use one number.
+- **At what's entered.** They take the run as it stands. Correcting a reading, moving a vial, adding or removing a control that a result rests on, or Undo can make a failure go away, with no question asked.
+- **At the question.** It's proved that a yes came first, and not what was asked. Those two proofs rely on Stet's experimental model of a page.
+
+These are only tested too:
+
+- the wording of verdicts, limits and reasons, and how many digits a figure gets
+- reading what's typed or pasted, and the edits to a run, including that they keep ids and sample codes unique
+- the signer's name and date, on their way from the dialog
+- grouping the rerun list into rows, choosing each remedy, and putting the planned vials between new controls
+- the chart, Undo, and working in two tabs
+
+summary.tests compares the CSV, the standings and the rerun list with a plain model, on generated runs. The ranges of the numbers are checked at run time, as they're entered or read from storage.
 
 ## Other things that you'll notice
 
@@ -56,6 +67,7 @@ The claims share a few small helpers with the code: the comparison of a number w
 - An entry with too many decimal places is refused, and not rounded. Readings and weights take four, and the decimal mark on the bench sheet is a point.
 - A rerun is only for the nutrients that need it. It follows corrections to its sample's weight and volume, unless it's been given its own.
 - A change to anything that a signed certificate says makes it void. Undoing the change puts it back in force, unless a new one has been signed in its place. Signing can't be undone.
+- If the browser can't save, as when its storage is full, nothing can be signed. Other entries stay on the page, with a notice, and are lost at a reload unless a later save works.
 - The page trusts what it's told. A signature is a typed name, and there's no audit trail of corrected, moved or removed readings. So it isn't a regulated laboratory's system of record.
 - Runs are kept only in this browser, which has room for some 3,000 certified samples. Print what has to last.
 

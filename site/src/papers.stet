@@ -52,6 +52,7 @@ pub fn all(sheet: Worksheet) -> List<Paper> {
 
   drafts = certificate.all(sheet.run)
   for done, draft in drafts {
+    // A draft is either added here, or was added above as the signed copy that's in force.
     invariant every it in drafts[..done] { is_on_offer(papers, it) }
     invariant every it in sheet.register.signed {
       if sheet.register.is_in_force(it, sheet.run) { is_on_offer(papers, it.certificate) }
