@@ -26,7 +26,7 @@ claim before editing.remove_vial(run, vial_id) {
   dialog.confirm returned true or status.has_failure(run, vial_id) returned false
 }
 
-// Only lab.sign takes back a signature that couldn't be saved.
+// All signing goes through lab.sign, which takes back a signature that couldn't be saved.
 claim never uses notebook.Notebook.sign except [lab.sign]
 
 type Command = undo | redo

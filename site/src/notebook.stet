@@ -75,6 +75,7 @@ pub fn Notebook.set_run(edit self, id: Int, take run: Run) {
 // The last run stays, since a new one is laid out from it.
 pub fn Notebook.remove(edit self, id: Int) {
   claim every sheet in old @sheets { sheet.id == id or @sheets.has(sheet) }
+  claim every sheet in @sheets { (old @sheets).has(sheet) }
 
   if @sheets.size > 1 and @position_of(id) is some(position) { _ = @sheets.remove(position) }
 }
