@@ -72,6 +72,30 @@ test "a corrected weight carries over to its rerun, unless the rerun was weighed
     == ["0.5201", "0.5201", "0.4949", "0.6100"]
 }
 
+test "a corrected dilution reaches a rerun at the same dilution, and no other" {
+  tab = open_tab("/")
+  open_screen(tab, :reruns)
+  tab.click("Add 4 reruns to the run")
+  paste_at(tab, 14, :calcium, "10.1\n12.9\n12.4\n13.3\n14.6\n9.9")
+  enter(tab, 6, :dilution, "10")
+  enter(tab, 11, :dilution, "2.5")
+  expect [15, 18].map(vial => shown(tab, vial, :dilution)) == ["×10", "×4"]
+  tab.click(cell(15, :name))
+  expect tab.texts(css(".inspector strong")) == ["257 mg"]  // 12.9 × 0.05 × 10 ÷ 0.5021 × 20
+  expect status_of(tab, 15, :calcium) == "outside"
+}
+
+test "a rerun's own weight reaches the rerun that reads it again" {
+  tab = open_tab("/")
+  open_screen(tab, :reruns)
+  tab.click("Add 4 reruns to the run")
+  paste_at(tab, 14, :calcium, "10.1\n12.9\n12.4\n13.3\n14.6\n11.5")
+  open_screen(tab, :reruns)
+  tab.click("Add 4 reruns to the run")
+  enter(tab, 15, :weight, "0.61")
+  expect [6, 15, 21].map(vial => shown(tab, vial, :weight)) == ["0.5021", "0.6100", "0.6100"]
+}
+
 test "a paste leaves out the nutrients that a rerun isn't for" {
   tab = open_tab("/")
   open_screen(tab, :reruns)
