@@ -1,6 +1,8 @@
 import ./certificate
 import ./example
 import ./helpers { control, day, portion, run_of }
+import ./quantities { Dilution }
+import ./rows
 
 fn names(tested: Run) -> Text {
   List.filled_by(tested.vials.size, i => tested.name_at(i)).join(" ")
@@ -139,5 +141,85 @@ test "no edits leave two things with one id, or a sample without its product or 
     expect tested.samples.all(sample => tested.product_of(sample.id) is not none)
     held = tested.vials.filter_map(vial => vial.portion()?.sample_id)
     expect Set.of(held) == Set.of(tested.samples.map(it => it.id))
+  }
+}
+
+// What the analyst did at the bench. A vial has only what was entered for it, and takes the rest
+// from the vial that it was a rerun of, even if that has been removed from the sheet.
+data Made { rerun_of: Int? = none, weight: Weight? = none, dilution: Dilution? = none }
+
+fn true_weight(bench: Map<Int, Made>, id: Int) -> Weight? {
+  bench[id].weight else return true_weight(bench, try bench[id].rerun_of)
+}
+
+fn true_dilution(bench: Map<Int, Made>, id: Int) -> Dilution? {
+  bench[id].dilution else return true_dilution(bench, try bench[id].rerun_of)
+}
+
+type Which = first | second | third | last
+type Times = one | two | four
+type Deed = read_again | dilute | reweigh(Which, Times) | redilute(Which, Times) | discard(Which)
+type Deeds = List<Deed> where it.size <= 12
+
+fn portion_rows(tested: Run) -> List<rows.Row> {
+  rows.all(tested).filter(row => row.kind != :control)
+}
+
+fn row_for(tested: Run, which: Which) -> rows.Row {
+  all = portion_rows(tested)
+  all[if which == :last { all.size - 1 } else { min(Int(which), all.size - 1) }]
+}
+
+table factor(times: Times) -> Dilution {
+  :one  => 1
+  :two  => 2
+  :four => 4
+}
+
+table grams(times: Times) -> Weight {
+  :one  => 1
+  :two  => 2
+  :four => 4
+}
+
+test "whatever is corrected or removed, each rerun has the preparation of what it reads again" (
+  deeds: Deeds,
+) {
+  var tested = run_of([control(10), portion(1, 2), control(10)])
+  var bench = Map.of(portion_rows(tested), row => (row.id, Made { weight: 0.5, dilution: 1 }))
+  for deed in [Deed.read_again] + deeds {
+    match deed {
+      :read_again | :dilute => {
+        // Every control fails. A reading of 30 needs twice the dilution, too.
+        source = row_for(tested, :last)
+        for edit vial in tested.vials {
+          vial.readings = nutrients.for_each(_ => if deed == :dilute { 30 } else { 2 })
+        }
+
+        expect queue_reruns(edit tested) == 1
+        dilution = if deed == :dilute { source.dilution.map(it => it * 2) } else { none }
+        bench[row_for(tested, :last).id] = Made { rerun_of: source.id, dilution }
+      }
+      :reweigh(which, times) => {
+        row = row_for(tested, which)
+        rows.store(edit tested, rows.Row { ..row, weight: grams(times) }, ["weight"])
+        if row.weight != grams(times) {
+          bench[row.id] = Made { weight: grams(times), dilution: row.dilution }
+        }
+      }
+      :redilute(which, times) => {
+        row = row_for(tested, which)
+        rows.store(edit tested, rows.Row { ..row, dilution: factor(times) }, ["dilution"])
+        if row.dilution != factor(times) { bench[row.id].dilution = factor(times) }
+      }
+      :discard(which) => if portion_rows(tested).size > 1 {
+        remove_vial(edit tested, row_for(tested, which).id)
+      }
+    }
+
+    for row in portion_rows(tested) {
+      expect (row.weight, row.dilution)
+        == (true_weight(bench, row.id), true_dilution(bench, row.id))
+    }
   }
 }
