@@ -65,7 +65,7 @@ summary.tests compares the CSV, the standings and the rerun list with a plain mo
 
 - A figure has three significant digits, or is a whole number from 100 up. It gets more digits when its verdict needs them.
 - An entry with too many decimal places is refused, and not rounded. Readings and weights take four, and the decimal mark on the bench sheet is a point.
-- A rerun is only for the nutrients that need it. It follows corrections to its sample's weight and volume, unless it's been given its own.
+- A rerun is only for the nutrients that need it. It follows corrections to the weight and volume of the vial that it measures again, and to its dilution if it's read at the same one, unless it's been given its own.
 - A change to anything that a signed certificate says makes it void. Undoing the change puts it back in force, unless a new one has been signed in its place. Signing can't be undone.
 - If the browser can't save, as when its storage is full, nothing can be signed. Other entries stay on the page, with a notice, and are lost at a reload unless a later save works.
 - The page trusts what it's told. A signature is a typed name, and there's no audit trail of corrected, moved or removed readings. So it isn't a regulated laboratory's system of record.

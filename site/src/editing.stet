@@ -3,7 +3,7 @@
 import time
 import unicode
 import ./nutrients { PerNutrient }
-import ./quantities { Strength, Volume, Weight }
+import ./quantities { Dilution, Strength, Volume, Weight }
 import ./reruns
 import ./run { Contents, Control, Portion, Product, Run, Sample, Vial }
 
@@ -75,14 +75,33 @@ pub fn add_sample(edit run: Run, after: Int? = none) -> ignorable Int {
   insert(edit run, :portion(portion), after)
 }
 
-// A correction carries over to the reruns that were drawn from this vial's solution. A rerun that's
-// given a weight or a volume of its own was weighed afresh, and no longer follows any other.
-pub fn set_solution(edit run: Run, vial_id: Int, weight: Weight?, volume: Volume?) {
-  for edit vial in run.vials {
-    is_this = vial.id == vial_id
-    if edit vial.contents is :portion(portion) and (is_this or portion.drawn_from == vial_id) {
-      (portion.weight, portion.volume) = (weight, volume)
-      if is_this { portion.drawn_from = none }
+// A rerun that's given a weight or a volume of its own was weighed afresh, and no longer follows
+// the vial that it was drawn from. One that's given its own dilution still follows in the rest.
+pub fn set_preparation(
+  edit run: Run,
+  position: Size,
+  weight: Weight?,
+  volume: Volume?,
+  dilution: Dilution?,
+) {
+  if edit run.vials[position].contents is :portion(portion) {
+    if (weight, volume) != (portion.weight, portion.volume) { portion.drawn_from = none }
+    if dilution != portion.dilution { portion.keeps_dilution = false }
+    (portion.weight, portion.volume, portion.dilution) = (weight, volume, dilution)
+  }
+
+  pass_on_preparation(edit run, position)
+}
+
+// A correction carries over to the reruns that were drawn from this vial, and on to theirs.
+fn pass_on_preparation(edit run: Run, position: Size) {
+  source_id = run.vials[position].id
+  source = run.vials[position].portion() else return
+  for other in 0..run.vials.size {
+    if edit run.vials[other].contents is :portion(rerun) and rerun.drawn_from == source_id {
+      (rerun.weight, rerun.volume) = (source.weight, source.volume)
+      if rerun.keeps_dilution { rerun.dilution = source.dilution }
+      pass_on_preparation(edit run, other)
     }
   }
 }
@@ -114,11 +133,31 @@ pub fn check_codes(run: Run) {
 // A sample goes with its last vial.
 pub fn remove_vial(edit run: Run, vial_id: Int) {
   // It takes no other vial along, since nobody was asked about that one.
-  claim run.vials == (old run.vials).filter(vial => vial.id != vial_id)
+  claim run.vials.map(as_entered) == (old run.vials).filter(it => it.id != vial_id).map(as_entered)
 
-  run.vials.retain(vial => vial.id != vial_id)
+  gone = run.vials.first_where(vial => vial.id == vial_id)?.portion()
+  run.vials = run.vials.filter(it => it.id != vial_id).map(it => bypassing(it, vial_id, gone))
   held = Set.of(run.vials.filter_map(vial => vial.portion()?.sample_id))
   run.samples.retain(sample => held.has(sample.id))
+}
+
+// The reruns of a vial that has gone follow whatever that one followed.
+fn bypassing(take vial: Vial, gone_id: Int, gone: Portion?) -> Vial {
+  if edit vial.contents is :portion(rerun) and rerun.drawn_from == gone_id {
+    rerun.drawn_from = gone?.drawn_from
+    rerun.keeps_dilution = rerun.keeps_dilution and gone?.keeps_dilution == true
+  }
+
+  vial
+}
+
+// All of a vial but which other vial it follows.
+spec fn as_entered(vial: Vial) -> Vial {
+  :portion(portion) = vial.contents else return vial
+  Vial {
+    ..vial,
+    contents: :portion(Portion { ..portion, drawn_from: none, keeps_dilution: false }),
+  }
 }
 
 // Puts the reruns at the end, between controls of their own. Returns how many vials they take.

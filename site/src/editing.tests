@@ -1,7 +1,6 @@
 import ./certificate
 import ./example
 import ./helpers { control, day, portion, run_of }
-import ./quantities { Dilution }
 import ./rows
 
 fn names(tested: Run) -> Text {
@@ -91,7 +90,7 @@ test "a corrected weight and volume reach a rerun of a rerun" {
   queue_reruns(edit tested)
   tested.vials[5].readings.iron = 8
   queue_reruns(edit tested)
-  set_solution(edit tested, tested.vials[1].id, 0.6, 25)
+  set_preparation(edit tested, 1, 0.6, 25, 1)
   expect tested.vials.filter_map(vial => vial.portion()).map(it => (it.weight, it.volume))
     == List.filled(3, (some(0.6), some(25)))
 }

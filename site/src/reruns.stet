@@ -159,9 +159,13 @@ fn plan(edit planned: List<Portion>, needed: Portion, nutrient: Nutrient) {
 }
 
 fn remade(run: Run, position: Size, how: Remedy) -> Portion {
-  portion = portion_at(run, position)
-  drawn_from = portion.drawn_from else run.vials[position].id
-  again = Portion { ..portion, drawn_from, wants: nutrients.for_each(_ => false) }
+  again = Portion {
+    ..portion_at(run, position),
+    wants: nutrients.for_each(_ => false),
+    drawn_from: run.vials[position].id,
+    keeps_dilution: how == :repeat,
+  }
+
   match how {
     :repeat => again
     :dilute(dilution) => Portion { ..again, dilution }

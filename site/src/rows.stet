@@ -84,18 +84,15 @@ pub fn store(edit run: Run, row: Row, edited: [Text]) {
     }
   }
 
-  match edit run.vials[position].contents {
-    :control(control) => if edited.has("name") { control.name = unicode.trim(row.name) }
-    :portion(portion) => if edited.has("dilution") { portion.dilution = row.dilution }
+  if edited.has("name") and edit run.vials[position].contents is :control(control) {
+    control.name = unicode.trim(row.name)
   }
 
   portion = run.vials[position].portion() else return
   weight = if edited.has("weight") { row.weight } else { portion.weight }
   volume = if edited.has("volume") { row.volume } else { portion.volume }
-  if (weight, volume) != (portion.weight, portion.volume) {
-    editing.set_solution(edit run, row.id, weight, volume)
-  }
-
+  dilution = if edited.has("dilution") { row.dilution } else { portion.dilution }
+  editing.set_preparation(edit run, position, weight, volume, dilution)
   store_sample(edit run, portion.sample_id, row, edited)
 }
 

@@ -29,7 +29,8 @@ pub data Sample { key id: Int, code: Text, product_id: Int }
 pub data Control { name: Text, strengths: PerNutrient<Strength> }
 
 // Some of a sample, weighed, dissolved, made up to a volume and diluted. A rerun only wants the
-// nutrients that it's for, and `drawn_from` is the vial whose weighed solution it reuses.
+// nutrients that it's for, and `drawn_from` is the vial that it measures again, from the same
+// weighed solution. If it `keeps_dilution`, it has that vial's dilution too.
 pub data Portion {
   sample_id: Int,
   weight: Weight?,
@@ -37,6 +38,7 @@ pub data Portion {
   dilution: Dilution?,
   wants: PerNutrient<Bool>,
   drawn_from: Int? = none,
+  keeps_dilution: Bool = false,
 }
 
 pub type Contents = control(Control) | portion(Portion)
