@@ -115,3 +115,19 @@ test "nutrients share a row only if the reason and the remedy are both the same"
     "IC-107 11 Na QC-5 was too low to measure. Read it again, at the same dilution.",
   ]
 }
+
+test "a sample whose first vial is removed can still be completed" {
+  tab = open_tab("/")
+  open_screen(tab, :reruns)
+  tab.click("Add 4 reruns to the run")
+  paste_at(tab, 14, :calcium, "10.1\n12.9\n12.4\n13.3\n14.6\n9.9")
+  tab.click(cell(6, :name))
+  tab.click("Remove")
+  expect listed(tab) == ["IC-104 26 Fe 11 Na No vial holds it. Weigh out a new portion."]
+
+  tab.click("Add 1 rerun to the run")
+  paste_at(tab, 19, :weight, "\t\t\t1\t\t5\n0.5\t50\t5\t0.6\t\t0.9\n\t\t\t1\t\t5")
+  open_screen(tab, :certificates)
+  tab.click(css(".choice", showing: "IC-104"))
+  expect tab.texts(css(".document .amount")) == ["6.00", "128", "9.00"]
+}
