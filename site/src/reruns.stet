@@ -113,6 +113,10 @@ spec fn is_planned(planned: [Portion], sample_id: Int, nutrient: Nutrient) -> Bo
   }
 }
 
+spec fn is_waiting(run: Run, sample_id: Int, nutrient: Nutrient) -> Bool {
+  results.deciding_attempt(run, sample_id, nutrient)?.outcome is some(:waiting(_))
+}
+
 // The vials to prepare. A sample's nutrients share one where they need the same solution.
 pub fn portions(run: Run) -> List<Portion> {
   // Each result that's ruled out gets a vial, and no other result is measured again.
@@ -125,6 +129,15 @@ pub fn portions(run: Run) -> List<Portion> {
   claim every portion in result {
     every nutrient: Nutrient {
       if portion.wants.of(nutrient) { is_ruled_out(run, portion.sample_id, nutrient) }
+    }
+  }
+
+  // No result is stuck. It's reported, or waits for an entry on the bench sheet, or gets a vial.
+  claim every sample in run.samples {
+    every nutrient: Nutrient {
+      certificate.is_settled(run, sample.id, nutrient)
+        or is_waiting(run, sample.id, nutrient)
+        or is_planned(result, sample.id, nutrient)
     }
   }
 
