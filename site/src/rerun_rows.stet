@@ -60,6 +60,7 @@ fn row_for(run: Run, item: Item) -> Row {
         "Read it again, at a total dilution of ×{plain(dilution)}."
       }
       some(:weigh_again) => "Weigh out a new portion, since no dilution of this one will do."
+      some(:replace_vial) => "Weigh out a new portion."
     },
   }
 }

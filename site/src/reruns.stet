@@ -56,17 +56,20 @@ pub fn all(run: Run) -> List<Item> {
   run.samples.flat_map(sample => outstanding(run, sample))
 }
 
-// `weigh_again` is for a solution that no dilution can bring into range.
-pub type Remedy = repeat | dilute(Dilution) | weigh_again
+// `weigh_again` is for a solution that no dilution can bring into range, and `replace_vial` for a
+// nutrient whose vial has been removed.
+pub type Remedy = repeat | dilute(Dilution) | weigh_again | replace_vial
 
 // Returns none for an item that's only waiting for an entry. The remedy goes by the reading, and
 // not by the fault, so a vial that was both over range and beside a failed control is rerun only
 // once.
 pub fn remedy(run: Run, item: Item) -> Remedy? {
   claim (result is not none)
-    == (item.attempt?.outcome is some(:ruled_out(_)) and run.product_of(item.sample.id) is not none)
+    == (item.attempt is none
+      or (item.attempt?.outcome is some(:ruled_out(_))
+        and run.product_of(item.sample.id) is not none))
 
-  attempt = try item.attempt
+  attempt = item.attempt else return :replace_vial
   if attempt.outcome is not :ruled_out(_) { return none }
 
   portion = portion_at(run, attempt.position)
@@ -103,8 +106,9 @@ fn portion_at(run: Run, position: Size) -> Portion {
   portion
 }
 
-spec fn is_ruled_out(run: Run, sample_id: Int, nutrient: Nutrient) -> Bool {
-  results.deciding_attempt(run, sample_id, nutrient)?.outcome is some(:ruled_out(_))
+// Every vial that the sample has for this nutrient is ruled out, or it has none.
+spec fn needs_vial(run: Run, sample_id: Int, nutrient: Nutrient) -> Bool {
+  results.deciding_attempt(run, sample_id, nutrient)?.outcome is none | some(:ruled_out(_))
 }
 
 spec fn is_planned(planned: [Portion], sample_id: Int, nutrient: Nutrient) -> Bool {
@@ -119,16 +123,16 @@ spec fn is_waiting(run: Run, sample_id: Int, nutrient: Nutrient) -> Bool {
 
 // The vials to prepare. A sample's nutrients share one where they need the same solution.
 pub fn portions(run: Run) -> List<Portion> {
-  // Each result that's ruled out gets a vial, and no other result is measured again.
+  // Each result that's ruled out or has no vial gets one, and no other result is measured again.
   claim every sample in run.samples {
     every nutrient: Nutrient {
-      if is_ruled_out(run, sample.id, nutrient) { is_planned(result, sample.id, nutrient) }
+      if needs_vial(run, sample.id, nutrient) { is_planned(result, sample.id, nutrient) }
     }
   }
 
   claim every portion in result {
     every nutrient: Nutrient {
-      if portion.wants.of(nutrient) { is_ruled_out(run, portion.sample_id, nutrient) }
+      if portion.wants.of(nutrient) { needs_vial(run, portion.sample_id, nutrient) }
     }
   }
 
@@ -145,13 +149,12 @@ pub fn portions(run: Run) -> List<Portion> {
   items = all(run)
   for done, item in items {
     invariant every it in items[..done] {
-      if is_ruled_out(run, it.sample.id, it.nutrient) {
+      if needs_vial(run, it.sample.id, it.nutrient) {
         is_planned(planned, it.sample.id, it.nutrient)
       }
     }
 
-    some(attempt) = item.attempt else continue
-    needed = remade(run, attempt.position, remedy(run, item) else continue)
+    needed = remade(run, item, remedy(run, item) else continue)
     plan(edit planned, needed, item.nutrient)
   }
 
@@ -171,24 +174,23 @@ fn plan(edit planned: List<Portion>, needed: Portion, nutrient: Nutrient) {
   planned[position].wants.of(nutrient) = true
 }
 
-fn remade(run: Run, position: Size, how: Remedy) -> Portion {
-  again = Portion {
-    ..portion_at(run, position),
+fn remade(run: Run, item: Item, how: Remedy) -> Portion {
+  blank = Portion {
+    sample_id: item.sample.id,
+    weight: none,
+    volume: none,
+    dilution: none,
     wants: nutrients.for_each(_ => false),
-    drawn_from: run.vials[position].id,
-    keeps_dilution: how == :repeat,
   }
 
+  attempt = item.attempt else return blank
+  source = portion_at(run, attempt.position)
+  drawn_from = run.vials[attempt.position].id
+  again = Portion { ..blank, weight: source.weight, volume: source.volume, drawn_from }
   match how {
-    :repeat => again
+    :repeat => Portion { ..again, dilution: source.dilution, keeps_dilution: true }
     :dilute(dilution) => Portion { ..again, dilution }
-    :weigh_again => Portion {
-      ..again,
-      weight: none,
-      volume: none,
-      dilution: none,
-      drawn_from: none,
-    }
+    :weigh_again | :replace_vial => blank
   }
 }
 

@@ -143,13 +143,13 @@ test "the download, the standings and the rerun list agree with a plain model" (
       == Nutrient.all.filter_map(it => expected[Int(it)].map(answer => "{it.label} {answer}"))
 
     for nutrient in Nutrient.all {
-      answer = expected[Int(nutrient)] else waiting
+      answer = expected[Int(nutrient)] else again
       on_list = listed.filter(it => it.sample_code == row.code and it.nutrients.has(nutrient))
       expect on_list.map(it => if it.is_waiting { waiting } else { again })
         == if answer.starts_with("|") { [answer] } else { [] }
     }
 
-    answers = expected.map(it => it else waiting)
+    answers = expected.map(it => it else again)
     expect row.standing
       == if answers.has(again) {
         Standing.needs_rerun
