@@ -1,4 +1,4 @@
-import test_tabs { css, open_tab }
+import test_tabs { BrowserTab, css, open_tab }
 import ./steps { cell, enter, open_screen, paste_at, shown }
 
 with test_tabs
@@ -38,6 +38,26 @@ test "Undo can't erase another tab's entry" {
   expect first.is_enabled("Undo")
   enter(second, 3, :iron, "0.9")
   expect first.is_disabled("Undo")
+}
+
+// Another tab finds that QC-2 failed for iron, while this one is frozen and doesn't hear of it.
+fn fail_control_unheard(tab: BrowserTab) {
+  other = open_tab("/", browser: "other")
+  other.store(:unsent, "notebook", tab.stored(:unsent, "notebook"))
+  enter(other, 5, :iron, "0.5")
+  tab.store(:unsent, "notebook", other.stored(:unsent, "notebook"), is_heard: false)
+}
+
+test "a tab that was frozen can't erase a failed control that was entered meanwhile" {
+  tab = open_tab("/")
+  fail_control_unheard(tab)
+  enter(tab, 12, :iron, "0.65")
+  expect shown(tab, 5, :iron) == "0.5"
+  expect tab.is_visible("Another tab had changed this run, so that wasn't done. Look again.")
+
+  enter(tab, 12, :iron, "0.65")
+  tab.reload()
+  expect (shown(tab, 5, :iron), shown(tab, 12, :iron)) == ("0.5", "0.65")
 }
 
 test "saved data that can't be read is reported, and isn't lost at the next save" {
