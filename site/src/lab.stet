@@ -81,8 +81,8 @@ fn save(changed: Run) {
     )
   }
 
-  id = @sheet.id
-  @store.change(book => book.set_run(id, changed))
+  (id, seen) = (@sheet.id, copy @current)
+  @store.change(book => book.set_run(id, seen, changed))
 }
 
 // Returns how many were issued, or none if they couldn't be saved. They're then taken back before

@@ -40,6 +40,8 @@ test "Undo can't erase another tab's entry" {
   expect first.is_disabled("Undo")
 }
 
+const outdated = "Another tab had changed this run, so that wasn't done. Look again."
+
 // Another tab finds that QC-2 failed for iron, while this one is frozen and doesn't hear of it.
 fn fail_control_unheard(tab: BrowserTab) {
   other = open_tab("/", browser: "other")
@@ -53,11 +55,46 @@ test "a tab that was frozen can't erase a failed control that was entered meanwh
   fail_control_unheard(tab)
   enter(tab, 12, :iron, "0.65")
   expect shown(tab, 5, :iron) == "0.5"
-  expect tab.is_visible("Another tab had changed this run, so that wasn't done. Look again.")
+  expect tab.is_visible(outdated)
 
   enter(tab, 12, :iron, "0.65")
   tab.reload()
   expect (shown(tab, 5, :iron), shown(tab, 12, :iron)) == ("0.5", "0.65")
+}
+
+type Way = entry | paste | undo | redo | sample | control | removal | reruns | method
+
+test "nor by any other way of changing a run" {
+  set_time_limit(2m)
+  way = each(Way.all)
+  tab = open_tab("/")
+  for reading in ["0.7", "0.8"] { enter(tab, 2, :iron, reading) }
+  tab.click("Undo")
+  fail_control_unheard(tab)
+  theirs = tab.stored(:unsent, "notebook")
+  match way {
+    :entry => enter(tab, 12, :iron, "0.65")
+    :paste => paste_at(tab, 11, :iron, "1\n0.65")
+    :undo => tab.click("Undo")
+    :redo => tab.click("Redo")
+    :sample => tab.click("Sample")
+    :control => tab.click("Control")
+    :removal => tab.click("Remove")
+    :reruns => {
+      open_screen(tab, :reruns)
+      tab.click("Add 4 reruns to the run")
+    }
+    :method => {
+      open_screen(tab, :setup)
+      tab.click("Edit the method for iron")
+      tab.type("Control tolerance, ±%", "12")
+      tab.click("Save")
+    }
+  }
+
+  expect tab.stored(:unsent, "notebook") == theirs
+  expect tab.texts(css(".toasts")) == ["{outdated} ×"]
+  expect tab.is_disabled("Undo") and tab.is_disabled("Redo")
 }
 
 test "saved data that can't be read is reported, and isn't lost at the next save" {

@@ -67,8 +67,12 @@ pub fn Notebook.add(edit self, take run: Run) -> Int {
   @next_id - 1
 }
 
-// Does nothing if the run has been deleted.
-pub fn Notebook.set_run(edit self, id: Int, take run: Run) {
+// Changes a run from `seen`, which is what the analyst had before her. Does nothing if the run has
+// been deleted.
+pub fn Notebook.set_run(edit self, id: Int, seen: Run, take run: Run) {
+  // Nothing that she hasn't seen is written over.
+  claim every sheet in old @sheets { (sheet.id, sheet.run) == (id, seen) or @sheets.has(sheet) }
+
   if @position_of(id) is some(position) { @sheets[position].run = run }
 }
 

@@ -21,8 +21,10 @@ test "certificates are numbered 1, 2, 3 and so on, whatever is corrected or dele
   for turn, step in steps {
     match step {
       :start => _ = book.add(reading(2))
-      :correct(which) =>
-        book.set_run(pick(book, which).id, reading(if turn % 2 == 0 { 3 } else { 4 }))
+      :correct(which) => {
+        sheet = pick(book, which)
+        book.set_run(sheet.id, sheet.run, reading(if turn % 2 == 0 { 3 } else { 4 }))
+      }
       :delete(which) => book.remove(pick(book, which).id)
       :reload => {
         saved = json.encode(book)
@@ -48,7 +50,7 @@ test "a run that another tab has deleted can't be changed or signed" {
   id = book.add(reading(2))
   book.remove(id)
   before = copy book
-  book.set_run(id, reading(3))
+  book.set_run(id, reading(2), reading(3))
   expect book.sign(id, certificate.all(reading(2)), Signature { name: "Ada", date: day() }) == 0
   expect book == before and book.add(reading(2)) != id
 }
