@@ -42,6 +42,7 @@ These are proved for every run that the page can hold.
 - **A certificate gives its own sample's facts:** its code, product, customer, serving, limits and run, and the names and recoveries of each result's two controls. It says "does not conform" just when one of its results is outside its limits, and "conforms" just when they're all within and some limit is set.
 - **A certificate can be signed just when the run gives exactly that certificate,** and it isn't already the latest one signed for its sample. It's in force, and listed as issued, just while the run gives it and no later one has replaced it.
 - **A certificate's number is never used twice,** even after its run has been deleted. A signed certificate is never changed, and goes only with its run.
+- **An edit never writes over what another tab has entered.** It's refused unless the saved run is still the one that the tab was showing.
 - **A run is deleted only after a yes.** The same goes for removing a failed control, or a vial whose result counts and is outside its limits.
 
 ### Where the proofs stop

@@ -77,8 +77,9 @@ action remove(vial_id: Int) {
     }
   }
 
-  lab.change(run => editing.remove_vial(edit run, vial_id))
-  toasts.show("Removed {name}.")
+  if lab.change(run => editing.remove_vial(edit run, vial_id)) is not none {
+    toasts.show("Removed {name}.")
+  }
 }
 
 pub view Bench() {
@@ -121,12 +122,14 @@ pub view Bench() {
   }
 
   fn add_sample(after: Int?) {
-    select(lab.change(run => editing.add_sample(edit run, after: after)), name_column)
+    vial_id = lab.change(run => editing.add_sample(edit run, after: after)) else return
+    select(vial_id, name_column)
     Window.focus(@cursor.id)
   }
 
   fn add_control(after: Int?) {
-    select(lab.change(run => editing.add_control(edit run, after: after)), iron_column)
+    vial_id = lab.change(run => editing.add_control(edit run, after: after)) else return
+    select(vial_id, iron_column)
     Window.focus(@cursor.id)
   }
 

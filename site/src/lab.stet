@@ -49,13 +49,15 @@ pub fn delete(id: Int) {
   @store.change(book => book.remove(id))
 }
 
-// Changes the open run, as one step for Undo. If the change fails, none of it is kept.
-pub fn change<R: Owned, E>(make_change: fn(edit Run) -> R fails E) -> ignorable R fails E {
-  var changed = copy @current
+// Changes the open run, as one step for Undo. If the change fails, none of it is kept. Returns
+// none, and says why, if the run turns out to have been changed in another tab.
+pub fn change<R: Owned, E>(make_change: fn(edit Run) -> R fails E) -> ignorable R? fails E {
+  before = copy @current
+  var changed = copy before
   answer = make_change(edit changed)
-  if changed != @current {
-    @history.record(@current)
-    save(changed)
+  if changed != before {
+    if not save(changed) { return none }
+    @history.record(before)
   }
 
   answer
@@ -72,8 +74,15 @@ pub fn step_forward() {
   if @history.redo(edit later) { save(later) }
 }
 
-fn save(changed: Run) {
-  voided = @sheet.register.voided_by(@current, changed)
+// A tab that the browser has frozen misses other tabs' saves, and only catches up here.
+fn save(changed: Run) -> ignorable Bool {
+  (id, seen) = (@sheet.id, copy @current)
+  if not @store.change(book => book.set_run(id, seen, changed)) {
+    toasts.show("Another tab had changed this run, so that wasn't done. Look again.", kind: :error)
+    return false
+  }
+
+  voided = @sheet.register.voided_by(seen, changed)
   if voided > 0 {
     toasts.show(
       "{voided.with_noun("signed certificate is", "signed certificates are")} now void.",
@@ -81,8 +90,7 @@ fn save(changed: Run) {
     )
   }
 
-  (id, seen) = (@sheet.id, copy @current)
-  @store.change(book => book.set_run(id, seen, changed))
+  true
 }
 
 // Returns how many were issued, or none if they couldn't be saved. They're then taken back before

@@ -67,13 +67,16 @@ pub fn Notebook.add(edit self, take run: Run) -> Int {
   @next_id - 1
 }
 
-// Changes a run from `seen`, which is what the analyst had before her. Does nothing if the run has
-// been deleted.
-pub fn Notebook.set_run(edit self, id: Int, seen: Run, take run: Run) {
+// Changes a run from `seen`, which is what the analyst had before her. Returns false, and does
+// nothing, if another tab has changed or deleted it.
+pub fn Notebook.set_run(edit self, id: Int, seen: Run, take run: Run) -> ignorable Bool {
   // Nothing that she hasn't seen is written over.
   claim every sheet in old @sheets { (sheet.id, sheet.run) == (id, seen) or @sheets.has(sheet) }
 
-  if @position_of(id) is some(position) { @sheets[position].run = run }
+  position = @position_of(id) else return false
+  if @sheets[position].run != seen { return false }
+  @sheets[position].run = run
+  true
 }
 
 // The last run stays, since a new one is laid out from it.

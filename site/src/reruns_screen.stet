@@ -12,7 +12,7 @@ import ./reruns
 
 fn queue() {
   first_new = lab.current.vials.size
-  count = lab.change(run => editing.queue_reruns(edit run))
+  count = lab.change(run => editing.queue_reruns(edit run)) else return
   opening_control = lab.current.vials.get(first_new) else return
   navigation.show_vial(opening_control.id)
   toasts.show(
