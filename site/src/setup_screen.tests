@@ -84,3 +84,15 @@ test "raising the lowest measurable reading turns an amount into a less-than" {
   // 0.5 × 0.05 × 5 ÷ 0.5012 × 15 = 3.741…
   expect tab.texts(css(".document .amount"))[2] == "< 3.75"
 }
+
+test "a form that was left open doesn't put back a limit that another tab has tightened" {
+  (first, second) = (
+    open_setup("Edit Rice cereal, Meadowlark Foods"),
+    open_setup("Edit Rice cereal, Meadowlark Foods"),
+  )
+  second.type("Maximum sodium", "3")
+  second.click("Save")
+  first.type("Maximum iron", "8")
+  first.press("enter")
+  expect second.texts(css(".product:first-child dd")) == ["4.5 to 7.5", "75 to 135", "at most 3"]
+}
