@@ -1,5 +1,6 @@
 // The dialog for one nutrient's method.
 import widgets/dialog
+import ./form_footer { FormFooter }
 import ./lab
 import ./nutrients { Nutrient }
 import ./run { Method }
@@ -34,10 +35,7 @@ pub view MethodForm(nutrient: Nutrient, method: Method, on.close) {
       if @is_refused {
         <p class="alert danger" role="alert">"The lowest reading has to be under the highest."</p>
       }
-      <footer>
-        <button type="button" on.click={on.close()}>"Cancel"</button>
-        <button class="primary">"Save"</button>
-      </footer>
+      <FormFooter on.cancel={on.close()}/>
     </form>
   </dialog.AlertDialog>
 }

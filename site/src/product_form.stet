@@ -2,6 +2,7 @@
 import unicode
 import widgets/dialog
 import ./editing
+import ./form_footer { FormFooter }
 import ./lab
 import ./limits { Limit, Limits }
 import ./nutrients { Nutrient, PerNutrient }
@@ -86,10 +87,7 @@ pub view ProductForm(product: Product?, on.close) {
         }
       </div>
       if @problem is some(message) { <p class="alert danger" role="alert">{message}</p> }
-      <footer>
-        <button type="button" on.click={on.close()}>"Cancel"</button>
-        <button class="primary">"Save"</button>
-      </footer>
+      <FormFooter on.cancel={on.close()}/>
     </form>
   </dialog.AlertDialog>
 }

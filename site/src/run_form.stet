@@ -3,6 +3,7 @@ import time
 import unicode
 import widgets/dialog
 import ./editing { SampleCount }
+import ./form_footer { FormFooter }
 import ./lab
 import ./navigation
 
@@ -46,12 +47,7 @@ pub view RunForm(purpose: Purpose, on.close) {
           "It starts with the products, methods and control strengths of “{lab.current.name}”."
         </p>
       }
-      <footer>
-        <button type="button" on.click={on.close()}>"Cancel"</button>
-        <button class="primary" disabled={@trimmed.is_empty()}>
-          if purpose == :start { "Start" } else { "Save" }
-        </button>
-      </footer>
+      <FormFooter label={if purpose == :start { "Start" } else { "Save" }} is_ready={not @trimmed.is_empty()} on.cancel={on.close()}/>
     </form>
   </dialog.AlertDialog>
 }

@@ -1,6 +1,7 @@
 // The dialog for a control's known strengths.
 import widgets/dialog
 import ./editing
+import ./form_footer { FormFooter }
 import ./lab
 import ./nutrients { Nutrient }
 import ./run { Control }
@@ -28,10 +29,7 @@ pub view StrengthsForm(vial_id: Int, control: Control, on.close) {
       <label>
         <input type="checkbox" checked={edit @is_for_all}/>"Use these for every control in the run"
       </label>
-      <footer>
-        <button type="button" on.click={on.close()}>"Cancel"</button>
-        <button class="primary">"Save"</button>
-      </footer>
+      <FormFooter on.cancel={on.close()}/>
     </form>
   </dialog.AlertDialog>
 }
