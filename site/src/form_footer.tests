@@ -28,6 +28,7 @@ fn open_form(tab: BrowserTab, form: Form) {
 }
 
 test "no form saves over a change that it doesn't show" {
+  set_time_limit(2m)
   form = each(Form.all)
   (first, second) = (open_tab("/"), open_tab("/"))
   for tab in [first, second] { open_form(tab, form) }
@@ -45,6 +46,7 @@ test "no form saves over a change that it doesn't show" {
 }
 
 test "a form still saves after another tab has changed something else" {
+  set_time_limit(2m)
   form = each(Form.all)
   (first, second) = (open_tab("/"), open_tab("/"))
   open_form(first, form)

@@ -35,7 +35,7 @@ pub view MethodForm(nutrient: Nutrient, method: Method, on.close) {
       if @is_refused {
         <p class="alert danger" role="alert">"The lowest reading has to be under the highest."</p>
       }
-      <FormFooter on.cancel={on.close()}/>
+      <FormFooter subject={method} on.cancel={on.close()}/>
     </form>
   </dialog.AlertDialog>
 }

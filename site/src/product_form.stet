@@ -87,7 +87,7 @@ pub view ProductForm(product: Product?, on.close) {
         }
       </div>
       if @problem is some(message) { <p class="alert danger" role="alert">{message}</p> }
-      <FormFooter on.cancel={on.close()}/>
+      <FormFooter subject={product} on.cancel={on.close()}/>
     </form>
   </dialog.AlertDialog>
 }

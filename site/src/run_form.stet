@@ -16,6 +16,7 @@ pub view RunForm(purpose: Purpose, on.close) {
   var between_controls: SampleCount = 3
 
   live trimmed = unicode.trim(@name)
+  live subject = if purpose == :rename { some((lab.current.name, lab.current.date)) } else { none }
 
   fn save() {
     if @trimmed.is_empty() { return }
@@ -47,7 +48,12 @@ pub view RunForm(purpose: Purpose, on.close) {
           "It starts with the products, methods and control strengths of “{lab.current.name}”."
         </p>
       }
-      <FormFooter label={if purpose == :start { "Start" } else { "Save" }} is_ready={not @trimmed.is_empty()} on.cancel={on.close()}/>
+      <FormFooter
+        subject={@subject}
+        label={if purpose == :start { "Start" } else { "Save" }}
+        is_ready={not @trimmed.is_empty()}
+        on.cancel={on.close()}
+      />
     </form>
   </dialog.AlertDialog>
 }

@@ -29,7 +29,7 @@ pub view StrengthsForm(vial_id: Int, control: Control, on.close) {
       <label>
         <input type="checkbox" checked={edit @is_for_all}/>"Use these for every control in the run"
       </label>
-      <FormFooter on.cancel={on.close()}/>
+      <FormFooter subject={control.strengths} on.cancel={on.close()}/>
     </form>
   </dialog.AlertDialog>
 }
