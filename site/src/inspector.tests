@@ -116,6 +116,16 @@ test "so does removing a sample that's above its maximum, or below its minimum" 
   expect shown(tab, vial, :name) == next
 }
 
+test "so does removing a passed control that a failed result rests on" {
+  (vial, name) = each((1, "1 QC-1"), (5, "5 QC-2"))
+  tab = open_tab("/")
+  tab.click(cell(vial, :name))
+  tab.click("Remove")
+  expect status_of(tab, 4, :sodium) == "outside" and shown(tab, vial, :name) == name
+  tab.click("Remove it")
+  expect shown(tab, vial, :name) != name
+}
+
 test "a vial with no failure is removed at once" {
   (vial, next) = each((1, "1 IC-101"), (2, "2 IC-102"), (6, "6 IC-105"))
   tab = open_tab("/")
