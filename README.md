@@ -43,13 +43,13 @@ These are proved for every run that the page can hold.
 - **A certificate can be signed just when the run gives exactly that certificate,** and it isn't already the latest one signed for its sample. It's in force, and listed as issued, just while the run gives it and no later one has replaced it.
 - **A certificate's number is never used twice,** even after its run has been deleted. A signed certificate is never changed, and goes only with its run.
 - **An edit never writes over what another tab has entered.** It's refused unless the saved run is still the one that the tab was showing.
-- **A run is deleted only after a yes.** The same goes for removing a failed control, or a vial whose result counts and is outside its limits.
+- **A run is deleted only after a yes.** The same goes for removing a failed control, a vial whose result counts and is outside its limits, or a control that such a vial rests on. That no other removal makes a failure go away is only tested.
 
 ### Where the proofs stop
 
 - **At the screen.** They reach the figures, their text and the verdicts. That a screen, a printout or the CSV puts each in its place is only tested.
 - **At the browser's storage.** The rules on numbers and signed certificates are proved for each of the notebook's own changes, starting from a first visit. Saving it and reading it back are only tested, and so is taking back a signature that couldn't be saved. Numbers start again from 1 if the storage is cleared or can't be read. Browsers have no lock on it, so two tabs that sign within a few milliseconds could use one number.
-- **At what's entered.** They take the run as it stands. Correcting a reading, moving a vial, adding or removing a control that a result rests on, or Undo can make a failure go away, with no question asked.
+- **At what's entered.** They take the run as it stands. Correcting a reading, moving a vial, adding a control, or Undo can make a failure go away, with no question asked.
 - **At the question.** It's proved that a yes came first, and not what was asked. Those two proofs rely on Stet's experimental model of a page.
 
 These are only tested too:

@@ -21,9 +21,9 @@ import ./summary
 claim before lab.delete(_) { dialog.confirm returned true }
 claim never uses notebook.Notebook.remove except [lab.delete]
 
-// So does a failed control, or a result that's outside its limits.
+// So does a failed control, a result that's outside its limits, or a control that one rests on.
 claim before editing.remove_vial(run, vial_id) {
-  dialog.confirm returned true or status.has_failure(run, vial_id) returned false
+  dialog.confirm returned true or status.bears_failure(run, vial_id) returned false
 }
 
 // All signing goes through lab.sign, which takes back a signature that couldn't be saved.

@@ -59,14 +59,20 @@ fn store(edits: [grid.Edit<Row>]) {
 }
 
 // Without its failed control a sample would rest on the next one along, and without its failed
-// result it could be measured again. So those need a second look.
+// result, or that result's controls, it could be measured again. So those need a second look.
 action remove(vial_id: Int) {
   skip if running
 
   position = editing.position_of(lab.current, vial_id) else return
   name = lab.current.name_at(position)
-  if status.has_failure(lab.current, vial_id) {
-    detail = "It has a failed result. Remove it only if it was entered by mistake, since a certificate could otherwise go out that shouldn't."
+  if status.bears_failure(lab.current, vial_id) {
+    why = if status.has_failure(lab.current, position) {
+      "It has a failed result."
+    } else {
+      "A result that's outside its limits rests on it."
+    }
+
+    detail = "{why} Remove it only if it was entered by mistake, since a certificate could otherwise go out that shouldn't."
     if not await dialog.confirm(
       "Remove {name}?",
       detail: detail,

@@ -122,12 +122,13 @@ test "so does removing a passed control that a failed result rests on" {
   tab.click(cell(vial, :name))
   tab.click("Remove")
   expect status_of(tab, 4, :sodium) == "outside" and shown(tab, vial, :name) == name
+  expect tab.has_text(css("dialog"), "A result that's outside its limits rests on it.")
   tab.click("Remove it")
   expect shown(tab, vial, :name) != name
 }
 
 test "a vial with no failure is removed at once" {
-  (vial, next) = each((1, "1 IC-101"), (2, "2 IC-102"), (6, "6 IC-105"))
+  (vial, next) = each((10, "10 IC-107"), (2, "2 IC-102"), (6, "6 IC-105"))
   tab = open_tab("/")
   tab.click(cell(vial, :name))
   tab.click("Remove")

@@ -47,16 +47,29 @@ spec fn fails_for(run: Run, position: Size, nutrient: Nutrient) -> Bool {
       and finding.side != :within)
 }
 
-pub fn has_failure(run: Run, vial_id: Int) -> Bool {
+pub fn has_failure(run: Run, position: Size) -> Bool {
+  require position < run.vials.size
+  claim result == any nutrient: Nutrient { fails_for(run, position, nutrient) }
+
+  Nutrient.all.any(nutrient => at(run, position, nutrient) is some(:failed | :outside))
+}
+
+// Whether removing a vial could make a failure go away. That's so if it has one, and also if it's a
+// control that a failed result rests on, since that result might then be rerun.
+pub fn bears_failure(run: Run, vial_id: Int) -> Bool {
   claim result == any position, vial in run.vials {
-    vial.id == vial_id and any nutrient: Nutrient { fails_for(run, position, nutrient) }
+    vial.id == vial_id and any other in 0..run.vials.size {
+      (other == position or (vial.is_control() and controls.rests_on(run.vials, other, position)))
+        and any nutrient: Nutrient { fails_for(run, other, nutrient) }
+    }
   }
 
   for position, vial in run.vials {
     if vial.id != vial_id { continue }
-    if Nutrient.all.any(nutrient => at(run, position, nutrient) is some(:failed | :outside)) {
-      return true
-    }
+    if has_failure(run, position) { return true }
+    if not vial.is_control() { continue }
+    resting = controls.reach(run.vials, position)
+    if resting.any(other => has_failure(run, other)) { return true }
   }
 
   false

@@ -30,7 +30,7 @@ fn failures(tested: Run) -> List<Int> {
 test "a removal that isn't asked about leaves every failure standing" (middle: Steps) {
   before = run_from([Step.good] + middle + [Step.good])
   for vial in before.vials {
-    if has_failure(before, vial.id) { continue }
+    if bears_failure(before, vial.id) { continue }
     var after = copy before
     editing.remove_vial(edit after, vial.id)
     expect failures(before).all(id => failures(after).has(id))
