@@ -1,5 +1,5 @@
 import test_tabs { BrowserTab, css, open_tab, role }
-import ./steps { enter, open_screen, paste_at, shown }
+import ./steps { cell, enter, open_screen, paste_at, shown }
 
 with test_tabs
 
@@ -96,4 +96,20 @@ test "a deleted run's certificate numbers aren't used again" {
   tab.reload()
   sign_first(tab)
   expect tab.texts(css(".document .serial")) == ["No. 0002"]
+}
+
+test "a yes to removing a vial doesn't reach another run that has taken its run's place" {
+  (first, second) = (open_tab("/"), open_tab("/"))
+  start_run(first, "Week 5")
+  pick(first, "Example")
+  start_run(first, "Week 6")
+  enter(first, 1, :iron, "3")
+  first.click(cell(1, :name))
+  first.click("Remove")
+
+  pick(second, "Week 6")
+  pick(second, "Delete this run")
+  second.click("Delete")
+  if first.is_visible("Remove it") { first.click("Remove it") }
+  expect second.texts(css(".rack .name")) == ["QC-1", "S-1", "S-2", "QC-2", "S-3", "QC-3"]
 }
