@@ -21,9 +21,11 @@ import ./summary
 claim before lab.delete(_) { dialog.confirm returned true }
 claim never uses notebook.Notebook.remove except [lab.delete]
 
-// So does a failed control, a result that's outside its limits, or a control that one rests on.
+// So does a failed control, a result that's outside its limits, or a control that one rests on. The
+// yes is to that vial, in the very run that it's removed from.
 claim before editing.remove_vial(run, vial_id) {
-  dialog.confirm returned true or status.bears_failure(run, vial_id) returned false
+  status.bears_failure(run, vial_id) returned false
+    or (status.bears_failure(run, vial_id) returned true and dialog.confirm returned true)
 }
 
 // All signing goes through lab.sign, which takes back a signature that couldn't be saved.
