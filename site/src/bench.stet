@@ -63,10 +63,11 @@ fn store(edits: [grid.Edit<Row>]) {
 action remove(vial_id: Int) {
   skip if running
 
-  position = editing.position_of(lab.current, vial_id) else return
-  name = lab.current.name_at(position)
-  if status.bears_failure(lab.current, vial_id) {
-    why = if status.has_failure(lab.current, position) {
+  seen = copy lab.current
+  position = editing.position_of(seen, vial_id) else return
+  name = seen.name_at(position)
+  if status.bears_failure(seen, vial_id) {
+    why = if status.has_failure(seen, position) {
       "It has a failed result."
     } else {
       "A result that's outside its limits rests on it."
@@ -83,7 +84,10 @@ action remove(vial_id: Int) {
     }
   }
 
-  if lab.change(run => editing.remove_vial(edit run, vial_id)) is not none {
+  // While she was asked, another tab may have changed the run, or deleted it.
+  if lab.current != seen {
+    lab.say_outdated()
+  } else if lab.change(run => editing.remove_vial(edit run, vial_id)) is not none {
     toasts.show("Removed {name}.")
   }
 }

@@ -74,11 +74,15 @@ pub fn step_forward() {
   if @history.redo(edit later) { save(later) }
 }
 
+pub fn say_outdated() {
+  toasts.show("Another tab had changed this run, so that wasn't done. Look again.", kind: :error)
+}
+
 // A tab that the browser has frozen misses other tabs' saves, and only catches up here.
 fn save(changed: Run) -> ignorable Bool {
   (id, seen) = (@sheet.id, copy @current)
   if not @store.change(book => book.set_run(id, seen, changed)) {
-    toasts.show("Another tab had changed this run, so that wasn't done. Look again.", kind: :error)
+    say_outdated()
     return false
   }
 

@@ -110,6 +110,7 @@ test "a yes to removing a vial doesn't reach another run that has taken its run'
   pick(second, "Week 6")
   pick(second, "Delete this run")
   second.click("Delete")
-  if first.is_visible("Remove it") { first.click("Remove it") }
+  first.click("Remove it")
+  expect first.has_text(css(".toasts"), "Another tab had changed this run")
   expect second.texts(css(".rack .name")) == ["QC-1", "S-1", "S-2", "QC-2", "S-3", "QC-3"]
 }
