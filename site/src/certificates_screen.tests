@@ -252,3 +252,12 @@ test "a certificate names each nutrient that's outside its limits, on either sid
     "This sample does not conform to the customer's limits for iron, calcium and sodium."
   )
 }
+
+test "numbers go on from the last, even if the saved runs can't be read" {
+  tab = open_tab("/")
+  sign(tab, "Sign all 4")
+  tab.store(:unsent, "notebook", "damaged")
+  tab.reload()
+  sign(tab, "Sign this certificate")
+  expect numbers(tab)[0] == "No. 0005"
+}
