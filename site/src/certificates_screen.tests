@@ -261,3 +261,28 @@ test "numbers go on from the last, even if the saved runs can't be read" {
   sign(tab, "Sign this certificate")
   expect numbers(tab)[0] == "No. 0005"
 }
+
+type Mishap = cut_short | other_version | removed | older_copy
+
+test "whatever becomes of the saved runs, no number that has been issued is issued again" {
+  set_time_limit(2m)
+  (mishap, is_other_tab) = (each(Mishap.all), each(false, true))
+  tab = open_tab("/")
+  sign(tab, "Sign this certificate")
+  older = tab.stored(:unsent, "notebook")
+  sign(tab, "Sign all 3")
+  saved = tab.stored(:unsent, "notebook") else panic("signing saves")
+  tab.store(:unsent, "notebook", match mishap {
+    :cut_short => some(saved.first_bytes(500))
+    :other_version => some(saved.replace("\"sheets\"", "\"runs\""))
+    :removed => none
+    :older_copy => older
+  })
+
+  if not is_other_tab { tab.reload() }
+  signer = if is_other_tab { open_tab("/") } else { tab }
+  open_screen(signer, :certificates)
+  choose(signer, "IC-108")
+  sign(signer, "Sign this certificate")
+  expect read(signer, ".document .serial") == ["No. 0005"]
+}
