@@ -48,7 +48,7 @@ These are proved for every run that the page can hold.
 ### Where the proofs stop
 
 - **At the screen.** They reach the figures, their text and the verdicts. That a screen, a printout or the CSV puts each in its place is only tested.
-- **At the browser's storage.** The rules on numbers and signed certificates are proved for each of the notebook's own changes, starting from a first visit. Saving it and reading it back are only tested, and so is taking back a signature that couldn't be saved. Numbers start again from 1 if the storage is cleared or can't be read. Browsers have no lock on it, so two tabs that sign within a few milliseconds could use one number.
+- **At the browser's storage.** The rules on numbers and signed certificates are proved for each of the notebook's own changes, starting from a first visit. Saving it and reading it back are only tested, and so is taking back a signature that couldn't be saved. The next number is also kept apart from the runs, so it goes on if they can't be read, which is only tested. It starts again from 1 if the whole storage is cleared, and in another browser. Browsers have no lock on it, so two tabs that sign within a few milliseconds could use one number.
 - **At what's entered.** They take the run as it stands. Correcting a reading, moving a vial, adding a control, or Undo can make a failure go away, with no question asked.
 - **At the question.** It's proved that a yes came first, and not what was asked. Those two proofs rely on Stet's experimental model of a page.
 

@@ -20,6 +20,17 @@ live store = storage.slot(
   on.outside_change: @history.clear(),
 )
 
+// The next certificate number is also kept apart, so that it outlasts a notebook that can't be
+// read.
+live next_number = storage.slot<Int>("next-number", 1, area: :unsent)
+
+task keep_next_number {
+  restart on @store.value.next_number
+
+  reached = @store.value.next_number
+  if reached > @next_number.value { @next_number.change(it => it = max(it, reached)) }
+}
+
 // Each tab has its own open run. Until one is chosen, or if it has been deleted, that's the newest.
 live open_id = storage.slot<Int>("open-run", 0, area: :session)
 
@@ -100,9 +111,11 @@ fn save(changed: Run) -> ignorable Bool {
 // Returns how many were issued, or none if they couldn't be saved. They're then taken back before
 // anything is drawn, since a reload would forget them and give their numbers to others.
 pub fn sign(drafts: [Certificate], signature: Signature) -> Int? {
-  id = @sheet.id
+  @next_number.read_again()
+  (id, first_free) = (@sheet.id, @next_number.value)
   (unsigned, issued) = @store.change(book => {
     before = copy book
+    book.skip_to(first_free)
     (before, book.sign(id, drafts, signature))
   })
 

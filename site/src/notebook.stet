@@ -10,8 +10,11 @@ pub data Worksheet { key id: Int, run: Run, register: Register = Register {} }
 // Certificates are numbered across all the runs, and a number is never used twice. Other files
 // can't write the fields, so only the methods here have to keep to that. These claims aren't on the
 // value itself, since they'd then be tested, for each pair of certificates, whenever it's read.
-pub type Notebook { pub readonly sheets: List<Worksheet>, next_id: Int, next_number: Int }
-  where sheets.size > 0
+pub type Notebook {
+  pub readonly sheets: List<Worksheet>,
+  next_id: Int,
+  pub readonly next_number: Int,
+} where sheets.size > 0
   claim every method {
     if is_numbered_once(old self) { is_numbered_once(self) }
   }
@@ -85,6 +88,13 @@ pub fn Notebook.remove(edit self, id: Int) {
   claim every sheet in @sheets { (old @sheets).has(sheet) }
 
   if @sheets.size > 1 and @position_of(id) is some(position) { _ = @sheets.remove(position) }
+}
+
+// Uses up the numbers under this one, which a notebook that has been lost may have issued.
+pub fn Notebook.skip_to(edit self, number: Int) {
+  claim @next_number >= number
+
+  @next_number = max(@next_number, number)
 }
 
 // Signs those of the drafts that the run still bears out, and returns how many that was.
