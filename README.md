@@ -69,7 +69,7 @@ summary.tests compares the CSV, the standings and the rerun list with a plain mo
 - A rerun is only for the nutrients that need it. It follows corrections to the weight and volume of the vial that it measures again, and to its dilution if it's read at the same one, unless it's been given its own.
 - A change to anything that a signed certificate says makes it void. Undoing the change puts it back in force, unless a new one has been signed in its place. Signing can't be undone.
 - A form can't be saved if another tab has changed what it edits since it was opened.
-- If the browser can't save, as when its storage is full, nothing can be signed. Other entries stay on the page, with a notice, and are lost at a reload unless a later save works.
+- If the browser can't save, as when its storage is full, nothing can be signed. Other entries stay on the page, with a notice, until a later save works, and the browser asks before the page is left.
 - The page trusts what it's told. A signature is a typed name, and there's no audit trail of corrected, moved or removed readings. So it isn't a regulated laboratory's system of record.
 - Runs are kept only in this browser, which has room for some 3,000 certified samples. Print what has to last.
 

@@ -1,6 +1,7 @@
 // The page's state: the notebook, which is saved in the browser, and the run that's open. Other
 // files change them only through the functions here.
 import locale
+import router
 import storage
 import time
 import extra/undo
@@ -19,6 +20,12 @@ live store = storage.slot(
   area: :unsent,
   on.outside_change: @history.clear(),
 )
+
+task guard_unsaved_entries {
+  run while @store.has_failed
+
+  await router.ask_before_leaving("Some entries couldn't be saved. Leave anyway?")
+}
 
 // The next certificate number is also kept apart, so that it outlasts a notebook that can't be
 // read.
