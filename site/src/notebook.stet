@@ -75,6 +75,11 @@ pub fn Notebook.add(edit self, take run: Run) -> Int {
 pub fn Notebook.set_run(edit self, id: Int, seen: Run, take run: Run) -> ignorable Bool {
   // Nothing that she hasn't seen is written over.
   claim every sheet in old @sheets { (sheet.id, sheet.run) == (id, seen) or @sheets.has(sheet) }
+  claim if old @position_of(id) is some(at) and (old @sheets)[at].run == seen {
+    result and @sheets[at].run == old run
+  } else {
+    not result
+  }
 
   position = @position_of(id) else return false
   if @sheets[position].run != seen { return false }
