@@ -29,6 +29,15 @@ The brief is silent on these, so the page takes the answer given.
 - **Does a sample that's outside its limits get a certificate?** Yes, one that says that it doesn't conform. It isn't rerun.
 - **Is a value that's exactly on a limit within it?** Yes, for samples and for controls. No allowance is made for measurement uncertainty.
 
+Each of these lets a doubtful certificate go out, so the owner should settle them before the page is relied on.
+
+- **Should a correction that gets rid of a failure need a yes, or leave a record?** It does neither. Retyping a reading, changing a limit, a method or a strength, moving a vial, putting a passing control in front of a failed one, or Undo can each turn a failure into a pass. The alternative is an audit trail, with a reason for each.
+- **What if a sample has two valid results, and only the later one fails?** The first counts, and the certificate says "conforms". That happens when a control is corrected after its reruns were read. The alternative is to hold the sample back.
+- **May a sample that failed be entered again, in another run or under another code?** Yes, and its new certificate doesn't mention the old one. Runs know nothing of each other's samples.
+- **Does a certificate under a corrected sample code replace the old one?** No. The old one is void on the page, but the new one doesn't name it, since certificates are matched by code. The alternative is to follow the vial.
+- **May reruns be read on a later day?** Nothing stops it, but the certificate gives the run's one date, which may even be after the signature's. If the run had no closing control, the reruns' first control serves as one. The alternative is a date for each block.
+- **Must numbers be unique across browsers?** They aren't: they start from 1 in each, and again if its storage is cleared. The alternative is a prefix or a first number that the laboratory sets.
+
 ## The rules, and what's proved
 
 These are proved for every run that the page can hold.
@@ -37,25 +46,25 @@ These are proved for every run that the page can hold.
 - **A reading too low to measure is reported as less than a limit, and never as zero.** That goes for zero and negative readings too. The limit is the lowest measurable reading, carried through the sample's own dilution and weight, and rounded up by at most 1%. Its verdict is one that every smaller amount would get. Between two passed controls it's always reported, unless one of the customer's limits lies under it, and then it's rerun. A reading over the range is never reported.
 - **Rounding never turns a failure into a pass,** or a pass into a failure. Verdicts come from exact fractions, and the rounded amount is on the same side of each limit as the exact one, and within 0.5% of it. The text of a figure or a limit leaves out nothing but zeros at its end, and a less-than has its "<". So 30.00004 against a maximum of 30 isn't written as 30.0000. A control's recovery isn't rounded across its tolerance either.
 - **A failed control rules out just the samples that have no other control between it and them,** for the nutrient that it failed.
-- **The measurement that counts is a sample's first that isn't ruled out,** however many reruns that takes. So a later one never replaces an earlier valid one, and a failure can't be rerun until it passes.
+- **The measurement that counts is a sample's first that isn't ruled out,** however many reruns that takes. So a later one never replaces an earlier valid one, and while the entries stand, a failure can't be rerun until it passes.
 - **Each sample has either a certificate or something outstanding for the rerun list,** and never both. What's outstanding is just the nutrients that can't be reported. Each that's ruled out, or that no vial is for, is planned a vial, and no other is. So none is stuck: the rest only wait for an entry.
 - **A certificate gives its own sample's facts:** its code, product, customer, serving, limits and run, and the names and recoveries of each result's two controls. It says "does not conform" just when one of its results is outside its limits, and "conforms" just when they're all within and some limit is set.
 - **A certificate can be signed just when the run gives exactly that certificate,** and it isn't already the latest one signed for its sample. It's in force, and listed as issued, just while the run gives it and no later one has replaced it.
 - **A certificate's number is never used twice,** even after its run has been deleted. A signed certificate is never changed, and goes only with its run.
-- **An edit never writes over what another tab has entered.** It's refused unless the saved run is still the one that the tab was showing.
+- **An edit is saved just when the saved run is still the one that it was made on,** so it doesn't write over another tab's entries. That each screen and form gives the run as it was shown is only tested.
 - **A run is deleted only after a yes.** The same goes for removing a failed control, a vial whose result counts and is outside its limits, or a control that such a vial rests on. That no other removal makes a failure go away is only tested.
 
 ### Where the proofs stop
 
 - **At the screen.** They reach the figures, their text and the verdicts. That a screen, a printout or the CSV puts each in its place is only tested.
-- **At the browser's storage.** The rules on numbers and signed certificates are proved for each of the notebook's own changes, starting from a first visit. Saving it and reading it back are only tested, and so is taking back a signature that couldn't be saved. The next number is also kept apart from the runs, so it goes on if they can't be read, which is only tested. It starts again from 1 if the whole storage is cleared, and in another browser. Browsers have no lock on it, so two tabs that sign within a few milliseconds could use one number.
-- **At what's entered.** They take the run as it stands. Correcting a reading, moving a vial, adding a control, or Undo can make a failure go away, with no question asked.
-- **At the question.** It's proved that a yes came first, and not what was asked. Those two proofs rely on Stet's experimental model of a page.
+- **At the browser's storage.** The rules on numbers and signed certificates are proved for each of the notebook's own changes, starting from a first visit. Saving it and reading it back are only tested, and so is taking back a signature that couldn't be saved. The next number is also kept apart from the runs, so it goes on if they can't be read, which is only tested. The storage has no lock, so if two tabs save within some 10 ms, or while one is busy, one save can be lost. If both were signing, both say "Issued" for one number, and only one certificate is kept.
+- **At what's entered.** They take the run as it stands. So a correction can make a failure go away, as the open questions say.
+- **At the question.** It's proved that a yes came first, and that a vial goes from the very run that was looked at for failures, but not what the question said. Those two proofs rely on Stet's experimental model of a page.
 
 These are only tested too:
 
 - the wording of verdicts, limits and reasons, and how many digits a figure gets
-- reading what's typed or pasted, and the edits to a run, including that they keep ids and sample codes unique
+- reading what's typed or pasted, and the edits to a run, including that they keep ids and sample codes unique, and that a correction reaches its reruns
 - the signer's name and date, on their way from the dialog
 - grouping the rerun list into rows, choosing each remedy, and putting the planned vials between new controls
 - the chart, Undo, and working in two tabs
@@ -67,7 +76,7 @@ summary.tests compares the CSV, the standings and the rerun list with a plain mo
 - A figure has three significant digits, or is a whole number from 100 up. It gets more digits when its verdict needs them.
 - An entry with too many decimal places is refused, and not rounded. Readings and weights take four, and the decimal mark on the bench sheet is a point.
 - A rerun is only for the nutrients that need it. It follows corrections to the weight and volume of the vial that it measures again, and to its dilution if it's read at the same one, unless it's been given its own.
-- A change to anything that a signed certificate says makes it void. Undoing the change puts it back in force, unless a new one has been signed in its place. Signing can't be undone.
+- A change to anything that a signed certificate says makes it void. Undoing the change puts it back in force, unless a new one has been signed for the same sample code. Signing can't be undone.
 - A form can't be saved if another tab has changed what it edits since it was opened.
 - If the browser can't save, as when its storage is full, nothing can be signed. Other entries stay on the page, with a notice, until a later save works, and the browser asks before the page is left.
 - The page trusts what it's told. A signature is a typed name, and there's no audit trail of corrected, moved or removed readings. So it isn't a regulated laboratory's system of record.
