@@ -286,3 +286,21 @@ test "whatever becomes of the saved runs, no number that has been issued is issu
   sign(signer, "Sign this certificate")
   expect read(signer, ".document .serial") == ["No. 0005"]
 }
+
+// The example run with its four certificates signed, as it was saved before vials had days.
+const saved_before_days: [u8] = embed "golden/signed_before_days.json"
+
+fn open_old_save() -> BrowserTab {
+  tab = open_tab("/")
+  tab.store(:unsent, "notebook", saved_before_days.utf8_lossy())
+  tab.reload()
+  tab
+}
+
+test "a run that an earlier version saved opens with its certificates in force" {
+  tab = open_old_save()
+  expect numbers(tab) == ["No. 0001", "No. 0002", "No. 0003", "No. 0004"]
+  choose(tab, "All issued certificates")
+  expect tab.texts(css(".seal")) == List.filled(4, Text("Issued"))
+  expect tab.count(css(".document dd", text: "January 8, 2027")) == 4
+}
