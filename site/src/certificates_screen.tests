@@ -1,5 +1,5 @@
 import test_tabs { BrowserTab, css, open_tab }
-import ./steps { enter, open_screen }
+import ./steps { enter, open_screen, read_reruns }
 
 with test_tabs
 
@@ -303,4 +303,23 @@ test "a run that an earlier version saved opens with its certificates in force" 
   choose(tab, "All issued certificates")
   expect tab.texts(css(".seal")) == List.filled(4, Text("Issued"))
   expect tab.count(css(".document dd", text: "January 8, 2027")) == 4
+}
+
+fn calcium_of(tab: BrowserTab, code: Str) -> Text {
+  open_screen(tab, :certificates)
+  choose(tab, code)
+  read(tab, ".document tbody tr")[1]
+}
+
+test "a rerun that failed still counts once the first measurement turns out valid too" {
+  tab = open_tab("/")
+  read_reruns(tab, "10.1 17 12.4 13.3 14.6 9.9")
+  enter(tab, 8, :calcium, "9.62")
+  expect calcium_of(tab, "IC-104") == "Calcium QC-6 101%, QC-7 99.0% 169 90 to 160 Above maximum"
+  expect calcium_of(tab, "IC-105") == "Calcium QC-2 96.4%, QC-3 96.2% 110 90 to 160 Within limits"
+  expect choices(tab)[3..5] == ["IC-104 Not signed Does not conform", "IC-105 Not signed Conforms"]
+
+  open_screen(tab, :bench)
+  enter(tab, 6, :calcium, "8")
+  expect calcium_of(tab, "IC-104") == "Calcium QC-2 96.4%, QC-3 96.2% 79.7 90 to 160 Below minimum"
 }

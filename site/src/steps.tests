@@ -41,3 +41,10 @@ pub fn status_of(tab: BrowserTab, vial: Int, heading: Heading) -> Text {
   place = ".vials tr[aria-rowindex='{vial + 1}'] > :nth-child({heading.column}) .reading"
   tab.attribute(css(place), "data-status") else ""
 }
+
+// Adds the example run's four reruns, and enters the calcium from their first control down.
+pub fn read_reruns(tab: BrowserTab, calcium: Str) {
+  open_screen(tab, :reruns)
+  tab.click("Add 4 reruns to the run")
+  paste_at(tab, 14, :calcium, calcium.replace(" ", "\n"))
+}
