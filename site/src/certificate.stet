@@ -84,6 +84,17 @@ pub fn for_sample(run: Run, sample: Sample) -> Certificate? {
       and (it.product, it.customer, it.serving) == (own.name, own.customer, own.serving)
   }
 
+  // A sample that has a valid result outside its limits, in any of its vials, never conforms.
+  claim every position in 0..run.vials.size {
+    every nutrient: Nutrient {
+      if results.outcome_for(run, position, sample.id, nutrient) is some(:settled(finding))
+          and finding.side != :within
+          and result is some(it) {
+        it.conclusion() == :does_not_conform
+      }
+    }
+  }
+
   // A customer who checks a printed amount against the printed limits reaches the printed verdict,
   // and never finds a zero.
   claim if result is some(it) {

@@ -117,14 +117,13 @@ fn model_at(steps: [Step], position: Size, nutrient: Nutrient) -> Str {
 
 // It's none if no vial was for that nutrient.
 fn model(steps: [Step], code: Code, nutrient: Nutrient) -> Text? {
-  var answer: Text? = none
+  var answers = List<Text>()
   for position, step in steps {
-    if is_for(step, code, nutrient) and (answer is none or answer == again) {
-      answer = model_at(steps, position, nutrient)
-    }
+    if is_for(step, code, nutrient) { answers.push(model_at(steps, position, nutrient)) }
   }
 
-  answer
+  failures = answers.filter(it => it.ends_with("minimum") or it.ends_with("maximum"))
+  (failures + answers.filter(it => it != again) + answers).first()
 }
 
 test "the download, the standings and the rerun list agree with a plain model" (middle: Steps) {
