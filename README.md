@@ -32,7 +32,6 @@ The brief is silent on these, so the page takes the answer given.
 Each of these lets a doubtful certificate go out, so the owner should settle them before the page is relied on.
 
 - **Should a correction that gets rid of a failure need a yes, or leave a record?** It does neither. Retyping a reading, changing a limit, a method or a strength, moving a vial, putting a passing control in front of a failed one, or Undo can each turn a failure into a pass. The alternative is an audit trail, with a reason for each.
-- **What if a sample has two valid results, and only the later one fails?** The first counts, and the certificate says "conforms". That happens when a control is corrected after its reruns were read. The alternative is to hold the sample back.
 - **May a sample that failed be entered again, in another run or under another code?** Yes, and its new certificate doesn't mention the old one. Runs know nothing of each other's samples.
 - **Does a certificate under a corrected sample code replace the old one?** No. The old one is void on the page, but the new one doesn't name it, since certificates are matched by code. The alternative is to follow the vial.
 - **May reruns be read on a later day?** Nothing stops it, but the certificate gives the run's one date, which may even be after the signature's. If the run had no closing control, the reruns' first control serves as one. The alternative is a date for each block.
@@ -46,7 +45,7 @@ These are proved for every run that the page can hold.
 - **A reading too low to measure is reported as less than a limit, and never as zero.** That goes for zero and negative readings too. The limit is the lowest measurable reading, carried through the sample's own dilution and weight, and rounded up by at most 1%. Its verdict is one that every smaller amount would get. Between two passed controls it's always reported, unless one of the customer's limits lies under it, and then it's rerun. A reading over the range is never reported.
 - **Rounding never turns a failure into a pass,** or a pass into a failure. Verdicts come from exact fractions, and the rounded amount is on the same side of each limit as the exact one, and within 0.5% of it. The text of a figure or a limit leaves out nothing but zeros at its end, and a less-than has its "<". So 30.00004 against a maximum of 30 isn't written as 30.0000. A control's recovery isn't rounded across its tolerance either.
 - **A failed control rules out just the samples that have no other control between it and them,** for the nutrient that it failed.
-- **The measurement that counts is a sample's first that isn't ruled out,** however many reruns that takes. So a later one never replaces an earlier valid one, and while the entries stand, a failure can't be rerun until it passes.
+- **A sample with a valid result outside its limits is never certified as conforming.** For each nutrient, the first such result counts. If there's none, the first measurement that isn't ruled out counts, however many reruns that takes. So while the entries stand, a failure can't be rerun until it passes.
 - **Each sample has either a certificate or something outstanding for the rerun list,** and never both. What's outstanding is just the nutrients that can't be reported. Each that's ruled out, or that no vial is for, is planned a vial, and no other is. So none is stuck: the rest only wait for an entry.
 - **A certificate gives its own sample's facts:** its code, product, customer, serving, limits and run, and the names and recoveries of each result's two controls. It says "does not conform" just when one of its results is outside its limits, and "conforms" just when they're all within and some limit is set.
 - **A certificate can be signed just when the run gives exactly that certificate,** and it isn't already the latest one signed for its sample. It's in force, and listed as issued, just while the run gives it and no later one has replaced it.

@@ -21,6 +21,9 @@ pub type Fault =
 
 pub type Outcome = settled(Finding) | waiting(Gap) | ruled_out(Fault)
 
+// It's a valid result, and it's outside its limits.
+fn Outcome.is_outside(self) -> Bool { self is :settled(finding) and finding.side != :within }
+
 // What became of one nutrient in the vial at `position`.
 pub data Attempt { position: Size, outcome: Outcome }
 
@@ -214,8 +217,9 @@ pub spec fn outcome_for(run: Run, position: Size, sample_id: Int, nutrient: Nutr
   }
 }
 
-// The attempt that speaks for a sample is its first that isn't ruled out, or else its last. So a
-// valid failure can't be measured again until it passes.
+// The attempt that speaks for a sample is its first valid one that's outside the limits. Without
+// one, it's the first that isn't ruled out, or else the last. So no pass hides a valid failure,
+// whichever was read first.
 pub fn deciding_attempt(run: Run, sample_id: Int, nutrient: Nutrient) -> Attempt? {
   claim never panics
   claim terminates
@@ -223,33 +227,47 @@ pub fn deciding_attempt(run: Run, sample_id: Int, nutrient: Nutrient) -> Attempt
     is_sound(finding, run, attempt.position, sample_id, nutrient)
   }
 
-  claim every position in 0..run.vials.size {
-    if run.vials[position].measures(sample_id, nutrient)
-        and assess(run, position, nutrient) is some(:settled(_)) {
-      result is some(attempt) and attempt.position <= position
-    }
-  }
-
-  // However many reruns it takes, the search passes just the attempts that are ruled out.
   claim if result is some(attempt) {
     outcome_for(run, attempt.position, sample_id, nutrient) == attempt.outcome
   }
 
   claim every position in 0..run.vials.size {
-    if outcome_for(run, position, sample_id, nutrient) is some(outcome) {
-      result is some(attempt)
-        and (if position < attempt.position { outcome is :ruled_out(_) })
-        and (if position > attempt.position { attempt.outcome is not :ruled_out(_) })
+    if outcome_for(run, position, sample_id, nutrient) is some(outcome) and outcome.is_outside() {
+      result is some(attempt) and attempt.outcome.is_outside() and attempt.position <= position
     }
   }
 
-  var last: Attempt? = none
-  for position, vial in run.vials {
-    if not vial.measures(sample_id, nutrient) { continue }
-    outcome = assess(run, position, nutrient) else continue
-    if outcome is not :ruled_out(_) { return Attempt { position, outcome } }
-    last = Attempt { position, outcome }
+  // Otherwise, however many reruns it takes, the search passes just the attempts that are ruled
+  // out.
+  claim every position in 0..run.vials.size {
+    if outcome_for(run, position, sample_id, nutrient) is some(outcome) {
+      result is some(attempt)
+        and if not attempt.outcome.is_outside() {
+          (if position < attempt.position { outcome is :ruled_out(_) })
+            and (if position > attempt.position { attempt.outcome is not :ruled_out(_) })
+        }
+    }
   }
 
-  last
+  var chosen: Attempt? = none
+  for position, vial in run.vials {
+    invariant if chosen is some(attempt) {
+      outcome_for(run, attempt.position, sample_id, nutrient) == attempt.outcome
+    }
+
+    invariant every earlier in 0..position {
+      if outcome_for(run, earlier, sample_id, nutrient) is some(outcome) {
+        chosen is some(attempt)
+          and (if earlier < attempt.position { outcome is :ruled_out(_) })
+          and (if earlier > attempt.position { attempt.outcome is not :ruled_out(_) })
+      }
+    }
+
+    if not vial.measures(sample_id, nutrient) { continue }
+    outcome = assess(run, position, nutrient) else continue
+    if outcome.is_outside() { return Attempt { position, outcome } }
+    if chosen?.outcome is none | some(:ruled_out(_)) { chosen = Attempt { position, outcome } }
+  }
+
+  chosen
 }

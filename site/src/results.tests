@@ -58,6 +58,18 @@ test "a rerun doesn't replace a valid failure, or one that may yet turn out vali
     == "waiting at 1"
 }
 
+test "the first valid failure counts, whatever comes before it" {
+  (good, limits) = (control(10), Limits { least: 3, most: 5 })
+  expect iron_of([good, portion(1, 2), portion(1, 3), portion(1, 1), good], limits)
+    == "6.00 above at 2"
+  expect iron_of([good, portion(1, none), portion(1, 0), good], limits) == "< 0.200 below at 2"
+}
+
+test "a failure that isn't valid, or isn't yet, doesn't replace a pass" {
+  vials = [control(10), portion(1, 2), control(10), portion(1, 3), control(each(some(8), none))]
+  expect iron_of(vials, Limits { most: 5 }) == "4.00 within at 1"
+}
+
 type Step = good | bad | unread | sample
 
 test "a sample is settled just when a plain walk along the run finds two good controls" (
