@@ -24,5 +24,6 @@
 .vials :global(:is(td, th)) { padding-inline: 0.55rem }
 .vials :global(td:has(input, select)) { padding-inline: 0 }
 .vials :global(tr:has([data-kind="control"])) { --row-background: var(--muted) }
-.vials :global(td:has(.reading:is([data-status="failed"], [data-status="outside"]))) { background: var(--destructive-soft) }
-.vials :global(td:has(.reading[data-status="rerun"])) { background: var(--warning-soft) }
+.vials :global(tr:has(.new-day) > *) { background-image: linear-gradient(var(--ring) 2px, transparent 2px) }
+.vials :global(td:has(.reading:is([data-status="failed"], [data-status="outside"]))) { background-color: var(--destructive-soft) }
+.vials :global(td:has(.reading[data-status="rerun"])) { background-color: var(--warning-soft) }

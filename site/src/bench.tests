@@ -1,5 +1,5 @@
 import test_tabs { BrowserTab, css, open_tab, wait }
-import ./steps { Heading, cell, enter, paste_at, shown, status_of }
+import ./steps { Heading, add_reruns, cell, day_changes, enter, paste_at, shown, status_of }
 
 with test_tabs
 
@@ -133,4 +133,14 @@ test "the reason for a refusal is in sight, even when the end of the sheet isn't
   expect tab.is_visible("The dry cereal that was weighed, to 4 decimal places.")
   box = tab.bounding_box(reason)
   expect box.y + box.height <= 800.0
+}
+
+test "a moved vial keeps its day" {
+  tab = open_tab("/")
+  add_reruns(tab, day: "2027-01-11")
+  tab.click("Reorder")
+  tab.drag(css("dialog li", showing: "IC-104 rerun"), css("dialog li", showing: "IC-102"))
+  wait(1s)
+  tab.click("Done")
+  expect day_changes(tab) == ["3", "Jan 11, 2027", "4", "Jan 8, 2027", "15", "Jan 11, 2027"]
 }

@@ -1,4 +1,5 @@
 // What's drawn in each cell of the bench sheet.
+import locale
 import ./editing
 import ./lab
 import ./nutrients { Nutrient }
@@ -16,7 +17,12 @@ pub view Cell(row: Row, field: Str) {
         if row.kind == :rerun { <span class="badge">"rerun"</span> }
       </span>
     }
-    "product" => <span class="product">{row.product_name}</span>
+    "product" => {
+      if row.new_day is some(day) {
+        <span class="badge primary new-day">{locale.date(day)}</span> " "
+      }
+      <span class="product">{row.product_name}</span>
+    }
     "weight" => <Entry row={row} text={row.weight.map(it => "{it}")}/>
     "volume" => <Entry row={row} text={row.volume.map(it => plain(it))}/>
     "dilution" => <Entry row={row} text={row.dilution.map(it => "×{plain(it)}")}/>

@@ -1,5 +1,5 @@
 import test_tabs { BrowserTab, css, open_tab }
-import ./steps { enter, open_screen, read_reruns }
+import ./steps { day_changes, enter, open_screen, read_reruns }
 
 with test_tabs
 
@@ -303,6 +303,7 @@ test "a run that an earlier version saved opens with its certificates in force" 
   choose(tab, "All issued certificates")
   expect tab.texts(css(".seal")) == List.filled(4, Text("Issued"))
   expect tab.count(css(".document dd", text: "January 8, 2027")) == 4
+  expect day_changes(tab).is_empty()
 }
 
 fn calcium_of(tab: BrowserTab, code: Str) -> Text {
@@ -313,7 +314,7 @@ fn calcium_of(tab: BrowserTab, code: Str) -> Text {
 
 test "a rerun that failed still counts once the first measurement turns out valid too" {
   tab = open_tab("/")
-  read_reruns(tab, "10.1 17 12.4 13.3 14.6 9.9")
+  read_reruns(tab, "2027-03-01", calcium: "10.1 17 12.4 13.3 14.6 9.9")
   enter(tab, 8, :calcium, "9.62")
   expect calcium_of(tab, "IC-104") == "Calcium QC-6 101%, QC-7 99.0% 169 90 to 160 Above maximum"
   expect calcium_of(tab, "IC-105") == "Calcium QC-2 96.4%, QC-3 96.2% 110 90 to 160 Within limits"

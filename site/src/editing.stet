@@ -3,7 +3,7 @@
 import time
 import unicode
 import ./nutrients { PerNutrient }
-import ./quantities { Dilution, Strength, Volume, Weight }
+import ./quantities { Dilution, Reading, Strength, Volume, Weight }
 import ./reruns
 import ./run { Contents, Control, Portion, Product, Run, Sample, Vial }
 
@@ -30,7 +30,8 @@ pub fn new_id(edit run: Run) -> Int {
 
 pub fn position_of(run: Run, vial_id: Int) -> Size? { run.vials.find_where(it => it.id == vial_id) }
 
-// Adds an unread vial after another, or else at the end, and returns its id.
+// Adds an unread vial after another, or else at the end, and returns its id. It takes the day of
+// the vial before it.
 pub fn insert(edit run: Run, take contents: Contents, after: Int? = none) -> ignorable Int {
   id = new_id(edit run)
   position = if after is some(other) and position_of(run, other) is some(found) {
@@ -39,7 +40,9 @@ pub fn insert(edit run: Run, take contents: Contents, after: Int? = none) -> ign
     run.vials.size
   }
 
-  run.vials.insert(position, Vial { id, contents, readings: nutrients.for_each(_ => none) })
+  own_day = run.vials[..position].last()?.own_day
+  readings: PerNutrient<Reading?> = nutrients.for_each(_ => none)
+  run.vials.insert(position, Vial { id, contents, readings, own_day })
   id
 }
 
@@ -161,14 +164,19 @@ spec fn as_entered(vial: Vial) -> Vial {
 }
 
 // Puts the reruns at the end, between controls of their own. Returns how many vials they take.
-pub fn queue_reruns(edit run: Run) -> ignorable Size {
+pub fn queue_reruns(edit run: Run, day: time.Date) -> ignorable Size {
   // It only adds to the end, so no earlier measurement loses its place to a rerun.
   claim (old run.vials).is_prefix_of(run.vials)
+  claim every position in (old run.vials).size..run.vials.size {
+    run.vials[position].own_day == day
+  }
 
   planned = reruns.portions(run)
   if planned.is_empty() { return 0 }
 
+  // The rest take their day from this first control.
   add_control(edit run)
+  run.vials[run.vials.size - 1].own_day = day
   for block in planned.chunks(reruns_between_controls) {
     for portion in block { insert(edit run, :portion(portion)) }
     add_control(edit run)

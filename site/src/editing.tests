@@ -1,6 +1,6 @@
 import ./certificate
 import ./example
-import ./helpers { control, day, portion, run_of }
+import ./helpers { control, day, january, portion, run_of }
 import ./rows
 
 fn names(tested: Run) -> Text {
@@ -49,9 +49,34 @@ test "a product stays while a sample needs it, and so does the last one" {
 
 test "reruns are queued once, between new controls" {
   var tested = run_of(List.filled_by(6, i => portion(i + 1, 2)) + [control(10)])
-  expect queue_reruns(edit tested) == 6
+  expect queue_reruns(edit tested, day()) == 6
   expect names(tested) == "S1 S2 S3 S4 S5 S6 QC QC-2 S1 S2 S3 S4 S5 QC-3 S6 QC-4"
-  expect queue_reruns(edit tested) == 0
+  expect queue_reruns(edit tested, day()) == 0
+}
+
+// The day of the month of each vial.
+fn days(tested: Run) -> Text {
+  List.filled_by(tested.vials.size, i => "{tested.day_at(i).day}").join(" ")
+}
+
+test "reruns and their controls have the day that's given, and the rest follow the run's date" {
+  var tested = run_of([control(10), portion(1, 2), control(8)])
+  queue_reruns(edit tested, january(11))
+  expect days(tested) == "8 8 8 11 11 11"
+  tested.date = january(7)
+  expect days(tested) == "7 7 7 11 11 11"
+}
+
+test "an added vial takes the day of the one before it, or else the run's date" {
+  var tested = run_of([])
+  add_sample(edit tested)
+  queue_reruns(edit tested, january(11))
+  add_control(edit tested, after: tested.vials[0].id)
+  add_sample(edit tested, after: tested.vials[2].id)
+  add_control(edit tested)
+  tested.date = january(7)
+  expect days(tested) == "7 7 11 11 11 11 11"
+  expect days(lay_out(tested, "R", january(20), 1, 1)) == "20 20 20"
 }
 
 type Step = good | bad | sample | over_range
@@ -66,7 +91,7 @@ test "once its reruns are read well, every sample has a certificate" (steps: Lis
 
   var tested = run_of(vials + [control(10)])
   certified = certificate.all(tested)
-  queue_reruns(edit tested)
+  queue_reruns(edit tested, day())
   for edit vial in tested.vials[vials.size + 1..] { vial.readings = nutrients.for_each(_ => 10) }
 
   in_the_end = certificate.all(tested)
@@ -87,9 +112,9 @@ test "new controls have the strengths of the last one, in this run or the next" 
 
 test "a corrected weight and volume reach a rerun of a rerun" {
   var tested = run_of([control(10), portion(1, 2), control(8)])
-  queue_reruns(edit tested)
+  queue_reruns(edit tested, day())
   tested.vials[5].readings.iron = 8
-  queue_reruns(edit tested)
+  queue_reruns(edit tested, day())
   set_preparation(edit tested, 1, 0.6, 25, 1)
   expect tested.vials.filter_map(vial => vial.portion()).map(it => (it.weight, it.volume))
     == List.filled(3, (some(0.6), some(25)))
@@ -119,7 +144,7 @@ fn make(edit tested: Run, change: Change) {
     }
     :spoil_and_rerun(pick) => {
       if pick < tested.vials.size { tested.vials[pick].readings.iron = 1000 }
-      queue_reruns(edit tested)
+      queue_reruns(edit tested, day())
     }
     :next_run => tested = lay_out(tested, "R", day(), 2, 2)
   }
@@ -195,7 +220,7 @@ test "whatever is corrected or removed, each rerun has the preparation of what i
           vial.readings = nutrients.for_each(_ => if deed == :dilute { 30 } else { 2 })
         }
 
-        expect queue_reruns(edit tested) == 1
+        expect queue_reruns(edit tested, day()) == 1
         dilution = if deed == :dilute { source.dilution.map(it => it * 2) } else { none }
         bench[row_for(tested, :last).id] = Made { rerun_of: source.id, dilution }
       }

@@ -9,7 +9,12 @@ import ./run { Control, Method, Portion, Product, Run, Sample, Vial }
 
 pub const method = Method { lowest: 0.1, highest: 20, tolerance: 10 }
 
-pub fn day() -> time.Date { time.Date.of(2027, 1, 8) else panic("that's a date") }
+pub fn january(day_of_month: Int) -> time.Date {
+  time.Date.of(2027, 1, day_of_month) else panic("that's a date")
+}
+
+// The date of a run.
+pub fn day() -> time.Date { january(8) }
 
 // A control with this reading for iron, which is spot on for the other two.
 pub fn control(iron: Reading?) -> Vial {

@@ -1,5 +1,5 @@
 import test_tabs { BrowserTab, css, open_tab }
-import ./steps { cell, enter, open_screen, paste_at, shown, status_of }
+import ./steps { add_reruns, cell, enter, open_screen, paste_at, shown, status_of }
 
 with test_tabs
 
@@ -137,8 +137,7 @@ test "a vial with no failure is removed at once" {
 
 test "a rerun is only ruled out for its own nutrient, and shows no amount once it isn't needed" {
   tab = open_tab("/")
-  open_screen(tab, :reruns)
-  tab.click("Add 4 reruns to the run")
+  add_reruns(tab)
   paste_at(tab, 14, :iron, "2\t10\t5\n\t12.9\n\t12.4\n\t13.3\n\t14.6\n1\t10\t5")
   tab.click(cell(14, :name))
   expect lines(tab, :iron)[4] == "No sample rests on it."

@@ -1,5 +1,5 @@
 import test_tabs { BrowserTab, css, open_tab }
-import ./steps { cell, enter, open_screen, paste_at, shown }
+import ./steps { add_reruns, cell, enter, open_screen, paste_at, shown }
 
 with test_tabs
 
@@ -80,10 +80,7 @@ test "nor by any other way of changing a run" {
     :sample => tab.click("Sample")
     :control => tab.click("Control")
     :removal => tab.click("Remove")
-    :reruns => {
-      open_screen(tab, :reruns)
-      tab.click("Add 4 reruns to the run")
-    }
+    :reruns => add_reruns(tab)
     :method => {
       open_screen(tab, :setup)
       tab.click("Edit the method for iron")

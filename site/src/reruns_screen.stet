@@ -1,8 +1,10 @@
 // The list of all that can't be certified yet.
 import icons { Icon }
 import locale
+import time
 import extra/data_table
 import widgets/toasts
+import ./day_form { DayForm }
 import ./editing
 import ./lab
 import ./navigation
@@ -10,9 +12,9 @@ import ./parts { Element }
 import ./rerun_rows
 import ./reruns
 
-fn queue() {
+fn queue(day: time.Date) {
   first_new = lab.current.vials.size
-  count = lab.change(run => editing.queue_reruns(edit run)) else return
+  count = lab.change(run => editing.queue_reruns(edit run, day)) else return
   opening_control = lab.current.vials.get(first_new) else return
   navigation.show_vial(opening_control.id)
   toasts.show(
@@ -21,8 +23,11 @@ fn queue() {
 }
 
 pub view RerunsScreen() {
+  // It's none unless she's being asked for the reruns' day.
+  var offered_day: time.Date? = none
+
   live rows = rerun_rows.all(lab.current)
-  live vials_needed = reruns.portions(lab.current).size
+  live planned = reruns.portions(lab.current)
   live columns = [
     data_table.column("sample_code", "Sample", sortable: false, width: 160, cell_class: "card-top"),
     data_table.column("measure", "For", width: 170, cell_class: "card-top", has_data: false),
@@ -42,9 +47,9 @@ pub view RerunsScreen() {
           <Icon name={icons.printer}/>"Print"
         </button>
       }
-      if @vials_needed > 0 {
-        <button class="primary screen-only" on.click={queue()}>
-          "Add {@vials_needed.with_noun("rerun", "reruns")} to the run"
+      if not @planned.is_empty() {
+        <button class="primary screen-only" on.click={@offered_day = lab.today()}>
+          "Add {@planned.size.with_noun("rerun", "reruns")} to the run"
         </button>
       }
     </header>
@@ -56,6 +61,17 @@ pub view RerunsScreen() {
       </data_table.Table>
     }
   </section>
+  if @offered_day is some(today) {
+    <DayForm
+      title="The day of the reruns"
+      hint="It goes to the reruns and their new controls, and can be corrected on the bench sheet."
+      label="Add them"
+      offered={today}
+      subject={@planned}
+      on.save={queue(value)}
+      on.close={@offered_day = none}
+    />
+  }
 }
 
 view Cell(row: rerun_rows.Row, field: Str) {

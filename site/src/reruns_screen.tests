@@ -1,5 +1,5 @@
-import test_tabs { BrowserTab, css, open_tab }
-import ./steps { cell, enter, open_screen, paste_at, shown, status_of }
+import test_tabs { BrowserTab, css, open_tab, wait }
+import ./steps { add_reruns, cell, day_changes, enter, open_screen, paste_at, shown, status_of }
 
 with test_tabs
 
@@ -30,8 +30,7 @@ test "a less-than that can't be judged is on the list, ahead of what's only miss
 
 test "reruns go onto the bench sheet once, and their readings complete the run" {
   tab = open_tab("/")
-  open_screen(tab, :reruns)
-  tab.click("Add 4 reruns to the run")
+  add_reruns(tab)
   expect tab.texts(css(".inspector h2")) == ["QC-6 vial 14"]
   expect (shown(tab, 18, :name), shown(tab, 18, :dilution)) == ("18 IC-107 rerun", "×4")
   expect listed(tab)[0] == "IC-104 20 Ca Vial 15 has no reading yet. Fill in the bench sheet."
@@ -48,12 +47,11 @@ test "reruns go onto the bench sheet once, and their readings complete the run" 
 
 test "a rerun whose own control fails goes back on the list, and the next one counts" {
   tab = open_tab("/")
-  open_screen(tab, :reruns)
-  tab.click("Add 4 reruns to the run")
+  add_reruns(tab)
   paste_at(tab, 14, :calcium, "10.1\n12.9\n12.4\n13.3\n14.6\n11.5")
   expect listed(tab)[3] == "IC-107 20 Ca QC-7 failed at 115%. Read it again, at the same dilution."
 
-  tab.click("Add 4 reruns to the run")
+  add_reruns(tab)
   paste_at(tab, 20, :calcium, "10\n12.9\n12.4\n13.3\n14\n10")
   expect listed(tab).is_empty() and tab.is_visible("8 of 8 samples complete (1 outside limits).")
   open_screen(tab, :certificates)
@@ -63,8 +61,7 @@ test "a rerun whose own control fails goes back on the list, and the next one co
 
 test "a corrected weight carries over to its rerun, unless the rerun was weighed afresh" {
   tab = open_tab("/")
-  open_screen(tab, :reruns)
-  tab.click("Add 4 reruns to the run")
+  add_reruns(tab)
   enter(tab, 16, :weight, "0.61")
   enter(tab, 6, :weight, "0.5201")
   enter(tab, 7, :weight, "0.4949")
@@ -74,8 +71,7 @@ test "a corrected weight carries over to its rerun, unless the rerun was weighed
 
 test "a corrected dilution reaches a rerun at the same dilution, and no other" {
   tab = open_tab("/")
-  open_screen(tab, :reruns)
-  tab.click("Add 4 reruns to the run")
+  add_reruns(tab)
   paste_at(tab, 14, :calcium, "10.1\n12.9\n12.4\n13.3\n14.6\n9.9")
   enter(tab, 6, :dilution, "10")
   enter(tab, 11, :dilution, "2.5")
@@ -87,19 +83,16 @@ test "a corrected dilution reaches a rerun at the same dilution, and no other" {
 
 test "a rerun's own weight reaches the rerun that reads it again" {
   tab = open_tab("/")
-  open_screen(tab, :reruns)
-  tab.click("Add 4 reruns to the run")
+  add_reruns(tab)
   paste_at(tab, 14, :calcium, "10.1\n12.9\n12.4\n13.3\n14.6\n11.5")
-  open_screen(tab, :reruns)
-  tab.click("Add 4 reruns to the run")
+  add_reruns(tab)
   enter(tab, 15, :weight, "0.61")
   expect [6, 15, 21].map(vial => shown(tab, vial, :weight)) == ["0.5021", "0.6100", "0.6100"]
 }
 
 test "a paste leaves out the nutrients that a rerun isn't for" {
   tab = open_tab("/")
-  open_screen(tab, :reruns)
-  tab.click("Add 4 reruns to the run")
+  add_reruns(tab)
   paste_at(tab, 14, :iron, "1\t10\t5\n0.6\t12.9\t0.9")
   expect (shown(tab, 14, :iron), shown(tab, 15, :iron), shown(tab, 15, :calcium))
     == ("1", "", "12.9")
@@ -118,16 +111,32 @@ test "nutrients share a row only if the reason and the remedy are both the same"
 
 test "a sample whose first vial is removed can still be completed" {
   tab = open_tab("/")
-  open_screen(tab, :reruns)
-  tab.click("Add 4 reruns to the run")
+  add_reruns(tab)
   paste_at(tab, 14, :calcium, "10.1\n12.9\n12.4\n13.3\n14.6\n9.9")
   tab.click(cell(6, :name))
   tab.click("Remove")
   expect listed(tab) == ["IC-104 26 Fe 11 Na No vial holds it. Weigh out a new portion."]
 
-  tab.click("Add 1 rerun to the run")
+  add_reruns(tab, count: 1)
   paste_at(tab, 19, :weight, "\t\t\t1\t\t5\n0.5\t50\t5\t0.6\t\t0.9\n\t\t\t1\t\t5")
   open_screen(tab, :certificates)
   tab.click(css(".choice", showing: "IC-104"))
   expect tab.texts(css(".document .amount")) == ["6.00", "128", "9.00"]
+}
+
+test "reruns get the day that she gives, which is offered as today" {
+  tab = open_tab("/")
+  open_screen(tab, :reruns)
+  wait(24h)
+  tab.click("Add 4 reruns to the run")
+  expect tab.value("Read on") == "2027-03-02"
+  tab.type("Read on", "")
+  tab.click("Add them")
+  tab.click("Cancel")
+  expect tab.is_disabled("Undo")
+
+  add_reruns(tab, day: "2027-01-11")
+  expect tab.count(css(".vials :focus, .vials:focus")) == 1
+  tab.reload()
+  expect day_changes(tab) == ["14", "Jan 11, 2027"]
 }

@@ -1,6 +1,7 @@
 // The bench sheet shows a run as flat rows, one for each vial. This file converts in both
 // directions.
 import fields
+import time
 import unicode
 import ./editing
 import ./nutrients { Nutrient, PerNutrient }
@@ -11,11 +12,13 @@ type Name = Text where not unicode.trim(it).is_empty(), "can't be blank"
 
 pub type Kind = control | sample | rerun
 
-// The last three fields have their nutrients' names.
+// `new_day` is none unless the day changes at this vial. The last three fields have their
+// nutrients' names.
 pub data Row {
   id: Int,
   position: Size,
   kind: Kind,
+  new_day: time.Date?,
   wants: PerNutrient<Bool>,
   name: Name,
   product: Text = "",
@@ -36,10 +39,12 @@ pub fn all(run: Run) -> List<Row> {
 
 pub fn at(run: Run, position: Size) -> Row {
   vial = run.vials[position]
+  day_before = if position == 0 { run.date } else { run.day_at(position - 1) }
   row = Row {
     id: vial.id,
     position,
     kind: :control,
+    new_day: if run.day_at(position) == day_before { none } else { run.day_at(position) },
     wants: nutrients.for_each(_ => true),
     name: run.name_at(position),
     iron: vial.readings.iron,

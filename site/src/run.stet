@@ -43,7 +43,13 @@ pub data Portion {
 
 pub type Contents = control(Control) | portion(Portion)
 
-pub data Vial { key id: Int, contents: Contents, readings: PerNutrient<Reading?> }
+// A vial that has no day of its own was read on the run's date, and follows a correction to that.
+pub data Vial {
+  key id: Int,
+  contents: Contents,
+  readings: PerNutrient<Reading?>,
+  own_day: time.Date? = none,
+}
 
 // The vials are in the order in which the instrument read them.
 pub data Run {
@@ -90,6 +96,8 @@ pub fn Run.product_of(self, sample_id: Int) -> read Product? {
 
   @product((try @sample(sample_id)).product_id)
 }
+
+pub fn Run.day_at(self, position: Size) -> time.Date { @vials[position].own_day else @date }
 
 // A vial goes by the name of its control or the code of its sample.
 pub fn Run.name_at(self, position: Size) -> Text {

@@ -42,9 +42,22 @@ pub fn status_of(tab: BrowserTab, vial: Int, heading: Heading) -> Text {
   tab.attribute(css(place), "data-status") else ""
 }
 
-// Adds the example run's four reruns, and enters the calcium from their first control down.
-pub fn read_reruns(tab: BrowserTab, calcium: Str) {
+// Without a day, it takes the one that's offered.
+pub fn add_reruns(tab: BrowserTab, day: Str? = none, count: Int = 4) {
   open_screen(tab, :reruns)
-  tab.click("Add 4 reruns to the run")
+  tab.click("Add {count.with_noun("rerun", "reruns")} to the run")
+  if day is some(typed) { tab.type("Read on", typed) }
+  tab.click("Add them")
+}
+
+// Adds the example run's four reruns, and enters the calcium from their first control down.
+pub fn read_reruns(tab: BrowserTab, day: Str, calcium: Str = "10.1 12.9 12.4 13.3 14.6 9.9") {
+  add_reruns(tab, day: day)
   paste_at(tab, 14, :calcium, calcium.replace(" ", "\n"))
+}
+
+// Each vial at which the bench sheet shows a change of day, and then that day.
+pub fn day_changes(tab: BrowserTab) -> List<Text> {
+  open_screen(tab, :bench)
+  tab.texts(css(".vials tr:has(.new-day) :is(.vial-name small, .new-day)"))
 }
