@@ -13,7 +13,7 @@ It runs in the browser, with no server. It's written in Stet, whose pages are ex
 It opens on a made-up run, whose limits aren't anyone's real ones. **New run** lays out a blank one.
 
 1. **Limits** has each product's customer, serving and limits, and each nutrient's measurable range and control tolerance.
-2. On the **Bench sheet**, type or paste the weights, volumes, dilutions and readings, in the order that the vials were read. The chart shows what each failed control takes with it. The side panel has the working for any vial, and a control's known strengths.
+2. On the **Bench sheet**, type or paste the weights, volumes, dilutions and readings, in the order that the vials were read. The chart shows what each failed control takes with it. The side panel has the working and the day for any vial, and a control's known strengths.
 3. **Results** has each amount against its limits, and a CSV download.
 4. **Reruns** says what to measure again, why, and at what dilution. One button adds those vials to the run, between new controls, and asks for their day, which it offers as today.
 5. **Certificates** are signed and printed there.
@@ -75,6 +75,7 @@ summary.tests compares the CSV, the standings and the rerun list with a plain mo
 - A figure has three significant digits, or is a whole number from 100 up. It gets more digits when its verdict needs them.
 - An entry with too many decimal places is refused, and not rounded. Readings and weights take four, and the decimal mark on the bench sheet is a point.
 - Every vial has a day. It's the run's date, unless the vial has been given its own, as reruns are. It then keeps that day when the run's date is corrected, even if the two were the same. An added sample or control takes the day of the vial before it, and a moved vial keeps its day. The bench sheet marks each vial at which the day changes.
+- Correcting a vial's day also corrects the vials straight after it that had the same day, as one step for Undo.
 - A rerun is only for the nutrients that need it. It follows corrections to the weight and volume of the vial that it measures again, and to its dilution if it's read at the same one, unless it's been given its own.
 - A change to anything that a signed certificate says makes it void. Undoing the change puts it back in force, unless a new one has been signed for the same sample code. Signing can't be undone.
 - A form can't be saved if another tab has changed what it edits since it was opened.

@@ -109,6 +109,24 @@ fn pass_on_preparation(edit run: Run, position: Size) {
   }
 }
 
+// The position of the last of the vials, from this one on, that share its day without a break.
+pub fn last_of_day(run: Run, position: Size) -> Size {
+  require position < run.vials.size
+
+  for later in position + 1..run.vials.size {
+    if run.day_at(later) != run.day_at(position) { return later - 1 }
+  }
+
+  run.vials.size - 1
+}
+
+// Corrects the day of a vial, and of those straight after it that had the same day.
+pub fn correct_day(edit run: Run, vial_id: Int, day: time.Date) {
+  position = position_of(run, vial_id) else return
+  if run.day_at(position) == day { return }
+  for other in position..=last_of_day(run, position) { run.vials[other].own_day = day }
+}
+
 // Counts on from the last name until it finds one that's free, so IC-099 is followed by IC-100.
 pub fn next_name(taken: [Text], first: Str) -> Text {
   var name: Text = taken.last() else return first

@@ -79,6 +79,34 @@ test "an added vial takes the day of the one before it, or else the run's date" 
   expect days(lay_out(tested, "R", january(20), 1, 1)) == "20 20 20"
 }
 
+type Day = unset | eighth | ninth | tenth
+type Days = List<Day> where 1 <= it.size <= 8
+
+fn date_of(given: Day) -> time.Date { january(max(8, 7 + Int(given))) }
+
+test "a corrected day reaches just the vials straight after it that had the same day" (
+  given: Days,
+  pick: u8,
+  corrected: Day,
+) {
+  before = run_of(given.map(it => Vial {
+    ..control(10),
+    own_day: if it == :unset { none } else { date_of(it) },
+  }))
+
+  first = pick % given.size
+  var expected = copy before
+  for position in first..given.size {
+    had = date_of(given[position])
+    if had != date_of(given[first]) or had == date_of(corrected) { break }
+    expected.vials[position].own_day = date_of(corrected)
+  }
+
+  var tested = copy before
+  correct_day(edit tested, before.vials[first].id, date_of(corrected))
+  expect tested == expected
+}
+
 type Step = good | bad | sample | over_range
 
 test "once its reruns are read well, every sample has a certificate" (steps: List<Step>) {

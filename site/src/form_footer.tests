@@ -3,12 +3,13 @@ import ./steps { cell, enter, open_screen }
 
 with test_tabs
 
-// Each form that edits something, with two of its fields and a new value for each.
+// Each form that edits something, with two of its fields, or its only one, and a new value for each.
 table Form  | one: Str                | one_text: Str | other: Str                         | other_text: Str {
   product   | "Maximum sodium"        | "3"           | "Maximum iron"                     | "8"
   method    | "Control tolerance, ±%" | "1"           | "Highest measurable reading, mg/L" | "6"
   strengths | "Calcium, mg/L"         | "20"          | "Iron, mg/L"                       | "1.1"
   run       | "Name of the run"       | "Week 1"      | "Measured on"                      | "2027-01-07"
+  day       | "Read on"               | "2027-01-09"  | "Read on"                          | "2027-01-07"
 }
 
 fn open_form(tab: BrowserTab, form: Form) {
@@ -19,6 +20,10 @@ fn open_form(tab: BrowserTab, form: Form) {
     :strengths => {
       tab.click(cell(1, :name))
       tab.click("Change its known strengths")
+    }
+    :day => {
+      tab.click(cell(1, :name))
+      tab.click("Correct its day")
     }
     :run => {
       tab.click("Runs")

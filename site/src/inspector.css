@@ -2,6 +2,7 @@
 h2 small { color: var(--muted-foreground); font-family: var(--font-sans); font-size: 0.85rem; font-weight: 400 }
 p { margin: 0 }
 .inspector > p { margin-bottom: 0.75rem; font-size: 0.9rem }
+.inspector > .day { margin-bottom: 0.25rem }
 
 section { display: grid; grid-template-columns: auto minmax(0, 1fr); gap: 0.75rem; padding-block: 0.75rem; border-top: 1px solid var(--border) }
 section > div { display: grid; gap: 0.1rem; align-content: start }

@@ -1,5 +1,7 @@
 // The panel beside the bench sheet, which shows the working for the vial that the cursor is on.
+import locale
 import ./controls
+import ./day_form { DayForm }
 import ./editing
 import ./lab
 import ./measurement
@@ -14,6 +16,7 @@ import ./wording
 
 pub view Inspector(vial_id: Int, children: view()) {
   var is_editing = false
+  var is_correcting_day = false
 
   position = editing.position_of(lab.current, vial_id) else return
 
@@ -21,6 +24,13 @@ pub view Inspector(vial_id: Int, children: view()) {
     <header>
       <h2>"{lab.current.name_at(position)} " <small>"vial {position + 1}"</small></h2>
     </header>
+    <p class="muted day">
+      "Read on {locale.date(lab.current.day_at(position), style: :long)}. "
+      <button class="link" on.click={@is_correcting_day = true}>"Correct its day"</button>
+    </p>
+    if @is_correcting_day {
+      <DayCorrection position={position} on.close={@is_correcting_day = false}/>
+    }
     match lab.current.vials[position].contents {
       :control(control) => {
         <p class="muted">
@@ -45,6 +55,26 @@ pub view Inspector(vial_id: Int, children: view()) {
     }
     <footer class="row">children()</footer>
   </aside>
+}
+
+view DayCorrection(position: Size, on.close) {
+  (day, last) = (lab.current.day_at(position), editing.last_of_day(lab.current, position))
+  vial_ids = lab.current.vials[position..last + 1].map(vial => vial.id)
+  hint: Text = if last == position {
+    "This changes vial {position + 1} alone."
+  } else {
+    "This changes vials {position + 1} to {last + 1}, which have the same day."
+  }
+
+  <DayForm
+    title="The day of {lab.current.name_at(position)}"
+    hint={hint}
+    label="Save"
+    offered={day}
+    subject={(day, vial_ids)}
+    on.save={lab.change(run => editing.correct_day(edit run, vial_ids[0], value))}
+    on.close={on.close()}
+  />
 }
 
 view ControlCheck(position: Size, control: Control, nutrient: Nutrient) {

@@ -1,5 +1,5 @@
 import test_tabs { BrowserTab, css, open_tab }
-import ./steps { add_reruns, cell, enter, open_screen, paste_at, shown, status_of }
+import ./steps { add_reruns, cell, correct_day, day_changes, enter, open_screen, paste_at, shown, status_of }
 
 with test_tabs
 
@@ -149,4 +149,22 @@ test "a rerun is only ruled out for its own nutrient, and shows no amount once i
     "12.9 mg/L × 0.05 L × 5 ÷ 0.5021 g × 20 g",
     "QC-6 and QC-7 passed. Vial 6 is the one that counts.",
   ]
+}
+
+test "a vial's day is corrected with those straight after it, as one step for Undo" {
+  tab = open_tab("/")
+  add_reruns(tab, day: "2027-01-11")
+  tab.click(cell(11, :name))
+  tab.click("Correct its day")
+  expect tab.value("Read on") == "2027-01-08"
+  expect tab.is_visible("This changes vials 11 to 13, which have the same day.")
+  tab.type("Read on", "2027-01-09")
+  tab.click("Save")
+  expect tab.texts(css(".inspector .day")) == ["Read on January 9, 2027. Correct its day"]
+  expect day_changes(tab) == ["11", "Jan 9, 2027", "14", "Jan 11, 2027"]
+  tab.click("Undo")
+  expect day_changes(tab) == ["14", "Jan 11, 2027"]
+
+  correct_day(tab, 1, "2027-01-07")
+  expect day_changes(tab) == ["1", "Jan 7, 2027", "14", "Jan 11, 2027"]
 }

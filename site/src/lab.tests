@@ -1,5 +1,5 @@
 import test_tabs { BrowserTab, css, open_tab }
-import ./steps { add_reruns, cell, enter, open_screen, paste_at, shown }
+import ./steps { add_reruns, cell, correct_day, enter, open_screen, paste_at, shown }
 
 with test_tabs
 
@@ -62,7 +62,7 @@ test "a tab that was frozen can't erase a failed control that was entered meanwh
   expect (shown(tab, 5, :iron), shown(tab, 12, :iron)) == ("0.5", "0.65")
 }
 
-type Way = entry | paste | undo | redo | sample | control | removal | reruns | method
+type Way = entry | paste | undo | redo | sample | control | removal | reruns | day | method
 
 test "nor by any other way of changing a run" {
   set_time_limit(2m)
@@ -81,6 +81,7 @@ test "nor by any other way of changing a run" {
     :control => tab.click("Control")
     :removal => tab.click("Remove")
     :reruns => add_reruns(tab)
+    :day => correct_day(tab, 5, "2027-01-09")
     :method => {
       open_screen(tab, :setup)
       tab.click("Edit the method for iron")

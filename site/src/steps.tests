@@ -56,6 +56,14 @@ pub fn read_reruns(tab: BrowserTab, day: Str, calcium: Str = "10.1 12.9 12.4 13.
   paste_at(tab, 14, :calcium, calcium.replace(" ", "\n"))
 }
 
+pub fn correct_day(tab: BrowserTab, vial: Int, day: Str) {
+  open_screen(tab, :bench)
+  tab.click(cell(vial, :name))
+  tab.click("Correct its day")
+  tab.type("Read on", day)
+  tab.click("Save")
+}
+
 // Each vial at which the bench sheet shows a change of day, and then that day.
 pub fn day_changes(tab: BrowserTab) -> List<Text> {
   open_screen(tab, :bench)
