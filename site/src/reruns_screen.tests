@@ -1,5 +1,7 @@
 import test_tabs { BrowserTab, css, open_tab, wait }
-import ./steps { add_reruns, cell, day_changes, enter, open_screen, paste_at, shown, status_of }
+import ./steps {
+  add_reruns, cell, correct_day, day_changes, enter, open_screen, paste_at, shown, status_of,
+}
 
 with test_tabs
 
@@ -139,4 +141,28 @@ test "reruns get the day that she gives, which is offered as today" {
   expect tab.count(css(".vials :focus, .vials:focus")) == 1
   tab.reload()
   expect day_changes(tab) == ["14", "Jan 11, 2027"]
+}
+
+test "a control from another day certifies nothing, until its day is corrected" {
+  tab = open_tab("/")
+  tab.click(cell(13, :name))
+  tab.click("Remove")
+  add_reruns(tab, day: "2027-01-11")
+  paste_at(tab, 13, :iron, "1\t10.1\t5\n\t12.9\n\t12.4\n\t13.3\n\t14.6\n\t9.9")
+  expect listed(tab) == [
+    "IC-107 26 Fe 11 Na QC-5 is from another day. Read it again, at the same dilution.",
+    "IC-108 26 Fe 20 Ca 11 Na QC-5 is from another day. Read it again, at the same dilution.",
+  ]
+  open_screen(tab, :certificates)
+  expect tab.texts(css(".choice strong"))
+    == ["IC-101", "IC-102", "IC-103", "IC-104", "IC-105", "IC-106"]
+
+  correct_day(tab, 13, "2027-01-08")
+  open_screen(tab, :certificates)
+  for number in 101..=108 {
+    tab.click(css(".choice", showing: "IC-{number}"))
+    expect tab.texts(css(".document dd"))[4] == "January 8, 2027"
+  }
+
+  expect tab.texts(css(".document .amount")) == ["6.32", "127", "8.68"]
 }
