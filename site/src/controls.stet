@@ -119,7 +119,8 @@ pub spec fn has_failed(run: Run, position: Int, nutrient: Nutrient) -> Bool {
     and not is_acceptable(reading, control.strengths.of(nutrient), run.methods.of(nutrient))
 }
 
-// `first` and `last` are the nearest controls on either side of `position`, and both passed.
+// `first` and `last` are the nearest controls on either side of `position`, and both passed on its
+// day.
 pub spec fn is_bracketed(
   run: Run,
   first: Int,
@@ -130,5 +131,6 @@ pub spec fn is_bracketed(
   first < position < last
     and has_passed(run, first, nutrient)
     and has_passed(run, last, nutrient)
+    and run.day_at(first) == run.day_at(position) == run.day_at(last)
     and every between in first + 1..last { run.vials[between].contents is not :control(_) }
 }

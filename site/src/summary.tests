@@ -3,7 +3,7 @@
 import ./limits { Limits }
 import ./nutrients { PerNutrient }
 import ./quantities { Reading }
-import ./helpers { run_of }
+import ./helpers { january, run_of }
 import ./rerun_rows
 import ./run { Control, Method, Portion, Vial }
 
@@ -13,6 +13,12 @@ type Levels = all_usual | one(Nutrient, Odd) | all_but(Nutrient, Odd)
 type Code = s1 | s2
 type Step = good_control | control(Levels) | sample(Code, Levels) | rerun(Code, Nutrient, Odd?)
 type Steps = List<Step> where it.size <= 10
+
+// The vials from one position up to another were read on a later day.
+type Place = Int where 0 <= it <= 12
+data Later { from: Place, to: Place }
+
+fn Later.has(self, position: Int) -> Bool { @from <= position < @to }
 
 // A usual reading is spot on for a control, and within the limits for a sample. Each mg/L is 2 mg a
 // serving. Sodium has no minimum, and calcium's is under its less-than.
@@ -96,19 +102,24 @@ fn vial_for(step: Step) -> Vial {
   }
 }
 
-fn run_from(steps: [Step]) -> Run {
+fn run_from(steps: [Step], later: Later) -> Run {
   var made = run_of(steps.map(vial_for))
+  for position in 0..steps.size {
+    if later.has(position) { made.vials[position].own_day = january(11) }
+  }
+
   made.methods = methods
   made.products[0].limits = allowed
   made
 }
 
-fn model_at(steps: [Step], position: Size, nutrient: Nutrient) -> Str {
-  before = steps[..position].last_where(is_control) else return again
-  after = steps[position..].first_where(is_control)
+fn model_at(steps: [Step], later: Later, position: Size, nutrient: Nutrient) -> Str {
+  before = steps[..position].find_last_where(is_control) else return again
+  after = steps[position..].find_where(is_control).map(it => position + it)
+  if [before, after else position].any(it => later.has(it) != later.has(position)) { return again }
   checks = [
-    oddity(before, nutrient),
-    if after is some(it) { oddity(it, nutrient) } else { :unread },
+    oddity(steps[before], nutrient),
+    if after is some(it) { oddity(steps[it], nutrient) } else { :unread },
   ]
   if checks.any(it => it is some(odd) and odd != :unread) { return again }
   own = by_hand(nutrient, oddity(steps[position], nutrient))
@@ -116,26 +127,29 @@ fn model_at(steps: [Step], position: Size, nutrient: Nutrient) -> Str {
 }
 
 // It's none if no vial was for that nutrient.
-fn model(steps: [Step], code: Code, nutrient: Nutrient) -> Text? {
+fn model(steps: [Step], later: Later, code: Code, nutrient: Nutrient) -> Text? {
   var answers = List<Text>()
   for position, step in steps {
-    if is_for(step, code, nutrient) { answers.push(model_at(steps, position, nutrient)) }
+    if is_for(step, code, nutrient) { answers.push(model_at(steps, later, position, nutrient)) }
   }
 
   failures = answers.filter(it => it.ends_with("minimum") or it.ends_with("maximum"))
   (failures + answers.filter(it => it != again) + answers).first()
 }
 
-test "the download, the standings and the rerun list agree with a plain model" (middle: Steps) {
+test "the download, the standings and the rerun list agree with a plain model" (
+  middle: Steps,
+  later: Later,
+) {
   (first, last): (List<Step>, List<Step>) = each(([:good_control], [:good_control]), ([], []))
   steps = first + middle + last
-  tested = run_from(steps)
+  tested = run_from(steps, later)
   lines = csv.rows(as_csv(tested), ',')
   listed = rerun_rows.all(tested)
 
   for row in rows(tested) {
     code = Code.from_name(row.code.lower_ascii()) else panic("samples are named S1 and S2")
-    expected = Nutrient.all.map(it => model(steps, code, it))
+    expected = Nutrient.all.map(it => model(steps, later, code, it))
     expect lines
         .filter(cells => cells[0] == row.code)
         .map(cells => "{cells[3]} {cells[4]}|{cells[6]}")
