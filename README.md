@@ -41,10 +41,10 @@ Each of these lets a doubtful certificate go out, so the owner should settle the
 
 These are proved for every run that the page can hold.
 
-- **A result is certified only when the controls before and after it both passed.** Those are the nearest on each side, and one that's missing or unread hasn't passed. A control passes when it reads within its tolerance and within the measurable range. In turn, a measurable reading with its preparation filled in, between two such controls, is never held back, and a result that is held back really has the fault or the gap that's given for it.
-- **A reading too low to measure is reported as less than a limit, and never as zero.** That goes for zero and negative readings too. The limit is the lowest measurable reading, carried through the sample's own dilution and weight, and rounded up by at most 1%. Its verdict is one that every smaller amount would get. Between two passed controls it's always reported, unless one of the customer's limits lies under it, and then it's rerun. A reading over the range is never reported.
+- **A result is certified only when the controls before and after it both passed, on its own day.** Those are the nearest on each side, and one that's missing or unread hasn't passed. A control passes when it reads within its tolerance and within the measurable range. In turn, a measurable reading with its preparation filled in, between two such controls, is never held back, and a result that is held back really has the fault or the gap that's given for it.
+- **A reading too low to measure is reported as less than a limit, and never as zero.** That goes for zero and negative readings too. The limit is the lowest measurable reading, carried through the sample's own dilution and weight, and rounded up by at most 1%. Its verdict is one that every smaller amount would get. Between two such controls it's always reported, unless one of the customer's limits lies under it, and then it's rerun. A reading over the range is never reported.
 - **Rounding never turns a failure into a pass,** or a pass into a failure. Verdicts come from exact fractions, and the rounded amount is on the same side of each limit as the exact one, and within 0.5% of it. The text of a figure or a limit leaves out nothing but zeros at its end, and a less-than has its "<". So 30.00004 against a maximum of 30 isn't written as 30.0000. A control's recovery isn't rounded across its tolerance either.
-- **A failed control rules out just the samples that have no other control between it and them,** for the nutrient that it failed.
+- **A failed control rules out just the samples that have no other control between it and them,** for the nutrient that it failed. A control from another day rules them out for all three, whether or not it has been read. Either way it's given as the reason.
 - **A sample with a valid result outside its limits is never certified as conforming.** For each nutrient, the first such result counts. If there's none, the first measurement that isn't ruled out counts, however many reruns that takes. So while the entries stand, a failure can't be rerun until it passes.
 - **Each sample has either a certificate or something outstanding for the rerun list,** and never both. What's outstanding is just the nutrients that can't be reported. Each that's ruled out, or that no vial is for, is planned a vial, and no other is. So none is stuck: the rest only wait for an entry.
 - **A certificate gives its own sample's facts:** its code, product, customer, serving, limits and run, and the names and recoveries of each result's two controls. It says "does not conform" just when one of its results is outside its limits, and "conforms" just when they're all within and some limit is set.

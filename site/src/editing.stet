@@ -185,21 +185,19 @@ spec fn as_entered(vial: Vial) -> Vial {
 pub fn queue_reruns(edit run: Run, day: time.Date) -> ignorable Size {
   // It only adds to the end, so no earlier measurement loses its place to a rerun.
   claim (old run.vials).is_prefix_of(run.vials)
-  claim every position in (old run.vials).size..run.vials.size {
-    run.vials[position].own_day == day
-  }
+  claim every vial in run.vials[(old run.vials).size..] { vial.own_day == day }
 
+  first_new = run.vials.size
   planned = reruns.portions(run)
   if planned.is_empty() { return 0 }
 
-  // The rest take their day from this first control.
   add_control(edit run)
-  run.vials[run.vials.size - 1].own_day = day
   for block in planned.chunks(reruns_between_controls) {
     for portion in block { insert(edit run, :portion(portion)) }
     add_control(edit run)
   }
 
+  for edit vial in run.vials[first_new..] { vial.own_day = day }
   planned.size
 }
 

@@ -29,7 +29,7 @@ pub view Inspector(vial_id: Int, children: view()) {
       <button class="link" on.click={@is_correcting_day = true}>"Correct its day"</button>
     </p>
     if @is_correcting_day {
-      <DayCorrection position={position} on.close={@is_correcting_day = false}/>
+      <DayCorrection vial_id={vial_id} on.close={@is_correcting_day = false}/>
     }
     match lab.current.vials[position].contents {
       :control(control) => {
@@ -57,7 +57,8 @@ pub view Inspector(vial_id: Int, children: view()) {
   </aside>
 }
 
-view DayCorrection(position: Size, on.close) {
+view DayCorrection(vial_id: Int, on.close) {
+  position = editing.position_of(lab.current, vial_id) else return
   (day, last) = (lab.current.day_at(position), editing.last_of_day(lab.current, position))
   vial_ids = lab.current.vials[position..last + 1].map(vial => vial.id)
   hint: Text = if last == position {
@@ -72,7 +73,7 @@ view DayCorrection(position: Size, on.close) {
     label="Save"
     offered={day}
     subject={(day, vial_ids)}
-    on.save={lab.change(run => editing.correct_day(edit run, vial_ids[0], value))}
+    on.save={lab.change(run => editing.correct_day(edit run, vial_id, value))}
     on.close={on.close()}
   />
 }

@@ -1,5 +1,7 @@
 import test_tabs { BrowserTab, css, open_tab }
-import ./steps { add_reruns, cell, correct_day, day_changes, enter, open_screen, paste_at, shown, status_of }
+import ./steps {
+  add_reruns, cell, correct_day, day_changes, enter, open_screen, paste_at, shown, status_of,
+}
 
 with test_tabs
 

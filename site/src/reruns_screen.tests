@@ -166,3 +166,12 @@ test "a control from another day certifies nothing, until its day is corrected" 
 
   expect tab.texts(css(".document .amount")) == ["6.32", "127", "8.68"]
 }
+
+test "a failed control and one from another day are both named" {
+  tab = open_tab("/")
+  correct_day(tab, 10, "2027-01-09")
+  expect listed(tab).filter(row => row.starts_with("IC-106")) == [
+    "IC-106 26 Fe 11 Na QC-4 is from another day. Read it again, at the same dilution.",
+    "IC-106 20 Ca QC-3 failed at 86.2% and QC-4 is from another day. Read it again, at the same dilution.",
+  ]
+}

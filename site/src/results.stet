@@ -12,9 +12,10 @@ pub data Finding { amount: Amount, side: Side, before: Size, after: Size }
 // Something that has yet to be entered.
 pub type Gap = reading | preparation | control_after | control_reading(position: Size)
 
-// Something that only another measurement can put right.
+// Something that only another measurement can put right. A control that failed on another day is in
+// both lists of positions.
 pub type Fault =
-  | controls_failed(positions: List<Size>)
+  | bad_controls(failed: List<Size>, from_other_days: List<Size>)
   | no_control_before
   | over_range
   | too_dilute(bound: Figure)
@@ -27,7 +28,7 @@ fn Outcome.is_outside(self) -> Bool { self is :settled(finding) and finding.side
 // What became of one nutrient in the vial at `position`.
 pub data Attempt { position: Size, outcome: Outcome }
 
-// The finding comes from a vial of this sample that stands between two passed controls, and is true
+// The finding comes from a vial of this sample that stands between two passed controls of its day, and is true
 // to that vial's reading, its preparation and the limits of the sample's product.
 pub spec fn is_sound(
   finding: Finding,
@@ -69,7 +70,7 @@ spec fn has_cause(outcome: Outcome, run: Run, position: Size, nutrient: Nutrient
           and run.vials[control].contents is :control(_)
           and run.vials[control].readings.of(nutrient) is none
       }
-      (:ruled_out(:controls_failed(positions)), _) => not positions.is_empty()
+      (:ruled_out(:bad_controls(failed, others)), _) => failed.size + others.size > 0
       (:ruled_out(:no_control_before), _) => has_no_control(run.vials, 0, position)
       (:ruled_out(:over_range), some(reading)) => reading > run.methods.of(nutrient).highest
       (:ruled_out(:too_dilute(_)), some(reading)) => {
@@ -89,7 +90,11 @@ spec fn has_no_control(vials: [Vial], from: Int, to: Int) -> Bool {
 }
 
 spec fn blames(outcome: Outcome, control: Size) -> Bool {
-  outcome is :ruled_out(:controls_failed(positions)) and positions.has(control)
+  outcome is :ruled_out(:bad_controls(failed, _)) and failed.has(control)
+}
+
+spec fn blames_day(outcome: Outcome, control: Size) -> Bool {
+  outcome is :ruled_out(:bad_controls(_, from_other_days)) and from_other_days.has(control)
 }
 
 // Returns none for a control, and for a nutrient that a rerun isn't for.
@@ -117,6 +122,16 @@ pub fn assess(run: Run, position: Size, nutrient: Nutrient) -> Outcome? {
     }
   }
 
+  // So does a control from another day, whether or not it has been read.
+  claim if result is some(outcome) {
+    every control: Size {
+      blames_day(outcome, control)
+        == (controls.rests_on(run.vials, position, control)
+          and run.vials[control].contents is :control(_)
+          and run.day_at(control) != run.day_at(position))
+    }
+  }
+
   :portion(portion) = run.vials[position].contents else return none
   if not portion.wants.of(nutrient) { return none }
   assess_portion(run, position, portion, try run.product_of(portion.sample_id), nutrient)
@@ -130,8 +145,13 @@ fn assess_portion(
   product: Product,
   nutrient: Nutrient,
 ) -> Outcome {
-  failed = failed_controls(run, position, nutrient)
-  if not failed.is_empty() { return :ruled_out(:controls_failed(failed)) }
+  nearest = nearest_controls(run.vials, position)
+  failed = nearest.filter(it => has_failed(run, it, nutrient))
+  from_other_days = nearest.filter(it => run.day_at(it) != run.day_at(position))
+  if not failed.is_empty() or not from_other_days.is_empty() {
+    return :ruled_out(:bad_controls(failed, from_other_days))
+  }
+
   before = controls.before(run.vials, position) else return :ruled_out(:no_control_before)
 
   reading = run.vials[position].readings.of(nutrient) else return :waiting(:reading)
@@ -154,24 +174,18 @@ fn is_passed(run: Run, position: Size, nutrient: Nutrient) -> Bool {
   controls.check_at(run, position, nutrient) is some(:passed(_))
 }
 
-fn failed_controls(run: Run, position: Size, nutrient: Nutrient) -> List<Size> {
-  var failed = List<Size>()
-  if controls.before(run.vials, position) is some(before) and has_failed(run, before, nutrient) {
-    failed.push(before)
-  }
-
-  if controls.after(run.vials, position) is some(after) and has_failed(run, after, nutrient) {
-    failed.push(after)
-  }
-
-  failed
+fn nearest_controls(vials: [Vial], position: Size) -> List<Size> {
+  var nearest = List<Size>()
+  if controls.before(vials, position) is some(before) { nearest.push(before) }
+  if controls.after(vials, position) is some(after) { nearest.push(after) }
+  nearest
 }
 
 fn has_failed(run: Run, position: Size, nutrient: Nutrient) -> Bool {
   controls.check_at(run, position, nutrient) is some(check) and check.has_failed()
 }
 
-// A reading between two passed controls is never held back if it's in range, or if it's under the
+// A reading between two passed controls of its day is never held back if it's in range, or if it's under the
 // range and no limit lies under its bound.
 pub proof fn good_readings_are_reported(
   run: Run,

@@ -1,5 +1,6 @@
-import ./helpers { control, portion, run_of }
+import ./helpers { control, january, portion, run_of }
 import ./limits { Limits }
+import ./quantities { Reading }
 import ./run { Vial }
 
 fn iron_at(vials: [Vial], position: Size) -> Outcome? { assess(run_of(vials), position, :iron) }
@@ -16,11 +17,11 @@ fn iron_of(vials: [Vial], limits: Limits = Limits {}) -> Text {
 test "a failed control rules out the samples on both sides of it, for that nutrient alone" {
   (good, bad) = (control(10), control(8))
   vials = [good, portion(1, 2), bad, portion(2, 2), good, portion(3, 2), good]
-  expect iron_at(vials, 1) == some(:ruled_out(:controls_failed([2])))
-  expect iron_at(vials, 3) == some(:ruled_out(:controls_failed([2])))
+  expect iron_at(vials, 1) == some(:ruled_out(:bad_controls([2], [])))
+  expect iron_at(vials, 3) == some(:ruled_out(:bad_controls([2], [])))
   expect iron_at(vials, 5) is some(:settled(Finding { before: 4, after: 6, .. }))
   expect assess(run_of(vials), 1, :calcium) is some(:settled(_))
-  expect iron_at([bad, portion(1, 2), bad], 1) == some(:ruled_out(:controls_failed([0, 2])))
+  expect iron_at([bad, portion(1, 2), bad], 1) == some(:ruled_out(:bad_controls([0, 2], [])))
 }
 
 test "repeating a failed control doesn't save the samples before it" {
@@ -35,6 +36,19 @@ test "a missing control is never taken for a passed one" {
   vials = [control(10), portion(1, 2), control(none), portion(2, 2), control(10)]
   expect iron_at(vials, 1) == some(:waiting(:control_reading(2)))
   expect iron_at(vials, 3) == some(:waiting(:control_reading(2)))
+}
+
+test "a control from another day rules a sample out, whether it passed, failed or is unread" {
+  iron: Reading? = each(some(10), some(8), none)
+  other = Vial { ..control(iron), own_day: january(11) }
+  failed: List<Size> = if iron == 8 { [2] } else { [] }
+  expect iron_at([control(10), portion(1, 2), other], 1)
+    == some(:ruled_out(:bad_controls(failed, [2])))
+}
+
+test "only the nearest controls' days matter, and a day of its own may be the run's date" {
+  (other, same) = (Vial { ..control(10), own_day: january(11) }, Vial { ..control(10), own_day: january(8) })
+  expect iron_at([other, same, portion(1, 2), control(10), other], 2) is some(:settled(_))
 }
 
 test "a rerun replaces a result that was ruled out" {

@@ -66,7 +66,11 @@ fn missing(run: Run, gap: Gap, position: Size) -> Text {
 
 fn wrong(run: Run, fault: Fault, nutrient: Nutrient) -> Text {
   match fault {
-    :controls_failed(positions) => "{listed(positions.map(it => failure(run, it, nutrient)))}."
+    :bad_controls(failed, from_other_days) => {
+      faults = failed.map(it => failure(run, it, nutrient))
+        + from_other_days.map(it => "{run.name_at(it)} is from another day")
+      "{listed(faults)}."
+    }
     :no_control_before => "No control was read before it."
     :over_range =>
       "The reading is over the instrument's {plain(run.methods.of(nutrient).highest)} mg/L."
