@@ -1,5 +1,5 @@
 import test_tabs { BrowserTab, css, open_tab }
-import ./steps { day_changes, enter, open_screen, read_reruns }
+import ./steps { correct_day, day_changes, enter, open_screen, read_reruns }
 
 with test_tabs
 
@@ -323,4 +323,50 @@ test "a rerun that failed still counts once the first measurement turns out vali
   open_screen(tab, :bench)
   enter(tab, 6, :calcium, "8")
   expect calcium_of(tab, "IC-104") == "Calcium QC-2 96.4%, QC-3 96.2% 79.7 90 to 160 Below minimum"
+}
+
+// The number of a sample's current certificate, and its days.
+fn measured_on(tab: BrowserTab, code: Str) -> Text {
+  position = choices(tab).find_where(it => it.starts_with(code)) else return "none"
+  tab.click(css(".certificates li:nth-child({position + 1}) .choice"))
+  "{read(tab, ".document .serial")[0]}: {read(tab, ".document dd")[4]}"
+}
+
+fn void_codes(tab: BrowserTab) -> List<Text> {
+  choices(tab).filter(it => it.ends_with("Void")).map(it => it.cut(' ').0)
+}
+
+test "a certificate gives the days of its own results" {
+  tab = open_tab("/")
+  sign(tab, "Sign all 4")
+  read_reruns(tab, "2027-01-11")
+  expect measured_on(tab, "IC-104") == "Draft: January 8, 2027 and January 11, 2027"
+  expect read(tab, ".document .amount")[1] == "128"
+  expect ["IC-101", "IC-102", "IC-103", "IC-108"].map(code => measured_on(tab, code))
+    == [1, 2, 3, 4].map(number => "No. 000{number}: January 8, 2027")
+
+  tab.click("Runs")
+  tab.click("Change the name or date…")
+  tab.type("Measured on", "2027-01-07")
+  tab.click("Save")
+  expect void_codes(tab) == ["IC-101", "IC-102", "IC-103", "IC-108"]
+  expect measured_on(tab, "IC-104") == "Draft: January 7, 2027 and January 11, 2027"
+}
+
+test "correcting the reruns' day voids their certificates, until one Undo" {
+  tab = open_tab("/")
+  read_reruns(tab, "2027-01-11")
+  sign(tab, "Sign all 8")
+  correct_day(tab, 14, "2027-01-12")
+  expect day_changes(tab) == ["14", "Jan 12, 2027"]
+  codes: List<Text> = ["IC-104", "IC-105", "IC-106", "IC-107"]
+  expect void_codes(tab) == codes
+  for code in codes {
+    expect measured_on(tab, code) == "Draft: January 8, 2027 and January 12, 2027"
+  }
+
+  tab.click("Undo")
+  expect void_codes(tab).is_empty()
+  expect codes.map(code => measured_on(tab, code))
+    == [4, 5, 6, 7].map(number => "No. 000{number}: January 8, 2027 and January 11, 2027")
 }
