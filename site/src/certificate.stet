@@ -1,4 +1,5 @@
 // What a certificate says. It holds copies of its facts, so a signed one never changes.
+import json { Json }
 import time
 import ./controls
 import ./figure { Figure }
@@ -19,7 +20,34 @@ pub data Line {
   after: ControlNote,
 }
 
+// `days` are those on which its three results were read.
 pub data Certificate {
+  sample_code: Text,
+  product: Text,
+  customer: Text,
+  serving: Serving,
+  run_name: Text,
+  days: List<time.Date>,
+  lines: PerNutrient<Line>,
+}
+
+pub Certificate is Json {
+  version = 2
+  fn upgrade(take old: CertificateV1) -> Certificate {
+    Certificate {
+      sample_code: old.sample_code,
+      product: old.product,
+      customer: old.customer,
+      serving: old.serving,
+      run_name: old.run_name,
+      days: [old.run_date],
+      lines: old.lines,
+    }
+  }
+}
+
+// A certificate as it was saved before vials had days.
+data CertificateV1 {
   sample_code: Text,
   product: Text,
   customer: Text,
@@ -28,6 +56,8 @@ pub data Certificate {
   run_date: time.Date,
   lines: PerNutrient<Line>,
 }
+
+pub CertificateV1 is Json
 
 pub type Conclusion = conforms | does_not_conform | no_limits
 
@@ -69,6 +99,16 @@ spec fn is_backed(line: Line, run: Run, sample_id: Int, nutrient: Nutrient) -> B
     and line.limits == product.limits.of(nutrient)
 }
 
+// The sample's deciding result and both its controls were read on this day.
+spec fn was_read_on(day: time.Date, run: Run, sample_id: Int, nutrient: Nutrient) -> Bool {
+  results.deciding_attempt(run, sample_id, nutrient) is some(attempt)
+    and attempt.outcome is :settled(finding)
+    and finding.before < attempt.position < finding.after < run.vials.size
+    and run.day_at(finding.before) == day
+    and run.day_at(attempt.position) == day
+    and run.day_at(finding.after) == day
+}
+
 // Returns none unless all three of the sample's results can be reported.
 pub fn for_sample(run: Run, sample: Sample) -> Certificate? {
   claim never panics
@@ -80,8 +120,25 @@ pub fn for_sample(run: Run, sample: Sample) -> Certificate? {
 
   claim if result is some(it) {
     run.product_of(sample.id) is some(own)
-      and (it.sample_code, it.run_name, it.run_date) == (sample.code, run.name, run.date)
+      and (it.sample_code, it.run_name) == (sample.code, run.name)
       and (it.product, it.customer, it.serving) == (own.name, own.customer, own.serving)
+  }
+
+  // It gives the day of each result and no other, each once, earliest first.
+  claim if result is some(it) {
+    every nutrient: Nutrient {
+      any day in it.days { was_read_on(day, run, sample.id, nutrient) }
+    }
+  }
+
+  claim if result is some(it) {
+    every day in it.days {
+      any nutrient: Nutrient { was_read_on(day, run, sample.id, nutrient) }
+    }
+  }
+
+  claim if result is some(it) {
+    every i in 1..it.days.size { it.days[i - 1] < it.days[i] }
   }
 
   // A sample that has a valid result outside its limits, in any of its vials, never conforms.
@@ -112,7 +169,7 @@ pub fn for_sample(run: Run, sample: Sample) -> Certificate? {
     customer: product.customer,
     serving: product.serving,
     run_name: run.name,
-    run_date: run.date,
+    days: [run.date],
     lines: PerNutrient {
       iron: try line_for(run, sample.id, :iron, product.limits.iron),
       calcium: try line_for(run, sample.id, :calcium, product.limits.calcium),

@@ -25,7 +25,10 @@ pub view Document(paper: Paper) {
       <div><dt>"Product"</dt><dd>{it.product}</dd></div>
       <div><dt>"Customer"</dt><dd>{it.customer}</dd></div>
       <div><dt>"Run"</dt><dd>{it.run_name}</dd></div>
-      <div><dt>"Measured on"</dt><dd>{locale.date(it.run_date, style: :long)}</dd></div>
+      <div>
+        <dt>"Measured on"</dt>
+        <dd>{wording.listed(it.days.map(day => locale.date(day, style: :long)))}</dd>
+      </div>
       <div><dt>"One prepared serving"</dt><dd>"{plain(it.serving)} g of dry cereal"</dd></div>
     </dl>
     <table>

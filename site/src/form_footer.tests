@@ -3,7 +3,8 @@ import ./steps { cell, enter, open_screen }
 
 with test_tabs
 
-// Each form that edits something, with two of its fields, or its only one, and a new value for each.
+// Each form that edits something, with two of its fields, or its only one, and a new value for
+// each.
 table Form  | one: Str                | one_text: Str | other: Str                         | other_text: Str {
   product   | "Maximum sodium"        | "3"           | "Maximum iron"                     | "8"
   method    | "Control tolerance, ±%" | "1"           | "Highest measurable reading, mg/L" | "6"

@@ -36,7 +36,7 @@ pub type Notebook {
     }
   }
 
-pub Notebook is Json
+pub Notebook is Json { is_saved = true }
 
 spec fn holds(book: Notebook, id: Int, signed: Signed) -> Bool {
   any sheet in book.sheets { sheet.id == id and sheet.register.signed.has(signed) }

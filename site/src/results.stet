@@ -28,8 +28,8 @@ fn Outcome.is_outside(self) -> Bool { self is :settled(finding) and finding.side
 // What became of one nutrient in the vial at `position`.
 pub data Attempt { position: Size, outcome: Outcome }
 
-// The finding comes from a vial of this sample that stands between two passed controls of its day, and is true
-// to that vial's reading, its preparation and the limits of the sample's product.
+// The finding comes from a vial of this sample that stands between two passed controls of its day,
+// and is true to that vial's reading, its preparation and the limits of the sample's product.
 pub spec fn is_sound(
   finding: Finding,
   run: Run,
@@ -185,8 +185,8 @@ fn has_failed(run: Run, position: Size, nutrient: Nutrient) -> Bool {
   controls.check_at(run, position, nutrient) is some(check) and check.has_failed()
 }
 
-// A reading between two passed controls of its day is never held back if it's in range, or if it's under the
-// range and no limit lies under its bound.
+// A reading between two passed controls of its day is never held back if it's in range, or if it's
+// under the range and no limit lies under its bound.
 pub proof fn good_readings_are_reported(
   run: Run,
   before: Size,

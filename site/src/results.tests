@@ -47,7 +47,8 @@ test "a control from another day rules a sample out, whether it passed, failed o
 }
 
 test "only the nearest controls' days matter, and a day of its own may be the run's date" {
-  (other, same) = (Vial { ..control(10), own_day: january(11) }, Vial { ..control(10), own_day: january(8) })
+  (other, same) =
+    (Vial { ..control(10), own_day: january(11) }, Vial { ..control(10), own_day: january(8) })
   expect iron_at([other, same, portion(1, 2), control(10), other], 2) is some(:settled(_))
 }
 
