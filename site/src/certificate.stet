@@ -163,31 +163,49 @@ pub fn for_sample(run: Run, sample: Sample) -> Certificate? {
   }
 
   product = try run.product_of(sample.id)
+  (iron, iron_day) = try line_for(run, sample.id, :iron, product.limits.iron)
+  (calcium, calcium_day) = try line_for(run, sample.id, :calcium, product.limits.calcium)
+  (sodium, sodium_day) = try line_for(run, sample.id, :sodium, product.limits.sodium)
   Certificate {
     sample_code: sample.code,
     product: product.name,
     customer: product.customer,
     serving: product.serving,
     run_name: run.name,
-    days: [run.date],
-    lines: PerNutrient {
-      iron: try line_for(run, sample.id, :iron, product.limits.iron),
-      calcium: try line_for(run, sample.id, :calcium, product.limits.calcium),
-      sodium: try line_for(run, sample.id, :sodium, product.limits.sodium),
-    },
+    days: each_once_in_order([iron_day, calcium_day, sodium_day]),
+    lines: PerNutrient { iron, calcium, sodium },
   }
 }
 
-fn line_for(run: Run, sample_id: Int, nutrient: Nutrient, limits: Limits) -> Line? {
+// Returns the line, and the day on which its result was read.
+fn line_for(run: Run, sample_id: Int, nutrient: Nutrient, limits: Limits) -> (Line, time.Date)? {
   attempt = try results.deciding_attempt(run, sample_id, nutrient)
   :settled(finding) = attempt.outcome else return none
-  Line {
+  line = Line {
     amount: finding.amount,
     side: finding.side,
     limits,
     before: note_on(run, finding.before, nutrient),
     after: note_on(run, finding.after, nutrient),
   }
+
+  (line, run.day_at(attempt.position))
+}
+
+fn each_once_in_order(days: [time.Date]) -> List<time.Date> {
+  claim every day in days { result.has(day) }
+  claim every day in result { days.has(day) }
+  claim every i in 1..result.size { result[i - 1] < result[i] }
+
+  var kept = List<time.Date>()
+  for day in days {
+    invariant every i in 1..kept.size { kept[i - 1] < kept[i] }
+
+    place = kept.find_where(it => it >= day) else kept.size
+    if kept.get(place) != day { kept.insert(place, day) }
+  }
+
+  kept
 }
 
 fn note_on(run: Run, position: Size, nutrient: Nutrient) -> ControlNote {

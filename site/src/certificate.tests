@@ -1,4 +1,4 @@
-import ./helpers { control, portion, run_of }
+import ./helpers { control, january, portion, run_of }
 
 test "only a sample with all three results gets a certificate" {
   good = control(10)
@@ -19,4 +19,18 @@ test "a sample conforms only if it has limits, and meets them" {
   expect all(run_of(vials, Limits { least: 4 }))[0].conclusion() == :conforms
   expect all(run_of(vials, Limits { least: 4.001 }))[0].conclusion() == :does_not_conform
   expect all(run_of(vials))[0].conclusion() == :no_limits
+}
+
+test "the days are those of the three results, each once, earliest first" {
+  (iron, calcium, sodium) = (each(9..=11), each(9..=11), each(9..=11))
+  var tested = run_of(Nutrient.all.flat_map(_ => [control(10), portion(1, 2), control(10)]))
+  for position, edit vial in tested.vials {
+    vial.own_day = january([iron, calcium, sodium][position / 3])
+    if edit vial.contents is :portion(it) {
+      it.wants = nutrients.for_each(nutrient => Int(nutrient) == position / 3)
+    }
+  }
+
+  expect all(tested)[0].days.map(it => Int(it.day))
+    == [9, 10, 11].filter(it => [iron, calcium, sodium].has(it))
 }
