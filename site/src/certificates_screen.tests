@@ -370,3 +370,26 @@ test "correcting the reruns' day voids their certificates, until one Undo" {
   expect codes.map(code => measured_on(tab, code))
     == [4, 5, 6, 7].map(number => "No. 000{number}: January 8, 2027 and January 11, 2027")
 }
+
+const too_soon = "This certificate can't be signed yet, since it gives a day after today, March 1, 2027. If that's a slip, correct the run's date or the vial's day."
+
+test "a certificate with a day after today can't be signed, and signing all leaves it out" {
+  tab = open_tab("/")
+  read_reruns(tab, "2027-03-02")
+  open_screen(tab, :certificates)
+  for number in 104..=107 {
+    choose(tab, "IC-{number}")
+    expect tab.is_disabled("Sign this certificate") and tab.is_visible(too_soon)
+  }
+
+  sign(tab, "Sign all 4")
+  expect tab.is_visible("Issued 4 certificates.")
+  expect read(tab, ".choice small")[..8]
+    == ["No. 0001", "No. 0002", "No. 0003"]
+      + List.filled(4, Text("Can't be signed yet"))
+      + ["No. 0004"]
+
+  correct_day(tab, 14, "2027-03-01")
+  sign(tab, "Sign all 4")
+  expect measured_on(tab, "IC-107") == "No. 0008: January 8, 2027 and March 1, 2027"
+}
