@@ -29,6 +29,16 @@ pub type Notebook {
     }
   }
 
+  // No certificate is added that gives a day after that of its signature.
+  claim every method {
+    every sheet in @sheets {
+      every it in sheet.register.signed {
+        holds(old self, sheet.id, it)
+          or every day in it.certificate.days { day <= it.signature.date }
+      }
+    }
+  }
+
   // A signed certificate is never changed, and only goes with its run.
   claim every method except [remove] {
     every sheet in old @sheets {

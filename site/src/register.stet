@@ -67,9 +67,11 @@ pub fn Register.sign(
   signature: Signature,
 ) -> Bool {
   claim result
-    == (gives(run, draft) and not any position in 0..old @signed.size {
-      is_latest(old @signed, position) and (old @signed)[position].certificate == draft
-    })
+    == (gives(run, draft)
+      and every day in draft.days { day <= signature.date }
+      and not any position in 0..old @signed.size {
+        is_latest(old @signed, position) and (old @signed)[position].certificate == draft
+      })
 
   claim if result {
     @signed.size == old @signed.size + 1
