@@ -48,7 +48,7 @@ These are proved for every run that the page can hold.
 - **A sample with a valid result outside its limits is never certified as conforming.** For each nutrient, the first such result counts. If there's none, the first measurement that isn't ruled out counts, however many reruns that takes. So while the entries stand, a failure can't be rerun until it passes.
 - **Each sample has either a certificate or something outstanding for the rerun list,** and never both. What's outstanding is just the nutrients that can't be reported. Each that's ruled out, or that no vial is for, is planned a vial, and no other is. So none is stuck: the rest only wait for an entry.
 - **A certificate gives its own sample's facts:** its code, product, customer, serving, limits and run, the names and recoveries of each result's two controls, and under "Measured on" the days of its three results, each once, earliest first. It says "does not conform" just when one of its results is outside its limits, and "conforms" just when they're all within and some limit is set.
-- **A certificate can be signed just when the run gives exactly that certificate,** and it isn't already the latest one signed for its sample. It's in force, and listed as issued, just while the run gives it and no later one has replaced it.
+- **A certificate can be signed just when the run gives exactly that certificate,** none of its days is after the day of signing, and it isn't already the latest one signed for its sample. It's in force, and listed as issued, just while the run gives it and no later one has replaced it.
 - **A certificate's number is never used twice,** even after its run has been deleted. A signed certificate is never changed, and goes only with its run.
 - **An edit is saved just when the saved run is still the one that it was made on,** so it doesn't write over another tab's entries. That each screen and form gives the run as it was shown is only tested.
 - **A run is deleted only after a yes.** The same goes for removing a failed control, a vial whose result counts and is outside its limits, or a control that such a vial rests on. That no other removal makes a failure go away is only tested.

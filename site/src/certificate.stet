@@ -73,6 +73,8 @@ pub fn Certificate.conclusion(self) -> Conclusion {
   if lines.any(line => line.limits.are_set()) { :conforms } else { :no_limits }
 }
 
+pub fn Certificate.is_measured_by(self, today: time.Date) -> Bool { @days.all(day => day <= today) }
+
 pub spec fn is_settled(run: Run, sample_id: Int, nutrient: Nutrient) -> Bool {
   results.deciding_attempt(run, sample_id, nutrient) is some(attempt)
     and attempt.outcome is :settled(_)

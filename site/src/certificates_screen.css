@@ -1,6 +1,7 @@
 .certificates { display: grid; grid-template-columns: 22rem minmax(0, 1fr); gap: 1.5rem; align-items: start }
 .reader { display: grid; grid-template-columns: minmax(0, 1fr); gap: 0.75rem }
 .reader > .row { --gap: 0.5rem }
+.reader > .alert { margin: 0 }
 
 ul { max-height: 60vh; margin: 0 -0.6rem; padding: 2px; overflow-y: auto; list-style: none }
 li { margin: 0 }

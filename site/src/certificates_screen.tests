@@ -1,4 +1,4 @@
-import test_tabs { BrowserTab, css, open_tab }
+import test_tabs { BrowserTab, css, open_tab, wait }
 import ./steps { correct_day, day_changes, enter, open_screen, read_reruns }
 
 with test_tabs
@@ -392,4 +392,15 @@ test "a certificate with a day after today can't be signed, and signing all leav
   correct_day(tab, 14, "2027-03-01")
   sign(tab, "Sign all 4")
   expect measured_on(tab, "IC-107") == "No. 0008: January 8, 2027 and March 1, 2027"
+}
+
+test "a run that's dated tomorrow can be signed once tomorrow comes" {
+  tab = open_tab("/")
+  correct_day(tab, 1, "2027-03-02")
+  open_screen(tab, :certificates)
+  expect tab.is_visible(too_soon) and not tab.is_visible("Sign all 4")
+  wait(24h)
+  expect not tab.is_visible(too_soon)
+  sign(tab, "Sign all 4")
+  expect tab.is_visible("Signed on March 2, 2027")
 }

@@ -57,8 +57,8 @@ pub fn Register.signed_copy(self, draft: Certificate) -> read Signed? {
   if latest.certificate == draft { latest } else { none }
 }
 
-// Signs the draft that the signer was shown. Returns false if it's signed already, or if the run
-// has changed under it, as it may have in another tab.
+// Signs the draft that the signer was shown. Returns false if it's signed already, if it gives a
+// day that's yet to come, or if the run has changed under it, as it may have in another tab.
 pub fn Register.sign(
   edit self,
   draft: Certificate,
@@ -94,6 +94,7 @@ pub fn Register.sign(
     }
   }
 
+  if not draft.is_measured_by(signature.date) { return false }
   if @signed_copy(draft) is not none or not is_borne_out(draft, run) { return false }
   replaces = @latest_for(draft.sample_code)?.number
   @signed.push(Signed { number, replaces, signature, certificate: draft })

@@ -1,4 +1,4 @@
-import ./helpers { control, day, portion, run_of }
+import ./helpers { control, day, january, portion, run_of }
 import ./quantities { Reading }
 
 fn reading(iron: Reading) -> Run { run_of([control(10), portion(1, iron), control(10)]) }
@@ -38,4 +38,14 @@ test "a draft can't be signed after the run has changed under it" {
   var register = Register {}
   draft = certificate.all(reading(2))[0]
   expect not register.sign(draft, reading(3), 1, Signature { name: "Ada", date: day() })
+}
+
+test "a draft can't be signed before its last day" {
+  var register = Register {}
+  tested = Run { ..reading(2), date: january(9) }
+  expect not sign_first(edit register, tested, 1)
+  expect register.sign(certificate.all(tested)[0], tested, 1, Signature {
+    name: "Ada",
+    date: january(9),
+  })
 }
