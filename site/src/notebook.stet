@@ -86,13 +86,16 @@ pub fn Notebook.set_run(edit self, id: Int, seen: Run, take run: Run) -> ignorab
   // Nothing that she hasn't seen is written over.
   claim every sheet in old @sheets { (sheet.id, sheet.run) == (id, seen) or @sheets.has(sheet) }
   claim if old @position_of(id) is some(at) and (old @sheets)[at].run == seen {
-    result and @sheets[at].run == old run
+    result and @sheets[at].run == Run { ..old run, next_id: max(old run.next_id, seen.next_id) }
   } else {
     not result
   }
 
   position = @position_of(id) else return false
   if @sheets[position].run != seen { return false }
+
+  // An id stays used up after Undo, so that no new sample is taken for one that was signed for.
+  run.next_id = max(run.next_id, seen.next_id)
   @sheets[position].run = run
   true
 }

@@ -1,4 +1,5 @@
 import ./certificate
+import ./editing
 import ./helpers { control, day, portion, run_of }
 import ./quantities { Reading }
 
@@ -53,4 +54,16 @@ test "a run that another tab has deleted can't be changed or signed" {
   book.set_run(id, reading(2), reading(3))
   expect book.sign(id, certificate.all(reading(2)), Signature { name: "Ada", date: day() }) == 0
   expect book == before and book.add(reading(2)) != id
+}
+
+test "a sample that's added after Undo doesn't get the id of one that was undone" {
+  var book = first_visit(), ids = Set<Int>()
+  first = copy book.sheets[0]
+  for _ in 0..2 {
+    var longer = copy book.sheets[0].run
+    editing.add_sample(edit longer)
+    expect ids.add(longer.samples[8].id)
+    expect book.set_run(first.id, copy book.sheets[0].run, longer)
+    expect book.set_run(first.id, longer, first.run)
+  }
 }
