@@ -404,3 +404,38 @@ test "a run that's dated tomorrow can be signed once tomorrow comes" {
   sign(tab, "Sign all 4")
   expect tab.is_visible("Signed on March 2, 2027")
 }
+
+fn rename(tab: BrowserTab, vial: Int, code: Str) {
+  open_screen(tab, :bench)
+  enter(tab, vial, :name, code)
+}
+
+test "a certificate under a corrected code names the one that it replaces, which stays void" {
+  tab = open_tab("/")
+  sign(tab, "Sign all 4")
+  rename(tab, 2, "IC-191")
+  sign(tab, "Sign this certificate")
+  expect read(tab, ".document .serial") == ["No. 0005, which replaces No. 0001"]
+
+  rename(tab, 2, "IC-101")
+  expect choices(tab).filter(it => it.starts_with("IC-101") or it.starts_with("IC-191"))
+    == ["IC-101 Not signed Conforms", "IC-101 No. 0001 Void", "IC-191 No. 0005 Void"]
+  sign(tab, "Sign this certificate")
+  expect read(tab, ".document .serial") == ["No. 0006, which replaces No. 0001 and No. 0005"]
+}
+
+test "when two codes are swapped, each new certificate replaces both old ones" {
+  tab = open_tab("/")
+  sign(tab, "Sign all 4")
+  for (vial, code) in [(2, "IC-000"), (3, "IC-101"), (2, "IC-102")] { rename(tab, vial, code) }
+  sign(tab, "Sign all 2")
+  tab.reload()
+  expect void_codes(tab) == ["IC-102", "IC-101"]
+  choose(tab, "All issued certificates")
+  expect read(tab, ".document .serial") == [
+    "No. 0005, which replaces No. 0001 and No. 0002",
+    "No. 0006, which replaces No. 0001 and No. 0002",
+    "No. 0003",
+    "No. 0004",
+  ]
+}
