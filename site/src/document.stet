@@ -80,11 +80,8 @@ fn serial(paper: Paper) -> Text {
   signed = paper.signed else return "Draft"
   number = number_text(signed.number)
   if paper.stage == :voided { return "{number} is void. It no longer stands for this run." }
-  if signed.replaces is some(earlier) {
-    "{number}, which replaces {number_text(earlier)}"
-  } else {
-    number
-  }
+  if signed.replaces.is_empty() { return number }
+  "{number}, which replaces {wording.listed(signed.replaces.map(number_text))}"
 }
 
 fn conclusion(it: Certificate) -> Text {

@@ -19,6 +19,12 @@ pub type Notebook {
     if is_numbered_once(old self) { is_numbered_once(self) }
   }
 
+  // A certificate that has been replaced is named by its replacement. One that's named isn't the
+  // latest, so it's never in force again.
+  claim every method {
+    if is_numbered_once(old self) and names_the_replaced(old self) { names_the_replaced(self) }
+  }
+
   // A number stays used up after its run has been deleted.
   claim every method { @next_number >= old @next_number }
   claim every method {
@@ -65,8 +71,12 @@ spec fn is_numbered_once(book: Notebook) -> Bool {
   }
 }
 
+spec fn names_the_replaced(book: Notebook) -> Bool {
+  every sheet in book.sheets { register.names_the_replaced(sheet.register.signed) }
+}
+
 pub fn first_visit() -> Notebook {
-  claim is_numbered_once(result)
+  claim is_numbered_once(result) and names_the_replaced(result)
 
   Notebook { sheets: [Worksheet { id: 1, run: example.cereals() }], next_id: 2, next_number: 1 }
 }

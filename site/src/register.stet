@@ -1,12 +1,36 @@
 // The certificates that have been signed for a run. None is ever changed or removed. One that the
 // run no longer bears out is void, and signing again issues a new one that says which it replaces.
+import json { Json }
 import time
 import ./certificate { Certificate }
 import ./run { Run }
 
 pub data Signature { name: Text, date: time.Date }
 
-pub data Signed { key number: Int, replaces: Int?, signature: Signature, certificate: Certificate }
+// `sample_id` is none if it was signed before that was recorded.
+pub data Signed {
+  key number: Int,
+  sample_id: Int?,
+  replaces: List<Int>,
+  signature: Signature,
+  certificate: Certificate,
+}
+
+pub Signed is Json {
+  version = 2
+  fn upgrade(take old: SignedV1) -> Signed {
+    Signed {
+      number: old.number,
+      sample_id: none,
+      replaces: if old.replaces is some(number) { [number] } else { [] },
+      signature: old.signature,
+      certificate: old.certificate,
+    }
+  }
+}
+
+data SignedV1 { key number: Int, replaces: Int?, signature: Signature, certificate: Certificate }
+pub SignedV1 is Json
 
 pub data Register { signed: List<Signed> = [] }
 
@@ -19,31 +43,60 @@ pub spec fn gives(run: Run, draft: Certificate) -> Bool {
   any sample in run.samples { certificate.for_sample(run, sample) == draft }
 }
 
-// No later certificate has been signed for the same sample code.
-spec fn is_latest(signed: [Signed], position: Int) -> Bool {
+spec fn is_latest_under_code(signed: [Signed], position: Int) -> Bool {
   0 <= position < signed.size and every later in position + 1..signed.size {
     signed[later].certificate.sample_code != signed[position].certificate.sample_code
   }
 }
 
-fn is_borne_out(draft: Certificate, run: Run) -> Bool {
-  claim result == gives(run, draft)
+spec fn is_latest_for_sample(signed: [Signed], position: Int) -> Bool {
+  0 <= position < signed.size and every later in position + 1..signed.size {
+    signed[later].sample_id is none or signed[later].sample_id != signed[position].sample_id
+  }
+}
 
-  run.samples.any(sample => {
+// No later certificate has been signed for the same sample, or under the same code.
+spec fn is_latest(signed: [Signed], position: Int) -> Bool {
+  is_latest_under_code(signed, position) and is_latest_for_sample(signed, position)
+}
+
+// A new certificate has to name the latest for its sample, and the latest under its code.
+spec fn has_to_name(new: Signed, signed: [Signed], position: Int) -> Bool {
+  (is_latest_for_sample(signed, position) and signed[position].sample_id == new.sample_id)
+    or (is_latest_under_code(signed, position)
+      and signed[position].certificate.sample_code == new.certificate.sample_code)
+}
+
+// Each certificate that has been replaced is named by a later one, and no other is.
+pub spec fn names_the_replaced(signed: [Signed]) -> Bool {
+  every position, it in signed {
+    is_latest(signed, position)
+      == every later in position + 1..signed.size { not signed[later].replaces.has(it.number) }
+  }
+}
+
+// The id of the sample to which the run gives exactly this certificate.
+fn sample_behind(draft: Certificate, run: Run) -> Int? {
+  claim (result is not none) == gives(run, draft)
+  claim if result is some(id) {
+    any sample in run.samples {
+      sample.id == id and certificate.for_sample(run, sample) == draft
+    }
+  }
+
+  run.samples.first_where(sample => {
     sample.code == draft.sample_code and certificate.for_sample(run, sample) == draft
-  })
+  })?.id
 }
 
 pub fn Register.is_in_force(self, signed: Signed, run: Run) -> Bool {
   claim result
     == (gives(run, signed.certificate) and any position in 0..@signed.size {
-      is_latest(@signed, position)
-        and @signed[position].number == signed.number
-        and @signed[position].certificate.sample_code == signed.certificate.sample_code
+      is_latest(@signed, position) and @signed[position] == signed
     })
 
   @latest_for(signed.certificate.sample_code)?.number == signed.number
-    and is_borne_out(signed.certificate, run)
+    and sample_behind(signed.certificate, run) is not none
 }
 
 // How many certificates are in force before a change to the run, but not after it.
@@ -84,19 +137,31 @@ pub fn Register.sign(
     identical(self, old self)
   }
 
-  // It names the certificate that it replaces, which is the latest for that sample.
+  // It records whose certificate it is, and names just those that it replaces, lower number first.
   claim if result {
-    every position in 0..old @signed.size {
-      if is_latest(old @signed, position)
-          and @signed[position].certificate.sample_code == draft.sample_code {
-        @signed[old @signed.size].replaces == @signed[position].number
+    new = @signed[old @signed.size]
+    any sample in run.samples {
+      new.sample_id == sample.id and certificate.for_sample(run, sample) == draft
+    }
+  }
+
+  claim if result {
+    new = @signed[old @signed.size]
+    every named: Int {
+      new.replaces.has(named) == any position, it in old @signed {
+        it.number == named and has_to_name(new, old @signed, position)
       }
     }
   }
 
-  if not draft.is_measured_by(signature.date) { return false }
-  if @signed_copy(draft) is not none or not is_borne_out(draft, run) { return false }
-  replaces = @latest_for(draft.sample_code)?.number
-  @signed.push(Signed { number, replaces, signature, certificate: draft })
+  claim if result {
+    named = @signed[old @signed.size].replaces
+    every i in 1..named.size { named[i - 1] < named[i] }
+  }
+
+  if not draft.is_measured_by(signature.date) or @signed_copy(draft) is not none { return false }
+  sample_id = sample_behind(draft, run) else return false
+  replaces: List<Int> = if @latest_for(draft.sample_code) is some(it) { [it.number] } else { [] }
+  @signed.push(Signed { number, sample_id, replaces, signature, certificate: draft })
   true
 }

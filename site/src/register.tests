@@ -28,9 +28,9 @@ test "a certificate that has been replaced stays void" {
   var register = Register {}
   expect sign_first(edit register, reading(2), 1)
   expect sign_first(edit register, reading(3), 2)
-  expect register.signed.map(it => it.replaces) == [none, some(1)]
+  expect register.signed.map(it => it.replaces) == [[], [1]]
   expect register.signed.all(it => not register.is_in_force(it, reading(2)))
-  expect sign_first(edit register, reading(2), 3) and register.signed[2].replaces == 2
+  expect sign_first(edit register, reading(2), 3) and register.signed[2].replaces == [2]
   expect register.signed.map(it => register.is_in_force(it, reading(2))) == [false, false, true]
 }
 
@@ -48,4 +48,52 @@ test "a draft can't be signed before its last day" {
     name: "Ada",
     date: january(9),
   })
+}
+
+type Which = first | second
+type Code = a | b | c
+type Step = sign(Which) | rename(Which, Code) | correct(Which)
+type Steps = List<Step> where it.size <= 16
+
+// What the customers were sent, in order.
+data Sent { which: Which, code: Text, replaces: List<Int> }
+
+test "whatever is renamed or corrected, a replaced certificate is named, and stays void" (
+  steps: Steps,
+) {
+  var tested = run_of([control(10), portion(1, 2), portion(2, 4), control(10)])
+  var register = Register {}, sent = List<Sent>()
+  for step in [Step.sign(:first), :sign(:second)] + steps {
+    match step {
+      :rename(which, code) => if tested.samples.all(it => it.code != code.name) {
+        tested.samples[Int(which)].code = code.name
+      }
+      :correct(which) => {
+        edit readings = tested.vials[Int(which) + 1].readings
+        readings.iron = if readings.iron == 2 { 4 } else { 2 }
+      }
+      :sign(which) => {
+        draft = certificate.all(tested)[Int(which)]
+        if register.sign(draft, tested, sent.size, Signature { name: "Ada", date: day() }) {
+          latest = [
+            sent.find_last_where(it => it.which == which),
+            sent.find_last_where(it => it.code == draft.sample_code),
+          ]
+          replaces = List.filled_by(sent.size, i => Int(i)).filter(i => latest.any(it => it == i))
+          sent.push(Sent { which, code: draft.sample_code, replaces })
+        }
+
+        expect register.signed.count(
+          it => it.certificate == draft and register.is_in_force(it, tested)
+        ) == 1
+      }
+    }
+
+    expect register.signed.map(it => it.replaces) == sent.map(it => it.replaces)
+    for signed in register.signed {
+      is_named = sent.any(it => it.replaces.has(signed.number))
+      expect register.is_in_force(signed, tested)
+        == (not is_named and certificate.all(tested).has(signed.certificate))
+    }
+  }
 }
