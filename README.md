@@ -33,7 +33,6 @@ Each of these lets a doubtful certificate go out, so the owner should settle the
 
 - **Should a correction that gets rid of a failure need a yes, or leave a record?** It does neither. Retyping a reading, changing a limit, a method or a strength, moving a vial, putting a passing control in front of a failed one, or Undo can each turn a failure into a pass. The alternative is an audit trail, with a reason for each.
 - **May a sample that failed be entered again, in another run or under another code?** Yes, and its new certificate doesn't mention the old one. Runs know nothing of each other's samples.
-- **Does a certificate under a corrected sample code replace the old one?** No. The old one is void on the page, but the new one doesn't name it, since certificates are matched by code. The alternative is to follow the vial.
 - **May reruns be read on a later day?** Nothing stops it, but the certificate gives the run's one date, which may even be after the signature's. If the run had no closing control, the reruns' first control serves as one. The alternative is a date for each block.
 - **Must numbers be unique across browsers?** They aren't: they start from 1 in each, and again if its storage is cleared. The alternative is a prefix or a first number that the laboratory sets.
 
@@ -48,7 +47,8 @@ These are proved for every run that the page can hold.
 - **A sample with a valid result outside its limits is never certified as conforming.** For each nutrient, the first such result counts. If there's none, the first measurement that isn't ruled out counts, however many reruns that takes. So while the entries stand, a failure can't be rerun until it passes.
 - **Each sample has either a certificate or something outstanding for the rerun list,** and never both. What's outstanding is just the nutrients that can't be reported. Each that's ruled out, or that no vial is for, is planned a vial, and no other is. So none is stuck: the rest only wait for an entry.
 - **A certificate gives its own sample's facts:** its code, product, customer, serving, limits and run, the names and recoveries of each result's two controls, and under "Measured on" the days of its three results, each once, earliest first. It says "does not conform" just when one of its results is outside its limits, and "conforms" just when they're all within and some limit is set.
-- **A certificate can be signed just when the run gives exactly that certificate,** none of its days is after the day of signing, and it isn't already the latest one signed for its sample. It's in force, and listed as issued, just while the run gives it and no later one has replaced it.
+- **A certificate can be signed just when the run gives exactly that certificate,** none of its days is after the day of signing, and it isn't already in force. It's in force, and listed as issued, just while the run gives it and no later one has replaced it.
+- **A certificate that has been replaced is named by its replacement, and is never in force again.** Within its run, a new certificate replaces the latest signed for the same sample, whatever its code was, and the latest signed under exactly the same code. It names just those, lower number first.
 - **A certificate's number is never used twice,** even after its run has been deleted. A signed certificate is never changed, and goes only with its run.
 - **An edit is saved just when the saved run is still the one that it was made on,** so it doesn't write over another tab's entries. That each screen and form gives the run as it was shown is only tested.
 - **A run is deleted only after a yes.** The same goes for removing a failed control, a vial whose result counts and is outside its limits, or a control that such a vial rests on. That no other removal makes a failure go away is only tested.
@@ -77,7 +77,8 @@ summary.tests compares the CSV, the standings and the rerun list with a plain mo
 - Every vial has a day. It's the run's date, unless the vial has been given its own, as reruns are. It then keeps that day when the run's date is corrected, even if the two were the same. An added sample or control takes the day of the vial before it, and a moved vial keeps its day. The bench sheet marks each vial at which the day changes.
 - Correcting a vial's day also corrects the vials straight after it that had the same day, as one step for Undo.
 - A rerun is only for the nutrients that need it. It follows corrections to the weight and volume of the vial that it measures again, and to its dilution if it's read at the same one, unless it's been given its own.
-- A change to anything that a signed certificate says makes it void. Undoing the change puts it back in force, unless a new one has been signed for the same sample code. Signing can't be undone.
+- A change to anything that a signed certificate says makes it void. Undoing the change puts it back in force, unless a new one has replaced it. Signing can't be undone.
+- A sample that's removed and typed in again is a new sample, so only its code ties it to an earlier certificate.
 - A form can't be saved if another tab has changed what it edits since it was opened.
 - If the browser can't save, as when its storage is full, nothing can be signed. Other entries stay on the page, with a notice, until a later save works, and the browser asks before the page is left.
 - The page trusts what it's told. A signature is a typed name, and there's no audit trail of corrected, moved or removed readings. So it isn't a regulated laboratory's system of record.

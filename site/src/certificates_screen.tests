@@ -439,3 +439,16 @@ test "when two codes are swapped, each new certificate replaces both old ones" {
     "No. 0004",
   ]
 }
+
+test "a certificate that an earlier version saved is replaced by its code, and keeps what it named" {
+  tab = open_old_save()
+  enter(tab, 2, :iron, "0.871")
+  sign(tab, "Sign this certificate")
+  tab.reload()
+  expect measured_on(tab, "IC-101") == "No. 0005, which replaces No. 0001: January 8, 2027"
+  expect void_codes(tab) == ["IC-101"]
+
+  renumbered = saved_before_days.utf8_lossy().replace(`"number":1,`, `"number":9,"replaces":8,`)
+  tab.store(:unsent, "notebook", renumbered)
+  expect measured_on(tab, "IC-101") == "No. 0009, which replaces No. 0008: January 8, 2027"
+}

@@ -34,8 +34,12 @@ pub SignedV1 is Json
 
 pub data Register { signed: List<Signed> = [] }
 
-pub fn Register.latest_for(self, sample_code: Str) -> read Signed? {
+fn Register.latest_under(self, sample_code: Str) -> read Signed? {
   @signed.last_where(it => it.certificate.sample_code == sample_code)
+}
+
+fn Register.latest_for(self, sample_id: Int) -> read Signed? {
+  @signed.last_where(it => it.sample_id == sample_id)
 }
 
 // The run, as it now stands, gives one of its samples exactly this certificate.
@@ -95,8 +99,7 @@ pub fn Register.is_in_force(self, signed: Signed, run: Run) -> Bool {
       is_latest(@signed, position) and @signed[position] == signed
     })
 
-  @latest_for(signed.certificate.sample_code)?.number == signed.number
-    and sample_behind(signed.certificate, run) is not none
+  @signed_copy(signed.certificate) == signed and sample_behind(signed.certificate, run) is not none
 }
 
 // How many certificates are in force before a change to the run, but not after it.
@@ -106,7 +109,8 @@ pub fn Register.voided_by(self, before: Run, after: Run) -> Size {
 
 // The signed copy of a certificate, unless a later one has replaced it.
 pub fn Register.signed_copy(self, draft: Certificate) -> read Signed? {
-  latest = try @latest_for(draft.sample_code)
+  latest = try @latest_under(draft.sample_code)
+  if latest.sample_id is some(id) and @latest_for(id) != latest { return none }
   if latest.certificate == draft { latest } else { none }
 }
 
@@ -161,7 +165,15 @@ pub fn Register.sign(
 
   if not draft.is_measured_by(signature.date) or @signed_copy(draft) is not none { return false }
   sample_id = sample_behind(draft, run) else return false
-  replaces: List<Int> = if @latest_for(draft.sample_code) is some(it) { [it.number] } else { [] }
+  replaces = @replaced_by(sample_id, draft.sample_code)
   @signed.push(Signed { number, sample_id, replaces, signature, certificate: draft })
   true
+}
+
+fn Register.replaced_by(self, sample_id: Int, sample_code: Str) -> List<Int> {
+  match (@latest_for(sample_id)?.number, @latest_under(sample_code)?.number) {
+    (some(one), some(other)) if one != other => [min(one, other), max(one, other)]
+    (some(only), _) | (none, some(only)) => [only]
+    (none, none) => []
+  }
 }
