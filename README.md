@@ -20,21 +20,15 @@ It opens on a made-up run, whose limits aren't anyone's real ones. **New run** l
 
 An amount in mg is the reading in mg/L × the volume in litres × the dilution ÷ the weight in g × the dry cereal in a serving, in g.
 
-## Open questions
+## What the owner has settled
 
-The brief is silent on these, so the page takes the answer given.
-
-- **Does a control that fails for one nutrient fail for all three?** No. Each nutrient is judged by itself.
-- **Does the liquid in a prepared serving count?** No, and the certificate says so.
-- **Does a sample that's outside its limits get a certificate?** Yes, one that says that it doesn't conform. It isn't rerun.
-- **Is a value that's exactly on a limit within it?** Yes, for samples and for controls. No allowance is made for measurement uncertainty.
-
-Each of these lets a doubtful certificate go out, so the owner should settle them before the page is relied on.
-
-- **Should a correction that gets rid of a failure need a yes, or leave a record?** It does neither. Retyping a reading, changing a limit, a method or a strength, moving a vial, putting a passing control in front of a failed one, or Undo can each turn a failure into a pass. The alternative is an audit trail, with a reason for each.
-- **May a sample that failed be entered again, in another run or under another code?** Yes, and its new certificate doesn't mention the old one. Runs know nothing of each other's samples.
-- **May reruns be read on a later day?** Nothing stops it, but the certificate gives the run's one date, which may even be after the signature's. If the run had no closing control, the reruns' first control serves as one. The alternative is a date for each block.
-- **Must numbers be unique across browsers?** They aren't: they start from 1 in each, and again if its storage is cleared. The alternative is a prefix or a first number that the laboratory sets.
+- **Each nutrient is judged by itself.** A control that fails for one doesn't fail for the others.
+- **The liquid in a prepared serving doesn't count,** and the certificate says so.
+- **A sample that's outside its limits gets a certificate,** which says that it doesn't conform. It isn't rerun.
+- **A value that's exactly on a limit is within it,** for samples and for controls. No allowance is made for measurement uncertainty.
+- **Runs are separate.** A sample that failed may be entered again, in another run or as a new sample under another code, and its new certificate doesn't mention the old one.
+- **Numbers belong to one browser.** They start from 1 in each, and again if its storage is cleared. Signing doesn't wait for a lock.
+- **Corrections leave no record, for now.** Retyping a reading, changing a day, a limit, a method or a strength, moving a vial, putting a passing control in front of a failed one, or Undo can each turn a failure into a pass.
 
 ## The rules, and what's proved
 
@@ -56,15 +50,16 @@ These are proved for every run that the page can hold.
 ### Where the proofs stop
 
 - **At the screen.** They reach the figures, their text and the verdicts. That a screen, a printout or the CSV puts each in its place is only tested.
-- **At the browser's storage.** The rules on numbers and signed certificates are proved for each of the notebook's own changes, starting from a first visit. Saving it and reading it back are only tested, and so is taking back a signature that couldn't be saved. The next number is also kept apart from the runs, so it goes on if they can't be read, which is only tested. The storage has no lock, so if two tabs save within some 10 ms, or while one is busy, one save can be lost. If both were signing, both say "Issued" for one number, and only one certificate is kept.
-- **At what's entered.** They take the run as it stands. So a correction can make a failure go away, as the open questions say.
+- **At the browser's storage.** The rules on numbers and signed certificates are proved for each of the notebook's own changes, starting from a first visit. Saving it and reading it back, or reading what an earlier version saved, are only tested, and so is taking back a signature that couldn't be saved. The next number is also kept apart from the runs, so it goes on if they can't be read, which is only tested. The storage has no lock, so if two tabs save within some 10 ms, or while one is busy, one save can be lost. If both were signing, both say "Issued" for one number, and only one certificate is kept.
+- **At what's entered.** They take the run as it stands. So a correction can make a failure go away, and a vial's day is whatever was entered for it.
 - **At the question.** It's proved that a yes came first, and that a vial goes from the very run that was looked at for failures, but not what the question said. Those two proofs rely on Stet's experimental model of a page.
 
 These are only tested too:
 
 - the wording of verdicts, limits and reasons, and how many digits a figure gets
 - reading what's typed or pasted, and the edits to a run, including that they keep ids and sample codes unique, and that a correction reaches its reruns
-- the signer's name and date, on their way from the dialog
+- which day each vial gets, as it's added, moved or corrected
+- the signer's name and date, on their way from the dialog and the device's clock
 - grouping the rerun list into rows, choosing each remedy, and putting the planned vials between new controls
 - the chart, Undo, and working in two tabs
 
@@ -79,6 +74,8 @@ summary.tests compares the CSV, the standings and the rerun list with a plain mo
 - A rerun is only for the nutrients that need it. It follows corrections to the weight and volume of the vial that it measures again, and to its dilution if it's read at the same one, unless it's been given its own.
 - A change to anything that a signed certificate says makes it void. Undoing the change puts it back in force, unless a new one has replaced it. Signing can't be undone.
 - A sample that's removed and typed in again is a new sample, so only its code ties it to an earlier certificate.
+- A certificate with a day after today, by the device's clock, stays a draft. The page says why, and signing all leaves it out.
+- Runs that were saved before vials had days open with every vial on the run's date. Their certificates stay in force, even one that was signed before that date, unless a later valid failure now counts. Those certificates are matched to their replacements by code alone.
 - A form can't be saved if another tab has changed what it edits since it was opened.
 - If the browser can't save, as when its storage is full, nothing can be signed. Other entries stay on the page, with a notice, until a later save works, and the browser asks before the page is left.
 - The page trusts what it's told. A signature is a typed name, and there's no audit trail of corrected, moved or removed readings. So it isn't a regulated laboratory's system of record.
