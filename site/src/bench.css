@@ -25,5 +25,6 @@
 .vials :global(td:has(input, select)) { padding-inline: 0 }
 .vials :global(tr:has([data-kind="control"])) { --row-background: var(--muted) }
 .vials :global(tr:has(.new-day) > *) { background-image: linear-gradient(var(--ring) 2px, transparent 2px) }
+.vials :global(td:has(.new-day)) { padding-block: 2px 0; line-height: 1.05 }
 .vials :global(td:has(.reading:is([data-status="failed"], [data-status="outside"]))) { background-color: var(--destructive-soft) }
 .vials :global(td:has(.reading[data-status="rerun"])) { background-color: var(--warning-soft) }

@@ -2,6 +2,7 @@
 .vial-name small { display: inline-block; min-width: 1.4rem; color: var(--muted-foreground); font-weight: 400 }
 .vial-name[data-kind="control"] { color: var(--primary-text) }
 .product { color: var(--muted-foreground); font-size: 0.87rem }
+.new-day { display: block; color: var(--primary-text); font-size: 0.8rem; font-weight: 700 }
 
 .reading { display: inline-flex; align-items: center; gap: 0.4rem }
 .reading:is([data-status="failed"], [data-status="outside"], [data-status="rerun"]) { color: var(--tone); font-weight: 600 }

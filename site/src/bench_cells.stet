@@ -18,9 +18,7 @@ pub view Cell(row: Row, field: Str) {
       </span>
     }
     "product" => {
-      if row.new_day is some(day) {
-        <span class="badge primary new-day">{locale.date(day)}</span> " "
-      }
+      if row.new_day is some(day) { <span class="new-day">{locale.date(day)}</span> }
       <span class="product">{row.product_name}</span>
     }
     "weight" => <Entry row={row} text={row.weight.map(it => "{it}")}/>
