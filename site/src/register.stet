@@ -29,6 +29,7 @@ pub Signed is Json {
   }
 }
 
+// A signed certificate as it was saved when it could only replace one other.
 data SignedV1 { key number: Int, replaces: Int?, signature: Signature, certificate: Certificate }
 pub SignedV1 is Json
 

@@ -265,6 +265,7 @@ pub fn deciding_attempt(run: Run, sample_id: Int, nutrient: Nutrient) -> Attempt
 
   var chosen: Attempt? = none
   for position, vial in run.vials {
+    // With no failure so far, `chosen` is the first attempt that isn't ruled out, or else the last.
     invariant if chosen is some(attempt) {
       outcome_for(run, attempt.position, sample_id, nutrient) == attempt.outcome
     }
