@@ -16,7 +16,8 @@ It opens on a made-up run, whose limits aren't anyone's real ones. **New run** l
 2. On the **Bench sheet**, type or paste the weights, volumes, dilutions and readings, in the order that the vials were read. The chart shows what each failed control takes with it. The side panel has the working and the day for any vial, and a control's known strengths.
 3. **Results** has each amount against its limits, and a CSV download.
 4. **Reruns** says what to measure again, why, and at what dilution. One button adds those vials to the run, between new controls, and asks for their day, which it offers as today.
-5. **Certificates** are signed and printed there.
+5. **Corrections** is the run's record of what was changed, and takes the reasons. It prints, and downloads as CSV.
+6. **Certificates** are signed and printed there.
 
 An amount in mg is the reading in mg/L × the volume in litres × the dilution ÷ the weight in g × the dry cereal in a serving, in g.
 
@@ -28,7 +29,16 @@ An amount in mg is the reading in mg/L × the volume in litres × the dilution �
 - **A value that's exactly on a limit is within it,** for samples and for controls. No allowance is made for measurement uncertainty.
 - **Runs are separate.** A sample that failed may be entered again, in another run or as a new sample under another code, and its new certificate doesn't mention the old one.
 - **Numbers belong to one browser.** They start from 1 in each, and again if its storage is cleared. Signing doesn't wait for a lock.
-- **Corrections leave no record, for now.** Retyping a reading, changing a day, a limit, a method or a strength, moving a vial, putting a passing control in front of a failed one, or Undo can each turn a failure into a pass.
+- **A correction goes through at once, and leaves a record.** If it clears a failure, nothing in its run is signed until it has a reason.
+
+## The record of corrections
+
+- A step is one edit, paste, saved form, addition, move, removal, Undo or Redo. Each step that changes the run adds one correction, with its number, its date and time, the old and new values, the certificates that it made void and the failures that it cleared. It names vials as they were then, and keeps all the entries of a removed one.
+- These are left out, unless the step clears a failure: filling a blank on the bench sheet, adding a product, and adding, changing, moving or removing a vial that's still unread.
+- A step clears a failure if, for some nutrient, a sample code had a result outside its limits and no longer has one, or a vial was ruled out and is still there but no longer ruled out.
+- Any correction can be given one reason, with a typed name. Neither may be blank. It's dated, and can't be changed or undone.
+- No certificate is signed until every correction in its run that cleared a failure, even one that was undone, has a reason and has been shown to the signer.
+- The record only grows, and goes only with its run. New runs, the example and runs that were saved before there was a record start with an empty one.
 
 ## The rules, and what's proved
 
