@@ -452,3 +452,15 @@ test "a certificate that an earlier version saved is replaced by its code, and k
   tab.store(:unsent, "notebook", renumbered)
   expect measured_on(tab, "IC-101") == "No. 0009, which replaces No. 0008: January 8, 2027"
 }
+
+// The same, as it was saved before runs had a record of corrections.
+const saved_before_record: [u8] = embed "golden/signed_before_record.json"
+
+test "a run that was saved with no record opens with its certificates in force" {
+  tab = open_tab("/")
+  tab.store(:unsent, "notebook", saved_before_record.utf8_lossy())
+  tab.reload()
+  expect numbers(tab) == ["No. 0001", "No. 0002", "No. 0003", "No. 0004"]
+  choose(tab, "All issued certificates")
+  expect tab.texts(css(".seal")) == List.filled(4, Text("Issued"))
+}
