@@ -5,6 +5,7 @@ import time
 import ./limits { Limits }
 import ./nutrients
 import ./quantities { Dilution, Reading }
+import ./record { Step }
 import ./run { Control, Method, Portion, Product, Run, Sample, Vial }
 
 pub const method = Method { lowest: 0.1, highest: 20, tolerance: 10 }
@@ -15,6 +16,8 @@ pub fn january(day_of_month: Int) -> time.Date {
 
 // The date of a run.
 pub fn day() -> time.Date { january(8) }
+
+pub fn by_hand() -> Step { Step { kind: :direct, at: Clock.now() } }
 
 // A control with this reading for iron, which is spot on for the other two.
 pub fn control(iron: Reading?) -> Vial {

@@ -8,10 +8,16 @@ import extra/undo
 import widgets/toasts
 import ./certificate { Certificate }
 import ./notebook
+import ./record { Kind, Step }
 import ./register { Signature }
 import ./run { Run }
 
-var history = undo.History<Run>.new(max_steps: 200)
+// `dragged` is the vial that was moved to reach this version, which the record needs when that's
+// undone or redone.
+data Version { run: Run, dragged: Int? }
+
+var history = undo.History<Version>.new(max_steps: 200)
+var last_dragged: Int? = none
 
 // Undo would erase another tab's work, so the history ends when one saves.
 live store = storage.slot(
@@ -45,6 +51,7 @@ pub live sheets = @store.value.sheets
 pub live sheet = @sheets[@store.value.position_of(@open_id.value) else (@sheets.size - 1)]
 pub live is_unreadable = @store.is_unreadable
 pub live current = @sheet.run
+pub live corrections = @sheet.record.corrections
 pub live can_undo = @history.can_undo()
 pub live can_redo = @history.can_redo()
 
@@ -68,28 +75,34 @@ pub fn delete(id: Int) {
 }
 
 // Changes the open run, as one step for Undo. If the change fails, none of it is kept. Returns
-// none, and says why, if the run turns out to have been changed in another tab.
-pub fn change<R: Owned, E>(make_change: fn(edit Run) -> R fails E) -> ignorable R? fails E {
-  before = copy @current
-  var changed = copy before
-  answer = make_change(edit changed)
-  if changed != before {
-    if not save(changed) { return none }
+// none, and says why, if the run turns out to have been changed in another tab. A change that moves
+// a vial has to give its id as `dragged`.
+pub fn change<R: Owned, E>(
+  make_change: fn(edit Run) -> R fails E,
+  dragged: Int? = none,
+) -> ignorable R? fails E {
+  before = latest()
+  var changed = Version { run: before.run, dragged }
+  answer = make_change(edit changed.run)
+  if changed.run != before.run {
+    if not save(changed, :direct, dragged) { return none }
     @history.record(before)
   }
 
   answer
 }
 
-// The history has only the run, so a signature can't be undone.
+fn latest() -> Version { Version { run: @current, dragged: @last_dragged } }
+
+// The history has only the run, so neither a signature nor anything in the record can be undone.
 pub fn step_back() {
-  var earlier = copy @current
-  if @history.undo(edit earlier) { save(earlier) }
+  var earlier = latest()
+  if @history.undo(edit earlier) { save(earlier, :undo, copy @last_dragged) }
 }
 
 pub fn step_forward() {
-  var later = copy @current
-  if @history.redo(edit later) { save(later) }
+  var later = latest()
+  if @history.redo(edit later) { save(later, :redo, later.dragged) }
 }
 
 pub fn say_outdated() {
@@ -97,14 +110,15 @@ pub fn say_outdated() {
 }
 
 // A tab that the browser has frozen misses other tabs' saves, and only catches up here.
-fn save(changed: Run) -> ignorable Bool {
-  (id, seen) = (@sheet.id, copy @current)
-  if not @store.change(book => book.set_run(id, seen, changed)) {
+fn save(changed: Version, kind: Kind, dragged: Int?) -> ignorable Bool {
+  (id, seen, step) = (@sheet.id, copy @current, Step { kind, at: Clock.now(), dragged })
+  effects = @store.change(book => book.set_run(id, seen, changed.run, step)) else {
     say_outdated()
     return false
   }
 
-  voided = @sheet.register.voided_by(seen, changed)
+  @last_dragged = changed.dragged
+  voided = effects.voided.size
   if voided > 0 {
     toasts.show(
       "{voided.with_noun("signed certificate is", "signed certificates are")} now void.",

@@ -1,11 +1,30 @@
-// All that the page saves: each run, with the certificates that were signed for it.
+// All that the page saves: each run, with its corrections and the certificates that were signed for
+// it.
 import json { Json }
 import ./certificate { Certificate }
 import ./example
+import ./record { Correction, Record, Step }
 import ./register { Register, Signature, Signed }
 import ./run { Run }
 
-pub data Worksheet { key id: Int, run: Run, register: Register = Register {} }
+pub data Worksheet {
+  key id: Int,
+  run: Run,
+  register: Register = Register {},
+  record: Record = Record {},
+}
+
+// It has a new version so that an earlier page, left open in another tab, can't read it. That page
+// would otherwise go on editing and signing the run, and would drop the record at each save.
+pub Worksheet is Json {
+  version = 2
+  fn upgrade(take old: WorksheetV1) -> Worksheet {
+    Worksheet { id: old.id, run: old.run, register: old.register }
+  }
+}
+
+data WorksheetV1 { key id: Int, run: Run, register: Register = Register {} }
+pub WorksheetV1 is Json
 
 // Certificates are numbered across all the runs, and a number is never used twice. Other files
 // can't write the fields, so only the methods here have to keep to that. These claims aren't on the
@@ -90,24 +109,36 @@ pub fn Notebook.add(edit self, take run: Run) -> Int {
   @next_id - 1
 }
 
-// Changes a run from `seen`, which is what the analyst had before her. Returns false, and does
-// nothing, if another tab has changed or deleted it.
-pub fn Notebook.set_run(edit self, id: Int, seen: Run, take run: Run) -> ignorable Bool {
+// What a step did. Routine work has no correction, though it can still make a certificate void.
+pub data Effects { voided: List<Int>, correction: Correction? }
+
+// Changes a run from `seen`, which is what the analyst had before her, and records the correction.
+// Returns none, and does nothing, if another tab has changed or deleted it.
+pub fn Notebook.set_run(
+  edit self,
+  id: Int,
+  seen: Run,
+  take run: Run,
+  step: Step,
+) -> ignorable Effects? {
   // Nothing that she hasn't seen is written over.
   claim every sheet in old @sheets { (sheet.id, sheet.run) == (id, seen) or @sheets.has(sheet) }
   claim if old @position_of(id) is some(at) and (old @sheets)[at].run == seen {
-    result and @sheets[at].run == Run { ..old run, next_id: max(old run.next_id, seen.next_id) }
+    result is not none
+      and @sheets[at].run == Run { ..old run, next_id: max(old run.next_id, seen.next_id) }
   } else {
-    not result
+    result is none
   }
 
-  position = @position_of(id) else return false
-  if @sheets[position].run != seen { return false }
+  position = @position_of(id) else return none
+  if @sheets[position].run != seen { return none }
 
   // An id stays used up after Undo, so that no new sample is taken for one that was signed for.
   run.next_id = max(run.next_id, seen.next_id)
+  voided = @sheets[position].register.voided_by(seen, run)
+  correction = @sheets[position].record.note(seen, run, step, voided)
   @sheets[position].run = run
-  true
+  Effects { voided, correction }
 }
 
 // The last run stays, since a new one is laid out from it.

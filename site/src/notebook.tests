@@ -1,6 +1,6 @@
 import ./certificate
 import ./editing
-import ./helpers { control, day, portion, run_of }
+import ./helpers { by_hand, control, day, portion, run_of }
 import ./quantities { Reading }
 
 // Two complete samples, of which the first has this reading.
@@ -9,14 +9,14 @@ fn reading(iron: Reading) -> Run {
 }
 
 type Which = oldest | newest
-type Step = start | sign(Which) | correct(Which) | delete(Which) | reload
+type Deed = start | sign(Which) | correct(Which) | delete(Which) | reload
 
 fn pick(book: Notebook, which: Which) -> Worksheet {
   book.sheets[if which == :oldest { 0 } else { book.sheets.size - 1 }]
 }
 
 test "certificates are numbered 1, 2, 3 and so on, whatever is corrected or deleted" (
-  steps: List<Step>,
+  steps: List<Deed>,
 ) {
   var book = first_visit(), issued = List<Int>()
   for turn, step in steps {
@@ -24,7 +24,7 @@ test "certificates are numbered 1, 2, 3 and so on, whatever is corrected or dele
       :start => _ = book.add(reading(2))
       :correct(which) => {
         sheet = pick(book, which)
-        book.set_run(sheet.id, sheet.run, reading(if turn % 2 == 0 { 3 } else { 4 }))
+        book.set_run(sheet.id, sheet.run, reading(if turn % 2 == 0 { 3 } else { 4 }), by_hand())
       }
       :delete(which) => book.remove(pick(book, which).id)
       :reload => {
@@ -51,7 +51,7 @@ test "a run that another tab has deleted can't be changed or signed" {
   id = book.add(reading(2))
   book.remove(id)
   before = copy book
-  book.set_run(id, reading(2), reading(3))
+  book.set_run(id, reading(2), reading(3), by_hand())
   expect book.sign(id, certificate.all(reading(2)), Signature { name: "Ada", date: day() }) == 0
   expect book == before and book.add(reading(2)) != id
 }
@@ -63,7 +63,21 @@ test "a sample that's added after Undo doesn't get the id of one that was undone
     var longer = copy book.sheets[0].run
     editing.add_sample(edit longer)
     expect ids.add(longer.samples[8].id)
-    expect book.set_run(first.id, copy book.sheets[0].run, longer)
-    expect book.set_run(first.id, longer, first.run)
+    expect book.set_run(first.id, copy book.sheets[0].run, longer, by_hand()) is not none
+    expect book.set_run(first.id, longer, first.run, by_hand()) is not none
   }
+}
+
+test "a step's correction is numbered, dated and saved with it, and names what it made void" {
+  var book = first_visit()
+  id = book.add(reading(2))
+  _ = book.sign(id, certificate.all(reading(2)), Signature { name: "Ada", date: day() })
+  book.set_run(id, reading(2), reading(3), by_hand())
+  book.set_run(id, reading(2), reading(4), by_hand())  // This one is out of date.
+  book.set_run(id, reading(3), reading(2), Step { kind: :undo, at: Clock.now() + 1h })
+  saved = json.decode<Notebook>(json.encode(book))
+  expect saved == book and saved.sheets[0].record.corrections.is_empty()
+  expect saved.sheets[1].record.corrections.map(
+    it => (it.number, it.kind.label, it.at - Clock.now(), it.voided)
+  ) == [(1, "Edit", 0s, [1]), (2, "Undo", 1h, [])]
 }

@@ -103,9 +103,11 @@ pub fn Register.is_in_force(self, signed: Signed, run: Run) -> Bool {
   @signed_copy(signed.certificate) == signed and sample_behind(signed.certificate, run) is not none
 }
 
-// How many certificates are in force before a change to the run, but not after it.
-pub fn Register.voided_by(self, before: Run, after: Run) -> Size {
-  @signed.count(it => @is_in_force(it, before) and not @is_in_force(it, after))
+// The numbers of the certificates that are in force before a change to the run, but not after it.
+pub fn Register.voided_by(self, before: Run, after: Run) -> List<Int> {
+  @signed
+    .filter(it => @is_in_force(it, before) and not @is_in_force(it, after))
+    .map(it => it.number)
 }
 
 // The signed copy of a certificate, unless a later one has replaced it.

@@ -18,7 +18,7 @@ pub view ReorderDialog(on.close) {
         label="Vials"
         flow={:across}
         class="rack"
-        on.move={lab.change(run => value.apply(edit run.vials, vial => vial.id))}
+        on.move={lab.change(run => value.apply(edit run.vials, vial => vial.id), dragged: value.id)}
       >
         view row(vial) {
           <span data-kind={vial.kind}>

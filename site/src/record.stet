@@ -1,0 +1,51 @@
+// A run's record of corrections, which only grows.
+import ./changes { Change }
+import ./failures { Cleared }
+import ./run { Run }
+
+pub table Kind | label: Str {
+  direct       | "Edit"
+  undo         | "Undo"
+  redo         | "Redo"
+}
+
+// How and when the run was changed. `dragged` is the id of the vial that was moved, if one was.
+pub data Step { kind: Kind, at: Moment, dragged: Int? = none }
+
+// `voided` has the numbers of the signed certificates that it made void.
+pub data Correction {
+  key number: Int,
+  at: Moment,
+  kind: Kind,
+  changes: List<Change>,
+  voided: List<Int>,
+  cleared: List<Cleared>,
+}
+
+pub fn Correction.clears_failure(self) -> Bool { not @cleared.is_empty() }
+
+// The oldest is first.
+pub data Record { corrections: List<Correction> = [] }
+
+// Adds the correction for a step, and returns it. Routine work is left out, and gets none, unless
+// the step clears a failure.
+pub fn Record.note(edit self, before: Run, after: Run, step: Step, voided: [Int]) -> Correction? {
+  claim if result is some(it) {
+    @corrections == old @corrections + [it]
+      and it.number == @corrections.size
+      and it.cleared == failures.cleared(before, after)
+  } else {
+    identical(self, old self) and failures.cleared(before, after).is_empty()
+  }
+
+  cleared = failures.cleared(before, after)
+  listed = changes.between(before, after, step.dragged)
+    .filter(found => not found.is_routine or not cleared.is_empty())
+    .map(found => found.change)
+  if listed.is_empty() and cleared.is_empty() { return none }
+
+  number = @corrections.size + 1
+  correction = Correction { number, at: step.at, kind: step.kind, changes: listed, voided, cleared }
+  @corrections.push(correction)
+  correction
+}
