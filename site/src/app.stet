@@ -6,6 +6,7 @@ import widgets/toasts
 import widgets/tooltips
 import ./bench { Bench }
 import ./certificates_screen { CertificatesScreen }
+import ./corrections_screen { CorrectionsScreen }
 import ./editing
 import ./lab
 import ./navigation { Screen }
@@ -97,6 +98,7 @@ view Page() {
           :bench => <Bench/>
           :results => <ResultsScreen/>
           :reruns => <RerunsScreen/>
+          :corrections => <CorrectionsScreen/>
           :certificates => <CertificatesScreen/>
           :setup => <SetupScreen/>
         }

@@ -1,5 +1,5 @@
 import test_tabs { BrowserTab, css, open_tab, wait }
-import ./steps { correct_day, day_changes, enter, open_screen, read_reruns }
+import ./steps { correct_day, day_changes, enter, open_screen, read_reruns, recorded }
 
 with test_tabs
 
@@ -463,4 +463,5 @@ test "a run that was saved with no record opens with its certificates in force" 
   expect numbers(tab) == ["No. 0001", "No. 0002", "No. 0003", "No. 0004"]
   choose(tab, "All issued certificates")
   expect tab.texts(css(".seal")) == List.filled(4, Text("Issued"))
+  expect recorded(tab).is_empty() and tab.is_visible("Nothing in this run has been corrected.")
 }

@@ -13,6 +13,7 @@ pub type Subject =
 
 pub type Field =
   | name
+  | code
   | day
   | lowest
   | highest
@@ -175,7 +176,7 @@ fn product_entries(product: Product) -> List<Entry> {
 fn vial_entries(run: Run, position: Size) -> List<Entry> {
   vial = run.vials[position]
   var entries: List<Entry> = [
-    entry(:name, run.name_at(position)),
+    entry(if vial.is_control() { :name } else { :code }, run.name_at(position)),
     entry(:day, "{run.day_at(position)}"),
   ]
   match vial.contents {
@@ -206,6 +207,7 @@ pub fn Subject.text(self) -> Text {
 pub fn Field.label(self) -> Text {
   match self {
     :name => "Name"
+    :code => "Code"
     :day => "Day"
     :lowest => "Lowest measurable reading (mg/L)"
     :highest => "Highest measurable reading (mg/L)"

@@ -30,7 +30,7 @@ test "each of a vial's entries is listed with its old and new values, under its 
     run.vials[3].readings = nutrients.PerNutrient { iron: none, calcium: -0.05, sodium: 2.3 }
   })
     == [
-      "Vial 4, IC-103|Name|IC-103|IC-193",
+      "Vial 4, IC-103|Code|IC-103|IC-193",
       "Vial 4, IC-103|Product|Multigrain, Little Acorn|Rice cereal, Meadowlark Foods",
       "Vial 4, IC-103|Weight (g)|0.5003|0.5000",
       "Vial 4, IC-103|Volume (mL)|50|100",
@@ -70,7 +70,7 @@ test "a change to the run, a method or a product is listed once, and not for eac
 
 test "a vial that goes, or comes back, has all its entries, and the others haven't moved" {
   without = changed(example.cereals(), run => editing.remove_vial(edit run, id_of(4)))
-  entries = "Name IC-103; Day 2027-01-08; Product Multigrain, Little Acorn; Weight (g) 0.5003; Volume (mL) 50; Dilution 5; Iron (mg/L) 0.437; Calcium (mg/L) 11.35; Sodium (mg/L) 2.4018"
+  entries = "Code IC-103; Day 2027-01-08; Product Multigrain, Little Acorn; Weight (g) 0.5003; Volume (mL) 50; Dilution 5; Iron (mg/L) 0.437; Calcium (mg/L) 11.35; Sodium (mg/L) 2.4018"
   expect lines(example.cereals(), without) == ["Vial 4, IC-103|Removed|{entries}|"]
   expect lines(without, example.cereals()) == ["Vial 4, IC-103|Added||{entries}"]
 }
@@ -94,8 +94,8 @@ test "all that's done to an unread vial is routine, along with its first reading
   expect lines(added, example.cereals()).map(it => it.ends_with("(routine)")) == [true]
   read = changed(added, run => (run.samples[8].code, run.vials[13].readings.iron) = ("LOT 7", 1))
   expect lines(added, read)
-    == ["Vial 14, IC-109|Name|IC-109|LOT 7 (routine)", "Vial 14, IC-109|Iron (mg/L)||1 (routine)"]
-  expect lines(read, added) == ["Vial 14, LOT 7|Name|LOT 7|IC-109", "Vial 14, LOT 7|Iron (mg/L)|1|"]
+    == ["Vial 14, IC-109|Code|IC-109|LOT 7 (routine)", "Vial 14, IC-109|Iron (mg/L)||1 (routine)"]
+  expect lines(read, added) == ["Vial 14, LOT 7|Code|LOT 7|IC-109", "Vial 14, LOT 7|Iron (mg/L)|1|"]
 }
 
 test "when a read vial and an unread one swap places, it matters which was dragged" {

@@ -1,4 +1,5 @@
 // A run's record of corrections, which only grows.
+import fields
 import ./changes { Change }
 import ./failures { Cleared }
 import ./run { Run }
@@ -21,6 +22,8 @@ pub data Correction {
   voided: List<Int>,
   cleared: List<Cleared>,
 }
+
+pub Correction is fields.Fields
 
 pub fn Correction.clears_failure(self) -> Bool { not @cleared.is_empty() }
 

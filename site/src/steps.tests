@@ -1,5 +1,5 @@
 // What a person does on the page, for the page tests to share.
-import test_tabs { BrowserTab, css }
+import test_tabs { BrowserTab, css, wait }
 import ./navigation { Screen }
 
 pub fn open_screen(tab: BrowserTab, screen: Screen) {
@@ -68,4 +68,19 @@ pub fn correct_day(tab: BrowserTab, vial: Int, day: Str) {
 pub fn day_changes(tab: BrowserTab) -> List<Text> {
   open_screen(tab, :bench)
   tab.texts(css(".vials tr:has(.new-day) :is(.vial-name small, .new-day)"))
+}
+
+// Drags one vial to another's place, by the names that they show.
+pub fn move(tab: BrowserTab, name: Str, to: Str) {
+  tab.click("Reorder")
+  tab.drag(css("dialog li", showing: name), css("dialog li", showing: to))
+  wait(1s)
+  tab.click("Done")
+}
+
+// Each correction's number, with its kind unless it's an edit, and then a line for each thing that
+// it changed or did. The newest is first.
+pub fn recorded(tab: BrowserTab) -> List<Text> {
+  open_screen(tab, :corrections)
+  tab.texts(css(".corrections :is(.serial strong, .serial .badge, li)"))
 }
