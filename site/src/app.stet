@@ -88,7 +88,12 @@ view Page() {
         selected={navigation.screen}
         on.select={navigation.show(value)}
       >
-        view label(screen) { {screen.label} }
+        view label(screen) {
+          {screen.label}
+          if screen == :corrections and not lab.unexplained.is_empty() {
+            " " <span class="badge warning">"{lab.unexplained.size}"</span>
+          }
+        }
       </tabs.Tabs>
       <p class="headline" role="status">{summary.headline(lab.current)}</p>
     </div>

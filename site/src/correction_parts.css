@@ -3,3 +3,5 @@ li { margin: 0 }
 strong { font-weight: 600 }
 .cleared { color: var(--destructive) }
 .when { color: var(--muted-foreground); font-size: 0.87rem; font-weight: 400 }
+.explanation { display: block; overflow-wrap: anywhere }
+.explanation small { display: block; color: var(--muted-foreground) }

@@ -50,3 +50,14 @@ pub view Consequences(correction: Correction) {
     }
   </ul>
 }
+
+// It draws nothing for a correction that has no reason and needs none.
+pub view Explanation(correction: Correction) {
+  if correction.reason is some(reason) {
+    <span class="explanation">
+      "“{reason.text}” "<small>"{reason.name}, {locale.date(reason.date)}"</small>
+    </span>
+  } else if correction.needs_reason() {
+    <span class="explanation"><span class="badge warning">"Needs a reason"</span></span>
+  }
+}

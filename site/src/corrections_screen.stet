@@ -2,8 +2,9 @@
 import icons { Icon }
 import locale
 import extra/data_table
-import ./correction_parts { Changes, Consequences, When }
+import ./correction_parts { Changes, Consequences, Explanation, When }
 import ./lab
+import ./reason_form { ReasonForm }
 import ./record { Correction }
 
 fn column(field: Str, label: Str, width: data_table.Width? = none) -> data_table.Column {
@@ -11,10 +12,14 @@ fn column(field: Str, label: Str, width: data_table.Width? = none) -> data_table
 }
 
 pub view CorrectionsScreen() {
+  // The number of the correction that's being given a reason.
+  var explaining: Int? = none
+
   live columns = [
     column("correction", "Correction", width: 190),
     column("changes", "What changed"),
     column("consequences", "What it did"),
+    column("reason", "Reason", width: 260),
   ]
   live table =
     data_table.table(lab.corrections.reversed(), it => "{it.number}", @columns, is_paged: false)
@@ -32,18 +37,29 @@ pub view CorrectionsScreen() {
       </div>
     } else {
       <data_table.Table table={@table} label="Corrections" class="corrections">
-        view cell(correction, field) { <Cell correction={correction} field={field}/> }
+        view cell(correction, field) { <Cell correction={correction} field={field} on.explain={@explaining = correction.number}/> }
       </data_table.Table>
     }
   </section>
+  if lab.corrections.first_where(it => it.number == @explaining) is some(correction) {
+    <ReasonForm key={correction.number} correction={correction} on.close={@explaining = none}/>
+  }
 }
 
-view Cell(correction: Correction, field: Str) {
+view Cell(correction: Correction, field: Str, on.explain) {
   match field {
     "correction" => <div class="serial">
       <strong>"Correction {correction.number} "</strong><When correction={correction}/>
     </div>
     "changes" => <Changes changes={correction.changes}/>
-    else => <Consequences correction={correction}/>
+    "consequences" => <Consequences correction={correction}/>
+    else => <div class="reason">
+      <Explanation correction={correction}/>
+      if correction.reason is none {
+        <button class="small screen-only" class.ghost={not correction.needs_reason()} aria-label="Give a reason for correction {correction.number}" on.click={on.explain()}>
+          "Give a reason"
+        </button>
+      }
+    </div>
   }
 }

@@ -8,7 +8,7 @@ import extra/undo
 import widgets/toasts
 import ./certificate { Certificate }
 import ./notebook
-import ./record { Kind, Step }
+import ./record { Kind, Reason, Step }
 import ./register { Signature }
 import ./run { Run }
 
@@ -52,6 +52,7 @@ pub live sheet = @sheets[@store.value.position_of(@open_id.value) else (@sheets.
 pub live is_unreadable = @store.is_unreadable
 pub live current = @sheet.run
 pub live corrections = @sheet.record.corrections
+pub live unexplained = @corrections.filter(it => it.needs_reason()).map(it => it.number)
 pub live can_undo = @history.can_undo()
 pub live can_redo = @history.can_redo()
 
@@ -126,7 +127,17 @@ fn save(changed: Version, kind: Kind, dragged: Int?) -> ignorable Bool {
     )
   }
 
+  if effects.correction is some(it) and it.needs_reason() {
+    toasts.show("Correction {it.number} cleared a failure, so it needs a reason.", kind: :warning)
+  }
+
   true
+}
+
+// Returns false if another tab got there first.
+pub fn give_reason(number: Int, reason: Reason) -> Bool {
+  id = @sheet.id
+  @store.change(book => book.give_reason(id, number, reason))
 }
 
 // Returns how many were issued, or none if they couldn't be saved. They're then taken back before

@@ -3,7 +3,7 @@
 import json { Json }
 import ./certificate { Certificate }
 import ./example
-import ./record { Correction, Record, Step }
+import ./record { Correction, Reason, Record, Step }
 import ./register { Register, Signature, Signed }
 import ./run { Run }
 
@@ -139,6 +139,12 @@ pub fn Notebook.set_run(
   correction = @sheets[position].record.note(seen, run, step, voided)
   @sheets[position].run = run
   Effects { voided, correction }
+}
+
+// Returns false if another tab has given the correction a reason, or has deleted its run.
+pub fn Notebook.give_reason(edit self, id: Int, number: Int, reason: Reason) -> Bool {
+  position = @position_of(id) else return false
+  @sheets[position].record.give_reason(number, reason)
 }
 
 // The last run stays, since a new one is laid out from it.

@@ -1,5 +1,7 @@
 // A run's record of corrections, which only grows.
 import fields
+import time
+import unicode
 import ./changes { Change }
 import ./failures { Cleared }
 import ./run { Run }
@@ -13,6 +15,11 @@ pub table Kind | label: Str {
 // How and when the run was changed. `dragged` is the id of the vial that was moved, if one was.
 pub data Step { kind: Kind, at: Moment, dragged: Int? = none }
 
+pub type Filled = Text where not unicode.trim(it).is_empty(), "can't be blank"
+
+// `name` is that of whoever gave it.
+pub data Reason { text: Filled, name: Filled, date: time.Date }
+
 // `voided` has the numbers of the signed certificates that it made void.
 pub data Correction {
   key number: Int,
@@ -21,11 +28,14 @@ pub data Correction {
   changes: List<Change>,
   voided: List<Int>,
   cleared: List<Cleared>,
+  reason: Reason? = none,
 }
 
 pub Correction is fields.Fields
 
 pub fn Correction.clears_failure(self) -> Bool { not @cleared.is_empty() }
+
+pub fn Correction.needs_reason(self) -> Bool { @clears_failure() and @reason is none }
 
 // The oldest is first.
 pub data Record { corrections: List<Correction> = [] }
@@ -51,4 +61,17 @@ pub fn Record.note(edit self, before: Run, after: Run, step: Step, voided: [Int]
   correction = Correction { number, at: step.at, kind: step.kind, changes: listed, voided, cleared }
   @corrections.push(correction)
   correction
+}
+
+// Returns false, and does nothing, if there's no such correction or it has a reason already.
+pub fn Record.give_reason(edit self, number: Int, reason: Reason) -> Bool {
+  claim result == (1 <= number <= old @corrections.size and (old @corrections)[number - 1].reason is none)
+  claim @corrections.size == old @corrections.size
+  claim every i, was in old @corrections {
+    @corrections[i] == if result and i + 1 == number { Correction { ..was, reason } } else { was }
+  }
+
+  if not 1 <= number <= @corrections.size or @corrections[number - 1].reason is not none { return false }
+  @corrections[number - 1].reason = reason
+  true
 }

@@ -84,3 +84,15 @@ pub fn recorded(tab: BrowserTab) -> List<Text> {
   open_screen(tab, :corrections)
   tab.texts(css(".corrections :is(.serial strong, .serial .badge, li)"))
 }
+
+pub fn fill_in_reason(tab: BrowserTab, number: Int, text: Str, name: Str = "Ada") {
+  open_screen(tab, :corrections)
+  tab.click("Give a reason for correction {number}")
+  tab.type("Reason", text)
+  tab.type("Your name", name)
+}
+
+pub fn give_reason(tab: BrowserTab, number: Int, text: Str = "Misread the printout") {
+  fill_in_reason(tab, number, text)
+  tab.click("Save the reason")
+}
