@@ -5,6 +5,7 @@ import ./certificate { Certificate }
 import ./document { Document }
 import ./lab
 import ./papers { Paper, number_text }
+import ./reasons_needed { ReasonsNeeded }
 import ./signing_form { SigningForm }
 import ./summary
 
@@ -17,6 +18,7 @@ pub view CertificatesScreen() {
   var today = lab.today()
 
   live all = papers.all(lab.sheet)
+  live is_held = not lab.unexplained.is_empty()
   live issued = @all.filter(paper => paper.stage == :issued)
   live ready = @all
     .filter(paper => paper.stage == :draft and not is_early(paper))
@@ -41,6 +43,7 @@ pub view CertificatesScreen() {
     paper.stage == :draft and not paper.certificate.is_measured_by(@today)
   }
 
+  <ReasonsNeeded/>
   if @all.is_empty() {
     <NoCertificates/>
   } else {
@@ -49,7 +52,9 @@ pub view CertificatesScreen() {
         <header class="row">
           <h2>"Certificates"</h2>
           if @ready.size > 1 {
-            <button class="small end" on.click={@signing = @ready}>"Sign all {@ready.size}"</button>
+            <button class="small end" disabled={@is_held} on.click={@signing = @ready}>
+              "Sign all {@ready.size}"
+            </button>
           }
         </header>
         <ul>
@@ -84,7 +89,7 @@ pub view CertificatesScreen() {
           if @chosen is some(paper) and paper.stage == :draft {
             <button
               class="primary"
-              disabled={is_early(paper)}
+              disabled={@is_held or is_early(paper)}
               on.click={@signing = [paper.certificate]}
             >
               <Icon name={icons.pen_line}/>"Sign this certificate"

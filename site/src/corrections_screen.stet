@@ -4,7 +4,9 @@ import locale
 import extra/data_table
 import ./correction_parts { Changes, Consequences, Explanation, When }
 import ./lab
+import ./navigation
 import ./reason_form { ReasonForm }
+import ./reasons_needed { ReasonsNeeded }
 import ./record { Correction }
 
 fn column(field: Str, label: Str, width: data_table.Width? = none) -> data_table.Column {
@@ -24,6 +26,13 @@ pub view CorrectionsScreen() {
   live table =
     data_table.table(lab.corrections.reversed(), it => "{it.number}", @columns, is_paged: false)
 
+  task open_on_sought {
+    restart on navigation.sought_correction
+
+    if navigation.take_sought_correction() is some(number) { @explaining = number }
+  }
+
+  <ReasonsNeeded/>
   <section class="sheet">
     <header class="row">
       <hgroup>

@@ -8,7 +8,7 @@ import extra/undo
 import widgets/toasts
 import ./certificate { Certificate }
 import ./notebook
-import ./record { Kind, Reason, Step }
+import ./record { Correction, Kind, Reason, Step }
 import ./register { Signature }
 import ./run { Run }
 
@@ -140,20 +140,22 @@ pub fn give_reason(number: Int, reason: Reason) -> Bool {
   @store.change(book => book.give_reason(id, number, reason))
 }
 
-// Returns how many were issued, or none if they couldn't be saved. They're then taken back before
-// anything is drawn, since a reload would forget them and give their numbers to others.
-pub fn sign(drafts: [Certificate], signature: Signature) -> Int? {
+pub type Signing = issued(count: Int) | correction_not_shown | not_saved
+
+// Certificates that can't be saved are taken back before anything is drawn, since a reload would
+// forget them and give their numbers to others.
+pub fn sign(drafts: [Certificate], shown: [Correction], signature: Signature) -> Signing {
   @next_number.read_again()
   (id, first_free) = (@sheet.id, @next_number.value)
   (unsigned, issued) = @store.change(book => {
     before = copy book
     book.skip_to(first_free)
-    (before, book.sign(id, drafts, signature))
+    (before, book.sign(id, drafts, shown, signature))
   })
 
-  if not @store.has_failed { return issued }
+  if not @store.has_failed { return :issued(issued else return :correction_not_shown) }
   @store.change(book => book = copy unsigned)
-  none
+  :not_saved
 }
 
 pub fn today() -> time.Date {

@@ -13,6 +13,16 @@ pub var screen = Screen.bench
 // The vial that the bench sheet should open on.
 pub var sought: Int? = none
 
+// The correction that the Corrections screen has yet to open on.
+pub var sought_correction: Int? = none
+
 pub fn show(next: Screen) { (@screen, @sought) = (next, none) }
 
 pub fn show_vial(vial_id: Int) { (@screen, @sought) = (:bench, vial_id) }
+
+pub fn show_correction(number: Int) {
+  show(:corrections)
+  @sought_correction = number
+}
+
+pub fn take_sought_correction() -> Int? { @sought_correction.take() }

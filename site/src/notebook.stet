@@ -162,9 +162,18 @@ pub fn Notebook.skip_to(edit self, number: Int) {
   @next_number = max(@next_number, number)
 }
 
-// Signs those of the drafts that the run still bears out, and returns how many that was.
-pub fn Notebook.sign(edit self, id: Int, drafts: [Certificate], signature: Signature) -> Int {
+// Signs those of the drafts that the run still bears out, and returns how many that was. Returns
+// none, and signs nothing, if a correction that cleared a failure has no reason, or isn't among
+// those that the signer was `shown`.
+pub fn Notebook.sign(
+  edit self,
+  id: Int,
+  drafts: [Certificate],
+  shown: [Correction],
+  signature: Signature,
+) -> Int? {
   position = @position_of(id) else return 0
+  if not @sheets[position].record.allows_signing(shown) { return none }
   run = copy @sheets[position].run
   first_number = @next_number
   for draft in drafts {

@@ -8,6 +8,10 @@ fn reading(iron: Reading) -> Run {
   run_of([control(10), portion(1, iron), portion(2, 2), control(10)])
 }
 
+fn ada() -> Signature { Signature { name: "Ada", date: day() } }
+
+fn reason() -> Reason { Reason { text: "A slip", name: "Ada", date: day() } }
+
 type Which = oldest | newest
 type Deed = start | sign(Which) | correct(Which) | delete(Which) | reload
 
@@ -34,8 +38,9 @@ test "certificates are numbered 1, 2, 3 and so on, whatever is corrected or dele
       }
       :sign(which) => {
         sheet = pick(book, which)
-        count =
-          book.sign(sheet.id, certificate.all(sheet.run), Signature { name: "Ada", date: day() })
+        for it in sheet.record.corrections { _ = book.give_reason(sheet.id, it.number, reason()) }
+        shown = copy pick(book, which).record.corrections
+        count = book.sign(sheet.id, certificate.all(sheet.run), shown, ada())
         added = pick(book, which).register.signed[sheet.register.signed.size..].map(it => it.number)
         expect added.size == count
         issued.extend(added)
@@ -52,7 +57,7 @@ test "a run that another tab has deleted can't be changed or signed" {
   book.remove(id)
   before = copy book
   book.set_run(id, reading(2), reading(3), by_hand())
-  expect book.sign(id, certificate.all(reading(2)), Signature { name: "Ada", date: day() }) == 0
+  expect book.sign(id, certificate.all(reading(2)), [], ada()) == 0
   expect book == before and book.add(reading(2)) != id
 }
 
@@ -71,7 +76,7 @@ test "a sample that's added after Undo doesn't get the id of one that was undone
 test "a step's correction is numbered, dated and saved with it, and names what it made void" {
   var book = first_visit()
   id = book.add(reading(2))
-  _ = book.sign(id, certificate.all(reading(2)), Signature { name: "Ada", date: day() })
+  _ = book.sign(id, certificate.all(reading(2)), [], ada())
   book.set_run(id, reading(2), reading(3), by_hand())
   book.set_run(id, reading(2), reading(4), by_hand())  // This one is out of date.
   book.set_run(id, reading(3), reading(2), Step { kind: :undo, at: Clock.now() + 1h })
@@ -80,4 +85,24 @@ test "a step's correction is numbered, dated and saved with it, and names what i
   expect saved.sheets[1].record.corrections.map(
     it => (it.number, it.kind.label, it.at - Clock.now(), it.voided)
   ) == [(1, "Edit", 0s, [1]), (2, "Undo", 1h, [])]
+}
+
+test "nothing is signed until a correction that cleared a failure has a reason, shown with it" {
+  var book = first_visit()
+  first = copy book.sheets[0].run
+  var passing = copy first
+  passing.vials[3].readings.sodium = 2.3
+  book.set_run(1, first, passing, by_hand())
+  (drafts, unexplained) = (certificate.all(passing), copy book.sheets[0].record.corrections)
+  expect book.sign(1, drafts, unexplained, ada()) is none
+
+  // Another run isn't held up.
+  other = book.add(reading(2))
+  expect book.sign(other, certificate.all(reading(2)), [], ada()) == 2
+
+  expect book.give_reason(1, 1, reason())
+  expect book.sign(1, drafts, [], ada()) is none
+    and book.sign(1, drafts, unexplained, ada()) is none
+  expect book.sheets[0].register.signed.is_empty()
+  expect book.sign(1, drafts, copy book.sheets[0].record.corrections, ada()) == 4
 }

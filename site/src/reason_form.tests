@@ -1,5 +1,5 @@
 import test_tabs { BrowserTab, css, open_tab }
-import ./steps { enter, fill_in_reason, give_reason, open_screen, recorded, shown }
+import ./steps { enter, fill_in_reason, give_reason, open_screen, recorded, shown, unheard }
 
 with test_tabs
 
@@ -49,14 +49,6 @@ test "of two tabs that give one correction a reason, the first stands" {
   expect second.is_disabled("Save the reason")
   second.click("Cancel")
   expect reasons(second) == [misread]
-}
-
-// Another tab does something while this one is frozen, and doesn't hear of it.
-fn unheard(tab: BrowserTab, act: fn(BrowserTab)) {
-  other = open_tab("/", browser: "other")
-  other.store(:unsent, "notebook", tab.stored(:unsent, "notebook"))
-  act(other)
-  tab.store(:unsent, "notebook", other.stored(:unsent, "notebook"), is_heard: false)
 }
 
 test "a tab that was frozen can't write over a reason" {

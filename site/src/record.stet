@@ -75,3 +75,12 @@ pub fn Record.give_reason(edit self, number: Int, reason: Reason) -> Bool {
   @corrections[number - 1].reason = reason
   true
 }
+
+// Whether someone who has been shown these corrections may sign.
+pub fn Record.allows_signing(self, shown: [Correction]) -> Bool {
+  claim result == every it in @corrections {
+    it.cleared.is_empty() or (it.reason is not none and shown.has(it))
+  }
+
+  @corrections.all(it => not it.clears_failure() or (it.reason is not none and shown.has(it)))
+}

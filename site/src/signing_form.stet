@@ -3,43 +3,49 @@ import unicode
 import widgets/dialog
 import widgets/toasts
 import ./certificate { Certificate }
+import ./correction_parts { Changes, Consequences, Explanation, When }
 import ./lab
+import ./record { Correction }
 import ./register { Signature }
 import ./summary
 
 // It's kept from one signing to the next, but isn't saved, since a bench computer is often shared.
 var signer = ""
 
-fn sign(drafts: [Certificate]) {
-  signature = Signature { name: unicode.trim(@signer), date: lab.today() }
-  issued = lab.sign(drafts, signature) else {
-    toasts.show(
-      "Nothing was signed, since this browser couldn't save it. If its storage is full, delete an old run. Otherwise reload the page.",
+fn sign(drafts: [Certificate], shown: [Correction]) {
+  match lab.sign(drafts, shown, Signature { name: unicode.trim(@signer), date: lab.today() }) {
+    :issued(count) if count == drafts.size =>
+      toasts.show("Issued {count.with_noun("certificate", "certificates")}.", kind: :success)
+    :issued(count) => toasts.show(
+      "Issued {count} of {drafts.size}. The rest changed in another tab, so look at them again.",
+      kind: :warning,
+    )
+    :correction_not_shown => toasts.show(
+      "Nothing was signed, since another tab has made a correction that cleared a failure. You have to see it, with its reason, before you sign.",
       kind: :error,
     )
-    return
-  }
-
-  if issued == drafts.size {
-    toasts.show("Issued {issued.with_noun("certificate", "certificates")}.", kind: :success)
-  } else {
-    toasts.show(
-      "Issued {issued} of {drafts.size}. The rest changed in another tab, so look at them again.",
-      kind: :warning,
+    :not_saved => toasts.show(
+      "Nothing was signed, since this browser couldn't save it. If its storage is full, delete an old run. Otherwise reload the page.",
+      kind: :error,
     )
   }
 }
 
 pub view SigningForm(drafts: List<Certificate>, on.close) {
+  // These stay as they were when the dialog opened, so that none can slip in where she has already
+  // read.
+  var shown = lab.corrections.filter(it => it.clears_failure())
+
   <dialog.AlertDialog aria-label="Sign off" on.close={on.close()}>
     <form
       on.submit={
         if unicode.trim(@signer).is_empty() { return }
-        sign(drafts)
+        sign(drafts, @shown)
         on.close()
       }
     >
       <h2>"Sign {drafts.size.with_noun("certificate", "certificates")}"</h2>
+      <Corrections clearing={@shown} others={lab.corrections.count(it => not it.clears_failure())}/>
       <ul class="list">
         for draft in drafts key draft.sample_code {
           standing = summary.of_conclusion(draft.conclusion())
@@ -64,4 +70,27 @@ pub view SigningForm(drafts: List<Certificate>, on.close) {
       </footer>
     </form>
   </dialog.AlertDialog>
+}
+
+view Corrections(clearing: List<Correction>, others: Int) {
+  <section class="shown-corrections" aria-label="Corrections">
+    if not clearing.is_empty() {
+      <h3>"{clearing.size.with_noun("correction", "corrections")} cleared a failure"</h3>
+    }
+    for correction in clearing {
+      <article>
+        <p><strong>"Correction {correction.number} "</strong><When correction={correction}/></p>
+        <Changes changes={correction.changes}/>
+        <Consequences correction={correction}/>
+        <Explanation correction={correction}/>
+      </article>
+    }
+    if others > 0 {
+      <p class="muted">
+        "{others.with_noun("other correction", "other corrections")} cleared no failure."
+      </p>
+    } else if clearing.is_empty() {
+      <p class="muted">"Nothing in this run has been corrected."</p>
+    }
+  </section>
 }

@@ -1,5 +1,5 @@
 // What a person does on the page, for the page tests to share.
-import test_tabs { BrowserTab, css, wait }
+import test_tabs { BrowserTab, css, open_tab, wait }
 import ./navigation { Screen }
 
 pub fn open_screen(tab: BrowserTab, screen: Screen) {
@@ -95,4 +95,12 @@ pub fn fill_in_reason(tab: BrowserTab, number: Int, text: Str, name: Str = "Ada"
 pub fn give_reason(tab: BrowserTab, number: Int, text: Str = "Misread the printout") {
   fill_in_reason(tab, number, text)
   tab.click("Save the reason")
+}
+
+// Another tab does something while this one is frozen, and doesn't hear of it.
+pub fn unheard(tab: BrowserTab, act: fn(BrowserTab)) {
+  other = open_tab("/", browser: "other")
+  other.store(:unsent, "notebook", tab.stored(:unsent, "notebook"))
+  act(other)
+  tab.store(:unsent, "notebook", other.stored(:unsent, "notebook"), is_heard: false)
 }

@@ -1,0 +1,2 @@
+.reasons-needed { display: flex; flex-wrap: wrap; align-items: center; justify-content: space-between; gap: 0.5rem 1rem; margin: 0 0 1rem }
+p { margin: 0 }
