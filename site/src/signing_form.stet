@@ -44,7 +44,9 @@ pub view SigningForm(drafts: List<Certificate>, on.close) {
         on.close()
       }
     >
-      <h2>"Sign {drafts.size.with_noun("certificate", "certificates")}"</h2>
+      // The focus starts here, since on the name it would scroll past all that she has to read.
+      <h2 tabindex="-1" autofocus>"Sign {drafts.size.with_noun("certificate", "certificates")}"</h2>
+      <Tally failing={drafts.count(it => it.conclusion() == :does_not_conform)}/>
       <Corrections clearing={@shown} others={lab.corrections.count(it => not it.clears_failure())}/>
       <ul class="list">
         for draft in drafts key draft.sample_code {
@@ -57,7 +59,7 @@ pub view SigningForm(drafts: List<Certificate>, on.close) {
       </ul>
       <label>
         "Your name"
-        <input autofocus autocomplete="name" aria-label="Your name" value={edit @signer}/>
+        <input autocomplete="name" aria-label="Your name" value={edit @signer}/>
         <small>
           "Signing can't be undone. If the run later changes what a certificate says, that certificate becomes void."
         </small>
@@ -70,6 +72,16 @@ pub view SigningForm(drafts: List<Certificate>, on.close) {
       </footer>
     </form>
   </dialog.AlertDialog>
+}
+
+view Tally(failing: Int) {
+  if failing == 0 {
+    <p class="tally muted">"No certificate here is outside its limits."</p>
+  } else {
+    <p class="tally alert danger">
+      "{failing.with_noun("certificate doesn't", "certificates don't")} conform."
+    </p>
+  }
 }
 
 view Corrections(clearing: List<Correction>, others: Int) {

@@ -1,5 +1,5 @@
 import test_tabs { BrowserTab, css, open_tab }
-import ./steps { enter, give_reason, open_screen, paste_at, unheard }
+import ./steps { enter, give_reason, open_screen, paste_at, read_reruns, unheard }
 
 with test_tabs
 
@@ -107,4 +107,27 @@ test "nothing is signed if another tab clears a failure while the dialog is open
   expect corrections_shown(tab)[2] == "Vial 8, QC-3: Calcium (mg/L) from 8.62 to 9.62"
   sign_and_issue(tab)
   expect tab.is_visible("Issued 7 certificates.")
+}
+
+test "the dialog opens at the top of a long list, and says how many don't conform" {
+  tab = open_tab("/")
+  read_reruns(tab, "2027-01-11")
+  tab.resize(800, 420)
+  open_dialog(tab, 8)
+  expect tab.texts(css(".tally")) == ["1 certificate doesn't conform."]
+  expect corrections_shown(tab) == ["Nothing in this run has been corrected."]
+  expect tab.bounding_box(css("dialog h2")).y >= 0.0
+  expect tab.bounding_box(css("dialog input")).y > 420.0
+  sign_and_issue(tab)
+  expect tab.is_visible("Issued 8 certificates.")
+}
+
+test "that count is of just the certificates that are being signed" {
+  tab = open_tab("/")
+  enter(tab, 3, :iron, "2")
+  open_dialog(tab, 4)
+  expect tab.texts(css(".tally")) == ["2 certificates don't conform."]
+  tab.click("Cancel")
+  tab.click("Sign this certificate")
+  expect tab.texts(css(".tally")) == ["No certificate here is outside its limits."]
 }
