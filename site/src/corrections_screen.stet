@@ -1,4 +1,5 @@
 // The open run's record of corrections.
+import browser
 import icons { Icon }
 import locale
 import extra/data_table
@@ -8,6 +9,11 @@ import ./navigation
 import ./reason_form { ReasonForm }
 import ./reasons_needed { ReasonsNeeded }
 import ./record { Correction }
+import ./record_csv
+
+fn download() {
+  Files.download(File([record_csv.text(lab.corrections)], "corrections-{lab.current.date}.csv"))
+}
 
 fn column(field: Str, label: Str, width: data_table.Width? = none) -> data_table.Column {
   data_table.column(field, label, width: width, cell_class: "wrap", has_data: false)
@@ -39,6 +45,12 @@ pub view CorrectionsScreen() {
         <h2>"Record of corrections"</h2>
         <p>"{lab.current.name}, {locale.date(lab.current.date)}"</p>
       </hgroup>
+      <button class="small end screen-only" on.click={Window.print()}>
+        <Icon name={icons.printer}/>"Print"
+      </button>
+      <button class="small screen-only" disabled={lab.corrections.is_empty()} on.click={download()}>
+        <Icon name={icons.download}/>"Download CSV"
+      </button>
     </header>
     if lab.corrections.is_empty() {
       <div class="empty">
@@ -46,7 +58,9 @@ pub view CorrectionsScreen() {
       </div>
     } else {
       <data_table.Table table={@table} label="Corrections" class="corrections">
-        view cell(correction, field) { <Cell correction={correction} field={field} on.explain={@explaining = correction.number}/> }
+        view cell(correction, field) {
+          <Cell correction={correction} field={field} on.explain={@explaining = correction.number}/>
+        }
       </data_table.Table>
     }
   </section>
@@ -65,7 +79,12 @@ view Cell(correction: Correction, field: Str, on.explain) {
     else => <div class="reason">
       <Explanation correction={correction}/>
       if correction.reason is none {
-        <button class="small screen-only" class.ghost={not correction.needs_reason()} aria-label="Give a reason for correction {correction.number}" on.click={on.explain()}>
+        <button
+          class="small screen-only"
+          class.ghost={not correction.needs_reason()}
+          aria-label="Give a reason for correction {correction.number}"
+          on.click={on.explain()}
+        >
           "Give a reason"
         </button>
       }

@@ -1,5 +1,12 @@
+import csv
+import json
 import test_tabs { BrowserTab, css, open_blank_tab, open_tab }
-import ./steps { cell, correct_day, enter, move, open_screen, paste_at, read_reruns, recorded }
+import ./helpers { by_hand }
+import ./notebook
+import ./quantities { MgPerLitre }
+import ./steps {
+  cell, correct_day, enter, give_reason, move, open_screen, paste_at, read_reruns, recorded,
+}
 
 with test_tabs
 
@@ -188,4 +195,54 @@ test "a move is of the vial that was dragged, and so are its Undo and Redo" {
     "Vial 14, QC-5: Place in the run from 14 to 13",
   )
   expect recorded(tab).filter(it => it.starts_with("Vial")) == [up, down, up, down]
+}
+
+fn downloaded(tab: BrowserTab) -> List<Text> {
+  open_screen(tab, :corrections)
+  tab.click("Download CSV")
+  csv.rows(tab.downloads()[0].text(), ',').map(cells => cells.join("|").replace("\u{202f}", " "))
+}
+
+test "after a reload, the download and the printout have a correction and its reason" {
+  tab = open_tab("/")
+  sign_all(tab, 4)
+  enter(tab, 4, :sodium, "2.3")
+  give_reason(tab, 1)
+  tab.reload()
+  expect downloaded(tab) == [
+    "Correction|Date|Time|Step|Where|What|Old value|New value|Made void|Failures cleared|Reason|Given by|Given on",
+    "1|2027-03-01|9:00 AM|Edit|Vial 4, IC-103|Sodium (mg/L)|2.4018|2.3|No. 0003|IC-103's sodium was 30.004 mg, outside its limits.|Misread the printout|Ada|2027-03-01",
+  ]
+  expect tab.is_visible("Print")
+  tab.set_printing(true)
+  expect tab.is_visible("Example: infant cereals, Jan 8, 2027") and not tab.is_visible("Print")
+  expect ["from 2.4018 to 2.3", sodium, "Misread the printout", "Ada"].all(
+    it => tab.has_text(css(".corrections"), it)
+  )
+}
+
+test "the download has a row for each change" {
+  tab = open_tab("/")
+  paste_at(tab, 2, :iron, "0.781\n0.812\n0.447")
+  expect downloaded(tab)[1..] == [
+    "1|2027-03-01|9:00 AM|Edit|Vial 3, IC-102|Iron (mg/L)|0.802|0.812|||||",
+    "1|2027-03-01|9:00 AM|Edit|Vial 4, IC-103|Iron (mg/L)|0.437|0.447|||||",
+  ]
+}
+
+test "a long record prints whole" {
+  set_time_limit(2m)
+  var book = notebook.first_visit()
+  for number in 1..=500 {
+    before = copy book.sheets[0].run
+    var after = copy before
+    after.vials[1].readings.iron = MgPerLitre.units(7000 + number)
+    book.set_run(1, before, after, by_hand())
+  }
+
+  tab = open_tab("/")
+  tab.store(:unsent, "notebook", json.encode(book))
+  open_screen(tab, :corrections)
+  tab.set_printing(true)
+  expect tab.texts(css(".serial strong")) == List.filled_by(500, i => "Correction {500 - i}")
 }
