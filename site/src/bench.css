@@ -22,6 +22,7 @@
 /* A click gives the table the focus. If that scrolled the page, another row would end up under the pointer. */
 .vials :global(table) { scroll-margin: -100vh -100vw }
 .vials :global(:is(td, th)) { padding-inline: 0.55rem }
+.vials :global(td:not(:first-child):has(.corrected)) { position: relative }
 .vials :global(td:has(input, select)) { padding-inline: 0 }
 .vials :global(tr:has([data-kind="control"])) { --row-background: var(--muted) }
 .vials :global(tr:has(.new-day) > *) { background-image: linear-gradient(var(--ring) 2px, transparent 2px) }

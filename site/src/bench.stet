@@ -101,6 +101,7 @@ pub view Bench() {
   live cursor =
     grid.cursor(@table, can_edit: (row, field) => row.can_edit(field), on.edit: store(value))
 
+  live corrected = rows.corrected_cells(lab.corrections)
   live selected = @cursor.cell.map(cell => lab.current.vials.get(cell.line)?.id) else none
 
   fn select(vial_id: Int, column: Size) {
@@ -175,7 +176,9 @@ pub view Bench() {
         role="presentation"
         on.click={if is_tap_on_cell(event) and @cursor.editing is none { @cursor.open() }}
       >
-        view cell(row, field) { <Cell row={row} field={field}/> }
+        view cell(row, field) {
+          <Cell row={row} field={field} is_corrected={@corrected.has((row.id, field))}/>
+        }
       </grid.Grid>
     </section>
     if @is_reordering { <ReorderDialog on.close={@is_reordering = false}/> }

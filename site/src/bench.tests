@@ -1,5 +1,5 @@
-import test_tabs { BrowserTab, css, open_tab, wait }
-import ./steps { Heading, add_reruns, cell, day_changes, enter, paste_at, shown, status_of }
+import test_tabs { BrowserTab, css, open_tab }
+import ./steps { Heading, add_reruns, cell, day_changes, enter, move, paste_at, shown, status_of }
 
 with test_tabs
 
@@ -95,10 +95,7 @@ test "in a short window, a click lands on its row and the keys keep the cursor i
 
 test "moving a sample out from beside a failed control changes what it rests on" {
   tab = open_tab("/")
-  tab.click("Reorder")
-  tab.drag(css("dialog li", showing: "IC-104"), css("dialog li", showing: "IC-102"))
-  wait(1s)
-  tab.click("Done")
+  move(tab, "IC-104", "IC-102")
   expect (shown(tab, 3, :name), status_of(tab, 3, :calcium)) == ("3 IC-104", "within")
 }
 
@@ -138,9 +135,21 @@ test "the reason for a refusal is in sight, even when the end of the sheet isn't
 test "a moved vial keeps its day" {
   tab = open_tab("/")
   add_reruns(tab, day: "2027-01-11")
-  tab.click("Reorder")
-  tab.drag(css("dialog li", showing: "IC-104 rerun"), css("dialog li", showing: "IC-102"))
-  wait(1s)
-  tab.click("Done")
+  move(tab, "IC-104 rerun", "IC-102")
   expect day_changes(tab) == ["3", "Jan 11, 2027", "4", "Jan 8, 2027", "15", "Jan 11, 2027"]
+}
+
+fn marked(tab: BrowserTab) -> List<Text> { tab.texts(css(".vials :is(td, th):has(.corrected)")) }
+
+test "each corrected cell is marked, and the mark stays with its vial" {
+  tab = open_tab("/")
+  paste_at(tab, 2, :iron, "0.781\n0.812\n0.447")
+  expect marked(tab) == ["0.812", "0.447"]
+  paste_at(tab, 6, :name, "LOT 7\tMultigrain, Little Acorn\t0.5\t100\t2\t0.613\t11\t1")
+  tab.click(cell(1, :name))
+  tab.click("Sample after")
+  enter(tab, 2, :weight, "0.4")
+  tab.reload()
+  expect marked(tab)
+    == ["0.812", "0.447", "7 LOT 7", "Multigrain", "0.5000", "100", "×2", "11", "1"]
 }

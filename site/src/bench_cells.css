@@ -8,5 +8,8 @@
 .reading:is([data-status="failed"], [data-status="outside"], [data-status="rerun"]) { color: var(--tone); font-weight: 600 }
 .reading[data-status="superseded"] > span:not(.blank) { color: var(--muted-foreground); text-decoration: line-through }
 
+/* A corrected cell has its corner turned down. */
+.corrected { position: absolute; inset: 0 0 auto auto; width: 0.6rem; height: 0.6rem; background: var(--primary); clip-path: polygon(0 0, 100% 0, 100% 100%) }
+
 /* A line to write on, as on a paper form. */
 .blank { display: inline-block; width: 2.75rem; height: 1em; border-bottom: 2px dotted var(--input) }

@@ -8,7 +8,8 @@ import ./quantities { plain }
 import ./rows { Row }
 import ./status
 
-pub view Cell(row: Row, field: Str) {
+pub view Cell(row: Row, field: Str, is_corrected: Bool) {
+  if is_corrected { <span class="corrected" role="img" aria-label="Corrected"></span> }
   match field {
     "name" => {
       <span class="vial-name" data-kind={row.kind}>

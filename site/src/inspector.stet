@@ -1,6 +1,7 @@
 // The panel beside the bench sheet, which shows the working for the vial that the cursor is on.
 import locale
 import ./controls
+import ./correction_parts { Changes, Explanation, When }
 import ./day_form { DayForm }
 import ./editing
 import ./lab
@@ -54,7 +55,25 @@ pub view Inspector(vial_id: Int, children: view()) {
       }
     }
     <footer class="row">children()</footer>
+    <Corrections vial_id={vial_id}/>
   </aside>
+}
+
+// The newest is first, and each has just its changes to this vial.
+view Corrections(vial_id: Int) {
+  live own = lab.corrections.filter(it => it.changes.any(change => change.is_to_vial(vial_id)))
+
+  if not @own.is_empty() {
+    <ol class="own-corrections" tabindex="0" aria-label="Its corrections">
+      for correction in @own.reversed() {
+        <li>
+          <p><strong>"Correction {correction.number} "</strong><When correction={correction}/></p>
+          <Changes changes={correction.changes.filter(change => change.is_to_vial(vial_id))}/>
+          <Explanation correction={correction}/>
+        </li>
+      }
+    </ol>
+  }
 }
 
 view DayCorrection(vial_id: Int, on.close) {

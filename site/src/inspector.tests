@@ -1,6 +1,7 @@
 import test_tabs { BrowserTab, css, open_tab }
 import ./steps {
-  add_reruns, cell, correct_day, day_changes, enter, open_screen, paste_at, shown, status_of,
+  add_reruns, cell, correct_day, day_changes, enter, give_reason, open_screen, paste_at, shown,
+  status_of,
 }
 
 with test_tabs
@@ -169,4 +170,27 @@ test "a vial's day is corrected with those straight after it, as one step for Un
 
   correct_day(tab, 1, "2027-01-07")
   expect day_changes(tab) == ["1", "Jan 7, 2027", "14", "Jan 11, 2027"]
+}
+
+fn own_corrections(tab: BrowserTab, vial: Int) -> List<Text> {
+  tab.click(cell(vial, :name))
+  tab.texts(css(".own-corrections :is(p > strong, li li, .explanation)"))
+    .map(text => text.words().list().join(" "))
+}
+
+test "the panel lists the vial's own corrections, newest first, with their reasons" {
+  tab = open_tab("/")
+  paste_at(tab, 3, :iron, "0.812\n0.447")
+  enter(tab, 4, :sodium, "2.3")
+  give_reason(tab, 1, "Wrong row")
+  open_screen(tab, :bench)
+  expect own_corrections(tab, 4) == [
+    "Correction 2",
+    "Vial 4, IC-103: Sodium (mg/L) from 2.4018 to 2.3",
+    "Needs a reason",
+    "Correction 1",
+    "Vial 4, IC-103: Iron (mg/L) from 0.437 to 0.447",
+    "“Wrong row” Ada, Mar 1, 2027",
+  ]
+  expect own_corrections(tab, 2).is_empty()
 }

@@ -3,9 +3,11 @@
 import fields
 import time
 import unicode
+import ./changes { Field }
 import ./editing
 import ./nutrients { Nutrient, PerNutrient }
 import ./quantities { Dilution, Reading, Volume, Weight }
+import ./record { Correction }
 import ./run { Run }
 
 type Name = Text where not unicode.trim(it).is_empty(), "can't be blank"
@@ -77,6 +79,32 @@ pub fn Row.can_edit(self, field: Str) -> Bool {
     "product" => @kind == :sample
     "weight" | "volume" | "dilution" => @kind != :control
     else => Nutrient.from_name(field) is some(nutrient) and @wants.of(nutrient)
+  }
+}
+
+// Each cell that the record has a change to, as its vial's id and its row's field.
+pub fn corrected_cells(corrections: [Correction]) -> Set<(Int, Text)> {
+  var cells = Set<(Int, Text)>()
+  for correction in corrections {
+    for change in correction.changes {
+      if change.subject is :vial(id, _, _) and change.difference is :altered(field, _, _) and column_of(field) is some(column) {
+        _ = cells.add((id, column))
+      }
+    }
+  }
+
+  cells
+}
+
+fn column_of(field: Field) -> Text? {
+  match field {
+    :name | :code => "name"
+    :product => "product"
+    :weight => "weight"
+    :volume => "volume"
+    :dilution => "dilution"
+    :reading(nutrient) => nutrient.name
+    else => none
   }
 }
 
