@@ -27,7 +27,7 @@ main :global([role="tabpanel"]) { margin: 0; padding: 0 }
 @media (max-width: 640px) {
   .app { padding-inline: 0.6rem }
   h1 { font-size: 1.2rem }
-  .screens :global([role="tablist"]) { justify-content: space-between; gap: 0.5rem; width: 100% }
+  .screens :global([role="tablist"]) { flex-wrap: wrap; gap: 0 1.1rem; width: 100% }
   .screens :global([role="tab"]) { font-size: 0.9rem }
 }
 

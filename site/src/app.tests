@@ -1,10 +1,11 @@
 import test_tabs { css, open_blank_tab, open_tab }
-import ./steps { cell, open_screen, shown }
+import ./steps { cell, enter, open_screen, shown }
 
 with test_tabs
 
 test "every screen fits a phone" {
   tab = open_tab("/")
+  enter(tab, 8, :calcium, "9.62")  // This gives the record something to show.
   tab.resize(360, 740)
   for screen in Screen.all {
     open_screen(tab, screen)
@@ -30,5 +31,13 @@ test "random use doesn't break the page" {
   set_time_limit(3m)
   tab = open_tab("/")
   open_screen(tab, each(Screen.bench, Screen.reruns, Screen.certificates, Screen.setup))
+  tab.run_random_steps(40)
+}
+
+test "nor does random use of the record" {
+  set_time_limit(3m)
+  tab = open_tab("/")
+  enter(tab, 8, :calcium, "9.62")
+  open_screen(tab, :corrections)
   tab.run_random_steps(40)
 }

@@ -24,10 +24,10 @@ pub view CorrectionsScreen() {
   var explaining: Int? = none
 
   live columns = [
-    column("correction", "Correction", width: 190),
+    column("correction", "Correction", width: 160),
     column("changes", "What changed"),
     column("consequences", "What it did"),
-    column("reason", "Reason", width: 260),
+    column("reason", "Reason", width: 170),
   ]
   live table =
     data_table.table(lab.corrections.reversed(), it => "{it.number}", @columns, is_paged: false)
