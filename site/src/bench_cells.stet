@@ -9,7 +9,9 @@ import ./rows { Row }
 import ./status
 
 pub view Cell(row: Row, field: Str, is_corrected: Bool) {
-  if is_corrected { <span class="corrected" role="img" aria-label="Corrected"></span> }
+  if is_corrected {
+    <span class="corrected" role="img" aria-label="Corrected"></span>
+  }
   match field {
     "name" => {
       <span class="vial-name" data-kind={row.kind}>

@@ -40,7 +40,9 @@ pub type Difference =
 
 pub data Change { subject: Subject, difference: Difference }
 
-pub fn Change.is_to_vial(self, vial_id: Int) -> Bool { @subject is :vial(id, _, _) and id == vial_id }
+pub fn Change.is_to_vial(self, vial_id: Int) -> Bool {
+  @subject is :vial(id, _, _) and id == vial_id
+}
 
 // Routine changes are the day's ordinary work: filling a blank on the bench sheet, adding a
 // product, and anything that's done to a vial that's still unread.

@@ -43,7 +43,7 @@ pub view Consequences(correction: Correction) {
   <ul class="consequences">
     for i, cleared in correction.cleared key i {
       <li><strong class="cleared">"Cleared: "</strong>{cleared.text()}</li>
-    } 
+    }
     if not correction.clears_failure() { <li class="muted">"Cleared no failure."</li> }
     if not correction.voided.is_empty() {
       <li>"Made {wording.listed(correction.voided.map(number_text))} void."</li>

@@ -13,7 +13,7 @@ section > div { display: grid; gap: 0.1rem; align-content: start }
 .reason { color: var(--muted-foreground); font-size: 0.83rem }
 .reach { color: var(--tone); font-size: 0.87rem; font-weight: 600 }
 
-.own-corrections { display: grid; gap: 0.6rem; max-height: 14rem; margin: 0.75rem 0 0; padding: 0.75rem 0 0; overflow-y: auto; border-top: 1px solid var(--border); font-size: 0.87rem; list-style: none }
-.own-corrections > li { display: grid; gap: 0.15rem; margin: 0 }
+.own-corrections { max-height: 14rem; margin: 0.75rem 0 0; padding: 0.75rem 0 0; overflow-y: auto; border-top: 1px solid var(--border); font-size: 0.87rem; list-style: none }
+.own-corrections > li { display: grid; gap: 0.15rem; margin: 0; padding-bottom: 0.6rem }
 
 footer { --gap: 0.25rem; padding-top: 0.75rem; border-top: 1px solid var(--border) }

@@ -65,7 +65,7 @@ view Corrections(vial_id: Int) {
 
   if not @own.is_empty() {
     <ol class="own-corrections" tabindex="0" aria-label="Its corrections">
-      for correction in @own.reversed() {
+      for correction in @own.reversed() row_height 50 {
         <li>
           <p><strong>"Correction {correction.number} "</strong><When correction={correction}/></p>
           <Changes changes={correction.changes.filter(change => change.is_to_vial(vial_id))}/>

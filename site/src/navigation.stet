@@ -3,7 +3,7 @@ pub table Screen | label: Str {
   bench          | "Bench sheet"
   results        | "Results"
   reruns         | "Reruns"
-  corrections | "Corrections"
+  corrections    | "Corrections"
   certificates   | "Certificates"
   setup          | "Limits"
 }

@@ -15,6 +15,8 @@ pub view ReasonsNeeded() {
         "correction {first} and {more.with_noun("other", "others")} cleared failures and have no reason."
       }
     </p>
-    <button class="small" on.click={navigation.show_correction(first)}>"Explain correction {first}"</button>
+    <button class="small" on.click={navigation.show_correction(first)}>
+      "Explain correction {first}"
+    </button>
   </div>
 }

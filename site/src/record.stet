@@ -65,13 +65,17 @@ pub fn Record.note(edit self, before: Run, after: Run, step: Step, voided: [Int]
 
 // Returns false, and does nothing, if there's no such correction or it has a reason already.
 pub fn Record.give_reason(edit self, number: Int, reason: Reason) -> Bool {
-  claim result == (1 <= number <= old @corrections.size and (old @corrections)[number - 1].reason is none)
+  claim result
+    == (1 <= number <= old @corrections.size and (old @corrections)[number - 1].reason is none)
   claim @corrections.size == old @corrections.size
   claim every i, was in old @corrections {
     @corrections[i] == if result and i + 1 == number { Correction { ..was, reason } } else { was }
   }
 
-  if not 1 <= number <= @corrections.size or @corrections[number - 1].reason is not none { return false }
+  if not 1 <= number <= @corrections.size or @corrections[number - 1].reason is not none {
+    return false
+  }
+
   @corrections[number - 1].reason = reason
   true
 }

@@ -24,7 +24,7 @@ pub fn text(corrections: [Correction]) -> Text {
     ]
     for change in it.changes {
       (what, from, to) = change.difference.cells()
-      out.write_row(step + [change.subject.text(), what, from, to] + outcome)
+      out.write_row(copy step + [change.subject.text(), what, from, to] + copy outcome)
     }
   }
 

@@ -87,7 +87,9 @@ pub fn corrected_cells(corrections: [Correction]) -> Set<(Int, Text)> {
   var cells = Set<(Int, Text)>()
   for correction in corrections {
     for change in correction.changes {
-      if change.subject is :vial(id, _, _) and change.difference is :altered(field, _, _) and column_of(field) is some(column) {
+      if change.subject is :vial(id, _, _)
+          and change.difference is :altered(field, _, _)
+          and column_of(field) is some(column) {
         _ = cells.add((id, column))
       }
     }
