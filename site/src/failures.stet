@@ -1,4 +1,5 @@
 // Finds the failures that a change to a run has cleared.
+import ./certificate
 import ./nutrients { Nutrient }
 import ./results { Attempt }
 import ./run { Run, Sample }
@@ -9,13 +10,17 @@ pub type Failure = outside(amount: Text) | ruled_out(vial: Int, why: Text)
 
 pub data Cleared { code: Text, nutrient: Nutrient, was: Failure }
 
-// Some vial of a sample with this code has a valid result that's outside its limits.
+// Some vial of the sample has a valid result that's outside its limits.
+spec fn has_result_outside(run: Run, sample_id: Int, nutrient: Nutrient) -> Bool {
+  any position in 0..run.vials.size {
+    results.outcome_for(run, position, sample_id, nutrient) is some(:settled(finding))
+      and finding.side != :within
+  }
+}
+
 spec fn is_outside(run: Run, code: Str, nutrient: Nutrient) -> Bool {
   any sample in run.samples {
-    sample.code == code and any position in 0..run.vials.size {
-      results.outcome_for(run, position, sample.id, nutrient) is some(:settled(finding))
-        and finding.side != :within
-    }
+    sample.code == code and has_result_outside(run, sample.id, nutrient)
   }
 }
 
@@ -70,18 +75,46 @@ pub fn cleared(before: Run, after: Run) -> List<Cleared> {
   }
 
   var found = List<Cleared>()
-  for sample in before.samples {
+  for done, sample in before.samples {
+    invariant lists_codes(found, before, after, done)
+
     found.extend(Nutrient.all.filter_map(it => cleared_result(before, after, sample, it)))
   }
 
   for position in 0..before.vials.size {
+    invariant lists_codes(found, before, after, before.samples.size)
+
     found.extend(Nutrient.all.filter_map(it => cleared_vial(before, after, position, it)))
   }
 
   found
 }
 
+// Each of the first `count` samples is listed if it has lost a failed result, and its code has no
+// other.
+spec fn lists_codes(found: [Cleared], before: Run, after: Run, count: Size) -> Bool {
+  every i, sample in before.samples {
+    every nutrient: Nutrient {
+      if i < count
+          and has_result_outside(before, sample.id, nutrient)
+          and not is_outside(after, sample.code, nutrient) {
+        any it in found {
+          it.code == sample.code and it.nutrient == nutrient and it.was is :outside(_)
+        }
+      }
+    }
+  }
+}
+
 fn cleared_result(before: Run, after: Run, sample: Sample, nutrient: Nutrient) -> Cleared? {
+  claim if result is some(it) {
+    it.code == sample.code and it.nutrient == nutrient and it.was is :outside(_)
+  }
+
+  claim (result is not none)
+    == (has_result_outside(before, sample.id, nutrient)
+      and not is_outside(after, sample.code, nutrient))
+
   amount = try amount_outside(before, sample, nutrient)
   if after.samples.any(
     it => it.code == sample.code and amount_outside(after, it, nutrient) is not none
@@ -93,12 +126,23 @@ fn cleared_result(before: Run, after: Run, sample: Sample, nutrient: Nutrient) -
 }
 
 fn amount_outside(run: Run, sample: Sample, nutrient: Nutrient) -> Text? {
+  claim (result is not none) == has_result_outside(run, sample.id, nutrient)
+
   :settled(finding) =
     (try results.deciding_attempt(run, sample.id, nutrient)).outcome else return none
   if finding.side == :within { none } else { finding.amount.text() }
 }
 
 fn cleared_vial(before: Run, after: Run, position: Size, nutrient: Nutrient) -> Cleared? {
+  require position < before.vials.size
+  claim (result is not none) == clears_vial(before, after, position, nutrient)
+  claim if result is some(it) {
+    it.code == before.name_at(position)
+      and it.nutrient == nutrient
+      and it.was is :ruled_out(vial, _)
+      and vial == position + 1
+  }
+
   outcome = try results.assess(before, position, nutrient)
   if outcome is not :ruled_out(_) { return none }
   for now, vial in after.vials {
@@ -114,6 +158,31 @@ fn cleared_vial(before: Run, after: Run, position: Size, nutrient: Nutrient) -> 
   }
 
   none
+}
+
+// The harm that the record is there to show: a certificate that didn't conform comes to conform, or
+// to have no limits, with no sign that anything failed. No two of a run's samples share a code.
+pub proof fn no_certificate_turns_unnoticed(before: Run, after: Run, was: Sample, now: Sample) {
+  require before.samples.has(was) and was.code == now.code
+  require every it in after.samples { it.code != now.code or it.id == now.id }
+  claim if certificate.for_sample(before, was) is some(first)
+      and certificate.for_sample(after, now) is some(second)
+      and first.conclusion() == :does_not_conform
+      and second.conclusion() != :does_not_conform {
+    any it in cleared(before, after) { it.code == was.code }
+  }
+
+  first = certificate.for_sample(before, was) else return
+  second = certificate.for_sample(after, now) else return
+  if second.conclusion() == :does_not_conform { return }
+  prove every nutrient: Nutrient { not has_result_outside(after, now.id, nutrient) }
+  prove every nutrient: Nutrient {
+    if first.lines.of(nutrient).side != :within { has_result_outside(before, was.id, nutrient) }
+  }
+
+  prove every nutrient: Nutrient {
+    if first.lines.of(nutrient).side != :within { clears_code(before, after, was.code, nutrient) }
+  }
 }
 
 pub fn Cleared.text(self) -> Text {

@@ -3,6 +3,7 @@
 import json { Json }
 import ./certificate { Certificate }
 import ./example
+import ./failures
 import ./record { Correction, Reason, Record, Step }
 import ./register { Register, Signature, Signed }
 import ./run { Run }
@@ -71,10 +72,44 @@ pub type Notebook {
     }
   }
 
+  // The record only grows, and only goes with its run.
+  claim every method except [remove] {
+    every i, was in old @sheets {
+      i < @sheets.size and @sheets[i].id == was.id and record.grew(was.record, @sheets[i].record)
+    }
+  }
+
+  // No failure is cleared without a correction that says so.
+  claim every method except [remove] {
+    every i, was in old @sheets {
+      i < @sheets.size and records_what_is_cleared(was, @sheets[i])
+    }
+  }
+
+  // No certificate is signed while a correction in its run that cleared a failure has no reason.
+  claim every method except [remove] {
+    every i, was in old @sheets {
+      i < @sheets.size
+        and if @sheets[i].register != was.register {
+          every it in @sheets[i].record.corrections {
+            it.cleared.is_empty() or it.reason is not none
+          }
+        }
+    }
+  }
+
 pub Notebook is Json { is_saved = true }
 
 spec fn holds(book: Notebook, id: Int, signed: Signed) -> Bool {
   any sheet in book.sheets { sheet.id == id and sheet.register.signed.has(signed) }
+}
+
+spec fn records_what_is_cleared(was: Worksheet, now: Worksheet) -> Bool {
+  next = was.record.corrections.size
+  identical(now.run, was.run)
+    or failures.cleared(was.run, now.run).is_empty()
+    or (next < now.record.corrections.size
+      and now.record.corrections[next].cleared == failures.cleared(was.run, now.run))
 }
 
 // Each certificate has a number of its own, from those that have been used up.
@@ -104,6 +139,8 @@ pub fn Notebook.position_of(self, id: Int) -> Size? { @sheets.find_where(sheet =
 
 // Returns the new run's id.
 pub fn Notebook.add(edit self, take run: Run) -> Int {
+  claim @sheets == old @sheets + [Worksheet { id: result, run: old run }]
+
   @sheets.push(Worksheet { id: @next_id, run })
   @next_id += 1
   @next_id - 1
@@ -172,6 +209,17 @@ pub fn Notebook.sign(
   shown: [Correction],
   signature: Signature,
 ) -> Int? {
+  claim every i, was in old @sheets {
+    i < @sheets.size
+      and if @sheets[i].register != was.register {
+        every it in was.record.corrections { it.cleared.is_empty() or shown.has(it) }
+      }
+  }
+
+  // Nothing else in the record holds up signing.
+  claim (result is none)
+    == (old @position_of(id) is some(at) and not (old @sheets)[at].record.allows_signing(shown))
+
   position = @position_of(id) else return 0
   if not @sheets[position].record.allows_signing(shown) { return none }
   run = copy @sheets[position].run

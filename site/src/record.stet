@@ -40,6 +40,14 @@ pub fn Correction.needs_reason(self) -> Bool { @clears_failure() and @reason is 
 // The oldest is first.
 pub data Record { corrections: List<Correction> = [] }
 
+// Each correction is still in its place, and is as it was but for a reason where it had none.
+pub spec fn grew(was: Record, now: Record) -> Bool {
+  was.corrections.size <= now.corrections.size and every i, it in was.corrections {
+    now.corrections[i] == it
+      or (it.reason is none and Correction { ..now.corrections[i], reason: none } == it)
+  }
+}
+
 // Adds the correction for a step, and returns it. Routine work is left out, and gets none, unless
 // the step clears a failure.
 pub fn Record.note(edit self, before: Run, after: Run, step: Step, voided: [Int]) -> Correction? {
