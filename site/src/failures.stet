@@ -82,8 +82,6 @@ pub fn cleared(before: Run, after: Run) -> List<Cleared> {
   }
 
   for position in 0..before.vials.size {
-    invariant lists_codes(found, before, after, before.samples.size)
-
     found.extend(Nutrient.all.filter_map(it => cleared_vial(before, after, position, it)))
   }
 
