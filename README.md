@@ -36,6 +36,11 @@ An amount in mg is the reading in mg/L × the volume in litres × the dilution �
 - A step is one edit, paste, saved form, addition, move, removal, Undo or Redo. Each step that changes the run adds one correction, with its number, its date and time, the old and new values, the certificates that it made void and the failures that it cleared. It names vials as they were then, and keeps all the entries of a removed one.
 - These are left out, unless the step clears a failure: filling a blank on the bench sheet, adding a product, and adding, changing, moving or removing a vial that's still unread.
 - A step clears a failure if, for some nutrient, a sample code had a result outside its limits and no longer has one, or a vial was ruled out and is still there but no longer ruled out.
+- A vial is unread if it had no readings before the step, so a first paste of whole rows is left out. Undo and Redo are judged as any other step is, by what they change.
+- Work that's left out stays out even if it makes a certificate void, as adding an unread control can. So does a value that's typed into a cell that was made blank, though the old value is recorded.
+- A change that carries over to a rerun is listed for both vials. A change to the run's date or a product is listed once. Codes match exactly, including case.
+- The bench sheet turns down the corner of each cell that the record has a change to. A vial's day, place and known strengths have no cell, and are listed in the side panel with its other corrections.
+- The CSV is oldest first, with the device's own times. A vial or a product that comes or goes is one row, with all its entries.
 - Any correction can be given one reason, with a typed name. Neither may be blank. It's dated, and can't be changed or undone.
 - No certificate is signed until every correction in its run that cleared a failure, even one that was undone, has a reason and has been shown to the signer.
 - The record only grows, and goes only with its run. New runs, the example and runs that were saved before there was a record start with an empty one.
@@ -51,7 +56,10 @@ These are proved for every run that the page can hold.
 - **A sample with a valid result outside its limits is never certified as conforming.** For each nutrient, the first such result counts. If there's none, the first measurement that isn't ruled out counts, however many reruns that takes. So while the entries stand, a failure can't be rerun until it passes.
 - **Each sample has either a certificate or something outstanding for the rerun list,** and never both. What's outstanding is just the nutrients that can't be reported. Each that's ruled out, or that no vial is for, is planned a vial, and no other is. So none is stuck: the rest only wait for an entry.
 - **A certificate gives its own sample's facts:** its code, product, customer, serving, limits and run, the names and recoveries of each result's two controls, and under "Measured on" the days of its three results, each once, earliest first. It says "does not conform" just when one of its results is outside its limits, and "conforms" just when they're all within and some limit is set.
-- **A certificate can be signed just when the run gives exactly that certificate,** none of its days is after the day of signing, and it isn't already in force. It's in force, and listed as issued, just while the run gives it and no later one has replaced it.
+- **No failure is cleared without a correction that says so.** The correction names each code and nutrient that the step cleared, and no others. So while codes are unique, the certificate under a code never turns from "does not conform" to another conclusion without one. The old amount or fault that it gives, and its list of changes, are only tested.
+- **No certificate is signed until every such correction in its run has a reason,** and is among those that the signing dialog hands over as shown. Nothing else in the record holds up signing. That the dialog draws them, and keeps to those that it opened with, is only tested.
+- **The record only grows.** A correction keeps its place, and is never changed except to be given a reason where it had none. A reason is never changed. The record goes only with its run, and a new run's is empty.
+- **Unless the record holds it up, a certificate can be signed just when the run gives exactly that certificate,** none of its days is after the day of signing, and it isn't already in force. It's in force, and listed as issued, just while the run gives it and no later one has replaced it.
 - **A certificate that has been replaced is named by its replacement, and is never in force again.** Within its run, a new certificate replaces the latest signed for the same sample, whatever its code was, and the latest signed under exactly the same code. It names just those, lower number first.
 - **A certificate's number is never used twice,** even after its run has been deleted. A signed certificate is never changed, and goes only with its run.
 - **An edit is saved just when the saved run is still the one that it was made on,** so it doesn't write over another tab's entries. That each screen and form gives the run as it was shown is only tested.
@@ -60,8 +68,8 @@ These are proved for every run that the page can hold.
 ### Where the proofs stop
 
 - **At the screen.** They reach the figures, their text and the verdicts. That a screen, a printout or the CSV puts each in its place is only tested.
-- **At the browser's storage.** The rules on numbers and signed certificates are proved for each of the notebook's own changes, starting from a first visit. Saving it and reading it back, or reading what an earlier version saved, are only tested, and so is taking back a signature that couldn't be saved. The next number is also kept apart from the runs, so it goes on if they can't be read, which is only tested. The storage has no lock, so if two tabs save within some 10 ms, or while one is busy, one save can be lost. If both were signing, both say "Issued" for one number, and only one certificate is kept.
-- **At what's entered.** They take the run as it stands. So a correction can make a failure go away, and a vial's day is whatever was entered for it.
+- **At the browser's storage.** The rules on numbers, signed certificates and the record are proved for each of the notebook's own changes, starting from a first visit. Saving it and reading it back, or reading what an earlier version saved, are only tested, and so is taking back a signature that couldn't be saved. The next number is also kept apart from the runs, so it goes on if they can't be read, which is only tested. The storage has no lock, so if two tabs save within some 10 ms, or while one is busy, one save can be lost. A step is then lost together with its correction, and a lost reason is asked for again. If both were signing, both say "Issued" for one number, and only one certificate is kept.
+- **At what's entered.** They take the run as it stands. So a correction can make a failure go away, though it leaves a record, and a vial's day is whatever was entered for it.
 - **At the question.** It's proved that a yes came first, and that a vial goes from the very run that was looked at for failures, but not what the question said. Those two proofs rely on Stet's experimental model of a page.
 
 These are only tested too:
@@ -69,11 +77,12 @@ These are only tested too:
 - the wording of verdicts, limits and reasons, and how many digits a figure gets
 - reading what's typed or pasted, and the edits to a run, including that they keep ids and sample codes unique, and that a correction reaches its reruns
 - which day each vial gets, as it's added, moved or corrected
-- the signer's name and date, on their way from the dialog and the device's clock
+- the signer's name and date, and a reason's, on their way from the dialog and the device's clock
+- which steps that clear nothing get a correction, and each correction's time, kind and void certificates
 - grouping the rerun list into rows, choosing each remedy, and putting the planned vials between new controls
 - the chart, Undo, and working in two tabs
 
-summary.tests compares the CSV, the standings and the rerun list with a plain model, on generated runs. The ranges of the numbers are checked at run time, as they're entered or read from storage.
+summary.tests compares the CSV, the standings and the rerun list with a plain model, on generated runs. The ranges of the numbers, and that a reason and its name aren't blank, are checked at run time, as they're entered or read from storage.
 
 ## Other things that you'll notice
 
@@ -85,11 +94,12 @@ summary.tests compares the CSV, the standings and the rerun list with a plain mo
 - A change to anything that a signed certificate says makes it void. Undoing the change puts it back in force, unless a new one has replaced it. Signing can't be undone.
 - A sample that's removed and typed in again is a new sample, so only its code ties it to an earlier certificate.
 - A certificate with a day after today, by the device's clock, stays a draft. The page says why, and signing all leaves it out.
-- Runs that were saved before vials had days open with every vial on the run's date. Their certificates stay in force, even one that was signed before that date, unless a later valid failure now counts. Those certificates are matched to their replacements by code alone. That earlier version of the page can't read the certificates that this one saves, so reload any tab that still has it.
+- Runs that were saved before vials had days open with every vial on the run's date. Their certificates stay in force, even one that was signed before that date, unless a later valid failure now counts. Those certificates are matched to their replacements by code alone.
+- Earlier versions of the page can't read what this one saves, so they can't edit or sign a run behind its record's back. Reload any tab that still has one. It says that the runs couldn't be read and shows the example, and an entry there would move all the runs aside, to "notebook.unread" in the browser's storage.
 - A form can't be saved if another tab has changed what it edits since it was opened.
 - If the browser can't save, as when its storage is full, nothing can be signed. Other entries stay on the page, with a notice, until a later save works, and the browser asks before the page is left.
-- The page trusts what it's told. A signature is a typed name, and there's no audit trail of corrected, moved or removed readings. So it isn't a regulated laboratory's system of record.
-- Runs are kept only in this browser, which has room for some 3,000 certified samples. Print what has to last.
+- The page trusts what it's told. A signature is a typed name, a correction doesn't say who made it, its time is the device's, and anyone who can edit the browser's storage can edit the record. So it isn't a regulated laboratory's system of record.
+- Runs are kept only in this browser, which has room for some 3,000 certified samples. About seven corrections of one cell take as much room as a sample. Print what has to last.
 
 ## The code
 
@@ -97,14 +107,15 @@ It's in site/src, where each file's tests and styles have its name.
 
 | | |
 |-|-|
-| The rules, with no page in them | quantities, limits, figure, nutrients, run, measurement, controls, results, certificate, register, reruns |
+| The rules, with no page in them | quantities, limits, figure, nutrients, run, measurement, controls, results, certificate, register, reruns, failures, changes, record |
 | Changing and saving a run | editing, notebook, example, and lab, which has the state |
-| Getting it ready to show | rows, status, lanes, summary, rerun_rows, papers, wording |
+| Getting it ready to show | rows, status, lanes, summary, rerun_rows, papers, wording, record_csv |
 | The views | app, and the files that it imports |
 
 The page uses Stet's look, data table and grid, sortable list, undo history, tabs, menus, dialogs, toasts, tooltips, shortcuts and icons. It leaves these parts:
 
 - **The data table, on the certificate,** which is three fixed rows of a printed document, and mustn't sort or turn into cards.
+- **The diff view,** which compares texts, where a correction is a list of named values.
 - **Panes,** since the page scrolls as a whole, and the side panel drops under the sheet in a narrow window.
 - **The combobox,** since the grid's own select is enough for a few products.
 - **Zoomable,** since the chart only has to scroll sideways, with its labels at one size.
