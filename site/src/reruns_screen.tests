@@ -79,7 +79,9 @@ test "a corrected dilution reaches a rerun at the same dilution, and no other" {
   enter(tab, 11, :dilution, "2.5")
   expect [15, 18].map(vial => shown(tab, vial, :dilution)) == ["×10", "×4"]
   tab.click(cell(15, :name))
-  expect tab.texts(css(".inspector strong")) == ["257 mg"]  // 12.9 × 0.05 × 10 ÷ 0.5021 × 20
+
+  // 12.9 × 0.05 × 10 ÷ 0.5021 × 20
+  expect tab.texts(css(".inspector .headline strong")) == ["257 mg"]
   expect status_of(tab, 15, :calcium) == "outside"
 }
 
