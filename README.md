@@ -87,7 +87,11 @@ summary.tests compares the CSV, the standings and the rerun list with a plain mo
 ## Other things that you'll notice
 
 - A figure has three significant digits, or is a whole number from 100 up. It gets more digits when its verdict needs them.
-- An entry with too many decimal places is refused, and not rounded. Readings and weights take four, and the decimal mark on the bench sheet is a point.
+- An entry with too many decimal places is refused, and not rounded. Readings take six, weights four, volumes one and dilutions two. On the bench sheet, zeros at the end of the decimals don't count, and the decimal mark is a point.
+- The bench sheet shows a reading rounded to four places, with halves away from zero. Results and verdicts come from the whole reading, and so do the working, the record, and a cell that's opened or copied. So a change in the sixth place is a correction, though the cell may look the same.
+- A refused number gets a message that says what its column takes. One refused cell refuses its whole paste.
+- A dilution may have "×" or "x" before it. A product can be pasted as "Multigrain, Little Acorn", or by its name alone if no other in the run has that name, whatever its case. If another has, the paste is refused, and the message asks for the customer.
+- Notices appear under the tabs, and never over them.
 - Every vial has a day. It's the run's date, unless the vial has been given its own, as reruns are. It then keeps that day when the run's date is corrected, even if the two were the same. An added sample or control takes the day of the vial before it, and a moved vial keeps its day. The bench sheet marks each vial at which the day changes.
 - Correcting a vial's day also corrects the vials straight after it that had the same day, as one step for Undo.
 - A rerun is only for the nutrients that need it. It follows corrections to the weight and volume of the vial that it measures again, and to its dilution if it's read at the same one, unless it's been given its own.
