@@ -465,3 +465,23 @@ test "a run that was saved with no record opens with its certificates in force" 
   expect tab.texts(css(".seal")) == List.filled(4, Text("Issued"))
   expect recorded(tab).is_empty() and tab.is_visible("Nothing in this run has been corrected.")
 }
+
+// IC-103's sodium was retyped and explained before signing, when readings had four decimal places.
+const saved_before_six_places: [u8] = embed "golden/signed_before_six_places.json"
+
+test "a run that was saved with shorter readings keeps its results, certificates and record" {
+  tab = open_tab("/")
+  tab.store(:unsent, "notebook", saved_before_six_places.utf8_lossy())
+  tab.reload()
+  expect numbers(tab) == ["No. 0001", "No. 0002", "No. 0003", "No. 0004"]
+  choose(tab, "All issued certificates")
+  expect tab.texts(css(".seal")) == List.filled(4, Text("Issued"))
+  expect read(tab, ".document .amount").join(" ")
+    == "5.84 102 3.08 6.03 106 < 1.51 5.46 142 28.7 6.32 127 8.68"
+  expect recorded(tab) == [
+    "Correction 1",
+    "Vial 4, IC-103: Sodium (mg/L) from 2.4018 to 2.3",
+    "Cleared: IC-103's sodium was 30.004 mg, outside its limits.",
+  ]
+  expect read(tab, ".corrections .explanation") == ["“Misread the printout” Ada, Mar 1, 2027"]
+}
