@@ -36,7 +36,7 @@ fn columns_for(products: [Product]) -> List<Column> {
 }
 
 table hint(edited_field: Str) -> Str {
-  "iron" or "calcium" or "sodium" => "Up to 4 decimal places. Enter 0 for “not detected”."
+  "iron" or "calcium" or "sodium" => "Up to 6 decimal places. Enter 0 for “not detected”."
   "weight"                        => "The dry cereal that was weighed, to 4 decimal places."
   "volume"                        => "The volume that it was made up to, to 1 decimal place."
   "dilution"                      => "The total dilution after that, as a number. 1 is undiluted."

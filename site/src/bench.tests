@@ -36,7 +36,7 @@ test "an entry that can't be right is refused, and none is rounded" {
   (heading, text) = each(
     (Heading.weight, "0"),
     (Heading.dilution, "0.5"),
-    (Heading.iron, "0.78149"),
+    (Heading.iron, "0.7814912"),
     (Heading.iron, "ND"),
     (Heading.name, " "),
   )

@@ -4,7 +4,7 @@ import ./editing
 import ./lab
 import ./nutrients { Nutrient }
 import ./parts { StatusIcon }
-import ./quantities { plain }
+import ./quantities { plain, shortened }
 import ./rows { Row }
 import ./status
 
@@ -47,7 +47,7 @@ view ReadingCell(row: Row, nutrient: Nutrient) {
 
   <span class="reading" data-status={state}>
     if row.readings().of(nutrient) is some(reading) {
-      <span>{plain(reading)}</span>
+      <span>{plain(shortened(reading))}</span>
       <StatusIcon state={state}/>
     } else {
       <span class="blank" role="img" aria-label="Not entered"></span>

@@ -3,7 +3,7 @@
 import ./figure { Figure }
 import ./limits { Fraction, Limits }
 import ./nutrients { Nutrient }
-import ./quantities { Reading, Strength }
+import ./quantities { Reading, Strength, as_reading }
 import ./run { Method, Run, Vial }
 
 // A figure is the control's recovery: its reading as a percentage of its known strength.
@@ -13,15 +13,16 @@ pub fn Check.has_failed(self) -> Bool { self is :drifted(_) | :too_low | :too_hi
 
 // The rule for a control, as a method sheet would give it.
 pub spec fn is_acceptable(reading: Reading, strength: Strength, method: Method) -> Bool {
-  allowed = strength.units * method.tolerance.units
-  method.lowest <= reading <= method.highest
-    and -allowed <= (reading.units - strength.units) * 100_000 <= allowed
+  known = as_reading(strength)
+  allowed = known.units * method.tolerance.units
+  as_reading(method.lowest) <= reading <= as_reading(method.highest)
+    and -allowed <= (reading.units - known.units) * 100_000 <= allowed
 }
 
 // The figure is the reading as a percentage of the strength, to within one part in 200.
 pub spec fn is_recovery(shown: Figure, reading: Reading, strength: Strength) -> Bool {
   exact = reading.units * 100 * 1_000_000_000_000
-  -exact <= (shown.trillionths * strength.units - exact) * 200 <= exact
+  -exact <= (shown.trillionths * as_reading(strength).units - exact) * 200 <= exact
 }
 
 pub fn recovery_limits(method: Method) -> Limits {
@@ -44,11 +45,11 @@ pub fn check(reading: Reading?, strength: Strength, method: Method) -> Check {
   }
 
   value = reading else return :unread
-  if value < method.lowest { return :too_low }
-  if value > method.highest { return :too_high }
+  if value < as_reading(method.lowest) { return :too_low }
+  if value > as_reading(method.highest) { return :too_high }
 
   allowed = recovery_limits(method)
-  recovery = Fraction { top: i128(value.units) * 100, bottom: strength.units }
+  recovery = Fraction { top: i128(value.units) * 100, bottom: as_reading(strength).units }
   shown = figure.nearest(recovery, allowed)
   if recovery.side(allowed) == :within { :passed(shown) } else { :drifted(shown) }
 }

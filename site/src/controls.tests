@@ -15,6 +15,8 @@ test "a control passes up to its tolerance, and no further" {
   expect describe(11) == "passed 110"
   expect describe(8.9999) == "drifted 89.999"
   expect describe(11.0001) == "drifted 110.001"
+  expect describe(8.999999) == "drifted 89.99999"
+  expect describe(11.000001) == "drifted 110.00001"
 }
 
 test "a control that the instrument couldn't measure has no recovery" {

@@ -3,7 +3,7 @@ import json
 import test_tabs { BrowserTab, css, open_blank_tab, open_tab }
 import ./helpers { by_hand }
 import ./notebook
-import ./quantities { MgPerLitre }
+import ./quantities { FineMgPerLitre }
 import ./steps {
   cell, correct_day, enter, give_reason, move, open_screen, paste_at, read_reruns, recorded,
 }
@@ -236,7 +236,7 @@ test "a long record prints whole" {
   for number in 1..=500 {
     before = copy book.sheets[0].run
     var after = copy before
-    after.vials[1].readings.iron = MgPerLitre.units(7000 + number)
+    after.vials[1].readings.iron = FineMgPerLitre.units(700_000 + number)
     book.set_run(1, before, after, by_hand())
   }
 

@@ -18,8 +18,8 @@ pub fn Limits.are_set(self) -> Bool { @least is not none or @most is not none }
 
 pub type Side = below | within | above
 
-pub type Numerator = i128 where 1 <= it <= 1_000_000_000_000_000_000_000_000
-pub type Denominator = i128 where 1 <= it <= 10_000_000_000_000
+pub type Numerator = i128 where 1 <= it <= 100_000_000_000_000_000_000_000_000
+pub type Denominator = i128 where 1 <= it <= 1_000_000_000_000_000
 
 // A positive value, of at least a billionth, that's kept as a division so that it loses nothing.
 pub data Fraction { top: Numerator, bottom: Denominator } where bottom <= top * 1_000_000_000

@@ -1,7 +1,7 @@
 // Turns one reading into an amount per serving, and compares that with the customer's limits.
 import ./figure { Figure }
 import ./limits { Fraction, Limits, Side }
-import ./quantities { Dilution, Reading, Serving, Strength, Volume, Weight }
+import ./quantities { Dilution, Measurable, Reading, Serving, Volume, Weight, as_reading }
 import ./run { Method, Portion }
 
 must only panic explicitly
@@ -28,17 +28,17 @@ pub fn preparation_of(portion: Portion, serving: Serving) -> Preparation? {
 }
 
 // The mg in a serving, if the diluted solution has this strength.
-pub fn per_serving(strength: Strength, preparation: Preparation) -> Fraction {
+pub fn per_serving(strength: Measurable, preparation: Preparation) -> Fraction {
   // mg per serving × g weighed = mg/L × litres × dilution × g per serving. Each side is multiplied
   // by the other's scales, to leave whole numbers.
-  claim result.top * preparation.weight.units * (10_000 * 10_000 * 100 * 10)
+  claim result.top * preparation.weight.units * (1_000_000 * 10_000 * 100 * 10)
     == result.bottom * 10_000 * strength.units * preparation.volume.units
       * preparation.dilution.units * preparation.serving.units
 
   in_flask = i128(strength.units) * preparation.volume.units * preparation.dilution.units
   Fraction {
     top: in_flask * preparation.serving.units,
-    bottom: i128(preparation.weight.units) * 10_000_000,
+    bottom: i128(preparation.weight.units) * 1_000_000_000,
   }
 }
 
@@ -91,14 +91,14 @@ pub spec fn is_faithful(
 ) -> Bool {
   reads_as_judged(amount, side, limits) and match amount {
     :measured(shown) => {
-      method.lowest <= reading <= method.highest
-        and Strength.of(reading) is some(strength)
+      as_reading(method.lowest) <= reading <= as_reading(method.highest)
+        and Measurable.of(reading) is some(strength)
         and side == per_serving(strength, preparation).side(limits)
         and figure.is_close(shown, per_serving(strength, preparation), 200)
     }
     :less_than(shown) => {
-      bound = per_serving(method.lowest, preparation)
-      reading < method.lowest
+      bound = per_serving(as_reading(method.lowest), preparation)
+      reading < as_reading(method.lowest)
         and side == bound.side_of_anything_less(limits)
         and is_bound_for(shown, bound)
     }
@@ -116,13 +116,15 @@ pub fn measure(
   }
 
   claim if result is :judged(amount, _) { amount.figure().trillionths > 0 }
-  claim (result == :over_range) == (reading > method.highest)
-  claim if method.lowest <= reading <= method.highest { result is :judged(:measured(_), _) }
+  claim (result == :over_range) == (reading > as_reading(method.highest))
+  claim if as_reading(method.lowest) <= reading <= as_reading(method.highest) {
+    result is :judged(:measured(_), _)
+  }
 
   // Every lower reading, zero and negative ones too, is a "less than". It's only left without a
   // verdict if a limit lies under its bound, where the true amount could be on either side.
-  spec least_measurable = per_serving(method.lowest, preparation)
-  claim if reading < method.lowest {
+  spec least_measurable = per_serving(as_reading(method.lowest), preparation)
+  claim if reading < as_reading(method.lowest) {
     if least_measurable.is_over_any(limits) {
       result is :too_dilute(shown) and is_bound_for(shown, least_measurable)
     } else {
@@ -130,13 +132,13 @@ pub fn measure(
     }
   }
 
-  if reading > method.highest { return :over_range }
-  if reading >= method.lowest {
+  if reading > as_reading(method.highest) { return :over_range }
+  if reading >= as_reading(method.lowest) {
     exact = per_serving(reading, preparation)
     return :judged(:measured(figure.nearest(exact, limits)), exact.side(limits))
   }
 
-  bound = per_serving(method.lowest, preparation)
+  bound = per_serving(as_reading(method.lowest), preparation)
   shown = figure.upward(bound, limits)
   side = bound.side_of_anything_less(limits) else return :too_dilute(shown)
   :judged(:less_than(shown), side)

@@ -22,6 +22,8 @@ test "both ends of the instrument's range can be measured" {
   expect describe(0.1) == "0.200 within"
   expect describe(20) == "40.0 within"
   expect describe(20.0001) == "over range"
+  expect describe(20.000001) == "over range"
+  expect describe(0.099999) == "< 0.200 within"
 }
 
 test "a low reading is less than a bound that grows with the dilution" {
@@ -38,7 +40,7 @@ test "a less-than only gets a verdict that's certain" {
   expect describe(0, 25, Limits { least: 4.999, most: 9 }) == "too dilute at 5.00"
 }
 
-test "an amount agrees with floating point" (reading: Strength, preparation: Preparation) {
+test "an amount agrees with floating point" (reading: Measurable, preparation: Preparation) {
   litres = F64(preparation.volume) / 1000.0
   per_gram = F64(reading) * litres * F64(preparation.dilution) / F64(preparation.weight)
   expected = per_gram * F64(preparation.serving)
@@ -50,5 +52,6 @@ test "the largest and the smallest entries can be worked out" {
   largest = Preparation { weight: 0.001, volume: 10_000, dilution: 10_000, serving: 1000 }
   smallest = Preparation { weight: 100, volume: 1, dilution: 1, serving: 1 }
   expect figure.upward(per_serving(100_000, largest), Limits {}).text() == "10000000000000000"
+  expect figure.nearest(per_serving(99_999.999999, largest), Limits {}).text() == "9999999999900000"
   expect figure.nearest(per_serving(0.0001, smallest), Limits {}).text() == "0.00000000100"
 }

@@ -1,7 +1,8 @@
 // The numbers that an analyst enters. Each is an exact decimal, so nothing is rounded on the way
-// in. The ranges are far wider than any bench needs, and keep the arithmetic inside 128 bits.
+// in. The ranges are far wider than any bench needs, and keep the arithmetic just inside 128 bits.
 
 pub type MgPerLitre = Decimal(4)
+pub type FineMgPerLitre = Decimal(6)
 pub type BalanceGrams = Decimal(4)
 pub type Millilitres = Decimal(1)
 pub type Litres = Decimal(4)  // One unit is a tenth of a millilitre, as it is above.
@@ -9,12 +10,32 @@ pub type Factor = Decimal(2)
 pub type Grams = Decimal(1)
 
 // An instrument gives a slightly negative number for a solution that has next to nothing in it.
-pub type Reading = MgPerLitre where -100_000 <= it <= 100_000, "must be within ±100,000 mg/L"
+pub type Reading = FineMgPerLitre where -100_000 <= it <= 100_000, "must be within ±100,000 mg/L"
 pub type Strength = MgPerLitre where 0 < it <= 100_000, "must be above 0, up to 100,000 mg/L"
 pub type Weight = BalanceGrams where 0.001 <= it <= 100, "must be from 0.001 to 100 g"
 pub type Volume = Millilitres where 1 <= it <= 10_000, "must be from 1 to 10,000 mL"
 pub type Dilution = Factor where 1 <= it <= 10_000, "must be from 1 (undiluted) to 10,000"
 pub type Serving = Grams where 1 <= it <= 1_000, "must be from 1 to 1,000 g"
+
+// A reading that some method could measure, since the lowest that one can is a Strength.
+pub type Measurable = FineMgPerLitre where 0.0001 <= it <= 100_000
+
+// The same strength with a reading's six places, so that the two can be compared exactly.
+pub fn as_reading(strength: Strength) -> Measurable {
+  claim result.units * 10.power(MgPerLitre.places)
+    == strength.units * 10.power(FineMgPerLitre.places)
+
+  FineMgPerLitre.units(strength.units * 100)
+}
+
+// A reading as the bench sheet shows it. It has another type, so no result can be worked from it.
+pub fn shortened(reading: Reading) -> MgPerLitre {
+  // It's the nearest number that has four places, and a half goes away from zero.
+  spec error = result.units * 100 - reading.units
+  claim if reading >= 0 { -50 < error <= 50 } else { -50 <= error < 50 }
+
+  MgPerLitre.from_decimal(reading, :half_up) else panic("a number fits when it has fewer places")
+}
 
 spec fn whole_of(written: [u8]) -> [u8] { written.cut('.').0 }
 spec fn decimals_of(written: [u8]) -> [u8] { written.cut('.').1 else [] }
@@ -46,6 +67,11 @@ pub fn without_padding(written: Str, places: Size) -> Text {
   while kept.size > places and kept.ends_with("0") { kept.truncate(kept.size - 1) }
   if kept.is_empty() { whole } else { "{whole}.{kept}" }
 }
+
+expect plain(shortened(13.30125)) == "13.3013"
+expect plain(shortened(-13.30125)) == "-13.3013"
+expect plain(shortened(0.000049)) == "0"
+expect plain(shortened(-0.000049)) == "0"
 
 expect without_padding("120.0000", 0) == "120"
 expect without_padding("120", 0) == "120"

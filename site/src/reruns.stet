@@ -2,7 +2,7 @@
 import ./certificate
 import ./measurement
 import ./nutrients { Nutrient }
-import ./quantities { Dilution, Factor, Reading }
+import ./quantities { Dilution, Factor, Reading, as_reading }
 import ./results { Attempt }
 import ./run { Method, Portion, Run, Sample }
 
@@ -89,11 +89,11 @@ fn dilute_into_range(reading: Reading, dilution: Dilution, method: Method) -> Re
   claim result != :repeat
   claim if result is :dilute(weaker) {
     weaker > dilution
-      and reading.units * dilution.units * 5 <= method.highest.units * weaker.units * 4
+      and reading.units * dilution.units * 5 <= as_reading(method.highest).units * weaker.units * 4
   }
 
   for factor in [2, 5, 10, 20, 50, 100, 200, 500, 1000] {
-    if reading * 5 <= method.highest * (4 * factor) {
+    if reading * 5 <= as_reading(method.highest) * (4 * factor) {
       return :dilute(Dilution.of(Factor.units(dilution.units * factor)) else break)
     }
   }

@@ -18,6 +18,7 @@ test "the list has just the results that can't be reported" {
 test "a reading over range is diluted to four fifths of the range, or less" {
   expect remedy_for(portion(1, 32)) == some(:dilute(2))
   expect remedy_for(portion(1, 32.0001)) == some(:dilute(5))
+  expect remedy_for(portion(1, 32.000001)) == some(:dilute(5))
   expect remedy_for(portion(1, 90, dilution: 2.5)) == some(:dilute(25))
   expect remedy_for(portion(1, 30, dilution: 10_000)) == some(:weigh_again)
   expect remedy_for(portion(1, 100_000)) == some(:weigh_again)

@@ -4,6 +4,7 @@ import ./figure { Figure }
 import ./limits { Side }
 import ./measurement { Amount }
 import ./nutrients { Nutrient }
+import ./quantities { as_reading }
 import ./run { Portion, Product, Run, Vial }
 
 // A result that can be reported. `before` and `after` are the positions of its two controls.
@@ -72,11 +73,12 @@ spec fn has_cause(outcome: Outcome, run: Run, position: Size, nutrient: Nutrient
       }
       (:ruled_out(:bad_controls(failed, others)), _) => failed.size + others.size > 0
       (:ruled_out(:no_control_before), _) => has_no_control(run.vials, 0, position)
-      (:ruled_out(:over_range), some(reading)) => reading > run.methods.of(nutrient).highest
+      (:ruled_out(:over_range), some(reading)) =>
+        reading > as_reading(run.methods.of(nutrient).highest)
       (:ruled_out(:too_dilute(_)), some(reading)) => {
-        reading < run.methods.of(nutrient).lowest
+        reading < as_reading(run.methods.of(nutrient).lowest)
           and measurement.preparation_of(portion, product.serving) is some(preparation)
-          and measurement.per_serving(run.methods.of(nutrient).lowest, preparation)
+          and measurement.per_serving(as_reading(run.methods.of(nutrient).lowest), preparation)
             .is_over_any(product.limits.of(nutrient))
       }
       (:ruled_out(_), none) => false
@@ -204,7 +206,7 @@ pub proof fn good_readings_are_reported(
       and portion.dilution is not none
       and run.product_of(portion.sample_id) is not none
       and run.vials[position].readings.of(nutrient) is some(reading)
-      and method.lowest <= reading <= method.highest {
+      and as_reading(method.lowest) <= reading <= as_reading(method.highest) {
     assess(run, position, nutrient) is some(:settled(_))
   }
 
@@ -213,8 +215,8 @@ pub proof fn good_readings_are_reported(
       and run.product_of(portion.sample_id) is some(product)
       and measurement.preparation_of(portion, product.serving) is some(preparation)
       and run.vials[position].readings.of(nutrient) is some(reading)
-      and reading < method.lowest
-      and not measurement.per_serving(method.lowest, preparation)
+      and reading < as_reading(method.lowest)
+      and not measurement.per_serving(as_reading(method.lowest), preparation)
         .is_over_any(product.limits.of(nutrient)) {
     assess(run, position, nutrient) is some(:settled(Finding { amount: :less_than(_), .. }))
   }

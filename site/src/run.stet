@@ -1,9 +1,12 @@
 // A run is everything that the analyst has entered. Results are never stored in it: they're worked
 // out afresh from the run, so they can't fall behind it.
+import json { Json }
 import time
 import ./limits { Limits, Thousandths }
 import ./nutrients { Nutrient, PerNutrient }
-import ./quantities { Dilution, Reading, Serving, Strength, Volume, Weight }
+import ./quantities {
+  Dilution, FineMgPerLitre, MgPerLitre, Reading, Serving, Strength, Volume, Weight,
+}
 
 // How far a control may read from its known strength, in percent.
 pub type Tolerance = Thousandths where 0 < it <= 50, "must be above 0, up to 50%"
@@ -49,6 +52,35 @@ pub data Vial {
   contents: Contents,
   readings: PerNutrient<Reading?>,
   own_day: time.Date? = none,
+}
+
+pub Vial is Json {
+  version = 2
+  fn upgrade(take old: VialV1) -> Vial {
+    readings = nutrients.for_each(it => lengthened(old.readings.of(it)))
+    Vial { id: old.id, contents: old.contents, readings, own_day: old.own_day }
+  }
+}
+
+// A vial as it was saved when readings had four decimal places.
+data VialV1 {
+  key id: Int,
+  contents: Contents,
+  readings: PerNutrient<ReadingV1?>,
+  own_day: time.Date? = none,
+}
+
+pub VialV1 is Json
+
+type ReadingV1 = MgPerLitre where -100_000 <= it <= 100_000, "must be within ±100,000 mg/L"
+
+fn lengthened(saved: ReadingV1?) -> Reading? {
+  claim (result is none) == (saved is none)
+  claim if saved is some(was) and result is some(now) {
+    now.units * 10.power(MgPerLitre.places) == was.units * 10.power(FineMgPerLitre.places)
+  }
+
+  FineMgPerLitre.units((try saved).units * 100)
 }
 
 // The vials are in the order in which the instrument read them.

@@ -42,6 +42,20 @@ pub fn status_of(tab: BrowserTab, vial: Int, heading: Heading) -> Text {
   tab.attribute(css(place), "data-status") else ""
 }
 
+// The amounts that the side panel gives for a vial.
+pub fn amounts_at(tab: BrowserTab, vial: Int) -> List<Text> {
+  open_screen(tab, :bench)
+  tab.click(cell(vial, :name))
+  tab.texts(css(".inspector .headline strong"))
+}
+
+pub fn sign_all(tab: BrowserTab, count: Int) {
+  open_screen(tab, :certificates)
+  tab.click("Sign all {count}")
+  tab.type("Your name", "Bo")
+  tab.click("Sign and issue")
+}
+
 // Without a day, it takes the one that's offered.
 pub fn add_reruns(tab: BrowserTab, day: Str? = none, count: Int = 4) {
   open_screen(tab, :reruns)

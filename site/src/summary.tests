@@ -84,7 +84,7 @@ fn vial_for(step: Step) -> Vial {
     none => some(usual(it))
     some(:unread) => none
     some(:under_range) => Reading.of(-0.01)
-    some(:low) => Reading.of(quantities.MgPerLitre.units(usual(it).units / 2))
+    some(:low) => Reading.of(quantities.FineMgPerLitre.units(usual(it).units / 2))
     some(:high) => Reading.of(usual(it) * 2)
     some(:over_range) => Reading.of(usual(it) * 4)
   })

@@ -3,7 +3,7 @@ import ./controls { Check }
 import ./limits { Limits, Side }
 import ./measurement { Preparation }
 import ./nutrients { Nutrient }
-import ./quantities { Reading, plain }
+import ./quantities { Reading, as_reading, plain }
 import ./results { Attempt, Fault, Gap }
 import ./run { Method, Run }
 
@@ -41,7 +41,12 @@ pub fn listed(names: [Text]) -> Text {
 
 // The sum behind an amount. For a reading that's too low, it starts from the lowest measurable one.
 pub fn working(reading: Reading, it: Preparation, method: Method) -> Text {
-  start = if reading < method.lowest { "< {plain(method.lowest)}" } else { plain(reading) }
+  start = if reading < as_reading(method.lowest) {
+    "< {plain(method.lowest)}"
+  } else {
+    plain(reading)
+  }
+
   litres = plain(quantities.Litres.units(it.volume.units))
   "{start} mg/L × {litres} L × {plain(it.dilution)} ÷ {it.weight} g × {plain(it.serving)} g"
 }
