@@ -26,12 +26,12 @@ fn columns_for(products: [Product]) -> List<Column> {
   [
     data_table.column("name", "Vial", sortable: false, width: 156),
     data_table.column("product", "Product", sortable: false, options: options),
-    data_table.column("weight", "Weight g", sortable: false, width: 80),
-    data_table.column("volume", "Volume mL", sortable: false, width: 92),
-    data_table.column("dilution", "Dilution", sortable: false, width: 72),
-    data_table.column("iron", "Fe mg/L", sortable: false, width: 92),
-    data_table.column("calcium", "Ca mg/L", sortable: false, width: 92),
-    data_table.column("sodium", "Na mg/L", sortable: false, width: 92),
+    data_table.column("weight", "Weight g", sortable: false, width: 80, numeric: true),
+    data_table.column("volume", "Volume mL", sortable: false, width: 92, numeric: true),
+    data_table.column("dilution", "Dilution", sortable: false, width: 72, numeric: true),
+    data_table.column("iron", "Fe mg/L", sortable: false, width: 92, numeric: true),
+    data_table.column("calcium", "Ca mg/L", sortable: false, width: 92, numeric: true),
+    data_table.column("sodium", "Na mg/L", sortable: false, width: 92, numeric: true),
   ]
 }
 

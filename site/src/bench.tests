@@ -153,3 +153,52 @@ test "each corrected cell is marked, and the mark stays with its vial" {
   expect marked(tab)
     == ["0.812", "0.447", "7 LOT 7", "Multigrain", "0.5000", "100", "×2", "11", "1"]
 }
+
+fn news(tab: BrowserTab) -> Text { tab.texts(css(".sheet > [role=status]")).join("") }
+
+test "one refused reading refuses its paste, and the message says what a reading takes" {
+  tab = open_tab("/")
+  paste_at(tab, 2, :iron, "0.79\n{each("0.8123456", "ND")}")
+  expect news(tab)
+    == "Nothing was changed. In IC-102, Fe mg/L: must be a number within ±100,000 mg/L, with up to 6 decimal places. 0 stands for “not detected”."
+  expect (shown(tab, 2, :iron), shown(tab, 3, :iron)) == ("0.781", "0.802")
+  expect tab.is_disabled("Undo")
+}
+
+test "each other column says what it takes, whether the number was typed or pasted" {
+  (heading, text, why) = each(
+    (
+      Heading.weight,
+      "0.50123",
+      "Weight g: must be from 0.001 to 100 g, with up to 4 decimal places.",
+    ),
+    (
+      Heading.volume,
+      "50.05",
+      "Volume mL: must be from 1 to 10,000 mL, with up to 1 decimal place.",
+    ),
+    (
+      Heading.dilution,
+      "five",
+      "Dilution: must be from 1 (undiluted) to 10,000, with up to 2 decimal places.",
+    ),
+  )
+  tab = open_tab("/")
+  paste_at(tab, 2, heading, text)
+  expect news(tab) == "Nothing was changed. In IC-101, {why}"
+  enter(tab, 2, heading, text)
+  expect news(tab) == why and tab.is_disabled("Undo")
+}
+
+test "zeros at the end of a number are taken, and change nothing" {
+  tab = open_tab("/")
+  enter(tab, 2, :iron, "0.78100000")
+  enter(tab, 2, :weight, "0.501200")
+  expect tab.count(css(".vials input")) == 0
+  paste_at(tab, 2, :weight, "0.501200\t50.000\t5.0000\t0.78100000")
+  expect not news(tab).contains("must be") and tab.is_disabled("Undo")
+
+  paste_at(tab, 2, :weight, "0.600000\t25.000\t2.5000\t0.70000000")
+  expect [Heading.weight, :volume, :dilution, :iron].map(it => shown(tab, 2, it))
+    == ["0.6000", "25", "×2.5", "0.7"]
+}

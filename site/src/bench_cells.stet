@@ -25,8 +25,8 @@ pub view Cell(row: Row, field: Str, is_corrected: Bool) {
       <span class="product">{row.product_name}</span>
     }
     "weight" => <Entry row={row} text={row.weight.map(it => "{it}")}/>
-    "volume" => <Entry row={row} text={row.volume.map(it => plain(it))}/>
-    "dilution" => <Entry row={row} text={row.dilution.map(it => "×{plain(it)}")}/>
+    "volume" => <Entry row={row} text={row.volume.map(it => plain(it.value))}/>
+    "dilution" => <Entry row={row} text={row.dilution.map(it => "×{plain(it.value)}")}/>
     else => if Nutrient.from_name(field) is some(nutrient) {
       <ReadingCell row={row} nutrient={nutrient}/>
     }

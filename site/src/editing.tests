@@ -2,6 +2,7 @@ import ./certificate
 import ./example
 import ./helpers { control, day, january, portion, run_of }
 import ./rows
+import ./typed { TypedDilution, TypedWeight }
 
 fn names(tested: Run) -> Text {
   List.filled_by(tested.vials.size, i => tested.name_at(i)).join(" ")
@@ -249,20 +250,22 @@ test "whatever is corrected or removed, each rerun has the preparation of what i
         }
 
         expect queue_reruns(edit tested, day()) == 1
-        dilution = if deed == :dilute { source.dilution.map(it => it * 2) } else { none }
+        dilution = if deed == :dilute { source.dilution.map(it => it.value * 2) } else { none }
         bench[row_for(tested, :last).id] = Made { rerun_of: source.id, dilution }
       }
       :reweigh(which, times) => {
         row = row_for(tested, which)
-        rows.store(edit tested, rows.Row { ..row, weight: grams(times) }, ["weight"])
-        if row.weight != grams(times) {
-          bench[row.id] = Made { weight: grams(times), dilution: row.dilution }
+        weight = TypedWeight { value: grams(times) }
+        rows.store(edit tested, rows.Row { ..row, weight }, ["weight"])
+        if row.weight != weight {
+          bench[row.id] = Made { weight: grams(times), dilution: row.dilution?.value }
         }
       }
       :redilute(which, times) => {
         row = row_for(tested, which)
-        rows.store(edit tested, rows.Row { ..row, dilution: factor(times) }, ["dilution"])
-        if row.dilution != factor(times) { bench[row.id].dilution = factor(times) }
+        dilution = TypedDilution { value: factor(times) }
+        rows.store(edit tested, rows.Row { ..row, dilution }, ["dilution"])
+        if row.dilution != dilution { bench[row.id].dilution = factor(times) }
       }
       :discard(which) => if portion_rows(tested).size > 1 {
         remove_vial(edit tested, row_for(tested, which).id)
@@ -270,7 +273,7 @@ test "whatever is corrected or removed, each rerun has the preparation of what i
     }
 
     for row in portion_rows(tested) {
-      expect (row.weight, row.dilution)
+      expect (row.weight?.value, row.dilution?.value)
         == (true_weight(bench, row.id), true_dilution(bench, row.id))
     }
   }

@@ -6,9 +6,10 @@ import unicode
 import ./changes { Field }
 import ./editing
 import ./nutrients { Nutrient, PerNutrient }
-import ./quantities { Dilution, Reading, Volume, Weight }
+import ./quantities { Reading }
 import ./record { Correction }
 import ./run { Run }
+import ./typed { TypedDilution, TypedReading, TypedVolume, TypedWeight }
 
 type Name = Text where not unicode.trim(it).is_empty(), "can't be blank"
 
@@ -25,12 +26,12 @@ pub data Row {
   name: Name,
   product: Text = "",
   product_name: Text = "Control",
-  weight: Weight? = none,
-  volume: Volume? = none,
-  dilution: Dilution? = none,
-  iron: Reading?,
-  calcium: Reading?,
-  sodium: Reading?,
+  weight: TypedWeight? = none,
+  volume: TypedVolume? = none,
+  dilution: TypedDilution? = none,
+  iron: TypedReading?,
+  calcium: TypedReading?,
+  sodium: TypedReading?,
 }
 
 pub Row is fields.Fields
@@ -49,9 +50,9 @@ pub fn at(run: Run, position: Size) -> Row {
     new_day: if run.day_at(position) == day_before { none } else { run.day_at(position) },
     wants: nutrients.for_each(_ => true),
     name: run.name_at(position),
-    iron: vial.readings.iron,
-    calcium: vial.readings.calcium,
-    sodium: vial.readings.sodium,
+    iron: vial.readings.iron.map(value => TypedReading { value }),
+    calcium: vial.readings.calcium.map(value => TypedReading { value }),
+    sodium: vial.readings.sodium.map(value => TypedReading { value }),
   }
 
   portion = vial.portion() else return row
@@ -62,14 +63,14 @@ pub fn at(run: Run, position: Size) -> Row {
     wants: portion.wants,
     product: run.product_of(portion.sample_id).map(it => it.title()) else "",
     product_name: run.product_of(portion.sample_id)?.name else "",
-    weight: portion.weight,
-    volume: portion.volume,
-    dilution: portion.dilution,
+    weight: portion.weight.map(value => TypedWeight { value }),
+    volume: portion.volume.map(value => TypedVolume { value }),
+    dilution: portion.dilution.map(value => TypedDilution { value }),
   }
 }
 
 pub fn Row.readings(self) -> PerNutrient<Reading?> {
-  PerNutrient { iron: @iron, calcium: @calcium, sodium: @sodium }
+  PerNutrient { iron: @iron?.value, calcium: @calcium?.value, sodium: @sodium?.value }
 }
 
 // A rerun takes its name and its product from the sample's first vial.
@@ -124,9 +125,9 @@ pub fn store(edit run: Run, row: Row, edited: [Text]) {
   }
 
   portion = run.vials[position].portion() else return
-  weight = if edited.has("weight") { row.weight } else { portion.weight }
-  volume = if edited.has("volume") { row.volume } else { portion.volume }
-  dilution = if edited.has("dilution") { row.dilution } else { portion.dilution }
+  weight = if edited.has("weight") { row.weight?.value } else { portion.weight }
+  volume = if edited.has("volume") { row.volume?.value } else { portion.volume }
+  dilution = if edited.has("dilution") { row.dilution?.value } else { portion.dilution }
   editing.set_preparation(edit run, position, weight, volume, dilution)
   store_sample(edit run, portion.sample_id, row, edited)
 }

@@ -1,13 +1,15 @@
 import ./helpers { control, portion, run_of }
 
+fn reading(value: Reading) -> TypedReading { TypedReading { value } }
+
 test "an edit changes just its own field, even if the rest of its row is out of date" {
   stale = Row {
     ..at(run_of([portion(1, 9, dilution: 9)]), 0),
     name: "Other",
-    weight: 9,
-    volume: 9,
-    calcium: 9,
-    sodium: 9,
+    weight: TypedWeight { value: 9 },
+    volume: TypedVolume { value: 9 },
+    calcium: reading(9),
+    sodium: reading(9),
   }
 
   field = each("name", "weight", "volume", "dilution", "iron", "calcium", "sodium")
@@ -16,12 +18,12 @@ test "an edit changes just its own field, even if the rest of its row is out of 
   store(edit tested, stale, [field])
   expect at(tested, 0) == match field {
     "name" => Row { ..before, name: "Other" }
-    "weight" => Row { ..before, weight: 9 }
-    "volume" => Row { ..before, volume: 9 }
-    "dilution" => Row { ..before, dilution: 9 }
-    "iron" => Row { ..before, iron: 9 }
-    "calcium" => Row { ..before, calcium: 9 }
-    else => Row { ..before, sodium: 9 }
+    "weight" => Row { ..before, weight: TypedWeight { value: 9 } }
+    "volume" => Row { ..before, volume: TypedVolume { value: 9 } }
+    "dilution" => Row { ..before, dilution: TypedDilution { value: 9 } }
+    "iron" => Row { ..before, iron: reading(9) }
+    "calcium" => Row { ..before, calcium: reading(9) }
+    else => Row { ..before, sodium: reading(9) }
   }
 }
 
@@ -33,8 +35,9 @@ test "a control can be renamed" {
 
 test "an edit follows its vial if that has moved, and is dropped if it has gone" {
   var tested = run_of([portion(1, 2), portion(2, 3), portion(3, 4)])
-  (gone, moved) = (Row { ..at(tested, 0), iron: 8 }, Row { ..at(tested, 1), iron: 9 })
+  (gone, moved) =
+    (Row { ..at(tested, 0), iron: reading(8) }, Row { ..at(tested, 1), iron: reading(9) })
   editing.remove_vial(edit tested, gone.id)
   for row in [moved, gone] { store(edit tested, row, ["iron"]) }
-  expect all(tested).map(row => row.iron) == [some(9), some(4)]
+  expect all(tested).map(row => row.iron?.value) == [some(9), some(4)]
 }
