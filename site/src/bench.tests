@@ -1,5 +1,7 @@
 import test_tabs { BrowserTab, css, open_tab }
-import ./steps { Heading, add_reruns, cell, day_changes, enter, move, paste_at, shown, status_of }
+import ./steps {
+  Heading, add_reruns, amounts_at, cell, day_changes, enter, move, paste_at, shown, status_of,
+}
 
 with test_tabs
 
@@ -201,4 +203,16 @@ test "zeros at the end of a number are taken, and change nothing" {
   paste_at(tab, 2, :weight, "0.600000\t25.000\t2.5000\t0.70000000")
   expect [Heading.weight, :volume, :dilution, :iron].map(it => shown(tab, 2, it))
     == ["0.6000", "25", "×2.5", "0.7"]
+}
+
+test "a dilution is taken as the sheet shows it, or with an x" {
+  tab = open_tab("/")
+  if each(true, false) { paste_at(tab, 2, :dilution, "×4") } else { enter(tab, 2, :dilution, "x4") }
+  expect shown(tab, 2, :dilution) == "×4"
+  expect amounts_at(tab, 2)[..2] == ["4.67 mg", "81.5 mg"]
+
+  for text in ["×0.5", "0.5"] {
+    paste_at(tab, 2, :dilution, text)
+    expect news(tab).contains("must be from 1 (undiluted)") and shown(tab, 2, :dilution) == "×4"
+  }
 }

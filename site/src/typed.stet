@@ -40,7 +40,8 @@ pub TypedDilution is Shown {
 pub TypedDilution is FromText {
   misfit = "must be from 1 (undiluted) to 10,000, with up to 2 decimal places."
   fn read(text: Str) -> TypedDilution? {
-    TypedDilution { value: try Dilution.of(try Factor.read(text)) }
+    number = text.strip_prefix("×") else text.strip_prefix("x") else text
+    TypedDilution { value: try Dilution.of(try Factor.read(number.trim())) }
   }
 }
 

@@ -36,3 +36,11 @@ test "the other columns keep their places, however many zeros follow" {
   expect TypedVolume.read("50.55{zeros}") is none
   expect TypedDilution.read("2.255{zeros}") is none
 }
+
+test "a dilution may have one sign before it" {
+  expect TypedDilution.read(each("×2.5", "x2.5", "× 2.500"))?.value == some(2.5)
+}
+
+test "but not two, nor a sign alone" {
+  expect TypedDilution.read(each("×x4", "xx4", "×", "4×")) is none
+}
