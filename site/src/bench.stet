@@ -22,7 +22,9 @@ const name_column = 0
 const iron_column = 5
 
 fn columns_for(products: [Product]) -> List<Column> {
+  // The grid takes a pasted product by an option's label, so each name alone is an option too.
   options = products.map(it => FilterOption { value: it.title(), label: it.title() })
+    + products.map(it => FilterOption { value: rows.title_for_name(it, products), label: it.name })
   [
     data_table.column("name", "Vial", sortable: false, width: 156),
     data_table.column("product", "Product", sortable: false, options: options),
@@ -90,6 +92,13 @@ action remove(vial_id: Int) {
   } else if lab.change(run => editing.remove_vial(edit run, vial_id)) is not none {
     toasts.show("Removed {name}.")
   }
+}
+
+// The list of products has just their titles, and not the names that are there for a paste.
+view Editor(cursor: grid.cursor<Row>, edited: grid.Editing<Row>) {
+  options = edited.options.filter(it => it.label == it.value)
+
+  <grid.Editor cursor={cursor} editing={grid.Editing { ..edited, options }}/>
 }
 
 pub view Bench() {
@@ -178,6 +187,9 @@ pub view Bench() {
       >
         view cell(row, field) {
           <Cell row={row} field={field} is_corrected={@corrected.has((row.id, field))}/>
+        }
+        view editor(edited) {
+          <Editor cursor={@cursor} edited={edited}/>
         }
       </grid.Grid>
     </section>

@@ -1,6 +1,7 @@
 import test_tabs { BrowserTab, css, open_tab }
 import ./steps {
-  Heading, add_reruns, amounts_at, cell, day_changes, enter, move, paste_at, shown, status_of,
+  Heading, add_reruns, amounts_at, cell, day_changes, enter, move, open_screen, paste_at, shown,
+  status_of,
 }
 
 with test_tabs
@@ -215,4 +216,58 @@ test "a dilution is taken as the sheet shows it, or with an x" {
     paste_at(tab, 2, :dilution, text)
     expect news(tab).contains("must be from 1 (undiluted)") and shown(tab, 2, :dilution) == "×4"
   }
+}
+
+fn add_product(tab: BrowserTab, name: Str, customer: Str) {
+  open_screen(tab, :setup)
+  tab.click("Product")
+  tab.type("Name", name)
+  tab.type("Customer", customer)
+  tab.type("Dry cereal in a prepared serving, g", "30")
+  tab.click("Save")
+  open_screen(tab, :bench)
+}
+
+test "a product is taken by its name alone, until another has that name" {
+  tab = open_tab("/")
+  paste_at(tab, 2, :product, "Multigrain")
+  expect (amounts_at(tab, 2)[0], status_of(tab, 2, :iron)) == ("9.74 mg", "outside")
+  expect tab.is_visible("Multigrain for Little Acorn, 25 g a serving.")
+
+  add_product(tab, each("Multigrain", "MULTIGRAIN"), "Meadowlark Foods")
+  paste_at(tab, 3, :product, "Multigrain\t0.6")
+  expect news(tab)
+    == "Nothing was changed. In IC-102, Product: more than one product has that name, so give the customer too, after a comma."
+  expect (shown(tab, 3, :product), shown(tab, 3, :weight)) == ("Rice cereal", "0.4987")
+
+  paste_at(tab, 3, :product, "Multigrain, Little Acorn")
+  expect tab.is_visible("Multigrain for Little Acorn, 25 g a serving.")
+}
+
+test "a name isn't taken for another that's nearly the same" {
+  tab = open_tab("/")
+  add_product(tab, "Crème", "Acme")
+  add_product(tab, "Creme", "Bolt")
+  add_product(tab, "Crème, fine", "Cove")
+  for (name, customer) in [("Creme", "Bolt"), ("Crème", "Acme"), ("Crème, fine", "Cove")] {
+    paste_at(tab, 2, :product, name)
+    expect tab.is_visible("{name} for {customer}, 30 g a serving.")
+  }
+
+  paste_at(tab, 2, :product, "Rice")
+  expect news(tab) == "Nothing was changed. In IC-101, Product: This isn't one of the choices."
+}
+
+test "a product is still listed once, and copied, with its customer" {
+  tab = open_tab("/")
+  tab.click(cell(2, :product))
+  tab.press("control+c")
+  expect tab.copied() is some(text) and text.contains("Rice cereal, Meadowlark Foods")
+  tab.press("m")
+  expect tab.value(css(".vials select")) == "Multigrain, Little Acorn"
+  expect tab.texts(css(".vials option")) == [
+    "Rice cereal, Meadowlark Foods",
+    "Oat & banana, Meadowlark Foods",
+    "Multigrain, Little Acorn",
+  ]
 }

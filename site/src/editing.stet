@@ -141,7 +141,7 @@ fn counted_on(name: Str) -> Text {
   "{name.first_bytes(start)}{number.zero_pad(digits.size)}"
 }
 
-fn is_same_name(a: Str, b: Str) -> Bool { unicode.name_key(a) == unicode.name_key(b) }
+pub fn is_same_name(a: Str, b: Str) -> Bool { unicode.name_key(a) == unicode.name_key(b) }
 
 // A certificate names its sample by its code, so no two samples may share one.
 pub fn check_codes(run: Run) {

@@ -8,10 +8,22 @@ import ./editing
 import ./nutrients { Nutrient, PerNutrient }
 import ./quantities { Reading }
 import ./record { Correction }
-import ./run { Run }
+import ./run { Product, Run }
 import ./typed { TypedDilution, TypedReading, TypedVolume, TypedWeight }
 
 type Name = Text where not unicode.trim(it).is_empty(), "can't be blank"
+
+// What a name stands for when several products have it. It's no product's title, as it has no comma.
+const shared_name = "?"
+
+type Title = Text
+  where it != shared_name, "more than one product has that name, so give the customer too, after a comma."
+
+// What a product's name alone puts in a row: its title, or else something that the row refuses.
+pub fn title_for_name(product: Product, products: [Product]) -> Text {
+  namesakes = products.count(it => editing.is_same_name(it.name, product.name))
+  if namesakes > 1 { shared_name } else { product.title() }
+}
 
 pub type Kind = control | sample | rerun
 
@@ -24,7 +36,7 @@ pub data Row {
   new_day: time.Date?,
   wants: PerNutrient<Bool>,
   name: Name,
-  product: Text = "",
+  product: Title = "",
   product_name: Text = "Control",
   weight: TypedWeight? = none,
   volume: TypedVolume? = none,
