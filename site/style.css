@@ -23,8 +23,13 @@ html { scroll-padding-top: 4rem }  /* This is the room for the masthead. */
 
 .standing { padding: 0.2rem 0.65rem; border-radius: 1rem; background: var(--wash); color: var(--tone); font-size: 0.85rem; font-weight: 600; white-space: nowrap }
 
-/* In their usual corner, toasts would cover the buttons beside the bench sheet. */
-.toasts { --toasts-inset: 0.75rem auto auto 50%; translate: -50% }
+/* In their usual corner, toasts would cover the buttons beside the bench sheet. So they hang under
+   the tabs, from a mark that stays where `main` begins, however the page wraps or is scrolled. */
+.toasts { --toasts-inset: 7.5rem auto auto 50%; translate: -50% }
+@supports (anchor-name: --under-tabs) {
+  main::before { content: ""; position: fixed; anchor-name: --under-tabs }
+  .toasts { --toasts-inset: anchor(--under-tabs top, 7.5rem) auto auto 50% }
+}
 
 /* A sheet of paper on the desk. */
 .sheet {
