@@ -4,7 +4,7 @@
 .product { color: var(--muted-foreground); font-size: 0.87rem }
 .new-day { display: block; color: var(--primary-text); font-size: 0.8rem; font-weight: 700 }
 
-.reading { display: inline-flex; align-items: center; gap: 0.4rem }
+.reading { display: inline-flex; align-items: center; gap: 0.25rem }
 .reading:is([data-status="failed"], [data-status="outside"], [data-status="rerun"]) { color: var(--tone); font-weight: 600 }
 .reading[data-status="superseded"] > span:not(.blank) { color: var(--muted-foreground); text-decoration: line-through }
 

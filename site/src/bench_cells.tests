@@ -84,3 +84,17 @@ test "the largest readings are taken with all six places" {
     == ["100000", "-100000", "100000"]
   expect recorded(tab)[1] == "Vial 2, IC-101: Iron (mg/L) from 0.781 to 99999.999999"
 }
+
+test "a reading of tens, to four places, fits its cell beside its mark, and whole when it's opened" {
+  tab = open_tab("/")
+  tab.resize(1280, 800)
+  paste_at(tab, 2, :iron, "28.888888\t13.301250\t-0.003217")
+  for target in [cell(2, :iron), cell(2, :calcium), cell(2, :sodium), cell(6, :product)] {
+    expect not tab.overflows_horizontally(target)
+  }
+
+  expect not tab.overflows_horizontally(css(".vials"))
+  enter(tab, 3, :calcium, "12.903008")
+  tab.double_click(cell(3, :calcium))
+  expect not tab.overflows_horizontally(css(".vials input"))
+}
