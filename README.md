@@ -52,6 +52,7 @@ These are proved for every run that the page can hold.
 - **A result is certified only when the controls before and after it both passed, on its own day.** Those are the nearest on each side, and one that's missing or unread hasn't passed. A control passes when it reads within its tolerance and within the measurable range. In turn, a measurable reading with its preparation filled in, between two such controls, is never held back, and a result that is held back really has the fault or the gap that's given for it.
 - **A reading too low to measure is reported as less than a limit, and never as zero.** That goes for zero and negative readings too. The limit is the lowest measurable reading, carried through the sample's own dilution and weight, and rounded up by at most 1%. Its verdict is one that every smaller amount would get. Between two controls that passed on its day it's always reported, unless one of the customer's limits lies under it, and then it's rerun. A reading over the range is never reported.
 - **Rounding never turns a failure into a pass,** or a pass into a failure. Verdicts come from exact fractions, and the rounded amount is on the same side of each limit as the exact one, and within 0.5% of it. The text of a figure or a limit leaves out nothing but zeros at its end, and a less-than has its "<". So 30.00004 against a maximum of 30 isn't written as 30.0000. A control's recovery isn't rounded across its tolerance either.
+- **Results and controls are judged by all six places of a reading.** The shorter one for the bench sheet is the nearest number with four, and a half goes away from zero.
 - **A failed control rules out just the samples that have no other control between it and them,** for the nutrient that it failed. A control from another day rules them out for all three, whether or not it has been read. Either way it's given as the reason.
 - **A sample with a valid result outside its limits is never certified as conforming.** For each nutrient, the first such result counts. If there's none, the first measurement that isn't ruled out counts, however many reruns that takes. So while the entries stand, a failure can't be rerun until it passes.
 - **Each sample has either a certificate or something outstanding for the rerun list,** and never both. What's outstanding is just the nutrients that can't be reported. Each that's ruled out, or that no vial is for, is planned a vial, and no other is. So none is stuck: the rest only wait for an entry.
@@ -68,14 +69,14 @@ These are proved for every run that the page can hold.
 ### Where the proofs stop
 
 - **At the screen.** They reach the figures, their text and the verdicts. That a screen, a printout or the CSV puts each in its place is only tested.
-- **At the browser's storage.** The rules on numbers, signed certificates and the record are proved for each of the notebook's own changes, starting from a first visit. Saving it and reading it back, or reading what an earlier version saved, are only tested, and so is taking back a signature that couldn't be saved. The next number is also kept apart from the runs, so it goes on if they can't be read, which is only tested. The storage has no lock, so if two tabs save within some 10 ms, or while one is busy, one save can be lost. A step is then lost together with its correction, and a lost reason is asked for again. If both were signing, both say "Issued" for one number, and only one certificate is kept.
+- **At the browser's storage.** The rules on numbers, signed certificates and the record are proved for each of the notebook's own changes, starting from a first visit. Saving it and reading it back, or reading what an earlier version saved, are only tested, and so is taking back a signature that couldn't be saved. It's proved that a saved reading keeps its value as it goes from four places to six, but only tested that its run keeps its results, certificates and record. The next number is also kept apart from the runs, so it goes on if they can't be read, which is only tested. The storage has no lock, so if two tabs save within some 10 ms, or while one is busy, one save can be lost. A step is then lost together with its correction, and a lost reason is asked for again. If both were signing, both say "Issued" for one number, and only one certificate is kept.
 - **At what's entered.** They take the run as it stands. So a correction can make a failure go away, though it leaves a record, and a vial's day is whatever was entered for it.
 - **At the question.** It's proved that a yes came first, and that a vial goes from the very run that was looked at for failures, but not what the question said. Those two proofs rely on Stet's experimental model of a page.
 
 These are only tested too:
 
 - the wording of verdicts, limits and reasons, and how many digits a figure gets
-- reading what's typed or pasted, and the edits to a run, including that they keep ids and sample codes unique, and that a correction reaches its reruns
+- reading what's typed or pasted, such as a number with six places or a product's name, and the edits to a run, including that they keep ids and sample codes unique, and that a correction reaches its reruns
 - which day each vial gets, as it's added, moved or corrected
 - the signer's name and date, and a reason's, on their way from the dialog and the device's clock
 - which steps that clear nothing get a correction, and each correction's time, kind and void certificates
@@ -99,7 +100,7 @@ summary.tests compares the CSV, the standings and the rerun list with a plain mo
 - A sample that's removed and typed in again is a new sample, so only its code ties it to an earlier certificate.
 - A certificate with a day after today, by the device's clock, stays a draft. The page says why, and signing all leaves it out.
 - Runs that were saved before vials had days open with every vial on the run's date. Their certificates stay in force, even one that was signed before that date, unless a later valid failure now counts. Those certificates are matched to their replacements by code alone.
-- Earlier versions of the page can't read what this one saves, so they can't edit or sign a run behind its record's back. Reload any tab that still has one. It says that the runs couldn't be read and shows the example, and an entry there would move all the runs aside, to "notebook.unread" in the browser's storage.
+- Earlier versions of the page can't read what this one saves, so they can't shorten a reading, or edit or sign a run behind its record's back. Reload any tab that still has one. It says that the runs couldn't be read and shows the example, and an entry there would move all the runs aside, to "notebook.unread" in the browser's storage.
 - A form can't be saved if another tab has changed what it edits since it was opened.
 - If the browser can't save, as when its storage is full, nothing can be signed. Other entries stay on the page, with a notice, until a later save works, and the browser asks before the page is left.
 - The page trusts what it's told. A signature is a typed name, a correction doesn't say who made it, its time is the device's, and anyone who can edit the browser's storage can edit the record. So it isn't a regulated laboratory's system of record.
@@ -112,7 +113,7 @@ It's in site/src, where each file's tests and styles have its name.
 | | |
 |-|-|
 | The rules, with no page in them | quantities, limits, figure, nutrients, run, measurement, controls, results, certificate, register, reruns, failures, changes, record |
-| Changing and saving a run | editing, notebook, example, and lab, which has the state |
+| Changing and saving a run | typed, editing, notebook, example, and lab, which has the state |
 | Getting it ready to show | rows, status, lanes, summary, rerun_rows, papers, wording, record_csv |
 | The views | app, and the files that it imports |
 
