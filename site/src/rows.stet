@@ -13,11 +13,13 @@ import ./typed { TypedDilution, TypedReading, TypedVolume, TypedWeight }
 
 type Name = Text where not unicode.trim(it).is_empty(), "can't be blank"
 
-// What a name stands for when several products have it. It's no product's title, as it has no comma.
+// What a name stands for when several products have it. It's no product's title, as it has no
+// comma.
 const shared_name = "?"
 
 type Title = Text
-  where it != shared_name, "more than one product has that name, so give the customer too, after a comma."
+  where it != shared_name,
+    "more than one product has that name, so give the customer too, after a comma."
 
 // What a product's name alone puts in a row: its title, or else something that the row refuses.
 pub fn title_for_name(product: Product, products: [Product]) -> Text {
