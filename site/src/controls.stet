@@ -66,6 +66,9 @@ pub fn before(vials: [Vial], position: Size) -> Size? {
 }
 
 pub fn after(vials: [Vial], position: Size) -> Size? {
+  claim if result is some(found) { position < found < vials.size and vials[found].is_control() }
+  claim every between in position + 1..(result else vials.size) { not vials[between].is_control() }
+
   for later in position + 1..vials.size {
     if vials[later].is_control() { return later }
   }
