@@ -47,30 +47,34 @@ An amount in mg is the reading in mg/L × the volume in litres × the dilution �
 
 ## The rules, and what's proved
 
-These are proved for every run that the page can hold.
+These are proved for every run that the page can hold. A result is *valid* if it could be reported, and *ruled out* if it calls for a rerun. Otherwise it's *waiting* for an entry of its own or a control's.
 
-- **A result is certified only when the controls before and after it both passed, on its own day.** Those are the nearest on each side, and one that's missing or unread hasn't passed. A control passes when it reads within its tolerance and within the measurable range. In turn, a measurable reading with its preparation filled in, between two such controls, is never held back, and a result that is held back really has the fault or the gap that's given for it.
-- **A reading too low to measure is reported as less than a limit, and never as zero.** That goes for zero and negative readings too. The limit is the lowest measurable reading, carried through the sample's own dilution and weight, and rounded up by at most 1%. Its verdict is one that every smaller amount would get. Between two controls that passed on its day it's always reported, unless one of the customer's limits lies under it, and then it's rerun. A reading over the range is never reported.
+- **A result is certified only when the controls before and after it both passed, on its own day.** Those are the nearest on each side, and one that's missing or unread hasn't passed. A control passes when it reads within its tolerance and within the measurable range. A measurable reading with its weight, volume and dilution is always valid if both controls passed on its day. A result that's waiting or ruled out really has the gap or the fault that's given for it.
+- **A reading too low to measure is reported as less than a limit, and never as zero.** That goes for zero and negative readings too. The limit is the lowest measurable reading, carried through the sample's own dilution and weight, and rounded up by at most 1%. Its verdict is one that every smaller amount would get. It's valid on the same terms as a measurable reading, unless one of the customer's limits lies under it, and then it's rerun. A reading over the range is never reported.
 - **Rounding never turns a failure into a pass,** or a pass into a failure. Verdicts come from exact fractions, and the rounded amount is on the same side of each limit as the exact one, and within 0.5% of it. The text of a figure or a limit leaves out nothing but zeros at its end, and a less-than has its "<". So 30.00004 against a maximum of 30 isn't written as 30.0000. A control's recovery isn't rounded across its tolerance either.
 - **Results and controls are judged by all six places of a reading.** The shorter one for the bench sheet is the nearest number with four, and a half goes away from zero.
 - **A failed control rules out just the samples that have no other control between it and them,** for the nutrient that it failed. A control from another day rules them out for all three, whether or not it has been read. Either way it's given as the reason.
-- **A sample with a valid result outside its limits is never certified as conforming.** For each nutrient, the first such result counts. If there's none, the first measurement that isn't ruled out counts, however many reruns that takes. So while the entries stand, a failure can't be rerun until it passes.
+- **A sample with a valid result outside its limits is never certified as conforming.** For each nutrient, the first such result counts. If there's none, the first measurement that isn't ruled out counts, even if it's waiting and a later one is valid. So while the entries stand, a failure can't be rerun until it passes.
 - **Each sample has either a certificate or something outstanding for the rerun list,** and never both. What's outstanding is just the nutrients that can't be reported. Each that's ruled out, or that no vial is for, is planned a vial, and no other is. So none is stuck: the rest only wait for an entry.
 - **A certificate gives its own sample's facts:** its code, product, customer, serving, limits and run, the names and recoveries of each result's two controls, and under "Measured on" the days of its three results, each once, earliest first. It says "does not conform" just when one of its results is outside its limits, and "conforms" just when they're all within and some limit is set.
-- **No failure is cleared without a correction that says so.** The correction names each code and nutrient that the step cleared, and no others. So while codes are unique, the certificate under a code never turns from "does not conform" to another conclusion without one. The old amount or fault that it gives, and its list of changes, are only tested.
+- **No failure is cleared without a correction that says so.** A failure here is a valid result outside its limits, or a vial that's ruled out. The correction names each code and nutrient that the step cleared, and no others. So while codes are unique, the certificate under a code never turns from "does not conform" to another conclusion without one. The old amount or fault that it gives, and its list of changes, are only tested.
 - **No certificate is signed until every such correction in its run has a reason,** and is among those that the signing dialog hands over as shown. Nothing else in the record holds up signing. That the dialog draws them, and keeps to those that it opened with, is only tested.
 - **The record only grows.** A correction keeps its place, and is never changed except to be given a reason where it had none. A reason is never changed. The record goes only with its run, and a new run's is empty.
-- **Unless the record holds it up, a certificate can be signed just when the run gives exactly that certificate,** none of its days is after the day of signing, and it isn't already in force. It's in force, and listed as issued, just while the run gives it and no later one has replaced it.
+- **A certificate is signed only if the run gives exactly that certificate,** none of its days is after the day of signing, and it isn't already in force. One that meets those terms can be signed, unless the record holds it up. This is proved of signing a single certificate. That the dialog does so for each one that it lists, and counts them rightly, is only tested.
+- **A signed certificate is in force just while the run gives it** and no later one has replaced it. Just those in force are listed as issued.
 - **A certificate that has been replaced is named by its replacement, and is never in force again.** Within its run, a new certificate replaces the latest signed for the same sample, whatever its code was, and the latest signed under exactly the same code. It names just those, lower number first.
 - **A certificate's number is never used twice,** even after its run has been deleted. A signed certificate is never changed, and goes only with its run.
-- **An edit is saved just when the saved run is still the one that it was made on,** so it doesn't write over another tab's entries. That each screen and form gives the run as it was shown is only tested.
-- **A run is deleted only after a yes.** The same goes for removing a failed control, a vial whose result counts and is outside its limits, or a control that such a vial rests on. That no other removal makes a failure go away is only tested.
+- **An edit doesn't write over another tab's entries.** It's taken if the saved run is still the one that it was made on, and refused otherwise. That each screen and form gives the run as it was shown is only tested.
+- **A run is deleted only after a yes.** The same goes for removing a failed control, a vial whose result counts and is outside its limits, or a control that such a vial rests on. That no other removal takes away a failed control or a result outside its limits is only tested. A vial that's ruled out, or a control from another day, can go without a question.
 
 ### Where the proofs stop
 
 - **At the screen.** They reach the figures, their text and the verdicts. That a screen, a printout or the CSV puts each in its place is only tested.
-- **At the browser's storage.** The rules on numbers, signed certificates and the record are proved for each of the notebook's own changes, starting from a first visit. Saving it and reading it back, or reading what an earlier version saved, are only tested, and so is taking back a signature that couldn't be saved. It's proved that a saved reading keeps its value as it goes from four places to six, but only tested that its run keeps its results, certificates and record. The next number is also kept apart from the runs, so it goes on if they can't be read, which is only tested. The storage has no lock, so if two tabs save within some 10 ms, or while one is busy, one save can be lost. A step is then lost together with its correction, and a lost reason is asked for again. If both were signing, both say "Issued" for one number, and only one certificate is kept.
+- **At the browser's storage.** The rules on edits, numbers, signed certificates and the record are proved for each change that the page makes, starting from a first visit, but not that the change gets saved. Saving and reading back are only tested. So are taking back a signature that couldn't be saved, and numbering on when the runs can't be read.
+- **At older saves.** It's proved that a saved reading keeps its value as it goes from four places to six. That an older run keeps its results, certificates and record is only tested.
+- **At two tabs that save together.** The storage has no lock, so if two tabs save within some 10 ms, or while one is busy, one save can be lost. A step is then lost together with its correction, and a lost reason is asked for again. If both were signing, both say "Issued" for one number, and only one certificate is kept.
 - **At what's entered.** They take the run as it stands. So a correction can make a failure go away, though it leaves a record, and a vial's day is whatever was entered for it.
+- **At what counts as a failure.** A reading that's waiting isn't one, however far outside its limits it is. It can be retyped without a reason, and doesn't stop an earlier valid result from being certified. A failed control can also be retyped without a reason, if no sample rests on it at the time.
 - **At the question.** It's proved that a yes came first, and that a vial goes from the very run that was looked at for failures, but not what the question said. Those two proofs rely on Stet's experimental model of a page.
 
 These are only tested too:
