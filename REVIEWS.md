@@ -39,3 +39,54 @@ README.md allows each of these, and I saw each happen.
 3. **Should a vial count as unread after its readings have been blanked?** Blank IC-101's three readings, change its weight from 0.5012 to 0.6, and paste the readings back. Its iron goes from 5.84 to 4.88 mg, and the record has neither weight.
 4. **Should removing a control from another day need a yes?** Give QC-5 another day, and remove it. Nothing is asked, though the record says that it cleared a failure, and wants a reason. README.md said that no such removal could, and I've corrected that.
 5. **Is it all right that signing has no lock?** With two tabs made to sign different samples in the same millisecond, both said "Issued 1 certificate" and only one was kept, in five tries of five. A person could hardly do that by hand.
+
+## 2027-01-09, a second look, of dca867e
+
+The code is the same as above, so those bugs and questions still stand. I looked elsewhere, in Chromium with real keys and a real mouse button. I tried:
+
+- clicks and taps on long sheets, typing in the product column, leaving a refused entry, and dragging a failed control
+- 640 random steps, comparing every fourth with a model of my own for the standings, and with a freshly opened tab
+- killing the browser just after signing, far time zones, and huge figures and odd text through a reload
+- printing 200 reruns and 199 certificates, and scrolling through a long record
+- 2,800 signed certificates in 14 runs, where an edit took half a second, and such a save cut short
+
+No proved rule failed. Each case below starts from the example run, unless it says otherwise.
+
+### Bugs
+
+**1. On a long bench sheet, a click lands on another vial, which then gets the entry.**
+
+- *Input:* In a window of 1280 by 800, start a run of 40 samples, with 3 between controls. Give each sample 0.5 g, 50 mL, ×5 and the readings 0.78, 13 and 0.4, and each control 1, 10 and 5. Reload. Click S-1's sodium, in vial 2, without moving the mouse, type 3, press Enter, and sign all.
+- *Right answer:* S-1 has the 3, which is 22.5 mg against a maximum of 15, so it doesn't conform. S-2 conforms.
+- *What it did:* The sheet jumped as the button went down, and the click became a selection of vials 2 and 3. The 3 went to S-2. S-1 was issued as conforming, and S-2 as not conforming.
+- Further down, it's further out. With the page scrolled down to the sheet, a click on vial 10 selected vials 10 to 19. One pasted number then overwrote ten readings, two of them controls', and Delete blanked all ten. Remove took S-14, and not the S-7 that was clicked, without a question.
+- It's the first click each time that the sheet hasn't the focus, as after a reload, another screen or the Undo button. It happened with as few as 24 samples in a window 650 high, 30 in one of 800, and 36 in one of 950, but not in the example. On a touch screen, the sheet jumped and the tapped cell didn't open.
+
+**2. Typing a product's exact name can give the sample another product, and another customer's limits.**
+
+- *Input:* Add Corn porridge for Little Acorn, with a serving of 20 g and a maximum of 3 mg for sodium. Choose IC-101's product cell, type `Corn porridge` at an ordinary speed, press Enter, and sign all.
+- *Right answer:* IC-101 is Corn porridge, as it is when that name is pasted. The sheet says "Choose a cell and type". Its sodium is 4.11 mg, so it doesn't conform.
+- *What it did:* IC-101 became Oat & banana, with no message. No. 0001 was issued to Meadowlark Foods as conforming.
+- `Mixed fruit` gave Multigrain in the same way. With a Multigrain for each customer, `Multigrain, Meadowlark Foods` gave Little Acorn's, and the cell looks the same for both. Pressing Enter before typing `Corn porridge` gave the right product.
+
+**3. A refused entry is dropped without a word, if it's left by clicking on another screen.**
+
+- *Input:* Choose QC-2's calcium, type `7,5` with a comma, and click Certificates. Sign all.
+- *Right answer:* The page says that the entry was refused. README.md says that "a refused number gets a message", and an entry that's left without Enter is otherwise kept. A click on another cell does say "“7,5” wasn't kept."
+- *What it did:* Nothing was said, there or back on the sheet, and QC-2 kept its 9.64. IC-101 to IC-103 were issued on a control that she had just tried to enter as failed.
+
+**4. "Use these for every control in the run" saves over another tab's change.** This one is small, since the record shows it.
+
+- *Input:* Open QC-1's known strengths, and tick that box. In another tab, change QC-2's known calcium to 12. Save the first form.
+- *Right answer:* It's refused. README.md says that a form can't be saved "if another tab has changed what it edits since it was opened".
+- *What it did:* It saved, and put QC-2 back to 10.
+
+### For the owner to decide
+
+I saw each of these happen, and README.md rules out none of them.
+
+1. **Should a rerun be allowed to contradict a reading that was over range?** A sodium of 25 for IC-101, between passed controls, means more than 149 mg against a maximum of 15. A rerun that reads 0.3 at ×10 gives 4.49 mg and a certificate that conforms, with no warning.
+2. **Should reruns be allowed a day before the vials that they measure again?** Given January 1, IC-104 was issued as measured on "January 1, 2027 and January 8, 2027".
+3. **Should a paste be refused if its rows don't match the sheet's controls?** Whole rows for QC-2 and IC-103, pasted in that order from vial 4, leave a sample called QC-2 and a control called IC-103, each with the other's readings. The sheet says only "Changed 12 cells. 4 cells can't be edited."
+4. **Should the results CSV have a row for a nutrient that no vial is for?** Add the reruns, and remove IC-104's first vial. The CSV has only its calcium, which is waiting, and nothing says that its iron and sodium need a rerun.
+5. **Should there be a way out of a large save that can't be read?** With 1,000 certified samples, the next entry moves it aside. With 2,000 it stays, so nothing can be saved or signed. The page says to delete an old run, but offers none to delete.
