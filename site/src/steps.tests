@@ -118,3 +118,21 @@ pub fn unheard(tab: BrowserTab, act: fn(BrowserTab)) {
   act(other)
   tab.store(:unsent, "notebook", other.stored(:unsent, "notebook"), is_heard: false)
 }
+
+// Starts a run with 3 samples between controls, in which everything passes, and reloads.
+pub fn start_long_run(tab: BrowserTab, samples: Int = 40) {
+  tab.click("New run")
+  tab.type("Name of the run", "Long")
+  tab.type("Samples", "{samples}")
+  tab.click("Start")
+  control: Text = "\t\t\t1\t10\t5"
+  var lines: List<Text> = [control]
+  for number in 1..=samples {
+    lines.push("0.5\t50\t5\t0.78\t13\t0.4")
+    if number % 3 == 0 or number == samples { lines.push(control) }
+  }
+
+  paste_at(tab, 1, :weight, lines.join("\n"))
+  tab.scroll_by(css("h1"), 0.0, -5000.0)
+  tab.reload()
+}
