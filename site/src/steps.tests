@@ -18,8 +18,10 @@ pub table Heading | column: Int {
 }
 
 // Vials count from 1, as they do on the page.
-pub fn cell(vial: Int, heading: Heading) -> Text {
-  css(".vials tr[aria-rowindex='{vial + 1}'] > :nth-child({heading.column})")
+pub fn cell(vial: Int, heading: Heading) -> Text { inside(vial, heading, "") }
+
+pub fn inside(vial: Int, heading: Heading, selector: Str) -> Text {
+  css(".vials tr[aria-rowindex='{vial + 1}'] > :nth-child({heading.column}) {selector}")
 }
 
 pub fn enter(tab: BrowserTab, vial: Int, heading: Heading, text: Str) {
@@ -38,8 +40,7 @@ pub fn shown(tab: BrowserTab, vial: Int, heading: Heading) -> Text {
 }
 
 pub fn status_of(tab: BrowserTab, vial: Int, heading: Heading) -> Text {
-  place = ".vials tr[aria-rowindex='{vial + 1}'] > :nth-child({heading.column}) .reading"
-  tab.attribute(css(place), "data-status") else ""
+  tab.attribute(inside(vial, heading, ".reading"), "data-status") else ""
 }
 
 // The amounts that the side panel gives for a vial.
