@@ -85,6 +85,7 @@ These are only tested too:
 - the signer's name and date, and a reason's, on their way from the dialog and the device's clock
 - which steps that clear nothing get a correction, and each correction's time, kind and void certificates
 - grouping the rerun list into rows, choosing each remedy, and putting the planned vials between new controls
+- which cell a click or a tap chooses
 - the chart, Undo, and working in two tabs
 
 summary.tests compares the CSV, the standings and the rerun list with a plain model, on generated runs. The ranges of the numbers, and that a reason and its name aren't blank, are checked at run time, as they're entered or read from storage.
@@ -96,6 +97,7 @@ summary.tests compares the CSV, the standings and the rerun list with a plain mo
 - The bench sheet shows a reading rounded to four places, with halves away from zero. Results and verdicts come from the whole reading, and so do the working, the record, and a cell that's opened or copied. So a change in the sixth place is a correction, though the cell may look the same.
 - A refused number gets a message that says what its column takes. One refused cell refuses its whole paste.
 - A dilution may have "×" or "x" before it. A product can be pasted as "Multigrain, Little Acorn", or by its name alone if no other in the run has that name, whatever its case. If another has, the paste is refused, and the message asks for the customer.
+- A click, a double click or a tap chooses just the cell that was under it, even if the rows then move. A block takes a drag with the mouse, or Shift.
 - Notices appear under the tabs, and never over them.
 - Every vial has a day. It's the run's date, unless the vial has been given its own, as reruns are. It then keeps that day when the run's date is corrected, even if the two were the same. An added sample or control takes the day of the vial before it, and a moved vial keeps its day. The bench sheet marks each vial at which the day changes.
 - Correcting a vial's day also corrects the vials straight after it that had the same day, as one step for Undo.

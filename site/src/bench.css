@@ -1,4 +1,4 @@
-.bench { display: grid; grid-template-columns: minmax(0, 1fr) 23rem; gap: 1rem; align-items: start }
+.bench { display: grid; grid-template-columns: minmax(0, 1fr) 21rem; gap: 1rem; align-items: start }
 .bench > :global(.chart) { grid-column: 1 / -1 }
 .bench > :global(aside) { position: sticky; top: 4.25rem }
 
@@ -19,8 +19,9 @@
 }
 
 .vials { max-height: 80vh; margin-inline: 0; padding-inline: 0; font-variant-numeric: tabular-nums }
-/* A click gives the table the focus. If that scrolled the page, another row would end up under the pointer. */
-.vials :global(table) { scroll-margin: -100vh -100vw }
+/* A click gives the table the focus, which mustn't scroll anything. With a margin that reaches past
+   every edge, the browser takes it to be in sight already, however long it is. */
+.vials :global(table) { scroll-margin: 100000px }
 .vials :global(:is(td, th)) { padding-inline: 0.55rem }
 .vials :global(td:not(:first-child):has(.corrected)) { position: relative }
 .vials :global(td:has(input, select)) { padding-inline: 0 }

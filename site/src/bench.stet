@@ -13,6 +13,7 @@ import ./inspector { Inspector }
 import ./lab
 import ./navigation
 import ./nutrients { Nutrient }
+import ./pointing
 import ./reorder_dialog { ReorderDialog }
 import ./rows { Row }
 import ./run { Product }
@@ -43,12 +44,6 @@ table hint(edited_field: Str) -> Str {
   "volume"                        => "The volume that it was made up to, to 1 decimal place."
   "dilution"                      => "The total dilution after that, as a number. 1 is undiluted."
   else                            => "Choose a cell and type, or paste a block from a spreadsheet."
-}
-
-// A finger has no keys to start an edit with, so for it one tap on a cell is enough.
-fn is_tap_on_cell(event: PointerEvent) -> Bool {
-  target = browser.event_of(event.handle)?.target?.as<browser.Element>()
-  event.touch and target?.closest("td") is not none
 }
 
 fn store(edits: [grid.Edit<Row>]) {
@@ -183,7 +178,9 @@ pub view Bench() {
         class="vials pin-first"
         empty="There are no vials yet. Begin with a control."
         role="presentation"
-        on.click={if is_tap_on_cell(event) and @cursor.editing is none { @cursor.open() }}
+        on.mount={pointing.keep_to_pressed_cell(element)}
+        // A finger has no keys to start an edit with, so for it one tap on a cell is enough.
+        on.mousedown={if pointing.is_tap_on_cell(event) and @cursor.editing is none { @cursor.open() }}
       >
         view cell(row, field) {
           <Cell row={row} field={field} is_corrected={@corrected.has((row.id, field))}/>
