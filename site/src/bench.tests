@@ -1,6 +1,6 @@
 import test_tabs { BrowserTab, css, open_tab }
 import ./steps {
-  Heading, add_reruns, amounts_at, cell, day_changes, enter, move, open_screen, paste_at, shown,
+  Heading, add_product, add_reruns, amounts_at, cell, day_changes, enter, move, news, paste_at, shown,
   status_of,
 }
 
@@ -157,8 +157,6 @@ test "each corrected cell is marked, and the mark stays with its vial" {
     == ["0.812", "0.447", "7 LOT 7", "Multigrain", "0.5000", "100", "×2", "11", "1"]
 }
 
-fn news(tab: BrowserTab) -> Text { tab.texts(css(".sheet > [role=status]")).join("") }
-
 test "one refused reading refuses its paste, and the message says what a reading takes" {
   tab = open_tab("/")
   paste_at(tab, 2, :iron, "0.79\n{each("0.8123456", "ND")}")
@@ -216,16 +214,6 @@ test "a dilution is taken as the sheet shows it, or with an x" {
     paste_at(tab, 2, :dilution, text)
     expect news(tab).contains("must be from 1 (undiluted)") and shown(tab, 2, :dilution) == "×4"
   }
-}
-
-fn add_product(tab: BrowserTab, name: Str, customer: Str) {
-  open_screen(tab, :setup)
-  tab.click("Product")
-  tab.type("Name", name)
-  tab.type("Customer", customer)
-  tab.type("Dry cereal in a prepared serving, g", "30")
-  tab.click("Save")
-  open_screen(tab, :bench)
 }
 
 test "a product is taken by its name alone, until another has that name" {

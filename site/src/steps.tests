@@ -137,3 +137,22 @@ pub fn start_long_run(tab: BrowserTab, samples: Int = 40) {
   tab.scroll_by(css("h1"), 0.0, -5000.0)
   tab.reload()
 }
+
+// What the line under the bench sheet says.
+pub fn news(tab: BrowserTab) -> Text { tab.texts(css(".sheet > [role=status]")).join("") }
+
+// Types a key at a time, wherever the focus is.
+pub fn type_keys(tab: BrowserTab, text: Str) {
+  for key in text.chars { tab.press(if key == ' ' { "space" } else { "{key}" }) }
+}
+
+pub fn add_product(tab: BrowserTab, name: Str, customer: Str, grams: Int = 30, most_sodium: Str = "") {
+  open_screen(tab, :setup)
+  tab.click("Product")
+  tab.type("Name", name)
+  tab.type("Customer", customer)
+  tab.type("Dry cereal in a prepared serving, g", "{grams}")
+  if not most_sodium.is_empty() { tab.type("Maximum sodium", most_sodium) }
+  tab.click("Save")
+  open_screen(tab, :bench)
+}

@@ -1,0 +1,42 @@
+import test_tabs { BrowserTab, css, open_tab }
+import ./steps { add_product, amounts_at, cell, news, paste_at, status_of, type_keys }
+
+with test_tabs
+
+fn type_product(tab: BrowserTab, vial: Int, text: Str) {
+  tab.click(cell(vial, :product))
+  type_keys(tab, text)
+  tab.press("enter")
+}
+
+// The vial's product and customer, as the side panel has them.
+fn product_of(tab: BrowserTab, vial: Int) -> Text {
+  tab.click(cell(vial, :name))
+  tab.texts(css(".inspector > p.muted:not(.day)")).join("").cut(',').0
+}
+
+test "typing a product's name gives that product" {
+  tab = open_tab("/")
+  add_product(tab, "Corn porridge", "Little Acorn", grams: 20, most_sodium: "3")
+  type_product(tab, 2, "Corn porridge")
+  expect product_of(tab, 2) == "Corn porridge for Little Acorn"
+  expect (amounts_at(tab, 2)[2], status_of(tab, 2, :sodium)) == ("4.11 mg", "outside")
+}
+
+test "a typed name that fits several products, or none, changes nothing and gets a message" {
+  set_time_limit(2m)
+  tab = open_tab("/")
+  add_product(tab, "Multigrain", "Meadowlark Foods")
+  for (text, why) in [
+    ("Multigrain", "more than one product has that name, so give the customer too, after a comma."),
+    ("Barley", "This isn't one of the choices."),
+  ] {
+    type_product(tab, 3, text)
+    expect news(tab) == "Product: {why}"
+    tab.press("escape")
+    expect product_of(tab, 3) == "Rice cereal for Meadowlark Foods"
+  }
+
+  type_product(tab, 3, "Multigrain, Meadowlark Foods")
+  expect product_of(tab, 3) == "Multigrain for Meadowlark Foods"
+}
