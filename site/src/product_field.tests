@@ -40,3 +40,31 @@ test "a typed name that fits several products, or none, changes nothing and gets
   type_product(tab, 3, "Multigrain, Meadowlark Foods")
   expect product_of(tab, 3) == "Multigrain for Meadowlark Foods"
 }
+
+test "whatever is typed gives what its paste does, or a product that begins so, or a message" {
+  set_time_limit(4m)
+  is_opened_first = each(false, true)
+  tab = open_tab("/")
+  for (name, customer) in [("Rye", "Al"), ("Rye", "Bo"), ("Rye mix", "Al"), ("Oat", "Bo")] {
+    add_product(tab, name, customer)
+  }
+
+  was = product_of(tab, 2)
+  for text in ["Rye", "rye, bo", "Rye mix", "OAT", "Rye m", "Oat &", "O", "Mx", "Rye x"] {
+    paste_at(tab, 2, :product, text)
+    pasted = product_of(tab, 2)
+    if pasted != was { tab.click("Undo") }
+
+    tab.click(cell(2, :product))
+    if is_opened_first { tab.press("enter") }
+    type_keys(tab, text)
+    tab.press("enter")
+    is_refused = news(tab).starts_with("Product: ")
+    tab.press("escape")
+    typed = product_of(tab, 2)
+    expect is_refused == (typed == was)
+    expect pasted == was or typed == pasted
+    expect is_refused or typed.replace(" for ", ", ").lower_ascii().starts_with(text.lower_ascii())
+    if not is_refused { tab.click("Undo") }
+  }
+}
