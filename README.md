@@ -97,6 +97,7 @@ summary.tests compares the CSV, the standings and the rerun list with a plain mo
 - The bench sheet shows a reading rounded to four places, with halves away from zero. Results and verdicts come from the whole reading, and so do the working, the record, and a cell that's opened or copied. So a change in the sixth place is a correction, though the cell may look the same.
 - A refused number gets a message that says what its column takes. One refused cell refuses its whole paste.
 - A dilution may have "×" or "x" before it. A product can be pasted as "Multigrain, Little Acorn", or by its name alone if no other in the run has that name, whatever its case. If another has, the paste is refused, and the message asks for the customer.
+- A typed product gives what its paste would. Its first letters will also do, if just one product begins with them. Text that fits none, or several, is refused. An open cell lists the products that begin with what's been typed.
 - A click, a double click or a tap chooses just the cell that was under it, even if the rows then move. A block takes a drag with the mouse, or Shift.
 - Notices appear under the tabs, and never over them.
 - Every vial has a day. It's the run's date, unless the vial has been given its own, as reruns are. It then keeps that day when the run's date is corrected, even if the two were the same. An added sample or control takes the day of the vial before it, and a moved vial keeps its day. The bench sheet marks each vial at which the day changes.
@@ -123,10 +124,9 @@ It's in site/src, where each file's tests and styles have its name.
 | Getting it ready to show | rows, status, lanes, summary, rerun_rows, papers, wording, record_csv |
 | The views | app, and the files that it imports |
 
-The page uses Stet's look, data table and grid, sortable list, undo history, tabs, menus, dialogs, toasts, tooltips, shortcuts and icons. It leaves these parts:
+The page uses Stet's look, data table and grid, sortable list, undo history, combobox, tabs, menus, dialogs, toasts, tooltips, shortcuts and icons. It leaves these parts:
 
 - **The data table, on the certificate,** which is three fixed rows of a printed document, and mustn't sort or turn into cards.
 - **The diff view,** which compares texts, where a correction is a list of named values.
 - **Panes,** since the page scrolls as a whole, and the side panel drops under the sheet in a narrow window.
-- **The combobox,** since the grid's own select is enough for a few products.
 - **Zoomable,** since the chart only has to scroll sideways, with its labels at one size.

@@ -24,7 +24,7 @@
 .vials :global(table) { scroll-margin: 100000px }
 .vials :global(:is(td, th)) { padding-inline: 0.55rem }
 .vials :global(td:not(:first-child):has(.corrected)) { position: relative }
-.vials :global(td:has(input, select)) { padding-inline: 0 }
+.vials :global(td:has(input)) { padding-inline: 0 }
 .vials :global(td input) { padding-inline: 0.3rem }
 .vials :global(tr:has([data-kind="control"])) { --row-background: var(--muted) }
 .vials :global(tr:has(.new-day) > *) { background-image: linear-gradient(var(--ring) 2px, transparent 2px) }

@@ -14,12 +14,14 @@ import ./lab
 import ./navigation
 import ./nutrients { Nutrient }
 import ./pointing
+import ./product_field { ProductField }
 import ./reorder_dialog { ReorderDialog }
 import ./rows { Row }
 import ./run { Product }
 import ./status
 
 const name_column = 0
+const product_column = 1
 const iron_column = 5
 
 fn columns_for(products: [Product]) -> List<Column> {
@@ -43,7 +45,14 @@ table hint(edited_field: Str) -> Str {
   "weight"                        => "The dry cereal that was weighed, to 4 decimal places."
   "volume"                        => "The volume that it was made up to, to 1 decimal place."
   "dilution"                      => "The total dilution after that, as a number. 1 is undiluted."
+  "product"                       => "Type its name, or choose from the list."
   else                            => "Choose a cell and type, or paste a block from a spreadsheet."
+}
+
+// Control with Alt is how some keyboards give a letter.
+fn is_typing(event: KeyboardEvent) -> Bool {
+  is_shortcut = event.meta_key or (event.ctrl_key and not event.alt_key)
+  event.key.char_count() == 1 and event.key != " " and not is_shortcut
 }
 
 fn store(edits: [grid.Edit<Row>]) {
@@ -89,13 +98,6 @@ action remove(vial_id: Int) {
   }
 }
 
-// The list of products has just their titles, and not the names that are there for a paste.
-view Editor(cursor: grid.cursor<Row>, edited: grid.Editing<Row>) {
-  options = edited.options.filter(it => it.label == it.value)
-
-  <grid.Editor cursor={cursor} editing={grid.Editing { ..edited, options }}/>
-}
-
 pub view Bench() {
   var is_reordering = false
   var is_news_fresh = false
@@ -134,6 +136,22 @@ pub view Bench() {
     @is_news_fresh = true
     await sleep(6s)
     @is_news_fresh = false
+  }
+
+  // In a column with options, the grid would swap the key that opens a cell for an option's text.
+  fn hear_key(event: KeyboardEvent) {
+    if @cursor.editing is not none or not is_typing(event) { return }
+    if @cursor.cell?.column == product_column and @cursor.begin() {
+      @cursor.set_text(event.key)
+      event.prevent_default()
+      event.stop_propagation()
+    }
+  }
+
+  // These hear their events before the grid does.
+  fn listen(sheet: HTMLElement) {
+    pointing.keep_to_pressed_cell(sheet)
+    sheet.on_keydown(event => hear_key(event), capture: true)
   }
 
   fn add_sample(after: Int?) {
@@ -178,15 +196,21 @@ pub view Bench() {
         class="vials pin-first"
         empty="There are no vials yet. Begin with a control."
         role="presentation"
-        on.mount={pointing.keep_to_pressed_cell(element)}
+        on.mount={listen(element)}
         // A finger has no keys to start an edit with, so for it one tap on a cell is enough.
-        on.mousedown={if pointing.is_tap_on_cell(event) and @cursor.editing is none { @cursor.open() }}
+        on.mousedown={
+          if pointing.is_tap_on_cell(event) and @cursor.editing is none { @cursor.open() }
+        }
       >
         view cell(row, field) {
           <Cell row={row} field={field} is_corrected={@corrected.has((row.id, field))}/>
         }
         view editor(edited) {
-          <Editor cursor={@cursor} edited={edited}/>
+          if edited.column.field == "product" {
+            <ProductField cursor={@cursor} edited={edited}/>
+          } else {
+            <grid.Editor cursor={@cursor} editing={edited}/>
+          }
         }
       </grid.Grid>
     </section>

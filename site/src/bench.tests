@@ -1,7 +1,7 @@
 import test_tabs { BrowserTab, css, open_tab }
 import ./steps {
-  Heading, add_product, add_reruns, amounts_at, cell, day_changes, enter, move, news, paste_at, shown,
-  status_of,
+  Heading, add_product, add_reruns, amounts_at, cell, day_changes, enter, move, news, paste_at,
+  shown, status_of,
 }
 
 with test_tabs
@@ -252,8 +252,10 @@ test "a product is still listed once, and copied, with its customer" {
   tab.press("control+c")
   expect tab.copied() is some(text) and text.contains("Rice cereal, Meadowlark Foods")
   tab.press("m")
-  expect tab.value(css(".vials select")) == "Multigrain, Little Acorn"
-  expect tab.texts(css(".vials option")) == [
+  tab.press("enter")
+  expect shown(tab, 2, :product) == "Multigrain"
+  tab.press("enter")
+  expect tab.texts(css("[role=option]")) == [
     "Rice cereal, Meadowlark Foods",
     "Oat & banana, Meadowlark Foods",
     "Multigrain, Little Acorn",

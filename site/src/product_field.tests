@@ -1,5 +1,5 @@
-import test_tabs { BrowserTab, css, open_tab }
-import ./steps { add_product, amounts_at, cell, news, paste_at, status_of, type_keys }
+import test_tabs { BrowserTab, css, open_tab, role }
+import ./steps { add_product, amounts_at, cell, news, paste_at, shown, status_of, type_keys }
 
 with test_tabs
 
@@ -39,6 +39,19 @@ test "a typed name that fits several products, or none, changes nothing and gets
 
   type_product(tab, 3, "Multigrain, Meadowlark Foods")
   expect product_of(tab, 3) == "Multigrain for Meadowlark Foods"
+}
+
+test "a product can be chosen from the list, by a click, a tap or the keys" {
+  set_time_limit(2m)
+  tab = open_tab("/")
+  tab.double_click(cell(2, :product))
+  tab.click(role(:option, "Multigrain, Little Acorn"))
+  tab.tap(cell(3, :product))
+  tab.tap(role(:option, "Oat & banana, Meadowlark Foods"))
+  tab.click(cell(4, :product))
+  for key in ["enter", "down", "enter"] { tab.press(key) }
+  expect [2, 3, 4].map(vial => shown(tab, vial, :product))
+    == ["Multigrain", "Oat & banana", "Rice cereal"]
 }
 
 test "whatever is typed gives what its paste does, or a product that begins so, or a message" {

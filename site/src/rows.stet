@@ -27,6 +27,33 @@ pub fn title_for_name(product: Product, products: [Product]) -> Text {
   if namesakes > 1 { shared_name } else { product.title() }
 }
 
+fn begins(product: Product, text: Str) -> Bool {
+  unicode.name_key(product.title()).starts_with(unicode.name_key(text))
+}
+
+pub fn products_beginning(text: Str, products: [Product]) -> List<Product> {
+  products.filter(it => begins(it, text))
+}
+
+// The products whose title or name is this text, as a paste takes it.
+pub fn products_called(text: Str, products: [Product]) -> List<Product> {
+  titled = products.filter(it => editing.is_same_name(it.title(), text))
+  if titled.is_empty() {
+    products.filter(it => editing.is_same_name(it.name, text))
+  } else {
+    titled
+  }
+}
+
+// The products that typed text could mean. A whole name comes before a longer one that begins so.
+pub fn products_meant(text: Str, products: [Product]) -> List<Product> {
+  claim every it in result { products.has(it) and begins(it, text) }
+
+  begun = products_beginning(text, products)
+  called = products_called(text, begun)
+  if called.is_empty() { begun } else { called }
+}
+
 pub type Kind = control | sample | rerun
 
 // `new_day` is none unless the day changes at this vial. The last three fields have their

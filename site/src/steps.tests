@@ -26,7 +26,7 @@ pub fn inside(vial: Int, heading: Heading, selector: Str) -> Text {
 
 pub fn enter(tab: BrowserTab, vial: Int, heading: Heading, text: Str) {
   tab.double_click(cell(vial, heading))
-  tab.type(css(".vials :is(input, select)"), text)
+  tab.type(css(".vials input"), text)
   tab.press("enter")
 }
 
@@ -143,10 +143,18 @@ pub fn news(tab: BrowserTab) -> Text { tab.texts(css(".sheet > [role=status]")).
 
 // Types a key at a time, wherever the focus is.
 pub fn type_keys(tab: BrowserTab, text: Str) {
-  for key in text.chars { tab.press(if key == ' ' { "space" } else { "{key}" }) }
+  for key in text.chars {
+    tab.press(if key == ' ' { "space" } else { "{key}" })
+  }
 }
 
-pub fn add_product(tab: BrowserTab, name: Str, customer: Str, grams: Int = 30, most_sodium: Str = "") {
+pub fn add_product(
+  tab: BrowserTab,
+  name: Str,
+  customer: Str,
+  grams: Int = 30,
+  most_sodium: Str = "",
+) {
   open_screen(tab, :setup)
   tab.click("Product")
   tab.type("Name", name)
