@@ -38,3 +38,28 @@ test "copying the sheet onto itself changes nothing, and its reruns still follow
   paste_at(tab, 9, :dilution, "4.5")
   expect shown(tab, 17, :dilution) == "×4.5"
 }
+
+test "whatever a vial and its rerun are pasted, in either order, each has its own number" {
+  set_time_limit(4m)
+  (place, vial, rerun) = each(("QC-4", 9, 10), ("IC-106", 10, 9))
+  tab = open_tab("/")
+  add_reruns(tab)
+  move(tab, "IC-106 rerun", place)
+  tab.reload()
+  for (heading, had, new, other, later) in [
+    (Heading.weight, "0.5008", "0.6000", "0.7000", "0.8000"),
+    (Heading.volume, "50", "45", "40", "35"),
+    (Heading.dilution, "×5", "×4.5", "×4", "×3"),
+  ] {
+    for (for_vial, for_rerun) in [(new, had), (new, new), (new, other), (had, other)] {
+      lines = if vial < rerun { [for_vial, for_rerun] } else { [for_rerun, for_vial] }
+      paste_at(tab, 9, heading, lines.join("\n"))
+      expect (shown(tab, vial, heading), shown(tab, rerun, heading)) == (for_vial, for_rerun)
+
+      // It goes on following just if it was given its vial's number.
+      paste_at(tab, vial, heading, later)
+      expect shown(tab, rerun, heading) == if for_rerun == for_vial { later } else { for_rerun }
+      for _ in 0..2 { tab.press("control+z") }
+    }
+  }
+}
