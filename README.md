@@ -102,7 +102,7 @@ summary.tests compares the CSV, the standings and the rerun list with a plain mo
 - Notices appear under the tabs, and never over them.
 - Every vial has a day. It's the run's date, unless the vial has been given its own, as reruns are. It then keeps that day when the run's date is corrected, even if the two were the same. An added sample or control takes the day of the vial before it, and a moved vial keeps its day. The bench sheet marks each vial at which the day changes.
 - Correcting a vial's day also corrects the vials straight after it that had the same day, as one step for Undo.
-- A rerun is only for the nutrients that need it. It follows corrections to the weight and volume of the vial that it measures again, and to its dilution if it's read at the same one, unless it's been given its own.
+- A rerun is only for the nutrients that need it. It follows corrections to the weight and volume of the vial that it measures again, and to its dilution if it's read at the same one, unless it's been given its own. A paste leaves every weight, volume and dilution as pasted, so a rerun that it gives another number than its vial's has its own, even if that's the number that it had.
 - A change to anything that a signed certificate says makes it void. Undoing the change puts it back in force, unless a new one has replaced it. Signing can't be undone.
 - A sample that's removed and typed in again is a new sample, so only its code ties it to an earlier certificate.
 - A certificate with a day after today, by the device's clock, stays a draft. The page says why, and signing all leaves it out.

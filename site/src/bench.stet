@@ -13,6 +13,7 @@ import ./inspector { Inspector }
 import ./lab
 import ./navigation
 import ./nutrients { Nutrient }
+import ./pasting
 import ./pointing
 import ./product_field { ProductField }
 import ./reorder_dialog { ReorderDialog }
@@ -57,7 +58,7 @@ fn is_typing(event: KeyboardEvent) -> Bool {
 
 fn store(edits: [grid.Edit<Row>]) {
   lab.change(run => {
-    for edited in edits { rows.store(edit run, edited.after, edited.fields) }
+    rows.store_all(edit run, edits)
     editing.check_codes(run)
   }) catch refusal {
     toasts.show(refusal.message(), kind: :error)
@@ -101,11 +102,12 @@ action remove(vial_id: Int) {
 pub view Bench() {
   var is_reordering = false
   var is_news_fresh = false
+  var pasted: List<pasting.Line> = []  // It's empty except while the grid takes a paste.
 
   live columns = columns_for(lab.current.products)
   live table = data_table.table(rows.all(lab.current), row => "{row.id}", @columns, is_paged: false)
   live cursor =
-    grid.cursor(@table, can_edit: (row, field) => row.can_edit(field), on.edit: store(value))
+    grid.cursor(@table, can_edit: (row, field) => row.can_edit(field), on.edit: store(pasting.with_unchanged(value, @pasted)))
 
   live corrected = rows.corrected_cells(lab.corrections)
   live selected = @cursor.cell.map(cell => lab.current.vials.get(cell.line)?.id) else none
@@ -148,10 +150,23 @@ pub view Bench() {
     }
   }
 
+  fn hear_paste(event: ClipboardEvent) {
+    if @cursor.editing is not none { return }
+    (some(block), some(clipboard)) = (@cursor.block, event.clipboard_data) else return
+    event.prevent_default()
+    event.stop_propagation()
+
+    text = clipboard.get_data("text/plain")
+    @pasted = pasting.lay(text, @table.records, @columns.map(it => it.field), block)
+    @cursor.paste(TextEvent { text })
+    @pasted = []
+  }
+
   // These hear their events before the grid does.
   fn listen(sheet: HTMLElement) {
     pointing.keep_to_pressed_cell(sheet)
     sheet.on_keydown(event => hear_key(event), capture: true)
+    sheet.on_paste(event => hear_paste(event), capture: true)
   }
 
   fn add_sample(after: Int?) {

@@ -1,3 +1,4 @@
+import extra/data_table/grid
 import ./certificate
 import ./example
 import ./helpers { control, day, january, portion, run_of }
@@ -211,7 +212,18 @@ fn true_dilution(bench: Map<Int, Made>, id: Int) -> Dilution? {
 
 type Which = first | second | third | last
 type Times = one | two | four
-type Deed = read_again | dilute | reweigh(Which, Times) | redilute(Which, Times) | discard(Which)
+
+// Each line of a paste may have a weight and a dilution, for the next of the vials.
+type Lines = List<(Times?, Times?)> where it.size <= 4
+
+type Deed =
+  | read_again
+  | dilute
+  | reweigh(Which, Times)
+  | redilute(Which, Times)
+  | paste(Lines)
+  | discard(Which)
+
 type Deeds = List<Deed> where it.size <= 12
 
 fn portion_rows(tested: Run) -> List<rows.Row> {
@@ -266,6 +278,32 @@ test "whatever is corrected or removed, each rerun has the preparation of what i
         dilution = TypedDilution { value: factor(times) }
         rows.store(edit tested, rows.Row { ..row, dilution }, ["dilution"])
         if row.dilution != dilution { bench[row.id].dilution = factor(times) }
+      }
+      :paste(lines) => {
+        var edits = List<grid.Edit<rows.Row>>()
+        for i, row in portion_rows(tested) {
+          (weight, dilution) = lines.get(i) else break
+          var pasted = grid.Edit { before: row, after: row, fields: [] }
+          if weight is some(times) {
+            pasted.after.weight = TypedWeight { value: grams(times) }
+            pasted.fields.push("weight")
+            if true_weight(bench, row.id) != grams(times) {
+              bench[row.id] = Made { weight: grams(times), dilution: true_dilution(bench, row.id) }
+            }
+          }
+
+          if dilution is some(times) {
+            pasted.after.dilution = TypedDilution { value: factor(times) }
+            pasted.fields.push("dilution")
+            if true_dilution(bench, row.id) != factor(times) {
+              bench[row.id].dilution = factor(times)
+            }
+          }
+
+          edits.push(pasted)
+        }
+
+        rows.store_all(edit tested, edits.reversed())
       }
       :discard(which) => if portion_rows(tested).size > 1 {
         remove_vial(edit tested, row_for(tested, which).id)

@@ -1,4 +1,4 @@
-import test_tabs { BrowserTab, css, open_tab }
+import test_tabs { BrowserTab, css, open_tab, wait }
 import ./steps { Heading, add_reruns, amounts_at, cell, move, paste_at, shown, status_of }
 
 with test_tabs
@@ -41,7 +41,7 @@ test "copying the sheet onto itself changes nothing, and its reruns still follow
 
 test "whatever a vial and its rerun are pasted, in either order, each has its own number" {
   set_time_limit(4m)
-  (place, vial, rerun) = each(("QC-4", 9, 10), ("IC-106", 10, 9))
+  (place, vial, rerun) = each(("QC-4", 9, 10), ("QC-3", 10, 8))
   tab = open_tab("/")
   add_reruns(tab)
   move(tab, "IC-106 rerun", place)
@@ -52,14 +52,15 @@ test "whatever a vial and its rerun are pasted, in either order, each has its ow
     (Heading.dilution, "×5", "×4.5", "×4", "×3"),
   ] {
     for (for_vial, for_rerun) in [(new, had), (new, new), (new, other), (had, other)] {
-      lines = if vial < rerun { [for_vial, for_rerun] } else { [for_rerun, for_vial] }
-      paste_at(tab, 9, heading, lines.join("\n"))
+      lines = if vial < rerun { "- {for_vial} {for_rerun}" } else { "{for_rerun} - {for_vial}" }
+      paste_down(tab, 8, heading, lines)
       expect (shown(tab, vial, heading), shown(tab, rerun, heading)) == (for_vial, for_rerun)
 
       // It goes on following just if it was given its vial's number.
       paste_at(tab, vial, heading, later)
       expect shown(tab, rerun, heading) == if for_rerun == for_vial { later } else { for_rerun }
       for _ in 0..2 { tab.press("control+z") }
+      wait(6s)  // The notices go, which would otherwise pile up over the sheet.
     }
   }
 }

@@ -3,6 +3,7 @@
 import fields
 import time
 import unicode
+import extra/data_table/grid { Edit }
 import ./changes { Field }
 import ./editing
 import ./nutrients { Nutrient, PerNutrient }
@@ -150,6 +151,12 @@ fn column_of(field: Field) -> Text? {
     :reading(nutrient) => nutrient.name
     else => none
   }
+}
+
+// A rerun has a later id than the vial that it follows, wherever it has been moved. So what it's
+// given comes after what it takes from that vial, and is compared with that.
+pub fn store_all(edit run: Run, edits: [Edit<Row>]) {
+  for it in edits.sorted_by(it => it.after.id) { store(edit run, it.after, it.fields) }
 }
 
 // Takes just the fields that were edited, so that it can't undo a change to any other.
