@@ -164,3 +164,6 @@ pub fn add_product(
   tab.click("Save")
   open_screen(tab, :bench)
 }
+
+// The notices under the tabs, without their buttons.
+pub fn notices(tab: BrowserTab) -> List<Text> { tab.texts(css(".toasts [id^=toast-]")) }
