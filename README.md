@@ -85,7 +85,7 @@ These are only tested too:
 - the signer's name and date, and a reason's, on their way from the dialog and the device's clock
 - which steps that clear nothing get a correction, and each correction's time, kind and void certificates
 - grouping the rerun list into rows, choosing each remedy, and putting the planned vials between new controls
-- which cell a click or a tap chooses
+- which cell a click or a tap chooses, and that an entry is kept or reported
 - the chart, Undo, and working in two tabs
 
 summary.tests compares the CSV, the standings and the rerun list with a plain model, on generated runs. The ranges of the numbers, and that a reason and its name aren't blank, are checked at run time, as they're entered or read from storage.
@@ -96,6 +96,7 @@ summary.tests compares the CSV, the standings and the rerun list with a plain mo
 - An entry with too many decimal places is refused, and not rounded. Readings take six, weights four, volumes one and dilutions two. On the bench sheet, zeros at the end of the decimals don't count, and the decimal mark is a point.
 - The bench sheet shows a reading rounded to four places, with halves away from zero. Results and verdicts come from the whole reading, and so do the working, the record, and a cell that's opened or copied. So a change in the sixth place is a correction, though the cell may look the same.
 - A refused number gets a message that says what its column takes. One refused cell refuses its whole paste.
+- However an entry is left, it's kept, or a notice says that it wasn't and names its cell. That stays until it's dismissed, and follows a reload too. Only Escape, before the entry has been refused, calls it off without a word. Typing in a cell that can't be edited, or blanking a product, also gets a notice.
 - A dilution may have "×" or "x" before it. A product can be pasted as "Multigrain, Little Acorn", or by its name alone if no other in the run has that name, whatever its case. If another has, the paste is refused, and the message asks for the customer.
 - A typed product gives what its paste would. Its first letters will also do, if just one product begins with them. Text that fits none, or several, is refused. An open cell lists the products that begin with what's been typed.
 - A click, a double click or a tap chooses just the cell that was under it, even if the rows then move. A block takes a drag with the mouse, or Shift.

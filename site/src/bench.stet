@@ -9,6 +9,7 @@ import widgets/toasts
 import ./bench_cells { Cell }
 import ./chart { Chart }
 import ./editing
+import ./entries
 import ./inspector { Inspector }
 import ./lab
 import ./navigation
@@ -20,9 +21,9 @@ import ./reorder_dialog { ReorderDialog }
 import ./rows { Row }
 import ./run { Product }
 import ./status
+import ./wording
 
 const name_column = 0
-const product_column = 1
 const iron_column = 5
 
 fn columns_for(products: [Product]) -> List<Column> {
@@ -57,6 +58,12 @@ fn is_typing(event: KeyboardEvent) -> Bool {
 }
 
 fn store(edits: [grid.Edit<Row>]) {
+  blanked = edits.filter(it => it.after.product.is_empty() and not it.before.product.is_empty())
+  if not blanked.is_empty() {
+    names = wording.listed(blanked.map(it => "{it.before.name}'s"))
+    toasts.show("A sample has to have a product, so the blank wasn't kept for {names}.", kind: :warning)
+  }
+
   lab.change(run => {
     rows.store_all(edit run, edits)
     editing.check_codes(run)
@@ -140,13 +147,25 @@ pub view Bench() {
     @is_news_fresh = false
   }
 
-  // In a column with options, the grid would swap the key that opens a cell for an option's text.
+  task follow_entry {
+    restart on @cursor.editing
+
+    entries.follow(@cursor.editing)
+  }
+
   fn hear_key(event: KeyboardEvent) {
-    if @cursor.editing is not none or not is_typing(event) { return }
-    if @cursor.cell?.column == product_column and @cursor.begin() {
-      @cursor.set_text(event.key)
-      event.prevent_default()
-      event.stop_propagation()
+    if @cursor.editing is some(edited) {
+      if event.key == "Escape" and edited.problem is none { entries.call_off() }
+    } else if is_typing(event) and @cursor.cell is some(cell) {
+      (row, field) = (@table.records[cell.line], @columns[cell.column].field)
+      if not row.can_edit(field) {
+        entries.refuse_key(row, field)
+      } else if field == "product" and @cursor.begin() {
+        // In a column with options, the grid would swap this key for an option's text.
+        @cursor.set_text(event.key)
+        event.prevent_default()
+        event.stop_propagation()
+      }
     }
   }
 
@@ -212,6 +231,7 @@ pub view Bench() {
         empty="There are no vials yet. Begin with a control."
         role="presentation"
         on.mount={listen(element)}
+        on.focusout={if @cursor.editing?.problem is not none { entries.report() }}
         // A finger has no keys to start an edit with, so for it one tap on a cell is enough.
         on.mousedown={
           if pointing.is_tap_on_cell(event) and @cursor.editing is none { @cursor.open() }

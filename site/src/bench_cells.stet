@@ -24,9 +24,7 @@ pub view Cell(row: Row, field: Str, is_corrected: Bool) {
       if row.new_day is some(day) { <span class="new-day">{locale.date(day)}</span> }
       <span class="product">{row.product_name}</span>
     }
-    "weight" => <Entry row={row} text={row.weight.map(it => "{it}")}/>
-    "volume" => <Entry row={row} text={row.volume.map(it => plain(it.value))}/>
-    "dilution" => <Entry row={row} text={row.dilution.map(it => "×{plain(it.value)}")}/>
+    "weight" | "volume" | "dilution" => <Entry row={row} text={row.text_of(field)}/>
     else => if Nutrient.from_name(field) is some(nutrient) {
       <ReadingCell row={row} nutrient={nutrient}/>
     }

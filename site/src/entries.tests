@@ -1,4 +1,5 @@
 import test_tabs { BrowserTab, css, open_tab, wait }
+import ./navigation { Screen }
 import ./steps { Heading, cell, enter, notices, open_screen, shown, status_of, type_keys }
 
 with test_tabs
@@ -46,7 +47,7 @@ fn come_back(tab: BrowserTab) {
     wait(1s)
   }
 
-  open_screen(tab, :bench)
+  for screen in [Screen.results, :bench] { open_screen(tab, screen) }
 }
 
 test "however an entry is left, its cell has it, or a notice that stays says that it hasn't" {

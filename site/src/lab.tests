@@ -1,5 +1,5 @@
 import test_tabs { BrowserTab, css, open_tab }
-import ./steps { add_reruns, cell, correct_day, enter, open_screen, paste_at, shown }
+import ./steps { add_reruns, cell, correct_day, enter, notices, open_screen, paste_at, shown }
 
 with test_tabs
 
@@ -91,7 +91,8 @@ test "nor by any other way of changing a run" {
   }
 
   expect tab.stored(:unsent, "notebook") == theirs
-  expect tab.texts(css(".toasts")) == ["{outdated} ×"]
+  unkept = "Vial 12: “0.65” wasn't kept for IC-108's iron, which is still 0.634."
+  expect notices(tab) == if way == :entry { [Text(unkept), outdated] } else { [Text(outdated)] }
   expect tab.is_disabled("Undo") and tab.is_disabled("Redo")
 }
 

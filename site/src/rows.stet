@@ -7,7 +7,7 @@ import extra/data_table/grid { Edit }
 import ./changes { Field }
 import ./editing
 import ./nutrients { Nutrient, PerNutrient }
-import ./quantities { Reading }
+import ./quantities { Reading, plain }
 import ./record { Correction }
 import ./run { Product, Run }
 import ./typed { TypedDilution, TypedReading, TypedVolume, TypedWeight }
@@ -113,6 +113,36 @@ pub fn at(run: Run, position: Size) -> Row {
 
 pub fn Row.readings(self) -> PerNutrient<Reading?> {
   PerNutrient { iron: @iron?.value, calcium: @calcium?.value, sodium: @sodium?.value }
+}
+
+// What a cell has, in full. It's none if the cell is blank.
+pub fn Row.text_of(self, field: Str) -> Text? {
+  match field {
+    "name" => @name
+    "product" => @product
+    "weight" => @weight.map(it => "{it}")
+    "volume" => @volume.map(it => plain(it.value))
+    "dilution" => @dilution.map(it => "×{plain(it.value)}")
+    else => @readings().of(try Nutrient.from_name(field)).map(it => plain(it))
+  }
+}
+
+// Whether a cell has what this text says, however it's written.
+pub fn Row.has(self, field: Str, text: Str) -> Bool {
+  trimmed = unicode.trim(text)
+  match field {
+    "weight" => says(trimmed, @weight)
+    "volume" => says(trimmed, @volume)
+    "dilution" => says(trimmed, @dilution)
+    "iron" => says(trimmed, @iron)
+    "calcium" => says(trimmed, @calcium)
+    "sodium" => says(trimmed, @sodium)
+    else => @text_of(field) == trimmed
+  }
+}
+
+fn says<T: FromText + Equal + Owned>(text: Str, number: T?) -> Bool {
+  if number is none { text.is_empty() } else { T.read(text) == number }
 }
 
 // A rerun takes its name and its product from the sample's first vial.
