@@ -120,12 +120,16 @@ pub fn unheard(tab: BrowserTab, act: fn(BrowserTab)) {
   tab.store(:unsent, "notebook", other.stored(:unsent, "notebook"), is_heard: false)
 }
 
-// Starts a run with 3 samples between controls, in which everything passes, and reloads.
-pub fn start_long_run(tab: BrowserTab, samples: Int = 40) {
+pub fn start_run(tab: BrowserTab, name: Str, samples: Int = 2) {
   tab.click("New run")
-  tab.type("Name of the run", "Long")
+  tab.type("Name of the run", name)
   tab.type("Samples", "{samples}")
   tab.click("Start")
+}
+
+// Starts a run with 3 samples between controls, in which everything passes, and reloads.
+pub fn start_long_run(tab: BrowserTab, samples: Int = 40) {
+  start_run(tab, "Long", samples)
   control: Text = "\t\t\t1\t10\t5"
   var lines: List<Text> = [control]
   for number in 1..=samples {
