@@ -1,5 +1,5 @@
 import test_tabs { BrowserTab, css, open_tab, role, wait }
-import ./steps { enter, shown, start_run }
+import ./steps { enter, give_reason, open_screen, recorded, shown, sign_all, start_run }
 
 with test_tabs
 
@@ -30,4 +30,79 @@ test "a tab whose save failed saves again, after another tab has deleted an old 
   first.reload()
   expect (shown(first, 3, :iron), shown(first, 6, :iron)) == ("0.8123", "0.6")
   expect run_names(first) == [example_name] and first.browser_messages().is_empty()
+}
+
+fn open_run(tab: BrowserTab, name: Str) {
+  tab.click("Runs")
+  tab.click(css("[role=menuitemradio]", showing: name))
+}
+
+// The warning, if it's all inside the window once everything has been dismissed and has timed out.
+fn warning(tab: BrowserTab) -> Text? {
+  wait(1m)
+  while tab.is_visible("Dismiss") {
+    tab.click("Dismiss")
+    wait(1s)
+  }
+
+  alert = css("[role=alert]", showing: "save")
+  text = try tab.texts(alert).first()
+  box = tab.bounding_box(alert)
+  if box.y >= 0.0 and box.y + box.height <= 800.0 { text } else { none }
+}
+
+table Deed       | clashes: Bool {
+  nothing        | false
+  edit_other_run | false
+  start_run      | false
+  sign           | false
+  edit_and_undo  | false
+  edit_same_run  | true
+  delete_it      | true
+}
+
+test "whatever another tab saves meanwhile, it's kept, and an entry here is saved or warned of" {
+  set_time_limit(5m)
+  deed = each(Deed.all)
+  (first, second) = (open_tab("/"), open_tab("/"))
+  start_run(second, "Old")
+  first.set_storage_full(true)
+  enter(first, 4, :sodium, "2.3")
+  give_reason(first, 1)
+  start_run(first, "Mine")
+  expect warning(first) is not none
+
+  first.set_storage_full(false)
+  if deed is :sign | :edit_and_undo | :edit_same_run | :delete_it { open_run(second, example_name) }
+  match deed {
+    :nothing => {}
+    :edit_other_run | :edit_same_run | :edit_and_undo => enter(second, 2, :iron, "0.7")
+    :start_run => start_run(second, "Theirs")
+    :sign => sign_all(second, 4)
+    :delete_it => delete_open_run(second)
+  }
+
+  if deed == :edit_and_undo { second.click("Undo") }
+  theirs = second.stored(:unsent, "notebook")
+  expect warning(first) is not none
+  enter(first, 3, :iron, "0.6")
+  if deed.clashes {
+    expect warning(first) is some(text) and text.contains("can't save") and text.contains("reload")
+    expect first.stored(:unsent, "notebook") == theirs
+    return
+  }
+
+  expect warning(first) is none and shown(first, 3, :iron) == "0.6"
+  first.reload()
+  expect (shown(first, 2, :name), shown(first, 3, :iron)) == ("2 S-1", "0.6")
+  expect run_names(first).join(" ")
+    == "Mine {if deed == :start_run { "Theirs " } else { "" }}Old {example_name}"
+  open_run(first, "Old")
+  expect shown(first, 2, :iron) == if deed == :edit_other_run { "0.7" } else { "" }
+  open_run(first, example_name)
+  expect shown(first, 4, :sodium) == "2.3"
+  expect recorded(first).has("Made No. 0003 void.") == (deed == :sign)
+  expect recorded(first)[0] == "Correction {if deed == :edit_and_undo { 3 } else { 1 }}"
+  expect first.texts(css(".corrections .explanation"))
+    == ["“Misread the printout” Ada, Mar 1, 2027"]
 }
