@@ -110,7 +110,8 @@ summary.tests compares the CSV, the standings and the rerun list with a plain mo
 - Runs that were saved before vials had days open with every vial on the run's date. Their certificates stay in force, even one that was signed before that date, unless a later valid failure now counts. Those certificates are matched to their replacements by code alone.
 - Earlier versions of the page can't read what this one saves, so they can't shorten a reading, or edit or sign a run behind its record's back. Reload any tab that still has one. It says that the runs couldn't be read and shows the example, and an entry there would move all the runs aside, to "notebook.unread" in the browser's storage.
 - A form can't be saved if another tab has changed what it edits since it was opened.
-- If the browser can't save, as when its storage is full, nothing can be signed. Other entries stay on the page, with a notice, until a later save works, and the browser asks before the page is left.
+- If the browser can't save, as when its storage is full, nothing can be signed. Other entries stay on the page until a later save works, which each change and **Try again** attempt. Until then a warning stays at the foot of the window, and the browser asks before the page is left.
+- If another tab saves meanwhile, the unsaved steps, reasons and new runs are done again on top of what it saved, and Undo's history ends. A run whose deletion wasn't saved comes back. If the other tab has changed the entries of the same run, deleted it, or given the same correction a reason, nothing is saved. The warning then says that this tab can't save any more, and to copy the entries out and reload.
 - The page trusts what it's told. A signature is a typed name, a correction doesn't say who made it, its time is the device's, and anyone who can edit the browser's storage can edit the record. So it isn't a regulated laboratory's system of record.
 - Runs are kept only in this browser, which has room for some 3,000 certified samples. About seven corrections of one cell take as much room as a sample. Print what has to last.
 

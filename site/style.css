@@ -13,6 +13,12 @@
 html, body { background: var(--desk) }
 html { scroll-padding-top: 4rem }  /* This is the room for the masthead. */
 
+/* This is the room for the warning of unsaved entries, which the cursor and its news keep clear of. */
+html:has(.unsaved) { --foot: 5rem; scroll-padding-bottom: var(--foot) }
+@media (max-width: 800px) {
+  html:has(.unsaved) { --foot: 9rem }
+}
+
 /* Anything that has a status takes its colors from these two variables. */
 [data-status] { --tone: var(--muted-foreground); --wash: var(--secondary) }
 [data-status="passed"], [data-status="within"] { --tone: var(--success); --wash: var(--success-soft) }

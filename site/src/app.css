@@ -24,6 +24,9 @@ h1 :global(svg) {
 .headline { margin: 0; color: var(--muted-foreground); font-size: 0.93rem }
 main :global([role="tabpanel"]) { margin: 0; padding: 0 }
 
+.unsaved { position: sticky; bottom: 0.5rem; z-index: 10; display: flex; align-items: center; gap: 0.5rem 1rem; margin: 1rem 0 0; box-shadow: 0 0 0 0.5rem var(--desk) }
+.unsaved p { flex: 1; margin: 0 }
+
 @media (max-width: 640px) {
   .app { padding-inline: 0.6rem }
   h1 { font-size: 1.2rem }

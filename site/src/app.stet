@@ -109,8 +109,27 @@ view Page() {
         }
       </tabs.Panel>
     </main>
+    if lab.has_unsaved { <UnsavedWarning/> }
     <dialog.ConfirmDialog/>
     <toasts.ToastList/>
     <tooltips.Tooltips/>
+  </div>
+}
+
+// It can't be dismissed, and stays at the foot of the window on every screen.
+view UnsavedWarning() {
+  <div class="unsaved alert danger screen-only" role="alert">
+    if lab.is_cut_off {
+      <p>
+        <strong>"This tab can't save any more."</strong>
+        " It would write over what another tab has saved. Copy what you've entered here, reload the page, and enter it again."
+      </p>
+    } else {
+      <p>
+        <strong>"Your changes couldn't be saved on this device."</strong>
+        " Keep this tab open. If the browser's storage is full, delete an old run."
+      </p>
+      <button class="small" on.click={lab.try_saving()}>"Try again"</button>
+    }
   </div>
 }

@@ -10,7 +10,7 @@
 .sheet > :global([role="status"]) { width: fit-content; margin: 0.5rem 0 0; padding: 0.35rem 0.75rem }
 .has-news > :global([role="status"]:not(:empty)) {
   position: sticky;
-  bottom: 0.5rem;
+  bottom: var(--foot, 0.5rem);
   z-index: 5;
   border-radius: 8px;
   background: var(--foreground);

@@ -204,6 +204,22 @@ test "a tab that has fallen behind can't issue a number that another tab has use
   sign(second, "Sign this certificate")
 
   sign(first, "Sign this certificate")
+  for tab in [first, second] {
+    expect numbers(tab) == ["No. 0002", "Not signed", "No. 0001", "Not signed"]
+  }
+}
+
+test "nor can one that's unable to catch up" {
+  (first, second) = (open_tab("/"), open_tab("/"))
+  first.set_storage_full(true)
+  enter(first, 6, :iron, "0.6")
+  first.set_storage_full(false)
+  enter(second, 7, :iron, "0.6")
+  open_screen(second, :certificates)
+  choose(second, "IC-103")
+  sign(second, "Sign this certificate")
+
+  sign(first, "Sign this certificate")
   expect first.is_visible(not_saved) and numbers(first)[0] == "Not signed"
   first.reload()
   sign(first, "Sign this certificate")

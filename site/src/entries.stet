@@ -56,21 +56,21 @@ fn entry_in(edited: grid.Editing<Row>?) -> Entry? {
 
 pub fn report() {
   entry = copy (@open.value.entry else return)
-  row = row_now(entry)
+  row = editing.position_of(lab.current, entry.vial_id).map(it => rows.at(lab.current, it))
   if @open.value.is_reported or row?.has(entry.field, entry.text) == true { return }
 
-  still: Text = row.map(it => ", which is still {it.text_of(entry.field) else "blank"}") else ""
+  still: Text = if entry.run_id == lab.sheet.id and row is some(it) {
+    ", which is still {it.text_of(entry.field) else "blank"}"
+  } else {
+    ""
+  }
+
   toasts.show(
     "Vial {entry.number}: “{entry.text}” wasn't kept for {entry.name}'s {entry.field}{still}.",
     kind: :error,
     duration: 0s,
   )
   @open.set(Open { entry, is_reported: true })
-}
-
-fn row_now(entry: Entry) -> Row? {
-  run = (try lab.sheets.first_where(it => it.id == entry.run_id)).run
-  rows.at(run, try editing.position_of(run, entry.vial_id))
 }
 
 var last_refusal = ""

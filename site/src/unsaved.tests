@@ -1,5 +1,5 @@
 import test_tabs { BrowserTab, css, open_tab, role, wait }
-import ./steps { enter, give_reason, open_screen, recorded, shown, sign_all, start_run }
+import ./steps { enter, give_reason, notices, open_screen, recorded, shown, sign_all, start_run }
 
 with test_tabs
 
@@ -86,6 +86,7 @@ test "whatever another tab saves meanwhile, it's kept, and an entry here is save
   theirs = second.stored(:unsent, "notebook")
   expect warning(first) is not none
   enter(first, 3, :iron, "0.6")
+  expect notices(first).is_empty()
   if deed.clashes {
     expect warning(first) is some(text) and text.contains("can't save") and text.contains("reload")
     expect first.stored(:unsent, "notebook") == theirs
@@ -93,7 +94,9 @@ test "whatever another tab saves meanwhile, it's kept, and an entry here is save
   }
 
   expect warning(first) is none and shown(first, 3, :iron) == "0.6"
+  expect shown(first, 2, :name) == "2 S-1"
   first.reload()
+  open_run(first, "Mine")
   expect (shown(first, 2, :name), shown(first, 3, :iron)) == ("2 S-1", "0.6")
   expect run_names(first).join(" ")
     == "Mine {if deed == :start_run { "Theirs " } else { "" }}Old {example_name}"
@@ -105,4 +108,37 @@ test "whatever another tab saves meanwhile, it's kept, and an entry here is save
   expect recorded(first)[0] == "Correction {if deed == :edit_and_undo { 3 } else { 1 }}"
   expect first.texts(css(".corrections .explanation"))
     == ["“Misread the printout” Ada, Mar 1, 2027"]
+}
+
+test "a tab that catches up while the storage is still full loses nothing, then or later" {
+  (first, second) = (open_tab("/"), open_tab("/"))
+  start_run(second, "Old")
+  for (vial, iron) in [(2, "0.71"), (3, "0.72")] {
+    first.set_storage_full(true)
+    enter(first, vial, :iron, iron)
+    first.set_storage_full(false)
+    enter(second, vial, :iron, iron)
+  }
+
+  expect warning(first) is not none
+  first.click("Try again")
+  expect warning(first) is none
+  open_run(first, "Old")
+  open_run(second, example_name)
+  for tab in [first, second] {
+    expect (shown(tab, 2, :iron), shown(tab, 3, :iron)) == ("0.71", "0.72")
+  }
+}
+
+test "a deletion that couldn't be saved doesn't take what another tab has entered since" {
+  (first, second) = (open_tab("/"), open_tab("/"))
+  start_run(second, "Old")
+  first.set_storage_full(true)
+  delete_open_run(first)
+  first.set_storage_full(false)
+  open_run(second, example_name)
+  enter(second, 2, :iron, "0.7")
+  first.click("Try again")
+  open_run(first, example_name)
+  expect warning(first) is none and shown(first, 2, :iron) == "0.7"
 }
