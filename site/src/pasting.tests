@@ -1,5 +1,5 @@
 import test_tabs { BrowserTab, css, open_tab, wait }
-import ./steps { Heading, add_reruns, amounts_at, cell, move, paste_at, shown, status_of }
+import ./steps { Heading, add_reruns, amounts_at, cell, move, notices, paste_at, shown, status_of }
 
 with test_tabs
 
@@ -63,4 +63,28 @@ test "whatever a vial and its rerun are pasted, in either order, each has its ow
       wait(6s)  // The notices go, which would otherwise pile up over the sheet.
     }
   }
+}
+
+fn row_text(tab: BrowserTab, vial: Int) -> Text {
+  Heading.all.map(it => shown(tab, vial, it)).join("|")
+}
+
+const on_a_control =
+  "Vial 5 is a control, QC-2, but the paste gives it a sample's row, so nothing was changed."
+
+test "a sample's row isn't taken as a control's, though a control's is" {
+  tab = open_tab("/")
+  paste_at(tab, 5, :name, "A4\tMultigrain\t0.5\t50\t5\t0.95\t10\t5")
+  paste_at(tab, 5, :product, "Multigrain\t0.5\t50\t5\t0.95\t10\t5")
+  expect row_text(tab, 5) == "5 QC-2|Control||||0.981|9.64|5.09"
+  expect notices(tab) == [on_a_control, on_a_control] and tab.is_disabled("Undo")
+
+  paste_at(tab, 5, :name, "CCV-2\tControl\t1\t1\t1\t0.95\t10\t5")
+  expect row_text(tab, 5) == "5 CCV-2|Control||||0.95|10|5"
+}
+
+test "a column of products can still be pasted across a control" {
+  tab = open_tab("/")
+  paste_at(tab, 4, :product, "Rice cereal\nRice cereal\nRice cereal")
+  expect [4, 5, 6].map(it => shown(tab, it, :product)) == ["Rice cereal", "Control", "Rice cereal"]
 }
