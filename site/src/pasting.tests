@@ -1,5 +1,7 @@
 import test_tabs { BrowserTab, css, open_tab, wait }
-import ./steps { Heading, add_reruns, amounts_at, cell, move, notices, paste_at, shown, status_of }
+import ./steps {
+  Heading, add_product, add_reruns, amounts_at, cell, move, notices, paste_at, shown, status_of,
+}
 
 with test_tabs
 
@@ -87,4 +89,34 @@ test "a column of products can still be pasted across a control" {
   tab = open_tab("/")
   paste_at(tab, 4, :product, "Rice cereal\nRice cereal\nRice cereal")
   expect [4, 5, 6].map(it => shown(tab, it, :product)) == ["Rice cereal", "Control", "Rice cereal"]
+}
+
+test "a paste is refused, whole, just if a control gets a product with a name or a reading" {
+  set_time_limit(4m)
+  tab = open_tab("/")
+  add_product(tab, "Multigrain", "Meadowlark Foods")
+  tab.reload()
+  for (product, is_the_runs) in [
+    (" RICE cereal", true),
+    ("Multigrain", true),
+    ("Multigrain, Little Acorn", true),
+    ("Rice", false),
+    ("", false),
+  ] {
+    for (name, sodium) in [("A4", ""), ("", "5"), ("", "")] {
+      // A line that has a name stops at the product, and one that hasn't begins there.
+      if name.is_empty() {
+        paste_at(tab, 4, :product, "Oat & banana\n{product}\t1\t1\t1\t\t\t{sodium}")
+      } else {
+        paste_at(tab, 4, :name, "A3\tOat & banana\n{name}\t{product}")
+      }
+
+      is_refused = is_the_runs and (name, sodium) != ("", "")
+      expect notices(tab).has(on_a_control) == is_refused
+      expect shown(tab, 4, :product) == if is_refused { "Multigrain" } else { "Oat & banana" }
+      expect tab.is_disabled("Undo") == is_refused
+      tab.press("control+z")
+      wait(1m)
+    }
+  }
 }
