@@ -97,6 +97,7 @@ summary.tests compares the CSV, the standings and the rerun list with a plain mo
 - The bench sheet shows a reading rounded to four places, with halves away from zero. Results and verdicts come from the whole reading, and so do the working, the record, and a cell that's opened or copied. So a change in the sixth place is a correction, though the cell may look the same.
 - A refused number gets a message that says what its column takes. One refused cell refuses its whole paste.
 - However an entry is left, it's kept, or a notice says that it wasn't and names its cell. That stays until it's dismissed, and follows a reload too. Only Escape, before the entry has been refused, calls it off without a word. Typing in a cell that can't be edited, or blanking a product, also gets a notice.
+- A paste is refused if it gives a control one of the run's products together with a name or a reading, and the message says which vial. That's the only sign of a sample's row that the page goes by. A row with no product, or with one that the run doesn't have, is taken as the control's, and a control's row can be taken as a sample's.
 - A dilution may have "×" or "x" before it. A product can be pasted as "Multigrain, Little Acorn", or by its name alone if no other in the run has that name, whatever its case. If another has, the paste is refused, and the message asks for the customer.
 - A typed product gives what its paste would. Its first letters will also do, if just one product begins with them. Text that fits none, or several, is refused. An open cell lists the products that begin with what's been typed.
 - A click, a double click or a tap chooses just the cell that was under it, even if the rows then move. A block takes a drag with the mouse, or Shift.

@@ -176,7 +176,16 @@ pub view Bench() {
     event.stop_propagation()
 
     text = clipboard.get_data("text/plain")
-    @pasted = pasting.lay(text, @table.records, @columns.map(it => it.field), block)
+    lines = pasting.lay(text, @table.records, @columns.map(it => it.field), block)
+    if lines.first_where(it => it.puts_sample_on_control(lab.current.products)) is some(line) {
+      toasts.show(
+        "Vial {line.row.position + 1} is a control, {line.row.name}, but the paste gives it a sample's row, so nothing was changed.",
+        kind: :error,
+      )
+      return
+    }
+
+    @pasted = lines
     @cursor.paste(TextEvent { text })
     @pasted = []
   }

@@ -1,9 +1,12 @@
-// A paste as it was given. The grid reports only the cells that it changes, which isn't enough: a
-// rerun that's given the number that it had mustn't follow its vial to another.
+// A paste as it was given. The grid reports only the cells that it changes, but those that it
+// can't edit, or that stay the same, matter too.
+import unicode
 import extra/data_table/cells { Block }
 import extra/data_table/clipboard_text
 import extra/data_table/grid { Edit }
+import ./nutrients { Nutrient }
 import ./rows { Row }
+import ./run { Product }
 
 // The text that lies over each of a row's cells, by its field.
 pub data Line { row: Row, texts: Map<Text, Text> }
@@ -25,7 +28,21 @@ pub fn lay(text: Str, sheet: [Row], fields: [Text], selected: Block) -> List<Lin
   })
 }
 
-// Adds the cells that were pasted just what they had, as though they'd been edited too.
+fn Line.gives(self, field: Str) -> Bool {
+  @texts.get(field) is some(text) and not unicode.trim(text).is_empty()
+}
+
+// A control has no product, so a line that has one is a sample's. It does no harm unless it also
+// has something that the control would take.
+pub fn Line.puts_sample_on_control(self, products: [Product]) -> Bool {
+  @row.kind == :control
+    and @texts.get("product") is some(product)
+    and not rows.products_called(product, products).is_empty()
+    and (@gives("name") or Nutrient.all.any(it => @gives(it.name)))
+}
+
+// Adds the cells that were pasted just what they had, as though they'd been edited too. A rerun
+// would otherwise follow its vial away from the number that it was given.
 pub fn with_unchanged(edits: [Edit<Row>], pasted: [Line]) -> List<Edit<Row>> {
   var all = Map.of(edits, it => (it.after.id, it))
   for line in pasted {
