@@ -501,3 +501,16 @@ test "a run that was saved with shorter readings keeps its results, certificates
   ]
   expect read(tab, ".corrections .explanation") == ["“Misread the printout” Ada, Mar 1, 2027"]
 }
+
+// All four were signed with IC-103's sodium as -2.4018, when that counted as a less-than.
+const saved_on_far_negative: [u8] = embed "golden/signed_on_far_negative.json"
+
+test "a saved certificate that rests on a far negative reading is void, and the others stand" {
+  tab = open_tab("/")
+  tab.store(:unsent, "notebook", saved_on_far_negative.utf8_lossy())
+  tab.reload()
+  expect numbers(tab) == ["No. 0001", "No. 0002", "No. 0004", "No. 0003"]
+  expect read(tab, ".choice").filter(it => it.contains("Void")) == ["IC-103 No. 0003 Void"]
+  choose(tab, "All issued certificates")
+  expect tab.texts(css(".seal")) == List.filled(3, Text("Issued"))
+}

@@ -1,6 +1,7 @@
 import test_tabs { BrowserTab, css, open_tab, wait }
 import ./steps {
-  add_reruns, cell, correct_day, day_changes, enter, open_screen, paste_at, shown, status_of,
+  add_reruns, amounts_at, cell, correct_day, day_changes, enter, open_screen, paste_at, shown,
+  status_of,
 }
 
 with test_tabs
@@ -176,4 +177,31 @@ test "a failed control and one from another day are both named" {
     "IC-106 26 Fe 11 Na QC-4 is from another day. Read it again, at the same dilution.",
     "IC-106 20 Ca QC-3 failed at 86.2% and QC-4 is from another day. Read it again, at the same dilution.",
   ]
+}
+
+const far_negative = "The reading is below -0.2 mg/L, which no sound measurement gives."
+
+test "a reading is a less-than as far below zero as the lowest measurable one is above it" {
+  tab = open_tab("/")
+  enter(tab, 3, :sodium, "-0.2")
+  expect amounts_at(tab, 3)[2] == "< 1.51 mg"
+  enter(tab, 3, :sodium, "-0.200001")
+  expect status_of(tab, 3, :sodium) == "rerun"
+  tab.click(cell(3, :name))
+  expect tab.texts(css(".inspector [data-nutrient=sodium] :is(.sum, .reason)"))[..2]
+    == ["-0.200001 mg/L × 0.05 L × 5 ÷ 0.4987 g × 15 g", far_negative]
+}
+
+test "a failure that's entered as far negative isn't certified, and is rerun at its dilution" {
+  tab = open_tab("/")
+  enter(tab, 4, :sodium, "-2.4018")
+  expect tab.is_visible("Correction 1 cleared a failure, so it needs a reason.")
+  open_screen(tab, :certificates)
+  expect tab.count(css(".choice"), showing: "IC-103") == 0 and tab.count(css(".choice")) == 3
+  expect listed(tab)[0] == "IC-103 11 Na {far_negative} Read it again, at the same dilution."
+
+  add_reruns(tab, count: 5)
+  expect (shown(tab, 15, :name), shown(tab, 15, :dilution)) == ("15 IC-103 rerun", "×5")
+  paste_at(tab, 14, :sodium, "5\n2.3\n\n\n\n\n5")
+  expect amounts_at(tab, 15) == ["28.7 mg"]
 }
