@@ -3,6 +3,9 @@
 import json { Json }
 import time
 import ./certificate { Certificate }
+import ./nutrients { Nutrient }
+import ./quantities { as_reading }
+import ./results
 import ./run { Run }
 
 pub data Signature { name: Text, date: time.Date }
@@ -101,6 +104,25 @@ pub fn Register.is_in_force(self, signed: Signed, run: Run) -> Bool {
     })
 
   @signed_copy(signed.certificate) == signed and sample_behind(signed.certificate, run) is not none
+}
+
+// The reading that counts is no further below zero than the lowest measurable one is above it.
+spec fn is_believable(run: Run, sample_id: Int, nutrient: Nutrient) -> Bool {
+  results.deciding_attempt(run, sample_id, nutrient) is some(attempt)
+    and attempt.position < run.vials.size
+    and run.vials[attempt.position].readings.of(nutrient) is some(reading)
+    and reading.units + as_reading(run.methods.of(nutrient).lowest).units >= 0
+}
+
+// The harm of a stray minus sign: a failure passes as a "less than". This holds for any register,
+// so also for one that an earlier page saved.
+pub proof fn none_in_force_is_far_negative(kept: Register, signed: Signed, run: Run) {
+  claim if kept.is_in_force(signed, run) {
+    any sample in run.samples {
+      certificate.for_sample(run, sample) == signed.certificate
+        and every nutrient: Nutrient { is_believable(run, sample.id, nutrient) }
+    }
+  }
 }
 
 // The numbers of the certificates that are in force before a change to the run, but not after it.

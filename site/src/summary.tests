@@ -8,7 +8,7 @@ import ./rerun_rows
 import ./run { Control, Method, Portion, Vial }
 
 // Most are usual, so that whole samples are often complete.
-type Odd = unread | under_range | low | high | over_range
+type Odd = unread | far_negative | under_range | low | high | over_range
 type Levels = all_usual | one(Nutrient, Odd) | all_but(Nutrient, Odd)
 type Code = s1 | s2
 type Step = good_control | control(Levels) | sample(Code, Levels) | rerun(Code, Nutrient, Odd?)
@@ -83,6 +83,7 @@ fn vial_for(step: Step) -> Vial {
   readings: PerNutrient<Reading?> = nutrients.for_each(it => match oddity(step, it) {
     none => some(usual(it))
     some(:unread) => none
+    some(:far_negative) => Reading.of(usual(it) * -1)
     some(:under_range) => Reading.of(-0.01)
     some(:low) => Reading.of(quantities.FineMgPerLitre.units(usual(it).units / 2))
     some(:high) => Reading.of(usual(it) * 2)
