@@ -61,7 +61,10 @@ fn store(edits: [grid.Edit<Row>]) {
   blanked = edits.filter(it => it.after.product.is_empty() and not it.before.product.is_empty())
   if not blanked.is_empty() {
     names = wording.listed(blanked.map(it => "{it.before.name}'s"))
-    toasts.show("A sample has to have a product, so the blank wasn't kept for {names}.", kind: :warning)
+    toasts.show(
+      "A sample has to have a product, so the blank wasn't kept for {names}.",
+      kind: :warning,
+    )
   }
 
   lab.change(run => {
@@ -113,8 +116,11 @@ pub view Bench() {
 
   live columns = columns_for(lab.current.products)
   live table = data_table.table(rows.all(lab.current), row => "{row.id}", @columns, is_paged: false)
-  live cursor =
-    grid.cursor(@table, can_edit: (row, field) => row.can_edit(field), on.edit: store(pasting.with_unchanged(value, @pasted)))
+  live cursor = grid.cursor(
+    @table,
+    can_edit: (row, field) => row.can_edit(field),
+    on.edit: store(pasting.with_unchanged(value, @pasted)),
+  )
 
   live corrected = rows.corrected_cells(lab.corrections)
   live selected = @cursor.cell.map(cell => lab.current.vials.get(cell.line)?.id) else none

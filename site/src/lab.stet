@@ -75,7 +75,10 @@ fn note_if_unsaved(change: Change? = none) {
     return
   }
 
-  if @backlog is none { @backlog = Backlog { saved: Storage.get(:unsent, notebook_key) } }
+  if @backlog is none {
+    @backlog = Backlog { saved: Storage.get(:unsent, notebook_key) }
+  }
+
   if edit @backlog is some(behind) and change is some(it) { behind.changes.push(it) }
 }
 
@@ -210,7 +213,9 @@ pub fn give_reason(number: Int, reason: Reason) -> Bool {
   seen = copy (@corrections.get(number - 1) else return false)
   id = catch_up(@sheet.id)
   is_given = @store.change(book => unsaved.explain(edit book, id, seen, reason))
-  note_if_unsaved(if is_given { Change { run_id: id, work: :explained(seen, reason) } } else { none })
+  note_if_unsaved(
+    if is_given { Change { run_id: id, work: :explained(seen, reason) } } else { none }
+  )
   is_given
 }
 
