@@ -50,7 +50,8 @@ An amount in mg is the reading in mg/L × the volume in litres × the dilution �
 These are proved for every run that the page can hold. A result is *valid* if it could be reported, and *ruled out* if it calls for a rerun. Otherwise it's *waiting* for an entry of its own or a control's.
 
 - **A result is certified only when the controls before and after it both passed, on its own day.** Those are the nearest on each side, and one that's missing or unread hasn't passed. A control passes when it reads within its tolerance and within the measurable range. A measurable reading with its weight, volume and dilution is always valid if both controls passed on its day. A result that's waiting or ruled out really has the gap or the fault that's given for it.
-- **A reading too low to measure is reported as less than a limit, and never as zero.** That goes for zero and negative readings too. The limit is the lowest measurable reading, carried through the sample's own dilution and weight, and rounded up by at most 1%. Its verdict is one that every smaller amount would get. It's valid on the same terms as a measurable reading, unless one of the customer's limits lies under it, and then it's rerun. A reading over the range is never reported.
+- **A reading too low to measure is reported as less than a limit, and never as zero.** That goes for zero and negative readings too, down to minus the lowest measurable one. The limit is the lowest measurable reading, carried through the sample's own dilution and weight, and rounded up by at most 1%. Its verdict is one that every smaller amount would get. It's valid on the same terms as a measurable reading, unless one of the customer's limits lies under it, and then it's rerun. A reading over the range is never reported.
+- **No certificate in force rests on a reading that's further below zero than the lowest measurable one is above it.** That goes for certificates that an earlier page signed, which are void. Such a reading is ruled out on the same terms as one over the range, and no other is ruled out for that reason. That it's rerun at the same dilution is only tested.
 - **Rounding never turns a failure into a pass,** or a pass into a failure. Verdicts come from exact fractions, and the rounded amount is on the same side of each limit as the exact one, and within 0.5% of it. The text of a figure or a limit leaves out nothing but zeros at its end, and a less-than has its "<". So 30.00004 against a maximum of 30 isn't written as 30.0000. A control's recovery isn't rounded across its tolerance either.
 - **Results and controls are judged by all six places of a reading.** The shorter one for the bench sheet is the nearest number with four, and a half goes away from zero.
 - **A failed control rules out just the samples that have no other control between it and them,** for the nutrient that it failed. A control from another day rules them out for all three, whether or not it has been read. Either way it's given as the reason.

@@ -63,7 +63,13 @@ pub fn Amount.text(self) -> Text {
 }
 
 // `too_dilute` is a "less than" whose bound is too high to say whether the limits are met.
-pub type Measurement = judged(Amount, Side) | too_dilute(Figure) | over_range
+pub type Measurement = judged(Amount, Side) | too_dilute(Figure) | over_range | far_negative
+
+// Noise can take a solution that has next to nothing in it under zero, but no further than the
+// lowest measurable reading is above it.
+pub fn is_far_negative(reading: Reading, method: Method) -> Bool {
+  reading.units < -as_reading(method.lowest).units
+}
 
 // Someone who has only the printed amount and the limits would reach this verdict.
 pub spec fn reads_as_judged(amount: Amount, side: Side, limits: Limits) -> Bool {
@@ -99,6 +105,7 @@ pub spec fn is_faithful(
     :less_than(shown) => {
       bound = per_serving(as_reading(method.lowest), preparation)
       reading < as_reading(method.lowest)
+        and not is_far_negative(reading, method)
         and side == bound.side_of_anything_less(limits)
         and is_bound_for(shown, bound)
     }
@@ -117,14 +124,15 @@ pub fn measure(
 
   claim if result is :judged(amount, _) { amount.figure().trillionths > 0 }
   claim (result == :over_range) == (reading > as_reading(method.highest))
+  claim (result == :far_negative) == (reading.units + as_reading(method.lowest).units < 0)
   claim if as_reading(method.lowest) <= reading <= as_reading(method.highest) {
     result is :judged(:measured(_), _)
   }
 
-  // Every lower reading, zero and negative ones too, is a "less than". It's only left without a
+  // Every other low reading, zero and negative ones too, is a "less than". It's only left without a
   // verdict if a limit lies under its bound, where the true amount could be on either side.
   spec least_measurable = per_serving(as_reading(method.lowest), preparation)
-  claim if reading < as_reading(method.lowest) {
+  claim if reading < as_reading(method.lowest) and result != :far_negative {
     if least_measurable.is_over_any(limits) {
       result is :too_dilute(shown) and is_bound_for(shown, least_measurable)
     } else {
@@ -133,6 +141,7 @@ pub fn measure(
   }
 
   if reading > as_reading(method.highest) { return :over_range }
+  if is_far_negative(reading, method) { return :far_negative }
   if reading >= as_reading(method.lowest) {
     exact = per_serving(reading, preparation)
     return :judged(:measured(figure.nearest(exact, limits)), exact.side(limits))

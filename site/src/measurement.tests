@@ -7,6 +7,7 @@ fn describe(reading: Reading, dilution: Dilution = 1, limits: Limits = Limits {}
     :judged(amount, side) => "{amount.text()} {side.name}"
     :too_dilute(bound) => "too dilute at {bound.text()}"
     :over_range => "over range"
+    :far_negative => "far negative"
   }
 }
 
@@ -27,10 +28,14 @@ test "both ends of the instrument's range can be measured" {
 }
 
 test "a low reading is less than a bound that grows with the dilution" {
-  for reading in [Reading(0), 0.0999, -3] {
+  for reading in [Reading(0), 0.0999, -0.1] {
     expect describe(reading) == "< 0.200 within"
     expect describe(reading, dilution: 25) == "< 5.00 within"
   }
+}
+
+test "one that's further below zero than the range begins above it is no measurement" {
+  expect describe(each(-0.100001, -3, -100_000), each(1, 25)) == "far negative"
 }
 
 test "a less-than only gets a verdict that's certain" {

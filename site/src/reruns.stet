@@ -78,7 +78,7 @@ pub fn remedy(run: Run, item: Item) -> Remedy? {
   reading = run.vials[attempt.position].readings.of(item.nutrient) else return :repeat
   preparation = measurement.preparation_of(portion, product.serving) else return :repeat
   match measurement.measure(reading, preparation, method, product.limits.of(item.nutrient)) {
-    :judged(_, _) => :repeat
+    :judged(_, _) | :far_negative => :repeat
     :over_range => dilute_into_range(reading, preparation.dilution, method)
     :too_dilute(_) => if preparation.dilution > 1 { :dilute(1) } else { :weigh_again }
   }

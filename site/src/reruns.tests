@@ -29,6 +29,11 @@ test "a solution that's too weak is read undiluted, or else weighed again" {
   expect remedy_for(portion(1, 0), Limits { most: 0.1 }) == some(:weigh_again)
 }
 
+test "a far negative reading is repeated, even where a less-than would be too weak" {
+  expect remedy_for(portion(1, -3, dilution: 10), Limits { most: 1 }, closing: each(10, 8))
+    == some(:repeat)
+}
+
 test "a failed control means a repeat, unless the reading needs more than that" {
   expect remedy_for(portion(1, 2), closing: 8) == some(:repeat)
   expect remedy_for(portion(1, none), closing: 8) == some(:repeat)

@@ -19,6 +19,7 @@ pub type Fault =
   | bad_controls(failed: List<Size>, from_other_days: List<Size>)
   | no_control_before
   | over_range
+  | far_negative
   | too_dilute(bound: Figure)
 
 pub type Outcome = settled(Finding) | waiting(Gap) | ruled_out(Fault)
@@ -75,6 +76,8 @@ spec fn has_cause(outcome: Outcome, run: Run, position: Size, nutrient: Nutrient
       (:ruled_out(:no_control_before), _) => has_no_control(run.vials, 0, position)
       (:ruled_out(:over_range), some(reading)) =>
         reading > as_reading(run.methods.of(nutrient).highest)
+      (:ruled_out(:far_negative), some(reading)) =>
+        reading.units + as_reading(run.methods.of(nutrient).lowest).units < 0
       (:ruled_out(:too_dilute(_)), some(reading)) => {
         reading < as_reading(run.methods.of(nutrient).lowest)
           and measurement.preparation_of(portion, product.serving) is some(preparation)
@@ -162,6 +165,7 @@ fn assess_portion(
   limits = product.limits.of(nutrient)
   match measurement.measure(reading, preparation, run.methods.of(nutrient), limits) {
     :over_range => :ruled_out(:over_range)
+    :far_negative => :ruled_out(:far_negative)
     :too_dilute(bound) => :ruled_out(:too_dilute(bound))
     :judged(amount, side) => {
       after = controls.after(run.vials, position) else return :waiting(:control_after)
@@ -188,7 +192,7 @@ fn has_failed(run: Run, position: Size, nutrient: Nutrient) -> Bool {
 }
 
 // A reading between two passed controls of its day is never held back if it's in range, or if it's
-// under the range and no limit lies under its bound.
+// under the range, but not far negative, and no limit lies under its bound.
 pub proof fn good_readings_are_reported(
   run: Run,
   before: Size,
@@ -215,7 +219,7 @@ pub proof fn good_readings_are_reported(
       and run.product_of(portion.sample_id) is some(product)
       and measurement.preparation_of(portion, product.serving) is some(preparation)
       and run.vials[position].readings.of(nutrient) is some(reading)
-      and reading < as_reading(method.lowest)
+      and -as_reading(method.lowest).units <= reading.units < as_reading(method.lowest).units
       and not measurement.per_serving(as_reading(method.lowest), preparation)
         .is_over_any(product.limits.of(nutrient)) {
     assess(run, position, nutrient) is some(:settled(Finding { amount: :less_than(_), .. }))

@@ -1,7 +1,7 @@
 // How verdicts and their reasons are put into words, so that every screen says the same.
 import ./controls { Check }
 import ./limits { Limits, Side }
-import ./measurement { Preparation }
+import ./measurement { Preparation, is_far_negative }
 import ./nutrients { Nutrient }
 import ./quantities { Reading, as_reading, plain }
 import ./results { Attempt, Fault, Gap }
@@ -39,9 +39,9 @@ pub fn listed(names: [Text]) -> Text {
   if names.size == 1 { last } else { "{names[..names.size - 1].join(", ")} and {last}" }
 }
 
-// The sum behind an amount. For a reading that's too low, it starts from the lowest measurable one.
+// The sum behind an amount. For a "less than", it starts from the lowest measurable reading.
 pub fn working(reading: Reading, it: Preparation, method: Method) -> Text {
-  start = if reading < as_reading(method.lowest) {
+  start = if reading < as_reading(method.lowest) and not is_far_negative(reading, method) {
     "< {plain(method.lowest)}"
   } else {
     plain(reading)
@@ -79,6 +79,7 @@ fn wrong(run: Run, fault: Fault, nutrient: Nutrient) -> Text {
     :no_control_before => "No control was read before it."
     :over_range =>
       "The reading is over the instrument's {plain(run.methods.of(nutrient).highest)} mg/L."
+    :far_negative => "The reading is below -{plain(run.methods.of(nutrient).lowest)} mg/L, which no sound measurement gives."
     :too_dilute(bound) => "Less than {bound.text()} mg could be on either side of a limit."
   }
 }
