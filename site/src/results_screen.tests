@@ -1,6 +1,6 @@
 import csv
 import test_tabs { BrowserTab, css, in_row, open_tab }
-import ./steps { cell, enter, open_screen }
+import ./steps { cell, enter, open_screen, read_reruns }
 
 with test_tabs
 
@@ -81,4 +81,23 @@ test "a failure in the fifth decimal place is shown in full, wherever it's shown
   open_screen(tab, :certificates)
   tab.click(css(".choice", showing: "IC-103"))
   expect tab.texts(css(".document .amount"))[2] == "30.00004"
+}
+
+test "a nutrient that no vial is for needs a rerun, on the screen and in the download" {
+  tab = open_tab("/")
+  read_reruns(tab, "2027-01-09")
+  tab.click(cell(6, :name))
+  tab.click("Remove")
+  open_screen(tab, :results)
+  tab.click("Download CSV")
+  lines = csv.rows(tab.downloads()[0].text(), ',')
+  expect lines.size == 25
+  expect lines.filter(it => it[0] == "IC-104").map(it => it[3..].join("|")) == [
+    "Iron||4 to 8|Needs a rerun|No vial holds it.",
+    "Calcium|128|90 to 160|Within limits|QC-6 and QC-7 passed.",
+    "Sodium||at most 20|Needs a rerun|No vial holds it.",
+  ]
+
+  missing = "Needs a rerun No vial holds it."
+  expect tab.texts(in_row("IC-104", css(".result"))) == [missing, "128 mg 90 to 160", missing]
 }
