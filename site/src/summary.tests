@@ -127,15 +127,14 @@ fn model_at(steps: [Step], later: Later, position: Size, nutrient: Nutrient) -> 
   if own != again and checks.has(:unread) { waiting } else { own }
 }
 
-// It's none if no vial was for that nutrient.
-fn model(steps: [Step], later: Later, code: Code, nutrient: Nutrient) -> Text? {
+fn model(steps: [Step], later: Later, code: Code, nutrient: Nutrient) -> Text {
   var answers = List<Text>()
   for position, step in steps {
     if is_for(step, code, nutrient) { answers.push(model_at(steps, later, position, nutrient)) }
   }
 
   failures = answers.filter(it => it.ends_with("minimum") or it.ends_with("maximum"))
-  (failures + answers.filter(it => it != again) + answers).first()
+  (failures + answers.filter(it => it != again)).first() else again
 }
 
 test "the download, the standings and the rerun list agree with a plain model" (
@@ -150,20 +149,19 @@ test "the download, the standings and the rerun list agree with a plain model" (
 
   for row in rows(tested) {
     code = Code.from_name(row.code.lower_ascii()) else panic("samples are named S1 and S2")
-    expected = Nutrient.all.map(it => model(steps, later, code, it))
+    answers = Nutrient.all.map(it => model(steps, later, code, it))
     expect lines
         .filter(cells => cells[0] == row.code)
         .map(cells => "{cells[3]} {cells[4]}|{cells[6]}")
-      == Nutrient.all.filter_map(it => expected[Int(it)].map(answer => "{it.label} {answer}"))
+      == Nutrient.all.map(it => "{it.label} {answers[Int(it)]}")
 
     for nutrient in Nutrient.all {
-      answer = expected[Int(nutrient)] else again
+      answer = answers[Int(nutrient)]
       on_list = listed.filter(it => it.sample_code == row.code and it.nutrients.has(nutrient))
       expect on_list.map(it => if it.is_waiting { waiting } else { again })
         == if answer.starts_with("|") { [answer] } else { [] }
     }
 
-    answers = expected.map(it => it else again)
     expect row.standing
       == if answers.has(again) {
         Standing.needs_rerun
