@@ -14,7 +14,7 @@ It opens on a made-up run, whose limits aren't anyone's real ones. **New run** l
 
 1. **Limits** has each product's customer, serving and limits, and each nutrient's measurable range and control tolerance.
 2. On the **Bench sheet**, type or paste the weights, volumes, dilutions and readings, in the order that the vials were read. The chart shows what each failed control takes with it. The side panel has the working and the day for any vial, and a control's known strengths.
-3. **Results** has each amount against its limits, and a CSV download.
+3. **Results** has each amount against its limits, and a CSV download. Every sample has all three nutrients there, even one that no vial is for, which needs a rerun.
 4. **Reruns** says what to measure again, why, and at what dilution. One button adds those vials to the run, between new controls, and asks for their day, which it offers as today.
 5. **Corrections** is the run's record of what was changed, and takes the reasons. It prints, and downloads as CSV.
 6. **Certificates** are signed and printed there.

@@ -50,7 +50,7 @@ fn row_for(run: Run, item: Item) -> Row {
     vial_id: item.attempt.map(it => run.vials[it.position].id),
     nutrients: [item.nutrient],
     is_waiting: remedy is none,
-    why: item.attempt.map(it => wording.reason(run, it, item.nutrient)) else "No vial holds it.",
+    why: wording.reason(run, item.attempt, item.nutrient),
     what_to_do: match remedy {
       none => "Fill in the bench sheet."
       some(:repeat) => "Read it again, at the same dilution."

@@ -55,18 +55,24 @@ pub view ResultsScreen() {
 }
 
 view ResultCell(sample_id: Int, nutrient: Nutrient) {
-  attempt = results.deciding_attempt(lab.current, sample_id, nutrient) else return
+  attempt = results.deciding_attempt(lab.current, sample_id, nutrient)
   product = lab.current.product_of(sample_id) else return
   allowed = product.limits.of(nutrient)
-  state = status.of_outcome(attempt.outcome)
+  state = status.of_attempt(attempt)
 
   <button
     class="plain result"
     data-status={state}
     data-nutrient={nutrient}
-    on.click={navigation.show_vial(lab.current.vials[attempt.position].id)}
+    on.click={
+      if attempt is some(it) {
+        navigation.show_vial(lab.current.vials[it.position].id)
+      } else {
+        navigation.show(:reruns)
+      }
+    }
   >
-    if attempt.outcome is :settled(finding) {
+    if attempt?.outcome is some(:settled(finding)) {
       <span class="top">
         <strong>"{finding.amount.text()} mg"</strong>
         if state == :outside {

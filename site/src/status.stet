@@ -1,7 +1,7 @@
 // The one-word state of a reading, which gives it its color and its icon wherever it's drawn.
 import ./controls { Check }
 import ./nutrients { Nutrient }
-import ./results { Outcome }
+import ./results { Attempt }
 import ./run { Run }
 
 pub table Status | label: Str {
@@ -18,8 +18,10 @@ pub fn of_check(check: Check) -> Status {
   if check.has_failed() { :failed } else if check == :unread { :waiting } else { :passed }
 }
 
-pub fn of_outcome(outcome: Outcome) -> Status {
-  match outcome {
+// A nutrient that no vial is for has no attempt.
+pub fn of_attempt(attempt: Attempt?) -> Status {
+  some(it) = attempt else return :rerun
+  match it.outcome {
     :settled(finding) => if finding.side == :within { :within } else { :outside }
     :waiting(_) => :waiting
     :ruled_out(_) => :rerun
@@ -33,7 +35,7 @@ pub fn at(run: Run, position: Size, nutrient: Nutrient) -> Status? {
   if not portion.wants.of(nutrient) { return none }
 
   attempt = try results.deciding_attempt(run, portion.sample_id, nutrient)
-  if attempt.position == position { of_outcome(attempt.outcome) } else { :superseded }
+  if attempt.position == position { of_attempt(attempt) } else { :superseded }
 }
 
 // The vial is a control that failed, or gives its sample a result that's outside the limits.

@@ -77,11 +77,11 @@ pub fn as_csv(run: Run) -> Text {
   for sample in run.samples {
     product = run.product_of(sample.id) else continue
     for nutrient in Nutrient.all {
-      attempt = results.deciding_attempt(run, sample.id, nutrient) else continue
+      attempt = results.deciding_attempt(run, sample.id, nutrient)
       allowed = product.limits.of(nutrient)
-      (amount, verdict): (Text, Text) = match attempt.outcome {
-        :settled(finding) => (finding.amount.text(), wording.verdict(finding.side, allowed))
-        else => ("", status.of_outcome(attempt.outcome).label)
+      (amount, verdict): (Text, Text) = match attempt?.outcome {
+        some(:settled(finding)) => (finding.amount.text(), wording.verdict(finding.side, allowed))
+        else => ("", status.of_attempt(attempt).label)
       }
 
       note = wording.reason(run, attempt, nutrient)

@@ -52,7 +52,8 @@ pub fn working(reading: Reading, it: Preparation, method: Method) -> Text {
 }
 
 // Why a result can't be reported, or else what it rests on.
-pub fn reason(run: Run, attempt: Attempt, nutrient: Nutrient) -> Text {
+pub fn reason(run: Run, deciding: Attempt?, nutrient: Nutrient) -> Text {
+  attempt = deciding else return "No vial holds it."
   match attempt.outcome {
     :settled(finding) => "{run.name_at(finding.before)} and {run.name_at(finding.after)} passed."
     :waiting(gap) => missing(run, gap, attempt.position)
