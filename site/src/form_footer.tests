@@ -62,3 +62,25 @@ test "a form still saves after another tab has changed something else" {
   open_form(second, form)
   expect second.value(form.one).starts_with(form.one_text)
 }
+
+test "strengths for every control aren't saved over another tab's change to any of them" {
+  set_time_limit(2m)
+  (first, second) = (open_tab("/"), open_tab("/"))
+  open_form(first, :strengths)
+  first.click("Use these for every control in the run")
+  second.click(cell(5, :name))
+  if each(true, false) {
+    second.click("Change its known strengths")
+    second.type("Calcium, mg/L", "12")
+    second.click("Save")
+  } else {
+    second.click("Control after")
+  }
+
+  theirs = second.stored(:unsent, "notebook")
+  first.press_in("Iron, mg/L", "enter")
+  expect first.stored(:unsent, "notebook") == theirs
+  expect first.is_disabled("Save") and first.has_text(css("dialog .alert"), "in another tab")
+  first.click("Use these for every control in the run")
+  expect first.is_enabled("Save")
+}
