@@ -7,8 +7,11 @@ import ./nutrients { Nutrient }
 import ./run { Control }
 
 pub view StrengthsForm(vial_id: Int, control: Control, on.close) {
+  live all = lab.current.vials.filter_map(vial => vial.control()?.strengths)
+
   var strengths = control.strengths
   var is_for_all = false
+  var all_at_first = @all
 
   fn save() {
     lab.change(
@@ -29,7 +32,8 @@ pub view StrengthsForm(vial_id: Int, control: Control, on.close) {
       <label>
         <input type="checkbox" checked={edit @is_for_all}/>"Use these for every control in the run"
       </label>
-      <FormFooter subject={control.strengths} on.cancel={on.close()}/>
+      // The other controls only matter while they'd be changed too.
+      <FormFooter subject={(control.strengths, if @is_for_all { @all } else { @all_at_first })} on.cancel={on.close()}/>
     </form>
   </dialog.AlertDialog>
 }
