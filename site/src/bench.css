@@ -1,6 +1,7 @@
+/* At 1280 pixels, this leaves the sheet room for all its columns and two scroll bars. */
 .bench { display: grid; grid-template-columns: minmax(0, 1fr) 21rem; gap: 1rem; align-items: start }
 .bench > :global(.chart) { grid-column: 1 / -1 }
-.bench > :global(aside) { position: sticky; top: 4.25rem }
+.bench > :global(aside) { position: sticky; top: 4.25rem; padding-inline: 0.75rem }
 
 @media (max-width: 1100px) {
   .bench { grid-template-columns: minmax(0, 1fr) }
