@@ -30,13 +30,17 @@ An amount in mg is the reading in mg/L × the volume in litres × the dilution �
 - **Runs are separate.** A sample that failed may be entered again, in another run or as a new sample under another code, and its new certificate doesn't mention the old one.
 - **Numbers belong to one browser.** They start from 1 in each, and again if its storage is cleared. Signing doesn't wait for a lock.
 - **A correction goes through at once, and leaves a record.** If it clears a failure, nothing in its run is signed until it has a reason.
+- **A rerun isn't compared with the reading that it replaces.** After one that was over the range, and so far above a limit, a low rerun can be certified as conforming, with no warning.
+- **A rerun may have any day,** even one before that of the vial that it measures again.
+- **A large save that can't be read has no way out on the page.** If there's no room to move it aside, as with some 2,000 certified samples, it stays, and nothing can be saved or signed until the browser's storage is cleared.
+- **Only a valid result outside its limits, or a vial that's ruled out, needs a reason to clear.** A reading that's waiting doesn't, and nor does a failed control that no sample rests on. A control from another day is removed without a question.
 
 ## The record of corrections
 
 - A step is one edit, paste, saved form, addition, move, removal, Undo or Redo. Each step that changes the run adds one correction, with its number, its date and time, the old and new values, the certificates that it made void and the failures that it cleared. It names vials as they were then, and keeps all the entries of a removed one.
 - These are left out, unless the step clears a failure: filling a blank on the bench sheet, adding a product, and adding, changing, moving or removing a vial that's still unread.
 - A step clears a failure if, for some nutrient, a sample code had a result outside its limits and no longer has one, or a vial was ruled out and is still there but no longer ruled out.
-- A vial is unread if it had no readings before the step, so a first paste of whole rows is left out. Undo and Redo are judged as any other step is, by what they change.
+- A vial is unread if it had no readings before the step, so a first paste of whole rows is left out. That goes for a vial whose readings have all been blanked too, so a change to its weight isn't then recorded. Undo and Redo are judged as any other step is, by what they change.
 - Work that's left out stays out even if it makes a certificate void, as adding an unread control can. So does a value that's typed into a cell that was made blank, though the old value is recorded.
 - A change that carries over to a rerun is listed for both vials. A change to the run's date or a product is listed once. Codes match exactly, including case.
 - The bench sheet turns down the corner of each cell that the record has a change to. A vial's day, place and known strengths have no cell, and are listed in the side panel with its other corrections.
@@ -66,6 +70,7 @@ These are proved for every run that the page can hold. A result is *valid* if it
 - **A certificate that has been replaced is named by its replacement, and is never in force again.** Within its run, a new certificate replaces the latest signed for the same sample, whatever its code was, and the latest signed under exactly the same code. It names just those, lower number first.
 - **A certificate's number is never used twice,** even after its run has been deleted. A signed certificate is never changed, and goes only with its run.
 - **An edit doesn't write over another tab's entries.** It's taken if the saved run is still the one that it was made on, and refused otherwise. That each screen and form gives the run as it was shown is only tested.
+- **Nor does unsaved work that's done again after another tab's save.** The other tab's runs all stay, with their certificates and corrections. Their entries change only if an unsaved step was made on exactly those entries. That the work is saved whenever it fits, and that a warning shows until then, is only tested.
 - **A run is deleted only after a yes.** The same goes for removing a failed control, a vial whose result counts and is outside its limits, or a control that such a vial rests on. That no other removal takes away a failed control or a result outside its limits is only tested. A vial that's ruled out, or a control from another day, can go without a question.
 
 ### Where the proofs stop
@@ -82,6 +87,7 @@ These are only tested too:
 
 - the wording of verdicts, limits and reasons, and how many digits a figure gets
 - reading what's typed or pasted, such as a number with six places or a product's name, and the edits to a run, including that they keep ids and sample codes unique, and that a correction reaches its reruns
+- laying a paste over the sheet, which numbers its reruns end up with, and refusing a sample's row on a control
 - which day each vial gets, as it's added, moved or corrected
 - the signer's name and date, and a reason's, on their way from the dialog and the device's clock
 - which steps that clear nothing get a correction, and each correction's time, kind and void certificates
@@ -124,11 +130,12 @@ It's in site/src, where each file's tests and styles have its name.
 | | |
 |-|-|
 | The rules, with no page in them | quantities, limits, figure, nutrients, run, measurement, controls, results, certificate, register, reruns, failures, changes, record |
-| Changing and saving a run | typed, editing, notebook, example, and lab, which has the state |
+| Changing and saving a run | typed, pasting, editing, notebook, unsaved, example, and lab, which has the state |
 | Getting it ready to show | rows, status, lanes, summary, rerun_rows, papers, wording, record_csv |
+| Following the pointer and what's typed | pointing, entries |
 | The views | app, and the files that it imports |
 
-The page uses Stet's look, data table and grid, sortable list, undo history, combobox, tabs, menus, dialogs, toasts, tooltips, shortcuts and icons. It leaves these parts:
+The page uses Stet's look, data table and grid, sortable list, undo history, combobox, tabs, menus, dialogs, toasts, tooltips, shortcuts and icons. The bench sheet hears presses, keys and pastes before the grid does, for what the grid doesn't report. The page leaves these parts:
 
 - **The data table, on the certificate,** which is three fixed rows of a printed document, and mustn't sort or turn into cards.
 - **The diff view,** which compares texts, where a correction is a list of named values.
