@@ -33,7 +33,10 @@ pub view StrengthsForm(vial_id: Int, control: Control, on.close) {
         <input type="checkbox" checked={edit @is_for_all}/>"Use these for every control in the run"
       </label>
       // The other controls only matter while they'd be changed too.
-      <FormFooter subject={(control.strengths, if @is_for_all { @all } else { @all_at_first })} on.cancel={on.close()}/>
+      <FormFooter
+        subject={(control.strengths, if @is_for_all { @all } else { @all_at_first })}
+        on.cancel={on.close()}
+      />
     </form>
   </dialog.AlertDialog>
 }
