@@ -1,6 +1,7 @@
 import test_tabs { BrowserTab, css, open_tab, wait }
 import ./steps {
-  Heading, add_product, add_reruns, amounts_at, cell, move, notices, paste_at, shown, status_of,
+  Heading, add_product, add_reruns, amounts_at, cell, move, news, notices, open_screen, paste_at,
+  shown, status_of,
 }
 
 with test_tabs
@@ -26,14 +27,18 @@ test "and its volume" {
   expect (shown(tab, 9, :volume), shown(tab, 17, :volume)) == ("45", "50")
 }
 
+fn copy_sheet(tab: BrowserTab) -> Text {
+  tab.click(cell(1, :name))
+  tab.press("control+shift+end")
+  tab.press("control+c")
+  tab.copied() else panic("nothing was copied")
+}
+
 test "copying the sheet onto itself changes nothing, and its reruns still follow" {
   tab = open_tab("/")
   add_reruns(tab)
   saved = tab.stored(:unsent, "notebook")
-  tab.click(cell(1, :name))
-  tab.press("control+shift+end")
-  tab.press("control+c")
-  copied = tab.copied() else ""
+  copied = copy_sheet(tab)
   expect copied.lines().size == 19
   paste_at(tab, 1, :name, copied)
   expect tab.stored(:unsent, "notebook") == saved
@@ -119,4 +124,96 @@ test "a paste is refused, whole, just if a control gets a product with a name or
       wait(1m)
     }
   }
+}
+
+// Vials 15 to 18 are then the reruns of IC-104 to IC-107, between two controls that have passed.
+fn open_with_reruns() -> BrowserTab {
+  tab = open_tab("/")
+  add_reruns(tab)
+  paste_down(tab, 14, :calcium, "10.1 - - - - 9.9")
+  wait(6s)
+  tab
+}
+
+// Semicolons part the cells.
+fn paste_rows(tab: BrowserTab, vial: Int, heading: Heading, lines: Str) {
+  paste_at(tab, vial, heading, lines.replace(";", "\t"))
+}
+
+// Those of IC-105 and IC-106.
+fn standings(tab: BrowserTab) -> List<Text> {
+  open_screen(tab, :results)
+  tab.texts(css(".standing"))[4..6]
+}
+
+const oat_numbers = "0.4994;50;5;;17"
+const rice_row = "IC-106;Rice cereal;0.5008;50;5;;13.3"
+
+test "two reruns' rows aren't taken in the other order" {
+  tab = open_with_reruns()
+  saved = tab.stored(:unsent, "notebook")
+  paste_rows(tab, 16, :name, "{rice_row}\nIC-105;Oat & banana;{oat_numbers}")
+  expect tab.stored(:unsent, "notebook") == saved
+  expect notices(tab)
+    == ["Vial 16 is IC-105's rerun, but the paste gives it IC-106's row, so nothing was changed."]
+  expect standings(tab) == ["Waiting", "Waiting"]
+}
+
+test "in their own order they are, however the code and the product are written" {
+  label =
+    each("IC-105;Oat & banana", "ic-105;OAT & BANANA", "IC-105;Oat & banana, Meadowlark Foods", ";")
+  tab = open_with_reruns()
+  paste_rows(tab, 16, :name, "{label};{oat_numbers}\n{rice_row}")
+  expect (amounts_at(tab, 16), amounts_at(tab, 17)) == (["170 mg"], ["99.6 mg"])
+  expect standings(tab) == ["Does not conform", "Conforms"]
+}
+
+test "a rerun takes no number with another code, a label or another product" {
+  tab = open_with_reruns()
+  saved = tab.stored(:unsent, "notebook")
+  for (heading, line, what) in [
+    (Heading.name, "IC-104;Oat & banana;0.5021;50;5;;12.9", "IC-104's row"),
+    (Heading.name, "IC-105 R;;0.4994", "IC-105 R's row"),
+    (Heading.name, "QC-7;;;;;;9.9", "QC-7's row"),
+    (
+      Heading.product,
+      "Rice cereal;0.5008;50;5;;13.3",
+      "the product “Rice cereal” in place of “Oat & banana, Meadowlark Foods”",
+    ),
+  ] {
+    paste_rows(tab, 16, heading, line)
+    expect tab.stored(:unsent, "notebook") == saved
+    expect notices(tab)
+      == ["Vial 16 is IC-105's rerun, but the paste gives it {what}, so nothing was changed."]
+    wait(6s)
+  }
+}
+
+test "numbers alone go to a rerun by position, and codes alone can't be edited" {
+  tab = open_with_reruns()
+  paste_rows(tab, 16, :weight, oat_numbers)
+  expect amounts_at(tab, 16) == ["170 mg"]
+
+  saved = tab.stored(:unsent, "notebook")
+  paste_down(tab, 15, :name, "A B")
+  expect tab.stored(:unsent, "notebook") == saved and notices(tab).is_empty()
+  expect news(tab) == "Changed 0 cells. 2 cells can't be edited."
+}
+
+test "one paste can correct a code in both of its rows" {
+  tab = open_with_reruns()
+  paste_at(tab, 1, :name, copy_sheet(tab).replace("IC-104", "IC-204"))
+  expect (shown(tab, 6, :name), shown(tab, 15, :name)) == ("6 IC-204", "15 IC-204 rerun")
+}
+
+test "but it can't give a rerun to another code than its row has" {
+  tab = open_with_reruns()
+  saved = tab.stored(:unsent, "notebook")
+  var lines: List<Text> = copy_sheet(tab).lines().map(it => Text(it))
+  lines.swap(5, 6)
+  paste_at(tab, 1, :name, lines.join("\n"))
+  expect tab.stored(:unsent, "notebook") == saved
+  expect notices(tab) == [
+    "Vial 15 is IC-104's rerun, and would become IC-105's, but the paste gives it IC-104's row, so nothing was changed.",
+  ]
 }
