@@ -1,3 +1,4 @@
+import random
 import test_tabs { BrowserTab, css, open_tab, wait }
 import ./steps {
   Heading, add_product, add_reruns, amounts_at, cell, move, news, notices, open_screen, paste_at,
@@ -216,4 +217,81 @@ test "but it can't give a rerun to another code than its row has" {
   expect notices(tab) == [
     "Vial 15 is IC-104's rerun, and would become IC-105's, but the paste gives it IC-104's row, so nothing was changed.",
   ]
+}
+
+// What a paste leaves a sample with, the texts that give it that in its first vial's row, and those
+// that then go with a number in its rerun's.
+data Naming { given: List<Text>, own: List<Text> }
+
+const codes = [
+  Naming { given: ["IC-105"], own: ["", " ", "IC-105", " ic-105 "] },
+  Naming { given: ["IC-205", " ic-205"], own: ["", " ", "Ic-205"] },
+]
+
+const products = [
+  Naming {
+    given: ["", "Oat & banana"],
+    own: ["", " ", "OAT & BANANA ", "oat & banana, meadowlark foods"],
+  },
+  Naming {
+    given: ["multigrain, little acorn"],
+    own: ["", " ", "Multigrain", "Multigrain, Little Acorn"],
+  },
+  Naming {
+    given: [" RICE cereal"],
+    own: ["", " ", "Rice cereal", "Rice cereal, Meadowlark Foods"],
+  },
+]
+
+fn draw<T: Copy>(edit rng: random.Rng, choices: [T]) -> T { choices[rng.below(choices.size)] }
+
+// Half of the time it's sure to be one of the sample's own.
+fn draw_label(edit rng: random.Rng, naming: Naming, all: [Naming], others: [Text]) -> Text {
+  if rng.chance(0.5) { return draw(edit rng, naming.own) }
+  draw(edit rng, all.flat_map(it => it.own) + others)
+}
+
+test "a paste is refused, whole, just if a rerun gets a number with a label that isn't its own" {
+  set_time_limit(5m)
+  var rng = random.new(each(1, 2, 3)), refusals = 0
+  tab = open_with_reruns()
+  add_product(tab, "Multigrain", "Meadowlark Foods")
+  between = copy_sheet(tab).lines()[7..14].join("\n")
+  for _ in 0..25 {
+    has_first = rng.chance(0.6)
+    code = if has_first { draw(edit rng, codes) } else { codes[0] }
+    product = if has_first { draw(edit rng, products) } else { products[0] }
+    code_label = draw_label(edit rng, code, codes, ["IC-106", "IC-105 R", "IC-10"])
+    product_label =
+      draw_label(edit rng, product, products, ["Oat", "Control", "Multigrain, Meadowlark Foods"])
+
+    // Each of the six columns may have the number, or none of them.
+    column = rng.below(7)
+    numbers = List.filled_by(6, i => if i == column { "2" } else { " " }).join(";")
+
+    // IC-104's rerun comes before, and shows whether any of the paste was taken.
+    last_two = ";;0.5021;50;5;;12.9;\n{code_label};{product_label};{numbers}"
+    saved = tab.stored(:unsent, "notebook")
+    if has_first {
+      first =
+        "{draw(edit rng, code.given)};{draw(edit rng, product.given)};0.4994;50;5;0.588;11.02;1.107"
+      paste_rows(tab, 7, :name, "{first}\n{between}\n{last_two}")
+    } else {
+      paste_rows(tab, 15, :name, last_two)
+    }
+
+    is_refused = column < 6 and not (code.own.has(code_label) and product.own.has(product_label))
+    expect notices(tab).any(it => it.starts_with("Vial 16 is IC-105's rerun")) == is_refused
+    if is_refused {
+      expect tab.stored(:unsent, "notebook") == saved
+      refusals += 1
+    } else {
+      expect shown(tab, 15, :calcium) == "12.9"
+      tab.press("control+z")
+    }
+
+    wait(6s)
+  }
+
+  expect 5 <= refusals <= 20
 }
