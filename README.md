@@ -87,7 +87,7 @@ These are only tested too:
 
 - the wording of verdicts, limits and reasons, and how many digits a figure gets
 - reading what's typed or pasted, such as a number with six places or a product's name, and the edits to a run, including that they keep ids and sample codes unique, and that a correction reaches its reruns
-- laying a paste over the sheet, which numbers its reruns end up with, and refusing a sample's row on a control
+- laying a paste over the sheet, which numbers its reruns end up with, and refusing a sample's row on a control or on another's rerun
 - which day each vial gets, as it's added, moved or corrected
 - the signer's name and date, and a reason's, on their way from the dialog and the device's clock
 - which steps that clear nothing get a correction, and each correction's time, kind and void certificates
@@ -105,6 +105,8 @@ summary.tests compares the CSV, the standings and the rerun list with a plain mo
 - A refused number gets a message that says what its column takes. One refused cell refuses its whole paste.
 - However an entry is left, it's kept, or a notice says that it wasn't and names its cell. That stays until it's dismissed, and follows a reload too. Only Escape, before the entry has been refused, calls it off without a word. Typing in a cell that can't be edited, or blanking a product, also gets a notice.
 - A paste is refused if it gives a control one of the run's products together with a name or a reading, and the message says which vial. That's the only sign of a sample's row that the page goes by. A row with no product, or with one that the run doesn't have, is taken as the control's, and a control's row can be taken as a sample's.
+- A paste is refused if it gives a rerun a weight, volume, dilution or reading together with a code or a product that isn't its own. The message says which vial, whose rerun it is and what the paste called it, and no row is moved to another vial. Its own are those that its sample would have after the paste, so one paste can correct a code in both of its rows. Case and spaces at either end don't matter, and the product's name will do without the customer. Any other text isn't its own, even a label such as "IC-105 R".
+- That check has only the code and the product to go by, and a blank one says nothing. **A paste that has neither goes by position,** so two reruns' numbers can still be pasted in the wrong order. So can those of two reruns of one product, if the paste has no codes. It covers the vials that the sheet marks as reruns, which are those after their sample's first.
 - A dilution may have "×" or "x" before it. A product can be pasted as "Multigrain, Little Acorn", or by its name alone if no other in the run has that name, whatever its case. If another has, the paste is refused, and the message asks for the customer.
 - A typed product gives what its paste would. Its first letters will also do, if just one product begins with them. Text that fits none, or several, is refused. An open cell lists the products that begin with what's been typed.
 - A click, a double click or a tap chooses just the cell that was under it, even if the rows then move. A block takes a drag with the mouse, or Shift.

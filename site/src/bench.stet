@@ -183,11 +183,8 @@ pub view Bench() {
 
     text = clipboard.get_data("text/plain")
     lines = pasting.lay(text, @table.records, @columns.map(it => it.field), block)
-    if lines.first_where(it => it.puts_sample_on_control(lab.current.products)) is some(line) {
-      toasts.show(
-        "Vial {line.row.position + 1} is a control, {line.row.name}, but the paste gives it a sample's row, so nothing was changed.",
-        kind: :error,
-      )
+    if pasting.misplaced_row(lines, lab.current.products) is some(why) {
+      toasts.show("{why}, so nothing was changed.", kind: :error)
       return
     }
 

@@ -4,6 +4,7 @@ import unicode
 import extra/data_table/cells { Block }
 import extra/data_table/clipboard_text
 import extra/data_table/grid { Edit }
+import ./editing { is_same_name }
 import ./nutrients { Nutrient }
 import ./rows { Row }
 import ./run { Product }
@@ -28,17 +29,64 @@ pub fn lay(text: Str, sheet: [Row], fields: [Text], selected: Block) -> List<Lin
   })
 }
 
-fn Line.gives(self, field: Str) -> Bool {
-  @texts.get(field) is some(text) and not unicode.trim(text).is_empty()
+// It's none if the line doesn't reach that cell, or leaves it blank.
+fn Line.given(self, field: Str) -> Text? {
+  text = unicode.trim(try @texts.get(field))
+  if text.is_empty() { none } else { Text(text) }
+}
+
+fn Line.gives(self, field: Str) -> Bool { @given(field) is not none }
+
+fn Line.gives_reading(self) -> Bool { Nutrient.all.any(it => @gives(it.name)) }
+
+fn Line.gives_number(self) -> Bool {
+  @gives("weight") or @gives("volume") or @gives("dilution") or @gives_reading()
+}
+
+// What's wrong with a paste whose rows are out of step with the sheet's. It's none if nothing is.
+pub fn misplaced_row(lines: [Line], products: [Product]) -> Text? {
+  if lines.first_where(it => it.puts_sample_on_control(products)) is some(line) {
+    return "Vial {line.row.position + 1} is a control, {line.row.name}, but the paste gives it a sample's row"
+  }
+
+  lines.filter_map(it => it.mislabels_rerun(lines, products)).first()
 }
 
 // A control has no product, so a line that has one is a sample's. It does no harm unless it also
 // has something that the control would take.
-pub fn Line.puts_sample_on_control(self, products: [Product]) -> Bool {
+fn Line.puts_sample_on_control(self, products: [Product]) -> Bool {
   @row.kind == :control
     and @texts.get("product") is some(product)
     and not rows.products_called(product, products).is_empty()
-    and (@gives("name") or Nutrient.all.any(it => @gives(it.name)))
+    and (@gives("name") or @gives_reading())
+}
+
+// A rerun's own code and product are those that the paste leaves its sample's first vial with.
+fn Line.mislabels_rerun(self, lines: [Line], products: [Product]) -> Text? {
+  if @row.kind != :rerun or not @gives_number() { return none }
+  first: read Line? = lines.first_where(it => it.row.kind == :sample and it.row.name == @row.name)
+  own_code = first?.given("name") else @row.name
+  own_product = first?.given("product") else @row.product
+
+  whose = "Vial {@row.position + 1} is {@row.name}'s rerun"
+  if @given("name") is some(code) and not is_same_name(code, own_code) {
+    renamed: Text = if own_code == @row.name { "" } else { ", and would become {own_code}'s" }
+    return "{whose}{renamed}, but the paste gives it {code}'s row"
+  }
+
+  if @given("product") is some(product) and not is_same_product(product, own_product, products) {
+    return "{whose}, but the paste gives it the product “{product}” in place of “{own_product}”"
+  }
+
+  none
+}
+
+// A name alone will do, even if another customer's product has it too. If `own` isn't just one
+// product, the grid refuses the paste for that.
+fn is_same_product(text: Str, own: Str, products: [Product]) -> Bool {
+  is_same_name(text, own)
+    or rows.products_called(own, products)
+      .any(it => is_same_name(text, it.name) or is_same_name(text, it.title()))
 }
 
 // Adds the cells that were pasted just what they had, as though they'd been edited too. A rerun
