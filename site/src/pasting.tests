@@ -295,3 +295,33 @@ test "a paste is refused, whole, just if a rerun gets a number with a label that
 
   expect 5 <= refusals <= 20
 }
+
+fn says_cells_changed(tab: BrowserTab) -> Bool { tab.screen().contains("Changed") }
+
+test "a paste that's refused for its code doesn't say that it changed cells" {
+  tab = open_tab("/")
+  paste_rows(tab, 2, :name, "IC-102;Multigrain;0.6")
+  expect row_text(tab, 2) == "2 IC-101|Rice cereal|0.5012|50|×5|0.781|13.62|0.412"
+  expect tab.is_disabled("Undo")
+  expect notices(tab) == ["Another sample is already called IC-102, so nothing was changed."]
+  for _ in 0..2 {
+    expect news(tab) == "Nothing was changed." and not says_cells_changed(tab)
+    wait(1m)
+  }
+}
+
+test "nor is an earlier paste's count left standing" {
+  tab = open_tab("/")
+  paste_down(tab, 2, :iron, "0.7 0.8")
+  expect news(tab) == "Changed 2 cells" and says_cells_changed(tab)
+  paste_rows(tab, 5, :name, "A4;Multigrain;0.5")
+  expect news(tab) == "Nothing was changed." and not says_cells_changed(tab)
+}
+
+test "a blank product that isn't kept isn't counted" {
+  tab = open_tab("/")
+  paste_rows(tab, 2, :name, "IC-201;;0.6")
+  expect row_text(tab, 2) == "2 IC-201|Rice cereal|0.6000|50|×5|0.781|13.62|0.412"
+  expect notices(tab).has("A sample has to have a product, so the blank wasn't kept for IC-101's.")
+  expect news(tab) == "Changed 2 cells"
+}
