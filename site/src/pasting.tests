@@ -1,8 +1,8 @@
 import random
 import test_tabs { BrowserTab, css, open_tab, wait }
 import ./steps {
-  Heading, add_product, add_reruns, amounts_at, cell, move, news, notices, open_screen, paste_at,
-  shown, status_of,
+  Heading, add_product, add_reruns, amounts_at, cell, enter, move, news, notices, open_screen,
+  paste_at, shown, status_of, unheard,
 }
 
 with test_tabs
@@ -324,4 +324,77 @@ test "a blank product that isn't kept isn't counted" {
   expect row_text(tab, 2) == "2 IC-201|Rice cereal|0.6000|50|×5|0.781|13.62|0.412"
   expect notices(tab).has("A sample has to have a product, so the blank wasn't kept for IC-101's.")
   expect news(tab) == "Changed 2 cells"
+}
+
+table texts_for(heading: Heading) -> List<Text> {
+  :name     => ["IC-104", " IC-105 ", "IC-204", "QC-2 ", "Lot 7"]
+  :product  => ["", "", "oat & banana", "Multigrain"]
+  :weight   => ["", "0.5021", "0.6", "0.7"]
+  :volume   => ["", "50", "50.0", "40"]
+  :dilution => ["", "5", "x4", "five"]
+  else      => ["", "1", "2", "3"]
+}
+
+fn draw_block(edit rng: random.Rng, from: Heading) -> Text {
+  headings = Heading.all[Int(from)..]
+  width = rng.between(1, min(3, headings.size))
+  var lines = ""
+  for _ in 0..rng.between(1, 2) {
+    lines += headings[..width].map(it => draw(edit rng, texts_for(it))).join("\t") + "\n"
+  }
+
+  lines
+}
+
+fn all_cells(tab: BrowserTab) -> List<Text> { tab.texts(css(".vials tr[aria-rowindex] > *")) }
+
+test "whatever is pasted or deleted, the line counts the cells that changed, or says that none did" {
+  set_time_limit(5m)
+  var rng = random.new(each(1, 2, 3)), refusals = 0
+  tab = open_with_reruns()
+  tab.resize(1280, 1400)
+  for _ in 0..30 {
+    (vial, heading) = (draw(edit rng, [5, 6, 6, 7, 15, 19]), draw(edit rng, Heading.all[..6]))
+    (saved, before) = (tab.stored(:unsent, "notebook"), all_cells(tab))
+    if rng.chance(0.2) {
+      tab.click(cell(vial, heading))
+      for key in ["shift+right", draw(edit rng, ["delete", "backspace"])] { tab.press(key) }
+    } else {
+      paste_at(tab, vial, heading, draw_block(edit rng, heading))
+    }
+
+    after = all_cells(tab)
+    expect after.size == 20 * 8
+    if tab.screen().lower_ascii().contains("nothing was") {
+      expect tab.stored(:unsent, "notebook") == saved and not says_cells_changed(tab)
+      refusals += 1
+    } else {
+      changed = List.filled_by(after.size, i => after[i] != before[i]).count(it => it)
+      expect news(tab).cut('.').0 == "Changed {changed.with_noun("cell", "cells")}"
+    }
+
+    wait(6s)
+  }
+
+  expect 3 <= refusals <= 20
+}
+
+test "nor does it count a paste that another tab's change holds back" {
+  tab = open_tab("/")
+  unheard(tab, other => enter(other, 5, :iron, "0.5"))
+  paste_down(tab, 2, :iron, "0.7 0.8")
+  expect news(tab) == "Nothing was changed." and shown(tab, 2, :iron) == "0.781"
+}
+
+test "the line counts what a paste carries over, and what it couldn't give, until there's other news" {
+  tab = open_with_reruns()
+  paste_at(tab, 1, :name, copy_sheet(tab).replace("IC-104", "IC-204"))
+  expect news(tab) == "Changed 2 cells"
+  tab.press("control+c")
+  expect news(tab).starts_with("Copied") and not says_cells_changed(tab)
+
+  paste_rows(tab, 15, :iron, "0.6;12.9;0.9")
+  expect news(tab) == "Changed 1 cell. 2 cells can't be edited."
+  enter(tab, 2, :iron, "0.7")
+  expect news(tab).is_empty()
 }
