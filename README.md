@@ -88,6 +88,7 @@ These are only tested too:
 - the wording of verdicts, limits and reasons, and how many digits a figure gets
 - reading what's typed or pasted, such as a number with six places or a product's name, and the edits to a run, including that they keep ids and sample codes unique, and that a correction reaches its reruns
 - laying a paste over the sheet, which numbers its reruns end up with, and refusing a sample's row on a control or on another's rerun
+- that a refused paste changes nothing, and what the line under the sheet says of a paste
 - which day each vial gets, as it's added, moved or corrected
 - the signer's name and date, and a reason's, on their way from the dialog and the device's clock
 - which steps that clear nothing get a correction, and each correction's time, kind and void certificates
@@ -107,6 +108,7 @@ summary.tests compares the CSV, the standings and the rerun list with a plain mo
 - A paste is refused if it gives a control one of the run's products together with a name or a reading, and the message says which vial. That's the only sign of a sample's row that the page goes by. A row with no product, or with one that the run doesn't have, is taken as the control's, and a control's row can be taken as a sample's.
 - A paste is refused if it gives a rerun a weight, volume, dilution or reading together with a code or a product that isn't its own. The message says which vial, whose rerun it is and what the paste called it, and no row is moved to another vial. Its own are those that its sample would have after the paste, so one paste can correct a code in both of its rows. Case and spaces at either end don't matter, and the product's name will do without the customer. Any other text isn't its own, even a label such as "IC-105 R".
 - That check has only the code and the product to go by, and a blank one says nothing. **A paste that has neither goes by position,** so two reruns' numbers can still be pasted in the wrong order. So can those of two reruns of one product, if the paste has no codes. It covers the vials that the sheet marks as reruns, which are those after their sample's first.
+- After a paste or Delete, the line under the sheet counts the cells that really changed, including a rerun's that followed its vial, and those that can't be edited and don't have what they were given. After one that's refused, for whatever reason, it says that nothing was changed or pasted, and gives no count.
 - A dilution may have "×" or "x" before it. A product can be pasted as "Multigrain, Little Acorn", or by its name alone if no other in the run has that name, whatever its case. If another has, the paste is refused, and the message asks for the customer.
 - A typed product gives what its paste would. Its first letters will also do, if just one product begins with them. Text that fits none, or several, is refused. An open cell lists the products that begin with what's been typed.
 - A click, a double click or a tap chooses just the cell that was under it, even if the rows then move. A block takes a drag with the mouse, or Shift.
@@ -137,7 +139,7 @@ It's in site/src, where each file's tests and styles have its name.
 | Following the pointer and what's typed | pointing, entries |
 | The views | app, and the files that it imports |
 
-The page uses Stet's look, data table and grid, sortable list, undo history, combobox, tabs, menus, dialogs, toasts, tooltips, shortcuts and icons. The bench sheet hears presses, keys and pastes before the grid does, for what the grid doesn't report. The page leaves these parts:
+The page uses Stet's look, data table and grid, sortable list, undo history, combobox, tabs, menus, dialogs, toasts, tooltips, shortcuts and icons. The bench sheet hears presses, keys and pastes before the grid does, for what the grid doesn't report. It gives its own count of a paste, since the grid doesn't know what was kept. The page leaves these parts:
 
 - **The data table, on the certificate,** which is three fixed rows of a printed document, and mustn't sort or turn into cards.
 - **The diff view,** which compares texts, where a correction is a list of named values.

@@ -9,6 +9,10 @@
 
 /* The line under the grid says why an entry was refused, so new words there float into sight. */
 .sheet > :global([role="status"]) { width: fit-content; margin: 0.5rem 0 0; padding: 0.35rem 0.75rem }
+/* The page's report of a paste takes the place of the grid's own line, and looks the same. */
+.report { font-size: 0.875rem }
+.sheet > .report:empty,
+.sheet > :global([role="status"]:has(+ .report:not(:empty))) { min-height: 0; margin: 0; padding: 0 }
 .has-news > :global([role="status"]:not(:empty)) {
   position: sticky;
   bottom: var(--foot, 0.5rem);

@@ -25,6 +25,7 @@ import ./wording
 
 const name_column = 0
 const iron_column = 5
+const nothing_changed = "Nothing was changed."
 
 fn columns_for(products: [Product]) -> List<Column> {
   // The grid takes a pasted product by an option's label, so each name alone is an option too.
@@ -57,7 +58,12 @@ fn is_typing(event: KeyboardEvent) -> Bool {
   event.key.char_count() == 1 and event.key != " " and not is_shortcut
 }
 
-fn store(edits: [grid.Edit<Row>]) {
+fn is_clearing(event: KeyboardEvent) -> Bool {
+  event.key is "Delete" | "Backspace" and not (event.meta_key or event.ctrl_key or event.alt_key)
+}
+
+// Returns false, and says why, if the edits are refused.
+fn store(edits: [grid.Edit<Row>]) -> ignorable Bool {
   blanked = edits.filter(it => it.after.product.is_empty() and not it.before.product.is_empty())
   if not blanked.is_empty() {
     names = wording.listed(blanked.map(it => "{it.before.name}'s"))
@@ -67,12 +73,15 @@ fn store(edits: [grid.Edit<Row>]) {
     )
   }
 
-  lab.change(run => {
+  done = lab.change(run => {
     rows.store_all(edit run, edits)
     editing.check_codes(run)
   }) catch refusal {
     toasts.show(refusal.message(), kind: :error)
+    return false
   }
+
+  done is not none
 }
 
 // Without its failed control a sample would rest on the next one along, and without its failed
@@ -112,14 +121,15 @@ action remove(vial_id: Int) {
 pub view Bench() {
   var is_reordering = false
   var is_news_fresh = false
-  var pasted: List<pasting.Line> = []  // It's empty except while the grid takes a paste.
+  var report = ""                           // What became of a paste, where the grid can't know.
+  var pasted: List<grid.Edit<Row>>? = none  // It's none except while the grid reads a paste.
 
   live columns = columns_for(lab.current.products)
   live table = data_table.table(rows.all(lab.current), row => "{row.id}", @columns, is_paged: false)
   live cursor = grid.cursor(
     @table,
     can_edit: (row, field) => row.can_edit(field),
-    on.edit: store(pasting.with_unchanged(value, @pasted)),
+    on.edit: if @pasted is none { store(value) } else { @pasted = value },
   )
 
   live corrected = rows.corrected_cells(lab.corrections)
@@ -146,11 +156,17 @@ pub view Bench() {
   }
 
   task age_news {
-    restart on @cursor.news
+    restart on @cursor.news, @report
 
     @is_news_fresh = true
     await sleep(6s)
     @is_news_fresh = false
+  }
+
+  task drop_old_report {
+    run while not @cursor.news.is_empty() or @cursor.editing is not none
+
+    @report = ""
   }
 
   task follow_entry {
@@ -162,6 +178,10 @@ pub view Bench() {
   fn hear_key(event: KeyboardEvent) {
     if @cursor.editing is some(edited) {
       if event.key == "Escape" and edited.problem is none { entries.call_off() }
+    } else if is_clearing(event) {
+      event.prevent_default()
+      event.stop_propagation()
+      paste("\n")  // One blank fills the whole block.
     } else if is_typing(event) and @cursor.cell is some(cell) {
       (row, field) = (@table.records[cell.line], @columns[cell.column].field)
       if not row.can_edit(field) {
@@ -177,20 +197,38 @@ pub view Bench() {
 
   fn hear_paste(event: ClipboardEvent) {
     if @cursor.editing is not none { return }
-    (some(block), some(clipboard)) = (@cursor.block, event.clipboard_data) else return
+    clipboard = event.clipboard_data else return
     event.prevent_default()
     event.stop_propagation()
+    paste(clipboard.get_data("text/plain"))
+  }
 
-    text = clipboard.get_data("text/plain")
-    lines = pasting.lay(text, @table.records, @columns.map(it => it.field), block)
+  fn paste(text: Str) {
+    block = @cursor.block else return
+    (before, fields) = (copy @table.records, @columns.map(it => it.field))
+    lines = pasting.lay(text, before, fields, block)
     if pasting.misplaced_row(lines, lab.current.products) is some(why) {
       toasts.show("{why}, so nothing was changed.", kind: :error)
+      tell(nothing_changed)
       return
     }
 
-    @pasted = lines
+    @pasted = some([])
     @cursor.paste(TextEvent { text })
-    @pasted = []
+    edits = @pasted.take() else []
+
+    // The grid has then refused it, or found nothing to change, and says so itself.
+    if edits.is_empty() { return }
+
+    is_taken = store(pasting.with_unchanged(edits, lines))
+    tell(
+      if is_taken { pasting.report(lines, before, @table.records, fields) } else { nothing_changed }
+    )
+  }
+
+  fn tell(report: Str) {
+    @cursor.cancel()  // No cell is open, so this only empties the grid's own line.
+    @report = report
   }
 
   // These hear their events before the grid does.
@@ -260,6 +298,7 @@ pub view Bench() {
           }
         }
       </grid.Grid>
+      <p class="report" role="status">{@report}</p>
     </section>
     if @is_reordering { <ReorderDialog on.close={@is_reordering = false}/> }
     if @selected is some(vial_id) {

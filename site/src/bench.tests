@@ -128,7 +128,7 @@ test "every vial can be removed, and the run begun again" {
 test "the reason for a refusal is in sight, even when the end of the sheet isn't" {
   tab = open_tab("/")
   enter(tab, 2, :weight, "0")
-  reason = css(".sheet > [role=status]")
+  reason = css(".sheet > [role=status]:not(:empty)")
   expect tab.has_text(reason, "must be from 0.001 to 100 g")
   expect tab.is_visible("The dry cereal that was weighed, to 4 decimal places.")
   box = tab.bounding_box(reason)

@@ -102,3 +102,21 @@ pub fn with_unchanged(edits: [Edit<Row>], pasted: [Line]) -> List<Edit<Row>> {
 
   all.values()
 }
+
+// What to say of a paste that was taken. The grid's own count is of what it handed over, though a
+// blank product isn't kept, a name is trimmed, and a change may carry over to a rerun.
+pub fn report(pasted: [Line], before: [Row], after: [Row], fields: [Text]) -> Text {
+  changed =
+    before.sum(was => fields.count(it => after[was.position].text_of(it) != was.text_of(it)))
+  left_out = pasted.sum(line => {
+    row = after[line.row.position]
+    line.texts.count((field, text) => not row.can_edit(field) and not row.has(field, text))
+  })
+
+  count = "Changed {changed.with_noun("cell", "cells")}"
+  if left_out == 0 {
+    count
+  } else {
+    "{count}. {left_out.with_noun("cell", "cells")} can't be edited."
+  }
+}

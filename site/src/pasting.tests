@@ -398,3 +398,14 @@ test "the line counts what a paste carries over, and what it couldn't give, unti
   enter(tab, 2, :iron, "0.7")
   expect news(tab).is_empty()
 }
+
+test "Delete clears its whole block, but for the product, and isn't taken with Control" {
+  tab = open_tab("/")
+  tab.click(cell(2, :product))
+  for key in ["shift+right", "shift+right", "shift+down", "control+delete"] { tab.press(key) }
+  expect tab.is_disabled("Undo")
+  tab.press("delete")
+  expect row_text(tab, 2) == "2 IC-101|Rice cereal|||×5|0.781|13.62|0.412"
+  expect row_text(tab, 3) == "3 IC-102|Rice cereal|||×5|0.802|14.1|0.063"
+  expect news(tab) == "Changed 4 cells"
+}
