@@ -76,7 +76,7 @@ These are proved for every run that the page can hold. A result is *valid* if it
 ### Where the proofs stop
 
 - **At the screen.** They reach the figures, their text and the verdicts. That a screen, a printout or the CSV puts each in its place is only tested.
-- **At the browser's storage.** The rules on edits, numbers, signed certificates and the record are proved for each change that the page makes, starting from a first visit, but not that the change gets saved. Saving and reading back are only tested. So are taking back a signature that couldn't be saved, and numbering on when the runs can't be read.
+- **At the browser's storage.** The rules on edits, numbers, signed certificates and the record are proved for each change that the page makes, starting from a first visit, but not that the change gets saved. Saving and reading back are only tested. So are taking back a signature that couldn't be saved, and numbering on when the runs can't be read. That goes by a spare copy of the next certificate number, which can fall behind if its own save fails, and a number could then be used again.
 - **At older saves.** It's proved that a saved reading keeps its value as it goes from four places to six. That an older run keeps its results, certificates and record is only tested.
 - **At two tabs that save together.** The storage has no lock, so if two tabs save within some 10 ms, or while one is busy, one save can be lost. A step is then lost together with its correction, and a lost reason is asked for again. If both were signing, both say "Issued" for one number, and only one certificate is kept.
 - **At what's entered.** They take the run as it stands. So a correction can make a failure go away, though it leaves a record, and a vial's day is whatever was entered for it.
