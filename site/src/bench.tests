@@ -1,7 +1,7 @@
 import test_tabs { BrowserTab, css, open_tab }
 import ./steps {
   Heading, add_product, add_reruns, amounts_at, cell, day_changes, enter, move, news, paste_at,
-  shown, status_of,
+  recorded, shown, status_of, type_keys,
 }
 
 with test_tabs
@@ -260,4 +260,40 @@ test "a product is still listed once, and copied, with its customer" {
     "Oat & banana, Meadowlark Foods",
     "Multigrain, Little Acorn",
   ]
+}
+
+test "a row can be typed with Tab between its cells, and each column has its own hint" {
+  tab = open_tab("/")
+  hint = css("hgroup .wide-only")
+  tab.click(cell(2, :product))
+  for (text, its_hint) in [
+    ("oat", "Type its name, or choose from the list."),
+    ("0.6", "The dry cereal that was weighed, to 4 decimal places."),
+    ("25", "The volume that it was made up to, to 1 decimal place."),
+    ("x10", "The total dilution after that, as a number. 1 is undiluted."),
+    ("0.8", "Up to 6 decimal places. Enter 0 for “not detected”."),
+  ] {
+    type_keys(tab, text)
+    expect tab.texts(hint) == [its_hint]
+    tab.press("tab")
+  }
+
+  expect tab.texts(hint) == ["Choose a cell and type, or paste a block from a spreadsheet."]
+  expect shown(tab, 2, :product) == "Oat & banana"
+  expect amounts_at(tab, 2) == ["6.67 mg", "114 mg", "3.43 mg"]
+  nothing = "Cleared no failure."
+  expect recorded(tab).filter(it => not it.starts_with("Vial")) == [
+    "Correction 5",
+    nothing,
+    "Correction 4",
+    "Cleared: IC-101's iron was 3.25 mg, outside its limits.",
+    "Cleared: IC-101's calcium was 56.8 mg, outside its limits.",
+    "Correction 3",
+    nothing,
+    "Correction 2",
+    nothing,
+    "Correction 1",
+    nothing,
+  ]
+  expect tab.texts(css(".corrections tr:has(.badge.warning) .serial strong")) == ["Correction 4"]
 }

@@ -409,3 +409,17 @@ test "Delete clears its whole block, but for the product, and isn't taken with C
   expect row_text(tab, 3) == "3 IC-102|Rice cereal|||×5|0.802|14.1|0.063"
   expect news(tab) == "Changed 4 cells"
 }
+
+test "a paste that doesn't fit changes nothing, and nor does Delete on a whole row" {
+  tab = open_tab("/")
+  paste_down(tab, 2, :iron, "0.7 0.8")
+  paste_down(tab, 12, :iron, "0.1 0.2 0.3")
+  expect news(tab) == "Nothing was pasted, since it doesn't fit here."
+  expect (shown(tab, 12, :iron), shown(tab, 13, :iron)) == ("0.634", "0.993")
+
+  tab.click(cell(2, :name))
+  for key in ["shift+end", "delete"] { tab.press(key) }
+  expect tab.count(css(".vials [aria-selected=true]")) == 8
+  expect news(tab) == "Nothing was changed. In IC-101, Vial: This can't be blank."
+  expect row_text(tab, 2) == "2 IC-101|Rice cereal|0.5012|50|×5|0.7|13.62|0.412"
+}

@@ -205,3 +205,30 @@ test "a failure that's entered as far negative isn't certified, and is rerun at 
   paste_at(tab, 14, :sodium, "5\n2.3\n\n\n\n\n5")
   expect amounts_at(tab, 15) == ["28.7 mg"]
 }
+
+test "a sample that no dilution would bring into range is rerun from a new portion" {
+  tab = open_tab("/")
+  enter(tab, 11, :dilution, "10000")
+  expect listed(tab)[3]
+    == "IC-107 20 Ca The reading is over the instrument's 25 mg/L. Weigh out a new portion, since no dilution of this one will do."
+  add_reruns(tab)
+  expect shown(tab, 18, :name) == "18 IC-107 rerun"
+  expect (shown(tab, 18, :weight), shown(tab, 18, :volume), shown(tab, 18, :dilution))
+    == ("", "", "")
+}
+
+test "a rerun isn't compared with the reading that it replaces, and may have an earlier day" {
+  tab = open_tab("/")
+  enter(tab, 2, :sodium, "25")
+  expect listed(tab)[0]
+    == "IC-101 11 Na The reading is over the instrument's 20 mg/L. Read it again, at a total dilution of ×10."
+  add_reruns(tab, day: "2027-01-01", count: 5)
+  for (vial, sodium) in [(14, "5"), (20, "5"), (15, "0.3")] { enter(tab, vial, :sodium, sodium) }
+  expect amounts_at(tab, 15) == ["4.49 mg"]
+
+  open_screen(tab, :certificates)
+  tab.click(css(".choice", showing: "IC-101"))
+  expect tab.texts(css(".document .amount"))[2] == "4.49"
+  expect tab.is_visible("This sample conforms to the customer's limits.")
+  expect tab.texts(css(".document dd"))[4] == "January 1, 2027 and January 8, 2027"
+}

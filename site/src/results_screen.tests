@@ -1,6 +1,7 @@
 import csv
 import test_tabs { BrowserTab, css, in_row, open_tab }
-import ./steps { cell, enter, open_screen, read_reruns }
+import ./navigation { Screen }
+import ./steps { add_reruns, cell, enter, open_screen, read_reruns }
 
 with test_tabs
 
@@ -100,4 +101,29 @@ test "a nutrient that no vial is for needs a rerun, on the screen and in the dow
 
   missing = "Needs a rerun No vial holds it."
   expect tab.texts(in_row("IC-104", css(".result"))) == [missing, "128 mg 90 to 160", missing]
+}
+
+test "a nutrient that no vial is for leads to the rerun list" {
+  tab = open_tab("/")
+  add_reruns(tab)
+  tab.click(cell(6, :name))
+  tab.click("Remove")
+  open_screen(tab, :results)
+  tab.click(in_row("IC-104", css(".result[data-nutrient=iron]")))
+  expect tab.texts(css("[role=tab][aria-selected=true]")) == ["Reruns"]
+  expect tab.is_visible("Rerun list")
+}
+
+test "both downloads are named for the run's date, and begin with one byte-order mark" {
+  tab = open_tab("/")
+  enter(tab, 2, :iron, "0.7")
+  for screen in [Screen.results, :corrections] {
+    open_screen(tab, screen)
+    tab.click("Download CSV")
+  }
+
+  files = tab.downloads()
+  expect files.map(it => it.name) == ["results-2027-01-08.csv", "corrections-2027-01-08.csv"]
+  expect files[0].body.starts_with("\u{feff}Sample,")
+  expect files[1].body.starts_with("\u{feff}Correction,")
 }

@@ -1,5 +1,5 @@
 import test_tabs { BrowserTab, css, open_tab }
-import ./steps { enter, open_screen, status_of }
+import ./steps { amounts_at, enter, open_screen, recorded, status_of }
 
 with test_tabs
 
@@ -95,4 +95,24 @@ test "a form that was left open doesn't put back a limit that another tab has ti
   first.type("Maximum iron", "8")
   first.press("enter")
   expect second.texts(css(".product:first-child dd")) == ["4.5 to 7.5", "75 to 135", "at most 3"]
+}
+
+test "raising the lowest measurable reading can clear a far negative one, and then needs a reason" {
+  tab = open_tab("/")
+  enter(tab, 3, :sodium, "-0.25")
+  expect status_of(tab, 3, :sodium) == "rerun"
+  open_screen(tab, :setup)
+  tab.click("Edit the method for sodium")
+  tab.type("Lowest measurable reading, mg/L", "0.25")
+  tab.click("Save")
+  expect amounts_at(tab, 3)[2] == "< 1.88 mg"
+  expect recorded(tab) == [
+    "Correction 2",
+    "Method for sodium: Lowest measurable reading (mg/L) from 0.2 to 0.25",
+    "Cleared: IC-102's sodium in vial 3 was ruled out. The reading is below -0.2 mg/L, which no sound measurement gives.",
+    "Correction 1",
+    "Vial 3, IC-102: Sodium (mg/L) from 0.063 to -0.25",
+    "Cleared no failure.",
+  ]
+  expect tab.texts(css(".corrections tr:has(.badge.warning) .serial strong")) == ["Correction 2"]
 }

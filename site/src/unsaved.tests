@@ -142,3 +142,19 @@ test "a deletion that couldn't be saved doesn't take what another tab has entere
   open_run(first, example_name)
   expect warning(first) is none and shown(first, 2, :iron) == "0.7"
 }
+
+test "a reason that couldn't be saved doesn't replace one that another tab has given since" {
+  first = open_tab("/")
+  enter(first, 4, :sodium, "2")
+  second = open_tab("/")
+  first.set_storage_full(true)
+  give_reason(first, 1, "Mine")
+  first.set_storage_full(false)
+  give_reason(second, 1, "Theirs")
+  first.click("Try again")
+  expect warning(first) is some(text) and text.starts_with("This tab can't save any more.")
+
+  first.reload()
+  open_screen(first, :corrections)
+  expect first.texts(css(".corrections .explanation")) == ["“Theirs” Ada, Mar 1, 2027"]
+}
