@@ -1,19 +1,19 @@
 // The bench sheet, where the run is entered.
 import browser
 import icons { Icon }
-import extra/data_table { Column, FilterOption }
+import extra/data_table { FilterOption }
 import extra/data_table/cells
 import extra/data_table/grid
 import widgets/dialog
 import widgets/toasts
 import ./bench_cells { Cell }
 import ./chart { Chart }
+import ./columns { Column }
 import ./editing
 import ./entries
 import ./inspector { Inspector }
 import ./lab
 import ./navigation
-import ./nutrients { Nutrient }
 import ./pasting
 import ./pointing
 import ./product_field { ProductField }
@@ -23,33 +23,23 @@ import ./run { Product }
 import ./status
 import ./wording
 
-const name_column = 0
-const iron_column = 5
+const usual_hint = "Choose a cell and type, or paste a block from a spreadsheet."
 const nothing_changed = "Nothing was changed."
 
-fn columns_for(products: [Product]) -> List<Column> {
+fn columns_for(products: [Product]) -> List<data_table.Column> {
   // The grid takes a pasted product by an option's label, so each name alone is an option too.
   options = products.map(it => FilterOption { value: it.title(), label: it.title() })
     + products.map(it => FilterOption { value: rows.title_for_name(it, products), label: it.name })
-  [
-    data_table.column("name", "Vial", sortable: false, width: 156),
-    data_table.column("product", "Product", sortable: false, options: options),
-    data_table.column("weight", "Weight g", sortable: false, width: 80, numeric: true),
-    data_table.column("volume", "Volume mL", sortable: false, width: 92, numeric: true),
-    data_table.column("dilution", "Dilution", sortable: false, width: 72, numeric: true),
-    data_table.column("iron", "Fe mg/L", sortable: false, width: 92, numeric: true),
-    data_table.column("calcium", "Ca mg/L", sortable: false, width: 92, numeric: true),
-    data_table.column("sodium", "Na mg/L", sortable: false, width: 92, numeric: true),
-  ]
-}
-
-table hint(edited_field: Str) -> Str {
-  "iron" or "calcium" or "sodium" => "Up to 6 decimal places. Enter 0 for “not detected”."
-  "weight"                        => "The dry cereal that was weighed, to 4 decimal places."
-  "volume"                        => "The volume that it was made up to, to 1 decimal place."
-  "dilution"                      => "The total dilution after that, as a number. 1 is undiluted."
-  "product"                       => "Type its name, or choose from the list."
-  else                            => "Choose a cell and type, or paste a block from a spreadsheet."
+  Column.all.map(
+    it => data_table.column(
+      it.name,
+      it.heading,
+      sortable: false,
+      options: if it == :product { options } else { none },
+      width: it.width,
+      numeric: it.is_number,
+    )
+  )
 }
 
 // Control with Alt is how some keyboards give a letter.
@@ -124,20 +114,21 @@ pub view Bench() {
   var report = ""                           // What became of a paste, where the grid can't know.
   var pasted: List<grid.Edit<Row>>? = none  // It's none except while the grid reads a paste.
 
-  live columns = columns_for(lab.current.products)
-  live table = data_table.table(rows.all(lab.current), row => "{row.id}", @columns, is_paged: false)
+  live layout = columns_for(lab.current.products)
+  live table = data_table.table(rows.all(lab.current), row => "{row.id}", @layout, is_paged: false)
   live cursor = grid.cursor(
     @table,
-    can_edit: (row, field) => row.can_edit(field),
+    can_edit: (row, name) => row.can_edit(columns.named(name)),
     on.edit: if @pasted is none { store(value) } else { @pasted = value },
   )
 
+  live open_column = @cursor.editing.map(it => columns.named(it.column.field))
   live corrected = rows.corrected_cells(lab.corrections)
   live selected = @cursor.cell.map(cell => lab.current.vials.get(cell.line)?.id) else none
 
-  fn select(vial_id: Int, column: Size) {
+  fn select(vial_id: Int, column: Column) {
     line = editing.position_of(lab.current, vial_id) else return
-    @cursor.go_to(cells.Cell { line, column })
+    @cursor.go_to(cells.Cell { line, column: column.place() })
   }
 
   // Going a few rows further first brings those into sight too, as they may be a new block of
@@ -147,11 +138,11 @@ pub view Bench() {
     line = editing.position_of(lab.current, vial_id) else return
     @cursor.go_to(cells.Cell {
       line: min(line + 6, lab.current.vials.size - 1),
-      column: name_column,
+      column: Column.name.place(),
     })
 
     await next_draw()
-    select(vial_id, name_column)
+    select(vial_id, :name)
     Window.focus(@cursor.id)
   }
 
@@ -183,10 +174,10 @@ pub view Bench() {
       event.stop_propagation()
       paste("\n")  // One blank fills the whole block.
     } else if is_typing(event) and @cursor.cell is some(cell) {
-      (row, field) = (@table.records[cell.line], @columns[cell.column].field)
-      if not row.can_edit(field) {
-        entries.refuse_key(row, field)
-      } else if field == "product" and @cursor.begin() {
+      (row, column) = (@table.records[cell.line], columns.at(cell.column))
+      if not row.can_edit(column) {
+        entries.refuse_key(row, column)
+      } else if column == :product and @cursor.begin() {
         // In a column with options, the grid would swap this key for an option's text.
         @cursor.set_text(event.key)
         event.prevent_default()
@@ -205,8 +196,8 @@ pub view Bench() {
 
   fn paste(text: Str) {
     block = @cursor.block else return
-    (before, fields) = (copy @table.records, @columns.map(it => it.field))
-    lines = pasting.lay(text, before, fields, block)
+    before = copy @table.records
+    lines = pasting.lay(text, before, block)
     if pasting.misplaced_row(lines, lab.current.products) is some(why) {
       toasts.show("{why}, so nothing was changed.", kind: :error)
       tell(nothing_changed)
@@ -221,9 +212,7 @@ pub view Bench() {
     if edits.is_empty() { return }
 
     is_taken = store(pasting.with_unchanged(edits, lines))
-    tell(
-      if is_taken { pasting.report(lines, before, @table.records, fields) } else { nothing_changed }
-    )
+    tell(if is_taken { pasting.report(lines, before, @table.records) } else { nothing_changed })
   }
 
   fn tell(report: Str) {
@@ -240,23 +229,23 @@ pub view Bench() {
 
   fn add_sample(after: Int?) {
     vial_id = lab.change(run => editing.add_sample(edit run, after: after)) else return
-    select(vial_id, name_column)
+    select(vial_id, :name)
     Window.focus(@cursor.id)
   }
 
   fn add_control(after: Int?) {
     vial_id = lab.change(run => editing.add_control(edit run, after: after)) else return
-    select(vial_id, iron_column)
+    select(vial_id, :iron)
     Window.focus(@cursor.id)
   }
 
   <div class="bench">
-    <Chart selected={@selected} on.select={select(value, name_column)}/>
+    <Chart selected={@selected} on.select={select(value, :name)}/>
     <section class="sheet" class.has-news={@is_news_fresh or @cursor.editing is not none}>
       <header class="row">
         <hgroup>
           <h2>"Vials, in the order they were read"</h2>
-          <p class="wide-only">{hint(@cursor.editing?.column.field else "")}</p>
+          <p class="wide-only">{@open_column?.hint() else usual_hint}</p>
           <p class="narrow-only">"Tap a cell to fill it in. Swipe across for the readings."</p>
         </hgroup>
         <button class="small end" on.click={add_sample(none)}>
@@ -287,11 +276,12 @@ pub view Bench() {
           if pointing.is_tap_on_cell(event) and @cursor.editing is none { @cursor.open() }
         }
       >
-        view cell(row, field) {
-          <Cell row={row} field={field} is_corrected={@corrected.has((row.id, field))}/>
+        view cell(row, name) {
+          column = columns.named(name)
+          <Cell row={row} column={column} is_corrected={@corrected.has((row.id, column))}/>
         }
         view editor(edited) {
-          if edited.column.field == "product" {
+          if columns.named(edited.column.field) == :product {
             <ProductField cursor={@cursor} edited={edited}/>
           } else {
             <grid.Editor cursor={@cursor} editing={edited}/>

@@ -1,5 +1,6 @@
 // What's drawn in each cell of the bench sheet.
 import locale
+import ./columns { Column }
 import ./editing
 import ./lab
 import ./nutrients { Nutrient }
@@ -8,24 +9,24 @@ import ./quantities { plain, shortened }
 import ./rows { Row }
 import ./status
 
-pub view Cell(row: Row, field: Str, is_corrected: Bool) {
+pub view Cell(row: Row, column: Column, is_corrected: Bool) {
   if is_corrected {
     <span class="corrected" role="img" aria-label="Corrected"></span>
   }
-  match field {
-    "name" => {
+  match column {
+    :name => {
       <span class="vial-name" data-kind={row.kind}>
         <small>"{row.position + 1}"</small>
         " {row.name} "
         if row.kind == :rerun { <span class="badge">"rerun"</span> }
       </span>
     }
-    "product" => {
+    :product => {
       if row.new_day is some(day) { <span class="new-day">{locale.date(day)}</span> }
       <span class="product">{row.product_name}</span>
     }
-    "weight" | "volume" | "dilution" => <Entry row={row} text={row.text_of(field)}/>
-    else => if Nutrient.from_name(field) is some(nutrient) {
+    :weight | :volume | :dilution => <Entry row={row} text={row.text_of(column)}/>
+    :iron | :calcium | :sodium => if column.nutrient() is some(nutrient) {
       <ReadingCell row={row} nutrient={nutrient}/>
     }
   }

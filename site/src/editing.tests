@@ -268,7 +268,7 @@ test "whatever is corrected or removed, each rerun has the preparation of what i
       :reweigh(which, times) => {
         row = row_for(tested, which)
         weight = TypedWeight { value: grams(times) }
-        rows.store(edit tested, rows.Row { ..row, weight }, ["weight"])
+        rows.store(edit tested, rows.Row { ..row, weight }, [:weight])
         if row.weight != weight {
           bench[row.id] = Made { weight: grams(times), dilution: row.dilution?.value }
         }
@@ -276,7 +276,7 @@ test "whatever is corrected or removed, each rerun has the preparation of what i
       :redilute(which, times) => {
         row = row_for(tested, which)
         dilution = TypedDilution { value: factor(times) }
-        rows.store(edit tested, rows.Row { ..row, dilution }, ["dilution"])
+        rows.store(edit tested, rows.Row { ..row, dilution }, [:dilution])
         if row.dilution != dilution { bench[row.id].dilution = factor(times) }
       }
       :paste(lines) => {

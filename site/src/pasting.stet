@@ -4,44 +4,44 @@ import unicode
 import extra/data_table/cells { Block }
 import extra/data_table/clipboard_text
 import extra/data_table/grid { Edit }
+import ./columns { Column }
 import ./editing { is_same_name }
-import ./nutrients { Nutrient }
 import ./rows { Row }
 import ./run { Product }
 
-// The text that lies over each of a row's cells, by its field.
-pub data Line { row: Row, texts: Map<Text, Text> }
+// The text that lies over each of a row's cells.
+pub data Line { row: Row, texts: Map<Column, Text> }
 
 // Lays the text over the sheet as the grid does. It has no lines if it doesn't fit.
-pub fn lay(text: Str, sheet: [Row], fields: [Text], selected: Block) -> List<Line> {
+pub fn lay(text: Str, sheet: [Row], selected: Block) -> List<Line> {
   laid = cells.paste(
     clipboard_text.read(text),
     List.filled_by(sheet.size - selected.top, i => selected.top + i),
-    fields.size - selected.left,
+    Column.all.size - selected.left,
     selected.bottom - selected.top + 1,
     selected.right - selected.left + 1,
   ) else return []
 
   laid.map(it => {
-    var texts = Map<Text, Text>()
-    for i, given in it.texts { texts[fields[selected.left + i]] = given }
+    var texts = Map<Column, Text>()
+    for i, given in it.texts { texts[columns.at(selected.left + i)] = given }
     Line { row: sheet[it.row], texts }
   })
 }
 
 // It's none if the line doesn't reach that cell, or leaves it blank.
-fn Line.given(self, field: Str) -> Text? {
-  text = unicode.trim(try @texts.get(field))
+fn Line.given(self, column: Column) -> Text? {
+  text = unicode.trim(try @texts.get(column))
   if text.is_empty() { none } else { Text(text) }
 }
 
-fn Line.gives(self, field: Str) -> Bool { @given(field) is not none }
+fn Line.gives(self, column: Column) -> Bool { @given(column) is not none }
 
-fn Line.gives_reading(self) -> Bool { Nutrient.all.any(it => @gives(it.name)) }
-
-fn Line.gives_number(self) -> Bool {
-  @gives("weight") or @gives("volume") or @gives("dilution") or @gives_reading()
+fn Line.gives_reading(self) -> Bool {
+  Column.all.any(it => it.nutrient() is not none and @gives(it))
 }
+
+fn Line.gives_number(self) -> Bool { Column.all.any(it => it.is_number and @gives(it)) }
 
 // What's wrong with a paste whose rows are out of step with the sheet's. It's none if nothing is.
 pub fn misplaced_row(lines: [Line], products: [Product]) -> Text? {
@@ -56,25 +56,25 @@ pub fn misplaced_row(lines: [Line], products: [Product]) -> Text? {
 // has something that the control would take.
 fn Line.puts_sample_on_control(self, products: [Product]) -> Bool {
   @row.kind == :control
-    and @texts.get("product") is some(product)
+    and @texts.get(:product) is some(product)
     and not rows.products_called(product, products).is_empty()
-    and (@gives("name") or @gives_reading())
+    and (@gives(:name) or @gives_reading())
 }
 
 // A rerun's own code and product are those that the paste leaves its sample's first vial with.
 fn Line.mislabels_rerun(self, lines: [Line], products: [Product]) -> Text? {
   if @row.kind != :rerun or not @gives_number() { return none }
   first: read Line? = lines.first_where(it => it.row.kind == :sample and it.row.name == @row.name)
-  own_code = first?.given("name") else @row.name
-  own_product = first?.given("product") else @row.product
+  own_code = first?.given(:name) else @row.name
+  own_product = first?.given(:product) else @row.product
 
   whose = "Vial {@row.position + 1} is {@row.name}'s rerun"
-  if @given("name") is some(code) and not is_same_name(code, own_code) {
+  if @given(:name) is some(code) and not is_same_name(code, own_code) {
     renamed: Text = if own_code == @row.name { "" } else { ", and would become {own_code}'s" }
     return "{whose}{renamed}, but the paste gives it {code}'s row"
   }
 
-  if @given("product") is some(product) and not is_same_product(product, own_product, products) {
+  if @given(:product) is some(product) and not is_same_product(product, own_product, products) {
     return "{whose}, but the paste gives it the product “{product}” in place of “{own_product}”"
   }
 
@@ -97,7 +97,8 @@ pub fn with_unchanged(edits: [Edit<Row>], pasted: [Line]) -> List<Edit<Row>> {
     edit entry =
       all.get_or_insert(line.row.id, Edit { before: line.row, after: line.row, fields: [] })
     entry.fields += line.texts.keys()
-      .filter(it => line.row.can_edit(it) and not entry.fields.has(it))
+      .filter(it => line.row.can_edit(it) and not entry.fields.has(it.name))
+      .map(it => Text(it.name))
   }
 
   all.values()
@@ -105,12 +106,12 @@ pub fn with_unchanged(edits: [Edit<Row>], pasted: [Line]) -> List<Edit<Row>> {
 
 // What to say of a paste that was taken. The grid's own count is of what it handed over, though a
 // blank product isn't kept, a name is trimmed, and a change may carry over to a rerun.
-pub fn report(pasted: [Line], before: [Row], after: [Row], fields: [Text]) -> Text {
+pub fn report(pasted: [Line], before: [Row], after: [Row]) -> Text {
   changed =
-    before.sum(was => fields.count(it => after[was.position].text_of(it) != was.text_of(it)))
+    before.sum(was => Column.all.count(it => after[was.position].text_of(it) != was.text_of(it)))
   left_out = pasted.sum(line => {
     row = after[line.row.position]
-    line.texts.count((field, text) => not row.can_edit(field) and not row.has(field, text))
+    line.texts.count((column, text) => not row.can_edit(column) and not row.has(column, text))
   })
 
   count = "Changed {changed.with_noun("cell", "cells")}"

@@ -4,9 +4,9 @@ import fields
 import time
 import unicode
 import extra/data_table/grid { Edit }
-import ./changes { Field }
+import ./columns { Column }
 import ./editing
-import ./nutrients { Nutrient, PerNutrient }
+import ./nutrients { PerNutrient }
 import ./quantities { Reading, plain }
 import ./record { Correction }
 import ./run { Product, Run }
@@ -57,8 +57,8 @@ pub fn products_meant(text: Str, products: [Product]) -> List<Product> {
 
 pub type Kind = control | sample | rerun
 
-// `new_day` is none unless the day changes at this vial. The last three fields have their
-// nutrients' names.
+// `new_day` is none unless the day changes at this vial. Each column has a field of its own
+// name.
 pub data Row {
   id: Int,
   position: Size,
@@ -116,28 +116,28 @@ pub fn Row.readings(self) -> PerNutrient<Reading?> {
 }
 
 // What a cell has, in full. It's none if the cell is blank.
-pub fn Row.text_of(self, field: Str) -> Text? {
-  match field {
-    "name" => @name
-    "product" => @product
-    "weight" => @weight.map(it => "{it}")
-    "volume" => @volume.map(it => plain(it.value))
-    "dilution" => @dilution.map(it => "×{plain(it.value)}")
-    else => @readings().of(try Nutrient.from_name(field)).map(it => plain(it))
+pub fn Row.text_of(self, column: Column) -> Text? {
+  match column {
+    :name => @name
+    :product => @product
+    :weight => @weight.map(it => "{it}")
+    :volume => @volume.map(it => plain(it.value))
+    :dilution => @dilution.map(it => "×{plain(it.value)}")
+    :iron | :calcium | :sodium => @readings().of(try column.nutrient()).map(it => plain(it))
   }
 }
 
 // Whether a cell has what this text says, however it's written.
-pub fn Row.has(self, field: Str, text: Str) -> Bool {
+pub fn Row.has(self, column: Column, text: Str) -> Bool {
   trimmed = unicode.trim(text)
-  match field {
-    "weight" => says(trimmed, @weight)
-    "volume" => says(trimmed, @volume)
-    "dilution" => says(trimmed, @dilution)
-    "iron" => says(trimmed, @iron)
-    "calcium" => says(trimmed, @calcium)
-    "sodium" => says(trimmed, @sodium)
-    else => @text_of(field) == trimmed
+  match column {
+    :name | :product => @text_of(column) == trimmed
+    :weight => says(trimmed, @weight)
+    :volume => says(trimmed, @volume)
+    :dilution => says(trimmed, @dilution)
+    :iron => says(trimmed, @iron)
+    :calcium => says(trimmed, @calcium)
+    :sodium => says(trimmed, @sodium)
   }
 }
 
@@ -146,23 +146,23 @@ fn says<T: FromText + Equal + Owned>(text: Str, number: T?) -> Bool {
 }
 
 // A rerun takes its name and its product from the sample's first vial.
-pub fn Row.can_edit(self, field: Str) -> Bool {
-  match field {
-    "name" => @kind != :rerun
-    "product" => @kind == :sample
-    "weight" | "volume" | "dilution" => @kind != :control
-    else => Nutrient.from_name(field) is some(nutrient) and @wants.of(nutrient)
+pub fn Row.can_edit(self, column: Column) -> Bool {
+  match column {
+    :name => @kind != :rerun
+    :product => @kind == :sample
+    :weight | :volume | :dilution => @kind != :control
+    :iron | :calcium | :sodium => column.nutrient() is some(nutrient) and @wants.of(nutrient)
   }
 }
 
-// Each cell that the record has a change to, as its vial's id and its row's field.
-pub fn corrected_cells(corrections: [Correction]) -> Set<(Int, Text)> {
-  var cells = Set<(Int, Text)>()
+// Each cell that the record has a change to, as its vial's id and its column.
+pub fn corrected_cells(corrections: [Correction]) -> Set<(Int, Column)> {
+  var cells = Set<(Int, Column)>()
   for correction in corrections {
     for change in correction.changes {
       if change.subject is :vial(id, _, _)
           and change.difference is :altered(field, _, _)
-          and column_of(field) is some(column) {
+          and columns.showing(field) is some(column) {
         _ = cells.add((id, column))
       }
     }
@@ -171,49 +171,37 @@ pub fn corrected_cells(corrections: [Correction]) -> Set<(Int, Text)> {
   cells
 }
 
-fn column_of(field: Field) -> Text? {
-  match field {
-    :name | :code => "name"
-    :product => "product"
-    :weight => "weight"
-    :volume => "volume"
-    :dilution => "dilution"
-    :reading(nutrient) => nutrient.name
-    else => none
-  }
-}
-
 // A rerun has a later id than the vial that it follows, wherever it has been moved. So what it's
 // given comes after what it takes from that vial, and is compared with that.
 pub fn store_all(edit run: Run, edits: [Edit<Row>]) {
-  for it in edits.sorted_by(it => it.after.id) { store(edit run, it.after, it.fields) }
+  for it in edits.sorted_by(it => it.after.id) {
+    store(edit run, it.after, it.fields.map(columns.named))
+  }
 }
 
-// Takes just the fields that were edited, so that it can't undo a change to any other.
-pub fn store(edit run: Run, row: Row, edited: [Text]) {
+// Takes just the columns that were edited, so that it can't undo a change to any other.
+pub fn store(edit run: Run, row: Row, edited: [Column]) {
   position = editing.position_of(run, row.id) else return
-  for nutrient in Nutrient.all {
-    if edited.has(nutrient.name) {
-      run.vials[position].readings.of(nutrient) = row.readings().of(nutrient)
-    }
+  for nutrient in edited.filter_map(it => it.nutrient()) {
+    run.vials[position].readings.of(nutrient) = row.readings().of(nutrient)
   }
 
-  if edited.has("name") and edit run.vials[position].contents is :control(control) {
+  if edited.has(:name) and edit run.vials[position].contents is :control(control) {
     control.name = unicode.trim(row.name)
   }
 
   portion = run.vials[position].portion() else return
-  weight = if edited.has("weight") { row.weight?.value } else { portion.weight }
-  volume = if edited.has("volume") { row.volume?.value } else { portion.volume }
-  dilution = if edited.has("dilution") { row.dilution?.value } else { portion.dilution }
+  weight = if edited.has(:weight) { row.weight?.value } else { portion.weight }
+  volume = if edited.has(:volume) { row.volume?.value } else { portion.volume }
+  dilution = if edited.has(:dilution) { row.dilution?.value } else { portion.dilution }
   editing.set_preparation(edit run, position, weight, volume, dilution)
   store_sample(edit run, portion.sample_id, row, edited)
 }
 
-fn store_sample(edit run: Run, sample_id: Int, row: Row, edited: [Text]) {
+fn store_sample(edit run: Run, sample_id: Int, row: Row, edited: [Column]) {
   product_id = run.products.first_where(it => it.title() == row.product)?.id
   if edit run.samples.first_where(it => it.id == sample_id) is some(sample) {
-    if edited.has("name") { sample.code = unicode.trim(row.name) }
-    if edited.has("product") and product_id is some(id) { sample.product_id = id }
+    if edited.has(:name) { sample.code = unicode.trim(row.name) }
+    if edited.has(:product) and product_id is some(id) { sample.product_id = id }
   }
 }

@@ -12,24 +12,24 @@ test "an edit changes just its own field, even if the rest of its row is out of 
     sodium: reading(9),
   }
 
-  field = each("name", "weight", "volume", "dilution", "iron", "calcium", "sodium")
+  column = each(Column.name, :weight, :volume, :dilution, :iron, :calcium, :sodium)
   var tested = run_of([portion(1, 2)])
   before = at(tested, 0)
-  store(edit tested, stale, [field])
-  expect at(tested, 0) == match field {
-    "name" => Row { ..before, name: "Other" }
-    "weight" => Row { ..before, weight: TypedWeight { value: 9 } }
-    "volume" => Row { ..before, volume: TypedVolume { value: 9 } }
-    "dilution" => Row { ..before, dilution: TypedDilution { value: 9 } }
-    "iron" => Row { ..before, iron: reading(9) }
-    "calcium" => Row { ..before, calcium: reading(9) }
+  store(edit tested, stale, [column])
+  expect at(tested, 0) == match column {
+    :name => Row { ..before, name: "Other" }
+    :weight => Row { ..before, weight: TypedWeight { value: 9 } }
+    :volume => Row { ..before, volume: TypedVolume { value: 9 } }
+    :dilution => Row { ..before, dilution: TypedDilution { value: 9 } }
+    :iron => Row { ..before, iron: reading(9) }
+    :calcium => Row { ..before, calcium: reading(9) }
     else => Row { ..before, sodium: reading(9) }
   }
 }
 
 test "a control can be renamed" {
   var tested = run_of([control(10), control(10)])
-  store(edit tested, Row { ..at(tested, 1), name: " CRM 7 " }, ["name"])
+  store(edit tested, Row { ..at(tested, 1), name: " CRM 7 " }, [:name])
   expect all(tested).map(row => row.name) == ["QC", "CRM 7"]
 }
 
@@ -38,6 +38,11 @@ test "an edit follows its vial if that has moved, and is dropped if it has gone"
   (gone, moved) =
     (Row { ..at(tested, 0), iron: reading(8) }, Row { ..at(tested, 1), iron: reading(9) })
   editing.remove_vial(edit tested, gone.id)
-  for row in [moved, gone] { store(edit tested, row, ["iron"]) }
+  for row in [moved, gone] { store(edit tested, row, [:iron]) }
   expect all(tested).map(row => row.iron?.value) == [some(9), some(4)]
+}
+
+test "the grid finds each column's cell in a row, by the column's name" {
+  row = at(run_of([portion(1, 2)]), 0)
+  for column in Column.all { expect fields.values(row).any(it => it.name == column.name) }
 }
