@@ -1,7 +1,7 @@
 // The bench sheet, where the run is entered.
 import browser
 import icons { Icon }
-import extra/data_table { FilterOption }
+import extra/data_table
 import extra/data_table/cells
 import extra/data_table/grid
 import widgets/dialog
@@ -17,6 +17,7 @@ import ./navigation
 import ./pasting
 import ./pointing
 import ./product_field { ProductField }
+import ./product_names
 import ./reorder_dialog { ReorderDialog }
 import ./rows { Row }
 import ./run { Product }
@@ -27,15 +28,12 @@ const usual_hint = "Choose a cell and type, or paste a block from a spreadsheet.
 const nothing_changed = "Nothing was changed."
 
 fn columns_for(products: [Product]) -> List<data_table.Column> {
-  // The grid takes a pasted product by an option's label, so each name alone is an option too.
-  options = products.map(it => FilterOption { value: it.title(), label: it.title() })
-    + products.map(it => FilterOption { value: rows.title_for_name(it, products), label: it.name })
   Column.all.map(
     it => data_table.column(
       it.name,
       it.heading,
       sortable: false,
-      options: if it == :product { options } else { none },
+      options: if it == :product { product_names.grid_options(products) } else { none },
       width: it.width,
       numeric: it.is_number,
     )

@@ -6,6 +6,7 @@ import extra/data_table/clipboard_text
 import extra/data_table/grid { Edit }
 import ./columns { Column }
 import ./editing { is_same_name }
+import ./product_names
 import ./rows { Row }
 import ./run { Product }
 
@@ -57,7 +58,7 @@ pub fn misplaced_row(lines: [Line], products: [Product]) -> Text? {
 fn Line.puts_sample_on_control(self, products: [Product]) -> Bool {
   @row.kind == :control
     and @texts.get(:product) is some(product)
-    and not rows.products_called(product, products).is_empty()
+    and not product_names.called(product, products).is_empty()
     and (@gives(:name) or @gives_reading())
 }
 
@@ -74,19 +75,12 @@ fn Line.mislabels_rerun(self, lines: [Line], products: [Product]) -> Text? {
     return "{whose}{renamed}, but the paste gives it {code}'s row"
   }
 
-  if @given(:product) is some(product) and not is_same_product(product, own_product, products) {
+  if @given(:product) is some(product)
+      and not product_names.agrees(product, own_product, products) {
     return "{whose}, but the paste gives it the product “{product}” in place of “{own_product}”"
   }
 
   none
-}
-
-// A name alone will do, even if another customer's product has it too. If `own` isn't just one
-// product, the grid refuses the paste for that.
-fn is_same_product(text: Str, own: Str, products: [Product]) -> Bool {
-  is_same_name(text, own)
-    or rows.products_called(own, products)
-      .any(it => is_same_name(text, it.name) or is_same_name(text, it.title()))
 }
 
 // Adds the cells that were pasted just what they had, as though they'd been edited too. A rerun

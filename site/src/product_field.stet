@@ -2,19 +2,20 @@
 import extra/data_table/grid
 import widgets/combobox
 import ./lab
+import ./product_names
 import ./rows { Row }
 
 pub view ProductField(cursor: grid.cursor<Row>, edited: grid.Editing<Row>) {
   // It opens empty, unless a key opened it, so that typing replaces the product.
   var typed: Text = if edited.text == edited.record.product { "" } else { edited.text }
 
-  live titles = rows.products_beginning(@typed, lab.current.products).map(it => it.title())
+  live titles = product_names.beginning(@typed, lab.current.products).map(it => it.title())
   live list = combobox.choices(@titles, on.pick: choose(value))
 
   // Text that doesn't fit just one product goes to the grid as it is, which refuses it.
   fn offer(text: Str) {
     @typed = text
-    cursor.set_text(match rows.products_meant(text, lab.current.products) {
+    cursor.set_text(match product_names.meant(text, lab.current.products) {
       _ if text.is_blank() => edited.record.product
       [only] => only.title()
       else => text

@@ -7,58 +7,17 @@ import extra/data_table/grid { Edit }
 import ./columns { Column }
 import ./editing
 import ./nutrients { PerNutrient }
+import ./product_names { Title }
 import ./quantities { Reading, plain }
 import ./record { Correction }
-import ./run { Product, Run }
+import ./run { Run }
 import ./typed { TypedDilution, TypedReading, TypedVolume, TypedWeight }
 
 type Name = Text where not unicode.trim(it).is_empty(), "can't be blank"
 
-// What a name stands for when several products have it. It's no product's title, as it has no
-// comma.
-const shared_name = "?"
-
-type Title = Text
-  where it != shared_name,
-    "more than one product has that name, so give the customer too, after a comma."
-
-// What a product's name alone puts in a row: its title, or else something that the row refuses.
-pub fn title_for_name(product: Product, products: [Product]) -> Text {
-  namesakes = products.count(it => editing.is_same_name(it.name, product.name))
-  if namesakes > 1 { shared_name } else { product.title() }
-}
-
-fn begins(product: Product, text: Str) -> Bool {
-  unicode.name_key(product.title()).starts_with(unicode.name_key(text))
-}
-
-pub fn products_beginning(text: Str, products: [Product]) -> List<Product> {
-  products.filter(it => begins(it, text))
-}
-
-// The products whose title or name is this text, as a paste takes it.
-pub fn products_called(text: Str, products: [Product]) -> List<Product> {
-  titled = products.filter(it => editing.is_same_name(it.title(), text))
-  if titled.is_empty() {
-    products.filter(it => editing.is_same_name(it.name, text))
-  } else {
-    titled
-  }
-}
-
-// The products that typed text could mean. A whole name comes before a longer one that begins so.
-pub fn products_meant(text: Str, products: [Product]) -> List<Product> {
-  claim every it in result { products.has(it) and begins(it, text) }
-
-  begun = products_beginning(text, products)
-  called = products_called(text, begun)
-  if called.is_empty() { begun } else { called }
-}
-
 pub type Kind = control | sample | rerun
 
-// `new_day` is none unless the day changes at this vial. Each column has a field of its own
-// name.
+// `new_day` is none unless the day changes at this vial. Each column has a field of its own name.
 pub data Row {
   id: Int,
   position: Size,
@@ -199,7 +158,7 @@ pub fn store(edit run: Run, row: Row, edited: [Column]) {
 }
 
 fn store_sample(edit run: Run, sample_id: Int, row: Row, edited: [Column]) {
-  product_id = run.products.first_where(it => it.title() == row.product)?.id
+  product_id = product_names.chosen(row.product, run.products)?.id
   if edit run.samples.first_where(it => it.id == sample_id) is some(sample) {
     if edited.has(:name) { sample.code = unicode.trim(row.name) }
     if edited.has(:product) and product_id is some(id) { sample.product_id = id }
