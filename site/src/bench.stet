@@ -21,6 +21,7 @@ import ./product_names
 import ./reorder_dialog { ReorderDialog }
 import ./rows { Row }
 import ./run { Product }
+import ./sheet_line
 import ./status
 import ./wording
 
@@ -108,8 +109,6 @@ action remove(vial_id: Int) {
 
 pub view Bench() {
   var is_reordering = false
-  var is_news_fresh = false
-  var report = ""                           // What became of a paste, where the grid can't know.
   var pasted: List<grid.Edit<Row>>? = none  // It's none except while the grid reads a paste.
 
   live layout = columns_for(lab.current.products)
@@ -120,42 +119,29 @@ pub view Bench() {
     on.edit: if @pasted is none { store(value) } else { @pasted = value },
   )
 
+  live line = sheet_line.sheet_line(@cursor)
   live open_column = @cursor.editing.map(it => columns.named(it.column.field))
   live corrected = rows.corrected_cells(lab.corrections)
   live selected = @cursor.cell.map(cell => lab.current.vials.get(cell.line)?.id) else none
 
   fn select(vial_id: Int, column: Column) {
-    line = editing.position_of(lab.current, vial_id) else return
-    @cursor.go_to(cells.Cell { line, column: column.place() })
+    position = editing.position_of(lab.current, vial_id) else return
+    @cursor.go_to(cells.Cell { line: position, column: column.place() })
   }
 
   // Going a few rows further first brings those into sight too, as they may be a new block of
   // reruns.
   task open_on_sought {
     vial_id = navigation.sought else return
-    line = editing.position_of(lab.current, vial_id) else return
+    position = editing.position_of(lab.current, vial_id) else return
     @cursor.go_to(cells.Cell {
-      line: min(line + 6, lab.current.vials.size - 1),
+      line: min(position + 6, lab.current.vials.size - 1),
       column: Column.name.place(),
     })
 
     await next_draw()
     select(vial_id, :name)
     Window.focus(@cursor.id)
-  }
-
-  task age_news {
-    restart on @cursor.news, @report
-
-    @is_news_fresh = true
-    await sleep(6s)
-    @is_news_fresh = false
-  }
-
-  task drop_old_report {
-    run while not @cursor.news.is_empty() or @cursor.editing is not none
-
-    @report = ""
   }
 
   task follow_entry {
@@ -198,7 +184,7 @@ pub view Bench() {
     lines = pasting.lay(text, before, block)
     if pasting.misplaced_row(lines, lab.current.products) is some(why) {
       toasts.show("{why}, so nothing was changed.", kind: :error)
-      tell(nothing_changed)
+      @line.say(nothing_changed)
       return
     }
 
@@ -210,12 +196,9 @@ pub view Bench() {
     if edits.is_empty() { return }
 
     is_taken = store(pasting.with_unchanged(edits, lines))
-    tell(if is_taken { pasting.report(lines, before, @table.records) } else { nothing_changed })
-  }
-
-  fn tell(report: Str) {
-    @cursor.cancel()  // No cell is open, so this only empties the grid's own line.
-    @report = report
+    @line.say(
+      if is_taken { pasting.report(lines, before, @table.records) } else { nothing_changed }
+    )
   }
 
   // These hear their events before the grid does.
@@ -239,7 +222,7 @@ pub view Bench() {
 
   <div class="bench">
     <Chart selected={@selected} on.select={select(value, :name)}/>
-    <section class="sheet" class.has-news={@is_news_fresh or @cursor.editing is not none}>
+    <section class="sheet" class.has-news={@line.is_raised}>
       <header class="row">
         <hgroup>
           <h2>"Vials, in the order they were read"</h2>
@@ -286,7 +269,7 @@ pub view Bench() {
           }
         }
       </grid.Grid>
-      <p class="report" role="status">{@report}</p>
+      <p class="report" role="status">{@line.own_words}</p>
     </section>
     if @is_reordering { <ReorderDialog on.close={@is_reordering = false}/> }
     if @selected is some(vial_id) {
