@@ -1,45 +1,27 @@
 // The bench sheet, where the run is entered.
 import browser
 import icons { Icon }
-import extra/data_table
-import extra/data_table/cells
 import extra/data_table/grid
 import widgets/dialog
 import widgets/toasts
 import ./bench_cells { Cell }
 import ./chart { Chart }
-import ./columns { Column }
+import ./columns
 import ./editing
 import ./entries
 import ./inspector { Inspector }
 import ./lab
-import ./navigation
 import ./pasting
 import ./pointing
 import ./product_field { ProductField }
-import ./product_names
 import ./reorder_dialog { ReorderDialog }
 import ./rows { Row }
-import ./run { Product }
-import ./sheet_line
+import ./sheet_grid { sheet_grid }
 import ./status
 import ./wording
 
 const usual_hint = "Choose a cell and type, or paste a block from a spreadsheet."
 const nothing_changed = "Nothing was changed."
-
-fn columns_for(products: [Product]) -> List<data_table.Column> {
-  Column.all.map(
-    it => data_table.column(
-      it.name,
-      it.heading,
-      sortable: false,
-      options: if it == :product { product_names.grid_options(products) } else { none },
-      width: it.width,
-      numeric: it.is_number,
-    )
-  )
-}
 
 // Control with Alt is how some keyboards give a letter.
 fn is_typing(event: KeyboardEvent) -> Bool {
@@ -109,61 +91,30 @@ action remove(vial_id: Int) {
 
 pub view Bench() {
   var is_reordering = false
-  var pasted: List<grid.Edit<Row>>? = none  // It's none except while the grid reads a paste.
 
-  live layout = columns_for(lab.current.products)
-  live table = data_table.table(rows.all(lab.current), row => "{row.id}", @layout, is_paged: false)
-  live cursor = grid.cursor(
-    @table,
-    can_edit: (row, name) => row.can_edit(columns.named(name)),
-    on.edit: if @pasted is none { store(value) } else { @pasted = value },
-  )
-
-  live line = sheet_line.sheet_line(@cursor)
-  live open_column = @cursor.editing.map(it => columns.named(it.column.field))
+  live sheet = sheet_grid(on.entry: store(value))
   live corrected = rows.corrected_cells(lab.corrections)
-  live selected = @cursor.cell.map(cell => lab.current.vials.get(cell.line)?.id) else none
-
-  fn select(vial_id: Int, column: Column) {
-    position = editing.position_of(lab.current, vial_id) else return
-    @cursor.go_to(cells.Cell { line: position, column: column.place() })
-  }
-
-  // Going a few rows further first brings those into sight too, as they may be a new block of
-  // reruns.
-  task open_on_sought {
-    vial_id = navigation.sought else return
-    position = editing.position_of(lab.current, vial_id) else return
-    @cursor.go_to(cells.Cell {
-      line: min(position + 6, lab.current.vials.size - 1),
-      column: Column.name.place(),
-    })
-
-    await next_draw()
-    select(vial_id, :name)
-    Window.focus(@cursor.id)
-  }
 
   task follow_entry {
-    restart on @cursor.editing
+    restart on @sheet.cursor.editing
 
-    entries.follow(@cursor.editing)
+    entries.follow(@sheet.cursor.editing)
   }
 
   fn hear_key(event: KeyboardEvent) {
-    if @cursor.editing is some(edited) {
+    if @sheet.cursor.editing is some(edited) {
       if event.key == "Escape" and edited.problem is none { entries.call_off() }
     } else if is_clearing(event) {
       event.prevent_default()
       event.stop_propagation()
       paste("\n")  // One blank fills the whole block.
-    } else if is_typing(event) and @cursor.cell is some(cell) {
-      (row, column) = (@table.records[cell.line], columns.at(cell.column))
+    } else if is_typing(event) and @sheet.cursor.cell is some(cell) {
+      (row, column) = (@sheet.table.records[cell.line], columns.at(cell.column))
       if not row.can_edit(column) {
         entries.refuse_key(row, column)
-      } else if column == :product and @cursor.begin() {
+      } else if column == :product and @sheet.cursor.begin() {
         // In a column with options, the grid would swap this key for an option's text.
-        @cursor.set_text(event.key)
+        @sheet.cursor.set_text(event.key)
         event.prevent_default()
         event.stop_propagation()
       }
@@ -171,7 +122,7 @@ pub view Bench() {
   }
 
   fn hear_paste(event: ClipboardEvent) {
-    if @cursor.editing is not none { return }
+    if @sheet.cursor.editing is not none { return }
     clipboard = event.clipboard_data else return
     event.prevent_default()
     event.stop_propagation()
@@ -179,25 +130,19 @@ pub view Bench() {
   }
 
   fn paste(text: Str) {
-    block = @cursor.block else return
-    before = copy @table.records
+    block = @sheet.cursor.block else return
+    before = copy @sheet.table.records
     lines = pasting.lay(text, before, block)
     if pasting.misplaced_row(lines, lab.current.products) is some(why) {
       toasts.show("{why}, so nothing was changed.", kind: :error)
-      @line.say(nothing_changed)
+      @sheet.line.say(nothing_changed)
       return
     }
 
-    @pasted = some([])
-    @cursor.paste(TextEvent { text })
-    edits = @pasted.take() else []
-
-    // The grid has then refused it, or found nothing to change, and says so itself.
-    if edits.is_empty() { return }
-
+    edits = @sheet.edits_for(text) else return
     is_taken = store(pasting.with_unchanged(edits, lines))
-    @line.say(
-      if is_taken { pasting.report(lines, before, @table.records) } else { nothing_changed }
+    @sheet.line.say(
+      if is_taken { pasting.report(lines, before, @sheet.table.records) } else { nothing_changed }
     )
   }
 
@@ -210,23 +155,21 @@ pub view Bench() {
 
   fn add_sample(after: Int?) {
     vial_id = lab.change(run => editing.add_sample(edit run, after: after)) else return
-    select(vial_id, :name)
-    Window.focus(@cursor.id)
+    @sheet.focus_on(vial_id, :name)
   }
 
   fn add_control(after: Int?) {
     vial_id = lab.change(run => editing.add_control(edit run, after: after)) else return
-    select(vial_id, :iron)
-    Window.focus(@cursor.id)
+    @sheet.focus_on(vial_id, :iron)
   }
 
   <div class="bench">
-    <Chart selected={@selected} on.select={select(value, :name)}/>
-    <section class="sheet" class.has-news={@line.is_raised}>
+    <Chart selected={@sheet.chosen_vial} on.select={@sheet.choose(value, :name)}/>
+    <section class="sheet" class.has-news={@sheet.line.is_raised}>
       <header class="row">
         <hgroup>
           <h2>"Vials, in the order they were read"</h2>
-          <p class="wide-only">{@open_column?.hint() else usual_hint}</p>
+          <p class="wide-only">{@sheet.open_column?.hint() else usual_hint}</p>
           <p class="narrow-only">"Tap a cell to fill it in. Swipe across for the readings."</p>
         </hgroup>
         <button class="small end" on.click={add_sample(none)}>
@@ -244,17 +187,19 @@ pub view Bench() {
         </button>
       </header>
       <grid.Grid
-        table={@table}
-        cursor={@cursor}
+        table={@sheet.table}
+        cursor={@sheet.cursor}
         label="Bench sheet"
         class="vials pin-first"
         empty="There are no vials yet. Begin with a control."
         role="presentation"
         on.mount={listen(element)}
-        on.focusout={if @cursor.editing?.problem is not none { entries.report() }}
+        on.focusout={if @sheet.cursor.editing?.problem is not none { entries.report() }}
         // A finger has no keys to start an edit with, so for it one tap on a cell is enough.
         on.mousedown={
-          if pointing.is_tap_on_cell(event) and @cursor.editing is none { @cursor.open() }
+          if pointing.is_tap_on_cell(event) and @sheet.cursor.editing is none {
+            @sheet.cursor.open()
+          }
         }
       >
         view cell(row, name) {
@@ -263,16 +208,16 @@ pub view Bench() {
         }
         view editor(edited) {
           if columns.named(edited.column.field) == :product {
-            <ProductField cursor={@cursor} edited={edited}/>
+            <ProductField cursor={@sheet.cursor} edited={edited}/>
           } else {
-            <grid.Editor cursor={@cursor} editing={edited}/>
+            <grid.Editor cursor={@sheet.cursor} editing={edited}/>
           }
         }
       </grid.Grid>
-      <p class="report" role="status">{@line.own_words}</p>
+      <p class="report" role="status">{@sheet.line.own_words}</p>
     </section>
     if @is_reordering { <ReorderDialog on.close={@is_reordering = false}/> }
-    if @selected is some(vial_id) {
+    if @sheet.chosen_vial is some(vial_id) {
       <Inspector key={vial_id} vial_id={vial_id}>
         <button class="small ghost" on.click={add_sample(vial_id)}>
           <Icon name={icons.plus}/>"Sample after"
