@@ -1,23 +1,54 @@
-// A paste as it was given. The grid reports only the cells that it changes, but those that it
-// can't edit, or that stay the same, matter too.
+// A paste on the bench sheet, from its text to its message.
 import unicode
 import extra/data_table/cells { Block }
 import extra/data_table/clipboard_text
 import extra/data_table/grid { Edit }
+import widgets/toasts
 import ./columns { Column }
 import ./editing { is_same_name }
+import ./lab
 import ./product_names
 import ./rows { Row }
 import ./run { Product }
+import ./sheet_grid { sheet_grid, store }
 
-// The text that lies over each of a row's cells.
-pub data Line { row: Row, texts: Map<Column, Text> }
+const nothing_changed = "Nothing was changed."
+
+pub fn paste(sheet: sheet_grid, text: Str) {
+  block = sheet.cursor.block else return
+  before = copy sheet.table.records
+  lines = lay(text, before, block)
+  if misplaced_row(lines, lab.current.products) is some(why) {
+    toasts.show("{why}, so nothing was changed.", kind: :error)
+    sheet.line.say(nothing_changed)
+    return
+  }
+
+  // The grid has its own message for a paste that doesn't fit, has a bad cell or changes nothing.
+  edits = sheet.edits_for(text) else return
+  if store(with_unchanged(edits, lines)) {
+    sheet.line.say(report(lines, before, sheet.table.records))
+  } else {
+    sheet.line.say(nothing_changed)
+  }
+}
+
+// The grid's own Delete would count cells that weren't kept. A paste of one cell fills the whole
+// block, so a blank one does the same job, and gets a true count.
+pub fn clear_block(sheet: sheet_grid) {
+  one_blank_cell = "\n"
+  paste(sheet, one_blank_cell)
+}
+
+// The text that lies over each of a row's cells. The grid reports only the cells that it changes,
+// but those that it can't edit, or that stay the same, matter too.
+data Line { row: Row, texts: Map<Column, Text> }
 
 // Lays the text over the sheet as the grid does. It has no lines if it doesn't fit.
-pub fn lay(text: Str, sheet: [Row], selected: Block) -> List<Line> {
+fn lay(text: Str, all_rows: [Row], selected: Block) -> List<Line> {
   laid = cells.paste(
     clipboard_text.read(text),
-    List.filled_by(sheet.size - selected.top, i => selected.top + i),
+    List.filled_by(all_rows.size - selected.top, i => selected.top + i),
     Column.all.size - selected.left,
     selected.bottom - selected.top + 1,
     selected.right - selected.left + 1,
@@ -26,7 +57,7 @@ pub fn lay(text: Str, sheet: [Row], selected: Block) -> List<Line> {
   laid.map(it => {
     var texts = Map<Column, Text>()
     for i, given in it.texts { texts[columns.at(selected.left + i)] = given }
-    Line { row: sheet[it.row], texts }
+    Line { row: all_rows[it.row], texts }
   })
 }
 
@@ -45,7 +76,7 @@ fn Line.gives_reading(self) -> Bool {
 fn Line.gives_number(self) -> Bool { Column.all.any(it => it.is_number and @gives(it)) }
 
 // What's wrong with a paste whose rows are out of step with the sheet's. It's none if nothing is.
-pub fn misplaced_row(lines: [Line], products: [Product]) -> Text? {
+fn misplaced_row(lines: [Line], products: [Product]) -> Text? {
   if lines.first_where(it => it.puts_sample_on_control(products)) is some(line) {
     return "Vial {line.row.position + 1} is a control, {line.row.name}, but the paste gives it a sample's row"
   }
@@ -85,7 +116,7 @@ fn Line.mislabels_rerun(self, lines: [Line], products: [Product]) -> Text? {
 
 // Adds the cells that were pasted just what they had, as though they'd been edited too. A rerun
 // would otherwise follow its vial away from the number that it was given.
-pub fn with_unchanged(edits: [Edit<Row>], pasted: [Line]) -> List<Edit<Row>> {
+fn with_unchanged(edits: [Edit<Row>], pasted: [Line]) -> List<Edit<Row>> {
   var all = Map.of(edits, it => (it.after.id, it))
   for line in pasted {
     edit entry =
@@ -100,7 +131,7 @@ pub fn with_unchanged(edits: [Edit<Row>], pasted: [Line]) -> List<Edit<Row>> {
 
 // What to say of a paste that was taken. The grid's own count is of what it handed over, though a
 // blank product isn't kept, a name is trimmed, and a change may carry over to a rerun.
-pub fn report(pasted: [Line], before: [Row], after: [Row]) -> Text {
+fn report(pasted: [Line], before: [Row], after: [Row]) -> Text {
   changed =
     before.sum(was => Column.all.count(it => after[was.position].text_of(it) != was.text_of(it)))
   left_out = pasted.sum(line => {

@@ -1,7 +1,9 @@
-// The grid that holds the open run's rows, and which of its cells is chosen.
+// The grid that holds the open run's rows: which of its cells is chosen, and how its edits reach
+// the run.
 import extra/data_table
 import extra/data_table/cells
 import extra/data_table/grid { Edit }
+import widgets/toasts
 import ./columns { Column }
 import ./editing
 import ./lab
@@ -10,6 +12,7 @@ import ./product_names
 import ./rows { Row }
 import ./run { Product }
 import ./sheet_line { sheet_line }
+import ./wording
 
 fn grid_columns(products: [Product]) -> List<data_table.Column> {
   Column.all.map(
@@ -24,8 +27,29 @@ fn grid_columns(products: [Product]) -> List<data_table.Column> {
   )
 }
 
-// `on.entry` has what was typed in a cell. It never has a paste, which `edits_for` returns.
-pub helper sheet_grid(on.entry: List<Edit<Row>>) {
+// Returns false, and says why, if the edits are refused.
+pub fn store(edits: [Edit<Row>]) -> ignorable Bool {
+  blanked = edits.filter(it => it.after.product.is_empty() and not it.before.product.is_empty())
+  if not blanked.is_empty() {
+    names = wording.listed(blanked.map(it => "{it.before.name}'s"))
+    toasts.show(
+      "A sample has to have a product, so the blank wasn't kept for {names}.",
+      kind: :warning,
+    )
+  }
+
+  done = lab.change(run => {
+    rows.store_all(edit run, edits)
+    editing.check_codes(run)
+  }) catch refusal {
+    toasts.show(refusal.message(), kind: :error)
+    return false
+  }
+
+  done is not none
+}
+
+pub helper sheet_grid() {
   var caught: List<Edit<Row>>? = none  // It's none except inside `edits_for`.
 
   live layout = grid_columns(lab.current.products)
@@ -36,7 +60,7 @@ pub helper sheet_grid(on.entry: List<Edit<Row>>) {
   pub live cursor = grid.cursor(
     @table,
     can_edit: (row, name) => row.can_edit(columns.named(name)),
-    on.edit: if @caught is none { on.entry(value) } else { @caught = value },
+    on.edit: if @caught is none { store(value) } else { @caught = value },
   )
 
   // Has the grid read a paste over the chosen block, and stores nothing. Returns none if the grid
