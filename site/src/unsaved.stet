@@ -10,37 +10,38 @@ pub type Work =
   | edited(seen: Run, run: Run, step: Step)
   | explained(correction: Correction, reason: Reason)
 
-pub data Change { run_id: Int, work: Work }
+// A piece of work that's waiting to be saved.
+pub data Pending { run_id: Int, work: Work }
 
 // `ids` has the id that each started run has now, since another tab may have taken the one it had.
 pub data Redone { book: Notebook, ids: Map<Int, Int> = Map() }
 
 pub fn Redone.id_now(self, id: Int) -> Int { @ids.get(id) else id }
 
-// The worksheet still has its certificates and its record. Its entries are as they were, unless a
-// change was made on just those.
-spec fn is_kept(was: Worksheet, now: Worksheet, changes: [Change]) -> Bool {
+// The worksheet still has its certificates and its record. Its entries are as they were, unless an
+// edit was made on just those.
+spec fn is_kept(was: Worksheet, now: Worksheet, pending: [Pending]) -> Bool {
   now.id == was.id
     and now.register == was.register
     and record.grew(was.record, now.record)
     and (now.run == was.run
-      or any it in changes { it.work is :edited(seen, _, _) and seen == was.run })
+      or any it in pending { it.work is :edited(seen, _, _) and seen == was.run })
 }
 
-// Returns none if any of the changes no longer fits.
-pub fn redo(changes: [Change], theirs: Notebook) -> Redone? {
+// Returns none if any of the work no longer fits.
+pub fn redo(pending: [Pending], theirs: Notebook) -> Redone? {
   // Nothing of the other tab's is lost.
   claim if result is some(it) {
     every i, was in theirs.sheets {
-      i < it.book.sheets.size and is_kept(was, it.book.sheets[i], changes)
+      i < it.book.sheets.size and is_kept(was, it.book.sheets[i], pending)
     }
   }
 
   var book = theirs, ids = Map<Int, Int>()
-  for change in changes {
-    id = ids.get(change.run_id) else change.run_id
-    match change.work {
-      :started(run) => ids[change.run_id] = book.add(run)
+  for piece in pending {
+    id = ids.get(piece.run_id) else piece.run_id
+    match piece.work {
+      :started(run) => ids[piece.run_id] = book.add(run)
       :edited(seen, run, step) => _ = try book.set_run(id, seen, run, step)
       :explained(seen, reason) => if not explain(edit book, id, seen, reason) { return none }
     }

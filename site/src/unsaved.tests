@@ -158,3 +158,17 @@ test "a reason that couldn't be saved doesn't replace one that another tab has g
   open_screen(first, :corrections)
   expect first.texts(css(".corrections .explanation")) == ["“Theirs” Ada, Mar 1, 2027"]
 }
+
+test "a run that's deleted while unsaved doesn't come back when the tab catches up" {
+  (first, second) = (open_tab("/"), open_tab("/"))
+  first.set_storage_full(true)
+  enter(first, 3, :iron, "0.8123")
+  start_run(first, "Mine")
+  enter(first, 2, :iron, "0.6")
+  delete_open_run(first)
+  first.set_storage_full(false)
+  start_run(second, "Theirs")
+  first.click("Try again")
+  expect warning(first) is none and shown(first, 3, :iron) == "0.8123"
+  expect run_names(second) == ["Theirs", example_name]
+}
