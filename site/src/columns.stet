@@ -2,6 +2,8 @@
 import extra/data_table { Width }
 import ./changes { Field }
 import ./nutrients { Nutrient }
+import ./quantities { Reading, Volume, Weight }
+import ./typed { places }
 
 // The grid knows a column by its name, which has to be that of a field of rows.Row. `noun` is what
 // a notice calls it, and `field` is what the record of corrections does.
@@ -41,9 +43,9 @@ pub fn Column.hint(self) -> Text? {
   match self {
     :name => none
     :product => "Type its name, or choose from the list."
-    :weight => "The dry cereal that was weighed, to 4 decimal places."
-    :volume => "The volume that it was made up to, to 1 decimal place."
+    :weight => "The dry cereal that was weighed, to {places<Weight>()}."
+    :volume => "The volume that it was made up to, to {places<Volume>()}."
     :dilution => "The total dilution after that, as a number. 1 is undiluted."
-    :iron | :calcium | :sodium => "Up to 6 decimal places. Enter 0 for “not detected”."
+    :iron | :calcium | :sodium => "Up to {places<Reading>()}. Enter 0 for “not detected”."
   }
 }

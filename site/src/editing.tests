@@ -3,7 +3,7 @@ import ./certificate
 import ./example
 import ./helpers { control, day, january, portion, run_of }
 import ./rows
-import ./typed { TypedDilution, TypedWeight }
+import ./typed { Typed }
 
 fn names(tested: Run) -> Text {
   List.filled_by(tested.vials.size, i => tested.name_at(i)).join(" ")
@@ -267,7 +267,7 @@ test "whatever is corrected or removed, each rerun has the preparation of what i
       }
       :reweigh(which, times) => {
         row = row_for(tested, which)
-        weight = TypedWeight { value: grams(times) }
+        weight = Typed<Weight> { value: grams(times) }
         rows.store(edit tested, rows.Row { ..row, weight }, [:weight])
         if row.weight != weight {
           bench[row.id] = Made { weight: grams(times), dilution: row.dilution?.value }
@@ -275,7 +275,7 @@ test "whatever is corrected or removed, each rerun has the preparation of what i
       }
       :redilute(which, times) => {
         row = row_for(tested, which)
-        dilution = TypedDilution { value: factor(times) }
+        dilution = Typed<Dilution> { value: factor(times) }
         rows.store(edit tested, rows.Row { ..row, dilution }, [:dilution])
         if row.dilution != dilution { bench[row.id].dilution = factor(times) }
       }
@@ -285,7 +285,7 @@ test "whatever is corrected or removed, each rerun has the preparation of what i
           (weight, dilution) = lines.get(i) else break
           var pasted = grid.Edit { before: row, after: row, fields: [] }
           if weight is some(times) {
-            pasted.after.weight = TypedWeight { value: grams(times) }
+            pasted.after.weight = Typed<Weight> { value: grams(times) }
             pasted.fields.push("weight")
             if true_weight(bench, row.id) != grams(times) {
               bench[row.id] = Made { weight: grams(times), dilution: true_dilution(bench, row.id) }
@@ -293,7 +293,7 @@ test "whatever is corrected or removed, each rerun has the preparation of what i
           }
 
           if dilution is some(times) {
-            pasted.after.dilution = TypedDilution { value: factor(times) }
+            pasted.after.dilution = Typed<Dilution> { value: factor(times) }
             pasted.fields.push("dilution")
             if true_dilution(bench, row.id) != factor(times) {
               bench[row.id].dilution = factor(times)

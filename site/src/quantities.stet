@@ -9,12 +9,22 @@ pub type Litres = Decimal(4)  // One unit is a tenth of a millilitre, as it is a
 pub type Factor = Decimal(2)
 pub type Grams = Decimal(1)
 
+pub data Range<D> { least: D, most: D }
+
+// The bench sheet words its messages from these, in typed.stet.
+pub const largest_reading: FineMgPerLitre = 100_000
+pub const weights = Range<BalanceGrams> { least: 0.001, most: 100 }
+pub const volumes = Range<Millilitres> { least: 1, most: 10_000 }
+pub const dilutions = Range<Factor> { least: 1, most: 10_000 }
+
 // An instrument gives a slightly negative number for a solution that has next to nothing in it.
-pub type Reading = FineMgPerLitre where -100_000 <= it <= 100_000, "must be within ±100,000 mg/L"
+pub type Reading = FineMgPerLitre where -largest_reading <= it <= largest_reading
+pub type Weight = BalanceGrams where weights.least <= it <= weights.most
+pub type Volume = Millilitres where volumes.least <= it <= volumes.most
+pub type Dilution = Factor where dilutions.least <= it <= dilutions.most
+
+// These are entered in forms, which show their messages.
 pub type Strength = MgPerLitre where 0 < it <= 100_000, "must be above 0, up to 100,000 mg/L"
-pub type Weight = BalanceGrams where 0.001 <= it <= 100, "must be from 0.001 to 100 g"
-pub type Volume = Millilitres where 1 <= it <= 10_000, "must be from 1 to 10,000 mL"
-pub type Dilution = Factor where 1 <= it <= 10_000, "must be from 1 (undiluted) to 10,000"
 pub type Serving = Grams where 1 <= it <= 1_000, "must be from 1 to 1,000 g"
 
 // A reading that some method could measure, since the lowest that one can is a Strength.

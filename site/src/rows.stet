@@ -8,10 +8,10 @@ import ./columns { Column }
 import ./editing
 import ./nutrients { PerNutrient }
 import ./product_names { Title }
-import ./quantities { Reading, plain }
+import ./quantities { Dilution, Reading, Volume, Weight, plain }
 import ./record { Correction }
 import ./run { Run }
-import ./typed { TypedDilution, TypedReading, TypedVolume, TypedWeight }
+import ./typed { Typed }
 
 type Name = Text where not unicode.trim(it).is_empty(), "can't be blank"
 
@@ -27,12 +27,12 @@ pub data Row {
   name: Name,
   product: Title = "",
   product_name: Text = "Control",
-  weight: TypedWeight? = none,
-  volume: TypedVolume? = none,
-  dilution: TypedDilution? = none,
-  iron: TypedReading?,
-  calcium: TypedReading?,
-  sodium: TypedReading?,
+  weight: Typed<Weight>? = none,
+  volume: Typed<Volume>? = none,
+  dilution: Typed<Dilution>? = none,
+  iron: Typed<Reading>?,
+  calcium: Typed<Reading>?,
+  sodium: Typed<Reading>?,
 }
 
 pub Row is fields.Fields
@@ -51,9 +51,9 @@ pub fn at(run: Run, position: Size) -> Row {
     new_day: if run.day_at(position) == day_before { none } else { run.day_at(position) },
     wants: nutrients.for_each(_ => true),
     name: run.name_at(position),
-    iron: vial.readings.iron.map(value => TypedReading { value }),
-    calcium: vial.readings.calcium.map(value => TypedReading { value }),
-    sodium: vial.readings.sodium.map(value => TypedReading { value }),
+    iron: vial.readings.iron.map(value => Typed { value }),
+    calcium: vial.readings.calcium.map(value => Typed { value }),
+    sodium: vial.readings.sodium.map(value => Typed { value }),
   }
 
   portion = vial.portion() else return row
@@ -64,9 +64,9 @@ pub fn at(run: Run, position: Size) -> Row {
     wants: portion.wants,
     product: run.product_of(portion.sample_id).map(it => it.title()) else "",
     product_name: run.product_of(portion.sample_id)?.name else "",
-    weight: portion.weight.map(value => TypedWeight { value }),
-    volume: portion.volume.map(value => TypedVolume { value }),
-    dilution: portion.dilution.map(value => TypedDilution { value }),
+    weight: portion.weight.map(value => Typed { value }),
+    volume: portion.volume.map(value => Typed { value }),
+    dilution: portion.dilution.map(value => Typed { value }),
   }
 }
 

@@ -1,13 +1,13 @@
 import ./helpers { control, portion, run_of }
 
-fn reading(value: Reading) -> TypedReading { TypedReading { value } }
+fn reading(value: Reading) -> Typed<Reading> { Typed<Reading> { value } }
 
 test "an edit changes just its own field, even if the rest of its row is out of date" {
   stale = Row {
     ..at(run_of([portion(1, 9, dilution: 9)]), 0),
     name: "Other",
-    weight: TypedWeight { value: 9 },
-    volume: TypedVolume { value: 9 },
+    weight: Typed<Weight> { value: 9 },
+    volume: Typed<Volume> { value: 9 },
     calcium: reading(9),
     sodium: reading(9),
   }
@@ -18,9 +18,9 @@ test "an edit changes just its own field, even if the rest of its row is out of 
   store(edit tested, stale, [column])
   expect at(tested, 0) == match column {
     :name => Row { ..before, name: "Other" }
-    :weight => Row { ..before, weight: TypedWeight { value: 9 } }
-    :volume => Row { ..before, volume: TypedVolume { value: 9 } }
-    :dilution => Row { ..before, dilution: TypedDilution { value: 9 } }
+    :weight => Row { ..before, weight: Typed<Weight> { value: 9 } }
+    :volume => Row { ..before, volume: Typed<Volume> { value: 9 } }
+    :dilution => Row { ..before, dilution: Typed<Dilution> { value: 9 } }
     :iron => Row { ..before, iron: reading(9) }
     :calcium => Row { ..before, calcium: reading(9) }
     else => Row { ..before, sodium: reading(9) }

@@ -1,60 +1,66 @@
 // The numbers in the bench sheet's cells, as they're typed or pasted. The grid has its own way to
 // read a plain Decimal, which counts zeros at the end as places and can't say what a column takes.
-// So each column has a type here, whose `misfit` is what's said of text that it refuses.
+// So a cell holds a `Typed` number, whose `misfit` is what's said of text that it refuses.
 import ./quantities {
   BalanceGrams, Dilution, Factor, FineMgPerLitre, MgPerLitre, Millilitres, Reading, Volume, Weight,
+  dilutions, largest_reading, plain, volumes, weights,
 }
 
-pub data TypedWeight { value: Weight }
+pub data Typed<Q> { value: Q }
 
-pub TypedWeight is Shown {
-  fn text(self) -> Text { "{@value}" }
+pub Typed<Q: Quantity> is Shown {
+  fn text(self) -> Text { @value.in_full() }
 }
 
-pub TypedWeight is FromText {
-  misfit = "must be from 0.001 to 100 g, with up to 4 decimal places."
-  fn read(text: Str) -> TypedWeight? {
-    TypedWeight { value: try Weight.of(try BalanceGrams.read(text)) }
+pub Typed<Q: Quantity> is FromText {
+  misfit = "must be {Q.range}, with up to {places<Q>()}.{Q.advice}"
+  fn read(text: Str) -> Typed<Q>? {
+    Typed { value: try Q.in_range(try Q.Number.read(Q.without_sign(text))) }
   }
 }
 
-pub data TypedVolume { value: Volume }
-
-pub TypedVolume is Shown {
-  fn text(self) -> Text { "{@value}" }
+// How many places a quantity takes, as in "4 decimal places".
+pub fn places<Q: Quantity>() -> Text {
+  Q.Number.places.with_noun("decimal place", "decimal places")
 }
 
-pub TypedVolume is FromText {
-  misfit = "must be from 1 to 10,000 mL, with up to 1 decimal place."
-  fn read(text: Str) -> TypedVolume? {
-    TypedVolume { value: try Volume.of(try Millilitres.read(text)) }
+pub trait Quantity: Owned + Shown {
+  type Number: Decimal
+  const range: Str
+  const advice: Str = ""
+  in_range(number: Self.Number) -> Self? uses nothing
+  without_sign(text: Str) -> Str uses nothing { text }
+
+  // This is what an opened or copied cell has. It's never rounded, since it may be entered again.
+  in_full(self) -> Text uses nothing { "{self}" }
+}
+
+pub Weight is Quantity {
+  range = "from {written(weights.least)} to {written(weights.most)} g"
+  fn in_range(number: BalanceGrams) -> Weight? { Weight.of(number) }
+}
+
+pub Volume is Quantity {
+  range = "from {written(volumes.least)} to {written(volumes.most)} mL"
+  fn in_range(number: Millilitres) -> Volume? { Volume.of(number) }
+}
+
+pub Dilution is Quantity {
+  range = "from {written(dilutions.least)} (undiluted) to {written(dilutions.most)}"
+  fn in_range(number: Factor) -> Dilution? { Dilution.of(number) }
+  fn without_sign(text: Str) -> Str {
+    (text.strip_prefix("×") else text.strip_prefix("x") else text).trim()
   }
 }
 
-pub data TypedDilution { value: Dilution }
-
-pub TypedDilution is Shown {
-  fn text(self) -> Text { "{@value}" }
+pub Reading is Quantity {
+  range = "a number within ±{written(largest_reading)} mg/L"
+  advice = " 0 stands for “not detected”."
+  fn in_range(number: FineMgPerLitre) -> Reading? { Reading.of(number) }
+  fn in_full(self) -> Text { quantities.without_padding("{self}", MgPerLitre.places) }
 }
 
-pub TypedDilution is FromText {
-  misfit = "must be from 1 (undiluted) to 10,000, with up to 2 decimal places."
-  fn read(text: Str) -> TypedDilution? {
-    number = text.strip_prefix("×") else text.strip_prefix("x") else text
-    TypedDilution { value: try Dilution.of(try Factor.read(number.trim())) }
-  }
-}
-
-pub data TypedReading { value: Reading }
-
-// This is what an opened or copied cell has. It's never rounded, since it may be entered again.
-pub TypedReading is Shown {
-  fn text(self) -> Text { quantities.without_padding("{@value}", MgPerLitre.places) }
-}
-
-pub TypedReading is FromText {
-  misfit = "must be a number within ±100,000 mg/L, with up to 6 decimal places. 0 stands for “not detected”."
-  fn read(text: Str) -> TypedReading? {
-    TypedReading { value: try Reading.of(try FineMgPerLitre.read(text)) }
-  }
+// An end of a range, as in "0.001" or "10,000".
+fn written<D: Decimal>(end: D) -> Text {
+  plain(end).to_int().map(it => it.with_commas()) else plain(end)
 }
