@@ -1,6 +1,7 @@
 import test_tabs { css, open_tab }
 import ./steps {
-  amounts_at, cell, enter, open_screen, paste_at, read_reruns, recorded, shown, sign_all, status_of,
+  amounts_at, cell, enter, paste_at, read_reruns, recorded, show_certificate, shown, sign_all,
+  status_of,
 }
 
 with test_tabs
@@ -30,8 +31,7 @@ test "reruns and controls take six places too, and their certificates last throu
 
   sign_all(tab, 8)
   tab.reload()
-  open_screen(tab, :certificates)
-  tab.click(css(".choice", showing: "All issued certificates"))
+  show_certificate(tab, "All issued certificates")
   expect tab.texts(css(".seal")) == List.filled(8, Text("Issued"))
 }
 

@@ -1,5 +1,8 @@
 import test_tabs { BrowserTab, css, open_tab, wait }
-import ./steps { correct_day, day_changes, enter, open_screen, read_reruns, recorded }
+import ./steps {
+  correct_day, day_changes, enter, open_screen, open_signing, pick, read_reruns, recorded,
+  show_certificate, sign_all, sign_and_issue, sign_shown,
+}
 
 with test_tabs
 
@@ -12,8 +15,6 @@ fn read(tab: BrowserTab, selector: Str) -> List<Text> {
   tab.texts(css(selector)).map(text => text.words().list().join(" "))
 }
 
-fn choose(tab: BrowserTab, showing: Str) { tab.click(css(".choice", showing: showing)) }
-
 test "only the complete samples have certificates" {
   expect choices(open_tab("/")) == [
     "IC-101 Not signed Conforms",
@@ -25,8 +26,7 @@ test "only the complete samples have certificates" {
 
 test "a certificate gives its results, its controls and its conclusion" {
   tab = open_tab("/")
-  open_screen(tab, :certificates)
-  choose(tab, "IC-103")
+  show_certificate(tab, "IC-103")
   expect read(tab, ".document dd") == [
     "IC-103",
     "Multigrain",
@@ -42,7 +42,7 @@ test "a certificate gives its results, its controls and its conclusion" {
   ]
   expect tab.is_visible("This sample does not conform to the customer's limits for sodium.")
 
-  choose(tab, "IC-102")
+  show_certificate(tab, "IC-102")
   expect read(tab, ".document .amount") == ["6.03", "106", "< 1.51"]
   expect tab.is_visible("This sample conforms to the customer's limits.")
   expect tab.is_visible("Not valid until it's signed")
@@ -55,20 +55,12 @@ test "with no complete sample, the screen says what one needs" {
   expect choices(tab).is_empty() and tab.has_text(css(".empty"), "No sample is complete yet.")
 }
 
-fn sign(tab: BrowserTab, button: Str) {
-  open_screen(tab, :certificates)
-  tab.click(button)
-  tab.type("Your name", " Ada Okafor ")
-  tab.click("Sign and issue")
-}
-
 test "signing numbers each certificate once, and lasts through a reload" {
   tab = open_tab("/")
-  open_screen(tab, :certificates)
-  choose(tab, "IC-103")
-  sign(tab, "Sign this certificate")
+  show_certificate(tab, "IC-103")
+  sign_shown(tab)
   expect read(tab, ".document :is(.serial, .name)") == ["No. 0001", "Ada Okafor"]
-  sign(tab, "Sign all 3")
+  sign_all(tab, 3)
   tab.reload()
   expect choices(tab) == [
     "IC-101 No. 0002 Conforms",
@@ -79,14 +71,13 @@ test "signing numbers each certificate once, and lasts through a reload" {
   ]
   expect not tab.is_visible("Sign this certificate")
 
-  choose(tab, "All issued certificates")
+  show_certificate(tab, "All issued certificates")
   expect read(tab, ".document .serial") == ["No. 0002", "No. 0003", "No. 0001", "No. 0004"]
 }
 
 test "nothing is signed without a name" {
   tab = open_tab("/")
-  open_screen(tab, :certificates)
-  tab.click("Sign all 4")
+  open_signing(tab, "Sign all 4")
   tab.type("Your name", "  ")
   tab.press("enter")
   tab.click("Cancel")
@@ -95,22 +86,22 @@ test "nothing is signed without a name" {
 
 test "a correction voids the certificate, which keeps its old figures, until a new one replaces it" {
   tab = open_tab("/")
-  sign(tab, "Sign this certificate")
+  sign_shown(tab)
   open_screen(tab, :bench)
   enter(tab, 2, :iron, "0.871")
   expect choices(tab).filter(it => it.starts_with("IC-101"))
     == ["IC-101 Not signed Conforms", "IC-101 No. 0001 Void"]
-  sign(tab, "Sign this certificate")
+  sign_shown(tab)
   expect read(tab, ".document :is(.serial, .amount)")[..2]
     == ["No. 0002, which replaces No. 0001", "6.52"]
-  choose(tab, "No. 0001")
+  show_certificate(tab, "No. 0001")
   expect read(tab, ".document :is(.serial, .amount)")[..2]
     == ["No. 0001 is void. It no longer stands for this run.", "5.84"]
 }
 
 test "a control that turns out to have failed voids the certificates that rest on it" {
   tab = open_tab("/")
-  sign(tab, "Sign all 4")
+  sign_all(tab, 4)
   open_screen(tab, :bench)
   enter(tab, 5, :iron, "0.5")
   expect tab.is_visible("3 signed certificates are now void.")
@@ -124,11 +115,9 @@ test "a control that turns out to have failed voids the certificates that rest o
 
 test "a draft that another tab changes while the dialog is open isn't signed" {
   (first, second) = (open_tab("/"), open_tab("/"))
-  open_screen(first, :certificates)
-  first.click("Sign all 4")
+  open_signing(first, "Sign all 4")
   enter(second, 2, :iron, "0.871")
-  first.type("Your name", "Ada")
-  first.click("Sign and issue")
+  sign_and_issue(first)
   expect first.is_visible("Issued 3 of 4. The rest changed in another tab, so look at them again.")
   expect choices(second)[0] == "IC-101 Not signed Conforms"
 }
@@ -144,12 +133,10 @@ test "a printout has the certificate, and none of the page round it" {
 
 test "the signer sees each conclusion, and the certificate has the day on which she signed" {
   tab = open_tab("/")
-  open_screen(tab, :certificates)
-  tab.click("Sign all 4")
+  open_signing(tab, "Sign all 4")
   expect read(tab, "dialog li")
     == ["IC-101 Conforms", "IC-102 Conforms", "IC-103 Does not conform", "IC-108 Conforms"]
-  tab.type("Your name", "Ada")
-  tab.click("Sign and issue")
+  sign_and_issue(tab)
   expect tab.is_visible("Signed on March 1, 2027")  // That's where a test's clock starts.
 }
 
@@ -162,9 +149,9 @@ fn numbers(tab: BrowserTab) -> List<Text> {
 
 test "a signature that can't be saved issues nothing, so its number is never on two certificates" {
   tab = open_tab("/")
-  sign(tab, "Sign this certificate")
+  sign_shown(tab)
   tab.set_storage_full(true)
-  always(() => not tab.is_visible("No. 0002"), () => sign(tab, "Sign all 3"))
+  always(() => not tab.is_visible("No. 0002"), () => sign_all(tab, 3))
   expect tab.is_visible(not_saved) and not tab.is_visible("Issued 3 certificates.")
   expect numbers(tab) == ["No. 0001", "Not signed", "Not signed", "Not signed"]
 
@@ -174,7 +161,7 @@ test "a signature that can't be saved issues nothing, so its number is never on 
   enter(tab, 6, :iron, "0.6")
   tab.reload()
   expect numbers(tab) == ["No. 0001", "Not signed", "Not signed", "Not signed"]
-  sign(tab, "Sign all 3")
+  sign_all(tab, 3)
   expect tab.is_visible("Issued 3 certificates.")
   expect numbers(tab) == ["No. 0001", "No. 0002", "No. 0003", "No. 0004"]
 }
@@ -184,11 +171,11 @@ test "an unsaved entry outlasts a refused signature, and is saved with the next 
   tab.set_storage_full(true)
   enter(tab, 2, :iron, "0.871")
   expect tab.is_visible("Your changes couldn't be saved on this device.")
-  sign(tab, "Sign this certificate")
+  sign_shown(tab)
   expect read(tab, ".document :is(.serial, .amount)")[..2] == ["Draft", "6.52"]
 
   tab.set_storage_full(false)
-  sign(tab, "Sign this certificate")
+  sign_shown(tab)
   tab.reload()
   open_screen(tab, :certificates)
   expect read(tab, ".document :is(.serial, .amount)")[..2] == ["No. 0001", "6.52"]
@@ -199,11 +186,10 @@ test "a tab that has fallen behind can't issue a number that another tab has use
   first.set_storage_full(true)
   enter(first, 6, :iron, "0.6")
   first.set_storage_full(false)
-  open_screen(second, :certificates)
-  choose(second, "IC-103")
-  sign(second, "Sign this certificate")
+  show_certificate(second, "IC-103")
+  sign_shown(second)
 
-  sign(first, "Sign this certificate")
+  sign_shown(first)
   for tab in [first, second] {
     expect numbers(tab) == ["No. 0002", "Not signed", "No. 0001", "Not signed"]
   }
@@ -215,26 +201,22 @@ test "nor can one that's unable to catch up" {
   enter(first, 6, :iron, "0.6")
   first.set_storage_full(false)
   enter(second, 7, :iron, "0.6")
-  open_screen(second, :certificates)
-  choose(second, "IC-103")
-  sign(second, "Sign this certificate")
+  show_certificate(second, "IC-103")
+  sign_shown(second)
 
-  sign(first, "Sign this certificate")
+  sign_shown(first)
   expect first.is_visible(not_saved) and numbers(first)[0] == "Not signed"
   first.reload()
-  sign(first, "Sign this certificate")
+  sign_shown(first)
   expect numbers(second) == ["No. 0002", "Not signed", "No. 0001", "Not signed"]
 }
 
 test "two tabs that sign the same drafts issue each one once" {
   (first, second) = (open_tab("/"), open_tab("/"))
-  open_screen(first, :certificates)
-  first.click("Sign all 4")
-  first.type("Your name", "Bo")
-  open_screen(second, :certificates)
-  choose(second, "IC-103")
-  sign(second, "Sign this certificate")
-  first.click("Sign and issue")
+  open_signing(first, "Sign all 4")
+  show_certificate(second, "IC-103")
+  sign_shown(second)
+  sign_and_issue(first)
   for tab in [first, second] {
     expect numbers(tab) == ["No. 0002", "No. 0003", "No. 0001", "No. 0004"]
   }
@@ -244,12 +226,11 @@ test "the seal says whether a certificate is a draft, issued or void" {
   tab = open_tab("/")
   open_screen(tab, :certificates)
   expect tab.texts(css(".seal")) == ["Draft"]
-  sign(tab, "Sign this certificate")
+  sign_shown(tab)
   expect tab.texts(css(".seal")) == ["Issued"]
   open_screen(tab, :bench)
   enter(tab, 2, :iron, "0.871")
-  open_screen(tab, :certificates)
-  choose(tab, "No. 0001")
+  show_certificate(tab, "No. 0001")
   expect tab.texts(css(".seal")) == ["Void"]
 }
 
@@ -257,8 +238,7 @@ test "a certificate names each nutrient that's outside its limits, on either sid
   tab = open_tab("/")
   enter(tab, 4, :iron, "0")
   enter(tab, 4, :calcium, "8")
-  open_screen(tab, :certificates)
-  choose(tab, "IC-103")
+  show_certificate(tab, "IC-103")
   expect read(tab, ".document tbody td") == [
     "< 0.250", "3 to 7", "Below minimum",
     "99.9", "at least 100", "Below minimum",
@@ -271,10 +251,10 @@ test "a certificate names each nutrient that's outside its limits, on either sid
 
 test "numbers go on from the last, even if the saved runs can't be read" {
   tab = open_tab("/")
-  sign(tab, "Sign all 4")
+  sign_all(tab, 4)
   tab.store(:unsent, "notebook", "damaged")
   tab.reload()
-  sign(tab, "Sign this certificate")
+  sign_shown(tab)
   expect numbers(tab)[0] == "No. 0005"
 }
 
@@ -284,9 +264,9 @@ test "whatever becomes of the saved runs, no number that has been issued is issu
   set_time_limit(2m)
   (mishap, is_other_tab) = (each(Mishap.all), each(false, true))
   tab = open_tab("/")
-  sign(tab, "Sign this certificate")
+  sign_shown(tab)
   older = tab.stored(:unsent, "notebook")
-  sign(tab, "Sign all 3")
+  sign_all(tab, 3)
   saved = tab.stored(:unsent, "notebook") else panic("signing saves")
   tab.store(:unsent, "notebook", match mishap {
     :cut_short => some(saved.first_bytes(500))
@@ -297,9 +277,8 @@ test "whatever becomes of the saved runs, no number that has been issued is issu
 
   if not is_other_tab { tab.reload() }
   signer = if is_other_tab { open_tab("/") } else { tab }
-  open_screen(signer, :certificates)
-  choose(signer, "IC-108")
-  sign(signer, "Sign this certificate")
+  show_certificate(signer, "IC-108")
+  sign_shown(signer)
   expect read(signer, ".document .serial") == ["No. 0005"]
 }
 
@@ -316,15 +295,14 @@ fn open_old_save() -> BrowserTab {
 test "a run that an earlier version saved opens with its certificates in force" {
   tab = open_old_save()
   expect numbers(tab) == ["No. 0001", "No. 0002", "No. 0003", "No. 0004"]
-  choose(tab, "All issued certificates")
+  show_certificate(tab, "All issued certificates")
   expect tab.texts(css(".seal")) == List.filled(4, Text("Issued"))
   expect tab.count(css(".document dd", text: "January 8, 2027")) == 4
   expect day_changes(tab).is_empty()
 }
 
 fn calcium_of(tab: BrowserTab, code: Str) -> Text {
-  open_screen(tab, :certificates)
-  choose(tab, code)
+  show_certificate(tab, code)
   read(tab, ".document tbody tr")[1]
 }
 
@@ -354,15 +332,14 @@ fn void_codes(tab: BrowserTab) -> List<Text> {
 
 test "a certificate gives the days of its own results" {
   tab = open_tab("/")
-  sign(tab, "Sign all 4")
+  sign_all(tab, 4)
   read_reruns(tab, "2027-01-11")
   expect measured_on(tab, "IC-104") == "Draft: January 8, 2027 and January 11, 2027"
   expect read(tab, ".document .amount")[1] == "128"
   expect ["IC-101", "IC-102", "IC-103", "IC-108"].map(code => measured_on(tab, code))
     == [1, 2, 3, 4].map(number => "No. 000{number}: January 8, 2027")
 
-  tab.click("Runs")
-  tab.click("Change the name or date…")
+  pick(tab, "Change the name or date…")
   tab.type("Measured on", "2027-01-07")
   tab.click("Save")
   expect void_codes(tab) == ["IC-101", "IC-102", "IC-103", "IC-108"]
@@ -372,7 +349,7 @@ test "a certificate gives the days of its own results" {
 test "correcting the reruns' day voids their certificates, until one Undo" {
   tab = open_tab("/")
   read_reruns(tab, "2027-01-11")
-  sign(tab, "Sign all 8")
+  sign_all(tab, 8)
   correct_day(tab, 14, "2027-01-12")
   expect day_changes(tab) == ["14", "Jan 12, 2027"]
   codes: List<Text> = ["IC-104", "IC-105", "IC-106", "IC-107"]
@@ -394,11 +371,11 @@ test "a certificate with a day after today can't be signed, and signing all leav
   read_reruns(tab, "2027-03-02")
   open_screen(tab, :certificates)
   for number in 104..=107 {
-    choose(tab, "IC-{number}")
+    show_certificate(tab, "IC-{number}")
     expect tab.is_disabled("Sign this certificate") and tab.is_visible(too_soon)
   }
 
-  sign(tab, "Sign all 4")
+  sign_all(tab, 4)
   expect tab.is_visible("Issued 4 certificates.")
   expect read(tab, ".choice small")[..8]
     == ["No. 0001", "No. 0002", "No. 0003"]
@@ -406,7 +383,7 @@ test "a certificate with a day after today can't be signed, and signing all leav
       + ["No. 0004"]
 
   correct_day(tab, 14, "2027-03-01")
-  sign(tab, "Sign all 4")
+  sign_all(tab, 4)
   expect measured_on(tab, "IC-107") == "No. 0008: January 8, 2027 and March 1, 2027"
 }
 
@@ -417,7 +394,7 @@ test "a run that's dated tomorrow can be signed once tomorrow comes" {
   expect tab.is_visible(too_soon) and not tab.is_visible("Sign all 4")
   wait(24h)
   expect not tab.is_visible(too_soon)
-  sign(tab, "Sign all 4")
+  sign_all(tab, 4)
   expect tab.is_visible("Signed on March 2, 2027")
 }
 
@@ -428,26 +405,26 @@ fn rename(tab: BrowserTab, vial: Int, code: Str) {
 
 test "a certificate under a corrected code names the one that it replaces, which stays void" {
   tab = open_tab("/")
-  sign(tab, "Sign all 4")
+  sign_all(tab, 4)
   rename(tab, 2, "IC-191")
-  sign(tab, "Sign this certificate")
+  sign_shown(tab)
   expect read(tab, ".document .serial") == ["No. 0005, which replaces No. 0001"]
 
   rename(tab, 2, "IC-101")
   expect choices(tab).filter(it => it.starts_with("IC-101") or it.starts_with("IC-191"))
     == ["IC-101 Not signed Conforms", "IC-101 No. 0001 Void", "IC-191 No. 0005 Void"]
-  sign(tab, "Sign this certificate")
+  sign_shown(tab)
   expect read(tab, ".document .serial") == ["No. 0006, which replaces No. 0001 and No. 0005"]
 }
 
 test "when two codes are swapped, each new certificate replaces both old ones" {
   tab = open_tab("/")
-  sign(tab, "Sign all 4")
+  sign_all(tab, 4)
   for (vial, code) in [(2, "IC-000"), (3, "IC-101"), (2, "IC-102")] { rename(tab, vial, code) }
-  sign(tab, "Sign all 2")
+  sign_all(tab, 2)
   tab.reload()
   expect void_codes(tab) == ["IC-102", "IC-101"]
-  choose(tab, "All issued certificates")
+  show_certificate(tab, "All issued certificates")
   expect read(tab, ".document .serial") == [
     "No. 0005, which replaces No. 0001 and No. 0002",
     "No. 0006, which replaces No. 0001 and No. 0002",
@@ -459,7 +436,7 @@ test "when two codes are swapped, each new certificate replaces both old ones" {
 test "a certificate that an earlier version saved is replaced by its code, and keeps what it named" {
   tab = open_old_save()
   enter(tab, 2, :iron, "0.871")
-  sign(tab, "Sign this certificate")
+  sign_shown(tab)
   tab.reload()
   expect measured_on(tab, "IC-101") == "No. 0005, which replaces No. 0001: January 8, 2027"
   expect void_codes(tab) == ["IC-101"]
@@ -477,7 +454,7 @@ test "a run that was saved with no record opens with its certificates in force" 
   tab.store(:unsent, "notebook", saved_before_record.utf8_lossy())
   tab.reload()
   expect numbers(tab) == ["No. 0001", "No. 0002", "No. 0003", "No. 0004"]
-  choose(tab, "All issued certificates")
+  show_certificate(tab, "All issued certificates")
   expect tab.texts(css(".seal")) == List.filled(4, Text("Issued"))
   expect recorded(tab).is_empty() and tab.is_visible("Nothing in this run has been corrected.")
 }
@@ -490,7 +467,7 @@ test "a run that was saved with shorter readings keeps its results, certificates
   tab.store(:unsent, "notebook", saved_before_six_places.utf8_lossy())
   tab.reload()
   expect numbers(tab) == ["No. 0001", "No. 0002", "No. 0003", "No. 0004"]
-  choose(tab, "All issued certificates")
+  show_certificate(tab, "All issued certificates")
   expect tab.texts(css(".seal")) == List.filled(4, Text("Issued"))
   expect read(tab, ".document .amount").join(" ")
     == "5.84 102 3.08 6.03 106 < 1.51 5.46 142 28.7 6.32 127 8.68"
@@ -511,6 +488,6 @@ test "a saved certificate that rests on a far negative reading is void, and the 
   tab.reload()
   expect numbers(tab) == ["No. 0001", "No. 0002", "No. 0004", "No. 0003"]
   expect read(tab, ".choice").filter(it => it.contains("Void")) == ["IC-103 No. 0003 Void"]
-  choose(tab, "All issued certificates")
+  show_certificate(tab, "All issued certificates")
   expect tab.texts(css(".seal")) == List.filled(3, Text("Issued"))
 }

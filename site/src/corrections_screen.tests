@@ -6,6 +6,7 @@ import ./notebook
 import ./quantities { FineMgPerLitre }
 import ./steps {
   cell, correct_day, enter, give_reason, move, open_screen, paste_at, read_reruns, recorded,
+  sign_all, start_run,
 }
 
 with test_tabs
@@ -13,19 +14,12 @@ with test_tabs
 const nothing = "Cleared no failure."
 const sodium = "Cleared: IC-103's sodium was 30.004 mg, outside its limits."
 
-fn sign_all(tab: BrowserTab, count: Int) {
-  open_screen(tab, :certificates)
-  tab.click("Sign all {count}")
-  tab.type("Your name", "Ada")
-  tab.click("Sign and issue")
-  open_screen(tab, :bench)
-}
-
 test "Undo and Redo add to the record, which says what was made void and lasts through a reload" {
   tab = open_blank_tab()
   tab.set_time_zone("Asia/Tokyo")
   tab.visit("/")
   sign_all(tab, 4)
+  open_screen(tab, :bench)
   enter(tab, 4, :sodium, "2.3")
   tab.click("Undo")
   open_screen(tab, :certificates)
@@ -169,10 +163,7 @@ test "a paste is one correction, and a new run that's only filled in has none" {
     nothing,
   ]
 
-  tab.click("New run")
-  tab.type("Name of the run", "Monday")
-  tab.type("Samples", "1")
-  tab.click("Start")
+  start_run(tab, "Monday", samples: 1)
   enter(tab, 2, :name, "LOT 7")
   enter(tab, 2, :product, "Multigrain, Little Acorn")
   paste_at(tab, 2, :weight, "0.6\t50\t5")
@@ -206,6 +197,7 @@ fn downloaded(tab: BrowserTab) -> List<Text> {
 test "after a reload, the download and the printout have a correction and its reason" {
   tab = open_tab("/")
   sign_all(tab, 4)
+  open_screen(tab, :bench)
   enter(tab, 4, :sodium, "2.3")
   give_reason(tab, 1)
   tab.reload()

@@ -1,5 +1,5 @@
 import test_tabs { BrowserTab, css, open_tab }
-import ./steps { cell, enter, open_screen }
+import ./steps { cell, enter, open_screen, pick }
 
 with test_tabs
 
@@ -26,10 +26,7 @@ fn open_form(tab: BrowserTab, form: Form) {
       tab.click(cell(1, :name))
       tab.click("Correct its day")
     }
-    :run => {
-      tab.click("Runs")
-      tab.click("Change the name or date…")
-    }
+    :run => { pick(tab, "Change the name or date…") }
   }
 }
 

@@ -1,5 +1,7 @@
 import test_tabs { BrowserTab, css, open_tab }
-import ./steps { add_reruns, cell, correct_day, enter, notices, open_screen, paste_at, shown }
+import ./steps {
+  add_reruns, cell, correct_day, enter, notices, open_screen, paste_at, shown, sign_shown,
+}
 
 with test_tabs
 
@@ -18,10 +20,7 @@ test "a paste is undone and redone as one step, by the buttons or the keys" {
 
 test "undoing a slip puts its certificate back in force, and never takes back a signature" {
   tab = open_tab("/")
-  open_screen(tab, :certificates)
-  tab.click("Sign this certificate")
-  tab.type("Your name", "Ada")
-  tab.click("Sign and issue")
+  sign_shown(tab)
   open_screen(tab, :bench)
   tab.click(cell(2, :name))
   tab.click("Remove")

@@ -1,7 +1,7 @@
 import test_tabs { BrowserTab, css, open_tab, wait }
 import ./steps {
-  add_reruns, amounts_at, cell, correct_day, day_changes, enter, open_screen, paste_at, shown,
-  status_of,
+  add_reruns, amounts_at, cell, correct_day, day_changes, enter, open_screen, paste_at,
+  show_certificate, shown, status_of,
 }
 
 with test_tabs
@@ -57,8 +57,7 @@ test "a rerun whose own control fails goes back on the list, and the next one co
   add_reruns(tab)
   paste_at(tab, 20, :calcium, "10\n12.9\n12.4\n13.3\n14\n10")
   expect listed(tab).is_empty() and tab.is_visible("8 of 8 samples complete (1 outside limits).")
-  open_screen(tab, :certificates)
-  tab.click(css(".choice", showing: "IC-107"))
+  show_certificate(tab, "IC-107")
   expect tab.texts(css(".document .amount"))[1] == "141"  // 14 × 0.05 × 4 ÷ 0.4979 × 25
 }
 
@@ -124,8 +123,7 @@ test "a sample whose first vial is removed can still be completed" {
 
   add_reruns(tab, count: 1)
   paste_at(tab, 19, :weight, "\t\t\t1\t\t5\n0.5\t50\t5\t0.6\t\t0.9\n\t\t\t1\t\t5")
-  open_screen(tab, :certificates)
-  tab.click(css(".choice", showing: "IC-104"))
+  show_certificate(tab, "IC-104")
   expect tab.texts(css(".document .amount")) == ["6.00", "128", "9.00"]
 }
 
@@ -163,7 +161,7 @@ test "a control from another day certifies nothing, until its day is corrected" 
   correct_day(tab, 13, "2027-01-08")
   open_screen(tab, :certificates)
   for number in 101..=108 {
-    tab.click(css(".choice", showing: "IC-{number}"))
+    show_certificate(tab, "IC-{number}")
     expect tab.texts(css(".document dd"))[4] == "January 8, 2027"
   }
 
@@ -226,8 +224,7 @@ test "a rerun isn't compared with the reading that it replaces, and may have an 
   for (vial, sodium) in [(14, "5"), (20, "5"), (15, "0.3")] { enter(tab, vial, :sodium, sodium) }
   expect amounts_at(tab, 15) == ["4.49 mg"]
 
-  open_screen(tab, :certificates)
-  tab.click(css(".choice", showing: "IC-101"))
+  show_certificate(tab, "IC-101")
   expect tab.texts(css(".document .amount"))[2] == "4.49"
   expect tab.is_visible("This sample conforms to the customer's limits.")
   expect tab.texts(css(".document dd"))[4] == "January 1, 2027 and January 8, 2027"

@@ -1,7 +1,7 @@
 import csv
 import test_tabs { BrowserTab, css, in_row, open_tab }
 import ./navigation { Screen }
-import ./steps { add_reruns, cell, enter, open_screen, read_reruns }
+import ./steps { add_reruns, cell, enter, open_screen, read_reruns, show_certificate }
 
 with test_tabs
 
@@ -79,8 +79,7 @@ test "a failure in the fifth decimal place is shown in full, wherever it's shown
   tab.click("Download CSV")
   expect csv.rows(tab.downloads()[0].text(), ',')[9][4..7]
     == ["30.00004", "at most 30", "Above maximum"]
-  open_screen(tab, :certificates)
-  tab.click(css(".choice", showing: "IC-103"))
+  show_certificate(tab, "IC-103")
   expect tab.texts(css(".document .amount"))[2] == "30.00004"
 }
 

@@ -1,17 +1,10 @@
 import test_tabs { BrowserTab, css, open_tab }
-import ./steps { enter, give_reason, open_screen, paste_at, read_reruns, unheard }
+import ./steps {
+  enter, give_reason, open_screen, open_signing, paste_at, read_reruns, show_certificate,
+  sign_and_issue, unheard,
+}
 
 with test_tabs
-
-fn open_dialog(tab: BrowserTab, count: Int) {
-  open_screen(tab, :certificates)
-  tab.click("Sign all {count}")
-}
-
-fn sign_and_issue(tab: BrowserTab) {
-  tab.type("Your name", "Bo")
-  tab.click("Sign and issue")
-}
 
 fn corrections_shown(tab: BrowserTab) -> List<Text> {
   tab.texts(css(".shown-corrections :is(h3, p > strong, li, .explanation, p.muted)"))
@@ -36,7 +29,7 @@ test "a cleared failure holds up signing until it has a reason, which the signer
   tab.type("Your name", "Ada")
   tab.click("Save the reason")
 
-  open_dialog(tab, 4)
+  open_signing(tab, "Sign all 4")
   expect corrections_shown(tab) == [
     "1 correction cleared a failure",
     "Correction 1",
@@ -46,7 +39,7 @@ test "a cleared failure holds up signing until it has a reason, which the signer
   ]
   sign_and_issue(tab)
   expect tab.is_visible("Issued 4 certificates.")
-  tab.click(css(".choice", showing: "IC-103"))
+  show_certificate(tab, "IC-103")
   expect tab.texts(css(".document .amount"))[2] == "28.7"
 }
 
@@ -68,7 +61,7 @@ test "corrections that were undone hold it up too, and the page leads to each in
   tab.click("Cancel")
   expect is_held(tab)
   give_reason(tab, 3)
-  open_dialog(tab, 4)
+  open_signing(tab, "Sign all 4")
   expect corrections_shown(tab).filter(it => it.lower_ascii().contains("correction")) == [
     "2 corrections cleared a failure",
     "Correction 1",
@@ -80,7 +73,7 @@ test "corrections that were undone hold it up too, and the page leads to each in
 test "a correction that cleared nothing is counted, and doesn't hold up signing, even from another tab" {
   (first, second) = (open_tab("/"), open_tab("/"))
   paste_at(first, 2, :iron, "0.781\n0.812\n0.447")
-  open_dialog(first, 4)
+  open_signing(first, "Sign all 4")
   expect corrections_shown(first) == ["1 other correction cleared no failure."]
   enter(second, 6, :iron, "0.6")
   sign_and_issue(first)
@@ -97,13 +90,13 @@ fn clear_qc_3(tab: BrowserTab) {
 test "nothing is signed if another tab clears a failure while the dialog is open" {
   is_frozen = each(false, true)
   tab = open_tab("/")
-  open_dialog(tab, 4)
+  open_signing(tab, "Sign all 4")
   if is_frozen { unheard(tab, other => clear_qc_3(other)) } else { clear_qc_3(open_tab("/")) }
   sign_and_issue(tab)
   expect tab.is_visible(not_shown)
     and tab.texts(css(".choice small")) == List.filled(7, Text("Not signed"))
 
-  open_dialog(tab, 7)
+  open_signing(tab, "Sign all 7")
   expect corrections_shown(tab)[2] == "Vial 8, QC-3: Calcium (mg/L) from 8.62 to 9.62"
   sign_and_issue(tab)
   expect tab.is_visible("Issued 7 certificates.")
@@ -113,7 +106,7 @@ test "the dialog opens at the top of a long list, and says how many don't confor
   tab = open_tab("/")
   read_reruns(tab, "2027-01-11")
   tab.resize(800, 420)
-  open_dialog(tab, 8)
+  open_signing(tab, "Sign all 8")
   expect tab.texts(css(".tally")) == ["1 certificate doesn't conform."]
   expect corrections_shown(tab) == ["Nothing in this run has been corrected."]
   expect tab.bounding_box(css("dialog h2")).y >= 0.0
@@ -125,7 +118,7 @@ test "the dialog opens at the top of a long list, and says how many don't confor
 test "that count is of just the certificates that are being signed" {
   tab = open_tab("/")
   enter(tab, 3, :iron, "2")
-  open_dialog(tab, 4)
+  open_signing(tab, "Sign all 4")
   expect tab.texts(css(".tally")) == ["2 certificates don't conform."]
   tab.click("Cancel")
   tab.click("Sign this certificate")

@@ -50,11 +50,32 @@ pub fn amounts_at(tab: BrowserTab, vial: Int) -> List<Text> {
   tab.texts(css(".inspector .headline strong"))
 }
 
-pub fn sign_all(tab: BrowserTab, count: Int) {
+// Presses a button on the Certificates screen, such as "Sign all 4", which opens the dialog.
+pub fn open_signing(tab: BrowserTab, button: Str) {
   open_screen(tab, :certificates)
-  tab.click("Sign all {count}")
-  tab.type("Your name", "Bo")
+  tab.click(button)
+}
+
+// The spaces round the name aren't kept.
+pub fn sign_and_issue(tab: BrowserTab) {
+  tab.type("Your name", " Ada Okafor ")
   tab.click("Sign and issue")
+}
+
+pub fn sign_all(tab: BrowserTab, count: Int) {
+  open_signing(tab, "Sign all {count}")
+  sign_and_issue(tab)
+}
+
+// Signs the certificate that's on show, which is the first unless another has been chosen.
+pub fn sign_shown(tab: BrowserTab) {
+  open_signing(tab, "Sign this certificate")
+  sign_and_issue(tab)
+}
+
+pub fn show_certificate(tab: BrowserTab, showing: Str) {
+  open_screen(tab, :certificates)
+  tab.click(css(".choice", showing: showing))
 }
 
 // Without a day, it takes the one that's offered.
@@ -120,11 +141,31 @@ pub fn unheard(tab: BrowserTab, act: fn(BrowserTab)) {
   tab.store(:unsent, "notebook", other.stored(:unsent, "notebook"), is_heard: false)
 }
 
-pub fn start_run(tab: BrowserTab, name: Str, samples: Int = 2) {
+// Without a day or a number between controls, it takes those that are offered.
+pub fn start_run(
+  tab: BrowserTab,
+  name: Str,
+  samples: Int = 2,
+  day: Str? = none,
+  between_controls: Int? = none,
+) {
   tab.click("New run")
   tab.type("Name of the run", name)
+  if day is some(typed) { tab.type("Measured on", typed) }
   tab.type("Samples", "{samples}")
+  if between_controls is some(count) { tab.type("Samples between controls", "{count}") }
   tab.click("Start")
+}
+
+// Picks a run or a command from the menu of runs.
+pub fn pick(tab: BrowserTab, showing: Str) {
+  tab.click("Runs")
+  tab.click(css("[role^=menuitem]", showing: showing))
+}
+
+pub fn delete_open_run(tab: BrowserTab) {
+  pick(tab, "Delete this run…")
+  tab.click("Delete")
 }
 
 // Starts a run with 3 samples between controls, in which everything passes, and reloads.

@@ -1,13 +1,10 @@
 import test_tabs { BrowserTab, css, open_tab, role, wait }
-import ./steps { enter, give_reason, notices, open_screen, recorded, shown, sign_all, start_run }
+import ./steps {
+  delete_open_run, enter, give_reason, notices, open_screen, pick, recorded, shown, sign_all,
+  start_run,
+}
 
 with test_tabs
-
-fn delete_open_run(tab: BrowserTab) {
-  tab.click("Runs")
-  tab.click("Delete this run…")
-  tab.click("Delete")
-}
 
 fn run_names(tab: BrowserTab) -> List<Text> {
   tab.click("Runs")
@@ -30,11 +27,6 @@ test "a tab whose save failed saves again, after another tab has deleted an old 
   first.reload()
   expect (shown(first, 3, :iron), shown(first, 6, :iron)) == ("0.8123", "0.6")
   expect run_names(first) == [example_name] and first.browser_messages().is_empty()
-}
-
-fn open_run(tab: BrowserTab, name: Str) {
-  tab.click("Runs")
-  tab.click(css("[role=menuitemradio]", showing: name))
 }
 
 // The warning, if it's all inside the window once everything has been dismissed and has timed out.
@@ -73,7 +65,7 @@ test "whatever another tab saves meanwhile, it's kept, and an entry here is save
   expect warning(first) is not none
 
   first.set_storage_full(false)
-  if deed is :sign | :edit_and_undo | :edit_same_run | :delete_it { open_run(second, example_name) }
+  if deed is :sign | :edit_and_undo | :edit_same_run | :delete_it { pick(second, example_name) }
   match deed {
     :nothing => {}
     :edit_other_run | :edit_same_run | :edit_and_undo => enter(second, 2, :iron, "0.7")
@@ -96,13 +88,13 @@ test "whatever another tab saves meanwhile, it's kept, and an entry here is save
   expect warning(first) is none and shown(first, 3, :iron) == "0.6"
   expect shown(first, 2, :name) == "2 S-1"
   first.reload()
-  open_run(first, "Mine")
+  pick(first, "Mine")
   expect (shown(first, 2, :name), shown(first, 3, :iron)) == ("2 S-1", "0.6")
   expect run_names(first).join(" ")
     == "Mine {if deed == :start_run { "Theirs " } else { "" }}Old {example_name}"
-  open_run(first, "Old")
+  pick(first, "Old")
   expect shown(first, 2, :iron) == if deed == :edit_other_run { "0.7" } else { "" }
-  open_run(first, example_name)
+  pick(first, example_name)
   expect shown(first, 4, :sodium) == "2.3"
   expect recorded(first).has("Made No. 0003 void.") == (deed == :sign)
   expect recorded(first)[0] == "Correction {if deed == :edit_and_undo { 3 } else { 1 }}"
@@ -123,8 +115,8 @@ test "a tab that catches up while the storage is still full loses nothing, then 
   expect warning(first) is not none
   first.click("Try again")
   expect warning(first) is none
-  open_run(first, "Old")
-  open_run(second, example_name)
+  pick(first, "Old")
+  pick(second, example_name)
   for tab in [first, second] {
     expect (shown(tab, 2, :iron), shown(tab, 3, :iron)) == ("0.71", "0.72")
   }
@@ -136,10 +128,10 @@ test "a deletion that couldn't be saved doesn't take what another tab has entere
   first.set_storage_full(true)
   delete_open_run(first)
   first.set_storage_full(false)
-  open_run(second, example_name)
+  pick(second, example_name)
   enter(second, 2, :iron, "0.7")
   first.click("Try again")
-  open_run(first, example_name)
+  pick(first, example_name)
   expect warning(first) is none and shown(first, 2, :iron) == "0.7"
 }
 
