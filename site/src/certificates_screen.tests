@@ -1,18 +1,14 @@
 import test_tabs { BrowserTab, css, open_tab, wait }
 import ./steps {
-  correct_day, day_changes, enter, open_screen, open_signing, pick, read_reruns, recorded,
-  show_certificate, sign_all, sign_and_issue, sign_shown,
+  correct_day, day_changes, enter, lines_in, open_screen, open_signing, pick, read_reruns, recorded,
+  stored_notebook, show_certificate, sign_all, sign_and_issue, sign_shown, store_notebook,
 }
 
 with test_tabs
 
 fn choices(tab: BrowserTab) -> List<Text> {
   open_screen(tab, :certificates)
-  read(tab, ".choice")
-}
-
-fn read(tab: BrowserTab, selector: Str) -> List<Text> {
-  tab.texts(css(selector)).map(text => text.words().list().join(" "))
+  lines_in(tab, ".choice")
 }
 
 test "only the complete samples have certificates" {
@@ -27,7 +23,7 @@ test "only the complete samples have certificates" {
 test "a certificate gives its results, its controls and its conclusion" {
   tab = open_tab("/")
   show_certificate(tab, "IC-103")
-  expect read(tab, ".document dd") == [
+  expect lines_in(tab, ".document dd") == [
     "IC-103",
     "Multigrain",
     "Little Acorn",
@@ -35,7 +31,7 @@ test "a certificate gives its results, its controls and its conclusion" {
     "January 8, 2027",
     "25 g of dry cereal",
   ]
-  expect read(tab, ".document tbody tr") == [
+  expect lines_in(tab, ".document tbody tr") == [
     "Iron QC-1 101%, QC-2 98.1% 5.46 3 to 7 Within limits",
     "Calcium QC-1 101%, QC-2 96.4% 142 at least 100 Within limits",
     "Sodium QC-1 99.4%, QC-2 102% 30.004 at most 30 Above maximum",
@@ -43,7 +39,7 @@ test "a certificate gives its results, its controls and its conclusion" {
   expect tab.is_visible("This sample does not conform to the customer's limits for sodium.")
 
   show_certificate(tab, "IC-102")
-  expect read(tab, ".document .amount") == ["6.03", "106", "< 1.51"]
+  expect lines_in(tab, ".document .amount") == ["6.03", "106", "< 1.51"]
   expect tab.is_visible("This sample conforms to the customer's limits.")
   expect tab.is_visible("Not valid until it's signed")
 }
@@ -59,7 +55,7 @@ test "signing numbers each certificate once, and lasts through a reload" {
   tab = open_tab("/")
   show_certificate(tab, "IC-103")
   sign_shown(tab)
-  expect read(tab, ".document :is(.serial, .name)") == ["No. 0001", "Ada Okafor"]
+  expect lines_in(tab, ".document :is(.serial, .name)") == ["No. 0001", "Ada Okafor"]
   sign_all(tab, 3)
   tab.reload()
   expect choices(tab) == [
@@ -72,7 +68,7 @@ test "signing numbers each certificate once, and lasts through a reload" {
   expect not tab.is_visible("Sign this certificate")
 
   show_certificate(tab, "All issued certificates")
-  expect read(tab, ".document .serial") == ["No. 0002", "No. 0003", "No. 0001", "No. 0004"]
+  expect lines_in(tab, ".document .serial") == ["No. 0002", "No. 0003", "No. 0001", "No. 0004"]
 }
 
 test "nothing is signed without a name" {
@@ -92,10 +88,10 @@ test "a correction voids the certificate, which keeps its old figures, until a n
   expect choices(tab).filter(it => it.starts_with("IC-101"))
     == ["IC-101 Not signed Conforms", "IC-101 No. 0001 Void"]
   sign_shown(tab)
-  expect read(tab, ".document :is(.serial, .amount)")[..2]
+  expect lines_in(tab, ".document :is(.serial, .amount)")[..2]
     == ["No. 0002, which replaces No. 0001", "6.52"]
   show_certificate(tab, "No. 0001")
-  expect read(tab, ".document :is(.serial, .amount)")[..2]
+  expect lines_in(tab, ".document :is(.serial, .amount)")[..2]
     == ["No. 0001 is void. It no longer stands for this run.", "5.84"]
 }
 
@@ -134,7 +130,7 @@ test "a printout has the certificate, and none of the page round it" {
 test "the signer sees each conclusion, and the certificate has the day on which she signed" {
   tab = open_tab("/")
   open_signing(tab, "Sign all 4")
-  expect read(tab, "dialog li")
+  expect lines_in(tab, "dialog li")
     == ["IC-101 Conforms", "IC-102 Conforms", "IC-103 Does not conform", "IC-108 Conforms"]
   sign_and_issue(tab)
   expect tab.is_visible("Signed on March 1, 2027")  // That's where a test's clock starts.
@@ -144,7 +140,7 @@ const not_saved = "Nothing was signed, since this browser couldn't save it. If i
 
 fn numbers(tab: BrowserTab) -> List<Text> {
   open_screen(tab, :certificates)
-  read(tab, ".choice small")[..4]
+  lines_in(tab, ".choice small")[..4]
 }
 
 test "a signature that can't be saved issues nothing, so its number is never on two certificates" {
@@ -172,13 +168,13 @@ test "an unsaved entry outlasts a refused signature, and is saved with the next 
   enter(tab, 2, :iron, "0.871")
   expect tab.is_visible("Your changes couldn't be saved on this device.")
   sign_shown(tab)
-  expect read(tab, ".document :is(.serial, .amount)")[..2] == ["Draft", "6.52"]
+  expect lines_in(tab, ".document :is(.serial, .amount)")[..2] == ["Draft", "6.52"]
 
   tab.set_storage_full(false)
   sign_shown(tab)
   tab.reload()
   open_screen(tab, :certificates)
-  expect read(tab, ".document :is(.serial, .amount)")[..2] == ["No. 0001", "6.52"]
+  expect lines_in(tab, ".document :is(.serial, .amount)")[..2] == ["No. 0001", "6.52"]
 }
 
 test "a tab that has fallen behind can't issue a number that another tab has used" {
@@ -239,7 +235,7 @@ test "a certificate names each nutrient that's outside its limits, on either sid
   enter(tab, 4, :iron, "0")
   enter(tab, 4, :calcium, "8")
   show_certificate(tab, "IC-103")
-  expect read(tab, ".document tbody td") == [
+  expect lines_in(tab, ".document tbody td") == [
     "< 0.250", "3 to 7", "Below minimum",
     "99.9", "at least 100", "Below minimum",
     "30.004", "at most 30", "Above maximum",
@@ -252,7 +248,7 @@ test "a certificate names each nutrient that's outside its limits, on either sid
 test "numbers go on from the last, even if the saved runs can't be read" {
   tab = open_tab("/")
   sign_all(tab, 4)
-  tab.store(:unsent, "notebook", "damaged")
+  store_notebook(tab, "damaged")
   tab.reload()
   sign_shown(tab)
   expect numbers(tab)[0] == "No. 0005"
@@ -265,10 +261,10 @@ test "whatever becomes of the saved runs, no number that has been issued is issu
   (mishap, is_other_tab) = (each(Mishap.all), each(false, true))
   tab = open_tab("/")
   sign_shown(tab)
-  older = tab.stored(:unsent, "notebook")
+  older = stored_notebook(tab)
   sign_all(tab, 3)
-  saved = tab.stored(:unsent, "notebook") else panic("signing saves")
-  tab.store(:unsent, "notebook", match mishap {
+  saved = stored_notebook(tab) else panic("signing saves")
+  store_notebook(tab, match mishap {
     :cut_short => some(saved.first_bytes(500))
     :other_version => some(saved.replace("\"sheets\"", "\"runs\""))
     :removed => none
@@ -279,7 +275,7 @@ test "whatever becomes of the saved runs, no number that has been issued is issu
   signer = if is_other_tab { open_tab("/") } else { tab }
   show_certificate(signer, "IC-108")
   sign_shown(signer)
-  expect read(signer, ".document .serial") == ["No. 0005"]
+  expect lines_in(signer, ".document .serial") == ["No. 0005"]
 }
 
 // The example run with its four certificates signed, as it was saved before vials had days.
@@ -287,7 +283,7 @@ const saved_before_days: [u8] = embed "golden/signed_before_days.json"
 
 fn open_old_save() -> BrowserTab {
   tab = open_tab("/")
-  tab.store(:unsent, "notebook", saved_before_days.utf8_lossy())
+  store_notebook(tab, saved_before_days.utf8_lossy())
   tab.reload()
   tab
 }
@@ -303,7 +299,7 @@ test "a run that an earlier version saved opens with its certificates in force" 
 
 fn calcium_of(tab: BrowserTab, code: Str) -> Text {
   show_certificate(tab, code)
-  read(tab, ".document tbody tr")[1]
+  lines_in(tab, ".document tbody tr")[1]
 }
 
 test "a rerun that failed still counts once the first measurement turns out valid too" {
@@ -323,7 +319,7 @@ test "a rerun that failed still counts once the first measurement turns out vali
 fn measured_on(tab: BrowserTab, code: Str) -> Text {
   position = choices(tab).find_where(it => it.starts_with(code)) else return "none"
   tab.click(css(".certificates li:nth-child({position + 1}) .choice"))
-  "{read(tab, ".document .serial")[0]}: {read(tab, ".document dd")[4]}"
+  "{lines_in(tab, ".document .serial")[0]}: {lines_in(tab, ".document dd")[4]}"
 }
 
 fn void_codes(tab: BrowserTab) -> List<Text> {
@@ -335,7 +331,7 @@ test "a certificate gives the days of its own results" {
   sign_all(tab, 4)
   read_reruns(tab, "2027-01-11")
   expect measured_on(tab, "IC-104") == "Draft: January 8, 2027 and January 11, 2027"
-  expect read(tab, ".document .amount")[1] == "128"
+  expect lines_in(tab, ".document .amount")[1] == "128"
   expect ["IC-101", "IC-102", "IC-103", "IC-108"].map(code => measured_on(tab, code))
     == [1, 2, 3, 4].map(number => "No. 000{number}: January 8, 2027")
 
@@ -377,7 +373,7 @@ test "a certificate with a day after today can't be signed, and signing all leav
 
   sign_all(tab, 4)
   expect tab.is_visible("Issued 4 certificates.")
-  expect read(tab, ".choice small")[..8]
+  expect lines_in(tab, ".choice small")[..8]
     == ["No. 0001", "No. 0002", "No. 0003"]
       + List.filled(4, Text("Can't be signed yet"))
       + ["No. 0004"]
@@ -408,13 +404,13 @@ test "a certificate under a corrected code names the one that it replaces, which
   sign_all(tab, 4)
   rename(tab, 2, "IC-191")
   sign_shown(tab)
-  expect read(tab, ".document .serial") == ["No. 0005, which replaces No. 0001"]
+  expect lines_in(tab, ".document .serial") == ["No. 0005, which replaces No. 0001"]
 
   rename(tab, 2, "IC-101")
   expect choices(tab).filter(it => it.starts_with("IC-101") or it.starts_with("IC-191"))
     == ["IC-101 Not signed Conforms", "IC-101 No. 0001 Void", "IC-191 No. 0005 Void"]
   sign_shown(tab)
-  expect read(tab, ".document .serial") == ["No. 0006, which replaces No. 0001 and No. 0005"]
+  expect lines_in(tab, ".document .serial") == ["No. 0006, which replaces No. 0001 and No. 0005"]
 }
 
 test "when two codes are swapped, each new certificate replaces both old ones" {
@@ -425,7 +421,7 @@ test "when two codes are swapped, each new certificate replaces both old ones" {
   tab.reload()
   expect void_codes(tab) == ["IC-102", "IC-101"]
   show_certificate(tab, "All issued certificates")
-  expect read(tab, ".document .serial") == [
+  expect lines_in(tab, ".document .serial") == [
     "No. 0005, which replaces No. 0001 and No. 0002",
     "No. 0006, which replaces No. 0001 and No. 0002",
     "No. 0003",
@@ -442,7 +438,7 @@ test "a certificate that an earlier version saved is replaced by its code, and k
   expect void_codes(tab) == ["IC-101"]
 
   renumbered = saved_before_days.utf8_lossy().replace(`"number":1,`, `"number":9,"replaces":8,`)
-  tab.store(:unsent, "notebook", renumbered)
+  store_notebook(tab, renumbered)
   expect measured_on(tab, "IC-101") == "No. 0009, which replaces No. 0008: January 8, 2027"
 }
 
@@ -451,7 +447,7 @@ const saved_before_record: [u8] = embed "golden/signed_before_record.json"
 
 test "a run that was saved with no record opens with its certificates in force" {
   tab = open_tab("/")
-  tab.store(:unsent, "notebook", saved_before_record.utf8_lossy())
+  store_notebook(tab, saved_before_record.utf8_lossy())
   tab.reload()
   expect numbers(tab) == ["No. 0001", "No. 0002", "No. 0003", "No. 0004"]
   show_certificate(tab, "All issued certificates")
@@ -464,19 +460,19 @@ const saved_before_six_places: [u8] = embed "golden/signed_before_six_places.jso
 
 test "a run that was saved with shorter readings keeps its results, certificates and record" {
   tab = open_tab("/")
-  tab.store(:unsent, "notebook", saved_before_six_places.utf8_lossy())
+  store_notebook(tab, saved_before_six_places.utf8_lossy())
   tab.reload()
   expect numbers(tab) == ["No. 0001", "No. 0002", "No. 0003", "No. 0004"]
   show_certificate(tab, "All issued certificates")
   expect tab.texts(css(".seal")) == List.filled(4, Text("Issued"))
-  expect read(tab, ".document .amount").join(" ")
+  expect lines_in(tab, ".document .amount").join(" ")
     == "5.84 102 3.08 6.03 106 < 1.51 5.46 142 28.7 6.32 127 8.68"
   expect recorded(tab) == [
     "Correction 1",
     "Vial 4, IC-103: Sodium (mg/L) from 2.4018 to 2.3",
     "Cleared: IC-103's sodium was 30.004 mg, outside its limits.",
   ]
-  expect read(tab, ".corrections .explanation") == ["“Misread the printout” Ada, Mar 1, 2027"]
+  expect lines_in(tab, ".corrections .explanation") == ["“Misread the printout” Ada, Mar 1, 2027"]
 }
 
 // All four were signed with IC-103's sodium as -2.4018, when that counted as a less-than.
@@ -484,10 +480,10 @@ const saved_on_far_negative: [u8] = embed "golden/signed_on_far_negative.json"
 
 test "a saved certificate that rests on a far negative reading is void, and the others stand" {
   tab = open_tab("/")
-  tab.store(:unsent, "notebook", saved_on_far_negative.utf8_lossy())
+  store_notebook(tab, saved_on_far_negative.utf8_lossy())
   tab.reload()
   expect numbers(tab) == ["No. 0001", "No. 0002", "No. 0004", "No. 0003"]
-  expect read(tab, ".choice").filter(it => it.contains("Void")) == ["IC-103 No. 0003 Void"]
+  expect lines_in(tab, ".choice").filter(it => it.contains("Void")) == ["IC-103 No. 0003 Void"]
   show_certificate(tab, "All issued certificates")
   expect tab.texts(css(".seal")) == List.filled(3, Text("Issued"))
 }

@@ -6,7 +6,7 @@ import ./notebook
 import ./quantities { FineMgPerLitre }
 import ./steps {
   cell, correct_day, enter, give_reason, move, open_screen, paste_at, read_reruns, recorded,
-  sign_all, start_run,
+  remove_with_yes, sign_all, start_run, store_notebook,
 }
 
 with test_tabs
@@ -46,12 +46,6 @@ test "Undo and Redo add to the record, which says what was made void and lasts t
   expect tab.texts(css(".when"))[2].starts_with("Mar 1, 2027, 6:00")
 }
 
-fn remove(tab: BrowserTab, vial: Int) {
-  tab.click(cell(vial, :name))
-  tab.click("Remove")
-  tab.click("Remove it")
-}
-
 fn save_form(tab: BrowserTab, button: Str, field: Str, text: Str) {
   tab.click(button)
   tab.type(field, text)
@@ -86,7 +80,7 @@ test "each way round a failed control is one correction, which clears its three 
       save_form(tab, "Edit the method for calcium", "Control tolerance, ±%", "15")
     }
     :moved => move(tab, "QC-3", "QC-5")
-    :removed => remove(tab, 8)
+    :removed => remove_with_yes(tab, 8)
   }
 
   expect recorded(tab) == [Text("Correction 1"), Text(way.change)] + by_qc_3
@@ -127,7 +121,7 @@ test "each way round a failed result is one correction, which clears it and noth
     :blank => enter(tab, 5, :sodium, "")
     :day => correct_day(tab, 5, "2027-01-09")
     :code => enter(tab, 4, :name, "IC-193")
-    :removed => remove(tab, 4)
+    :removed => remove_with_yes(tab, 4)
   }
 
   lines = recorded(tab)
@@ -233,7 +227,7 @@ test "a long record prints whole" {
   }
 
   tab = open_tab("/")
-  tab.store(:unsent, "notebook", json.encode(book))
+  store_notebook(tab, json.encode(book))
   open_screen(tab, :corrections)
   tab.set_printing(true)
   expect tab.texts(css(".serial strong")) == List.filled_by(500, i => "Correction {500 - i}")

@@ -1,6 +1,9 @@
 import test_tabs { BrowserTab, css, open_tab, wait }
 import ./navigation { Screen }
-import ./steps { Heading, cell, enter, notices, open_screen, shown, status_of, type_keys }
+import ./steps {
+  Heading, cell, dismiss_notices, enter, notices, open_screen, press_remove, shown, status_of,
+  type_keys,
+}
 
 with test_tabs
 
@@ -42,11 +45,7 @@ fn leave(tab: BrowserTab, way: Way) {
 
 fn come_back(tab: BrowserTab) {
   if tab.is_visible("Cancel") { tab.click("Cancel") }
-  while tab.is_visible("Dismiss") {
-    tab.click("Dismiss")
-    wait(1s)
-  }
-
+  dismiss_notices(tab)
   for screen in [Screen.results, :bench] { open_screen(tab, screen) }
 }
 
@@ -84,8 +83,7 @@ test "so it is with another sample's code, and with a vial that another tab remo
 
   tab.click(cell(2, :iron))
   type_keys(tab, "0.7")
-  other.click(cell(2, :name))
-  other.click("Remove")
+  press_remove(other, 2)
   expect notices(tab).has("Vial 2: “0.7” wasn't kept for IC-101's iron.")
   expect shown(tab, 2, :iron) == "0.802"
 }

@@ -1,5 +1,5 @@
 import test_tabs { BrowserTab, css, open_tab }
-import ./steps { cell, enter, open_screen, pick }
+import ./steps { cell, enter, open_screen, pick, stored_notebook }
 
 with test_tabs
 
@@ -37,11 +37,11 @@ test "no form saves over a change that it doesn't show" {
   for tab in [first, second] { open_form(tab, form) }
   second.type(form.one, form.one_text)
   second.click("Save")
-  theirs = second.stored(:unsent, "notebook")
+  theirs = stored_notebook(second)
 
   first.type(form.other, form.other_text)
   first.press_in(form.one, "enter")
-  expect first.stored(:unsent, "notebook") == theirs
+  expect stored_notebook(first) == theirs
   expect first.is_disabled("Save") and first.has_text(css("dialog .alert"), "in another tab")
   first.click("Cancel")
   open_form(first, form)
@@ -74,9 +74,9 @@ test "strengths for every control aren't saved over another tab's change to any 
     second.click("Control after")
   }
 
-  theirs = second.stored(:unsent, "notebook")
+  theirs = stored_notebook(second)
   first.press_in("Iron, mg/L", "enter")
-  expect first.stored(:unsent, "notebook") == theirs
+  expect stored_notebook(first) == theirs
   expect first.is_disabled("Save") and first.has_text(css("dialog .alert"), "in another tab")
   first.click("Use these for every control in the run")
   expect first.is_enabled("Save")

@@ -1,7 +1,7 @@
 import test_tabs { BrowserTab, css, open_tab }
 import ./steps {
-  add_reruns, cell, correct_day, day_changes, enter, give_reason, open_screen, paste_at, shown,
-  status_of,
+  add_reruns, cell, correct_day, day_changes, enter, give_reason, lines_in, open_screen, paste_at,
+  press_remove, remove_with_yes, shown, status_of,
 }
 
 with test_tabs
@@ -96,12 +96,10 @@ test "a vial can be put after the chosen one, which moves the cursor to it" {
 
 test "removing a failed control takes a second look" {
   tab = open_tab("/")
-  tab.click(cell(8, :name))
-  tab.click("Remove")
+  press_remove(tab, 8)
   tab.click("Cancel")
   expect shown(tab, 8, :name) == "8 QC-3"
-  tab.click("Remove")
-  tab.click("Remove it")
+  remove_with_yes(tab, 8)
   expect shown(tab, 8, :name) == "8 IC-106"
 }
 
@@ -109,21 +107,18 @@ test "so does removing a sample that's above its maximum, or below its minimum" 
   (vial, name, next) = each((4, "4 IC-103", "4 QC-2"), (2, "2 IC-101", "2 IC-102"))
   tab = open_tab("/")
   enter(tab, 2, :iron, "0.5")
-  tab.click(cell(vial, :name))
-  tab.click("Remove")
+  press_remove(tab, vial)
   expect tab.has_text(css("dialog"), "It has a failed result.")
   tab.click("Cancel")
   expect shown(tab, vial, :name) == name
-  tab.click("Remove")
-  tab.click("Remove it")
+  remove_with_yes(tab, vial)
   expect shown(tab, vial, :name) == next
 }
 
 test "so does removing a passed control that a failed result rests on" {
   (vial, name) = each((1, "1 QC-1"), (5, "5 QC-2"))
   tab = open_tab("/")
-  tab.click(cell(vial, :name))
-  tab.click("Remove")
+  press_remove(tab, vial)
   expect status_of(tab, 4, :sodium) == "outside" and shown(tab, vial, :name) == name
   expect tab.has_text(css("dialog"), "A result that's outside its limits rests on it.")
   tab.click("Remove it")
@@ -133,8 +128,7 @@ test "so does removing a passed control that a failed result rests on" {
 test "a vial with no failure is removed at once" {
   (vial, next) = each((10, "10 IC-107"), (2, "2 IC-102"), (6, "6 IC-105"))
   tab = open_tab("/")
-  tab.click(cell(vial, :name))
-  tab.click("Remove")
+  press_remove(tab, vial)
   expect not tab.is_visible("Remove it") and shown(tab, vial, :name) == next
 }
 
@@ -174,8 +168,7 @@ test "a vial's day is corrected with those straight after it, as one step for Un
 
 fn own_corrections(tab: BrowserTab, vial: Int) -> List<Text> {
   tab.click(cell(vial, :name))
-  tab.texts(css(".own-corrections :is(p > strong, li li, .explanation)"))
-    .map(text => text.words().list().join(" "))
+  lines_in(tab, ".own-corrections :is(p > strong, li li, .explanation)")
 }
 
 test "the panel lists the vial's own corrections, newest first, with their reasons" {

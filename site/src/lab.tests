@@ -1,6 +1,7 @@
 import test_tabs { BrowserTab, css, open_tab }
 import ./steps {
-  add_reruns, cell, correct_day, enter, notices, open_screen, paste_at, shown, sign_shown,
+  add_reruns, correct_day, enter, notices, open_screen, paste_at, press_remove, stored_notebook,
+  shown, sign_shown, unheard, store_notebook,
 }
 
 with test_tabs
@@ -22,8 +23,7 @@ test "undoing a slip puts its certificate back in force, and never takes back a 
   tab = open_tab("/")
   sign_shown(tab)
   open_screen(tab, :bench)
-  tab.click(cell(2, :name))
-  tab.click("Remove")
+  press_remove(tab, 2)
   open_screen(tab, :certificates)
   expect tab.count(css(".choice"), showing: "Void") == 1
   tab.click("Undo")
@@ -42,12 +42,7 @@ test "Undo can't erase another tab's entry" {
 const outdated = "Another tab had changed this run, so that wasn't done. Look again."
 
 // Another tab finds that QC-2 failed for iron, while this one is frozen and doesn't hear of it.
-fn fail_control_unheard(tab: BrowserTab) {
-  other = open_tab("/", browser: "other")
-  other.store(:unsent, "notebook", tab.stored(:unsent, "notebook"))
-  enter(other, 5, :iron, "0.5")
-  tab.store(:unsent, "notebook", other.stored(:unsent, "notebook"), is_heard: false)
-}
+fn fail_control_unheard(tab: BrowserTab) { unheard(tab, other => enter(other, 5, :iron, "0.5")) }
 
 test "a tab that was frozen can't erase a failed control that was entered meanwhile" {
   tab = open_tab("/")
@@ -70,7 +65,7 @@ test "nor by any other way of changing a run" {
   for reading in ["0.7", "0.8"] { enter(tab, 2, :iron, reading) }
   tab.click("Undo")
   fail_control_unheard(tab)
-  theirs = tab.stored(:unsent, "notebook")
+  theirs = stored_notebook(tab)
   match way {
     :entry => enter(tab, 12, :iron, "0.65")
     :paste => paste_at(tab, 11, :iron, "1\n0.65")
@@ -89,7 +84,7 @@ test "nor by any other way of changing a run" {
     }
   }
 
-  expect tab.stored(:unsent, "notebook") == theirs
+  expect stored_notebook(tab) == theirs
   unkept = "Vial 12: “0.65” wasn't kept for IC-108's iron, which is still 0.634."
   expect notices(tab) == if way == :entry { [Text(unkept), outdated] } else { [Text(outdated)] }
   expect tab.is_disabled("Undo") and tab.is_disabled("Redo")
@@ -97,7 +92,7 @@ test "nor by any other way of changing a run" {
 
 test "saved data that can't be read is reported, and isn't lost at the next save" {
   tab = open_tab("/")
-  tab.store(:unsent, "notebook", "damaged")
+  store_notebook(tab, "damaged")
   expect tab.has_text(css(".alert"), "couldn't be read")
   enter(tab, 2, :iron, "0.7")
   expect tab.stored(:unsent, "notebook.unread") == "damaged"

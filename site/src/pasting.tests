@@ -2,7 +2,7 @@ import random
 import test_tabs { BrowserTab, css, open_tab, wait }
 import ./steps {
   Heading, add_product, add_reruns, amounts_at, cell, enter, move, news, notices, open_screen,
-  paste_at, shown, status_of, unheard,
+  paste_at, stored_notebook, shown, status_of, unheard,
 }
 
 with test_tabs
@@ -38,11 +38,11 @@ fn copy_sheet(tab: BrowserTab) -> Text {
 test "copying the sheet onto itself changes nothing, and its reruns still follow" {
   tab = open_tab("/")
   add_reruns(tab)
-  saved = tab.stored(:unsent, "notebook")
+  saved = stored_notebook(tab)
   copied = copy_sheet(tab)
   expect copied.lines().size == 19
   paste_at(tab, 1, :name, copied)
-  expect tab.stored(:unsent, "notebook") == saved
+  expect stored_notebook(tab) == saved
   paste_at(tab, 9, :dilution, "4.5")
   expect shown(tab, 17, :dilution) == "×4.5"
 }
@@ -152,9 +152,9 @@ const rice_row = "IC-106;Rice cereal;0.5008;50;5;;13.3"
 
 test "two reruns' rows aren't taken in the other order" {
   tab = open_with_reruns()
-  saved = tab.stored(:unsent, "notebook")
+  saved = stored_notebook(tab)
   paste_rows(tab, 16, :name, "{rice_row}\nIC-105;Oat & banana;{oat_numbers}")
-  expect tab.stored(:unsent, "notebook") == saved
+  expect stored_notebook(tab) == saved
   expect notices(tab)
     == ["Vial 16 is IC-105's rerun, but the paste gives it IC-106's row, so nothing was changed."]
   expect standings(tab) == ["Waiting", "Waiting"]
@@ -171,7 +171,7 @@ test "in their own order they are, however the code and the product are written"
 
 test "a rerun takes no number with another code, a label or another product" {
   tab = open_with_reruns()
-  saved = tab.stored(:unsent, "notebook")
+  saved = stored_notebook(tab)
   for (heading, line, what) in [
     (Heading.name, "IC-104;Oat & banana;0.5021;50;5;;12.9", "IC-104's row"),
     (Heading.name, "IC-105 R;;0.4994", "IC-105 R's row"),
@@ -183,7 +183,7 @@ test "a rerun takes no number with another code, a label or another product" {
     ),
   ] {
     paste_rows(tab, 16, heading, line)
-    expect tab.stored(:unsent, "notebook") == saved
+    expect stored_notebook(tab) == saved
     expect notices(tab)
       == ["Vial 16 is IC-105's rerun, but the paste gives it {what}, so nothing was changed."]
     wait(6s)
@@ -195,9 +195,9 @@ test "numbers alone go to a rerun by position, and codes alone can't be edited" 
   paste_rows(tab, 16, :weight, oat_numbers)
   expect amounts_at(tab, 16) == ["170 mg"]
 
-  saved = tab.stored(:unsent, "notebook")
+  saved = stored_notebook(tab)
   paste_down(tab, 15, :name, "A B")
-  expect tab.stored(:unsent, "notebook") == saved and notices(tab).is_empty()
+  expect stored_notebook(tab) == saved and notices(tab).is_empty()
   expect news(tab) == "Changed 0 cells. 2 cells can't be edited."
 }
 
@@ -209,11 +209,11 @@ test "one paste can correct a code in both of its rows" {
 
 test "but it can't give a rerun to another code than its row has" {
   tab = open_with_reruns()
-  saved = tab.stored(:unsent, "notebook")
+  saved = stored_notebook(tab)
   var lines: List<Text> = copy_sheet(tab).lines().map(it => Text(it))
   lines.swap(5, 6)
   paste_at(tab, 1, :name, lines.join("\n"))
-  expect tab.stored(:unsent, "notebook") == saved
+  expect stored_notebook(tab) == saved
   expect notices(tab) == [
     "Vial 15 is IC-104's rerun, and would become IC-105's, but the paste gives it IC-104's row, so nothing was changed.",
   ]
@@ -271,7 +271,7 @@ test "a paste is refused, whole, just if a rerun gets a number with a label that
 
     // IC-104's rerun comes before, and shows whether any of the paste was taken.
     last_two = ";;0.5021;50;5;;12.9;\n{code_label};{product_label};{numbers}"
-    saved = tab.stored(:unsent, "notebook")
+    saved = stored_notebook(tab)
     if has_first {
       first =
         "{draw(edit rng, code.given)};{draw(edit rng, product.given)};0.4994;50;5;0.588;11.02;1.107"
@@ -283,7 +283,7 @@ test "a paste is refused, whole, just if a rerun gets a number with a label that
     is_refused = column < 6 and not (code.own.has(code_label) and product.own.has(product_label))
     expect notices(tab).any(it => it.starts_with("Vial 16 is IC-105's rerun")) == is_refused
     if is_refused {
-      expect tab.stored(:unsent, "notebook") == saved
+      expect stored_notebook(tab) == saved
       refusals += 1
     } else {
       expect shown(tab, 15, :calcium) == "12.9"
@@ -355,7 +355,7 @@ test "whatever is pasted or deleted, the line counts the cells that changed, or 
   tab.resize(1280, 1400)
   for _ in 0..30 {
     (vial, heading) = (draw(edit rng, [5, 6, 6, 7, 15, 19]), draw(edit rng, Heading.all[..6]))
-    (saved, before) = (tab.stored(:unsent, "notebook"), all_cells(tab))
+    (saved, before) = (stored_notebook(tab), all_cells(tab))
     if rng.chance(0.2) {
       tab.click(cell(vial, heading))
       for key in ["shift+right", draw(edit rng, ["delete", "backspace"])] { tab.press(key) }
@@ -366,7 +366,7 @@ test "whatever is pasted or deleted, the line counts the cells that changed, or 
     after = all_cells(tab)
     expect after.size == 20 * 8
     if tab.screen().lower_ascii().contains("nothing was") {
-      expect tab.stored(:unsent, "notebook") == saved and not says_cells_changed(tab)
+      expect stored_notebook(tab) == saved and not says_cells_changed(tab)
       refusals += 1
     } else {
       changed = List.filled_by(after.size, i => after[i] != before[i]).count(it => it)

@@ -1,5 +1,8 @@
 import test_tabs { BrowserTab, css, open_tab }
-import ./steps { enter, fill_in_reason, give_reason, open_screen, recorded, shown, unheard }
+import ./steps {
+  enter, fill_in_reason, give_reason, lines_in, open_screen, recorded, stored_notebook, shown,
+  unheard,
+}
 
 with test_tabs
 
@@ -7,7 +10,7 @@ const misread = "“Misread the printout” Ada, Mar 1, 2027"
 
 fn reasons(tab: BrowserTab) -> List<Text> {
   open_screen(tab, :corrections)
-  tab.texts(css(".corrections .reason")).map(text => text.words().list().join(" "))
+  lines_in(tab, ".corrections .reason")
 }
 
 fn count_on_tab(tab: BrowserTab) -> List<Text> { tab.texts(css("[role=tab] .badge")) }
@@ -96,8 +99,8 @@ test "a tab whose save failed doesn't later write over another's correction" {
   first.set_storage_full(false)
   enter(second, 4, :sodium, "2.3")
   give_reason(second, 1)
-  theirs = second.stored(:unsent, "notebook")
+  theirs = stored_notebook(second)
   enter(first, 2, :iron, "0.71")
   give_reason(first, 1, "Another reason")
-  expect first.stored(:unsent, "notebook") == theirs and reasons(second) == [misread]
+  expect stored_notebook(first) == theirs and reasons(second) == [misread]
 }

@@ -1,14 +1,14 @@
 import test_tabs { BrowserTab, css, open_tab, wait }
 import ./steps {
-  add_reruns, amounts_at, cell, correct_day, day_changes, enter, open_screen, paste_at,
-  show_certificate, shown, status_of,
+  add_reruns, amounts_at, cell, correct_day, day_changes, enter, lines_in, open_screen, paste_at,
+  press_remove, show_certificate, shown, status_of,
 }
 
 with test_tabs
 
 fn listed(tab: BrowserTab) -> List<Text> {
   open_screen(tab, :reruns)
-  tab.texts(css(".reruns tr:has(.why)")).map(row => row.words().list().join(" "))
+  lines_in(tab, ".reruns tr:has(.why)")
 }
 
 test "the list says why each sample is on it, and what to do" {
@@ -117,8 +117,7 @@ test "a sample whose first vial is removed can still be completed" {
   tab = open_tab("/")
   add_reruns(tab)
   paste_at(tab, 14, :calcium, "10.1\n12.9\n12.4\n13.3\n14.6\n9.9")
-  tab.click(cell(6, :name))
-  tab.click("Remove")
+  press_remove(tab, 6)
   expect listed(tab) == ["IC-104 26 Fe 11 Na No vial holds it. Weigh out a new portion."]
 
   add_reruns(tab, count: 1)
@@ -146,8 +145,7 @@ test "reruns get the day that she gives, which is offered as today" {
 
 test "a control from another day certifies nothing, until its day is corrected" {
   tab = open_tab("/")
-  tab.click(cell(13, :name))
-  tab.click("Remove")
+  press_remove(tab, 13)
   add_reruns(tab, day: "2027-01-11")
   paste_at(tab, 13, :iron, "1\t10.1\t5\n\t12.9\n\t12.4\n\t13.3\n\t14.6\n\t9.9")
   expect listed(tab) == [

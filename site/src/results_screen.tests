@@ -1,7 +1,7 @@
 import csv
 import test_tabs { BrowserTab, css, in_row, open_tab }
 import ./navigation { Screen }
-import ./steps { add_reruns, cell, enter, open_screen, read_reruns, show_certificate }
+import ./steps { add_reruns, cell, enter, open_screen, press_remove, read_reruns, show_certificate }
 
 with test_tabs
 
@@ -86,8 +86,7 @@ test "a failure in the fifth decimal place is shown in full, wherever it's shown
 test "a nutrient that no vial is for needs a rerun, on the screen and in the download" {
   tab = open_tab("/")
   read_reruns(tab, "2027-01-09")
-  tab.click(cell(6, :name))
-  tab.click("Remove")
+  press_remove(tab, 6)
   open_screen(tab, :results)
   tab.click("Download CSV")
   lines = csv.rows(tab.downloads()[0].text(), ',')
@@ -105,8 +104,7 @@ test "a nutrient that no vial is for needs a rerun, on the screen and in the dow
 test "a nutrient that no vial is for leads to the rerun list" {
   tab = open_tab("/")
   add_reruns(tab)
-  tab.click(cell(6, :name))
-  tab.click("Remove")
+  press_remove(tab, 6)
   open_screen(tab, :results)
   tab.click(in_row("IC-104", css(".result[data-nutrient=iron]")))
   expect tab.texts(css("[role=tab][aria-selected=true]")) == ["Reruns"]

@@ -1,6 +1,6 @@
 import test_tabs { BrowserTab, css, open_tab, role }
 import ./steps {
-  cell, delete_open_run, enter, open_screen, paste_at, pick, shown, sign_shown, start_run,
+  delete_open_run, enter, open_screen, paste_at, pick, press_remove, shown, sign_shown, start_run,
 }
 
 with test_tabs
@@ -88,8 +88,7 @@ test "a yes to removing a vial doesn't reach another run that has taken its run'
   pick(first, "Example")
   start_week(first, 6)
   enter(first, 1, :iron, "3")
-  first.click(cell(1, :name))
-  first.click("Remove")
+  press_remove(first, 1)
 
   pick(second, "Week 6")
   delete_open_run(second)

@@ -1,14 +1,13 @@
 import test_tabs { BrowserTab, css, open_tab }
 import ./steps {
-  enter, give_reason, open_screen, open_signing, paste_at, read_reruns, show_certificate,
+  enter, give_reason, lines_in, open_screen, open_signing, paste_at, read_reruns, show_certificate,
   sign_and_issue, unheard,
 }
 
 with test_tabs
 
 fn corrections_shown(tab: BrowserTab) -> List<Text> {
-  tab.texts(css(".shown-corrections :is(h3, p > strong, li, .explanation, p.muted)"))
-    .map(text => text.words().list().join(" "))
+  lines_in(tab, ".shown-corrections :is(h3, p > strong, li, .explanation, p.muted)")
 }
 
 fn is_held(tab: BrowserTab) -> Bool {

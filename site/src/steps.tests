@@ -6,6 +6,12 @@ pub fn open_screen(tab: BrowserTab, screen: Screen) {
   tab.click(css("[role=tab]", showing: screen.label))
 }
 
+// The text of each element that matches, on one line.
+pub fn lines_in(tab: BrowserTab, selector: Str) -> List<Text> {
+  tab.texts(css(selector)).map(text => text.words().list().join(" "))
+}
+
+// This is kept apart from columns.Column, so that the tests would notice if a column moved.
 pub table Heading | column: Int {
   name            | 1
   product         | 2
@@ -106,6 +112,17 @@ pub fn day_changes(tab: BrowserTab) -> List<Text> {
   tab.texts(css(".vials tr:has(.new-day) :is(.vial-name small, .new-day)"))
 }
 
+// The vial goes at once, unless the page asks first.
+pub fn press_remove(tab: BrowserTab, vial: Int) {
+  tab.click(cell(vial, :name))
+  tab.click("Remove")
+}
+
+pub fn remove_with_yes(tab: BrowserTab, vial: Int) {
+  press_remove(tab, vial)
+  tab.click("Remove it")
+}
+
 // Drags one vial to another's place, by the names that they show.
 pub fn move(tab: BrowserTab, name: Str, to: Str) {
   tab.click("Reorder")
@@ -133,12 +150,19 @@ pub fn give_reason(tab: BrowserTab, number: Int, text: Str = "Misread the printo
   tab.click("Save the reason")
 }
 
+pub fn stored_notebook(tab: BrowserTab) -> Text? { tab.stored(:unsent, "notebook") }
+
+// The page takes this for another tab's save.
+pub fn store_notebook(tab: BrowserTab, text: Text?, is_heard: Bool = true) {
+  tab.store(:unsent, "notebook", text, is_heard: is_heard)
+}
+
 // Another tab does something while this one is frozen, and doesn't hear of it.
 pub fn unheard(tab: BrowserTab, act: fn(BrowserTab)) {
   other = open_tab("/", browser: "other")
-  other.store(:unsent, "notebook", tab.stored(:unsent, "notebook"))
+  store_notebook(other, stored_notebook(tab))
   act(other)
-  tab.store(:unsent, "notebook", other.stored(:unsent, "notebook"), is_heard: false)
+  store_notebook(tab, stored_notebook(other), is_heard: false)
 }
 
 // Without a day or a number between controls, it takes those that are offered.
@@ -212,3 +236,10 @@ pub fn add_product(
 
 // The notices under the tabs, without their buttons.
 pub fn notices(tab: BrowserTab) -> List<Text> { tab.texts(css(".toasts [id^=toast-]")) }
+
+pub fn dismiss_notices(tab: BrowserTab) {
+  while tab.is_visible("Dismiss") {
+    tab.click("Dismiss")
+    wait(1s)
+  }
+}

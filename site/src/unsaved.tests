@@ -1,7 +1,7 @@
 import test_tabs { BrowserTab, css, open_tab, role, wait }
 import ./steps {
-  delete_open_run, enter, give_reason, notices, open_screen, pick, recorded, shown, sign_all,
-  start_run,
+  delete_open_run, dismiss_notices, enter, give_reason, notices, open_screen, pick, recorded,
+  stored_notebook, shown, sign_all, start_run,
 }
 
 with test_tabs
@@ -32,11 +32,7 @@ test "a tab whose save failed saves again, after another tab has deleted an old 
 // The warning, if it's all inside the window once everything has been dismissed and has timed out.
 fn warning(tab: BrowserTab) -> Text? {
   wait(1m)
-  while tab.is_visible("Dismiss") {
-    tab.click("Dismiss")
-    wait(1s)
-  }
-
+  dismiss_notices(tab)
   alert = css("[role=alert]", showing: "save")
   text = try tab.texts(alert).first()
   box = tab.bounding_box(alert)
@@ -75,13 +71,13 @@ test "whatever another tab saves meanwhile, it's kept, and an entry here is save
   }
 
   if deed == :edit_and_undo { second.click("Undo") }
-  theirs = second.stored(:unsent, "notebook")
+  theirs = stored_notebook(second)
   expect warning(first) is not none
   enter(first, 3, :iron, "0.6")
   expect notices(first).is_empty()
   if deed.clashes {
     expect warning(first) is some(text) and text.contains("can't save") and text.contains("reload")
-    expect first.stored(:unsent, "notebook") == theirs
+    expect stored_notebook(first) == theirs
     return
   }
 
