@@ -97,22 +97,3 @@ test "saved data that can't be read is reported, and isn't lost at the next save
   enter(tab, 2, :iron, "0.7")
   expect tab.stored(:unsent, "notebook.unread") == "damaged"
 }
-
-test "the browser asks before leaving, just while there's an entry that couldn't be saved" {
-  tab = open_tab("/")
-  enter(tab, 2, :iron, "0.7")
-  tab.reload()
-  expect tab.browser_messages().is_empty()
-
-  tab.set_storage_full(true)
-  enter(tab, 2, :iron, "0.71")
-  tab.set_storage_full(false)
-  enter(tab, 3, :iron, "0.81")
-  tab.reload()
-  expect tab.browser_messages().is_empty() and shown(tab, 2, :iron) == "0.71"
-
-  tab.set_storage_full(true)
-  enter(tab, 2, :iron, "0.7123")
-  tab.reload()
-  expect tab.browser_messages() == ["Leave site?"]
-}

@@ -84,6 +84,28 @@ pub fn show_certificate(tab: BrowserTab, showing: Str) {
   tab.click(css(".choice", showing: showing))
 }
 
+pub fn certificate_list(tab: BrowserTab) -> List<Text> {
+  open_screen(tab, :certificates)
+  lines_in(tab, ".choice")
+}
+
+// The numbers of the first four certificates in that list.
+pub fn first_numbers(tab: BrowserTab) -> List<Text> {
+  open_screen(tab, :certificates)
+  lines_in(tab, ".choice small")[..4]
+}
+
+// The number of a sample's current certificate, and its days.
+pub fn measured_on(tab: BrowserTab, code: Str) -> Text {
+  position = certificate_list(tab).find_where(it => it.starts_with(code)) else return "none"
+  tab.click(css(".certificates li:nth-child({position + 1}) .choice"))
+  "{lines_in(tab, ".document .serial")[0]}: {lines_in(tab, ".document dd")[4]}"
+}
+
+pub fn void_codes(tab: BrowserTab) -> List<Text> {
+  certificate_list(tab).filter(it => it.ends_with("Void")).map(it => it.cut(' ').0)
+}
+
 // Without a day, it takes the one that's offered.
 pub fn add_reruns(tab: BrowserTab, day: Str? = none, count: Int = 4) {
   open_screen(tab, :reruns)

@@ -1,7 +1,9 @@
+// What becomes of entries and signatures when the browser's storage is full.
 import test_tabs { BrowserTab, css, open_tab, role, wait }
 import ./steps {
-  delete_open_run, dismiss_notices, enter, give_reason, notices, open_screen, pick, recorded,
-  stored_notebook, shown, sign_all, start_run,
+  delete_open_run, dismiss_notices, enter, first_numbers, give_reason, lines_in, notices,
+  open_screen, pick, recorded, show_certificate, shown, sign_all, sign_shown, start_run,
+  stored_notebook,
 }
 
 with test_tabs
@@ -159,4 +161,89 @@ test "a run that's deleted while unsaved doesn't come back when the tab catches 
   first.click("Try again")
   expect warning(first) is none and shown(first, 3, :iron) == "0.8123"
   expect run_names(second) == ["Theirs", example_name]
+}
+
+test "the browser asks before leaving, just while there's an entry that couldn't be saved" {
+  tab = open_tab("/")
+  enter(tab, 2, :iron, "0.7")
+  tab.reload()
+  expect tab.browser_messages().is_empty()
+
+  tab.set_storage_full(true)
+  enter(tab, 2, :iron, "0.71")
+  tab.set_storage_full(false)
+  enter(tab, 3, :iron, "0.81")
+  tab.reload()
+  expect tab.browser_messages().is_empty() and shown(tab, 2, :iron) == "0.71"
+
+  tab.set_storage_full(true)
+  enter(tab, 2, :iron, "0.7123")
+  tab.reload()
+  expect tab.browser_messages() == ["Leave site?"]
+}
+
+const not_saved = "Nothing was signed, since this browser couldn't save it. If its storage is full, delete an old run. Otherwise reload the page."
+
+test "a signature that can't be saved issues nothing, so its number is never on two certificates" {
+  tab = open_tab("/")
+  sign_shown(tab)
+  tab.set_storage_full(true)
+  always(() => not tab.is_visible("No. 0002"), () => sign_all(tab, 3))
+  expect tab.is_visible(not_saved) and not tab.is_visible("Issued 3 certificates.")
+  expect first_numbers(tab) == ["No. 0001", "Not signed", "Not signed", "Not signed"]
+
+  // It isn't slipped in with a later save, either.
+  tab.set_storage_full(false)
+  open_screen(tab, :bench)
+  enter(tab, 6, :iron, "0.6")
+  tab.reload()
+  expect first_numbers(tab) == ["No. 0001", "Not signed", "Not signed", "Not signed"]
+  sign_all(tab, 3)
+  expect tab.is_visible("Issued 3 certificates.")
+  expect first_numbers(tab) == ["No. 0001", "No. 0002", "No. 0003", "No. 0004"]
+}
+
+test "an unsaved entry outlasts a refused signature, and is saved with the next one" {
+  tab = open_tab("/")
+  tab.set_storage_full(true)
+  enter(tab, 2, :iron, "0.871")
+  expect tab.is_visible("Your changes couldn't be saved on this device.")
+  sign_shown(tab)
+  expect lines_in(tab, ".document :is(.serial, .amount)")[..2] == ["Draft", "6.52"]
+
+  tab.set_storage_full(false)
+  sign_shown(tab)
+  tab.reload()
+  open_screen(tab, :certificates)
+  expect lines_in(tab, ".document :is(.serial, .amount)")[..2] == ["No. 0001", "6.52"]
+}
+
+test "a tab that has fallen behind can't issue a number that another tab has used" {
+  (first, second) = (open_tab("/"), open_tab("/"))
+  first.set_storage_full(true)
+  enter(first, 6, :iron, "0.6")
+  first.set_storage_full(false)
+  show_certificate(second, "IC-103")
+  sign_shown(second)
+
+  sign_shown(first)
+  for tab in [first, second] {
+    expect first_numbers(tab) == ["No. 0002", "Not signed", "No. 0001", "Not signed"]
+  }
+}
+
+test "nor can one that's unable to catch up" {
+  (first, second) = (open_tab("/"), open_tab("/"))
+  first.set_storage_full(true)
+  enter(first, 6, :iron, "0.6")
+  first.set_storage_full(false)
+  enter(second, 7, :iron, "0.6")
+  show_certificate(second, "IC-103")
+  sign_shown(second)
+
+  sign_shown(first)
+  expect first.is_visible(not_saved) and first_numbers(first)[0] == "Not signed"
+  first.reload()
+  sign_shown(first)
+  expect first_numbers(second) == ["No. 0002", "Not signed", "No. 0001", "Not signed"]
 }
