@@ -6,6 +6,10 @@ import ./papers { number_text }
 import ./record { Correction }
 import ./wording
 
+pub view NumberAndTime(correction: Correction) {
+  <strong>"Correction {correction.number} "</strong><When correction={correction}/>
+}
+
 pub view When(correction: Correction) {
   <span class="when">
     {locale.date_time(correction.at)}

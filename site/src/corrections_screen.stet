@@ -3,7 +3,7 @@ import browser
 import icons { Icon }
 import locale
 import extra/data_table
-import ./correction_parts { Changes, Consequences, Explanation, When }
+import ./correction_parts { Changes, Consequences, Explanation, NumberAndTime }
 import ./lab
 import ./navigation
 import ./reason_form { ReasonForm }
@@ -72,7 +72,7 @@ pub view CorrectionsScreen() {
 view Cell(correction: Correction, field: Str, on.explain) {
   match field {
     "correction" => <div class="serial">
-      <strong>"Correction {correction.number} "</strong><When correction={correction}/>
+      <NumberAndTime correction={correction}/>
     </div>
     "changes" => <Changes changes={correction.changes}/>
     "consequences" => <Consequences correction={correction}/>

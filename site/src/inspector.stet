@@ -1,7 +1,7 @@
 // The panel beside the bench sheet, which shows the working for the vial that the cursor is on.
 import locale
 import ./controls
-import ./correction_parts { Changes, Explanation, When }
+import ./correction_parts { Changes, Explanation, NumberAndTime }
 import ./day_form { DayForm }
 import ./editing
 import ./lab
@@ -67,7 +67,7 @@ view Corrections(vial_id: Int) {
     <ol class="own-corrections" tabindex="0" aria-label="Its corrections">
       for correction in @own.reversed() row_height 50 {
         <li>
-          <p><strong>"Correction {correction.number} "</strong><When correction={correction}/></p>
+          <p><NumberAndTime correction={correction}/></p>
           <Changes changes={correction.changes.filter(change => change.is_to_vial(vial_id))}/>
           <Explanation correction={correction}/>
         </li>

@@ -3,11 +3,15 @@ import csv
 import locale
 import ./papers { number_text }
 import ./record { Correction }
+import ./spreadsheet
 
 // It has a row for each change, oldest first. Each row repeats its correction's facts, so that it
 // can be sorted or filtered by itself. Times are the device's own, as on the screen.
 pub fn text(corrections: [Correction]) -> Text {
-  var out = csv.Writer.for_people(',')
+  spreadsheet.text(out => write_rows(edit out, corrections))
+}
+
+fn write_rows(edit out: csv.Writer, corrections: [Correction]) {
   out.write_row([
     "Correction", "Date", "Time", "Step", "Where", "What", "Old value", "New value", "Made void",
     "Failures cleared", "Reason", "Given by", "Given on",
@@ -27,6 +31,4 @@ pub fn text(corrections: [Correction]) -> Text {
       out.write_row(copy step + [change.subject.text(), what, from, to] + copy outcome)
     }
   }
-
-  "\u{feff}{out.take_text()}"  // Excel needs this mark to read the file as UTF-8.
 }

@@ -151,7 +151,7 @@ fn assess_portion(
   nutrient: Nutrient,
 ) -> Outcome {
   nearest = nearest_controls(run.vials, position)
-  failed = nearest.filter(it => has_failed(run, it, nutrient))
+  failed = nearest.filter(it => failed_its_check(run, it, nutrient))
   from_other_days = nearest.filter(it => run.day_at(it) != run.day_at(position))
   if not failed.is_empty() or not from_other_days.is_empty() {
     return :ruled_out(:bad_controls(failed, from_other_days))
@@ -169,14 +169,14 @@ fn assess_portion(
     :too_dilute(bound) => :ruled_out(:too_dilute(bound))
     :judged(amount, side) => {
       after = controls.after(run.vials, position) else return :waiting(:control_after)
-      if not is_passed(run, before, nutrient) { return :waiting(:control_reading(before)) }
-      if not is_passed(run, after, nutrient) { return :waiting(:control_reading(after)) }
+      if not passed_its_check(run, before, nutrient) { return :waiting(:control_reading(before)) }
+      if not passed_its_check(run, after, nutrient) { return :waiting(:control_reading(after)) }
       :settled(Finding { amount, side, before, after })
     }
   }
 }
 
-fn is_passed(run: Run, position: Size, nutrient: Nutrient) -> Bool {
+fn passed_its_check(run: Run, position: Size, nutrient: Nutrient) -> Bool {
   controls.check_at(run, position, nutrient) is some(:passed(_))
 }
 
@@ -187,7 +187,8 @@ fn nearest_controls(vials: [Vial], position: Size) -> List<Size> {
   nearest
 }
 
-fn has_failed(run: Run, position: Size, nutrient: Nutrient) -> Bool {
+// The claims judge this by controls.has_failed, which is worked out apart from it.
+fn failed_its_check(run: Run, position: Size, nutrient: Nutrient) -> Bool {
   controls.check_at(run, position, nutrient) is some(check) and check.has_failed()
 }
 

@@ -9,11 +9,9 @@ import ./editing
 import ./nutrients { PerNutrient }
 import ./product_names { Title }
 import ./quantities { Dilution, Reading, Volume, Weight, plain }
-import ./record { Correction }
+import ./record { Correction, Filled }
 import ./run { Run }
 import ./typed { Typed }
-
-type Name = Text where not unicode.trim(it).is_empty(), "can't be blank"
 
 pub type Kind = control | sample | rerun
 
@@ -24,7 +22,7 @@ pub data Row {
   kind: Kind,
   new_day: time.Date?,
   wants: PerNutrient<Bool>,
-  name: Name,
+  name: Filled,
   product: Title = "",
   product_name: Text = "Control",
   weight: Typed<Weight>? = none,

@@ -3,7 +3,7 @@ import unicode
 import widgets/dialog
 import widgets/toasts
 import ./certificate { Certificate }
-import ./correction_parts { Changes, Consequences, Explanation, When }
+import ./correction_parts { Changes, Consequences, Explanation, NumberAndTime }
 import ./lab
 import ./record { Correction }
 import ./register { Signature }
@@ -91,7 +91,7 @@ view Corrections(clearing: List<Correction>, others: Int) {
     }
     for correction in clearing {
       <article>
-        <p><strong>"Correction {correction.number} "</strong><When correction={correction}/></p>
+        <p><NumberAndTime correction={correction}/></p>
         <Changes changes={correction.changes}/>
         <Consequences correction={correction}/>
         <Explanation correction={correction}/>

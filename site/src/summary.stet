@@ -7,6 +7,7 @@ import ./quantities { plain }
 import ./reruns
 import ./results
 import ./run { Run, Sample }
+import ./spreadsheet
 import ./status { Status }
 import ./wording
 
@@ -68,8 +69,9 @@ pub fn headline(run: Run) -> Text {
 }
 
 // A result that can't be reported has no amount here either.
-pub fn as_csv(run: Run) -> Text {
-  var out = csv.Writer.for_people(',')
+pub fn as_csv(run: Run) -> Text { spreadsheet.text(out => write_rows(edit out, run)) }
+
+fn write_rows(edit out: csv.Writer, run: Run) {
   out.write_row([
     "Sample", "Product", "Serving (g)", "Nutrient", "mg per serving", "Limits (mg)", "Verdict",
     "Note",
@@ -97,6 +99,4 @@ pub fn as_csv(run: Run) -> Text {
       ])
     }
   }
-
-  "\u{feff}{out.take_text()}"  // Excel needs this mark to read the file as UTF-8.
 }
